@@ -1,0 +1,75 @@
+// The screens where a leader posts a puzzle or corrects one.
+import editing { Draft }
+import router
+import ../../src/account
+import ../../src/posting { Wording }
+import ../../src/rows { Heat }
+import ./heat { heat_label }
+import ./layout { CircleLayout, Field }
+
+view NewPuzzle() at "/new-puzzle" in CircleLayout {
+  live me = await Server.account.me()
+  var draft = Draft<Wording>.blank()
+
+  <title>"Post a puzzle"</title>
+  <h1>"Post a puzzle"</h1>
+  if not @me.is_leader {
+    <p class="empty">"Only a leader can post a puzzle."</p>
+    return
+  }
+  <form
+    class="card sheet"
+    edits={edit @draft}
+    key={1}
+    on.submit={
+      id = await Server.posting.post(form)
+      router.push("/puzzles/{id}")
+    }
+  >
+    <WordingFields wording={edit @draft}/>
+    <footer>
+      <button type="button" on.click={router.push("/")}>"Cancel"</button>
+      <button class="primary">"Post"</button>
+    </footer>
+  </form>
+}
+
+view EditPuzzle(id: Text) at "/puzzles/{id}/edit" in CircleLayout {
+  live saved = await Server.posting.wording(id)
+  var draft = Draft.of(@saved)
+
+  <title>"Edit a puzzle"</title>
+  <h1>"Edit a puzzle"</h1>
+  <form
+    class="card sheet"
+    edits={edit @draft}
+    key={id}
+    on.submit={
+      await Server.posting.update(id, form)
+      router.push("/puzzles/{id}")
+    }
+  >
+    <WordingFields wording={edit @draft}/>
+    <footer>
+      <button type="button" on.click={router.push("/puzzles/{id}")}>"Cancel"</button>
+      <button class="primary">"Save"</button>
+    </footer>
+  </form>
+}
+
+view WordingFields(edit wording: Draft<Wording>) {
+  <Field label="Title" value={edit @wording.title} required/>
+  <div><label>"Puzzle" <textarea value={edit @wording.statement} required></textarea></label></div>
+  <label>
+    "Difficulty"
+    <select value={edit @wording.heat}>
+      for heat in Heat.all key heat { <option value={heat}>{heat_label(heat)}</option> }
+    </select>
+  </label>
+  <div>
+    <label>
+      "Answer key, for leaders only"
+      <textarea value={edit @wording.answer_key}></textarea>
+    </label>
+  </div>
+}

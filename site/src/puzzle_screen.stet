@@ -1,0 +1,31 @@
+// One puzzle.
+import icons { Icon }
+import locale
+import ../../src/account
+import ../../src/puzzles { ShownPuzzle }
+import ./heat { Paprikas }
+import ./layout { CircleLayout }
+
+view PuzzleScreen(id: Text) at "/puzzles/{id}" in CircleLayout {
+  live me = await Server.account.me()
+  live puzzle = await Server.puzzles.one(id)
+
+  <title>{@puzzle.title}</title>
+  <header>
+    <Heading puzzle={@puzzle}/>
+    if @me.is_leader {
+      <a class="button" href="/puzzles/{id}/edit"><Icon name={icons.pencil}/>"Edit"</a>
+    }
+  </header>
+  <div class="statement">{@puzzle.statement}</div>
+}
+
+view Heading(puzzle: ShownPuzzle) {
+  <hgroup>
+    <h1><span class="numeral">"{puzzle.number}. "</span> {puzzle.title}</h1>
+    <p class="facts">
+      <Paprikas heat={puzzle.heat}/>
+      <span>"Posted by {puzzle.poster} on {locale.moment_date(puzzle.posted_at)}"</span>
+    </p>
+  </hgroup>
+}

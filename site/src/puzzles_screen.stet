@@ -1,0 +1,34 @@
+// The first screen, which lists the circle's puzzles.
+import icons { Icon }
+import ../../src/account
+import ../../src/puzzles { ShownPuzzle }
+import ./heat { Paprikas }
+import ./layout { CircleLayout }
+
+view PuzzlesScreen() at "/" in CircleLayout {
+  live me = await Server.account.me()
+  live all = await Server.puzzles.list()
+
+  <title>"Puzzles"</title>
+  <header>
+    <h1>"Puzzles"</h1>
+    if @me.is_leader {
+      <a class="button primary" href="/new-puzzle"><Icon name={icons.plus}/>"Post a puzzle"</a>
+    }
+  </header>
+  if @all.is_empty() { <p class="empty">"No puzzles have been posted yet."</p> }
+  <ul class="puzzles">
+    for puzzle in @all { <PuzzleCard puzzle={puzzle}/> }
+  </ul>
+}
+
+view PuzzleCard(puzzle: ShownPuzzle) {
+  <li class="card">
+    <h2>
+      <span class="numeral">"{puzzle.number}. "</span>
+      <a href="/puzzles/{puzzle.id}">{puzzle.title}</a>
+    </h2>
+    <p class="preview">{puzzle.statement}</p>
+    <p class="facts"><Paprikas heat={puzzle.heat}/></p>
+  </li>
+}

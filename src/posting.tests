@@ -1,0 +1,65 @@
+import test_tabs { css }
+import server/scenarios { TestClient, anonymous }
+import ./account { joined, signed_in }
+import ./main { play }
+import ./people { invited }
+import ./puzzles
+
+with scenarios
+
+// Returns the new puzzle's id.
+pub fn posted(leader: TestClient, title: Title = "Stairs") -> Text {
+  leader.send(Server.posting.post(Wording { title, statement: "How many ways?", answer_key: "89" }))
+}
+
+test "a leader posts a puzzle and corrects it, and members see the newest first" with test_tabs {
+  play(() => {
+    (leader, ann) = (signed_in("admin"), joined("ann"))
+    expect ann.open_tab("/").is_visible("No puzzles have been posted yet.")
+    _ = posted(leader, "Stairs")
+
+    tab = leader.open_tab("/")
+    tab.click("Post a puzzle")
+    tab.type("Title", " ")
+    tab.type("Puzzle", "How many necklaces?")
+    tab.type("Difficulty", "Hot")
+    tab.click("Post")
+    expect tab.is_visible("Enter a title of up to 100 characters.")
+    tab.type("Title", "Beeds")
+    tab.click("Post")
+    expect tab.texts(css(".facts > *")) == ["Hot", "Posted by Admin on Mar 1, 2027"]
+    tab.click("Edit")
+    tab.type("Title", "Beads")
+    tab.click("Save")
+
+    anns = ann.open_tab("/")
+    expect anns.texts(css("h2")) == ["2. Beads", "1. Stairs"]
+    expect anns.texts(css(".heat")) == ["Hot", "Medium"] and anns.count(css(".lit")) == 3 + 2
+    expect not anns.is_visible("Post a puzzle")
+    anns.click("Beads")
+    expect anns.is_visible("How many necklaces?") and not anns.is_visible("Edit")
+  })
+}
+
+test "a member can't post or edit a puzzle or read its answer, and a visitor sees none" {
+  play(() => {
+    (id, ann) = (posted(signed_in("admin")), joined("ann"))
+    mine = Wording { title: "Mine", statement: "Count." }
+    expect ann.send(Server.posting.post(mine)) fails e and e.kind is :forbidden
+    expect ann.send(Server.posting.update(id, Edit.of(mine, mine))) fails e and e.kind is :forbidden
+    expect ann.send(Server.posting.wording(id)) fails e and e.kind is :forbidden
+    expect anonymous().send(Server.puzzles.one(id)) fails e and e.kind is :signed_out
+  })
+}
+
+test "one leader's edit doesn't overwrite another's" {
+  play(() => {
+    (admin, (lea, _)) = (signed_in("admin"), invited("lea", :leader))
+    id = posted(admin)
+    seen = lea.send(Server.posting.wording(id))
+    _ = admin.send(Server.posting.update(id, Edit.of(seen, Wording { ..seen, answer_key: "55" })))
+    late = Server.posting.update(id, Edit.of(seen, Wording { ..seen, answer_key: "144" }))
+    expect lea.send(late) fails e and e.code == "changed_elsewhere"
+    expect lea.send(Server.posting.wording(id)).answer_key == "55"
+  })
+}

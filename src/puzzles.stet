@@ -1,0 +1,37 @@
+// The puzzles, as a member sees them.
+import server/backend { User }
+import ./access
+import ./account
+import ./rows { Heat, Puzzle }
+import ./state { State }
+
+pub data ShownPuzzle {
+  key id: Text,
+  number: Int,
+  title: Text,
+  statement: Text,
+  heat: Heat,
+  poster: Text,
+  posted_at: Moment,
+}
+
+// The newest comes first.
+export query list(_user: User, db: State) -> List<ShownPuzzle> {
+  db.puzzles.all().reversed().map(row => shown(db, row.key(), row.value()))
+}
+
+export query one(_user: User, db: State, id: Text) -> ShownPuzzle {
+  shown(db, id, access.puzzle(db, id))
+}
+
+fn shown(db: State, id: Str, puzzle: Puzzle) -> ShownPuzzle {
+  ShownPuzzle {
+    id,
+    number: puzzle.number,
+    title: puzzle.title,
+    statement: puzzle.statement,
+    heat: puzzle.heat,
+    poster: account.name_of(db, puzzle.posted_by),
+    posted_at: puzzle.posted_at,
+  }
+}

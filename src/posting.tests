@@ -63,3 +63,15 @@ test "one leader's edit doesn't overwrite another's" {
     expect lea.send(Server.posting.wording(id)).answer_key == "55"
   })
 }
+
+test "a formula is previewed as it's typed, and typeset for members" with test_tabs {
+  play(() => {
+    tab = signed_in("admin").open_tab("/new-puzzle")
+    tab.type("Title", "Paths")
+    tab.type("Puzzle", `Why is $\binom{2n}{n} \le 4^n$? <b>`)
+    expect tab.texts(css(".preview .binomial > *")) == ["2n", "choose", "n"]
+    tab.click("Post")
+    expect tab.texts(css(".statement .operator")) == ["≤"] and tab.texts(css("sup")) == ["n"]
+    expect tab.has_text(css(".statement"), "? <b>")
+  })
+}

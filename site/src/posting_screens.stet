@@ -6,6 +6,7 @@ import ../../src/posting { Wording }
 import ../../src/rows { Heat }
 import ./heat { heat_label }
 import ./layout { CircleLayout, Field }
+import ./prose { ProseField }
 
 view NewPuzzle() at "/new-puzzle" in CircleLayout {
   live me = await Server.account.me()
@@ -59,17 +60,21 @@ view EditPuzzle(id: Text) at "/puzzles/{id}/edit" in CircleLayout {
 
 view WordingFields(edit wording: Draft<Wording>) {
   <Field label="Title" value={edit @wording.title} required/>
-  <div><label>"Puzzle" <textarea value={edit @wording.statement} required></textarea></label></div>
+  <ProseField
+    label="Puzzle"
+    typed={@wording.statement.text()}
+    value={edit @wording.statement}
+    required
+  />
   <label>
     "Difficulty"
     <select value={edit @wording.heat}>
       for heat in Heat.all key heat { <option value={heat}>{heat_label(heat)}</option> }
     </select>
   </label>
-  <div>
-    <label>
-      "Answer key, for leaders only"
-      <textarea value={edit @wording.answer_key}></textarea>
-    </label>
-  </div>
+  <ProseField
+    label="Answer key, for leaders only"
+    typed={@wording.answer_key.text()}
+    value={edit @wording.answer_key}
+  />
 }

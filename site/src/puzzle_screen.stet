@@ -5,6 +5,7 @@ import ../../src/account
 import ../../src/puzzles { ShownPuzzle }
 import ./heat { Paprikas }
 import ./layout { CircleLayout }
+import ./prose { Prose }
 
 view PuzzleScreen(id: Text) at "/puzzles/{id}" in CircleLayout {
   live me = await Server.account.me()
@@ -17,7 +18,7 @@ view PuzzleScreen(id: Text) at "/puzzles/{id}" in CircleLayout {
       <a class="button" href="/puzzles/{id}/edit"><Icon name={icons.pencil}/>"Edit"</a>
     }
   </header>
-  <div class="statement">{@puzzle.statement}</div>
+  <div class="statement"><Prose text={@puzzle.statement}/></div>
 }
 
 view Heading(puzzle: ShownPuzzle) {

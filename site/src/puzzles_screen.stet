@@ -4,6 +4,7 @@ import ../../src/account
 import ../../src/puzzles { ShownPuzzle }
 import ./heat { Paprikas }
 import ./layout { CircleLayout }
+import ./prose { Prose }
 
 view PuzzlesScreen() at "/" in CircleLayout {
   live me = await Server.account.me()
@@ -28,7 +29,7 @@ view PuzzleCard(puzzle: ShownPuzzle) {
       <span class="numeral">"{puzzle.number}. "</span>
       <a href="/puzzles/{puzzle.id}">{puzzle.title}</a>
     </h2>
-    <p class="preview">{puzzle.statement}</p>
+    <div class="preview"><Prose text={puzzle.statement}/></div>
     <p class="facts"><Paprikas heat={puzzle.heat}/></p>
   </li>
 }

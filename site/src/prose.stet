@@ -1,0 +1,74 @@
+// Draws what members write, with formulas between dollar signs, and gives them a field to write it
+// in.
+import ./formula { Node }
+
+type Piece = words(Text) | inline(List<Node>) | displayed(List<Node>)
+
+// A dollar sign that's never closed is just a dollar sign.
+fn pieces(text: Str) -> List<Piece> {
+  var found = List<Piece>(), rest = text
+  loop {
+    start = rest.find('$') else break
+    fence = if rest[start..].starts_with("$$") { "$$" } else { "$" }
+    (source, some(after)) = rest[start + fence.size..].cut_text(fence) else break
+    is_displayed = fence == "$$"
+    found.push(:words(if is_displayed { rest[..start].trim_end() } else { rest[..start] }))
+    nodes = formula.parse(source)
+    found.push(if is_displayed { :displayed(nodes) } else { :inline(nodes) })
+    rest = if is_displayed { after.trim_start() } else { after }
+  }
+
+  found.push(:words(rest))
+  found
+}
+
+pub view Prose(text: Str) {
+  <div class="prose">
+    for i, piece in pieces(text.trim()) key i {
+      match piece {
+        :words(words) => "{words}"
+        :inline(nodes) => <span class="formula"><Nodes nodes={nodes}/></span>
+        :displayed(nodes) => <div class="formula displayed"><Nodes nodes={nodes}/></div>
+      }
+    }
+  </div>
+}
+
+view Nodes(nodes: [Node]) {
+  for i, node in nodes key i {
+    match node {
+      :letter(letter) => <i>{letter}</i>
+      :symbol(symbol) => "{symbol}"
+      :operator(sign) => <span class="operator" class.leading={i == 0}>{sign}</span>
+      :scripts([], above) => <sup><Nodes nodes={above}/></sup>
+      :scripts(below, []) => <sub><Nodes nodes={below}/></sub>
+      :scripts(below, above) => <Stack class="scripts" top={above} said="down to" bottom={below}/>
+      :fraction(top, bottom) => <Stack class="fraction" top={top} said="over" bottom={bottom}/>
+      :binomial(top, bottom) => <Stack class="binomial" top={top} said="choose" bottom={bottom}/>
+      :root(inside) => <span>"√" <span class="radicand"><Nodes nodes={inside}/></span></span>
+    }
+  }
+}
+
+// A screen reader says `said` between the two parts.
+view Stack(top: [Node], said: Str, bottom: [Node], ...span) {
+  <span ...>
+    <span><Nodes nodes={top}/></span>
+    <span class="sr-only">" {said} "</span>
+    <span><Nodes nodes={bottom}/></span>
+  </span>
+}
+
+// `typed` is what's in the field. It's previewed once it has a formula in it.
+pub view ProseField(label: Str, typed: Str, ...textarea) {
+  <div class="writing">
+    <label>{label} <textarea .../></label>
+    if typed.has('$') {
+      <div class="preview" role="group" aria-label="Preview"><Prose text={typed}/></div>
+    } else {
+      <small class="muted">
+        "Formulas go between dollar signs: " <code>{`$\binom{n}{2}$`}</code>
+      </small>
+    }
+  </div>
+}

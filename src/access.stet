@@ -1,9 +1,10 @@
 // Who may see and do what. Queries and mutations get their rows from these functions, and don't
 // test the user themselves.
 import calls
-import server/backend { Staff }
-import server/private_rows
-import ./rows { AnswerKey, Puzzle }
+import server/backend { Staff, User }
+import server/private_rows { Private }
+import ./roles
+import ./rows { AnswerKey, Puzzle, Solution }
 import ./state { State }
 
 // ## Puzzles
@@ -17,3 +18,27 @@ pub fn puzzle(db: State, id: Str) -> Puzzle {
 pub fn answer_key(_leader: Staff, saved: Puzzle) -> AnswerKey {
   saved.answer_key.read(private_rows.read_as(saved.answer_key.owner)) else never
 }
+
+// ## Solutions
+
+pub fn check_still_solving(db: State, user: User, puzzle_id: Str) {
+  _ = puzzle(db, puzzle_id)
+  if roles.is_leader(user.role) {
+    fail calls.forbidden("Leaders count as having solved every puzzle.")
+  }
+}
+
+pub fn solution(db: State, user: User, puzzle_id: Str, member_id: Str, attempt: Int) -> Solution {
+  if member_id != user.id and not roles.is_leader(user.role) { fail no_solution() }
+  db.solutions.get((puzzle_id, member_id, attempt)) else fail no_solution()
+}
+
+// Reads a solution's work, or the comment on it.
+pub fn solution_part<T: Copy + Owned>(user: User, part: Private<T>) -> T {
+  claim succeeds == (part.owner == user.id or user.role >= roles.Role.leader.rank())
+
+  reader_id = if roles.is_leader(user.role) { part.owner } else { user.id }
+  part.read(private_rows.read_as(reader_id)) else fail no_solution()
+}
+
+fn no_solution() -> calls.CallError { calls.not_found("There's no such solution.") }

@@ -1,9 +1,12 @@
+import calls { Edit }
 import server/access_test { Customer }
-import server/scenarios { anonymous }
+import server/scenarios { TestClient, anonymous }
 import server/two_worlds
 import ./account { joined, signed_in }
 import ./main { play }
 import ./people { invited }
+import ./posting { posted }
+import ./solutions { hand_in, work }
 
 // This fails if a user can see or change what's another's, or use what's only for leaders. It
 // finds each export by itself. What the whole circle is meant to share is listed here.
@@ -14,6 +17,7 @@ test "each route keeps users apart" with scenarios {
     :shared("/_calls/reset/*"),
     :shared("/_calls/puzzles/list"),
     :shared("/_calls/puzzles/one"),
+    :shared_input("/_calls/solutions/*", "puzzle_id"),
   ])
 }
 
@@ -45,6 +49,7 @@ fn set_up_users(name: Str) -> Customer {
   expect signed_out.post("/_calls/sign_out", "").status() == 204
   ((clerk, _), (leaver, leaver_id)) =
     (invited("clerk-{name}", :leader), invited("left-{name}", :leader))
+  take_part(user, admin, name)
   Customer {
     people: [user],
     staff: [copy admin, copy clerk],  // They may see every user's data.
@@ -52,4 +57,11 @@ fn set_up_users(name: Str) -> Customer {
     refused: [(signed_out, "/_calls/account/me"), (clerk, only_for_admins)],
     leavers: [(leaver, admin.new_call(Server.people.set_disabled(leaver_id, true)))],
   }
+}
+
+// Uses each export once, with the member's name in whatever is meant to be private.
+fn take_part(member: TestClient, leader: TestClient, name: Str) {
+  puzzle_id = posted(leader)
+  hand_in(member, puzzle_id, name)
+  _ = member.send(Server.solutions.revise(puzzle_id, 1, Edit.of(work(name), work("{name}?"))))
 }

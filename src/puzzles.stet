@@ -2,7 +2,7 @@
 import server/backend { User }
 import ./access
 import ./account
-import ./rows { Heat, Puzzle }
+import ./rows { Heat, Puzzle, Standing }
 import ./state { State }
 
 pub data ShownPuzzle {
@@ -13,18 +13,19 @@ pub data ShownPuzzle {
   heat: Heat,
   poster: Text,
   posted_at: Moment,
+  standing: Standing,
 }
 
 // The newest comes first.
-export query list(_user: User, db: State) -> List<ShownPuzzle> {
-  db.puzzles.all().reversed().map(row => shown(db, row.key(), row.value()))
+export query list(user: User, db: State) -> List<ShownPuzzle> {
+  db.puzzles.all().reversed().map(row => shown(db, user, row.key(), row.value()))
 }
 
-export query one(_user: User, db: State, id: Text) -> ShownPuzzle {
-  shown(db, id, access.puzzle(db, id))
+export query one(user: User, db: State, id: Text) -> ShownPuzzle {
+  shown(db, user, id, access.puzzle(db, id))
 }
 
-fn shown(db: State, id: Str, puzzle: Puzzle) -> ShownPuzzle {
+fn shown(db: State, user: User, id: Str, puzzle: Puzzle) -> ShownPuzzle {
   ShownPuzzle {
     id,
     number: puzzle.number,
@@ -33,5 +34,6 @@ fn shown(db: State, id: Str, puzzle: Puzzle) -> ShownPuzzle {
     heat: puzzle.heat,
     poster: account.name_of(db, puzzle.posted_by),
     posted_at: puzzle.posted_at,
+    standing: db.standing(id, user.id),
   }
 }

@@ -3,10 +3,11 @@ import server/backend
 import server/http
 import ./account
 import ./account_mail
-import ./puzzles
 import ./people
 import ./posting
+import ./puzzles
 import ./reset
+import ./solutions
 import ./state { database }
 
 // To keep one user from filling the server, add `calls_per_tenant` (`stet doc OVERLOAD`).
@@ -23,6 +24,7 @@ pub fn add(edit router: backend.Router) {
   people.add_routes(edit router)
   posting.add_routes(edit router)
   reset.add_routes(edit router)
+  solutions.add_routes(edit router)
   backend.add_sign_out(edit router, database)
   router.background(() => account_mail.send_codes(database))
   router.background(() => account_mail.send_links(database))

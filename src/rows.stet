@@ -28,3 +28,24 @@ pub data Puzzle {
   posted_by: Text,
   posted_at: Moment,
 }
+
+// ## Solutions
+
+pub type Answer = Text
+  where not it.is_blank() and it.char_count() <= 200, "Enter an answer of up to 200 characters."
+
+pub type Reasoning = Text
+  where not it.is_blank() and it.char_count() <= 10_000,
+    "Explain your answer in up to 10,000 characters."
+
+pub type Comment = Text where it.char_count() <= 2_000, "Keep the comment to 2,000 characters."
+
+pub data Work { answer: Answer, reasoning: Reasoning }
+pub type Verdict = correct | not_yet
+
+// The member who sent a solution owns both its work and the comment on it.
+pub data Mark { verdict: Verdict, comment: Private<Comment>, marked_by: Text, marked_at: Moment }
+pub data Solution { work: Private<Work>, sent_at: Moment, mark: Mark? = none }
+
+// How a member's latest solution to a puzzle has fared.
+pub type Standing = untried | waiting | not_yet | solved

@@ -13,3 +13,12 @@ pub fn Change.names_are_own(self) -> Bool {
 pub fn Change.puzzles_are_by_leaders(self) -> Bool {
   @is_by_leader() or @after.puzzles.all_changes(@before.puzzles, (_, _, _) => false)
 }
+
+// ## Solutions
+
+pub fn Change.solutions_are_own(self) -> Bool {
+  @after.solutions.all_changes(@before.solutions, (key, earlier, later) => {
+    (_, member_id, _) = key
+    earlier?.work == later?.work or (member_id == @user_id and later?.work.owner == @user_id)
+  })
+}

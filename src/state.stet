@@ -4,7 +4,7 @@ import server/members
 import server/saved_state
 import server/store
 import ./roles { Role }
-import ./rows { Puzzle, UserName }
+import ./rows { Puzzle, Solution, Standing, UserName }
 import ./rules
 
 pub type State {
@@ -13,9 +13,26 @@ pub type State {
 
   pub puzzles: store.Table<Text, Puzzle> = store.Table(),  // by id
   pub last_puzzle_number: Int = 0,
+
+  // By puzzle, member and attempt. A member's attempts at a puzzle are numbered from 1.
+  pub solutions: store.Table<(Text, Text, Int), Solution> = store.Table(),
 }
 
 pub State is store.Tables
+
+pub fn State.attempt_count(self, puzzle_id: Str, member_id: Str) -> Int {
+  @solutions.count_under((puzzle_id, member_id))
+}
+
+pub fn State.standing(self, puzzle_id: Str, member_id: Str) -> Standing {
+  attempt = @attempt_count(puzzle_id, member_id)
+  latest = @solutions.get((puzzle_id, member_id, attempt)) else return :untried
+  match latest.mark?.verdict {
+    none => :waiting
+    some(:not_yet) => :not_yet
+    some(:correct) => :solved
+  }
+}
 
 pub const database = saved_state.Database<State>.new()
 
@@ -37,12 +54,15 @@ pub State is saved_state.Stored {
   // has `stet prove` show that no mutation can break that rule. rules.stet spells them out.
   fn rules(before: State, after: State, edit tx: saved_state.Tx) {
     // A new table won't compile until it's listed here, as a reminder to give it a rule.
-    State { names: _, puzzles: _, last_puzzle_number: _ } = after
+    State { names: _, puzzles: _, last_puzzle_number: _, solutions: _ } = after
     change = rules.Change { before, after, user_id: tx.user_id, role: tx.role }
 
     tx.guard_rule("only a leader sets someone else's name", change.names_are_own())
 
     posting = tx.keeps_rule("only a leader changes puzzles", change.puzzles_are_by_leaders())
     proved require posting
+
+    own_work = tx.keeps_rule("only you write your solution", change.solutions_are_own())
+    proved require own_work
   }
 }

@@ -16,10 +16,18 @@ fn sample_puzzle() -> Puzzle {
   }
 }
 
-// Lea has posted a puzzle.
+fn solution_by(member_id: Str, answer: Str = "89") -> Solution {
+  Solution {
+    work: Private(member_id, rows.Work { answer, reasoning: "So." }),
+    sent_at: Moment.epoch(),
+  }
+}
+
+// Lea has posted a puzzle, and Ann's solution is waiting.
 fn sample_state() -> State {
   var sample = State {}
   sample.puzzles.insert("stairs", sample_puzzle())
+  sample.solutions.insert(("stairs", "ann", 1), solution_by("ann"))
   sample
 }
 
@@ -42,4 +50,13 @@ test "only a leader changes puzzles" {
   expect is_allowed("lea", leader, db => db.puzzles.put("more", sample_puzzle()))
   expect not is_allowed("ann", db => db.puzzles.put("more", sample_puzzle()))
   expect not is_allowed("ann", db => db.puzzles.remove("stairs"))
+}
+
+test "only you write your solution" {
+  key = ("stairs", "ann", each(1, 2))
+  expect is_allowed("ann", db => db.solutions.put(key, solution_by("ann", "55")))
+  expect not is_allowed("ann", db => db.solutions.put(key, solution_by("bo", "55")))
+  expect not is_allowed("bo", db => db.solutions.put(key, solution_by("bo", "55")))
+  expect not is_allowed("lea", leader, db => db.solutions.put(key, solution_by("ann", "55")))
+  expect not is_allowed("bo", db => db.solutions.remove(("stairs", "ann", 1)))
 }

@@ -3,13 +3,16 @@ import icons { Icon }
 import locale
 import ../../src/account
 import ../../src/puzzles { ShownPuzzle }
+import ../../src/solutions
 import ./heat { Paprikas }
 import ./layout { CircleLayout }
 import ./prose { Prose }
+import ./solution_panel { SolutionPanel }
 
 view PuzzleScreen(id: Text) at "/puzzles/{id}" in CircleLayout {
   live me = await Server.account.me()
   live puzzle = await Server.puzzles.one(id)
+  live attempts = await Server.solutions.mine(id)
 
   <title>{@puzzle.title}</title>
   <header>
@@ -19,6 +22,13 @@ view PuzzleScreen(id: Text) at "/puzzles/{id}" in CircleLayout {
     }
   </header>
   <div class="statement"><Prose text={@puzzle.statement}/></div>
+  if not @me.is_leader {
+    <SolutionPanel
+      puzzle_id={id}
+      attempts={@attempts}
+      may_send={@puzzle.standing is :untried | :not_yet}
+    />
+  }
 }
 
 view Heading(puzzle: ShownPuzzle) {

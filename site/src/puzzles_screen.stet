@@ -5,6 +5,7 @@ import ../../src/puzzles { ShownPuzzle }
 import ./heat { Paprikas }
 import ./layout { CircleLayout }
 import ./prose { Prose }
+import ./standing { StandingBadge }
 
 view PuzzlesScreen() at "/" in CircleLayout {
   live me = await Server.account.me()
@@ -30,6 +31,6 @@ view PuzzleCard(puzzle: ShownPuzzle) {
       <a href="/puzzles/{puzzle.id}">{puzzle.title}</a>
     </h2>
     <div class="preview"><Prose text={puzzle.statement}/></div>
-    <p class="facts"><Paprikas heat={puzzle.heat}/></p>
+    <p class="facts"><Paprikas heat={puzzle.heat}/> <StandingBadge standing={puzzle.standing}/></p>
   </li>
 }

@@ -1,0 +1,64 @@
+// A member sends the leaders a solution, and can revise it until it's marked.
+import calls { Edit }
+import server/backend { Tx, User }
+import server/private_rows { Private }
+import ./access
+import ./account
+import ./rows { Mark, Solution, Verdict, Work }
+import ./state { State }
+
+pub data ShownMark { verdict: Verdict, comment: Text, marker: Text }
+pub data ShownSolution { key attempt: Int, work: Work, sent_at: Moment, mark: ShownMark? }
+
+// The first attempt comes first.
+export query mine(user: User, db: State, puzzle_id: Text) -> List<ShownSolution> {
+  attempts(db, user, puzzle_id, user.id)
+}
+
+pub fn attempts(db: State, user: User, puzzle_id: Str, member_id: Str) -> List<ShownSolution> {
+  db.solutions.all().under((puzzle_id, member_id)).to_list().map(((key, solution)) => {
+    ShownSolution {
+      attempt: key.2,
+      work: access.solution_part(user, solution.work),
+      sent_at: solution.sent_at,
+      mark: solution.mark.map(mark => shown_mark(db, user, mark)),
+    }
+  })
+}
+
+fn shown_mark(db: State, user: User, mark: Mark) -> ShownMark {
+  ShownMark {
+    verdict: mark.verdict,
+    comment: access.solution_part(user, mark.comment),
+    marker: account.name_of(db, mark.marked_by),
+  }
+}
+
+export mutation send(user: User, edit db: State, edit tx: Tx, puzzle_id: Text, work: Work) {
+  access.check_still_solving(db, user, puzzle_id)
+  if db.standing(puzzle_id, user.id) is :waiting {
+    fail calls.invalid("Your last solution is still waiting to be marked. You can revise that one.")
+  }
+
+  attempt = db.attempt_count(puzzle_id, user.id) + 1
+  solution = Solution { work: Private(user.id, work), sent_at: tx.now }
+  db.solutions.insert((puzzle_id, user.id, attempt), solution)
+}
+
+export mutation revise(
+  user: User,
+  edit db: State,
+  puzzle_id: Text,
+  attempt: Int,
+  change: Edit<Work>,
+) -> Work {
+  var saved = access.solution(db, user, puzzle_id, user.id, attempt)
+  if saved.mark is not none {
+    fail calls.invalid("This solution has been marked, so it can't be changed any more.")
+  }
+
+  work = change.over(access.solution_part(user, saved.work))
+  saved.work = Private(user.id, work)
+  db.solutions.put((puzzle_id, user.id, attempt), saved)
+  work
+}

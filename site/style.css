@@ -13,6 +13,17 @@
 .numeral { color: var(--primary-text) }
 .sheet { max-width: 46rem }
 
+.count {
+  min-width: 1.25rem;
+  padding-inline: 0.35rem;
+  border-radius: 1rem;
+  background: var(--primary);
+  color: var(--primary-foreground);
+  font-size: 0.75rem;
+  line-height: 1.25rem;
+  text-align: center;
+}
+
 /* A line of small facts about the thing above it. */
 .facts {
   display: flex;
@@ -39,3 +50,32 @@
 .sign-in-again > .row { order: -1 }
 .sign-in-again::backdrop { background: var(--background) }
 fieldset[name=code] { display: contents }
+
+/* A list beside the item that's open. A phone shows one or the other. */
+.inbox { display: grid; grid-template-columns: 19rem minmax(0, 1fr); gap: 2rem; align-items: start }
+.inbox ul { display: grid; gap: 0.25rem; padding: 0; list-style: none }
+.inbox ul:empty, .inbox .back { display: none }
+
+.inbox li a {
+  display: grid;
+  grid-template-columns: minmax(0, 1fr) auto;
+  align-items: center;
+  gap: 0.1rem 0.5rem;
+  padding: 0.6rem 0.75rem;
+  border: 1px solid var(--border);
+  border-radius: var(--radius);
+  color: inherit;
+  text-decoration: none;
+}
+
+.inbox li a:hover { background: var(--paper) }
+.inbox li a[aria-current] { border-color: var(--primary); background: var(--paper) }
+.inbox li :is(p, small) { color: var(--muted-foreground) }
+.inbox li p { grid-column: 1 / -1; overflow: hidden; text-overflow: ellipsis; white-space: nowrap }
+.back { display: inline-flex; align-items: center; gap: 0.3rem; text-decoration: none }
+
+@media (width < 50rem) {
+  .inbox { grid-template-columns: minmax(0, 1fr) }
+  .inbox.is-open > :first-child, .inbox:not(.is-open) > article { display: none }
+  .inbox .back { display: inline-flex }
+}

@@ -1,11 +1,11 @@
 // Who may see and do what. Queries and mutations get their rows from these functions, and don't
 // test the user themselves.
 import calls
-import server/backend { Staff, User }
+import server/backend { Staff, Tx, User }
 import server/private_rows { Private }
 import ./roles
 import ./rows { AnswerKey, Puzzle, Solution }
-import ./state { State }
+import ./state { SolutionKey, State }
 
 // ## Puzzles
 
@@ -26,11 +26,23 @@ pub fn check_still_solving(db: State, user: User, puzzle_id: Str) {
   if roles.is_leader(user.role) {
     fail calls.forbidden("Leaders count as having solved every puzzle.")
   }
+
+  if db.solvers.has((puzzle_id, user.id)) {
+    fail calls.invalid("You've already solved this puzzle.")
+  }
 }
 
-pub fn solution(db: State, user: User, puzzle_id: Str, member_id: Str, attempt: Int) -> Solution {
-  if member_id != user.id and not roles.is_leader(user.role) { fail no_solution() }
-  db.solutions.get((puzzle_id, member_id, attempt)) else fail no_solution()
+pub fn own_solution(db: State, user: User, puzzle_id: Str, attempt: Int) -> Solution {
+  db.solutions.get((puzzle_id, user.id, attempt)) else fail no_solution()
+}
+
+pub fn solution_to_mark(db: State, _leader: Staff, tx: Tx, key: SolutionKey) -> Solution {
+  (_, member_id, _) = key
+  if member_id == tx.user_id {
+    fail calls.forbidden("Another leader has to mark your own solution.")
+  }
+
+  db.solutions.get(key) else fail no_solution()
 }
 
 // Reads a solution's work, or the comment on it.

@@ -4,6 +4,7 @@ import server/scenarios { TestClient, anonymous }
 import server/two_worlds
 import ./account { joined, signed_in }
 import ./main { play }
+import ./marking { mark_newest }
 import ./people { invited }
 import ./posting { posted }
 import ./solutions { hand_in, work }
@@ -53,7 +54,7 @@ fn set_up_users(name: Str) -> Customer {
   Customer {
     people: [user],
     staff: [copy admin, copy clerk],  // They may see every user's data.
-    staff_only: ["/_calls/people/*", "/_calls/posting/*"],
+    staff_only: ["/_calls/marking/*", "/_calls/people/*", "/_calls/posting/*"],
     refused: [(signed_out, "/_calls/account/me"), (clerk, only_for_admins)],
     leavers: [(leaver, admin.new_call(Server.people.set_disabled(leaver_id, true)))],
   }
@@ -64,4 +65,5 @@ fn take_part(member: TestClient, leader: TestClient, name: Str) {
   puzzle_id = posted(leader)
   hand_in(member, puzzle_id, name)
   _ = member.send(Server.solutions.revise(puzzle_id, 1, Edit.of(work(name), work("{name}?"))))
+  mark_newest(leader, :correct, "Well done, {name}")
 }

@@ -14,6 +14,7 @@ pub data ShownPuzzle {
   poster: Text,
   posted_at: Moment,
   standing: Standing,
+  solvers: List<Text>,  // their names
 }
 
 // The newest comes first.
@@ -35,5 +36,6 @@ fn shown(db: State, user: User, id: Str, puzzle: Puzzle) -> ShownPuzzle {
     poster: account.name_of(db, puzzle.posted_by),
     posted_at: puzzle.posted_at,
     standing: db.standing(id, user.id),
+    solvers: db.solvers.all().under(id).keys().map(((_, solver)) => account.name_of(db, solver)),
   }
 }

@@ -22,3 +22,25 @@ pub fn Change.solutions_are_own(self) -> Bool {
     earlier?.work == later?.work or (member_id == @user_id and later?.work.owner == @user_id)
   })
 }
+
+pub fn Change.marks_are_by_leaders(self) -> Bool {
+  @after.solutions.all_changes(@before.solutions, (key, _, later) => {
+    (_, member_id, _) = key
+    mark = later?.mark else return true
+    @is_by_leader() and member_id != @user_id and mark.comment.owner == member_id
+  })
+}
+
+pub fn Change.marks_are_final(self) -> Bool {
+  @after.solutions.all_old_rows(@before.solutions, solution => solution.mark is none)
+}
+
+// A solver's row is never edited or removed, so a puzzle stays solved.
+pub fn Change.solvers_were_marked(self) -> Bool {
+  @after.solvers.all_changes(@before.solvers, (key, earlier, later) => {
+    (puzzle_id, member_id) = key
+    earlier is none
+      and later is some(attempt)
+      and @after.solutions.get((puzzle_id, member_id, attempt))?.mark?.verdict == :correct
+  })
+}

@@ -52,7 +52,7 @@ export mutation revise(
   attempt: Int,
   change: Edit<Work>,
 ) -> Work {
-  var saved = access.solution(db, user, puzzle_id, user.id, attempt)
+  var saved = access.own_solution(db, user, puzzle_id, attempt)
   if saved.mark is not none {
     fail calls.invalid("This solution has been marked, so it can't be changed any more.")
   }

@@ -7,6 +7,20 @@ import ./roles { Role }
 import ./rows { Puzzle, Solution, Standing, UserName }
 import ./rules
 
+// A puzzle, a member and an attempt. A member's attempts at a puzzle are numbered from 1.
+pub type SolutionKey = (Text, Text, Int)
+
+pub data SolutionIndexes { waiting: store.Index<Moment>, marked: store.Index<Moment> }
+
+pub SolutionIndexes is store.Indexes<SolutionKey, Solution> {
+  fn add_keys(edit self, _key: SolutionKey, solution: Solution) {
+    match solution.mark {
+      some(mark) => @marked.add(mark.marked_at)
+      none => @waiting.add(solution.sent_at)
+    }
+  }
+}
+
 pub type State {
   // By user id. Others are shown these, and not email addresses.
   pub names: store.Table<Text, UserName> = store.Table(),
@@ -14,8 +28,11 @@ pub type State {
   pub puzzles: store.Table<Text, Puzzle> = store.Table(),  // by id
   pub last_puzzle_number: Int = 0,
 
-  // By puzzle, member and attempt. A member's attempts at a puzzle are numbered from 1.
-  pub solutions: store.Table<(Text, Text, Int), Solution> = store.Table(),
+  pub solutions: store.Table<SolutionKey, Solution, store.InMemory, SolutionIndexes> =
+    store.Table(),
+
+  // The attempt that was marked correct, by puzzle and member.
+  pub solvers: store.Table<(Text, Text), Int> = store.Table(),
 }
 
 pub State is store.Tables
@@ -54,7 +71,7 @@ pub State is saved_state.Stored {
   // has `stet prove` show that no mutation can break that rule. rules.stet spells them out.
   fn rules(before: State, after: State, edit tx: saved_state.Tx) {
     // A new table won't compile until it's listed here, as a reminder to give it a rule.
-    State { names: _, puzzles: _, last_puzzle_number: _, solutions: _ } = after
+    State { names: _, puzzles: _, last_puzzle_number: _, solutions: _, solvers: _ } = after
     change = rules.Change { before, after, user_id: tx.user_id, role: tx.role }
 
     tx.guard_rule("only a leader sets someone else's name", change.names_are_own())
@@ -64,5 +81,14 @@ pub State is saved_state.Stored {
 
     own_work = tx.keeps_rule("only you write your solution", change.solutions_are_own())
     proved require own_work
+
+    marking = tx.keeps_rule("only a leader marks, and not their own", change.marks_are_by_leaders())
+    proved require marking
+
+    final_marks = tx.keeps_rule("a marked solution never changes", change.marks_are_final())
+    proved require final_marks
+
+    solving = tx.keeps_rule("only a correct mark makes a solver", change.solvers_were_marked())
+    proved require solving
   }
 }

@@ -23,11 +23,24 @@ fn solution_by(member_id: Str, answer: Str = "89") -> Solution {
   }
 }
 
-// Lea has posted a puzzle, and Ann's solution is waiting.
+fn put_mark(edit db: State, member_id: Str, verdict: rows.Verdict) {
+  mark = rows.Mark {
+    verdict,
+    comment: Private(member_id, ""),
+    marked_by: "lea",
+    marked_at: Moment.epoch(),
+  }
+
+  db.solutions.put(("stairs", member_id, 1), Solution { ..solution_by(member_id), mark })
+}
+
+// Lea has posted a puzzle. Ann's solution is waiting, and Cy has solved it.
 fn sample_state() -> State {
   var sample = State {}
   sample.puzzles.insert("stairs", sample_puzzle())
   sample.solutions.insert(("stairs", "ann", 1), solution_by("ann"))
+  put_mark(edit sample, "cy", :correct)
+  sample.solvers.insert(("stairs", "cy"), 1)
   sample
 }
 
@@ -59,4 +72,27 @@ test "only you write your solution" {
   expect not is_allowed("bo", db => db.solutions.put(key, solution_by("bo", "55")))
   expect not is_allowed("lea", leader, db => db.solutions.put(key, solution_by("ann", "55")))
   expect not is_allowed("bo", db => db.solutions.remove(("stairs", "ann", 1)))
+}
+
+test "only a leader marks, and not their own" {
+  expect is_allowed("lea", leader, db => put_mark(edit db, "ann", :not_yet))
+  expect not is_allowed(each("ann", "cy"), db => put_mark(edit db, "ann", :correct))
+  expect not is_allowed("ann", leader, db => put_mark(edit db, "ann", :correct))
+}
+
+test "a marked solution never changes" {
+  expect not is_allowed("lea", leader, db => put_mark(edit db, "cy", :not_yet))
+  expect not is_allowed("cy", db => db.solutions.put(("stairs", "cy", 1), solution_by("cy", "1")))
+}
+
+test "only a correct mark makes a solver" {
+  verdict = each(rows.Verdict.correct, rows.Verdict.not_yet)
+  is_saved = is_allowed("lea", leader, db => {
+    put_mark(edit db, "ann", verdict)
+    db.solvers.put(("stairs", "ann"), 1)
+  })
+
+  expect is_saved == (verdict is :correct)
+  expect not is_allowed("ann", db => db.solvers.put(("stairs", "ann"), 1))
+  expect not is_allowed("lea", leader, db => db.solvers.remove(("stairs", "cy")))
 }

@@ -2,8 +2,9 @@
 // import that file here.
 import calls { CallError }
 import site
-import ./layout { Layout }
 import ./account_screen
+import ./layout { Layout }
+import ./marking_screens
 import ./people_screen
 import ./posting_screens
 import ./puzzle_screen

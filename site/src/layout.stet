@@ -6,6 +6,7 @@ import widgets/dialog
 import widgets/menus
 import widgets/toasts
 import ../../src/account
+import ../../src/marking
 import ./sign_in { SignInAgain }
 
 // Goes around every screen.
@@ -42,6 +43,7 @@ pub view CircleLayout(children: view()) in Layout {
           "Puzzles"
         </a>
         if @me.is_leader {
+          <MarkingLink aria-current={if @section == "marking" { "page" }}/>
           <a href="/people" aria-current={if @section == "people" { "page" }}>
             <Icon name={icons.users}/>
             "People"
@@ -52,6 +54,19 @@ pub view CircleLayout(children: view()) in Layout {
     </header>
     <main class="flow">children()</main>
   </div>
+}
+
+view MarkingLink(...a) {
+  live waiting = Server.marking.waiting_count()
+
+  <a href="/marking" ...>
+    <Icon name={icons.clipboard_check}/>"Marking" <Count of={@waiting else 0}/>
+  </a>
+}
+
+// How many things are waiting for someone, if any are.
+view Count(of: Int) {
+  if of > 0 { <span class="count">{of}</span> }
 }
 
 view AccountMenu(name: Str) {

@@ -37,6 +37,7 @@ view Heading(puzzle: ShownPuzzle) {
     <p class="facts">
       <Paprikas heat={puzzle.heat}/>
       <span>"Posted by {puzzle.poster} on {locale.moment_date(puzzle.posted_at)}"</span>
+      if not puzzle.solvers.is_empty() { <span>"Solved by {locale.list(puzzle.solvers)}"</span> }
     </p>
   </hgroup>
 }

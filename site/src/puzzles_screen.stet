@@ -31,6 +31,16 @@ view PuzzleCard(puzzle: ShownPuzzle) {
       <a href="/puzzles/{puzzle.id}">{puzzle.title}</a>
     </h2>
     <div class="preview"><Prose text={puzzle.statement}/></div>
-    <p class="facts"><Paprikas heat={puzzle.heat}/> <StandingBadge standing={puzzle.standing}/></p>
+    <p class="facts">
+      <Paprikas heat={puzzle.heat}/>
+      <span>
+        if puzzle.solvers.is_empty() {
+          "Not solved yet"
+        } else {
+          "{puzzle.solvers.size.with_noun("solver", "solvers")}"
+        }
+      </span>
+      <StandingBadge standing={puzzle.standing}/>
+    </p>
   </li>
 }

@@ -7,6 +7,7 @@
   --font-book: Charter, "Bitstream Charter", "Sitka Text", Cambria, Georgia, "Liberation Serif", serif;
   --font-heading: var(--font-book);
   --paper: light-dark(#fbf6ec, #241f1b);
+  --wood: light-dark(#e0c398, #b8966a);
 }
 
 .brand { font-family: var(--font-book); font-size: 1.15rem }

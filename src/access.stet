@@ -4,7 +4,7 @@ import calls
 import server/backend { Staff, Tx, User }
 import server/private_rows { Private }
 import ./roles
-import ./rows { AnswerKey, Puzzle, Solution }
+import ./rows { AnswerKey, Hint, HintText, Puzzle, Solution }
 import ./state { SolutionKey, State }
 
 // ## Puzzles
@@ -54,3 +54,47 @@ pub fn solution_part<T: Copy + Owned>(user: User, part: Private<T>) -> T {
 }
 
 fn no_solution() -> calls.CallError { calls.not_found("There's no such solution.") }
+
+// ## Hints
+
+pub fn has_solved(db: State, user: User, puzzle_id: Str) -> Bool {
+  roles.is_leader(user.role) or db.solvers.has((puzzle_id, user.id))
+}
+
+pub fn check_solver(db: State, tx: Tx, puzzle_id: Str) {
+  _ = puzzle(db, puzzle_id)
+  if not (roles.is_leader(tx.role) or db.solvers.has((puzzle_id, tx.user_id))) {
+    fail calls.forbidden("You can write and compare hints once you've solved the puzzle.")
+  }
+}
+
+// Anyone may have the row, since its words can only be read with `hint_text`.
+pub fn hint(db: State, id: Str) -> Hint {
+  db.hints.get(id) else fail calls.not_found("There's no such hint.")
+}
+
+pub fn hint_text(db: State, user: User, id: Str) -> HintText {
+  claim succeeds
+    == (db.hints.row(id) is some(asked)
+      and (user.role >= roles.Role.leader.rank()
+        or db.solvers.has((asked.puzzle_id, user.id))
+        or asked.author_id == user.id))
+
+  saved = hint(db, id)
+  if not (has_solved(db, user, saved.puzzle_id) or saved.author_id == user.id) {
+    fail calls.forbidden("You haven't opened that hint.")
+  }
+
+  saved.text.read(private_rows.read_as(saved.text.owner)) else never
+}
+
+// Returns why this user may not reword the hint, or none if they may.
+pub fn reword_refusal(user_id: Str, saved: Hint) -> Str? {
+  if saved.author_id != user_id { return "Only its author can reword a hint." }
+  if saved.is_withdrawn { return "This hint has been withdrawn." }
+  none
+}
+
+pub fn may_withdraw(user_id: Str, role: Int, saved: Hint) -> Bool {
+  saved.author_id == user_id or roles.is_leader(role)
+}

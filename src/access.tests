@@ -1,8 +1,9 @@
-import calls { Edit }
+import calls { Edit, Seen }
 import server/access_test { Customer }
 import server/scenarios { TestClient, anonymous }
 import server/two_worlds
 import ./account { joined, signed_in }
+import ./hints { written }
 import ./main { play }
 import ./marking { mark_newest }
 import ./people { invited }
@@ -66,4 +67,7 @@ fn take_part(member: TestClient, leader: TestClient, name: Str) {
   hand_in(member, puzzle_id, name)
   _ = member.send(Server.solutions.revise(puzzle_id, 1, Edit.of(work(name), work("{name}?"))))
   mark_newest(leader, :correct, "Well done, {name}")
+  hint = written(member, puzzle_id, "A hint by {name}")
+  _ = member.send(Server.hints.reword(hint.id, Edit.of(hint.text, "A nudge by {name}")))
+  member.send(Server.hints.withdraw(Seen.of(written(member, puzzle_id, "A slip by {name}"))))
 }

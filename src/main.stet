@@ -19,7 +19,11 @@ import ./state { database }
 
 // Only these functions can look inside what's private, and each has a claim about whom it does that
 // for. This doesn't cover a copy of what they return.
-claim never uses private_rows.read_as except [access.answer_key, access.solution_part]
+claim never uses private_rows.read_as except [
+  access.answer_key,
+  access.solution_part,
+  access.hint_text,
+]
 
 fn main() {
   system.private_file_modes()  // so that this machine's other users can't read what it saves

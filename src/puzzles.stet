@@ -13,6 +13,7 @@ pub data ShownPuzzle {
   heat: Heat,
   poster: Text,
   posted_at: Moment,
+  hint_count: Int,
   standing: Standing,
   solvers: List<Text>,  // their names
 }
@@ -35,6 +36,7 @@ fn shown(db: State, user: User, id: Str, puzzle: Puzzle) -> ShownPuzzle {
     heat: puzzle.heat,
     poster: account.name_of(db, puzzle.posted_by),
     posted_at: puzzle.posted_at,
+    hint_count: db.rungs(id).size,
     standing: db.standing(id, user.id),
     solvers: db.solvers.all().under(id).keys().map(((_, solver)) => account.name_of(db, solver)),
   }

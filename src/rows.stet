@@ -49,3 +49,15 @@ pub data Solution { work: Private<Work>, sent_at: Moment, mark: Mark? = none }
 
 // How a member's latest solution to a puzzle has fared.
 pub type Standing = untried | waiting | not_yet | solved
+
+// ## Hints
+
+pub type HintText = Text
+  where not it.is_blank() and it.char_count() <= 1_000, "Write a hint of up to 1,000 characters."
+
+pub data Hint {
+  puzzle_id: Text,
+  author_id: Text,
+  text: Private<HintText>,
+  is_withdrawn: Bool = false,
+}

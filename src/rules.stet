@@ -44,3 +44,27 @@ pub fn Change.solvers_were_marked(self) -> Bool {
       and @after.solutions.get((puzzle_id, member_id, attempt))?.mark?.verdict == :correct
   })
 }
+
+// ## Hints
+
+fn Change.is_by_solver(self, puzzle_id: Str) -> Bool {
+  @is_by_leader() or @before.solvers.has((puzzle_id, @user_id))
+}
+
+pub fn Change.hints_are_by_solvers(self) -> Bool {
+  @after.hints.all_new_values(
+    @before.hints,
+    hint => (hint.puzzle_id, hint.author_id),
+    ((puzzle_id, author_id)) => author_id == @user_id and @is_by_solver(puzzle_id),
+  )
+}
+
+// A hint is never removed or handed on. All that anyone else can do to it is a leader's withdrawal.
+pub fn Change.hints_stay_their_authors(self) -> Bool {
+  @after.hints.all_changes(@before.hints, (_, earlier, later) => {
+    was = earlier else return true
+    now = later else return false
+    (now.puzzle_id, now.author_id) == (was.puzzle_id, was.author_id)
+      and (was.author_id == @user_id or (@is_by_leader() and now.text == was.text))
+  })
+}

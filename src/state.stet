@@ -3,8 +3,9 @@
 import server/members
 import server/saved_state
 import server/store
+import ./ladder { Rung }
 import ./roles { Role }
-import ./rows { Puzzle, Solution, Standing, UserName }
+import ./rows { Hint, Puzzle, Solution, Standing, UserName }
 import ./rules
 
 // A puzzle, a member and an attempt. A member's attempts at a puzzle are numbered from 1.
@@ -21,6 +22,12 @@ pub SolutionIndexes is store.Indexes<SolutionKey, Solution> {
   }
 }
 
+pub data HintIndexes { puzzle: store.Index<Text> }
+
+pub HintIndexes is store.Indexes<Text, Hint> {
+  fn add_keys(edit self, _id: Text, hint: Hint) { @puzzle.add(hint.puzzle_id) }
+}
+
 pub type State {
   // By user id. Others are shown these, and not email addresses.
   pub names: store.Table<Text, UserName> = store.Table(),
@@ -33,6 +40,9 @@ pub type State {
 
   // The attempt that was marked correct, by puzzle and member.
   pub solvers: store.Table<(Text, Text), Int> = store.Table(),
+
+  // By id. A new id sorts after the earlier ones, which is how the ladder tells the older hint.
+  pub hints: store.Table<Text, Hint, store.InMemory, HintIndexes> = store.Table(),
 }
 
 pub State is store.Tables
@@ -49,6 +59,14 @@ pub fn State.standing(self, puzzle_id: Str, member_id: Str) -> Standing {
     some(:not_yet) => :not_yet
     some(:correct) => :solved
   }
+}
+
+// The hints that are on a puzzle's ladder, in no particular order.
+pub fn State.rungs(self, puzzle_id: Str) -> List<Rung> {
+  hints = @hints.all_with_key(it => it.puzzle, puzzle_id).to_list()
+  hints
+    .filter(((_, hint)) => not hint.is_withdrawn)
+    .map(((id, _)) => Rung { id, gave_more: 0, gave_less: 0 })
 }
 
 pub const database = saved_state.Database<State>.new()
@@ -71,7 +89,8 @@ pub State is saved_state.Stored {
   // has `stet prove` show that no mutation can break that rule. rules.stet spells them out.
   fn rules(before: State, after: State, edit tx: saved_state.Tx) {
     // A new table won't compile until it's listed here, as a reminder to give it a rule.
-    State { names: _, puzzles: _, last_puzzle_number: _, solutions: _, solvers: _ } = after
+    State { names: _, puzzles: _, last_puzzle_number: _, solutions: _, solvers: _, hints: _ } =
+      after
     change = rules.Change { before, after, user_id: tx.user_id, role: tx.role }
 
     tx.guard_rule("only a leader sets someone else's name", change.names_are_own())
@@ -90,5 +109,11 @@ pub State is saved_state.Stored {
 
     solving = tx.keeps_rule("only a correct mark makes a solver", change.solvers_were_marked())
     proved require solving
+
+    writing = tx.keeps_rule("only solvers write hints", change.hints_are_by_solvers())
+    proved require writing
+
+    hint_edits = tx.keeps_rule("a hint stays its author's", change.hints_stay_their_authors())
+    proved require hint_edits
   }
 }

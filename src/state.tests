@@ -34,13 +34,18 @@ fn put_mark(edit db: State, member_id: Str, verdict: rows.Verdict) {
   db.solutions.put(("stairs", member_id, 1), Solution { ..solution_by(member_id), mark })
 }
 
-// Lea has posted a puzzle. Ann's solution is waiting, and Cy has solved it.
+fn hint_by(author_id: Str, text: Str = "Start small.") -> Hint {
+  Hint { puzzle_id: "stairs", author_id, text: Private(author_id, rows.HintText(text)) }
+}
+
+// Lea has posted a puzzle. Ann's solution is waiting, and Cy has solved it and written hints.
 fn sample_state() -> State {
   var sample = State {}
   sample.puzzles.insert("stairs", sample_puzzle())
   sample.solutions.insert(("stairs", "ann", 1), solution_by("ann"))
   put_mark(edit sample, "cy", :correct)
   sample.solvers.insert(("stairs", "cy"), 1)
+  for id in ["a", "b", "c"] { sample.hints.insert(id, hint_by("cy")) }
   sample
 }
 
@@ -95,4 +100,29 @@ test "only a correct mark makes a solver" {
   expect is_saved == (verdict is :correct)
   expect not is_allowed("ann", db => db.solvers.put(("stairs", "ann"), 1))
   expect not is_allowed("lea", leader, db => db.solvers.remove(("stairs", "cy")))
+}
+
+test "only solvers write hints" {
+  expect is_allowed("cy", db => db.hints.put("new", hint_by("cy")))
+  expect is_allowed("lea", leader, db => db.hints.put("new", hint_by("lea")))
+  expect not is_allowed("ann", db => db.hints.put("new", hint_by("ann")))
+  expect not is_allowed("cy", db => db.hints.put("new", hint_by("ann")))
+  expect not is_allowed("cy", db => db.hints.put("new", Hint {
+    ..hint_by("cy"),
+    puzzle_id: "beads",
+  }))
+}
+
+test "a hint stays its author's" {
+  withdrawn = Hint { ..hint_by("cy"), is_withdrawn: true }
+  expect is_allowed("cy", db => db.hints.put("c", hint_by("cy", "Start smaller.")))
+  expect is_allowed("lea", leader, db => db.hints.put("c", withdrawn))
+  expect not is_allowed("ann", db => db.hints.put("c", withdrawn))
+  expect not is_allowed("lea", leader, db => db.hints.put("c", hint_by("cy", "Start smaller.")))
+  expect not is_allowed("lea", leader, db => db.hints.put("c", Hint {
+    ..hint_by("cy"),
+    author_id: "lea",
+  }))
+
+  expect not is_allowed("cy", db => db.hints.remove("c"))
 }

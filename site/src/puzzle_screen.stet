@@ -1,18 +1,31 @@
-// One puzzle.
+// One puzzle. What's below it depends on whether the member has solved it.
 import icons { Icon }
 import locale
+import widgets/tabs
 import ../../src/account
+import ../../src/hints
 import ../../src/puzzles { ShownPuzzle }
 import ../../src/solutions
 import ./heat { Paprikas }
+import ./ladder_panel { LadderPanel }
 import ./layout { CircleLayout }
 import ./prose { Prose }
 import ./solution_panel { SolutionPanel }
+
+table Part | label: Str {
+  ladder   | "Hint ladder"
+  own_work | "Your work"
+}
 
 view PuzzleScreen(id: Text) at "/puzzles/{id}" in CircleLayout {
   live me = await Server.account.me()
   live puzzle = await Server.puzzles.one(id)
   live attempts = await Server.solutions.mine(id)
+  live ladder = await Server.hints.all(id)
+  live parts = Part.all.filter(it => it is :ladder or not @attempts.is_empty())
+
+  // Someone whose solution is marked correct as they watch stays with it, to read the comment.
+  var part = if @ladder is none { Part.own_work } else { Part.ladder }
 
   <title>{@puzzle.title}</title>
   <header>
@@ -22,7 +35,23 @@ view PuzzleScreen(id: Text) at "/puzzles/{id}" in CircleLayout {
     }
   </header>
   <div class="statement"><Prose text={@puzzle.statement}/></div>
-  if not @me.is_leader {
+  if @ladder is some(ladder) {
+    <tabs.Tabs
+      id="parts"
+      aria-label="Parts"
+      items={@parts}
+      selected={@part}
+      on.select={@part = value}
+    >
+      view label(item) { "{item.label}" }
+    </tabs.Tabs>
+    <tabs.Panel id="parts">
+      match @part {
+        :ladder => <LadderPanel puzzle_id={id} ladder={ladder}/>
+        :own_work => <SolutionPanel puzzle_id={id} attempts={@attempts} may_send={false}/>
+      }
+    </tabs.Panel>
+  } else {
     <SolutionPanel
       puzzle_id={id}
       attempts={@attempts}

@@ -40,6 +40,7 @@ view PuzzleCard(puzzle: ShownPuzzle) {
           "{puzzle.solvers.size.with_noun("solver", "solvers")}"
         }
       </span>
+      <span>{puzzle.hint_count.with_noun("hint", "hints")}</span>
       <StandingBadge standing={puzzle.standing}/>
     </p>
   </li>

@@ -1,0 +1,116 @@
+// What a solver sees: every hint from the gentlest to the strongest, and a form for one more.
+import calls
+import editing { Draft }
+import widgets/dialog
+import widgets/toasts
+import ../../src/hints { Quote, ShownHint }
+import ../../src/rows { HintText }
+import ./prose { Prose, ProseField }
+
+pub view LadderPanel(puzzle_id: Text, ladder: List<ShownHint>) {
+  <div class="columns">
+    <section class="wide stack">
+      <h2>"From gentlest to strongest"</h2>
+      if ladder.is_empty() {
+        <p class="empty">"There are no hints yet. Write the first one."</p>
+      }
+      <ol class="ladder" tabindex="-1">
+        for hint in ladder key hint.quote.id { <RungRow hint={hint}/> }
+      </ol>
+    </section>
+    <section class="stack">
+      <NewHint puzzle_id={puzzle_id}/>
+    </section>
+  </div>
+}
+
+view RungRow(hint: ShownHint) {
+  live decision = calls.deciding_on(hint.quote)
+  var is_rewording = false
+
+  fn withdraw() {
+    is_sure = await dialog.confirm(
+      "Withdraw this hint?",
+      detail: "It leaves the ladder for good, but whoever has opened it keeps it.",
+      accept: "Withdraw",
+      is_destructive: true,
+    )
+    if is_sure { await Server.hints.withdraw(@decision.seen) }
+  }
+
+  <li>
+    <span class="step">{hint.place}</span>
+    <div class="card stack">
+      if @is_rewording {
+        <Reworder quote={hint.quote} on.close={@is_rewording = false}/>
+      } else {
+        <Prose text={hint.quote.text}/>
+        <div class="facts">
+          <span class="author">{hint.author}</span>
+          <span class="row end">
+            if hint.may_reword {
+              <button
+                class="link"
+                aria-label="Reword hint {hint.place}"
+                on.click={@is_rewording = true}
+              >
+                "Reword"
+              </button>
+            }
+            if hint.may_withdraw {
+              <button
+                class="link"
+                aria-label="Withdraw hint {hint.place}"
+                on.click={await withdraw()}
+              >
+                "Withdraw"
+              </button>
+            }
+          </span>
+        </div>
+      }
+    </div>
+  </li>
+}
+
+view Reworder(quote: Quote, on.close) {
+  var draft = Draft.of(quote.text)
+
+  <form
+    edits={edit @draft}
+    key={quote.id}
+    on.submit={
+      await Server.hints.reword(quote.id, form)
+      on.close()
+    }
+  >
+    <ProseField label="New wording" typed={@draft.text()} value={edit @draft} required autofocus/>
+    <footer>
+      <button type="button" on.click={on.close()}>"Cancel"</button>
+      <button class="primary">"Save"</button>
+    </footer>
+  </form>
+}
+
+view NewHint(puzzle_id: Text) {
+  var draft = Draft<HintText>.blank()
+
+  <h2>"Write a hint"</h2>
+  <form
+    edits={edit @draft}
+    key={puzzle_id}
+    on.submit={
+      _ = await Server.hints.write(puzzle_id, form)
+      form.reset()
+      toasts.show("Your hint stays at the end of the ladder until it's compared.", kind: :success)
+    }
+  >
+    <ProseField
+      label="What would have nudged you along?"
+      typed={@draft.text()}
+      value={edit @draft}
+      required
+    />
+    <footer><button>"Add hint"</button></footer>
+  </form>
+}

@@ -1,0 +1,75 @@
+// Solvers write hints, and see them all as a ladder.
+import calls { Edit, Seen }
+import server/backend { Tx, User }
+import server/private_rows { Private }
+import ./access
+import ./account
+import ./ladder { Rung }
+import ./rows { Hint, HintText }
+import ./state { State }
+
+// The words that a solver had in front of them when they decided something about a hint.
+pub data Quote { id: Text, text: HintText }
+
+pub data ShownHint { quote: Quote, place: Int, author: Text, may_reword: Bool, may_withdraw: Bool }
+
+// The gentlest comes first. This is none for a member who hasn't solved the puzzle.
+export query all(user: User, db: State, puzzle_id: Text) -> List<ShownHint>? {
+  _ = access.puzzle(db, puzzle_id)
+  if not access.has_solved(db, user, puzzle_id) { return none }
+  var hints = List<ShownHint>()
+  for i, rung in ladder.in_order(db.rungs(puzzle_id)) { hints.push(shown(db, user, rung, i + 1)) }
+  hints
+}
+
+fn shown(db: State, user: User, rung: Rung, place: Int) -> ShownHint {
+  hint = access.hint(db, rung.id)
+  ShownHint {
+    quote: quote(db, user, rung.id),
+    place,
+    author: account.name_of(db, hint.author_id),
+    may_reword: access.reword_refusal(user.id, hint) is none,
+    may_withdraw: access.may_withdraw(user.id, user.role, hint),
+  }
+}
+
+pub fn quote(db: State, user: User, id: Str) -> Quote {
+  Quote { id, text: access.hint_text(db, user, id) }
+}
+
+// Returns the new hint's id.
+export mutation write(edit db: State, edit tx: Tx, puzzle_id: Text, text: HintText) -> Text {
+  access.check_solver(db, tx, puzzle_id)
+  id = tx.new_id()
+  db.hints.insert(id, Hint { puzzle_id, author_id: tx.user_id, text: Private(tx.user_id, text) })
+  id
+}
+
+export mutation reword(
+  user: User,
+  edit db: State,
+  edit tx: Tx,
+  id: Text,
+  change: Edit<HintText>,
+) -> HintText {
+  var hint = access.hint(db, id)
+  if access.reword_refusal(tx.user_id, hint) is some(reason) { fail calls.forbidden(reason) }
+
+  text = change.over(access.hint_text(db, user, id))
+  hint.text = Private(hint.author_id, text)
+  db.hints.put(id, hint)
+  text
+}
+
+// Takes a hint off the ladder. It isn't deleted, since those who have opened it keep it.
+export mutation withdraw(user: User, edit db: State, edit tx: Tx, seen: Seen<Quote>) {
+  id = seen.value.id
+  var hint = access.hint(db, id)
+  if not access.may_withdraw(tx.user_id, tx.role, hint) {
+    fail calls.forbidden("Only its author or a leader can withdraw a hint.")
+  }
+
+  seen.check_unchanged(quote(db, user, id))
+  hint.is_withdrawn = true
+  db.hints.put(id, hint)
+}

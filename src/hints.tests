@@ -1,0 +1,75 @@
+import test_tabs { css }
+import server/scenarios { TestClient }
+import ./account { joined, signed_in }
+import ./main { play }
+import ./marking { mark_newest, solve }
+import ./posting { posted }
+import ./solutions { hand_in }
+
+with scenarios
+
+pub fn written(solver: TestClient, puzzle_id: Str, text: HintText) -> Quote {
+  Quote { id: solver.send(Server.hints.write(puzzle_id, text)), text }
+}
+
+pub fn ladder_texts(solver: TestClient, puzzle_id: Str) -> List<Text> {
+  ladder = solver.send(Server.hints.all(puzzle_id)) else panic("they haven't solved it")
+  ladder.map(hint => Text(hint.quote.text))
+}
+
+test "a solver writes hints, rewords one and withdraws another" with test_tabs {
+  play(() => {
+    (leader, ann) = (signed_in("admin"), joined("ann"))
+    id = posted(leader)
+    solve(ann, leader, id)
+    tab = ann.open_tab("/puzzles/{id}")
+    expect tab.is_visible("There are no hints yet. Write the first one.")
+    _ = written(leader, id, "Try three stairs.")
+    for text in ["Look at the lsat step.", "It's 89."] {
+      tab.type("What would have nudged you along?", text)
+      tab.click("Add hint")
+    }
+
+    expect not tab.is_visible("Reword hint 1") and not tab.is_visible("Withdraw hint 1")
+    tab.click("Reword hint 2")
+    tab.type("New wording", "Look at the last step.")
+    tab.click("Save")
+    tab.click("Withdraw hint 3")
+    tab.click("Withdraw")
+    expect tab.texts(css(".ladder .prose")) == ["Try three stairs.", "Look at the last step."]
+    expect tab.texts(css(".ladder .author")) == ["Admin", "ann"]
+    tab.click("Puzzles")
+    expect tab.is_visible("2 hints")
+  })
+}
+
+test "nobody writes or lists hints until their solution to that puzzle is marked correct" {
+  play(() => {
+    (leader, ann) = (signed_in("admin"), joined("ann"))
+    (id, other_id) = (posted(leader), posted(leader, "Beads"))
+    _ = written(leader, id, "Try three stairs.")
+    solve(ann, leader, other_id)
+    hand_in(ann, id)
+    if each(true, false) { mark_newest(leader, :not_yet) }
+    expect written(ann, id, "Guess.") fails e and e.message.contains("once you've solved")
+    expect ann.send(Server.hints.all(id)) is none
+  })
+}
+
+test "only its author rewords a hint, and only they or a leader withdraw it" {
+  play(() => {
+    (leader, ann, bo) = (signed_in("admin"), joined("ann"), joined("bo"))
+    id = posted(leader)
+    solve(ann, leader, id)
+    solve(bo, leader, id)
+    hint = written(ann, id, "Try three stairs.")
+    rewording = Server.hints.reword(hint.id, Edit.of(hint.text, "Give up."))
+    expect bo.send(rewording) fails e and e.kind is :forbidden
+    expect leader.send(rewording) fails e and e.kind is :forbidden
+    expect bo.send(Server.hints.withdraw(Seen.of(hint))) fails e and e.kind is :forbidden
+
+    leader.send(Server.hints.withdraw(Seen.of(hint)))
+    expect ladder_texts(ann, id).is_empty()
+    expect ann.send(rewording) fails e and e.message == "This hint has been withdrawn."
+  })
+}

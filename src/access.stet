@@ -89,9 +89,13 @@ pub fn hint_text(db: State, user: User, id: Str) -> HintText {
 }
 
 // Returns why this user may not reword the hint, or none if they may.
-pub fn reword_refusal(user_id: Str, saved: Hint) -> Str? {
+pub fn reword_refusal(db: State, user_id: Str, id: Str, saved: Hint) -> Str? {
   if saved.author_id != user_id { return "Only its author can reword a hint." }
   if saved.is_withdrawn { return "This hint has been withdrawn." }
+  if db.rung(id).comparisons() > 0 {
+    return "This hint has been compared, so it can't be reworded. You can withdraw it and write another."
+  }
+
   none
 }
 

@@ -3,6 +3,7 @@ import server/access_test { Customer }
 import server/scenarios { TestClient, anonymous }
 import server/two_worlds
 import ./account { joined, signed_in }
+import ./comparing { Choice, judged }
 import ./hints { written }
 import ./main { play }
 import ./marking { mark_newest }
@@ -70,4 +71,8 @@ fn take_part(member: TestClient, leader: TestClient, name: Str) {
   hint = written(member, puzzle_id, "A hint by {name}")
   _ = member.send(Server.hints.reword(hint.id, Edit.of(hint.text, "A nudge by {name}")))
   member.send(Server.hints.withdraw(Seen.of(written(member, puzzle_id, "A slip by {name}"))))
+  [a, b, c] = ["A", "B", "C"].map(text => written(leader, puzzle_id, text)) else never
+  judged(member, puzzle_id, b, a)
+  judged(member, puzzle_id, c, a)
+  member.send(Server.comparing.take_back(puzzle_id, Choice { gave_more: c.id, gave_less: a.id }))
 }

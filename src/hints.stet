@@ -11,7 +11,15 @@ import ./state { State }
 // The words that a solver had in front of them when they decided something about a hint.
 pub data Quote { id: Text, text: HintText }
 
-pub data ShownHint { quote: Quote, place: Int, author: Text, may_reword: Bool, may_withdraw: Bool }
+pub data ShownHint {
+  quote: Quote,
+  place: Int,
+  author: Text,
+  gave_more: Int,
+  comparisons: Int,
+  may_reword: Bool,
+  may_withdraw: Bool,
+}
 
 // The gentlest comes first. This is none for a member who hasn't solved the puzzle.
 export query all(user: User, db: State, puzzle_id: Text) -> List<ShownHint>? {
@@ -28,7 +36,9 @@ fn shown(db: State, user: User, rung: Rung, place: Int) -> ShownHint {
     quote: quote(db, user, rung.id),
     place,
     author: account.name_of(db, hint.author_id),
-    may_reword: access.reword_refusal(user.id, hint) is none,
+    gave_more: rung.gave_more,
+    comparisons: rung.comparisons(),
+    may_reword: access.reword_refusal(db, user.id, rung.id, hint) is none,
     may_withdraw: access.may_withdraw(user.id, user.role, hint),
   }
 }
@@ -53,7 +63,9 @@ export mutation reword(
   change: Edit<HintText>,
 ) -> HintText {
   var hint = access.hint(db, id)
-  if access.reword_refusal(tx.user_id, hint) is some(reason) { fail calls.forbidden(reason) }
+  if access.reword_refusal(db, tx.user_id, id, hint) is some(reason) {
+    fail calls.forbidden(reason)
+  }
 
   text = change.over(access.hint_text(db, user, id))
   hint.text = Private(hint.author_id, text)

@@ -3,6 +3,7 @@ import server/backend
 import server/http
 import ./account
 import ./account_mail
+import ./comparing
 import ./hints
 import ./marking
 import ./people
@@ -23,6 +24,7 @@ pub fn config() -> http.Config {
 pub fn add(edit router: backend.Router) {
   account.add_routes(edit router)
   puzzles.add_routes(edit router)
+  comparing.add_routes(edit router)
   hints.add_routes(edit router)
   marking.add_routes(edit router)
   people.add_routes(edit router)

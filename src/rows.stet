@@ -61,3 +61,6 @@ pub data Hint {
   text: Private<HintText>,
   is_withdrawn: Bool = false,
 }
+
+// One solver's say on a pair of hints, by their ids.
+pub data Judgment { gave_more: Text, gave_less: Text }

@@ -1,5 +1,6 @@
 // What each rule in `State.rules` means. Each looks only at the rows that a change has touched.
 import ./roles
+import ./rows { Judgment }
 import ./state { State }
 
 pub data Change { before: read State, after: read State, user_id: Text, role: Int }
@@ -66,5 +67,32 @@ pub fn Change.hints_stay_their_authors(self) -> Bool {
     now = later else return false
     (now.puzzle_id, now.author_id) == (was.puzzle_id, was.author_id)
       and (was.author_id == @user_id or (@is_by_leader() and now.text == was.text))
+  })
+}
+
+pub fn Change.used_hints_keep_their_words(self) -> Bool {
+  @after.hints.all_changes(@before.hints, (id, earlier, later) => {
+    earlier is none or earlier?.text == later?.text or @before.rung(id).comparisons() == 0
+  })
+}
+
+// ## Judgments
+
+pub fn Change.judgments_are_by_solvers(self) -> Bool {
+  @after.judgments.all_changes(@before.judgments, (key, _, _) => {
+    (puzzle_id, judge_id, _, _) = key
+    judge_id == @user_id and @is_by_solver(puzzle_id)
+  })
+}
+
+// A judgment is about the two hints in its key, which are that puzzle's and are in order.
+pub fn Change.judgments_are_of_pairs(self) -> Bool {
+  @after.judgments.all_changes(@before.judgments, (key, _, later) => {
+    (puzzle_id, _, older, newer) = key
+    Judgment { gave_more, gave_less } = later else return true
+    older < newer
+      and ((gave_more, gave_less) == (older, newer) or (gave_more, gave_less) == (newer, older))
+      and @after.hints.get(older)?.puzzle_id == puzzle_id
+      and @after.hints.get(newer)?.puzzle_id == puzzle_id
   })
 }

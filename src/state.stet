@@ -5,7 +5,7 @@ import server/saved_state
 import server/store
 import ./ladder { Rung }
 import ./roles { Role }
-import ./rows { Hint, Puzzle, Solution, Standing, UserName }
+import ./rows { Hint, Judgment, Puzzle, Solution, Standing, UserName }
 import ./rules
 
 // A puzzle, a member and an attempt. A member's attempts at a puzzle are numbered from 1.
@@ -28,6 +28,28 @@ pub HintIndexes is store.Indexes<Text, Hint> {
   fn add_keys(edit self, _id: Text, hint: Hint) { @puzzle.add(hint.puzzle_id) }
 }
 
+// A puzzle, a judge, the older hint and the newer one.
+pub type JudgmentKey = (Text, Text, Text, Text)
+
+// A pair has the same key whichever way it's judged, so each judge has only one say on it.
+pub fn judgment_key(puzzle_id: Str, judge_id: Str, judgment: Judgment) -> JudgmentKey {
+  Judgment { gave_more, gave_less } = judgment
+  if gave_more < gave_less {
+    (puzzle_id, judge_id, gave_more, gave_less)
+  } else {
+    (puzzle_id, judge_id, gave_less, gave_more)
+  }
+}
+
+pub data JudgmentIndexes { gave_more: store.Index<Text>, gave_less: store.Index<Text> }
+
+pub JudgmentIndexes is store.Indexes<JudgmentKey, Judgment> {
+  fn add_keys(edit self, _key: JudgmentKey, judgment: Judgment) {
+    @gave_more.add(judgment.gave_more)
+    @gave_less.add(judgment.gave_less)
+  }
+}
+
 pub type State {
   // By user id. Others are shown these, and not email addresses.
   pub names: store.Table<Text, UserName> = store.Table(),
@@ -43,6 +65,9 @@ pub type State {
 
   // By id. A new id sorts after the earlier ones, which is how the ladder tells the older hint.
   pub hints: store.Table<Text, Hint, store.InMemory, HintIndexes> = store.Table(),
+
+  pub judgments: store.Table<JudgmentKey, Judgment, store.InMemory, JudgmentIndexes> =
+    store.Table(),
 }
 
 pub State is store.Tables
@@ -64,9 +89,15 @@ pub fn State.standing(self, puzzle_id: Str, member_id: Str) -> Standing {
 // The hints that are on a puzzle's ladder, in no particular order.
 pub fn State.rungs(self, puzzle_id: Str) -> List<Rung> {
   hints = @hints.all_with_key(it => it.puzzle, puzzle_id).to_list()
-  hints
-    .filter(((_, hint)) => not hint.is_withdrawn)
-    .map(((id, _)) => Rung { id, gave_more: 0, gave_less: 0 })
+  hints.filter(((_, hint)) => not hint.is_withdrawn).map(((id, _)) => @rung(id))
+}
+
+pub fn State.rung(self, hint_id: Str) -> Rung {
+  Rung {
+    id: hint_id,
+    gave_more: @judgments.count_by(it => it.gave_more, hint_id),
+    gave_less: @judgments.count_by(it => it.gave_less, hint_id),
+  }
 }
 
 pub const database = saved_state.Database<State>.new()
@@ -89,8 +120,16 @@ pub State is saved_state.Stored {
   // has `stet prove` show that no mutation can break that rule. rules.stet spells them out.
   fn rules(before: State, after: State, edit tx: saved_state.Tx) {
     // A new table won't compile until it's listed here, as a reminder to give it a rule.
-    State { names: _, puzzles: _, last_puzzle_number: _, solutions: _, solvers: _, hints: _ } =
-      after
+    State {
+      names: _,
+      puzzles: _,
+      last_puzzle_number: _,
+      solutions: _,
+      solvers: _,
+      hints: _,
+      judgments: _,
+    } = after
+
     change = rules.Change { before, after, user_id: tx.user_id, role: tx.role }
 
     tx.guard_rule("only a leader sets someone else's name", change.names_are_own())
@@ -115,5 +154,15 @@ pub State is saved_state.Stored {
 
     hint_edits = tx.keeps_rule("a hint stays its author's", change.hints_stay_their_authors())
     proved require hint_edits
+
+    wording = tx.keeps_rule("a hint in use keeps its words", change.used_hints_keep_their_words())
+    proved require wording
+
+    judging =
+      tx.keeps_rule("only solvers judge, each for themselves", change.judgments_are_by_solvers())
+    proved require judging
+
+    pairs = tx.keeps_rule("a judge has one say on each pair", change.judgments_are_of_pairs())
+    proved require pairs
   }
 }

@@ -3,6 +3,7 @@
 import server/private_rows { Private }
 
 const leader = Role.leader.rank()
+const a_over_b = Judgment { gave_more: "a", gave_less: "b" }
 
 fn sample_puzzle() -> Puzzle {
   Puzzle {
@@ -38,7 +39,8 @@ fn hint_by(author_id: Str, text: Str = "Start small.") -> Hint {
   Hint { puzzle_id: "stairs", author_id, text: Private(author_id, rows.HintText(text)) }
 }
 
-// Lea has posted a puzzle. Ann's solution is waiting, and Cy has solved it and written hints.
+// Lea has posted a puzzle. Ann's solution is waiting, and Cy has solved it, written three hints
+// and found that "a" gives away more than "b".
 fn sample_state() -> State {
   var sample = State {}
   sample.puzzles.insert("stairs", sample_puzzle())
@@ -46,6 +48,7 @@ fn sample_state() -> State {
   put_mark(edit sample, "cy", :correct)
   sample.solvers.insert(("stairs", "cy"), 1)
   for id in ["a", "b", "c"] { sample.hints.insert(id, hint_by("cy")) }
+  sample.judgments.insert(("stairs", "cy", "a", "b"), a_over_b)
   sample
 }
 
@@ -125,4 +128,20 @@ test "a hint stays its author's" {
   }))
 
   expect not is_allowed("cy", db => db.hints.remove("c"))
+}
+
+test "a hint in use keeps its words" {
+  expect not is_allowed("cy", db => db.hints.put(each("a", "b"), hint_by("cy", "It's 89.")))
+}
+
+test "only solvers judge, each for themselves" {
+  expect is_allowed("lea", leader, db => db.judgments.put(("stairs", "lea", "a", "b"), a_over_b))
+  expect not is_allowed("ann", db => db.judgments.put(("stairs", "ann", "a", "b"), a_over_b))
+  expect not is_allowed("cy", db => db.judgments.put(("stairs", "lea", "a", "b"), a_over_b))
+  expect not is_allowed("lea", leader, db => db.judgments.remove(("stairs", "cy", "a", "b")))
+}
+
+test "a judge has one say on each pair" {
+  key = each(("stairs", "lea", "b", "a"), ("stairs", "lea", "a", "c"), ("beads", "lea", "a", "b"))
+  expect not is_allowed("lea", leader, db => db.judgments.put(key, a_over_b))
 }

@@ -23,3 +23,6 @@
 }
 
 .facts button { font-size: inherit }
+.share { display: inline-flex; align-items: center; gap: 0.5rem }
+.meter { display: flex; width: 4rem; height: 0.4rem; overflow: hidden; border-radius: 1rem; background: var(--border) }
+.meter span { background: var(--primary) }

@@ -47,6 +47,7 @@ view RungRow(hint: ShownHint) {
         <Prose text={hint.quote.text}/>
         <div class="facts">
           <span class="author">{hint.author}</span>
+          <Share hint={hint}/>
           <span class="row end">
             if hint.may_reword {
               <button
@@ -71,6 +72,19 @@ view RungRow(hint: ShownHint) {
       }
     </div>
   </li>
+}
+
+view Share(hint: ShownHint) {
+  if hint.comparisons == 0 {
+    <span class="share badge">"Not compared yet"</span>
+  } else {
+    <span class="share">
+      <span class="meter" aria-hidden="true">
+        <span style.width="{100 * hint.gave_more / hint.comparisons}%"></span>
+      </span>
+      "Gave away more in {hint.gave_more} of {hint.comparisons}"
+    </span>
+  }
 }
 
 view Reworder(quote: Quote, on.close) {

@@ -1,0 +1,52 @@
+// Solvers judge which of two hints gives away more.
+import calls { Seen }
+import server/backend { Tx, User }
+import ./access
+import ./hints { Quote }
+import ./rows { Judgment }
+import ./state { State }
+
+// What a solver said about two hints, by their ids.
+pub data Choice { gave_more: Text, gave_less: Text }
+
+export query mine(user: User, db: State, puzzle_id: Text) -> List<Choice> {
+  judgments = db.judgments.all().under((puzzle_id, user.id)).values()
+  judgments.map(it => Choice { gave_more: it.gave_more, gave_less: it.gave_less })
+}
+
+// Judging a pair again replaces the earlier judgment. A Seen keeps a judgment of one wording from
+// counting for another.
+export mutation judge(
+  user: User,
+  edit db: State,
+  edit tx: Tx,
+  puzzle_id: Text,
+  gave_more: Seen<Quote>,
+  gave_less: Seen<Quote>,
+) {
+  access.check_solver(db, tx, puzzle_id)
+  judgment = Judgment { gave_more: gave_more.value.id, gave_less: gave_less.value.id }
+  if judgment.gave_more == judgment.gave_less { fail calls.invalid("Choose two different hints.") }
+  check_comparable(db, user, puzzle_id, gave_more)
+  check_comparable(db, user, puzzle_id, gave_less)
+  db.judgments.put(state.judgment_key(puzzle_id, tx.user_id, judgment), judgment)
+}
+
+fn check_comparable(db: State, user: User, puzzle_id: Str, seen: Seen<Quote>) {
+  hint = access.hint(db, seen.value.id)
+  if hint.puzzle_id != puzzle_id { fail calls.invalid("That hint is for another puzzle.") }
+  if hint.is_withdrawn {
+    fail calls.invalid("One of these hints has just been withdrawn.")
+  }
+
+  seen.check_unchanged(
+    hints.quote(db, user, seen.value.id),
+    message: "One of these hints has just been reworded. Read them again before you choose.",
+  )
+}
+
+export mutation take_back(edit db: State, edit tx: Tx, puzzle_id: Text, choice: Choice) {
+  access.check_solver(db, tx, puzzle_id)
+  judgment = Judgment { gave_more: choice.gave_more, gave_less: choice.gave_less }
+  db.judgments.remove(state.judgment_key(puzzle_id, tx.user_id, judgment))
+}

@@ -1,0 +1,122 @@
+import calls { Edit }
+import tasks
+import test_tabs { css }
+import server/scenarios { TestClient }
+import ./account { joined, signed_in }
+import ./hints { ladder_texts, written }
+import ./main { play }
+import ./marking { solve }
+import ./posting { posted }
+
+with scenarios
+
+pub fn judged(solver: TestClient, puzzle_id: Str, gave_more: Quote, gave_less: Quote) {
+  solver.send(Server.comparing.judge(puzzle_id, Seen.of(gave_more), Seen.of(gave_less)))
+}
+
+// The leader has posted a puzzle and written the hints "A", "B" and "C", in that order.
+pub data Circle { leader: TestClient, puzzle_id: Text, a: Quote, b: Quote, c: Quote }
+
+pub fn Circle.new() -> Circle {
+  leader = signed_in("admin")
+  puzzle_id = posted(leader)
+  [a, b, c] = ["A", "B", "C"].map(text => written(leader, puzzle_id, text)) else never
+  Circle { leader, puzzle_id, a, b, c }
+}
+
+pub fn Circle.solver(self, name: Str) -> TestClient {
+  member = joined(name)
+  solve(member, @leader, @puzzle_id)
+  member
+}
+
+fn Circle.tallies(self) -> List<(Int, Int)> {
+  ladder = @leader.send(Server.hints.all(@puzzle_id)) else never
+  ladder.map(hint => (hint.gave_more, hint.comparisons))
+}
+
+test "the ladder follows the solvers' judgments, and shows each hint's share" with test_tabs {
+  play(() => {
+    circle = Circle()
+    Circle { leader, puzzle_id, a, c, .. } = circle
+    d = written(leader, puzzle_id, "D")
+    (ann, bo) = (circle.solver("ann"), circle.solver("bo"))
+    judged(ann, puzzle_id, a, c)
+    judged(bo, puzzle_id, a, c)
+    judged(leader, puzzle_id, c, a)
+    judged(ann, puzzle_id, a, d)
+    judged(ann, puzzle_id, d, c)
+
+    tab = ann.open_tab("/puzzles/{puzzle_id}")
+    expect tab.texts(css(".ladder .prose")) == ["C", "D", "A", "B"]
+    expect tab.texts(css(".step")) == ["1", "2", "3", "4"]
+    expect tab.texts(css(".share")) == [
+      "Gave away more in 1 of 4",
+      "Gave away more in 1 of 2",
+      "Gave away more in 3 of 4",
+      "Not compared yet",
+    ]
+    expect tab.attribute(css("li:first-child .meter span"), "style") == "width: 25%;"
+  })
+}
+
+test "a solver has one say on a pair, which they can change or take back" {
+  play(() => {
+    circle = Circle()
+    Circle { leader, puzzle_id, a, b, .. } = circle
+    for _ in 0..2 { judged(leader, puzzle_id, b, a) }
+    judged(leader, puzzle_id, a, b)
+    expect ladder_texts(leader, puzzle_id) == ["B", "A", "C"]
+    expect circle.tallies() == [(0, 1), (1, 1), (0, 0)]
+
+    taking_back = Server.comparing.take_back(puzzle_id, Choice { gave_more: a.id, gave_less: b.id })
+    circle.solver("ann").send(taking_back)
+    expect circle.tallies() == [(0, 1), (1, 1), (0, 0)]
+    leader.send(taking_back)
+    expect ladder_texts(leader, puzzle_id) == ["A", "B", "C"]
+  })
+}
+
+test "solvers who judge at the same time are each counted once" {
+  play(() => {
+    simulate(only: [], () => {
+      circle = Circle()
+      solvers = ["ann", "bo", "cy"].map(name => circle.solver(name))
+      _ = tasks.map_index(6, i => judged(solvers[i % 3], circle.puzzle_id, circle.a, circle.b))
+      expect circle.tallies() == [(0, 3), (3, 3), (0, 0)]
+    })
+  })
+}
+
+test "only a solver compares, and only two different hints from that puzzle's ladder" {
+  play(() => {
+    Circle { leader, puzzle_id, a, b, c } = Circle()
+    other = written(leader, posted(leader, "Beads"), "Turn it.")
+    leader.send(Server.hints.withdraw(Seen.of(c)))
+    expect judged(joined("ann"), puzzle_id, a, b) fails e and e.kind is :forbidden
+    expect judged(leader, puzzle_id, a, a) fails e and e.message.contains("two different hints")
+    expect judged(leader, puzzle_id, a, other) fails e and e.message.contains("another puzzle")
+    expect judged(leader, puzzle_id, c, a) fails e and e.message.contains("withdrawn")
+  })
+}
+
+test "a judgment only ever counts for the words that were judged" {
+  play(() => {
+    Circle { leader, puzzle_id, a, b, c } = Circle()
+    _ = leader.send(Server.hints.reword(a.id, Edit.of("A", "It's 89.")))
+    expect judged(leader, puzzle_id, b, a) fails e and e.message.contains("reworded")
+    judged(leader, puzzle_id, b, c)
+    hint = each(b, c)
+    expect leader.send(Server.hints.reword(hint.id, Edit.of(hint.text, "It's 89."))) fails e
+      and e.message.contains("can't be reworded")
+  })
+}
+
+test "a withdrawn hint's comparisons still count for the other hint" {
+  play(() => {
+    Circle { leader, puzzle_id, a, c, .. } = Circle()
+    judged(leader, puzzle_id, a, c)
+    leader.send(Server.hints.withdraw(Seen.of(a)))
+    expect ladder_texts(leader, puzzle_id) == ["C", "B"]
+  })
+}

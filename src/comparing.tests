@@ -1,7 +1,7 @@
 import calls { Edit }
 import tasks
-import test_tabs { css }
-import server/scenarios { TestClient }
+import test_tabs { BrowserTab, css }
+import server/scenarios { TestClient, wait }
 import ./account { joined, signed_in }
 import ./hints { ladder_texts, written }
 import ./main { play }
@@ -118,5 +118,70 @@ test "a withdrawn hint's comparisons still count for the other hint" {
     judged(leader, puzzle_id, a, c)
     leader.send(Server.hints.withdraw(Seen.of(a)))
     expect ladder_texts(leader, puzzle_id) == ["C", "B"]
+  })
+}
+
+// ## The screen for comparing
+
+fn pair_on(tab: BrowserTab) -> List<Text> { tab.texts(css(".duel .prose")).sorted() }
+
+fn choose(tab: BrowserTab, text: Str) {
+  side = if tab.texts(css(".duel .prose"))[0] == text { "first" } else { "second" }
+  tab.click("This gives away more: the {side} hint")
+}
+
+test "a solver judges every pair, skipping one at first, and the ladder follows" with test_tabs {
+  play(() => {
+    circle = Circle()
+    tab = circle.solver("ann").open_tab("/puzzles/{circle.puzzle_id}")
+    expect tab.is_visible("You have 3 pairs left to judge.")
+    tab.click("Compare hints")
+    expect pair_on(tab) == ["A", "B"]
+    choose(tab, "A")
+    expect pair_on(tab) == ["B", "C"] and tab.is_visible("1 of 3 pairs judged")
+    tab.click("Too close to call")
+    expect pair_on(tab) == ["A", "C"]
+    choose(tab, "A")
+    tab.click("Go back to the pairs you skipped")
+    choose(tab, "B")
+    expect tab.is_visible("You've judged every pair. Thank you!")
+    tab.click("See the ladder")
+    expect tab.texts(css(".ladder .prose")) == ["C", "B", "A"]
+  })
+}
+
+test "a solver swaps a judgment, and then takes it back" with test_tabs {
+  play(() => {
+    Circle { leader, puzzle_id, a, b, .. } = Circle()
+    judged(leader, puzzle_id, b, a)
+    tab = leader.open_tab("/puzzles/{puzzle_id}/compare")
+    expect tab.texts(css(".choices .prose")) == ["B", "A"]
+    tab.click("Swap")
+    expect tab.texts(css(".choices .prose")) == ["A", "B"]
+    expect ladder_texts(leader, puzzle_id) == ["B", "A", "C"]
+    tab.click("Take back")
+    expect tab.is_visible("0 of 3 pairs judged")
+  })
+}
+
+test "the pair on the screen stays while others judge, until a hint of it is withdrawn"
+    with test_tabs {
+  play(() => {
+    circle = Circle()
+    Circle { leader, puzzle_id, a, b, .. } = circle
+    tab = circle.solver("ann").open_tab("/puzzles/{puzzle_id}/compare")
+    judged(leader, puzzle_id, a, b)
+    wait(20s)
+    expect pair_on(tab) == ["A", "B"]
+    leader.send(Server.hints.withdraw(Seen.of(a)))
+    wait(20s)
+    expect pair_on(tab) == ["B", "C"] and tab.is_visible("0 of 1 pair judged")
+  })
+}
+
+test "a member who hasn't solved the puzzle finds no hints on that screen" with test_tabs {
+  play(() => {
+    tab = joined("ann").open_tab("/puzzles/{Circle().puzzle_id}/compare")
+    expect tab.is_visible("You can compare hints once you've solved the puzzle.")
   })
 }

@@ -26,3 +26,4 @@
 .share { display: inline-flex; align-items: center; gap: 0.5rem }
 .meter { display: flex; width: 4rem; height: 0.4rem; overflow: hidden; border-radius: 1rem; background: var(--border) }
 .meter span { background: var(--primary) }
+.invitation { margin-bottom: 0.75rem; background: var(--paper) }

@@ -1,13 +1,16 @@
 // What a solver sees: every hint from the gentlest to the strongest, and a form for one more.
 import calls
 import editing { Draft }
+import icons { Icon }
 import widgets/dialog
 import widgets/toasts
+import ../../src/comparing { Choice }
 import ../../src/hints { Quote, ShownHint }
 import ../../src/rows { HintText }
+import ./pairs
 import ./prose { Prose, ProseField }
 
-pub view LadderPanel(puzzle_id: Text, ladder: List<ShownHint>) {
+pub view LadderPanel(puzzle_id: Text, ladder: List<ShownHint>, choices: List<Choice>) {
   <div class="columns">
     <section class="wide stack">
       <h2>"From gentlest to strongest"</h2>
@@ -19,6 +22,9 @@ pub view LadderPanel(puzzle_id: Text, ladder: List<ShownHint>) {
       </ol>
     </section>
     <section class="stack">
+      if ladder.size >= 2 {
+        <CompareInvitation puzzle_id={puzzle_id} pairs_left={pairs.unjudged(ladder, choices).size}/>
+      }
       <NewHint puzzle_id={puzzle_id}/>
     </section>
   </div>
@@ -104,6 +110,20 @@ view Reworder(quote: Quote, on.close) {
       <button class="primary">"Save"</button>
     </footer>
   </form>
+}
+
+view CompareInvitation(puzzle_id: Text, pairs_left: Int) {
+  <div class="card stack invitation">
+    if pairs_left == 0 {
+      <p>"You've judged every pair."</p>
+      <a class="button" href="/puzzles/{puzzle_id}/compare">"Review your judgments"</a>
+    } else {
+      <p>"You have {pairs_left.with_noun("pair", "pairs")} left to judge."</p>
+      <a class="button primary" href="/puzzles/{puzzle_id}/compare">
+        <Icon name={icons.scale}/>"Compare hints"
+      </a>
+    }
+  </div>
 }
 
 view NewHint(puzzle_id: Text) {

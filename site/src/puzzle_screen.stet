@@ -3,6 +3,7 @@ import icons { Icon }
 import locale
 import widgets/tabs
 import ../../src/account
+import ../../src/comparing
 import ../../src/hints
 import ../../src/puzzles { ShownPuzzle }
 import ../../src/solutions
@@ -22,6 +23,7 @@ view PuzzleScreen(id: Text) at "/puzzles/{id}" in CircleLayout {
   live puzzle = await Server.puzzles.one(id)
   live attempts = await Server.solutions.mine(id)
   live ladder = await Server.hints.all(id)
+  live choices = await Server.comparing.mine(id)
   live parts = Part.all.filter(it => it is :ladder or not @attempts.is_empty())
 
   // Someone whose solution is marked correct as they watch stays with it, to read the comment.
@@ -47,7 +49,7 @@ view PuzzleScreen(id: Text) at "/puzzles/{id}" in CircleLayout {
     </tabs.Tabs>
     <tabs.Panel id="parts">
       match @part {
-        :ladder => <LadderPanel puzzle_id={id} ladder={ladder}/>
+        :ladder => <LadderPanel puzzle_id={id} ladder={ladder} choices={@choices}/>
         :own_work => <SolutionPanel puzzle_id={id} attempts={@attempts} may_send={false}/>
       }
     </tabs.Panel>

@@ -78,10 +78,12 @@ pub fn hint_text(db: State, user: User, id: Str) -> HintText {
     == (db.hints.row(id) is some(asked)
       and (user.role >= roles.Role.leader.rank()
         or db.solvers.has((asked.puzzle_id, user.id))
+        or db.openings.has((id, user.id))
         or asked.author_id == user.id))
 
   saved = hint(db, id)
-  if not (has_solved(db, user, saved.puzzle_id) or saved.author_id == user.id) {
+  has_seen = db.openings.has((id, user.id)) or saved.author_id == user.id
+  if not (has_seen or has_solved(db, user, saved.puzzle_id)) {
     fail calls.forbidden("You haven't opened that hint.")
   }
 
@@ -92,8 +94,8 @@ pub fn hint_text(db: State, user: User, id: Str) -> HintText {
 pub fn reword_refusal(db: State, user_id: Str, id: Str, saved: Hint) -> Str? {
   if saved.author_id != user_id { return "Only its author can reword a hint." }
   if saved.is_withdrawn { return "This hint has been withdrawn." }
-  if db.rung(id).comparisons() > 0 {
-    return "This hint has been compared, so it can't be reworded. You can withdraw it and write another."
+  if db.rung(id).comparisons() > 0 or db.openings.count_under(id) > 0 {
+    return "This hint has been opened or compared, so it can't be reworded. You can withdraw it and write another."
   }
 
   none

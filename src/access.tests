@@ -7,6 +7,7 @@ import ./comparing { Choice, judged }
 import ./hints { written }
 import ./main { play }
 import ./marking { mark_newest }
+import ./opening { open_one }
 import ./people { invited }
 import ./posting { posted }
 import ./solutions { hand_in, work }
@@ -20,7 +21,7 @@ test "each route keeps users apart" with scenarios {
     :shared("/_calls/reset/*"),
     :shared("/_calls/puzzles/list"),
     :shared("/_calls/puzzles/one"),
-    :shared_input("/_calls/solutions/*", "puzzle_id"),
+    :shared_input("/_calls/opening/* /_calls/solutions/*", "puzzle_id"),
   ])
 }
 
@@ -30,12 +31,16 @@ test "only leaders can tell what a member's email address is" with scenarios {
   set_time_limit(5m)
   two_worlds.run(play, worlds => {
     (admin, (bo, _)) = (signed_in("admin"), invited("bo"))
+    puzzle_id = posted(admin)
+    _ = written(admin, puzzle_id, "Start small.")
     _ = worlds.secretly_either(
       owner: admin,
       outsiders: [bo, anonymous()],
       () => admin.post_call(Server.people.invite("Ann", "ann@example.com", :member)),
       () => admin.post_call(Server.people.invite("Ann", "amy@example.com", :member)),
     )
+
+    open_one(bo, puzzle_id)
   })
 }
 
@@ -65,13 +70,14 @@ fn set_up_users(name: Str) -> Customer {
 // Uses each export once, with the member's name in whatever is meant to be private.
 fn take_part(member: TestClient, leader: TestClient, name: Str) {
   puzzle_id = posted(leader)
+  [a, b, c] = ["A", "B", "C"].map(text => written(leader, puzzle_id, text)) else never
+  open_one(member, puzzle_id)
   hand_in(member, puzzle_id, name)
   _ = member.send(Server.solutions.revise(puzzle_id, 1, Edit.of(work(name), work("{name}?"))))
   mark_newest(leader, :correct, "Well done, {name}")
   hint = written(member, puzzle_id, "A hint by {name}")
   _ = member.send(Server.hints.reword(hint.id, Edit.of(hint.text, "A nudge by {name}")))
   member.send(Server.hints.withdraw(Seen.of(written(member, puzzle_id, "A slip by {name}"))))
-  [a, b, c] = ["A", "B", "C"].map(text => written(leader, puzzle_id, text)) else never
   judged(member, puzzle_id, b, a)
   judged(member, puzzle_id, c, a)
   member.send(Server.comparing.take_back(puzzle_id, Choice { gave_more: c.id, gave_less: a.id }))

@@ -17,6 +17,7 @@ pub data ShownHint {
   author: Text,
   gave_more: Int,
   comparisons: Int,
+  openings: Int,
   may_reword: Bool,
   may_withdraw: Bool,
 }
@@ -38,6 +39,7 @@ fn shown(db: State, user: User, rung: Rung, place: Int) -> ShownHint {
     author: account.name_of(db, hint.author_id),
     gave_more: rung.gave_more,
     comparisons: rung.comparisons(),
+    openings: db.openings.count_under(rung.id),
     may_reword: access.reword_refusal(db, user.id, rung.id, hint) is none,
     may_withdraw: access.may_withdraw(user.id, user.role, hint),
   }

@@ -6,6 +6,7 @@ import ./account_mail
 import ./comparing
 import ./hints
 import ./marking
+import ./opening
 import ./people
 import ./posting
 import ./puzzles
@@ -27,6 +28,7 @@ pub fn add(edit router: backend.Router) {
   comparing.add_routes(edit router)
   hints.add_routes(edit router)
   marking.add_routes(edit router)
+  opening.add_routes(edit router)
   people.add_routes(edit router)
   posting.add_routes(edit router)
   reset.add_routes(edit router)

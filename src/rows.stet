@@ -64,3 +64,6 @@ pub data Hint {
 
 // One solver's say on a pair of hints, by their ids.
 pub data Judgment { gave_more: Text, gave_less: Text }
+
+// A member has opened a hint. `turn` is 1 for the first that they opened of that puzzle.
+pub data Opening { turn: Int }

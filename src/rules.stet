@@ -72,7 +72,9 @@ pub fn Change.hints_stay_their_authors(self) -> Bool {
 
 pub fn Change.used_hints_keep_their_words(self) -> Bool {
   @after.hints.all_changes(@before.hints, (id, earlier, later) => {
-    earlier is none or earlier?.text == later?.text or @before.rung(id).comparisons() == 0
+    earlier is none
+      or earlier?.text == later?.text
+      or (@before.rung(id).comparisons() == 0 and @after.openings.count_under(id) == 0)
   })
 }
 
@@ -95,4 +97,18 @@ pub fn Change.judgments_are_of_pairs(self) -> Bool {
       and @after.hints.get(older)?.puzzle_id == puzzle_id
       and @after.hints.get(newer)?.puzzle_id == puzzle_id
   })
+}
+
+// ## Openings
+
+pub fn Change.openings_are_gentlest(self) -> Bool {
+  @after.openings.all_changes(@before.openings, (key, _, _) => {
+    (hint_id, member_id) = key
+    hint = @before.hints.get(hint_id) else return false
+    member_id == @user_id and @before.next_hint(hint.puzzle_id, member_id)?.id == hint_id
+  })
+}
+
+pub fn Change.openings_are_kept(self) -> Bool {
+  @after.openings.all_old_rows(@before.openings, _ => false)
 }

@@ -5,7 +5,7 @@ import server/saved_state
 import server/store
 import ./ladder { Rung }
 import ./roles { Role }
-import ./rows { Hint, Judgment, Puzzle, Solution, Standing, UserName }
+import ./rows { Hint, Judgment, Opening, Puzzle, Solution, Standing, UserName }
 import ./rules
 
 // A puzzle, a member and an attempt. A member's attempts at a puzzle are numbered from 1.
@@ -68,6 +68,8 @@ pub type State {
 
   pub judgments: store.Table<JudgmentKey, Judgment, store.InMemory, JudgmentIndexes> =
     store.Table(),
+
+  pub openings: store.Table<(Text, Text), Opening> = store.Table(),  // by hint and member
 }
 
 pub State is store.Tables
@@ -88,8 +90,17 @@ pub fn State.standing(self, puzzle_id: Str, member_id: Str) -> Standing {
 
 // The hints that are on a puzzle's ladder, in no particular order.
 pub fn State.rungs(self, puzzle_id: Str) -> List<Rung> {
+  claim every rung in result { @is_on_ladder(puzzle_id, rung.id) }
+  claim every id: Text {
+    if @is_on_ladder(puzzle_id, id) { result.any(rung => rung.id == id) }
+  }
+
   hints = @hints.all_with_key(it => it.puzzle, puzzle_id).to_list()
   hints.filter(((_, hint)) => not hint.is_withdrawn).map(((id, _)) => @rung(id))
+}
+
+spec fn State.is_on_ladder(self, puzzle_id: Str, hint_id: Str) -> Bool {
+  @hints.row(hint_id) is some(hint) and hint.puzzle_id == puzzle_id and not hint.is_withdrawn
 }
 
 pub fn State.rung(self, hint_id: Str) -> Rung {
@@ -98,6 +109,21 @@ pub fn State.rung(self, hint_id: Str) -> Rung {
     gave_more: @judgments.count_by(it => it.gave_more, hint_id),
     gave_less: @judgments.count_by(it => it.gave_less, hint_id),
   }
+}
+
+// The hints of a puzzle that a member has opened, in that order. Some may have been withdrawn.
+pub fn State.opened_ids(self, puzzle_id: Str, member_id: Str) -> List<Text> {
+  ids = @hints.all_with_key(it => it.puzzle, puzzle_id).keys()
+  opened = ids.filter(id => @openings.has((id, member_id)))
+  opened.sorted_by(id => @openings.get((id, member_id))?.turn else never)
+}
+
+pub fn State.next_hint(self, puzzle_id: Str, member_id: Str) -> Rung? {
+  claim if result is some(next) {
+    @is_on_ladder(puzzle_id, next.id) and not @openings.has((next.id, member_id))
+  }
+
+  ladder.gentlest_unopened(@rungs(puzzle_id), @opened_ids(puzzle_id, member_id))
 }
 
 pub const database = saved_state.Database<State>.new()
@@ -128,6 +154,7 @@ pub State is saved_state.Stored {
       solvers: _,
       hints: _,
       judgments: _,
+      openings: _,
     } = after
 
     change = rules.Change { before, after, user_id: tx.user_id, role: tx.role }
@@ -164,5 +191,12 @@ pub State is saved_state.Stored {
 
     pairs = tx.keeps_rule("a judge has one say on each pair", change.judgments_are_of_pairs())
     proved require pairs
+
+    opening =
+      tx.keeps_rule("you open only your gentlest unopened hint", change.openings_are_gentlest())
+    proved require opening
+
+    keeping = tx.keeps_rule("an opened hint stays opened", change.openings_are_kept())
+    proved require keeping
   }
 }

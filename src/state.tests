@@ -39,16 +39,17 @@ fn hint_by(author_id: Str, text: Str = "Start small.") -> Hint {
   Hint { puzzle_id: "stairs", author_id, text: Private(author_id, rows.HintText(text)) }
 }
 
-// Lea has posted a puzzle. Ann's solution is waiting, and Cy has solved it, written three hints
-// and found that "a" gives away more than "b".
+// Lea has posted a puzzle. Ann's solution is waiting, and Cy has solved it, written four hints
+// and found that "a" gives away more than "b". Bo has opened "d".
 fn sample_state() -> State {
   var sample = State {}
   sample.puzzles.insert("stairs", sample_puzzle())
   sample.solutions.insert(("stairs", "ann", 1), solution_by("ann"))
   put_mark(edit sample, "cy", :correct)
   sample.solvers.insert(("stairs", "cy"), 1)
-  for id in ["a", "b", "c"] { sample.hints.insert(id, hint_by("cy")) }
+  for id in ["a", "b", "c", "d"] { sample.hints.insert(id, hint_by("cy")) }
   sample.judgments.insert(("stairs", "cy", "a", "b"), a_over_b)
+  sample.openings.insert(("d", "bo"), Opening { turn: 1 })
   sample
 }
 
@@ -131,7 +132,7 @@ test "a hint stays its author's" {
 }
 
 test "a hint in use keeps its words" {
-  expect not is_allowed("cy", db => db.hints.put(each("a", "b"), hint_by("cy", "It's 89.")))
+  expect not is_allowed("cy", db => db.hints.put(each("a", "b", "d"), hint_by("cy", "It's 89.")))
 }
 
 test "only solvers judge, each for themselves" {
@@ -144,4 +145,19 @@ test "only solvers judge, each for themselves" {
 test "a judge has one say on each pair" {
   key = each(("stairs", "lea", "b", "a"), ("stairs", "lea", "a", "c"), ("beads", "lea", "a", "b"))
   expect not is_allowed("lea", leader, db => db.judgments.put(key, a_over_b))
+}
+
+test "you open only your gentlest unopened hint" {
+  (first, second) = (Opening { turn: 1 }, Opening { turn: 2 })
+  expect is_allowed("ann", db => db.openings.put(("b", "ann"), first))
+  expect not is_allowed("ann", db => db.openings.put((each("a", "c", "d"), "ann"), first))
+  expect not is_allowed("bo", db => db.openings.put(("b", "ann"), first))
+  expect not is_allowed("ann", db => {
+    db.openings.put(("b", "ann"), first)
+    db.openings.put(("a", "ann"), second)
+  })
+}
+
+test "an opened hint stays opened" {
+  expect not is_allowed(each("bo", "cy"), each(0, leader), db => db.openings.remove(("d", "bo")))
 }

@@ -120,12 +120,7 @@ view PastChoices(puzzle_id: Text, ladder: List<ShownHint>, choices: List<Choice>
           <div><small class="muted">"Gives away more"</small> <Prose text={more.text}/></div>
           <div><small class="muted">"Gentler"</small> <Prose text={less.text}/></div>
           <div class="row">
-            <button
-              class="small"
-              on.click={await Server.comparing.judge(puzzle_id, Seen.of(less), Seen.of(more))}
-            >
-              "Swap"
-            </button>
+            <button class="small" on.click={await swap(puzzle_id, more, less)}>"Swap"</button>
             <button
               class="small ghost"
               on.click={await Server.comparing.take_back(puzzle_id, choice)}
@@ -137,4 +132,9 @@ view PastChoices(puzzle_id: Text, ladder: List<ShownHint>, choices: List<Choice>
       }
     </ul>
   </section>
+}
+
+fn swap(puzzle_id: Text, more: Quote, less: Quote) {
+  // allow(unchecked-edit): a hint that has been judged can't be reworded.
+  await Server.comparing.judge(puzzle_id, Seen.of(less), Seen.of(more))
 }

@@ -54,6 +54,7 @@ view RungRow(hint: ShownHint) {
         <div class="facts">
           <span class="author">{hint.author}</span>
           <Share hint={hint}/>
+          if hint.openings > 0 { <span class="openings">"Opened by {hint.openings}"</span> }
           <span class="row end">
             if hint.may_reword {
               <button

@@ -7,6 +7,7 @@ fn hint(id: Str, comparisons: Int) -> ShownHint {
     author: "",
     gave_more: 0,
     comparisons,
+    openings: 0,
     may_reword: false,
     may_withdraw: false,
   }

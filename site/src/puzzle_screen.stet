@@ -5,8 +5,10 @@ import widgets/tabs
 import ../../src/account
 import ../../src/comparing
 import ../../src/hints
+import ../../src/opening { Climb }
 import ../../src/puzzles { ShownPuzzle }
-import ../../src/solutions
+import ../../src/solutions { ShownSolution }
+import ./climb_panel { ClimbPanel }
 import ./heat { Paprikas }
 import ./ladder_panel { LadderPanel }
 import ./layout { CircleLayout }
@@ -24,7 +26,9 @@ view PuzzleScreen(id: Text) at "/puzzles/{id}" in CircleLayout {
   live attempts = await Server.solutions.mine(id)
   live ladder = await Server.hints.all(id)
   live choices = await Server.comparing.mine(id)
-  live parts = Part.all.filter(it => it is :ladder or not @attempts.is_empty())
+  live climb = await Server.opening.climb(id)
+  live parts =
+    Part.all.filter(it => it is :ladder or not (@attempts.is_empty() and @climb.opened.is_empty()))
 
   // Someone whose solution is marked correct as they watch stays with it, to read the comment.
   var part = if @ladder is none { Part.own_work } else { Part.ladder }
@@ -50,16 +54,31 @@ view PuzzleScreen(id: Text) at "/puzzles/{id}" in CircleLayout {
     <tabs.Panel id="parts">
       match @part {
         :ladder => <LadderPanel puzzle_id={id} ladder={ladder} choices={@choices}/>
-        :own_work => <SolutionPanel puzzle_id={id} attempts={@attempts} may_send={false}/>
+        :own_work => <OwnWork
+          puzzle={@puzzle}
+          attempts={@attempts}
+          climb={@climb}
+          is_solved={true}
+        />
       }
     </tabs.Panel>
   } else {
-    <SolutionPanel
-      puzzle_id={id}
-      attempts={@attempts}
-      may_send={@puzzle.standing is :untried | :not_yet}
-    />
+    <OwnWork puzzle={@puzzle} attempts={@attempts} climb={@climb}/>
   }
+}
+
+view OwnWork(
+  puzzle: ShownPuzzle,
+  attempts: List<ShownSolution>,
+  climb: Climb,
+  is_solved: Bool = false,
+) {
+  live may_send = not is_solved and puzzle.standing != :waiting
+
+  <div class="columns">
+    <ClimbPanel puzzle_id={puzzle.id} climb={climb} may_open={not is_solved}/>
+    <SolutionPanel puzzle_id={puzzle.id} attempts={attempts} may_send={@may_send}/>
+  </div>
 }
 
 view Heading(puzzle: ShownPuzzle) {

@@ -1,0 +1,80 @@
+// The hints that a member has opened, and the button that opens one more.
+import icons { Icon }
+import ../../src/opening { Climb, OpenedHint, Step }
+import ./prose { Prose }
+
+pub view ClimbPanel(puzzle_id: Text, climb: Climb, may_open: Bool) {
+  <section class="stack" aria-label="Your hints">
+    <hgroup>
+      <h2>"Your hints"</h2>
+      <p class="facts">"Those you open are yours to keep. Leaders see how many."</p>
+    </hgroup>
+    <ol class="opened" aria-live="polite">
+      for i, hint in climb.opened { <OpenedCard hint={hint} turn={i + 1}/> }
+    </ol>
+    if may_open {
+      <Opener puzzle_id={puzzle_id} climb={climb}/>
+    } else if climb.opened.is_empty() {
+      <p class="empty">"You didn't open any hints."</p>
+    }
+  </section>
+}
+
+view OpenedCard(hint: OpenedHint, turn: Int) {
+  <li class="card stack">
+    <p class="facts">
+      <b>"Hint {turn}"</b>
+      <span>"by {hint.author}"</span>
+      if hint.is_withdrawn { <span class="badge warning end">"Withdrawn since"</span> }
+    </p>
+    <Prose text={hint.text}/>
+  </li>
+}
+
+view Opener(puzzle_id: Text, climb: Climb) {
+  live left = climb.steps.count(step => step != :opened)
+
+  if climb.steps.is_empty() {
+    <p class="empty">"There are no hints to open yet. They appear as people solve the puzzle."</p>
+    return
+  }
+  <div class="opener">
+    <Steps steps={climb.steps}/>
+    if @left == 0 {
+      <p>"You've opened every hint for now."</p>
+    } else {
+      <button
+        class="primary"
+        on.click={await Server.opening.open_next(puzzle_id, climb.opened.size)}
+      >
+        <Icon name={icons.feather}/>
+        if climb.opened.is_empty() {
+          "Open the gentlest hint"
+        } else {
+          "Open the next gentlest hint"
+        }
+      </button>
+      <p class="muted">"{@left.with_noun("hint", "hints")} left to open."</p>
+      if climb.is_next_uncompared {
+        <p class="alert warning">
+          "Nobody has compared the next hint yet, so it may give away a lot."
+        </p>
+      }
+    }
+  </div>
+}
+
+// The ladder from the side, with nothing of the hints but their places.
+view Steps(steps: [Step]) {
+  live opened = steps.count(step => step == :opened)
+
+  <div class="steps" role="img" aria-label="You've opened {@opened} of the ladder's {steps.size}">
+    <small>"gentlest"</small>
+    <div>
+      for i, step in steps key i {
+        <span class="step-{step.name}" style.height="{30 + 70 * (i + 1) / steps.size}%"></span>
+      }
+    </div>
+    <small>"strongest"</small>
+  </div>
+}

@@ -1,0 +1,67 @@
+// A stuck member opens hints one at a time, and keeps them.
+import calls
+import server/backend { Tx, User }
+import ./access
+import ./account
+import ./ladder
+import ./rows { Opening }
+import ./state { State }
+
+pub data OpenedHint { key id: Text, text: Text, author: Text, is_withdrawn: Bool }
+
+// All that a stuck member learns of a place on the ladder.
+pub type Step = opened | next | closed
+
+pub data Climb {
+  opened: List<OpenedHint>,  // in the order that they were opened
+  steps: List<Step>,         // from the gentlest to the strongest
+  is_next_uncompared: Bool,
+}
+
+export query climb(user: User, db: State, puzzle_id: Text) -> Climb {
+  opened_ids = db.opened_ids(puzzle_id, user.id)
+  next = db.next_hint(puzzle_id, user.id)
+  Climb {
+    opened: opened_ids.map(id => opened_hint(db, user, id)),
+    steps: ladder.in_order(db.rungs(puzzle_id)).map(rung => {
+      if opened_ids.has(rung.id) {
+        Step.opened
+      } else if next?.id == rung.id {
+        Step.next
+      } else {
+        Step.closed
+      }
+    }),
+    is_next_uncompared: next?.comparisons() == 0,
+  }
+}
+
+fn opened_hint(db: State, user: User, id: Str) -> OpenedHint {
+  hint = access.hint(db, id)
+  OpenedHint {
+    id,
+    text: access.hint_text(db, user, id),
+    author: account.name_of(db, hint.author_id),
+    is_withdrawn: hint.is_withdrawn,
+  }
+}
+
+// A hint can't be unread. So the page says how many it's showing, and a press on a screen that's
+// behind opens nothing.
+export mutation open_next(
+  user: User,
+  edit db: State,
+  edit tx: Tx,
+  puzzle_id: Text,
+  shown_count: Int,
+) {
+  access.check_still_solving(db, user, puzzle_id)
+  opened_count = db.opened_ids(puzzle_id, tx.user_id).size
+  if shown_count != opened_count {
+    fail calls.invalid("You've just opened a hint on another screen. Read that one first.")
+  }
+
+  next = db.next_hint(puzzle_id, tx.user_id)
+    else fail calls.invalid("There are no more hints to open for now.")
+  db.openings.insert((next.id, tx.user_id), Opening { turn: opened_count + 1 })
+}

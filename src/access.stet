@@ -4,8 +4,8 @@ import calls
 import server/backend { Staff, Tx, User }
 import server/private_rows { Private }
 import ./roles
-import ./rows { AnswerKey, Hint, HintText, Puzzle, Solution }
-import ./state { SolutionKey, State }
+import ./rows { AnswerKey, Hint, HintText, MessageText, Puzzle, Solution, Thread }
+import ./state { MessageKey, SolutionKey, State, ThreadKey }
 
 // ## Puzzles
 
@@ -104,3 +104,39 @@ pub fn reword_refusal(db: State, user_id: Str, id: Str, saved: Hint) -> Str? {
 pub fn may_withdraw(user_id: Str, role: Int, saved: Hint) -> Bool {
   saved.author_id == user_id or roles.is_leader(role)
 }
+
+// ## Questions
+
+pub fn threads(db: State, user: User) -> List<(ThreadKey, Thread)> {
+  db.threads.all_with_key(it => it.participant, user.id).to_list()
+}
+
+// An asker gets a new thread if they haven't asked yet. Until they do, the author is refused like
+// anyone else, and so can't find out who has opened their hint.
+pub fn thread(db: State, user_id: Str, key: ThreadKey) -> Thread {
+  (hint_id, asker_id) = key
+  author_id = hint(db, hint_id).author_id
+  if user_id != asker_id {
+    if user_id != author_id or not db.openings.has(key) { fail no_conversation() }
+    return db.threads.get(key) else fail no_conversation()
+  }
+
+  if user_id == author_id { fail calls.forbidden("That's your own hint.") }
+  if not db.openings.has(key) {
+    fail calls.forbidden("You can ask about a hint once you've opened it.")
+  }
+
+  db.threads.get(key) else Thread { author_id }
+}
+
+pub fn message_text(db: State, user: User, key: MessageKey) -> MessageText {
+  claim succeeds
+    == (db.messages.has(key) and (user.id == key.1 or db.hints.row(key.0)?.author_id == user.id))
+
+  (hint_id, asker_id, _) = key
+  if user.id != asker_id and db.hints.get(hint_id)?.author_id != user.id { fail no_conversation() }
+  message = db.messages.get(key) else fail no_conversation()
+  message.text.read(private_rows.read_as(message.text.owner)) else never
+}
+
+fn no_conversation() -> calls.CallError { calls.not_found("There's no such conversation.") }

@@ -11,6 +11,7 @@ import ./opening { open_one }
 import ./people { invited }
 import ./posting { posted }
 import ./solutions { hand_in, work }
+import ./questions
 
 // This fails if a user can see or change what's another's, or use what's only for leaders. It
 // finds each export by itself. What the whole circle is meant to share is listed here.
@@ -72,6 +73,10 @@ fn take_part(member: TestClient, leader: TestClient, name: Str) {
   puzzle_id = posted(leader)
   [a, b, c] = ["A", "B", "C"].map(text => written(leader, puzzle_id, text)) else never
   open_one(member, puzzle_id)
+  member_id = member.send(Server.account.me()).id
+  member.send(Server.questions.send(a.id, member_id, "A question from {name}"))
+  member.send(Server.questions.mark_read(a.id, member_id, 1))
+  leader.send(Server.questions.send(a.id, member_id, "An answer for {name}"))
   hand_in(member, puzzle_id, name)
   _ = member.send(Server.solutions.revise(puzzle_id, 1, Edit.of(work(name), work("{name}?"))))
   mark_newest(leader, :correct, "Well done, {name}")

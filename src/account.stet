@@ -11,10 +11,11 @@ pub type UserName = rows.UserName
 
 pub fn name_of(db: State, user_id: Str) -> Text { db.names.get(user_id) else "" }
 
-pub data Me { name: UserName, is_leader: Bool, is_admin: Bool }
+pub data Me { id: Text, name: UserName, is_leader: Bool, is_admin: Bool }
 
 export query me(user: User, db: State) -> Me {
   Me {
+    id: user.id,
     name: db.names.get(user.id) else panic("joining saves a name"),
     is_leader: roles.is_leader(user.role),
     is_admin: user.role >= Role.admin.rank(),

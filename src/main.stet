@@ -23,6 +23,7 @@ claim never uses private_rows.read_as except [
   access.answer_key,
   access.solution_part,
   access.hint_text,
+  access.message_text,
 ]
 
 fn main() {

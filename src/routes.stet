@@ -10,6 +10,7 @@ import ./opening
 import ./people
 import ./posting
 import ./puzzles
+import ./questions
 import ./reset
 import ./solutions
 import ./state { database }
@@ -31,6 +32,7 @@ pub fn add(edit router: backend.Router) {
   opening.add_routes(edit router)
   people.add_routes(edit router)
   posting.add_routes(edit router)
+  questions.add_routes(edit router)
   reset.add_routes(edit router)
   solutions.add_routes(edit router)
   backend.add_sign_out(edit router, database)

@@ -67,3 +67,13 @@ pub data Judgment { gave_more: Text, gave_less: Text }
 
 // A member has opened a hint. `turn` is 1 for the first that they opened of that puzzle.
 pub data Opening { turn: Int }
+
+// ## Questions
+
+pub type MessageText = Text
+  where not it.is_blank() and it.char_count() <= 2_000, "Write a message of up to 2,000 characters."
+
+// A conversation between a member and a hint's author, and how many messages each has read.
+pub data Thread { author_id: Text, asker_has_read: Int = 0, author_has_read: Int = 0 }
+
+pub data Message { sender_id: Text, text: Private<MessageText>, sent_at: Moment }

@@ -1,7 +1,7 @@
 // What each rule in `State.rules` means. Each looks only at the rows that a change has touched.
 import ./roles
 import ./rows { Judgment }
-import ./state { State }
+import ./state { State, ThreadKey }
 
 pub data Change { before: read State, after: read State, user_id: Text, role: Int }
 
@@ -111,4 +111,21 @@ pub fn Change.openings_are_gentlest(self) -> Bool {
 
 pub fn Change.openings_are_kept(self) -> Bool {
   @after.openings.all_old_rows(@before.openings, _ => false)
+}
+
+// ## Questions
+
+// The author can only speak in a thread that the asker has started. No message is ever changed.
+pub fn Change.talk_is_between_the_two(self) -> Bool {
+  @after.threads.all_changes(@before.threads, (key, _, _) => @may_speak(key))
+    and @after.messages.all_changes(@before.messages, (key, earlier, later) => {
+      (hint_id, asker_id, _) = key
+      earlier is none and later?.sender_id == @user_id and @may_speak((hint_id, asker_id))
+    })
+}
+
+fn Change.may_speak(self, key: ThreadKey) -> Bool {
+  (hint_id, asker_id) = key
+  is_author = @before.hints.get(hint_id)?.author_id == @user_id
+  @before.openings.has(key) and (asker_id == @user_id or (is_author and @before.threads.has(key)))
 }

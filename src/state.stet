@@ -5,7 +5,7 @@ import server/saved_state
 import server/store
 import ./ladder { Rung }
 import ./roles { Role }
-import ./rows { Hint, Judgment, Opening, Puzzle, Solution, Standing, UserName }
+import ./rows { Hint, Judgment, Message, Opening, Puzzle, Solution, Standing, Thread, UserName }
 import ./rules
 
 // A puzzle, a member and an attempt. A member's attempts at a puzzle are numbered from 1.
@@ -50,6 +50,21 @@ pub JudgmentIndexes is store.Indexes<JudgmentKey, Judgment> {
   }
 }
 
+// A hint, and the member who is asking about it.
+pub type ThreadKey = (Text, Text)
+
+// A thread's key, and the message's number in it, from 1.
+pub type MessageKey = (Text, Text, Int)
+
+pub data ThreadIndexes { participant: store.Index<Text> }
+
+pub ThreadIndexes is store.Indexes<ThreadKey, Thread> {
+  fn add_keys(edit self, key: ThreadKey, thread: Thread) {
+    @participant.add(key.1)
+    @participant.add(thread.author_id)
+  }
+}
+
 pub type State {
   // By user id. Others are shown these, and not email addresses.
   pub names: store.Table<Text, UserName> = store.Table(),
@@ -70,6 +85,9 @@ pub type State {
     store.Table(),
 
   pub openings: store.Table<(Text, Text), Opening> = store.Table(),  // by hint and member
+
+  pub threads: store.Table<ThreadKey, Thread, store.InMemory, ThreadIndexes> = store.Table(),
+  pub messages: store.Table<MessageKey, Message> = store.Table(),
 }
 
 pub State is store.Tables
@@ -155,6 +173,8 @@ pub State is saved_state.Stored {
       hints: _,
       judgments: _,
       openings: _,
+      threads: _,
+      messages: _,
     } = after
 
     change = rules.Change { before, after, user_id: tx.user_id, role: tx.role }
@@ -198,5 +218,8 @@ pub State is saved_state.Stored {
 
     keeping = tx.keeps_rule("an opened hint stays opened", change.openings_are_kept())
     proved require keeping
+
+    asking = tx.keeps_rule("only an opener and the author talk", change.talk_is_between_the_two())
+    proved require asking
   }
 }

@@ -40,7 +40,8 @@ fn hint_by(author_id: Str, text: Str = "Start small.") -> Hint {
 }
 
 // Lea has posted a puzzle. Ann's solution is waiting, and Cy has solved it, written four hints
-// and found that "a" gives away more than "b". Bo has opened "d".
+// and found that "a" gives away more than "b". Bo and Di have opened "d", and Bo has asked about
+// it.
 fn sample_state() -> State {
   var sample = State {}
   sample.puzzles.insert("stairs", sample_puzzle())
@@ -49,7 +50,9 @@ fn sample_state() -> State {
   sample.solvers.insert(("stairs", "cy"), 1)
   for id in ["a", "b", "c", "d"] { sample.hints.insert(id, hint_by("cy")) }
   sample.judgments.insert(("stairs", "cy", "a", "b"), a_over_b)
-  sample.openings.insert(("d", "bo"), Opening { turn: 1 })
+  for id in ["bo", "di"] { sample.openings.insert(("d", id), Opening { turn: 1 }) }
+  sample.threads.insert(("d", "bo"), Thread { author_id: "cy" })
+  put_message(edit sample, "d", "bo", "bo")
   sample
 }
 
@@ -160,4 +163,23 @@ test "you open only your gentlest unopened hint" {
 
 test "an opened hint stays opened" {
   expect not is_allowed(each("bo", "cy"), each(0, leader), db => db.openings.remove(("d", "bo")))
+}
+
+fn put_message(edit db: State, hint_id: Str, asker_id: Str, sender_id: Str) {
+  message = Message { sender_id, text: Private(asker_id, "Hello"), sent_at: Moment.epoch() }
+  db.messages.put((hint_id, asker_id, db.messages.count_under((hint_id, asker_id)) + 1), message)
+}
+
+test "only an opener and the author talk" {
+  speaker = each("bo", "cy", "ann", "lea")
+  role = if speaker == "lea" { leader } else { 0 }
+  expect is_allowed(speaker, role, db => put_message(edit db, "d", "bo", speaker))
+    == (speaker is "bo" | "cy")
+  expect not is_allowed(speaker, role, db => db.threads.put(("d", "di"), Thread {
+    author_id: "cy",
+  }))
+
+  expect not is_allowed(speaker, role, db => put_message(edit db, "a", "bo", speaker))
+  expect not is_allowed(speaker, role, db => db.messages.remove(("d", "bo", 1)))
+  expect not is_allowed("bo", db => put_message(edit db, "d", "bo", "cy"))
 }

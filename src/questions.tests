@@ -1,0 +1,114 @@
+import calls { Seen }
+import tasks
+import server/scenarios { TestClient }
+import ./account { signed_in }
+import ./hints { Quote, written }
+import ./main { play }
+import ./marking { solve }
+import ./opening { open_one }
+import ./people { invited }
+import ./posting { posted }
+
+with scenarios
+
+// Ann has solved a puzzle and written its only hint, which Bo has opened.
+pub data Pupils {
+  leader: TestClient,
+  ann: TestClient,
+  ann_id: Text,
+  bo: TestClient,
+  bo_id: Text,
+  puzzle_id: Text,
+  hint: Quote,
+}
+
+pub fn Pupils.new() -> Pupils {
+  (leader, (ann, ann_id), (bo, bo_id)) = (signed_in("admin"), invited("ann"), invited("bo"))
+  puzzle_id = posted(leader)
+  solve(ann, leader, puzzle_id)
+  hint = written(ann, puzzle_id, "Start small.")
+  open_one(bo, puzzle_id)
+  Pupils { leader, ann, ann_id, bo, bo_id, puzzle_id, hint }
+}
+
+// Sends a message in Bo's conversation about the hint.
+pub fn Pupils.say(self, speaker: TestClient, text: MessageText) {
+  speaker.send(Server.questions.send(@hint.id, @bo_id, text))
+}
+
+fn Pupils.conversation(self, reader: TestClient) -> Conversation {
+  reader.send(Server.questions.one(@hint.id, @bo_id))
+}
+
+test "a conversation goes on after its hint is withdrawn and its puzzle is solved" {
+  play(() => {
+    pupils = Pupils()
+    Pupils { leader, ann, bo, puzzle_id, hint, .. } = pupils
+    pupils.say(bo, "How small?")
+    ann.send(Server.hints.withdraw(Seen.of(hint)))
+    pupils.say(ann, "Two stairs.")
+    solve(bo, leader, puzzle_id)
+    pupils.say(bo, "Thanks!")
+    expect pupils.conversation(ann).messages.map(it => (it.text, it.is_mine))
+      == [("How small?", false), ("Two stairs.", true), ("Thanks!", false)]
+  })
+}
+
+test "nobody else reads or joins a conversation, not even a leader or another asker" {
+  play(() => {
+    (pupils, (cy, _)) = (Pupils(), invited("cy"))
+    open_one(cy, pupils.puzzle_id)
+    pupils.say(pupils.bo, "How small?")
+    for outsider in [cy, copy pupils.leader] {
+      expect pupils.conversation(outsider) fails e and e.kind is :not_found
+      expect pupils.say(outsider, "Psst.") fails e and e.kind is :not_found
+      expect outsider.send(Server.questions.list()).is_empty()
+    }
+  })
+}
+
+test "only someone who has opened a hint starts a conversation about it" {
+  play(() => {
+    (pupils, (cy, cy_id)) = (Pupils(), invited("cy"))
+    expect pupils.say(pupils.ann, "It's 89.") fails e and e.kind is :not_found
+    expect cy.send(Server.questions.one(pupils.hint.id, cy_id)) fails e and e.kind is :forbidden
+    expect cy.send(Server.questions.send(pupils.hint.id, cy_id, "What does it say?")) fails e
+      and e.message == "You can ask about a hint once you've opened it."
+  })
+}
+
+test "nobody is left waiting for an author who has left the circle" {
+  play(() => {
+    pupils = Pupils()
+    pupils.leader.send(Server.people.set_disabled(pupils.ann_id, true))
+    expect pupils.say(pupils.bo, "How small?") fails e and e.message.contains("ann has left")
+  })
+}
+
+test "a message is unread until it has been shown, even if its reader has replied since" {
+  play(() => {
+    pupils = Pupils()
+    Pupils { ann, bo, bo_id, hint, .. } = pupils
+    pupils.say(bo, "How small?")
+    pupils.say(bo, "One stair?")
+    for shown in [1, 0] { ann.send(Server.questions.mark_read(hint.id, bo_id, shown)) }
+    pupils.say(ann, "Two.")
+    expect [copy ann, copy bo].map(it => it.send(Server.questions.unread_count())) == [1, 1]
+
+    ann.send(Server.questions.mark_read(hint.id, bo_id, 1_000))
+    pupils.say(bo, "Got it.")
+    expect ann.send(Server.questions.unread_count()) == 1
+  })
+}
+
+test "messages that cross are all kept" {
+  play(() => {
+    simulate(only: [], () => {
+      pupils = Pupils()
+      pupils.say(pupils.bo, "0")
+      _ = tasks.map_index(4, i => pupils.say(if i < 2 { pupils.ann } else { pupils.bo }, "{i + 1}"))
+      texts = pupils.conversation(pupils.bo).messages.map(it => it.text)
+      expect texts.sorted() == ["0", "1", "2", "3", "4"]
+    })
+  })
+}

@@ -57,7 +57,7 @@ fieldset[name=code] { display: contents }
 .inbox ul { display: grid; gap: 0.25rem; padding: 0; list-style: none }
 .inbox ul:empty, .inbox .back { display: none }
 
-.inbox li a {
+.inbox ul a {
   display: grid;
   grid-template-columns: minmax(0, 1fr) auto;
   align-items: center;
@@ -69,10 +69,10 @@ fieldset[name=code] { display: contents }
   text-decoration: none;
 }
 
-.inbox li a:hover { background: var(--paper) }
-.inbox li a[aria-current] { border-color: var(--primary); background: var(--paper) }
-.inbox li :is(p, small) { color: var(--muted-foreground) }
-.inbox li p { grid-column: 1 / -1; overflow: hidden; text-overflow: ellipsis; white-space: nowrap }
+.inbox ul a:hover { background: var(--paper) }
+.inbox ul a[aria-current] { border-color: var(--primary); background: var(--paper) }
+.inbox ul :is(p, small) { color: var(--muted-foreground) }
+.inbox ul p { grid-column: 1 / -1; overflow: hidden; text-overflow: ellipsis; white-space: nowrap }
 .back { display: inline-flex; align-items: center; gap: 0.3rem; text-decoration: none }
 
 @media (width < 50rem) {

@@ -7,7 +7,14 @@ import ./ladder
 import ./rows { Opening }
 import ./state { State }
 
-pub data OpenedHint { key id: Text, text: Text, author: Text, is_withdrawn: Bool }
+pub data OpenedHint {
+  key id: Text,
+  text: Text,
+  author: Text,
+  is_withdrawn: Bool,
+  asker_id: Text?,  // none for a hint of their own, which they can't ask about
+  has_asked: Bool,
+}
 
 // All that a stuck member learns of a place on the ladder.
 pub type Step = opened | next | closed
@@ -43,6 +50,8 @@ fn opened_hint(db: State, user: User, id: Str) -> OpenedHint {
     text: access.hint_text(db, user, id),
     author: account.name_of(db, hint.author_id),
     is_withdrawn: hint.is_withdrawn,
+    asker_id: if hint.author_id == user.id { none } else { user.id },
+    has_asked: db.threads.has((id, user.id)),
   }
 }
 

@@ -1,6 +1,7 @@
 import calls { Seen }
 import tasks
-import server/scenarios { TestClient }
+import test_tabs { css }
+import server/scenarios { TestClient, becomes_true, wait }
 import ./account { signed_in }
 import ./hints { Quote, written }
 import ./main { play }
@@ -110,5 +111,52 @@ test "messages that cross are all kept" {
       texts = pupils.conversation(pupils.bo).messages.map(it => it.text)
       expect texts.sorted() == ["0", "1", "2", "3", "4"]
     })
+  })
+}
+
+// ## Through the page
+
+test "a stuck member asks about a hint, and its author is told and answers" with test_tabs {
+  play(() => {
+    Pupils { ann, bo, puzzle_id, .. } = Pupils()
+    (anns, bos) = (ann.open_tab("/questions"), bo.open_tab("/puzzles/{puzzle_id}"))
+    expect anns.has_text(css("main"), "it shows up here")
+    bos.click("Ask ann in private")
+    bos.type("Your question", "How small?")
+    bos.set_network(each(:ok, :lost_reply(1)))
+    bos.click("Send")
+
+    wait(45s)
+    expect anns.texts(css("nav .count")) == ["1"] and bos.count(css("nav .count")) == 0
+    anns.click("bo, Stairs, unread")
+    expect anns.is_visible("Start small.") and anns.has_text(css(".alert"), "answer gently")
+    expect becomes_true(5s, () => anns.count(css(".count")) == 0)
+    anns.type("Your message", "Two stairs.")
+    anns.click("Send")
+
+    expect becomes_true(
+      15s,
+      () => bos.texts(css(".messages .prose")) == ["How small?", "Two stairs."],
+    )
+    expect bos.texts(css(".messages b")) == ["You", "ann"] and bos.value("Your message") == ""
+    bos.click("Stairs")
+    expect bos.is_visible("Your conversation with ann")
+  })
+}
+
+test "each asker has a conversation of their own, and the latest is listed first" with test_tabs {
+  play(() => {
+    (pupils, (cy, cy_id)) = (Pupils(), invited("cy"))
+    open_one(cy, pupils.puzzle_id)
+    pupils.say(pupils.bo, "How small?")
+    wait(1m)
+    cy.send(Server.questions.send(pupils.hint.id, cy_id, "Why?"))
+    tab = pupils.ann.open_tab("/questions")
+    expect tab.texts(css(".inbox ul p")) == ["Stairs: Why?", "Stairs: How small?"]
+
+    wait(1m)
+    pupils.say(pupils.bo, "One stair?")
+    expect becomes_true(15s, () => tab.texts(css(".inbox ul b")) == ["bo", "cy"])
+    expect tab.texts(css(".count")) == ["3", "2", "1"]
   })
 }

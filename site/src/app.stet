@@ -10,6 +10,7 @@ import ./people_screen
 import ./posting_screens
 import ./puzzle_screen
 import ./puzzles_screen
+import ./question_screens
 import ./reset_screens
 import ./welcome { Welcome }
 

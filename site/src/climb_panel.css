@@ -1,6 +1,7 @@
 .opened { display: grid; gap: 0.75rem; padding: 0; list-style: none }
 .opened:empty { display: none }
 .opened li { --gap: 0.5rem }
+.ask { display: flex; align-items: center; gap: 0.35rem; width: fit-content; font-size: 0.9rem }
 
 @media (prefers-reduced-motion: no-preference) {
   .opened li { transition: opacity 0.6s, translate 0.6s }

@@ -28,6 +28,16 @@ view OpenedCard(hint: OpenedHint, turn: Int) {
       if hint.is_withdrawn { <span class="badge warning end">"Withdrawn since"</span> }
     </p>
     <Prose text={hint.text}/>
+    if hint.asker_id is some(asker_id) {
+      <a class="ask" href="/questions/{hint.id}/{asker_id}">
+        <Icon name={icons.message_circle_question_mark}/>
+        if hint.has_asked {
+          "Your conversation with {hint.author}"
+        } else {
+          "Ask {hint.author} in private"
+        }
+      </a>
+    }
   </li>
 }
 

@@ -7,6 +7,7 @@ import widgets/menus
 import widgets/toasts
 import ../../src/account
 import ../../src/marking
+import ../../src/questions
 import ./sign_in { SignInAgain }
 
 // Goes around every screen.
@@ -29,6 +30,7 @@ pub view FormLayout(children: view()) in Layout { <main class="flow narrow">chil
 // Goes around the screens for members.
 pub view CircleLayout(children: view()) in Layout {
   live me = await Server.account.me()
+  live unread = await Server.questions.unread_count()
   live section = router.segments().first() else "puzzles"
 
   // Shows what the rest of the circle has done meanwhile.
@@ -41,6 +43,11 @@ pub view CircleLayout(children: view()) in Layout {
         <a href="/" aria-current={if @section == "puzzles" { "page" }}>
           <Icon name={icons.puzzle}/>
           "Puzzles"
+        </a>
+        <a href="/questions" aria-current={if @section == "questions" { "page" }}>
+          <Icon name={icons.messages_square}/>
+          "Questions"
+          <Count of={@unread}/>
         </a>
         if @me.is_leader {
           <MarkingLink aria-current={if @section == "marking" { "page" }}/>
@@ -65,7 +72,7 @@ view MarkingLink(...a) {
 }
 
 // How many things are waiting for someone, if any are.
-view Count(of: Int) {
+pub view Count(of: Int) {
   if of > 0 { <span class="count">{of}</span> }
 }
 

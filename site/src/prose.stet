@@ -34,6 +34,16 @@ pub view Prose(text: Str) {
   </div>
 }
 
+// The same, run together for a line in a list.
+pub view ProseLine(text: Str) {
+  for i, piece in pieces(text) key i {
+    match piece {
+      :words(words) => "{words}"
+      :inline(nodes) | :displayed(nodes) => <span><Nodes nodes={nodes}/></span>
+    }
+  }
+}
+
 view Nodes(nodes: [Node]) {
   for i, node in nodes key i {
     match node {

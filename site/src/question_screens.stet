@@ -1,0 +1,124 @@
+// A member's private conversations about hints, beside the one that's open.
+import editing { Draft }
+import icons { Icon }
+import router
+import widgets/relative_time { RelativeTime }
+import ../../src/questions { Conversation, ShownMessage, Summary }
+import ../../src/rows { MessageText }
+import ./layout { CircleLayout, Count }
+import ./prose { Prose, ProseField, ProseLine }
+
+view QuestionsLayout(children: view()) in CircleLayout {
+  live summaries = await Server.questions.list()
+  live is_open = router.segments().size > 1
+
+  <title>"Questions"</title>
+  <h1>"Questions"</h1>
+  if @summaries.is_empty() and not @is_open {
+    <p class="empty">
+      "When you ask about a hint that you've opened, or someone asks about one of yours, it shows up here."
+    </p>
+    return
+  }
+  <div class="inbox" class.is-open={@is_open}>
+    <div>
+      if @summaries.is_empty() { <p class="muted">"This will be your first conversation."</p> }
+      <ul aria-label="Conversations">
+        for summary in @summaries key (summary.hint_id, summary.asker_id) {
+          <SummaryRow summary={summary}/>
+        }
+      </ul>
+    </div>
+    <article class="stack">children()</article>
+  </div>
+}
+
+view SummaryRow(summary: Summary) {
+  live is_open = router.segments() == ["questions", summary.hint_id, summary.asker_id]
+
+  <li>
+    <a
+      href="/questions/{summary.hint_id}/{summary.asker_id}"
+      aria-label="{summary.partner}, {summary.title}{if summary.unread > 0 { ", unread" } else { "" }}"
+      aria-current={if @is_open { "page" }}
+    >
+      <span><b>{summary.partner}</b> " " <Count of={summary.unread}/></span>
+      <small><RelativeTime at={summary.last_at} is_past={true}/></small>
+      <p>"{summary.title}: " <ProseLine text={summary.last_message}/></p>
+    </a>
+  </li>
+}
+
+view NothingOpen() at "/questions" in QuestionsLayout {
+  <p class="empty">"Choose a conversation to read it."</p>
+}
+
+view ConversationScreen(
+  hint_id: Text,
+  asker_id: Text,
+) at "/questions/{hint_id}/{asker_id}" in QuestionsLayout {
+  live talk = await Server.questions.one(hint_id, asker_id)
+
+  task mark_read {
+    run while @talk.unread > 0
+    restart on @talk.messages.size
+
+    // If this fails, the messages just stay marked as unread.
+    await Server.questions.mark_read(hint_id, asker_id, @talk.messages.size) catch _ {}
+  }
+
+  <a class="back" href="/questions"><Icon name={icons.arrow_left}/>"All conversations"</a>
+  <hgroup>
+    <h2>"{@talk.partner}, about " <a href="/puzzles/{@talk.puzzle_id}">{@talk.title}</a></h2>
+    <p class="facts">
+      <span><Icon name={icons.lock}/>" Only you and {@talk.partner} can read this."</span>
+    </p>
+  </hgroup>
+  <div class="statement">
+    <small class="muted">
+      if @talk.is_asker { "{@talk.partner}'s hint" } else { "Your hint" }
+    </small>
+    <Prose text={@talk.hint}/>
+  </div>
+  <ol class="messages" aria-live="polite">
+    for message in @talk.messages { <Bubble message={message} partner={@talk.partner}/> }
+  </ol>
+  <Composer talk={@talk}/>
+}
+
+view Bubble(message: ShownMessage, partner: Text) {
+  <li class.mine={message.is_mine}>
+    <Prose text={message.text}/>
+    <small class="muted">
+      <b>
+        if message.is_mine { "You" } else { "{partner}" }
+      </b>
+      " · "
+      <RelativeTime at={message.sent_at} is_past={true}/>
+    </small>
+  </li>
+}
+
+view Composer(talk: Conversation) {
+  var draft = Draft<MessageText>.blank()
+
+  <form
+    edits={edit @draft}
+    key={(talk.hint_id, talk.asker_id)}
+    on.submit={
+      await Server.questions.send(talk.hint_id, talk.asker_id, form)
+      form.reset()
+    }
+  >
+    if not talk.is_asker and not talk.has_asker_solved {
+      <p class="alert">"{talk.partner} hasn't solved this yet, so answer gently."</p>
+    }
+    <ProseField
+      label={if talk.messages.is_empty() { "Your question" } else { "Your message" }}
+      typed={@draft.text()}
+      value={edit @draft}
+      required
+    />
+    <footer><button class="primary"><Icon name={icons.send}/>"Send"</button></footer>
+  </form>
+}

@@ -5,10 +5,16 @@
 
 :root {
   --font-book: Charter, "Bitstream Charter", "Sitka Text", Cambria, Georgia, "Liberation Serif", serif;
+  --font-size: 15px;
   --font-heading: var(--font-book);
-  --paper: light-dark(#fbf6ec, #241f1b);
+  --paper: light-dark(#f8f0e1, #241f1b);
   --wood: light-dark(#e0c398, #b8966a);
 }
+
+h2 { font-family: var(--font-book); font-size: 1.25rem }
+section { border-top-color: var(--border) }
+form { max-width: none; margin-block: 0 }
+form > footer { margin-top: 0; padding-top: 0; border-top: 0 }
 
 .brand { font-family: var(--font-book); font-size: 1.15rem }
 .numeral { color: var(--primary-text) }
@@ -31,6 +37,7 @@
   flex-wrap: wrap;
   align-items: center;
   gap: 0.25rem 1rem;
+  max-width: none;
   color: var(--muted-foreground);
   font-size: 0.85rem;
 }
@@ -41,8 +48,10 @@
   border-inline-start: 4px solid var(--primary);
   border-radius: 0 var(--radius) var(--radius) 0;
   background: var(--paper);
-  font-size: 1.1rem;
+  font-size: 1.05rem;
 }
+
+.statement .prose { max-width: 50rem }
 
 .sign-in { width: 100%; max-width: 24rem; margin-inline: auto }
 .signed-out { visibility: hidden }

@@ -69,7 +69,7 @@ test "the queue has the longest wait first, and counts only what's unmarked" wit
     expect tab.texts(css(`[aria-label="Lately marked"] b`)) == ["bo"]
     expect tab.texts(css("nav .count")) == ["2"]
     tab.click("Puzzles")
-    expect tab.is_visible("Not solved yet")
+    expect tab.is_visible("No solvers yet")
   })
 }
 

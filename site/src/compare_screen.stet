@@ -74,7 +74,7 @@ view Judging(puzzle_id: Text, ladder: List<ShownHint>, choices: List<Choice>) {
         "{@done} of {@total.with_noun("pair", "pairs")} judged"
       </span>
       if @current is some(pair) {
-        <button class="ghost end" on.click={@skipped.push(pair)}>"Too close to call"</button>
+        <button class="end" on.click={@skipped.push(pair)}>"Too close to call"</button>
       }
     </div>
   </div>

@@ -1,3 +1,9 @@
+.solver-columns { display: grid; grid-template-columns: minmax(0, 1fr) 22rem; gap: 2rem; align-items: start }
+
+@media (width < 56rem) {
+  .solver-columns { grid-template-columns: minmax(0, 1fr) }
+}
+
 .ladder { padding: 0; list-style: none }
 .ladder li { position: relative; display: grid; grid-template-columns: 2.5rem minmax(0, 1fr); gap: 1rem; padding-block: 0.4rem }
 .ladder .card { --gap: 0.5rem; padding: 0.9rem 1.1rem }

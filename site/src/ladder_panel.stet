@@ -11,8 +11,8 @@ import ./pairs
 import ./prose { Prose, ProseField }
 
 pub view LadderPanel(puzzle_id: Text, ladder: List<ShownHint>, choices: List<Choice>) {
-  <div class="columns">
-    <section class="wide stack">
+  <div class="solver-columns">
+    <section class="stack">
       <h2>"From gentlest to strongest"</h2>
       if ladder.is_empty() {
         <p class="empty">"There are no hints yet. Write the first one."</p>

@@ -68,7 +68,7 @@ view ScriptScreen(
   <div class="statement stack">
     <Prose text={@script.statement}/>
     if not @script.answer_key.is_blank() {
-      <div class="answer-key">
+      <div>
         <small class="muted">"Answer key"</small>
         <Prose text={@script.answer_key}/>
       </div>

@@ -1,7 +1,7 @@
 .prose {
   min-width: 0;
   font-family: var(--font-book);
-  font-size: 1.1em;
+  font-size: 1.13em;
   line-height: 1.6;
   white-space: pre-line;
   overflow-wrap: anywhere;
@@ -11,7 +11,7 @@
 .formula { display: inline-block; max-width: 100%; white-space: pre-wrap }
 .displayed { display: block; margin-block: 0.5em; text-align: center }
 .operator { margin-inline: 0.22em }
-.operator.leading, :is(sub, sup, .scripts) .operator { margin-inline: 0.03em }
+.operator.sign, :is(sub, sup, .scripts) .operator { margin-inline: 0.03em }
 sub, sup { font-size: 0.72em; line-height: 0 }
 .radicand { border-top: 1px solid }
 

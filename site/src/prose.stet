@@ -44,12 +44,19 @@ pub view ProseLine(text: Str) {
   }
 }
 
+// An operator that follows no term is a sign, as in "= −1", and is set without spaces.
+fn follows_term(nodes: [Node], at: Int) -> Bool {
+  at > 0 and nodes[at - 1] is not :operator(_) and nodes[at - 1] != :symbol("(")
+}
+
 view Nodes(nodes: [Node]) {
   for i, node in nodes key i {
     match node {
       :letter(letter) => <i>{letter}</i>
       :symbol(symbol) => "{symbol}"
-      :operator(sign) => <span class="operator" class.leading={i == 0}>{sign}</span>
+      :operator(sign) => <span class="operator" class.sign={not follows_term(nodes, i)}>
+        {sign}
+      </span>
       :scripts([], above) => <sup><Nodes nodes={above}/></sup>
       :scripts(below, []) => <sub><Nodes nodes={below}/></sub>
       :scripts(below, above) => <Stack class="scripts" top={above} said="down to" bottom={below}/>

@@ -8,14 +8,13 @@
 
 .card { position: relative; display: flex; flex-direction: column; gap: 0.6rem }
 .card:hover { border-color: var(--primary) }
-h2 { font-size: 1.2rem }
 h2 a { color: inherit; text-decoration: none }
 
 /* The title's link covers its whole card. */
 h2 a::after { content: ""; position: absolute; inset: 0 }
 
 .preview {
-  height: 5.4rem;
+  height: 6.5rem;
   overflow: hidden;
   mask-image: linear-gradient(black 65%, transparent);
 }

@@ -35,7 +35,7 @@ view PuzzleCard(puzzle: ShownPuzzle) {
       <Paprikas heat={puzzle.heat}/>
       <span>
         if puzzle.solvers.is_empty() {
-          "Not solved yet"
+          "No solvers yet"
         } else {
           "{puzzle.solvers.size.with_noun("solver", "solvers")}"
         }

@@ -62,7 +62,9 @@ fn set_up_users(name: Str) -> Customer {
   Customer {
     people: [user],
     staff: [copy admin, copy clerk],  // They may see every user's data.
-    staff_only: ["/_calls/marking/*", "/_calls/people/*", "/_calls/posting/*"],
+    staff_only: [
+      "/_calls/marking/*", "/_calls/people/*", "/_calls/posting/*", "/_calls/progress/*",
+    ],
     refused: [(signed_out, "/_calls/account/me"), (clerk, only_for_admins)],
     leavers: [(leaver, admin.new_call(Server.people.set_disabled(leaver_id, true)))],
   }

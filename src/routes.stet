@@ -9,6 +9,7 @@ import ./marking
 import ./opening
 import ./people
 import ./posting
+import ./progress
 import ./puzzles
 import ./questions
 import ./reset
@@ -32,6 +33,7 @@ pub fn add(edit router: backend.Router) {
   opening.add_routes(edit router)
   people.add_routes(edit router)
   posting.add_routes(edit router)
+  progress.add_routes(edit router)
   questions.add_routes(edit router)
   reset.add_routes(edit router)
   solutions.add_routes(edit router)

@@ -12,12 +12,14 @@ import ./climb_panel { ClimbPanel }
 import ./heat { Paprikas }
 import ./ladder_panel { LadderPanel }
 import ./layout { CircleLayout }
+import ./progress_panel { ProgressPanel }
 import ./prose { Prose }
 import ./solution_panel { SolutionPanel }
 
 table Part | label: Str {
   ladder   | "Hint ladder"
   own_work | "Your work"
+  members  | "Members"
 }
 
 view PuzzleScreen(id: Text) at "/puzzles/{id}" in CircleLayout {
@@ -27,8 +29,11 @@ view PuzzleScreen(id: Text) at "/puzzles/{id}" in CircleLayout {
   live ladder = await Server.hints.all(id)
   live choices = await Server.comparing.mine(id)
   live climb = await Server.opening.climb(id)
-  live parts =
-    Part.all.filter(it => it is :ladder or not (@attempts.is_empty() and @climb.opened.is_empty()))
+  live parts = Part.all.filter(it => match it {
+    :ladder => true
+    :own_work => not @attempts.is_empty() or not @climb.opened.is_empty()
+    :members => @me.is_leader
+  })
 
   // Someone whose solution is marked correct as they watch stays with it, to read the comment.
   var part = if @ladder is none { Part.own_work } else { Part.ladder }
@@ -54,6 +59,7 @@ view PuzzleScreen(id: Text) at "/puzzles/{id}" in CircleLayout {
     <tabs.Panel id="parts">
       match @part {
         :ladder => <LadderPanel puzzle_id={id} ladder={ladder} choices={@choices}/>
+        :members => <ProgressPanel puzzle_id={id}/>
         :own_work => <OwnWork
           puzzle={@puzzle}
           attempts={@attempts}

@@ -1,4 +1,5 @@
 // The puzzles, as a member sees them.
+import text_search
 import server/backend { User }
 import ./access
 import ./account
@@ -18,9 +19,37 @@ pub data ShownPuzzle {
   solvers: List<Text>,  // their names
 }
 
-// The newest comes first.
-export query list(user: User, db: State) -> List<ShownPuzzle> {
-  db.puzzles.all().reversed().map(row => shown(db, user, row.key(), row.value()))
+pub type Show = everything | unsolved | solved
+
+// One page of the puzzles that match, with the newest first. The counts are of every puzzle.
+pub data Listing {
+  puzzles: List<ShownPuzzle>,
+  page: Int,
+  last_page: Int,
+  solved_count: Int,
+  total: Int,
+}
+
+const page_size = 24
+
+export query list(user: User, db: State, search: Text, show: Show, page: Int) -> Listing {
+  all = db.puzzles.all().reversed().to_list()
+  matching = all.filter(((id, puzzle)) => {
+    (show is :everything or (show is :solved) == db.solvers.has((id, user.id)))
+      and (text_search.contains(puzzle.title, search)
+        or text_search.contains(puzzle.statement, search))
+  })
+
+  last_page = max(1, matching.size.ceil_div(page_size))
+  shown_page = page.clamp(1, last_page)
+  on_page = matching[(shown_page - 1) * page_size..min(shown_page * page_size, matching.size)]
+  Listing {
+    puzzles: on_page.map(((id, puzzle)) => shown(db, user, id, puzzle)),
+    page: shown_page,
+    last_page,
+    solved_count: all.count(((id, _)) => db.solvers.has((id, user.id))),
+    total: all.size,
+  }
 }
 
 export query one(user: User, db: State, id: Text) -> ShownPuzzle {

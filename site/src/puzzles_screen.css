@@ -20,3 +20,4 @@ h2 a::after { content: ""; position: absolute; inset: 0 }
 }
 
 .facts { margin-top: auto }
+input[type=search] { flex: 1 1 8rem; max-width: 20rem }

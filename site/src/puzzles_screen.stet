@@ -1,27 +1,68 @@
 // The first screen, which lists the circle's puzzles.
 import icons { Icon }
+import extra/data_table/pagination { Pagination }
 import ../../src/account
-import ../../src/puzzles { ShownPuzzle }
+import ../../src/puzzles { Show, ShownPuzzle }
 import ./heat { Paprikas }
 import ./layout { CircleLayout }
 import ./prose { Prose }
 import ./standing { StandingBadge }
 
-view PuzzlesScreen() at "/" in CircleLayout {
+table show_label(show: Show) -> Str {
+  :everything => "All"
+  :unsolved   => "To solve"
+  :solved     => "Solved"
+}
+
+view PuzzlesScreen(
+  edit search: Text = "",
+  edit show: Show = :everything,
+  edit page: Int = 1,
+) at "/" in CircleLayout {
   live me = await Server.account.me()
-  live all = await Server.puzzles.list()
+  live listing = await Server.puzzles.list(@search, @show, @page)
 
   <title>"Puzzles"</title>
   <header>
-    <h1>"Puzzles"</h1>
+    <hgroup>
+      <h1>"Puzzles"</h1>
+      if not @me.is_leader and @listing.total > 0 {
+        <p>"You've solved {@listing.solved_count} of {@listing.total}."</p>
+      }
+    </hgroup>
     if @me.is_leader {
       <a class="button primary" href="/new-puzzle"><Icon name={icons.plus}/>"Post a puzzle"</a>
     }
   </header>
-  if @all.is_empty() { <p class="empty">"No puzzles have been posted yet."</p> }
+  if @listing.total == 0 {
+    <p class="empty">"No puzzles have been posted yet."</p>
+    return
+  }
+  <div class="row">
+    <input
+      type="search"
+      aria-label="Search the puzzles"
+      placeholder="Search"
+      value={edit @search}
+      on.input={@page = 1}
+    />
+    if not @me.is_leader {
+      <div class="segmented" role="group" aria-label="Show">
+        for choice in Show.all key choice {
+          <button aria-pressed={choice == @show} on.click={(@show, @page) = (choice, 1)}>
+            {show_label(choice)}
+          </button>
+        }
+      </div>
+    }
+  </div>
+  if @listing.puzzles.is_empty() { <p class="empty">"No puzzles match."</p> }
   <ul class="puzzles">
-    for puzzle in @all { <PuzzleCard puzzle={puzzle}/> }
+    for puzzle in @listing.puzzles { <PuzzleCard puzzle={puzzle}/> }
   </ul>
+  if @listing.last_page > 1 {
+    <Pagination page={@listing.page} page_count={@listing.last_page} on.change={@page = value}/>
+  }
 }
 
 view PuzzleCard(puzzle: ShownPuzzle) {
@@ -33,7 +74,7 @@ view PuzzleCard(puzzle: ShownPuzzle) {
     <div class="preview"><Prose text={puzzle.statement}/></div>
     <p class="facts">
       <Paprikas heat={puzzle.heat}/>
-      <span>
+      <span class="solvers">
         if puzzle.solvers.is_empty() {
           "No solvers yet"
         } else {

@@ -1,5 +1,5 @@
-// A leader posts a puzzle, and can correct it later.
-import calls { Edit }
+// A leader posts a puzzle, and can correct it or delete it later.
+import calls { Edit, Seen }
 import server/backend { Staff, Tx }
 import server/private_rows { Private }
 import ./access
@@ -52,4 +52,14 @@ export mutation update(leader: Staff, edit db: State, id: Text, change: Edit<Wor
   })
 
   typed
+}
+
+// Deleting a puzzle must never take anyone's work with it.
+export mutation delete(leader: Staff, edit db: State, id: Text, seen: Seen<Wording>) {
+  seen.check_unchanged(Wording(leader, access.puzzle(db, id)))
+  if db.solutions.count_under(id) > 0 or db.hints.count_by(it => it.puzzle, id) > 0 {
+    fail calls.invalid("This puzzle already has solutions or hints, so it can't be deleted.")
+  }
+
+  db.puzzles.remove(id)
 }

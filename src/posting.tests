@@ -1,9 +1,11 @@
 import test_tabs { css }
 import server/scenarios { TestClient, anonymous }
 import ./account { joined, signed_in }
+import ./hints { written }
 import ./main { play }
 import ./people { invited }
 import ./puzzles
+import ./solutions { hand_in }
 
 with scenarios
 
@@ -41,12 +43,13 @@ test "a leader posts a puzzle and corrects it, and members see the newest first"
   })
 }
 
-test "a member can't post or edit a puzzle or read its answer, and a visitor sees none" {
+test "a member can't change a puzzle or read its answer, and a visitor sees none" {
   play(() => {
     (id, ann) = (posted(signed_in("admin")), joined("ann"))
     mine = Wording { title: "Mine", statement: "Count." }
     expect ann.send(Server.posting.post(mine)) fails e and e.kind is :forbidden
     expect ann.send(Server.posting.update(id, Edit.of(mine, mine))) fails e and e.kind is :forbidden
+    expect ann.send(Server.posting.delete(id, Seen.of(mine))) fails e and e.kind is :forbidden
     expect ann.send(Server.posting.wording(id)) fails e and e.kind is :forbidden
     expect anonymous().send(Server.puzzles.one(id)) fails e and e.kind is :signed_out
   })
@@ -73,5 +76,22 @@ test "a formula is previewed as it's typed, and typeset for members" with test_t
     tab.click("Post")
     expect tab.texts(css(".statement .operator")) == ["≤"] and tab.texts(css("sup")) == ["n"]
     expect tab.has_text(css(".statement"), "? <b>")
+  })
+}
+
+test "a leader deletes a puzzle, unless someone has worked on it meanwhile" with test_tabs {
+  play(() => {
+    (leader, ann) = (signed_in("admin"), joined("ann"))
+    id = posted(leader)
+    tab = leader.open_tab("/puzzles/{id}/edit")
+    meanwhile = each("nothing", "a solution", "a hint")
+    if meanwhile == "a solution" { hand_in(ann, id) }
+    if meanwhile == "a hint" { _ = written(leader, id, "Start small.") }
+    tab.click("Delete puzzle")
+    tab.click("Delete")
+    is_deleted = meanwhile == "nothing"
+    expect tab.is_visible("No puzzles have been posted yet.") == is_deleted
+    expect tab.has_text(css("body"), "already has solutions or hints") != is_deleted
+    expect ann.open_tab("/puzzles/{id}").has_text(css("h1"), "may have been deleted") == is_deleted
   })
 }

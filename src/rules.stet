@@ -15,6 +15,13 @@ pub fn Change.puzzles_are_by_leaders(self) -> Bool {
   @is_by_leader() or @after.puzzles.all_changes(@before.puzzles, (_, _, _) => false)
 }
 
+pub fn Change.used_puzzles_are_kept(self) -> Bool {
+  @after.puzzles.all_changes(@before.puzzles, (id, _, later) => {
+    later is not none
+      or (@after.solutions.count_under(id) == 0 and @after.hints.count_by(it => it.puzzle, id) == 0)
+  })
+}
+
 // ## Solutions
 
 pub fn Change.solutions_are_own(self) -> Bool {

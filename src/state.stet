@@ -184,6 +184,9 @@ pub State is saved_state.Stored {
     posting = tx.keeps_rule("only a leader changes puzzles", change.puzzles_are_by_leaders())
     proved require posting
 
+    deleting = tx.keeps_rule("a puzzle in use isn't deleted", change.used_puzzles_are_kept())
+    proved require deleting
+
     own_work = tx.keeps_rule("only you write your solution", change.solutions_are_own())
     proved require own_work
 

@@ -39,12 +39,12 @@ fn hint_by(author_id: Str, text: Str = "Start small.") -> Hint {
   Hint { puzzle_id: "stairs", author_id, text: Private(author_id, rows.HintText(text)) }
 }
 
-// Lea has posted a puzzle. Ann's solution is waiting, and Cy has solved it, written four hints
-// and found that "a" gives away more than "b". Bo and Di have opened "d", and Bo has asked about
-// it.
+// Nobody has tried "beads". Ann's solution to "stairs" is waiting, and Cy has solved it, written
+// four hints and found that "a" gives away more than "b". Bo and Di have opened "d", and Bo has
+// asked about it.
 fn sample_state() -> State {
   var sample = State {}
-  sample.puzzles.insert("stairs", sample_puzzle())
+  for id in ["stairs", "beads"] { sample.puzzles.insert(id, sample_puzzle()) }
   sample.solutions.insert(("stairs", "ann", 1), solution_by("ann"))
   put_mark(edit sample, "cy", :correct)
   sample.solvers.insert(("stairs", "cy"), 1)
@@ -74,7 +74,12 @@ test "only a leader sets someone else's name" {
 test "only a leader changes puzzles" {
   expect is_allowed("lea", leader, db => db.puzzles.put("more", sample_puzzle()))
   expect not is_allowed("ann", db => db.puzzles.put("more", sample_puzzle()))
-  expect not is_allowed("ann", db => db.puzzles.remove("stairs"))
+  expect not is_allowed("ann", db => db.puzzles.remove(each("stairs", "beads")))
+  expect is_allowed("lea", leader, db => db.puzzles.remove("beads"))
+}
+
+test "a puzzle in use isn't deleted" {
+  expect not is_allowed("lea", leader, db => db.puzzles.remove("stairs"))
 }
 
 test "only you write your solution" {

@@ -1,6 +1,8 @@
 // The screens where a leader posts a puzzle or corrects one.
+import calls
 import editing { Draft }
 import router
+import widgets/dialog
 import ../../src/account
 import ../../src/posting { Wording }
 import ../../src/rows { Heat }
@@ -38,6 +40,14 @@ view NewPuzzle() at "/new-puzzle" in CircleLayout {
 view EditPuzzle(id: Text) at "/puzzles/{id}/edit" in CircleLayout {
   live saved = await Server.posting.wording(id)
   var draft = Draft.of(@saved)
+  live decision = calls.deciding_on(@saved)
+
+  fn delete() {
+    if await dialog.confirm("Delete “{@saved.title}”?", accept: "Delete", is_destructive: true) {
+      await Server.posting.delete(id, @decision.seen)
+      router.push("/")
+    }
+  }
 
   <title>"Edit a puzzle"</title>
   <h1>"Edit a puzzle"</h1>
@@ -52,7 +62,8 @@ view EditPuzzle(id: Text) at "/puzzles/{id}/edit" in CircleLayout {
   >
     <WordingFields wording={edit @draft}/>
     <footer>
-      <button type="button" on.click={router.push("/puzzles/{id}")}>"Cancel"</button>
+      <button type="button" class="ghost danger" on.click={await delete()}>"Delete puzzle"</button>
+      <button type="button" class="end" on.click={router.push("/puzzles/{id}")}>"Cancel"</button>
       <button class="primary">"Save"</button>
     </footer>
   </form>

@@ -1,12 +1,40 @@
 // A user's own account.
+import editing { Draft }
+import widgets/toasts
 import ../../src/account
 import ./layout { CircleLayout, Field }
 
 view AccountScreen() at "/account" in CircleLayout {
+  live me = await Server.account.me()
+
+  <title>"Settings"</title>
+  <h1>"Settings"</h1>
+  <div class="stack settings">
+    <NameForm name={@me.name}/>
+    <PasswordForm/>
+  </div>
+}
+
+view NameForm(name: account.UserName) {
+  var draft = Draft.of(name)
+
+  <form
+    class="card"
+    edits={edit @draft}
+    key={1}
+    on.submit={
+      await Server.account.rename(form)
+      toasts.show("Your name has been saved.", kind: :success)
+    }
+  >
+    <Field label="Your name in the circle" value={edit @draft} required autocomplete="name"/>
+    <button>"Save name"</button>
+  </form>
+}
+
+view PasswordForm() {
   var is_changed = false
 
-  <title>"Your account"</title>
-  <h1>"Your account"</h1>
   <form
     class="card"
     on.submit={
@@ -30,7 +58,7 @@ view AccountScreen() at "/account" in CircleLayout {
       required
       autocomplete="new-password"
     />
-    <button class="primary">"Change password"</button>
+    <button>"Change password"</button>
     <p role="status">
       if @is_changed { "Your password has been changed." }
     </p>

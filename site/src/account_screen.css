@@ -1,0 +1,2 @@
+.settings { max-width: 28rem }
+[role=status]:empty { display: none }

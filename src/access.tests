@@ -3,15 +3,16 @@ import server/access_test { Customer }
 import server/scenarios { TestClient, anonymous }
 import server/two_worlds
 import ./account { joined, signed_in }
-import ./comparing { Choice, judged }
+import ./comparing { Choice, Circle, judged }
 import ./hints { written }
 import ./main { play }
 import ./marking { mark_newest }
 import ./opening { open_one }
 import ./people { invited }
-import ./posting { posted }
+import ./posting { Wording, posted }
+import ./questions { Pupils }
 import ./solutions { hand_in, work }
-import ./questions
+import ./puzzles
 
 // This fails if a user can see or change what's another's, or use what's only for leaders. It
 // finds each export by itself. What the whole circle is meant to share is listed here.
@@ -43,6 +44,66 @@ test "only leaders can tell what a member's email address is" with scenarios {
 
     open_one(bo, puzzle_id)
   })
+}
+
+test "a stuck member learns nothing of a hint that they haven't opened" with scenarios {
+  set_time_limit(5m)
+  two_worlds.run(play, worlds => {
+    circle = Circle()
+    (ann, bo) = (circle.solver("ann"), joined("bo"))
+    _ = worlds.secretly_either(
+      owner: ann,
+      outsiders: [bo, anonymous()],
+      () => ann.post_call(Server.hints.write(circle.puzzle_id, "It's 89.")),
+      () => ann.post_call(Server.hints.write(circle.puzzle_id, "Think of rabbits.")),
+    )
+
+    search(bo, "rabbits")
+    hand_in(bo, circle.puzzle_id)
+    open_one(bo, circle.puzzle_id)
+  })
+}
+
+test "no other member can tell that Ann has sent a solution, even one who has solved it"
+    with scenarios {
+  set_time_limit(5m)
+  two_worlds.run(play, worlds => {
+    circle = Circle()
+    (ann, bo, cy) = (joined("ann"), joined("bo"), circle.solver("cy"))
+    sending = Server.solutions.send(circle.puzzle_id, work("55"))
+    _ = worlds.secretly(owner: ann, outsiders: [bo, cy], () => ann.post_call(sending))
+    for outsider in [bo, cy] { search(outsider, "55") }
+    hand_in(bo, circle.puzzle_id)
+    open_one(bo, circle.puzzle_id)
+  })
+}
+
+test "not even a leader can tell that Bo has asked about a hint" with scenarios {
+  set_time_limit(5m)
+  two_worlds.run(play, worlds => {
+    (Pupils { leader, bo, bo_id, puzzle_id, hint, .. }, cy) = (Pupils(), joined("cy"))
+    asking = Server.questions.send(hint.id, bo_id, "How small?")
+    _ = worlds.secretly(owner: bo, outsiders: [leader, cy], () => bo.post_call(asking))
+    open_one(cy, puzzle_id)
+  })
+}
+
+test "not even a solver learns anything of the answer key" with scenarios {
+  set_time_limit(5m)
+  two_worlds.run(play, worlds => {
+    circle = Circle()
+    (leader, id, ann, bo) = (circle.leader, circle.puzzle_id, circle.solver("ann"), joined("bo"))
+    saved = leader.send(Server.posting.wording(id))
+    editing = Server.posting.update(id, Edit.of(saved, Wording { ..saved, answer_key: "F(11)" }))
+    _ = worlds.secretly(owner: leader, outsiders: [ann, bo], () => leader.post_call(editing))
+    for outsider in [ann, bo] { search(outsider, "F(11)") }
+    open_one(bo, id)
+  })
+}
+
+// The two worlds' replies are compared, so this fails a test if a search can find its secret.
+fn search(outsider: TestClient, words: Str) {
+  _ = outsider.send(Server.puzzles.list(words, :everything, 1))
 }
 
 // List what a lower role may use after `except`, so that a route that's added later is refused too.

@@ -21,13 +21,15 @@ form > footer { margin-top: 0; padding-top: 0; border-top: 0 }
 .sheet { max-width: 46rem }
 
 .count {
-  min-width: 1.25rem;
-  padding-inline: 0.35rem;
+  display: inline-block;
+  min-width: 1.5em;
+  margin-inline-start: 0.4em;
+  padding-inline: 0.35em;
   border-radius: 1rem;
   background: var(--primary);
   color: var(--primary-foreground);
-  font-size: 0.75rem;
-  line-height: 1.25rem;
+  font-size: 0.85em;
+  line-height: 1.5;
   text-align: center;
 }
 
@@ -51,7 +53,7 @@ form > footer { margin-top: 0; padding-top: 0; border-top: 0 }
   font-size: 1.05rem;
 }
 
-.statement .prose { max-width: 50rem }
+.statement .prose { max-width: 60rem }
 
 .sign-in { width: 100%; max-width: 24rem; margin-inline: auto }
 .signed-out { visibility: hidden }

@@ -46,8 +46,7 @@ pub view CircleLayout(children: view()) in Layout {
         </a>
         <a href="/questions" aria-current={if @section == "questions" { "page" }}>
           <Icon name={icons.messages_square}/>
-          "Questions"
-          <Count of={@unread}/>
+          <span>"Questions" <Count of={@unread}/></span>
         </a>
         if @me.is_leader {
           <MarkingLink aria-current={if @section == "marking" { "page" }}/>
@@ -67,7 +66,7 @@ view MarkingLink(...a) {
   live waiting = Server.marking.waiting_count()
 
   <a href="/marking" ...>
-    <Icon name={icons.clipboard_check}/>"Marking" <Count of={@waiting else 0}/>
+    <Icon name={icons.clipboard_check}/><span>"Marking" <Count of={@waiting else 0}/></span>
   </a>
 }
 

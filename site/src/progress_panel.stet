@@ -15,17 +15,19 @@ pub view ProgressPanel(puzzle_id: Text) {
   ]
   live table = data_table.table(@members, member => member.id, @columns, default_sort: "name")
 
-  <data_table.Table table={@table} label="Members" empty="Nobody has joined the circle yet.">
-    view cell(member, field) {
-      match field {
-        "name" if member.attempts > 0 => <a href="/marking/{puzzle_id}/{member.id}">
-          {member.name}
-        </a>
-        "standing" if member.standing is :untried => <span class="muted">"None sent"</span>
-        "standing" => <StandingBadge standing={member.standing}/>
-        else => "{@table.cell_text(member, field)}"
+  <div class="stack">
+    <data_table.Table table={@table} label="Members" empty="Nobody has joined the circle yet.">
+      view cell(member, field) {
+        match field {
+          "name" if member.attempts > 0 => <a href="/marking/{puzzle_id}/{member.id}">
+            {member.name}
+          </a>
+          "standing" if member.standing is :untried => <span class="muted">"None sent"</span>
+          "standing" => <StandingBadge standing={member.standing}/>
+          else => "{@table.cell_text(member, field)}"
+        }
       }
-    }
-  </data_table.Table>
-  <data_table.Footer table={@table}/>
+    </data_table.Table>
+    <data_table.Footer table={@table}/>
+  </div>
 }

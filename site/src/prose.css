@@ -7,8 +7,7 @@
   overflow-wrap: anywhere;
 }
 
-/* A formula stays on one line, unless it's wider than the text. */
-.formula { display: inline-block; max-width: 100%; white-space: pre-wrap }
+.formula { white-space: pre-wrap }
 .displayed { display: block; margin-block: 0.5em; text-align: center }
 .operator { margin-inline: 0.22em }
 .operator.sign, :is(sub, sup, .scripts) .operator { margin-inline: 0.03em }
@@ -30,5 +29,6 @@ sub, sup { font-size: 0.72em; line-height: 0 }
 .binomial { padding-inline: 0.4em; border-inline: 1.5px solid; border-radius: 0.45em / 50% }
 
 .writing { display: grid; gap: 0.4rem }
+code { white-space: nowrap }
 textarea { min-height: 5.5rem }
 .preview { padding: 0.6rem 0.8rem; border-radius: var(--radius); background: var(--paper) }

@@ -19,5 +19,5 @@ h2 a::after { content: ""; position: absolute; inset: 0 }
   mask-image: linear-gradient(black 65%, transparent);
 }
 
-.facts { margin-top: auto }
 input[type=search] { flex: 1 1 8rem; max-width: 20rem }
+.facts { min-height: 1.5rem; margin-top: auto }

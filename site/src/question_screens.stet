@@ -42,7 +42,7 @@ view SummaryRow(summary: Summary) {
       aria-label="{summary.partner}, {summary.title}{if summary.unread > 0 { ", unread" } else { "" }}"
       aria-current={if @is_open { "page" }}
     >
-      <span><b>{summary.partner}</b> " " <Count of={summary.unread}/></span>
+      <span><b>{summary.partner}</b> <Count of={summary.unread}/></span>
       <small><RelativeTime at={summary.last_at} is_past={true}/></small>
       <p>"{summary.title}: " <ProseLine text={summary.last_message}/></p>
     </a>

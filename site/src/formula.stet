@@ -68,15 +68,19 @@ fn Reader.item(edit self, depth: Int) -> List<Node> {
 
 fn Reader.scripts(edit self, depth: Int) -> Node {
   var below = List<Node>(), above = List<Node>()
-  loop {
-    if @skip('_') {
-      below += @item(depth)
-    } else if @skip('^') {
-      above += @item(depth)
-    } else {
-      return :scripts(below, above)
-    }
-  }
+  if @skip('_') { below = @script(depth) }
+  if @skip('^') { above = @script(depth) }
+  if below.is_empty() and @skip('_') { below = @script(depth) }
+
+  // 2^2^n is a tower.
+  if below.is_empty() and @peek() == '^' { above += @item(depth) }
+  :scripts(below, above)
+}
+
+// TeX would read 2^10 as 2 to the first and then a 0, which nobody means.
+fn Reader.script(edit self, depth: Int) -> List<Node> {
+  digits = @read_while(char => char.is_digit())
+  if digits.is_empty() { @item(depth) } else { [:symbol(digits)] }
 }
 
 // Reads what follows a backslash.

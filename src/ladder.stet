@@ -7,7 +7,7 @@ pub data Rung { id: Text, gave_more: Size, gave_less: Size }
 pub fn Rung.comparisons(self) -> Int { @gave_more + @gave_less }
 
 // The order as the brief words it. Shares are compared by cross-multiplying, so nothing is rounded.
-spec fn belongs_before(a: Rung, b: Rung) -> Bool {
+pub spec fn belongs_before(a: Rung, b: Rung) -> Bool {
   (a_total, b_total) = (a.gave_more + a.gave_less, b.gave_more + b.gave_less)
   if a_total == 0 and b_total == 0 { return a.id < b.id }
   if a_total == 0 or b_total == 0 { return b_total == 0 }

@@ -140,6 +140,10 @@ pub fn State.next_hint(self, puzzle_id: Str, member_id: Str) -> Rung? {
   claim if result is some(next) {
     @is_on_ladder(puzzle_id, next.id) and not @openings.has((next.id, member_id))
   }
+  claim every rung in @rungs(puzzle_id) {
+    @openings.has((rung.id, member_id))
+      or (result is some(next) and not ladder.belongs_before(rung, next))
+  }
 
   ladder.gentlest_unopened(@rungs(puzzle_id), @opened_ids(puzzle_id, member_id))
 }

@@ -3,9 +3,10 @@
 import calls
 import server/backend { Staff, Tx, User }
 import server/private_rows { Private }
+import ./keys { MessageKey, SolutionKey, ThreadKey }
 import ./roles
 import ./rows { AnswerKey, Hint, HintText, MessageText, Puzzle, Solution, Thread }
-import ./state { MessageKey, SolutionKey, State, ThreadKey }
+import ./state { State }
 
 // ## Puzzles
 

@@ -3,6 +3,7 @@ import calls { Seen }
 import server/backend { Tx, User }
 import ./access
 import ./hints { Quote }
+import ./keys
 import ./rows { Judgment }
 import ./state { State }
 
@@ -29,7 +30,7 @@ export mutation judge(
   if judgment.gave_more == judgment.gave_less { fail calls.invalid("Choose two different hints.") }
   check_comparable(db, user, puzzle_id, gave_more)
   check_comparable(db, user, puzzle_id, gave_less)
-  db.judgments.put(state.judgment_key(puzzle_id, tx.user_id, judgment), judgment)
+  db.judgments.put(keys.judgment_key(puzzle_id, tx.user_id, judgment), judgment)
 }
 
 fn check_comparable(db: State, user: User, puzzle_id: Str, seen: Seen<Quote>) {
@@ -48,5 +49,5 @@ fn check_comparable(db: State, user: User, puzzle_id: Str, seen: Seen<Quote>) {
 export mutation take_back(edit db: State, edit tx: Tx, puzzle_id: Text, choice: Choice) {
   access.check_solver(db, tx, puzzle_id)
   judgment = Judgment { gave_more: choice.gave_more, gave_less: choice.gave_less }
-  db.judgments.remove(state.judgment_key(puzzle_id, tx.user_id, judgment))
+  db.judgments.remove(keys.judgment_key(puzzle_id, tx.user_id, judgment))
 }

@@ -4,9 +4,10 @@ import server/backend { Staff, Tx, User }
 import server/private_rows { Private }
 import ./access
 import ./account
+import ./keys { SolutionKey }
 import ./rows { Comment, Mark, Solution, Verdict, Work }
 import ./solutions { ShownSolution }
-import ./state { SolutionKey, State }
+import ./state { State }
 
 pub data Entry {
   puzzle_id: Text,

@@ -4,8 +4,9 @@ import server/backend { Tx, User }
 import server/private_rows { Private }
 import ./access
 import ./account
+import ./keys { ThreadKey }
 import ./rows { Message, MessageText, Thread }
-import ./state { State, ThreadKey }
+import ./state { State }
 
 pub data ShownMessage { key number: Int, text: Text, is_mine: Bool, sent_at: Moment }
 

@@ -26,7 +26,6 @@ pub fn config() -> http.Config {
 // A file's add_routes serves its queries and mutations.
 pub fn add(edit router: backend.Router) {
   account.add_routes(edit router)
-  puzzles.add_routes(edit router)
   comparing.add_routes(edit router)
   hints.add_routes(edit router)
   marking.add_routes(edit router)
@@ -34,6 +33,7 @@ pub fn add(edit router: backend.Router) {
   people.add_routes(edit router)
   posting.add_routes(edit router)
   progress.add_routes(edit router)
+  puzzles.add_routes(edit router)
   questions.add_routes(edit router)
   reset.add_routes(edit router)
   solutions.add_routes(edit router)

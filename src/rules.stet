@@ -1,7 +1,8 @@
 // What each rule in `State.rules` means. Each looks only at the rows that a change has touched.
+import ./keys { ThreadKey }
 import ./roles
 import ./rows { Judgment }
-import ./state { State, ThreadKey }
+import ./state { State }
 
 pub data Change { before: read State, after: read State, user_id: Text, role: Int }
 

@@ -1,0 +1,60 @@
+// The keys and indexes by which the saved rows are found.
+import server/store
+import ./rows { Hint, Judgment, Solution, Thread }
+
+// A puzzle, a member and an attempt. A member's attempts at a puzzle are numbered from 1.
+pub type SolutionKey = (Text, Text, Int)
+
+pub data SolutionIndexes { waiting: store.Index<Moment>, marked: store.Index<Moment> }
+
+pub SolutionIndexes is store.Indexes<SolutionKey, Solution> {
+  fn add_keys(edit self, _key: SolutionKey, solution: Solution) {
+    match solution.mark {
+      some(mark) => @marked.add(mark.marked_at)
+      none => @waiting.add(solution.sent_at)
+    }
+  }
+}
+
+pub data HintIndexes { puzzle: store.Index<Text> }
+
+pub HintIndexes is store.Indexes<Text, Hint> {
+  fn add_keys(edit self, _id: Text, hint: Hint) { @puzzle.add(hint.puzzle_id) }
+}
+
+// A puzzle, a judge, the older hint and the newer one.
+pub type JudgmentKey = (Text, Text, Text, Text)
+
+// A pair has the same key whichever way it's judged, so each judge has only one say on it.
+pub fn judgment_key(puzzle_id: Str, judge_id: Str, judgment: Judgment) -> JudgmentKey {
+  Judgment { gave_more, gave_less } = judgment
+  if gave_more < gave_less {
+    (puzzle_id, judge_id, gave_more, gave_less)
+  } else {
+    (puzzle_id, judge_id, gave_less, gave_more)
+  }
+}
+
+pub data JudgmentIndexes { gave_more: store.Index<Text>, gave_less: store.Index<Text> }
+
+pub JudgmentIndexes is store.Indexes<JudgmentKey, Judgment> {
+  fn add_keys(edit self, _key: JudgmentKey, judgment: Judgment) {
+    @gave_more.add(judgment.gave_more)
+    @gave_less.add(judgment.gave_less)
+  }
+}
+
+// A hint, and the member who is asking about it.
+pub type ThreadKey = (Text, Text)
+
+// A thread's key, and the message's number in it, from 1.
+pub type MessageKey = (Text, Text, Int)
+
+pub data ThreadIndexes { participant: store.Index<Text> }
+
+pub ThreadIndexes is store.Indexes<ThreadKey, Thread> {
+  fn add_keys(edit self, key: ThreadKey, thread: Thread) {
+    @participant.add(key.1)
+    @participant.add(thread.author_id)
+  }
+}

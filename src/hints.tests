@@ -1,8 +1,9 @@
 import test_tabs { css }
-import server/scenarios { TestClient }
+import server/scenarios { TestClient, kill, start }
 import ./account { joined, signed_in }
 import ./main { play }
 import ./marking { mark_newest, solve }
+import ./people { invited }
 import ./posting { posted }
 import ./solutions { hand_in }
 
@@ -71,5 +72,29 @@ test "only its author rewords a hint, and only they or a leader withdraw it" {
     leader.send(Server.hints.withdraw(Seen.of(hint)))
     expect ladder_texts(ann, id).is_empty()
     expect ann.send(rewording) fails e and e.message == "This hint has been withdrawn."
+  })
+}
+
+test "a hint that's written after a restart counts as the newer one" {
+  play(() => {
+    leader = signed_in("admin")
+    id = posted(leader)
+    _ = written(leader, id, "Before")
+    kill()
+    start([])
+    _ = written(leader, id, "After")
+    expect ladder_texts(leader, id) == ["Before", "After"]
+  })
+}
+
+test "a leader who is made a member again loses the ladder, and their hint stays on it" {
+  play(() => {
+    (admin, (lea, lea_id)) = (signed_in("admin"), invited("lea", :leader))
+    id = posted(lea)
+    _ = written(lea, id, "Start small.")
+    admin.send(Server.people.set_role(lea_id, :member))
+    expect lea.send(Server.hints.all(id)) is none
+    expect written(lea, id, "More.") fails e and e.kind is :forbidden
+    expect ladder_texts(admin, id) == ["Start small."]
   })
 }

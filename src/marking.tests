@@ -68,6 +68,12 @@ test "the queue has the longest wait first, and counts only what's unmarked" wit
     expect tab.texts(css("[aria-label=Waiting] b")) == ["cy", "ann"]
     expect tab.texts(css(`[aria-label="Lately marked"] b`)) == ["bo"]
     expect tab.texts(css("nav .count")) == ["2"]
+    wait(1m)
+    mark_newest(leader, :not_yet)
+    expect becomes_true(
+      15s,
+      () => tab.texts(css(`[aria-label="Lately marked"] b`)) == ["ann", "bo"],
+    )
     tab.click("Puzzles")
     expect tab.is_visible("No solvers yet")
   })

@@ -41,6 +41,7 @@ test "a stuck member climbs the ladder, and keeps their hints when it changes" w
     judged(leader, puzzle_id, c, b)
     expect ladder_texts(leader, puzzle_id) == ["B", "D", "C", "A"]
     expect becomes_true(15s, () => steps_on(tab) == ["next", "closed", "opened", "closed"])
+    expect tab.attribute(css(".steps"), "aria-label") == "You've opened 1 of the ladder's 4"
     expect tab.texts(css(".opened .prose")) == ["C"] and tab.is_visible("3 hints left to open.")
 
     for _ in 0..3 {

@@ -1,3 +1,4 @@
+import calls { Seen }
 import test_tabs { css }
 import server/scenarios { becomes_true }
 import ./account { joined }
@@ -20,6 +21,7 @@ test "a leader sees each member's progress on that puzzle alone" with test_tabs 
     leader.send(Server.people.set_disabled(gone_id, true))
     for hint in [b, c, written(ann, puzzle_id, "D")] { judged(ann, puzzle_id, a, hint) }
     _ = written(ann, puzzle_id, "E")
+    ann.send(Server.hints.withdraw(Seen.of(written(ann, puzzle_id, "F"))))
     hand_in(bo, puzzle_id)
     mark_newest(leader, :not_yet)
     hand_in(bo, puzzle_id)

@@ -50,6 +50,7 @@ test "a conversation goes on after its hint is withdrawn and its puzzle is solve
     pupils.say(ann, "Two stairs.")
     solve(bo, leader, puzzle_id)
     pupils.say(bo, "Thanks!")
+    expect pupils.conversation(ann).has_asker_solved
     expect pupils.conversation(ann).messages.map(it => (it.text, it.is_mine))
       == [("How small?", false), ("Two stairs.", true), ("Thanks!", false)]
   })

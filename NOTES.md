@@ -6,19 +6,21 @@ The brief leaves these open. Each line says what the app does for now.
 - **Can a correct mark be taken back?** No, since the member can read the whole ladder from that moment. The leader is asked to confirm it.
 - **May solvers judge their own hints?** Yes. Otherwise a puzzle with two solvers might never get a ladder.
 - **Should a hint with one comparison rank beside one with twenty?** It does, since the brief goes by the share alone. So one judgment can put a new hint first. Solvers are offered the least compared hints first, to settle that quickly.
+- **Who belongs to the circle?** Anyone who confirms an email address can join, and leaders can disable them.
+- **Should it speak Hungarian?** The screens are in English, like the brief. Members write in any language.
 - **What if a hint is wrong?** Its author or a leader can withdraw it. The comparisons that it was in still count for the other hint.
 
 ## Rules that always hold
 ### Who sees what
 - A visitor who hasn't signed in sees nothing of the circle.
 - Every member sees every puzzle, who has solved it, and how many hints it has.
-- Only leaders see a puzzle's answer and marking notes.
+- Only leaders see a puzzle's answer key.
 - Only you and the leaders see your solutions, and the comments on them.
 - Until you've solved a puzzle, the only hints of it that you can read are those that you've opened, or wrote yourself while you were a leader.
 - Only you and a hint's author can read what you say to each other about it. Leaders can't.
 
 ### Puzzles and solutions
-- Only a leader posts, edits or deletes a puzzle.
+- Only a leader posts, edits or deletes a puzzle. A puzzle that has a solution or a hint is never deleted.
 - Nobody sends or changes a solution in your name.
 - Only a leader marks a solution, and never their own. A marked solution and its mark never change.
 - You've solved a puzzle only once a leader has marked your solution correct, and then it stays solved.
@@ -28,7 +30,20 @@ The brief leaves these open. Each line says what the app does for now.
 - You have one say on each pair of hints. Judging a pair again replaces what you said.
 - Hints are ordered by the share of their comparisons in which they gave away more, the smallest first. Hints that nobody has compared come last. In a tie, the older comes first.
 - The button opens the gentlest hint that you haven't opened, and only that one.
+- Only its author rewords a hint, and only while nobody has opened or compared it.
 - A hint that you've opened stays yours, in the same words, however the ladder changes and even if it's withdrawn.
 - You can only ask about a hint that you've opened, and only its author can answer.
 
 ## Other rules that you'd notice
+- You have one solution waiting at a time for each puzzle, and can revise it until it's marked. After "Not yet" you can send another, as often as you like.
+- A mark is refused if the solution was revised while the leader was reading it, and a judgment is refused if a hint was reworded or withdrawn meanwhile.
+- Editing a puzzle leaves its marks and hints as they are. A deleted puzzle's number isn't used again.
+- You can still open hints while your solution is waiting, but not once it's marked correct.
+- A stuck member sees where their opened hints now stand on the ladder, and is warned if the next hint hasn't been compared.
+- A press opens nothing if you've opened a hint on another screen that this one isn't showing yet.
+- Leaders see how many hints each member has opened. Solvers see how many members have opened each hint, and aren't told who.
+- The screen for comparing shows no authors or shares. A skipped pair counts for neither hint, and comes back on your next visit. You can take a judgment back.
+- Withdrawing a hint is final. Whoever opened it is told that it was withdrawn, and can still ask about it.
+- The asker speaks first in a conversation, and messages can't be edited or deleted. A message to someone whose account is disabled is refused, but their hints and judgments stay.
+- News of a mark or a message shows in the app. No mail is sent about either.
+- A TeX command that the app doesn't know is shown as it was typed, and so is a dollar sign that's never closed.

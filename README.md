@@ -14,7 +14,7 @@ Anyone can join with a code that's mailed to them, which `stet run` prints. To g
 `stet prove --thorough` proves these, taking Stet's store and sign-in on trust.
 - **The order.** Given each hint's counts, the ladder goes by share, with uncompared hints last and ties to the smaller id. Counting the judgments, and that an older hint has a smaller id, are only tested.
 - **Opening.** No mutation opens a hint for someone else, a withdrawn one, or one that has a gentler unopened hint before it. None takes an opened hint away or changes its words. That a press does open one, and only once, is only tested.
-- **Who changes what.** Only leaders change puzzles or mark solutions, and never their own. Only you write your solution, a mark is final, and only a correct mark makes a solver. Only solvers and leaders write or judge hints, with one say each on a pair. Only a hint's opener and its author write in their conversation.
+- **Who changes what.** Only leaders change puzzles or mark solutions, and nobody marks their own. Only you write your solution, a mark is final, and only a correct mark makes a solver. Only solvers and leaders write or judge hints, with one say each on a pair. Only a hint's opener and its author write in their conversation.
 - **Who reads what.** Hints, solutions, messages and answer keys are stored so that just four functions in access.stet can read them. A hint's words go only to a solver, a leader, its author or someone who opened it. A message goes only to the asker or the author, and a solution only to its sender or a leader. The answer key's function needs a leader, by its type. That queries pass these the real caller, and leak nothing some other way, is tested by playing scenes with and without each secret.
 
 `stet test --thorough --scripts` tests the rest: the screens and their figures, formulas, stale screens, people acting at once, lost replies and crashes. Nothing about the page is proved. Whoever runs the server can read its files, private messages included.

@@ -79,9 +79,9 @@ test "a solver has one say on a pair, which they can change or take back" {
 
 test "solvers who judge at the same time are each counted once" {
   play(() => {
+    circle = Circle()
+    solvers = ["ann", "bo", "cy"].map(name => circle.solver(name))
     simulate(only: [], () => {
-      circle = Circle()
-      solvers = ["ann", "bo", "cy"].map(name => circle.solver(name))
       _ = tasks.map_index(6, i => judged(solvers[i % 3], circle.puzzle_id, circle.a, circle.b))
       expect circle.tallies() == [(0, 3), (3, 3), (0, 0)]
     })

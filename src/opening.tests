@@ -91,8 +91,8 @@ test "a double click opens one hint, whatever the network does" with test_tabs {
 
 test "pressing on several screens at once opens one hint" {
   play(() => {
+    (puzzle_id, ann) = (Circle().puzzle_id, joined("ann"))
     simulate(only: [], () => {
-      (puzzle_id, ann) = (Circle().puzzle_id, joined("ann"))
       replies = tasks.map_index(3, _ => ann.post_call(Server.opening.open_next(puzzle_id, 0)))
       expect replies.count(reply => reply.contains("on another screen")) == 2
       expect opened_texts(ann, puzzle_id) == ["A"]

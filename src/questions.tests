@@ -105,9 +105,9 @@ test "a message is unread until it has been shown, even if its reader has replie
 
 test "messages that cross are all kept" {
   play(() => {
+    pupils = Pupils()
+    pupils.say(pupils.bo, "0")
     simulate(only: [], () => {
-      pupils = Pupils()
-      pupils.say(pupils.bo, "0")
       _ = tasks.map_index(4, i => pupils.say(if i < 2 { pupils.ann } else { pupils.bo }, "{i + 1}"))
       texts = pupils.conversation(pupils.bo).messages.map(it => it.text)
       expect texts.sorted() == ["0", "1", "2", "3", "4"]

@@ -1,14 +1,7 @@
 # Notes
 
 ## Open questions
-The brief leaves these open. Each line says what the app does for now.
-- **Has a leader solved the puzzles?** Leaders count as having solved every puzzle, since they set and mark them. So they see every hint, and may write and compare hints, which gives a new puzzle a ladder before anyone has solved it. They send no solutions and open no hints.
-- **Can a correct mark be taken back?** No, since the member can read the whole ladder from that moment. The leader is asked to confirm it.
-- **May solvers judge their own hints?** Yes. Otherwise a puzzle with two solvers might never get a ladder.
-- **Should a hint with one comparison rank beside one with twenty?** It does, since the brief goes by the share alone. So one judgment can put a new hint first. Solvers are offered the least compared hints first, to settle that quickly.
-- **Who belongs to the circle?** Anyone who confirms an email address can join, and leaders can disable them.
-- **Should it speak Hungarian?** The screens are in English, like the brief. Members write in any language.
-- **What if a hint is wrong?** Its author or a leader can withdraw it. The comparisons that it was in still count for the other hint.
+There are none.
 
 ## Rules that always hold
 ### Who sees what
@@ -35,6 +28,16 @@ The brief leaves these open. Each line says what the app does for now.
 - You can only ask about a hint that you've opened, and only its author can answer.
 
 ## Other rules that you'd notice
+### Decided by the owner
+- Leaders count as having solved every puzzle, since they set and mark them. So they see every hint, and may write and compare hints, which gives a new puzzle a ladder before anyone has solved it. They send no solutions and open no hints.
+- A correct mark can't be taken back, since the member can read the whole ladder from that moment. The leader is asked to confirm it.
+- Solvers may judge their own hints. Otherwise a puzzle with two solvers might never get a ladder.
+- A hint with one comparison ranks beside one with twenty, by its share alone. So one judgment can put a new hint first. Solvers are offered the least compared hints first, to settle that quickly.
+- Anyone who confirms an email address can join the circle, and leaders can disable them.
+- The screens are in English. Members write in any language.
+- If a hint is wrong, its author or a leader can withdraw it. The comparisons that it was in still count for the other hint.
+
+### The rest
 - You have one solution waiting at a time for each puzzle, and can revise it until it's marked. After "Not yet" you can send another, as often as you like.
 - A mark is refused if the solution was revised while the leader was reading it, and a judgment is refused if a hint was reworded or withdrawn meanwhile.
 - Editing a puzzle leaves its marks and hints as they are. A deleted puzzle's number isn't used again.

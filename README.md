@@ -8,7 +8,7 @@ Open http://127.0.0.1:8081, sign in with those, and post a puzzle. That needs No
 
 Anyone can join with a code that's mailed to them, which `stet run` prints. To go by invitation only, change share/joining.stet. Leaders invite and disable members. Admins are leaders who also give roles, and can demote or disable each other.
 
-[NOTES.md](NOTES.md) has the rules and the open questions. In src/, start with rows.stet for the data, rules.stet for how it may change, access.stet for who may see it and ladder.stet for the order. The screens are in site/src/.
+[NOTES.md](NOTES.md) has the rules, and what the owner has decided. In src/, start with rows.stet for the data, rules.stet for how it may change, access.stet for who may see it and ladder.stet for the order. The screens are in site/src/.
 
 ## What's proved, and what's tested
 `stet prove --thorough` proves these, taking Stet's store and sign-in on trust.

@@ -98,3 +98,22 @@ test "a leader who is made a member again loses the ladder, and their hint stays
     expect ladder_texts(admin, id) == ["Start small."]
   })
 }
+
+test "a hint's formulas read as typed on every screen, if they can't be typeset" with test_tabs {
+  play(() => {
+    (leader, bo) = (signed_in("admin"), joined("bo"))
+    (id, hint) = (posted(leader), `Compare $\overline{ab}c$ with $\overline{abc}$.`)
+    _ = written(leader, id, hint)
+    _ = written(leader, id, "Start small.")
+    desk = leader.open_tab("/puzzles/{id}")
+    expect desk.texts(css(".ladder .prose")) == [hint, "Start small."]
+    desk.visit("/puzzles/{id}/compare")
+    expect desk.texts(css(".duel .prose")).sorted() == [hint, "Start small."]
+
+    bos = bo.open_tab("/puzzles/{id}")
+    bos.click("Open the gentlest hint")
+    expect bos.texts(css(".opened .prose")) == [hint]
+    bos.click("Ask Admin in private")
+    expect bos.texts(css(".statement .prose")) == [hint]
+  })
+}

@@ -116,3 +116,18 @@ test "nobody marks their own solution, even once they're made a leader" {
     expect ann.send(marking) fails e and e.message.contains("your own solution")
   })
 }
+
+test "a displayed formula that can't be typeset keeps its four dollar signs" with test_tabs {
+  play(() => {
+    (leader, reasoning) = (signed_in("admin"), `$$a \equiv b \pmod{n+1}$$`)
+    anns = joined("ann").open_tab("/puzzles/{posted(leader)}")
+    anns.type("Answer", "89")
+    anns.type("How you counted", reasoning)
+    expect anns.texts(css(".preview")) == [reasoning]
+    anns.click("Send to the leader")
+
+    desk = leader.open_tab("/marking")
+    desk.click("ann, Stairs, attempt 1")
+    expect desk.texts(css(".solution .prose")) == ["89", reasoning]
+  })
+}

@@ -95,3 +95,27 @@ test "a leader deletes a puzzle, unless someone has worked on it meanwhile" with
     expect ann.open_tab("/puzzles/{id}").has_text(css("h1"), "may have been deleted") == is_deleted
   })
 }
+
+test "a formula that can't be typeset reads as typed, beside one that can" with test_tabs {
+  play(() => {
+    tab = signed_in("admin").open_tab("/new-puzzle")
+    shown = `Show that ${n+1 \choose k}$ is at most 2n+1.`
+    tab.type("Title", "Bounds")
+    tab.type("Puzzle", `Show that ${n+1 \choose k}$ is at most $2^{n+1}$.`)
+    expect tab.texts(css(".prose")) == [shown]
+    tab.click("Post")
+    expect tab.texts(css(".statement")) == [shown] and tab.texts(css("sup")) == ["n+1"]
+
+    anns = joined("ann").open_tab("/")
+    expect anns.texts(css(".prose")) == [shown] and anns.texts(css("sup")) == ["n+1"]
+  })
+}
+
+test "no part of a formula is typeset if some of it can't be" with test_tabs {
+  play(() => {
+    tab = signed_in("admin").open_tab("/new-puzzle")
+    tab.type("Puzzle", `$\frac{\foo{a+b}}{2}$`)
+    expect tab.texts(css(".prose")) == [`$\frac{\foo{a+b}}{2}$`]
+    expect tab.count(css(".fraction")) == 0
+  })
+}

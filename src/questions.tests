@@ -161,3 +161,13 @@ test "each asker has a conversation of their own, and the latest is listed first
     expect tab.texts(css(".count")) == ["3", "2", "1"]
   })
 }
+
+test "a message's formulas read as typed in the list too, if they can't be typeset" with test_tabs {
+  play(() => {
+    (pupils, message) = (Pupils(), `Is it $2\!\cdot\!3$ or $\sqrt[3]{27}$?`)
+    pupils.say(pupils.bo, message)
+    tab = pupils.ann.open_tab("/questions/{pupils.hint.id}/{pupils.bo_id}")
+    expect tab.texts(css(".messages .prose")) == [message]
+    expect tab.texts(css(".inbox ul p")) == ["Stairs: {message}"]
+  })
+}

@@ -6,3 +6,125 @@ expect pieces("Erdős offered $500") == [:words("Erdős offered $500")]
 expect pieces("$n$ or $$n") == [:words(""), :inline(n), :words(" or $$n")]
 
 expect follows_term(formula.parse("n-1"), 1) and not follows_term(formula.parse("=-1"), 1)
+
+// ## Typeset with its meaning, or shown as typed
+
+// What a member reads, with a box for each formula that's typeset, and then those formulas.
+fn reading(text: Str) -> (Text, List<List<Node>>) {
+  var shown = "", typeset = List<List<Node>>()
+  for piece in pieces(text) {
+    match piece {
+      :words(words) => shown.add(words)
+      :inline(nodes) | :displayed(nodes) => {
+        shown.add("□")
+        typeset.push(nodes)
+      }
+    }
+  }
+
+  (shown, typeset)
+}
+
+// A formula is built together with its meaning, which is none if the app has no way to draw it.
+data Written { typed: Text, meaning: List<Node>? = none }
+
+fn means(typed: Str, meaning: List<Node>) -> Written { Written { typed, meaning } }
+
+const drawable: List<Written> = [
+  means("n", n),
+  means(`n \le n`, n + [Node.operator("≤")] + n),
+  means(`\pi\ldots`, [:letter("π"), :symbol("…")]),
+  means(`1\,0\;0\ 0`, ["1", " ", "0", " ", "0", " ", "0"].map(text => Node.symbol(text))),
+  means(`\{\%\&\#\_\}`, ["\{", "%", "&", "#", "_", "}"].map(text => Node.symbol(text))),
+  means(`\text{ if so}`, [:symbol(" if so")]),
+  means(`\frac nn`, [:fraction(n, n)]),
+]
+
+const undrawable: List<Text> = [
+  `n \choose k`,
+  `\pmod{n+1}`,
+  `\overline{ab}c`,
+  `\lefteqn{n}`,
+  `\sum\limits_n`,
+  `\begin{matrix} a & b \end{matrix}`,
+  `\sqrt[3]{27}`,
+  `\sqrt [n] 2`,
+  `\left. n \right|`,
+  `\left< n \right>`,
+  `\left\| n \right\|`,
+  `\text{Erd\H{o}s}`,
+  `\text{a {b} c}`,
+  `\text n`,
+  `{\frac{n}}`,
+  `{\sqrt}`,
+]
+
+// A backslash makes a command of any character. Just these stand for themselves or for a space.
+const plain_escapes = `{}%$&#_,; `
+
+fn samples() -> List<Written> {
+  characters = List.filled_by(95, i => "{Char(u8(32 + i))}")
+  commands = characters.filter(it => not plain_escapes.contains(it)).map(it => "2\\{it} 3")
+  drawable + (undrawable + commands).map(typed => Written { typed })
+}
+
+type Setting =
+  | first
+  | last
+  | grouped
+  | bracketed
+  | raised
+  | lowered
+  | over
+  | under
+  | chosen
+  | rooted
+
+fn Written.put_in(self, setting: Setting) -> Written {
+  (before, after) = match setting {
+    :first => ("", "  + n")
+    :last => ("n = ", "")
+    :grouped => ("\{", "}")
+    :bracketed => ("[", "]")
+    :raised => ("n^\{", "}")
+    :lowered => ("n_\{", "}")
+    :over => (`\frac{`, "}\{n}")
+    :under => (`\dfrac{n} {`, "}")
+    :chosen => (`\binom n{`, "}")
+    :rooted => (`\sqrt{`, "}")
+  }
+
+  typed = before + @typed + after
+  inside = @meaning else return Written { typed }
+  means(typed, match setting {
+    :first => inside + [Node.operator("+")] + n
+    :last => n + [Node.operator("=")] + inside
+    :grouped => inside
+    :bracketed => [Node.symbol("[")] + inside + [Node.symbol("]")]
+    :raised => n + [Node.scripts([], inside)]
+    :lowered => n + [Node.scripts(inside, [])]
+    :over => [:fraction(inside, n)]
+    :under => [:fraction(n, inside)]
+    :chosen => [:binomial(n, inside)]
+    :rooted => [:root(inside)]
+  })
+}
+
+// More than these could be nested too deeply to draw.
+type Settings = List<Setting> where it.size <= 5
+
+test "a formula is typeset with its meaning, or else all of it is shown as typed" (
+  settings: Settings,
+  is_displayed: Bool,
+) {
+  fence = if is_displayed { "$$" } else { "$" }
+  for sample in samples() {
+    var written = sample
+    for setting in settings { written = written.put_in(setting) }
+    typed = fence + written.typed + fence
+    expect reading("$n$,{typed}, $n$") == match written.meaning {
+      some(nodes) => ("□,□, □", [n, nodes, n])
+      none => ("□,{typed}, □", [n, n])
+    }
+  }
+}

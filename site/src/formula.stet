@@ -1,5 +1,5 @@
-// Reads the small part of TeX that counting puzzles need. Anything else is shown as it was typed,
-// so a slip never hides what someone wrote.
+// Reads the small part of TeX that counting puzzles need. It refuses any other formula as a whole,
+// since one that's only partly understood can say something else.
 
 pub type Node =
   | letter(Text)
@@ -10,18 +10,29 @@ pub type Node =
   | binomial(top: List<Node>, bottom: List<Node>)
   | root(List<Node>)
 
+pub type CannotTypeset {}
+
 // No real formula is nested this deeply, and a page couldn't draw one that had no limit.
 const deepest = 12
 
+const opening_brackets: List<Text> = ["(", "[", "\{", "⌊", "⌈"]
+const delimiters: List<Text> = opening_brackets + [")", "]", "}", "⌋", "⌉", "|", "/"]
+
 pub fn parse(source: Str) -> List<Node> {
   var reader = Reader { chars: source.chars.list() }, nodes = reader.sequence(0)
-  while reader.skip('}') { nodes += [Node.symbol("}")] + reader.sequence(0) }
+  if reader.skip('}') { fail CannotTypeset {} }
   nodes
 }
 
 type Reader { chars: List<Char>, at: Int = 0 }
 
 fn Reader.peek(self) -> Char? { @chars.get(@at) }
+
+fn Reader.next(edit self) -> Char {
+  char = @peek() else fail CannotTypeset {}
+  @at += 1
+  char
+}
 
 fn Reader.skip(edit self, expected: Char) -> Bool {
   if @peek() != expected { return false }
@@ -39,30 +50,44 @@ fn Reader.read_while(edit self, fits: fn(Char) -> Bool) -> Text {
   text
 }
 
+fn Reader.skip_spaces(edit self) { _ = @read_while(char => char.is_space()) }
+
 // Reads up to a closing brace or the end.
 fn Reader.sequence(edit self, depth: Int) -> List<Node> {
   var nodes = List<Node>()
-  while @peek() is some(char) and char != '}' { nodes += @item(depth) }
-  nodes
+  loop {
+    @skip_spaces()
+    if @peek() is none | some('}') { return nodes }
+    nodes += @item(depth)
+  }
 }
 
 // Reads one character, command or group in braces.
 fn Reader.item(edit self, depth: Int) -> List<Node> {
-  _ = @read_while(char => char.is_space())
-  char = @peek() else return []
-  if char == '}' { return [] }
-  if depth < deepest and char is '_' | '^' { return [@scripts(depth + 1)] }
+  if depth > deepest { fail CannotTypeset {} }
+  if @peek() is some('_' | '^') { return [@scripts(depth + 1)] }
 
-  @at += 1
-  if depth >= deepest { return [:symbol("{char}")] }
-  match char {
+  match @next() {
     '{' => {
       group = @sequence(depth + 1)
-      _ = @skip('}')
+      if not @skip('}') { fail CannotTypeset {} }
       group
     }
+    '}' => fail CannotTypeset {}
     '\\' => [@command(depth + 1)]
-    else => [character(char)]
+    char => [character(char)]
+  }
+}
+
+// Reads what a command or a script applies to. Without braces that's just one item, so a bracket
+// would be parted from what it encloses, as in \sqrt[3]{27} or 2^(n+1).
+fn Reader.argument(edit self, depth: Int) -> List<Node> {
+  @skip_spaces()
+  if @peek() == '{' { return @item(depth) }
+  match @item(depth) {
+    [:scripts(_, _)] => fail CannotTypeset {}
+    [:symbol(text)] if opening_brackets.has(text) => fail CannotTypeset {}
+    nodes => nodes
   }
 }
 
@@ -80,30 +105,49 @@ fn Reader.scripts(edit self, depth: Int) -> Node {
 // TeX would read 2^10 as 2 to the first and then a 0, which nobody means.
 fn Reader.script(edit self, depth: Int) -> List<Node> {
   digits = @read_while(char => char.is_digit())
-  if digits.is_empty() { @item(depth) } else { [:symbol(digits)] }
+  if digits.is_empty() { @argument(depth) } else { [:symbol(digits)] }
 }
 
 // Reads what follows a backslash.
 fn Reader.command(edit self, depth: Int) -> Node {
   name = @read_while(char => char is 'a'..='z' | 'A'..='Z')
   match name {
-    "" => @escaped()
-    "binom" | "dbinom" | "tbinom" => :binomial(@item(depth), @item(depth))
-    "frac" | "dfrac" | "tfrac" => :fraction(@item(depth), @item(depth))
-    "sqrt" => :root(@item(depth))
-    "text" if @skip('{') => {
-      words = @read_while(char => char != '}')
-      _ = @skip('}')
-      :symbol(words)
-    }
-    else => named(name)
+    "" => :symbol(escaped(@next()))
+    "binom" | "dbinom" | "tbinom" => :binomial(@argument(depth), @argument(depth))
+    "frac" | "dfrac" | "tfrac" => :fraction(@argument(depth), @argument(depth))
+    "sqrt" => :root(@argument(depth))
+    "left" | "right" => @delimiter(depth)
+    "text" if @skip('{') => :symbol(@words())
+    else => named(name) else fail CannotTypeset {}
   }
 }
 
-fn Reader.escaped(edit self) -> Node {
-  char = @peek() else return :symbol("\\")
-  @at += 1
-  :symbol(if char is ',' | ';' { " " } else { "{char}" })
+// After \left or \right, a dot would mean no bracket at all, and < an angle bracket.
+fn Reader.delimiter(edit self, depth: Int) -> Node {
+  @skip_spaces()
+  match @item(depth) {
+    [:symbol(text) | :operator(text)] if delimiters.has(text) => :symbol(text)
+    else => fail CannotTypeset {}
+  }
+}
+
+// Reads the rest of a \text, with its closing brace.
+fn Reader.words(edit self) -> Text {
+  var words = ""
+  loop {
+    match @next() {
+      '}' => return words
+      '{' | '$' => fail CannotTypeset {}
+      '\\' => words.add(escaped(@next()))
+      char => words.push_char(char)
+    }
+  }
+}
+
+fn escaped(char: Char) -> Text {
+  if char is ',' | ';' or char.is_space() { return " " }
+  if char is not '{' | '}' | '%' | '$' | '&' | '#' | '_' { fail CannotTypeset {} }
+  "{char}"
 }
 
 table character(char: Char) -> Node {
@@ -115,7 +159,7 @@ table character(char: Char) -> Node {
   else                     => :symbol("{char}")
 }
 
-table named(name: Str) -> Node {
+table named(name: Str) -> Node? {
   "cdot"            => :operator("·")
   "times"           => :operator("×")
   "pm"              => :operator("±")
@@ -144,7 +188,6 @@ table named(name: Str) -> Node {
   "rfloor"          => :symbol("⌋")
   "lceil"           => :symbol("⌈")
   "rceil"           => :symbol("⌉")
-  "left" or "right" => :symbol("")
   "gcd" or "log"    => :symbol(name)
   "min" or "max"    => :symbol(name)
   "alpha"           => :letter("α")
@@ -153,5 +196,5 @@ table named(name: Str) -> Node {
   "pi"              => :letter("π")
   "sigma"           => :letter("σ")
   "phi" or "varphi" => :letter("φ")
-  else              => :symbol("\\{name}")
+  else              => none
 }

@@ -11,14 +11,15 @@ expect parse("2^10n") == two + [Node.scripts([], [:symbol("10")])] + n
 expect parse("2^2^n") == two + [Node.scripts([], two + [Node.scripts([], n)])]
 expect parse(`\{n\}`) == [:symbol("\{"), :letter("n"), :symbol("}")]
 expect parse(`\text{ if so}`) == [:symbol(" if so")]
+expect parse(`\sqrt{n}`) == [:root(n)]
+expect parse(`50\%`) == [:symbol("5"), :symbol("0"), :symbol("%")]
 
-test "a slip is shown, and doesn't swallow the rest" {
-  expect parse(`\binmo n`) == [Node.symbol(`\binmo`)] + n
-  expect parse("n}2") == n + [Node.symbol("}")] + two
-  expect parse(`\frac{n`) == [:fraction(n, [])]
+test "a formula with a slip in it is refused" {
+  slip = each(`\binmo n`, "n}2", `\frac{n`, `\frac{n}`, `\text{n`, "2^", "2^^n", "n\\")
+  expect parse(slip) fails CannotTypeset {}
 }
 
-fn digits_in(nodes: [Node]) -> Int {
+pub fn digits_in(nodes: [Node]) -> Int {
   nodes.sum(node => match node {
     :letter(text) | :symbol(text) | :operator(text) => Int(text.bytes.count(byte => byte == '7'))
     :scripts(a, b) | :fraction(a, b) | :binomial(a, b) => digits_in(a) + digits_in(b)
@@ -26,12 +27,8 @@ fn digits_in(nodes: [Node]) -> Int {
   })
 }
 
-test "no digit is lost, however a formula is mistyped" (picks: List<u8>) {
-  tokens = ["7", "7", "\{", "}", "^", "_", " ", "\\", `\frac`, `\sqrt`, `\text`, "n"]
-  source = picks.map(pick => tokens[Int(pick) % tokens.size]).join("")
-  expect digits_in(parse(source)) == source.bytes.count(byte => byte == '7')
+test "very deep nesting is refused, and doesn't exhaust the stack" {
+  expect parse(each("\{", "^", "^7", `\sqrt`, `\left`).repeat(5_000) + "7") fails CannotTypeset {}
 }
 
-test "very deep nesting doesn't exhaust the stack" {
-  expect digits_in(parse(each("\{", "^", `\sqrt`).repeat(5_000) + "7")) == 1
-}
+expect digits_in(parse(`\sqrt{`.repeat(6) + "7" + "}".repeat(6))) == 1

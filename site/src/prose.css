@@ -7,7 +7,8 @@
   overflow-wrap: anywhere;
 }
 
-.formula { white-space: pre-wrap }
+.formula, .as-typed { white-space: pre-wrap }
+.as-typed.one-line { white-space: pre }
 .displayed { display: block; margin-block: 0.5em; text-align: center }
 .operator { margin-inline: 0.22em }
 .operator.sign, :is(sub, sup, .scripts) .operator { margin-inline: 0.03em }

@@ -2,7 +2,7 @@
 // in.
 import ./formula { Node }
 
-type Piece = words(Text) | inline(List<Node>) | displayed(List<Node>)
+type Piece = words(Text) | inline(List<Node>) | displayed(List<Node>) | as_typed(Text)
 
 // A dollar sign that's never closed is just a dollar sign.
 fn pieces(text: Str) -> List<Piece> {
@@ -11,15 +11,20 @@ fn pieces(text: Str) -> List<Piece> {
     start = rest.find('$') else break
     fence = if rest[start..].starts_with("$$") { "$$" } else { "$" }
     (source, some(after)) = rest[start + fence.size..].cut_text(fence) else break
-    is_displayed = fence == "$$"
+    piece = formula_piece(source, fence)
+    is_displayed = piece is :displayed(_)
     found.push(:words(if is_displayed { rest[..start].trim_end() } else { rest[..start] }))
-    nodes = formula.parse(source)
-    found.push(if is_displayed { :displayed(nodes) } else { :inline(nodes) })
+    found.push(piece)
     rest = if is_displayed { after.trim_start() } else { after }
   }
 
   found.push(:words(rest))
   found
+}
+
+fn formula_piece(source: Str, fence: Str) -> Piece {
+  nodes = formula.parse(source) catch _ { return :as_typed("{fence}{source}{fence}") }
+  if fence == "$$" { :displayed(nodes) } else { :inline(nodes) }
 }
 
 pub view Prose(text: Str) {
@@ -29,6 +34,7 @@ pub view Prose(text: Str) {
         :words(words) => "{words}"
         :inline(nodes) => <span class="formula"><Nodes nodes={nodes}/></span>
         :displayed(nodes) => <div class="formula displayed"><Nodes nodes={nodes}/></div>
+        :as_typed(typed) => <span class="as-typed">{typed}</span>
       }
     }
   </div>
@@ -40,6 +46,7 @@ pub view ProseLine(text: Str) {
     match piece {
       :words(words) => "{words}"
       :inline(nodes) | :displayed(nodes) => <span><Nodes nodes={nodes}/></span>
+      :as_typed(typed) => <span class="as-typed one-line">{typed.replace("\n", " ")}</span>
     }
   }
 }

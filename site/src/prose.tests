@@ -1,9 +1,14 @@
+import ./formula { digits_in }
+
 const n: List<Node> = [:letter("n")]
 
 expect pieces("Take $n$ beads") == [:words("Take "), :inline(n), :words(" beads")]
 expect pieces("So\n$$n$$\nit is") == [:words("So"), :displayed(n), :words("it is")]
 expect pieces("Erdős offered $500") == [:words("Erdős offered $500")]
 expect pieces("$n$ or $$n") == [:words(""), :inline(n), :words(" or $$n")]
+
+expect pieces("So $$\\foo  n\n$$ it is")
+  == [:words("So "), :as_typed("$$\\foo  n\n$$"), :words(" it is")]
 
 expect follows_term(formula.parse("n-1"), 1) and not follows_term(formula.parse("=-1"), 1)
 
@@ -14,7 +19,7 @@ fn reading(text: Str) -> (Text, List<List<Node>>) {
   var shown = "", typeset = List<List<Node>>()
   for piece in pieces(text) {
     match piece {
-      :words(words) => shown.add(words)
+      :words(words) | :as_typed(words) => shown.add(words)
       :inline(nodes) | :displayed(nodes) => {
         shown.add("□")
         typeset.push(nodes)
@@ -37,6 +42,8 @@ const drawable: List<Written> = [
   means(`1\,0\;0\ 0`, ["1", " ", "0", " ", "0", " ", "0"].map(text => Node.symbol(text))),
   means(`\{\%\&\#\_\}`, ["\{", "%", "&", "#", "_", "}"].map(text => Node.symbol(text))),
   means(`\text{ if so}`, [:symbol(" if so")]),
+  means(`\text{50\%}`, [:symbol("50%")]),
+  means(`\left( n \right\}`, [:symbol("("), :letter("n"), :symbol("}")]),
   means(`\frac nn`, [:fraction(n, n)]),
 ]
 
@@ -49,6 +56,10 @@ const undrawable: List<Text> = [
   `\begin{matrix} a & b \end{matrix}`,
   `\sqrt[3]{27}`,
   `\sqrt [n] 2`,
+  `\sqrt(n+1)`,
+  `2^(n+1)`,
+  `2^\left(n\right)`,
+  `\left{ n \right}`,
   `\left. n \right|`,
   `\left< n \right>`,
   `\left\| n \right\|`,
@@ -127,4 +138,11 @@ test "a formula is typeset with its meaning, or else all of it is shown as typed
       none => ("□,{typed}, □", [n, n])
     }
   }
+}
+
+test "no digit is lost, however a formula is mistyped" (picks: List<u8>) {
+  tokens = ["7", "7", "\{", "}", "^", "_", " ", "\\", `\frac`, `\sqrt`, `\text`, "n"]
+  source = picks.map(pick => tokens[Int(pick) % tokens.size]).join("")
+  (shown, typeset) = reading("${source}$")
+  expect shown.count("7") + typeset.sum(nodes => digits_in(nodes)) == source.count("7")
 }

@@ -119,3 +119,19 @@ test "no part of a formula is typeset if some of it can't be" with test_tabs {
     expect tab.count(css(".fraction")) == 0
   })
 }
+
+test "a dollar sign after a backslash is plain, in words or in a formula" with test_tabs {
+  play(() => {
+    tab = signed_in("admin").open_tab("/new-puzzle")
+    tab.type("Puzzle", `Tickets cost \$5 and half the queue has \$10 bills.`)
+    expect tab.texts(css(".prose")) == ["Tickets cost $5 and half the queue has $10 bills."]
+    tab.type("Puzzle", `$x = \$5$`)
+    expect tab.texts(css(".prose")) == ["x=$5"] and tab.texts(css(".formula")) == ["x=$5"]
+
+    tab.type("Title", "Tickets")
+    tab.type("Puzzle", `Tickets cost \$5 and $n$ people have \$10 bills.`)
+    tab.click("Post")
+    expect tab.texts(css(".statement")) == ["Tickets cost $5 and n people have $10 bills."]
+    expect tab.texts(css(".formula")) == ["n"]
+  })
+}

@@ -146,3 +146,31 @@ test "no digit is lost, however a formula is mistyped" (picks: List<u8>) {
   (shown, typeset) = reading("${source}$")
   expect shown.count("7") + typeset.sum(nodes => digits_in(nodes)) == source.count("7")
 }
+
+// ## Where formulas begin and end
+
+// The parts that a text is built from, each with how it should read.
+table Part      | typed: Str     | shown: Str    | typeset: List<List<Node>> {
+  word          | "Erdős"        | "Erdős"       | []
+  space         | " "            | " "           | []
+  line_break    | "\n"           | "\n"          | []
+  price         | `\$5`          | "$5"          | []
+  dollar        | `\$`           | "$"           | []
+  backslashes   | `\\`           | `\\`          | []
+  stray_command | `\ő`           | `\ő`          | []
+  inline        | "$n$"          | "□"           | [n]
+  priced        | `$\$n\$$`      | "□"           | [[:symbol("$"), :letter("n"), :symbol("$")]]
+  priced_text   | `$\text{\$5}$` | "□"           | [[:symbol("$5")]]
+  displayed     | `($$n\$$$)`    | "(□)"         | [[:letter("n"), :symbol("$")]]
+  unknown       | `$\foo  \$5$`  | `$\foo  \$5$` | []
+  broken_line   | `$n \\$`       | `$n \\$`      | []
+}
+
+test "formulas are found just where they were put, and all else reads as it should" (
+  parts: List<Part>,
+) {
+  (ending, shown_ending) = each(("", ""), ("$500", "$500"), (`$$5 or \$6`, "$$5 or $6"))
+  (shown, typeset) = reading(parts.map(part => Text(part.typed)).join("") + ending)
+  expect shown == parts.map(part => Text(part.shown)).join("") + shown_ending
+  expect typeset == parts.flat_map(part => part.typeset)
+}

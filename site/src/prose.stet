@@ -8,18 +8,37 @@ type Piece = words(Text) | inline(List<Node>) | displayed(List<Node>) | as_typed
 fn pieces(text: Str) -> List<Piece> {
   var found = List<Piece>(), rest = text
   loop {
-    start = rest.find('$') else break
-    fence = if rest[start..].starts_with("$$") { "$$" } else { "$" }
-    (source, some(after)) = rest[start + fence.size..].cut_text(fence) else break
+    (before, some(_)) = cut_at_fence(rest, "$") else break
+    fence = if rest[before.size..].starts_with("$$") { "$$" } else { "$" }
+    (source, some(after)) = cut_at_fence(rest[before.size + fence.size..], fence) else break
     piece = formula_piece(source, fence)
     is_displayed = piece is :displayed(_)
-    found.push(:words(if is_displayed { rest[..start].trim_end() } else { rest[..start] }))
+    found.push(words_piece(if is_displayed { before.trim_end() } else { before }))
     found.push(piece)
     rest = if is_displayed { after.trim_start() } else { after }
   }
 
-  found.push(:words(rest))
+  found.push(words_piece(rest))
   found
+}
+
+// As in TeX, a backslash takes the next character with it. So \$ is no fence, but \\$ ends in one.
+fn cut_at_fence(text: Str, fence: Str) -> (Str, Str?) {
+  var at = 0
+  while at < text.size {
+    if text[at] == '$' and text[at..].strip_prefix(fence) is some(after) {
+      return (text[..at], after)
+    }
+
+    at += if text[at] == '\\' { 2 } else { 1 }
+  }
+
+  (text, none)
+}
+
+// Each \$ loses its backslash, unless that's the second of a pair.
+fn words_piece(typed: Str) -> Piece {
+  :words(typed.split_text(`\\`).map(part => part.replace(`\$`, "$")).join(`\\`))
 }
 
 fn formula_piece(source: Str, fence: Str) -> Piece {

@@ -171,3 +171,12 @@ test "a message's formulas read as typed in the list too, if they can't be types
     expect tab.texts(css(".inbox ul p")) == ["Stairs: {message}"]
   })
 }
+
+test "words stay apart around a displayed or an empty formula" with test_tabs {
+  play(() => {
+    pupils = Pupils()
+    pupils.say(pupils.bo, "Is it $$n$$ or one$ $more?")
+    tab = pupils.ann.open_tab("/questions")
+    expect tab.texts(css(".inbox ul p")) == ["Stairs: Is it n or one$ $more?"]
+  })
+}

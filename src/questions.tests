@@ -180,3 +180,33 @@ test "words stay apart around a displayed or an empty formula" with test_tabs {
     expect tab.texts(css(".inbox ul p")) == ["Stairs: Is it n or one$ $more?"]
   })
 }
+
+// The parts that a message is built from. A displayed formula stands apart from what's beside it.
+table Part          | typed: Str   | shown: Str {
+  word              | "word"       | "word"
+  space             | " "          | " "
+  line_break        | "\n"         | " "
+  price             | `\$5`        | "$5"
+  inline            | "$n$"        | "n"
+  displayed         | "$$n$$"      | " n "
+  unknown           | `$\foo n$`   | `$\foo n$`
+  unknown_displayed | `$$\foo n$$` | `$$\foo n$$`
+  blank             | "$ $"        | "$ $"
+  blank_displayed   | "$$$$"       | "$$$$"
+  empty_group       | `${ }$`      | `${ }$`
+}
+
+type Parts = List<Part> where it.size <= 40
+
+test "no word is lost or run into another, in a message or its line in the list" (parts: Parts)
+    with test_tabs {
+  play(() => {
+    pupils = Pupils()
+    pupils.say(pupils.bo, "first{parts.map(part => Text(part.typed)).join("")}last")
+    spaced = "first{parts.map(part => Text(part.shown)).join("")}last"
+    shown = spaced.words().list().join(" ")
+    tab = pupils.ann.open_tab("/questions/{pupils.hint.id}/{pupils.bo_id}")
+    expect tab.texts(css(".messages .prose")) == [shown]
+    expect tab.texts(css(".inbox ul p")) == ["Stairs: {shown}"]
+  })
+}

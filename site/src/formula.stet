@@ -20,7 +20,7 @@ const delimiters: List<Text> = opening_brackets + [")", "]", "}", "⌋", "⌉", 
 
 pub fn parse(source: Str) -> List<Node> {
   var reader = Reader { chars: source.chars.list() }, nodes = reader.sequence(0)
-  if reader.skip('}') { fail CannotTypeset {} }
+  if nodes.is_empty() or reader.skip('}') { fail CannotTypeset {} }
   nodes
 }
 

@@ -59,12 +59,13 @@ pub view Prose(text: Str) {
   </div>
 }
 
-// The same, run together for a line in a list.
+// The same, on one line of a list, where spaces set a displayed formula apart.
 pub view ProseLine(text: Str) {
   for i, piece in pieces(text) key i {
     match piece {
       :words(words) => "{words}"
-      :inline(nodes) | :displayed(nodes) => <span><Nodes nodes={nodes}/></span>
+      :inline(nodes) => <span><Nodes nodes={nodes}/></span>
+      :displayed(nodes) => <span>" " <Nodes nodes={nodes}/> " "</span>
       :as_typed(typed) => <span class="as-typed one-line">{typed.replace("\n", " ")}</span>
     }
   }

@@ -9,6 +9,7 @@ expect parse(`\sum^n_2`) == [:symbol("∑"), :scripts(two, n)]
 expect parse(`2^{2n}n`) == two + [Node.scripts([], two + n)] + n
 expect parse("2^10n") == two + [Node.scripts([], [:symbol("10")])] + n
 expect parse("2^2^n") == two + [Node.scripts([], two + [Node.scripts([], n)])]
+expect parse(`2^{22}^n`) == two + [Node.scripts([], two + two + [Node.scripts([], n)])]
 expect parse(`\{n\}`) == [:symbol("\{"), :letter("n"), :symbol("}")]
 expect parse(`\text{ if so}`) == [:symbol(" if so")]
 expect parse(`\sqrt{n}`) == [:root(n)]

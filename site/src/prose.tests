@@ -45,6 +45,12 @@ const drawable: List<Written> = [
   means(`\text{50\%}`, [:symbol("50%")]),
   means(`\left( n \right\}`, [:symbol("("), :letter("n"), :symbol("}")]),
   means(`\frac nn`, [:fraction(n, n)]),
+  means(`\frac12`, [:fraction([:symbol("1")], [:symbol("2")])]),
+  means(`3{,}5`, [:symbol("3"), :symbol(","), :symbol("5")]),
+  means("n * n", n + [Node.operator("·")] + n),
+  means("n!=n", n + [Node.symbol("!"), Node.operator("=")] + n),
+  means("n^-", n + [Node.scripts([], [:operator("−")])]),
+  means(`{n_n}^n`, n + [Node.scripts(n, []), Node.scripts([], n)]),
 ]
 
 const undrawable: List<Text> = [
@@ -68,6 +74,31 @@ const undrawable: List<Text> = [
   `\text n`,
   `{\frac{n}}`,
   `{\sqrt}`,
+
+  // Two scripts would be run together, or one would apply to just part of what it's meant for.
+  `{2^2}^3`,
+  `{n_1}_2`,
+  `n_1_2`,
+  `2^2 ^n`,
+  `n_1^2^3`,
+  `2^{n+1}^2`,
+
+  // A number would be cut in two, or parted from its sign.
+  `\sqrt16`,
+  `\frac 1 10`,
+  `2^ 10`,
+  `2^1.5`,
+  `2^-1`,
+  `2^-n`,
+
+  // A character would be drawn as something else.
+  `\{0,1\}^*`,
+  `n^{*}`,
+  `n^{2*}`,
+  `2**n`,
+  `n != 6`,
+  `n~n`,
+  `\text{so~on}`,
 ]
 
 // A backslash makes a command of any character. Just these stand for themselves or for a space.

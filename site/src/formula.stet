@@ -58,24 +58,63 @@ fn Reader.sequence(edit self, depth: Int) -> List<Node> {
   loop {
     @skip_spaces()
     if @peek() is none | some('}') { return nodes }
-    nodes += @item(depth)
+    more = @item(depth)
+    if scripts_collide(nodes.last(), more.first()) { fail CannotTypeset {} }
+    nodes += more
+  }
+}
+
+// Two scripts in a row at the same height would read as one, so that {2^2}^3 became 2^{23}.
+fn scripts_collide(first: read Node?, second: read Node?) -> Bool {
+  match (first, second) {
+    (some(:scripts([_, ..], _)), some(:scripts([_, ..], _))) => true
+    (some(:scripts(_, [_, ..])), some(:scripts(_, [_, ..]))) => true
+    else => false
   }
 }
 
 // Reads one character, command or group in braces.
 fn Reader.item(edit self, depth: Int) -> List<Node> {
-  if depth > deepest { fail CannotTypeset {} }
+  if depth > deepest or @is_at_misleading_character() { fail CannotTypeset {} }
   if @peek() is some('_' | '^') { return [@scripts(depth + 1)] }
 
   match @next() {
     '{' => {
       group = @sequence(depth + 1)
       if not @skip('}') { fail CannotTypeset {} }
-      group
+      if group == [character(',')] { [:symbol(",")] } else { group }  // 3{,}5 is one number.
     }
     '}' => fail CannotTypeset {}
-    '\\' => [@command(depth + 1)]
+    '\\' => {
+      node = @command(depth + 1)
+      if @is_inside_number() { fail CannotTypeset {} }
+      [node]
+    }
     char => [character(char)]
+  }
+}
+
+// A tilde is TeX's space, "n != 6" has no factorial, and a star only multiplies between two terms.
+fn Reader.is_at_misleading_character(self) -> Bool {
+  before = @chars[..@at]
+  match @chars[@at..] {
+    ['~', ..] => true
+    ['!', '=', ..] => before.last() == ' '
+    ['*', ..] => {
+      previous = before.last_where(char => not char.is_space())
+      following = @chars[@at + 1..].first_where(char => not char.is_space())
+      previous is none | some('^' | '_' | '{' | '*') or following is none | some('}' | ')')
+    }
+    else => false
+  }
+}
+
+// Whether an argument without braces has ended too soon, as in \sqrt16, 2^1.5 or 2^-n.
+fn Reader.is_inside_number(self) -> Bool {
+  match @chars[@at - 1..] {
+    ['0'..='9', '0'..='9', ..] | ['0'..='9', '.', '0'..='9', ..] => true
+    ['-', '0'..='9' | 'a'..='z' | 'A'..='Z', ..] => true
+    else => false
   }
 }
 
@@ -96,10 +135,16 @@ fn Reader.scripts(edit self, depth: Int) -> Node {
   if @skip('_') { below = @script(depth) }
   if @skip('^') { above = @script(depth) }
   if below.is_empty() and @skip('_') { below = @script(depth) }
+  if @is_inside_number() { fail CannotTypeset {} }
 
   // 2^2^n is a tower.
-  if below.is_empty() and @peek() == '^' { above += @item(depth) }
+  if below.is_empty() and @peek() == '^' and is_letter_or_number(above) { above += @item(depth) }
   :scripts(below, above)
+}
+
+fn is_letter_or_number(nodes: [Node]) -> Bool {
+  nodes is [:letter(_)]
+    or nodes.all(node => node is :symbol(text) and text.bytes.all(byte => byte.is_digit()))
 }
 
 // TeX would read 2^10 as 2 to the first and then a 0, which nobody means.
@@ -137,7 +182,7 @@ fn Reader.words(edit self) -> Text {
   loop {
     match @next() {
       '}' => return words
-      '{' | '$' => fail CannotTypeset {}
+      '{' | '$' | '~' => fail CannotTypeset {}
       '\\' => words.add(escaped(@next()))
       char => words.push_char(char)
     }

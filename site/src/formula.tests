@@ -12,6 +12,11 @@ expect parse("2^2^n") == two + [Node.scripts([], two + [Node.scripts([], n)])]
 expect parse(`2^{22}^n`) == two + [Node.scripts([], two + two + [Node.scripts([], n)])]
 expect parse(`\{n\}`) == [:symbol("\{"), :letter("n"), :symbol("}")]
 expect parse(`\text{ if so}`) == [:symbol(" if so")]
+
+expect parse(`\{1, 2, \ldots, n\}`)
+  == ["\{", "1", ", ", "2", ", ", "…", ", "].map(it => Node.symbol(it)) + n + [Node.symbol("}")]
+
+expect parse(`1\,000`) == ["1", " ", "0", "0", "0"].map(it => Node.symbol(it))
 expect parse(`\sqrt{n}`) == [:root(n)]
 expect parse(`50\%`) == [:symbol("5"), :symbol("0"), :symbol("%")]
 

@@ -27,6 +27,11 @@ There are none.
 - A hint that you've opened stays yours, in the same words, however the ladder changes and even if it's withdrawn.
 - You can only ask about a hint that you've opened, and only its author can answer.
 
+### Formulas
+- A formula is either typeset with the meaning that its writer gave it, or shown exactly as typed. README.md lists what's typeset.
+- No word outside a formula is lost or run together with another.
+- `\$` is a plain dollar sign, in words or in a formula. It never opens or closes one.
+
 ## Other rules that you'd notice
 ### Decided by the owner
 - Leaders count as having solved every puzzle, since they set and mark them. So they see every hint, and may write and compare hints, which gives a new puzzle a ladder before anyone has solved it. They send no solutions and open no hints.
@@ -49,4 +54,6 @@ There are none.
 - Withdrawing a hint is final. Whoever opened it is told that it was withdrawn, and can still ask about it.
 - The asker speaks first in a conversation, and messages can't be edited or deleted. A message to someone whose account is disabled is refused, but their hints and judgments stay.
 - News of a mark or a message shows in the app. No mail is sent about either.
-- A TeX command that the app doesn't know is shown as it was typed, and so is a dollar sign that's never closed.
+- As in TeX, a backslash takes the next character with it, so the dollar sign in `\\$` does open or close a formula.
+- A formula that's shown as typed keeps the backslash of any `\$` in it, and stays in its line even between double dollar signs.
+- The list of conversations gives a message one line, so a line break there reads as a space, even in a formula that's shown as typed.

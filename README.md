@@ -10,6 +10,31 @@ Anyone can join with a code that's mailed to them, which `stet run` prints. To g
 
 [NOTES.md](NOTES.md) has the rules, and what the owner has decided. In src/, start with rows.stet for the data, rules.stet for how it may change, access.stet for who may see it and ladder.stet for the order. The screens are in site/src/.
 
+## Formulas
+A formula goes between dollar signs, or between double ones for a line of its own. That works in puzzles, answer keys, solutions, comments, hints and messages, but not in titles. `\$` is a plain dollar sign, and so is one that's never closed. Write prices with `\$`, since whatever lies between two bare dollar signs is a formula.
+
+These are typeset:
+
+| What | How it's typed |
+|-|-|
+| Plain characters | Letters, digits and signs. `*` between two terms is a dot, and `3{,}5` has no space after its comma |
+| Groups and scripts | `{…}`, `^` and `_`. `2^10` raises the whole number, and `2^2^n` is a tower |
+| Fractions, binomials and square roots | `\frac` `\dfrac` `\tfrac` `\binom` `\dbinom` `\tbinom` `\sqrt` |
+| Operations | `\cdot` `\times` `\pm` `\mod` `\bmod` `\sum` `\prod` `\gcd` `\log` `\min` `\max` |
+| Relations | `\le` `\leq` `\ge` `\geq` `\ne` `\neq` `\approx` `\equiv` `\mid` `\to` |
+| Sets | `\in` `\notin` `\subset` `\subseteq` `\cup` `\cap` `\setminus` `\emptyset` |
+| Brackets | `\{` `\}` `\lfloor` `\rfloor` `\lceil` `\rceil`, and `\left` or `\right` before one of those, a round or square bracket, a bar or a slash |
+| Greek letters | `\alpha` `\beta` `\lambda` `\pi` `\sigma` `\phi` `\varphi` |
+| Other symbols | `\dots` `\ldots` `\cdots` `\infty` `\$` `\%` `\&` `\#` `\_` |
+| Spaces | `\,` `\;` and a backslash before a space. Other spaces are ignored, as in TeX |
+| Words | `\text{…}`, which may hold those spaces and escaped characters, but no other command, group or formula |
+
+If a formula has anything else, all of it is shown exactly as typed, with its dollar signs, braces and spaces. The text's other formulas are still typeset. That happens for:
+- any other command, such as `\choose`, `\overline`, `\!` or `\\`, or another form of one above, such as `\sqrt[3]{27}` or `\left.`
+- an unmatched brace, a missing argument, an empty formula, or very deep nesting, such as seven fractions inside each other
+- an argument that needs braces, as in `2^(n+1)`, `2^-1` or `\sqrt16`, or two scripts that would read as one, as in `{2^2}^3`
+- a character that would be misread: `~`, the star in `A^*`, or `!=` after a space
+
 ## What's proved, and what's tested
 `stet prove --thorough` proves these, taking Stet's store and sign-in on trust.
 - **The order.** Given each hint's counts, the ladder goes by share, with uncompared hints last and ties to the smaller id. Counting the judgments, and that an older hint has a smaller id, are only tested.
@@ -17,7 +42,7 @@ Anyone can join with a code that's mailed to them, which `stet run` prints. To g
 - **Who changes what.** Only leaders change puzzles or mark solutions, and nobody marks their own. Only you write your solution, a mark is final, and only a correct mark makes a solver. Only solvers and leaders write or judge hints, with one say each on a pair. Only a hint's opener and its author write in their conversation.
 - **Who reads what.** Hints, solutions, messages and answer keys are stored so that just four functions in access.stet can read them. A hint's words go only to a solver, a leader, its author or someone who opened it. A message goes only to the asker or the author, and a solution only to its sender or a leader. The answer key's function needs a leader, by its type. That queries pass these the real caller, and leak nothing some other way, is tested by playing scenes with and without each secret.
 
-`stet test --thorough --scripts` tests the rest: the screens and their figures, formulas, stale screens, people acting at once, lost replies and crashes. Nothing about the page is proved. Whoever runs the server can read its files, private messages included.
+`stet test --thorough --scripts` tests the rest: the screens and their figures, stale screens, people acting at once, lost replies and crashes. Formulas are tested on generated texts whose meaning is known. Nothing about the page is proved. Whoever runs the server can read its files, private messages included.
 
 ## Parts of the page
 The page uses Stet's look, data table, pagination, tabs, menus, dialogs, toasts, avatars, icons and relative times. The ladder is a plain list and not a data table, since its order is the point and mustn't be sorted away. The People screen keeps the starter's list. Stet has no part for formulas here, so site/src/formula.stet reads a small subset of TeX.

@@ -6,6 +6,7 @@ import ./access
 import ./account
 import ./ladder { Rung }
 import ./rows { Hint, HintText }
+import ./saved_ladder { is_on_ladder, tally }
 import ./state { State }
 
 // The words that a solver had in front of them when they decided something about a hint.
@@ -24,11 +25,42 @@ pub data ShownHint {
 
 // The gentlest comes first. This is none for a member who hasn't solved the puzzle.
 export query all(user: User, db: State, puzzle_id: Text) -> List<ShownHint>? {
+  // Each hint on the ladder is listed once, in its place and with its own figures.
+  claim if succeeds and result is some(listed) {
+    every id: Text {
+      is_on_ladder(db, puzzle_id, id) == listed.any(it => it.quote.id == id)
+    }
+  }
+
+  claim if succeeds and result is some(listed) {
+    every i, hint in listed { shows(hint, tally(db, hint.quote.id), i + 1) }
+  }
+
+  claim if succeeds and result is some(listed) {
+    every i in 0..listed.size {
+      every j in i + 1..listed.size {
+        ladder.belongs_before(tally(db, listed[i].quote.id), tally(db, listed[j].quote.id))
+      }
+    }
+  }
+
   _ = access.puzzle(db, puzzle_id)
   if not access.has_solved(db, user, puzzle_id) { return none }
+  rungs = ladder.in_order(db.rungs(puzzle_id))
   var hints = List<ShownHint>()
-  for i, rung in ladder.in_order(db.rungs(puzzle_id)) { hints.push(shown(db, user, rung, i + 1)) }
+  for i, rung in rungs {
+    invariant hints.size == i and every k in 0..i { shows(hints[k], rungs[k], k + 1) }
+
+    hints.push(shown(db, user, rung, i + 1))
+  }
+
+  prove every i, rung in rungs { hints[i].quote.id == rung.id }
   hints
+}
+
+spec fn shows(hint: ShownHint, rung: Rung, place: Int) -> Bool {
+  (hint.quote.id, hint.place, hint.gave_more) == (rung.id, place, rung.gave_more)
+    and hint.comparisons == rung.gave_more + rung.gave_less
 }
 
 fn shown(db: State, user: User, rung: Rung, place: Int) -> ShownHint {

@@ -2,6 +2,7 @@
 import ./keys { ThreadKey }
 import ./roles
 import ./rows { Judgment }
+import ./saved_ladder { is_gentlest_unopened }
 import ./state { State }
 
 pub data Change { before: read State, after: read State, user_id: Text, role: Int }
@@ -113,8 +114,15 @@ pub fn Change.openings_are_gentlest(self) -> Bool {
   @after.openings.all_changes(@before.openings, (key, _, _) => {
     (hint_id, member_id) = key
     hint = @before.hints.get(hint_id) else return false
-    member_id == @user_id and @before.next_hint(hint.puzzle_id, member_id)?.id == hint_id
+    member_id == @user_id and @is_next(hint.puzzle_id, hint_id)
   })
+}
+
+fn Change.is_next(self, puzzle_id: Str, hint_id: Str) -> Bool {
+  // The mutation calls `next_hint` too, so this says what the rule means without it.
+  claim result == is_gentlest_unopened(@before, puzzle_id, @user_id, hint_id)
+
+  @before.next_hint(puzzle_id, @user_id)?.id == hint_id
 }
 
 pub fn Change.openings_are_kept(self) -> Bool {

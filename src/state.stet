@@ -11,6 +11,7 @@ import ./ladder { Rung }
 import ./roles { Role }
 import ./rows { Hint, Judgment, Message, Opening, Puzzle, Solution, Standing, Thread, UserName }
 import ./rules
+import ./saved_ladder { can_open, is_gentlest_unopened, is_on_ladder, tally }
 
 pub type State {
   // By user id. Others are shown these, and not email addresses.
@@ -55,20 +56,25 @@ pub fn State.standing(self, puzzle_id: Str, member_id: Str) -> Standing {
 
 // The hints that are on a puzzle's ladder, in no particular order.
 pub fn State.rungs(self, puzzle_id: Str) -> List<Rung> {
-  claim every rung in result { @is_on_ladder(puzzle_id, rung.id) }
+  claim every rung in result {
+    is_on_ladder(self, puzzle_id, rung.id) and rung == tally(self, rung.id)
+  }
+
   claim every id: Text {
-    if @is_on_ladder(puzzle_id, id) { result.any(rung => rung.id == id) }
+    if is_on_ladder(self, puzzle_id, id) { result.any(rung => rung.id == id) }
+  }
+
+  claim every i in 0..result.size {
+    every j in i + 1..result.size { result[i].id != result[j].id }
   }
 
   hints = @hints.all_with_key(it => it.puzzle, puzzle_id).to_list()
   hints.filter(((_, hint)) => not hint.is_withdrawn).map(((id, _)) => @rung(id))
 }
 
-spec fn State.is_on_ladder(self, puzzle_id: Str, hint_id: Str) -> Bool {
-  @hints.row(hint_id) is some(hint) and hint.puzzle_id == puzzle_id and not hint.is_withdrawn
-}
-
 pub fn State.rung(self, hint_id: Str) -> Rung {
+  claim result == tally(self, hint_id)
+
   Rung {
     id: hint_id,
     gave_more: @judgments.count_by(it => it.gave_more, hint_id),
@@ -78,6 +84,10 @@ pub fn State.rung(self, hint_id: Str) -> Rung {
 
 // The hints of a puzzle that a member has opened, in that order. Some may have been withdrawn.
 pub fn State.opened_ids(self, puzzle_id: Str, member_id: Str) -> List<Text> {
+  claim every id: Text {
+    result.has(id) == (@hints.row(id)?.puzzle_id == puzzle_id and @openings.has((id, member_id)))
+  }
+
   ids = @hints.all_with_key(it => it.puzzle, puzzle_id).keys()
   opened = ids.filter(id => @openings.has((id, member_id)))
   opened.sorted_by(id => @openings.get((id, member_id))?.turn else never)
@@ -85,12 +95,9 @@ pub fn State.opened_ids(self, puzzle_id: Str, member_id: Str) -> List<Text> {
 
 pub fn State.next_hint(self, puzzle_id: Str, member_id: Str) -> Rung? {
   claim if result is some(next) {
-    @is_on_ladder(puzzle_id, next.id) and not @openings.has((next.id, member_id))
-  }
-
-  claim every rung in @rungs(puzzle_id) {
-    @openings.has((rung.id, member_id))
-      or (result is some(next) and not ladder.belongs_before(rung, next))
+    is_gentlest_unopened(self, puzzle_id, member_id, next.id) and next == tally(self, next.id)
+  } else {
+    every id: Text { not can_open(self, puzzle_id, member_id, id) }
   }
 
   ladder.gentlest_unopened(@rungs(puzzle_id), @opened_ids(puzzle_id, member_id))

@@ -84,9 +84,18 @@ pub fn quote(db: State, user: User, id: Str) -> Quote {
 // Returns the new hint's id.
 export mutation write(edit db: State, edit tx: Tx, puzzle_id: Text, text: HintText) -> Text {
   access.check_solver(db, tx, puzzle_id)
-  id = tx.new_id()
+  id = id_after(db.hint_ids(puzzle_id), tx.new_id())
   db.hints.insert(id, Hint { puzzle_id, author_id: tx.user_id, text: Private(tx.user_id, text) })
   id
+}
+
+// The store's ids are meant to grow, whatever the clock does, so this should always return
+// `new_id`. But nothing proves that of them, and the ladder's ties depend on it.
+fn id_after(older_ids: [Text], new_id: Str) -> Text {
+  claim every older_id in older_ids { older_id < result }
+
+  newest = older_ids.max() else return new_id
+  if newest < new_id { new_id } else { "{newest}0" }
 }
 
 export mutation reword(

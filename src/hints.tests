@@ -1,5 +1,5 @@
 import test_tabs { css }
-import server/scenarios { TestClient, kill, start }
+import server/scenarios { TestClient, kill, move_clock, power_loss, start }
 import ./account { joined, signed_in }
 import ./main { play }
 import ./marking { mark_newest, solve }
@@ -75,15 +75,25 @@ test "only its author rewords a hint, and only they or a leader withdraw it" {
   })
 }
 
-test "a hint that's written after a restart counts as the newer one" {
+test id_after {
+  [], "5"         => "5"
+  ["3", "4"], "5" => "5"
+  ["7", "4"], "5" => "70"
+  ["5"], "5"      => "50"
+}
+
+test "a hint that's written after a restart counts as the newer one, whatever the clock says" {
   play(() => {
     leader = signed_in("admin")
     id = posted(leader)
     _ = written(leader, id, "Before")
-    kill()
+    if each(true, false) { kill() } else { power_loss() }
+    move_clock(each(0s, -5s, -48h))
     start([])
     _ = written(leader, id, "After")
-    expect ladder_texts(leader, id) == ["Before", "After"]
+    move_clock(-1h)
+    _ = written(leader, id, "Last")
+    expect ladder_texts(leader, id) == ["Before", "After", "Last"]
   })
 }
 

@@ -69,6 +69,14 @@ pub fn Change.hints_are_by_solvers(self) -> Bool {
   )
 }
 
+// The ladder breaks a tie by id, so this is what gives it to the older hint.
+pub fn Change.new_hints_sort_last(self) -> Bool {
+  @after.hints.all_changes(@before.hints, (id, earlier, later) => {
+    (none, some(hint)) = (earlier, later) else return true
+    @before.hint_ids(hint.puzzle_id).all(older_id => older_id < id)
+  })
+}
+
 // A hint is never removed or handed on. All that anyone else can do to it is a leader's withdrawal.
 pub fn Change.hints_stay_their_authors(self) -> Bool {
   @after.hints.all_changes(@before.hints, (_, earlier, later) => {

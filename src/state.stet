@@ -82,14 +82,20 @@ pub fn State.rung(self, hint_id: Str) -> Rung {
   }
 }
 
+// The ids of a puzzle's hints, even those that have been withdrawn.
+pub fn State.hint_ids(self, puzzle_id: Str) -> List<Text> {
+  claim every id: Text { result.has(id) == (@hints.row(id)?.puzzle_id == puzzle_id) }
+
+  @hints.all_with_key(it => it.puzzle, puzzle_id).keys()
+}
+
 // The hints of a puzzle that a member has opened, in that order. Some may have been withdrawn.
 pub fn State.opened_ids(self, puzzle_id: Str, member_id: Str) -> List<Text> {
   claim every id: Text {
     result.has(id) == (@hints.row(id)?.puzzle_id == puzzle_id and @openings.has((id, member_id)))
   }
 
-  ids = @hints.all_with_key(it => it.puzzle, puzzle_id).keys()
-  opened = ids.filter(id => @openings.has((id, member_id)))
+  opened = @hint_ids(puzzle_id).filter(id => @openings.has((id, member_id)))
   opened.sorted_by(id => @openings.get((id, member_id))?.turn else never)
 }
 
@@ -160,6 +166,9 @@ pub State is saved_state.Stored {
 
     writing = tx.keeps_rule("only solvers write hints", change.hints_are_by_solvers())
     proved require writing
+
+    ages = tx.keeps_rule("a newer hint has a greater id", change.new_hints_sort_last())
+    proved require ages
 
     hint_edits = tx.keeps_rule("a hint stays its author's", change.hints_stay_their_authors())
     proved require hint_edits

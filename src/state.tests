@@ -125,6 +125,11 @@ test "only solvers write hints" {
   }))
 }
 
+test "a newer hint has a greater id" {
+  expect is_allowed("cy", db => db.hints.put("e", hint_by("cy")))
+  expect not is_allowed("cy", db => db.hints.put(each("0", "cc"), hint_by("cy")))
+}
+
 test "a hint stays its author's" {
   withdrawn = Hint { ..hint_by("cy"), is_withdrawn: true }
   expect is_allowed("cy", db => db.hints.put("c", hint_by("cy", "Start smaller.")))

@@ -95,6 +95,10 @@ pub fn Change.used_hints_keep_their_words(self) -> Bool {
   })
 }
 
+pub fn Change.withdrawals_are_final(self) -> Bool {
+  @after.hints.all_old_rows(@before.hints, hint => not hint.is_withdrawn)
+}
+
 // ## Judgments
 
 pub fn Change.judgments_are_by_solvers(self) -> Bool {
@@ -116,7 +120,27 @@ pub fn Change.judgments_are_of_pairs(self) -> Bool {
   })
 }
 
+// A judgment of a hint that has since been withdrawn can still be taken back.
+pub fn Change.judged_hints_are_on_ladder(self) -> Bool {
+  @after.judgments.all_changes(@before.judgments, (_, _, later) => {
+    Judgment { gave_more, gave_less } = later else return true
+    @before.hints.get(gave_more)?.is_withdrawn == false
+      and @before.hints.get(gave_less)?.is_withdrawn == false
+  })
+}
+
 // ## Openings
+
+pub fn Change.openings_are_by_the_stuck(self) -> Bool {
+  @after.openings.all_changes(@before.openings, (key, _, _) => {
+    (hint_id, _) = key
+    @before.hints.get(hint_id) is some(hint) and not @is_by_solver(hint.puzzle_id)
+  })
+}
+
+pub fn Change.openings_are_single(self) -> Bool {
+  @after.openings.size() <= @before.openings.size() + 1
+}
 
 pub fn Change.openings_are_gentlest(self) -> Bool {
   @after.openings.all_changes(@before.openings, (key, _, _) => {

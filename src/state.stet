@@ -176,12 +176,24 @@ pub State is saved_state.Stored {
     wording = tx.keeps_rule("a hint in use keeps its words", change.used_hints_keep_their_words())
     proved require wording
 
+    withdrawing = tx.keeps_rule("a withdrawn hint never changes", change.withdrawals_are_final())
+    proved require withdrawing
+
     judging =
       tx.keeps_rule("only solvers judge, each for themselves", change.judgments_are_by_solvers())
     proved require judging
 
     pairs = tx.keeps_rule("a judge has one say on each pair", change.judgments_are_of_pairs())
     proved require pairs
+
+    comparable = tx.keeps_rule("a withdrawn hint isn't judged", change.judged_hints_are_on_ladder())
+    proved require comparable
+
+    stuck = tx.keeps_rule("no solver or leader opens a hint", change.openings_are_by_the_stuck())
+    proved require stuck
+
+    turns = tx.keeps_rule("hints are opened one at a time", change.openings_are_single())
+    proved require turns
 
     opening =
       tx.keeps_rule("you open only your gentlest unopened hint", change.openings_are_gentlest())

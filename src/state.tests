@@ -56,13 +56,17 @@ fn sample_state() -> State {
   sample
 }
 
-// Returns whether the rules let `user_id` make this edit to the sample.
-fn is_allowed(user_id: Str, role: Int = 0, make_edit: fn(edit State)) -> Bool {
-  before = sample_state()
+// Returns the name of the first rule that stops `user_id` from making this edit.
+fn broken_rule(before: State, user_id: Str, role: Int = 0, make_edit: fn(edit State)) -> Text? {
   var after = copy before, tx = saved_state.fake_tx(user_id, Moment.epoch(), role)
   make_edit(edit after)
   saved_state.run_rules(before, after, edit tx)
-  tx.broken_rule is none
+  tx.broken_rule.map(error => "{error.text()}")
+}
+
+// Returns whether the rules let `user_id` make this edit to the sample.
+fn is_allowed(user_id: Str, role: Int = 0, make_edit: fn(edit State)) -> Bool {
+  broken_rule(sample_state(), user_id, role, make_edit) is none
 }
 
 test "only a leader sets someone else's name" {
@@ -148,6 +152,18 @@ test "a hint in use keeps its words" {
   expect not is_allowed("cy", db => db.hints.put(each("a", "b", "d"), hint_by("cy", "It's 89.")))
 }
 
+fn with_c_withdrawn() -> State {
+  var sample = sample_state()
+  sample.hints.put("c", Hint { ..hint_by("cy"), is_withdrawn: true })
+  sample
+}
+
+test "a withdrawn hint never changes" {
+  hint = each(hint_by("cy"), Hint { ..hint_by("cy", "It's 89."), is_withdrawn: true })
+  expect broken_rule(with_c_withdrawn(), "cy", each(0, leader), db => db.hints.put("c", hint))
+    == "a withdrawn hint never changes"
+}
+
 test "only solvers judge, each for themselves" {
   expect is_allowed("lea", leader, db => db.judgments.put(("stairs", "lea", "a", "b"), a_over_b))
   expect not is_allowed("ann", db => db.judgments.put(("stairs", "ann", "a", "b"), a_over_b))
@@ -158,6 +174,36 @@ test "only solvers judge, each for themselves" {
 test "a judge has one say on each pair" {
   key = each(("stairs", "lea", "b", "a"), ("stairs", "lea", "a", "c"), ("beads", "lea", "a", "b"))
   expect not is_allowed("lea", leader, db => db.judgments.put(key, a_over_b))
+}
+
+test "a withdrawn hint isn't judged" {
+  judgment =
+    each(Judgment { gave_more: "a", gave_less: "c" }, Judgment { gave_more: "c", gave_less: "a" })
+  key = ("stairs", "cy", "a", "c")
+  expect is_allowed("cy", db => db.judgments.put(key, judgment))
+  expect broken_rule(with_c_withdrawn(), "cy", db => db.judgments.put(key, judgment))
+    == "a withdrawn hint isn't judged"
+
+  var judged = with_c_withdrawn()
+  judged.judgments.put(key, judgment)
+  expect broken_rule(judged, "cy", db => db.judgments.remove(key)) is none
+}
+
+test "no solver or leader opens a hint" {
+  (id, role) = each(("cy", 0), ("lea", leader))
+  expect broken_rule(sample_state(), id, role, db => db.openings.put(("b", id), Opening {
+    turn: 1,
+  })) == "no solver or leader opens a hint"
+}
+
+test "hints are opened one at a time, even of different puzzles" {
+  var sample = sample_state()
+  sample.hints.insert("e", Hint { ..hint_by("lea"), puzzle_id: "beads" })
+  broken = broken_rule(sample, "ann", db => {
+    for id in ["b", "e"] { db.openings.put((id, "ann"), Opening { turn: 1 }) }
+  })
+
+  expect broken == "hints are opened one at a time"
 }
 
 test "you open only your gentlest unopened hint" {

@@ -104,7 +104,7 @@ export mutation mark(
   saved.mark = Mark {
     verdict,
     comment: Private(member_id, comment),
-    marked_by: leader.id,
+    marked_by: tx.user_id,
     marked_at: tx.now,
   }
 

@@ -1,7 +1,8 @@
-// What each rule in `State.rules` means. Each looks only at the rows that a change has touched.
+// What each rule in `State.rules` and `State.invariants` means. Each looks only at the rows that a
+// change has touched.
 import ./keys { ThreadKey }
 import ./roles
-import ./rows { Judgment }
+import ./rows { Judgment, Solution }
 import ./saved_ladder { is_gentlest_unopened }
 import ./state { State }
 
@@ -33,16 +34,46 @@ pub fn Change.solutions_are_own(self) -> Bool {
   })
 }
 
+pub fn Change.senders_are_stuck(self) -> Bool {
+  @after.solutions.all_changes(@before.solutions, (key, earlier, _) => {
+    (puzzle_id, _, _) = key
+    earlier is not none or (@before.puzzles.has(puzzle_id) and not @is_by_solver(puzzle_id))
+  })
+}
+
+// When a solution begins to wait, every other that its sender has sent for that puzzle is marked.
+pub fn one_waits(before: State, after: State) -> Bool {
+  after.solutions.all_changes(before.solutions, (key, earlier, later) => {
+    if is_waiting(earlier) or not is_waiting(later) { return true }
+    (puzzle_id, member_id, _) = key
+    attempts = after.solutions.all().under((puzzle_id, member_id)).to_list()
+    attempts.all(((other_key, other)) => other_key == key or other.mark is not none)
+  })
+}
+
+fn is_waiting(solution: Solution?) -> Bool { solution is some(sent) and sent.mark is none }
+
 pub fn Change.marks_are_by_leaders(self) -> Bool {
   @after.solutions.all_changes(@before.solutions, (key, _, later) => {
     (_, member_id, _) = key
     mark = later?.mark else return true
-    @is_by_leader() and member_id != @user_id and mark.comment.owner == member_id
+    @is_by_leader()
+      and member_id != @user_id
+      and mark.marked_by == @user_id
+      and mark.comment.owner == member_id
   })
 }
 
 pub fn Change.marks_are_final(self) -> Bool {
   @after.solutions.all_old_rows(@before.solutions, solution => solution.mark is none)
+}
+
+// This only has to look at new marks, since a solver's row is never removed.
+pub fn correct_marks_solve(before: State, after: State) -> Bool {
+  after.solutions.all_changes(before.solutions, (key, _, later) => {
+    (puzzle_id, member_id, attempt) = key
+    later?.mark?.verdict != :correct or after.solvers.get((puzzle_id, member_id)) == attempt
+  })
 }
 
 // A solver's row is never edited or removed, so a puzzle stays solved.

@@ -44,6 +44,16 @@ pub fn State.attempt_count(self, puzzle_id: Str, member_id: Str) -> Int {
   @solutions.count_under((puzzle_id, member_id))
 }
 
+pub fn State.has_waiting(self, puzzle_id: Str, member_id: Str) -> Bool {
+  claim result == any attempt: Int {
+    @solutions.row((puzzle_id, member_id, attempt)) is some(sent) and sent.mark is none
+  }
+
+  attempts = @solutions.all().under((puzzle_id, member_id)).to_list()
+  prove every (key, sent) in attempts { @solutions.row((puzzle_id, member_id, key.2)) == sent }
+  attempts.any(((_, sent)) => sent.mark is none)
+}
+
 pub fn State.standing(self, puzzle_id: Str, member_id: Str) -> Standing {
   attempt = @attempt_count(puzzle_id, member_id)
   latest = @solutions.get((puzzle_id, member_id, attempt)) else return :untried
@@ -155,6 +165,9 @@ pub State is saved_state.Stored {
     own_work = tx.keeps_rule("only you write your solution", change.solutions_are_own())
     proved require own_work
 
+    sending = tx.keeps_rule("only the stuck send solutions", change.senders_are_stuck())
+    proved require sending
+
     marking = tx.keeps_rule("only a leader marks, and not their own", change.marks_are_by_leaders())
     proved require marking
 
@@ -204,5 +217,16 @@ pub State is saved_state.Stored {
 
     asking = tx.keeps_rule("only an opener and the author talk", change.talk_is_between_the_two())
     proved require asking
+  }
+
+  // These are true of all the rows. So they're also tested at a start, if another build may have
+  // saved those.
+  fn invariants(before: State, after: State, edit checks: saved_state.Checks) {
+    waiting = checks.keeps_rule("one solution waits at a time", rules.one_waits(before, after))
+    proved require waiting
+
+    solved =
+      checks.keeps_rule("a correct mark makes a solver", rules.correct_marks_solve(before, after))
+    proved require solved
   }
 }

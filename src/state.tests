@@ -87,12 +87,34 @@ test "a puzzle in use isn't deleted" {
 }
 
 test "only you write your solution" {
-  key = ("stairs", "ann", each(1, 2))
-  expect is_allowed("ann", db => db.solutions.put(key, solution_by("ann", "55")))
-  expect not is_allowed("ann", db => db.solutions.put(key, solution_by("bo", "55")))
-  expect not is_allowed("bo", db => db.solutions.put(key, solution_by("bo", "55")))
-  expect not is_allowed("lea", leader, db => db.solutions.put(key, solution_by("ann", "55")))
+  // Ann's is waiting, and Bo hasn't sent one.
+  (sender, other) = each(("ann", "bo"), ("bo", "ann"))
+  key = ("stairs", sender, 1)
+  expect is_allowed(sender, db => db.solutions.put(key, solution_by(sender, "55")))
+  expect not is_allowed(sender, db => db.solutions.put(key, solution_by(other, "55")))
+  expect not is_allowed(other, db => db.solutions.put(key, solution_by(other, "55")))
+  expect not is_allowed("lea", leader, db => db.solutions.put(key, solution_by(sender, "55")))
   expect not is_allowed("bo", db => db.solutions.remove(("stairs", "ann", 1)))
+}
+
+test "no solver or leader sends a solution, and nobody does for a missing puzzle" {
+  (id, role, puzzle_id) = each(("cy", 0, "stairs"), ("lea", leader, "stairs"), ("bo", 0, "gone"))
+  broken = broken_rule(sample_state(), id, role, db => {
+    db.solutions.put((puzzle_id, id, db.attempt_count(puzzle_id, id) + 1), solution_by(id))
+  })
+
+  expect broken == "only the stuck send solutions"
+}
+
+test "one solution waits at a time" {
+  var sample = sample_state()
+  key = ("stairs", "ann", each(0, 2, 9))
+  expect broken_rule(sample, "ann", db => db.solutions.put(key, solution_by("ann")))
+    == "one solution waits at a time"
+  expect is_allowed("ann", db => db.solutions.put(("beads", "ann", 1), solution_by("ann")))
+
+  put_mark(edit sample, "ann", :not_yet)
+  expect broken_rule(sample, "ann", db => db.solutions.put(key, solution_by("ann"))) is none
 }
 
 test "only a leader marks, and not their own" {
@@ -116,6 +138,11 @@ test "only a correct mark makes a solver" {
   expect is_saved == (verdict is :correct)
   expect not is_allowed("ann", db => db.solvers.put(("stairs", "ann"), 1))
   expect not is_allowed("lea", leader, db => db.solvers.remove(("stairs", "cy")))
+}
+
+test "a correct mark makes a solver" {
+  expect broken_rule(sample_state(), "lea", leader, db => put_mark(edit db, "ann", :correct))
+    == "a correct mark makes a solver"
 }
 
 test "only solvers write hints" {

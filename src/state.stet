@@ -202,18 +202,18 @@ pub State is saved_state.Stored {
     comparable = tx.keeps_rule("a withdrawn hint isn't judged", change.judged_hints_are_on_ladder())
     proved require comparable
 
-    stuck = tx.keeps_rule("no solver or leader opens a hint", change.openings_are_by_the_stuck())
-    proved require stuck
-
-    turns = tx.keeps_rule("hints are opened one at a time", change.openings_are_single())
-    proved require turns
+    keeping = tx.keeps_rule("an opened hint stays opened", change.openings_are_kept())
+    proved require keeping
 
     opening =
       tx.keeps_rule("you open only your gentlest unopened hint", change.openings_are_gentlest())
     proved require opening
 
-    keeping = tx.keeps_rule("an opened hint stays opened", change.openings_are_kept())
-    proved require keeping
+    stuck = tx.keeps_rule("no solver or leader opens a hint", change.openings_are_by_the_stuck())
+    proved require stuck
+
+    turns = tx.keeps_rule("hints are opened one at a time", change.openings_are_single())
+    proved require turns
 
     asking = tx.keeps_rule("only an opener and the author talk", change.talk_is_between_the_two())
     proved require asking

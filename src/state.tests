@@ -24,14 +24,12 @@ fn solution_by(member_id: Str, answer: Str = "89") -> Solution {
   }
 }
 
-fn put_mark(edit db: State, member_id: Str, verdict: rows.Verdict) {
-  mark = rows.Mark {
-    verdict,
-    comment: Private(member_id, ""),
-    marked_by: "lea",
-    marked_at: Moment.epoch(),
-  }
+fn mark_for(member_id: Str, verdict: rows.Verdict, marked_by: Str) -> rows.Mark {
+  rows.Mark { verdict, comment: Private(member_id, ""), marked_by, marked_at: Moment.epoch() }
+}
 
+fn put_mark(edit db: State, member_id: Str, verdict: rows.Verdict, marked_by: Str = "lea") {
+  mark = mark_for(member_id, verdict, marked_by)
   db.solutions.put(("stairs", member_id, 1), Solution { ..solution_by(member_id), mark })
 }
 
@@ -69,32 +67,51 @@ fn is_allowed(user_id: Str, role: Int = 0, make_edit: fn(edit State)) -> Bool {
   broken_rule(sample_state(), user_id, role, make_edit) is none
 }
 
+// Naming the rule keeps another one from hiding a hole in it.
+fn breaks(rule: Str, user_id: Str, role: Int = 0, make_edit: fn(edit State)) -> Bool {
+  broken_rule(sample_state(), user_id, role, make_edit) == rule
+}
+
 test "only a leader sets someone else's name" {
+  rule = "only a leader sets someone else's name"
   expect is_allowed("ann", db => db.names.put("ann", "Ann"))
-  expect not is_allowed("bo", db => db.names.put("ann", "Ann"))
+  expect breaks(rule, "bo", db => db.names.put("ann", "Ann"))
   expect is_allowed("lea", leader, db => db.names.put("ann", "Ann"))
 }
 
 test "only a leader changes puzzles" {
+  rule = "only a leader changes puzzles"
   expect is_allowed("lea", leader, db => db.puzzles.put("more", sample_puzzle()))
-  expect not is_allowed("ann", db => db.puzzles.put("more", sample_puzzle()))
-  expect not is_allowed("ann", db => db.puzzles.remove(each("stairs", "beads")))
+  expect breaks(rule, "ann", db => db.puzzles.put("more", sample_puzzle()))
+  expect breaks(rule, "ann", db => db.puzzles.remove(each("stairs", "beads")))
   expect is_allowed("lea", leader, db => db.puzzles.remove("beads"))
 }
 
 test "a puzzle in use isn't deleted" {
-  expect not is_allowed("lea", leader, db => db.puzzles.remove("stairs"))
+  rule = "a puzzle in use isn't deleted"
+  expect breaks(rule, "lea", leader, db => db.puzzles.remove("stairs"))
+
+  var sample = sample_state()
+  if each(true, false) {
+    sample.solutions.insert(("beads", "ann", 1), solution_by("ann"))
+  } else {
+    sample.hints.insert("e", Hint { ..hint_by("lea"), puzzle_id: "beads" })
+  }
+
+  expect broken_rule(sample, "lea", leader, db => db.puzzles.remove("beads")) == rule
 }
 
 test "only you write your solution" {
+  rule = "only you write your solution"
+
   // Ann's is waiting, and Bo hasn't sent one.
   (sender, other) = each(("ann", "bo"), ("bo", "ann"))
   key = ("stairs", sender, 1)
   expect is_allowed(sender, db => db.solutions.put(key, solution_by(sender, "55")))
-  expect not is_allowed(sender, db => db.solutions.put(key, solution_by(other, "55")))
-  expect not is_allowed(other, db => db.solutions.put(key, solution_by(other, "55")))
-  expect not is_allowed("lea", leader, db => db.solutions.put(key, solution_by(sender, "55")))
-  expect not is_allowed("bo", db => db.solutions.remove(("stairs", "ann", 1)))
+  expect breaks(rule, sender, db => db.solutions.put(key, solution_by(other, "55")))
+  expect breaks(rule, other, db => db.solutions.put(key, solution_by(other, "55")))
+  expect breaks(rule, "lea", leader, db => db.solutions.put(key, solution_by(sender, "55")))
+  expect breaks(rule, "bo", db => db.solutions.remove(("stairs", "ann", 1)))
 }
 
 test "no solver or leader sends a solution, and nobody does for a missing puzzle" {
@@ -118,17 +135,28 @@ test "one solution waits at a time" {
 }
 
 test "only a leader marks, and not their own" {
+  rule = "only a leader marks, and not their own"
   expect is_allowed("lea", leader, db => put_mark(edit db, "ann", :not_yet))
-  expect not is_allowed(each("ann", "cy"), db => put_mark(edit db, "ann", :correct))
-  expect not is_allowed("ann", leader, db => put_mark(edit db, "ann", :correct))
+  marker = each("ann", "cy")
+  expect breaks(rule, marker, db => put_mark(edit db, "ann", :correct, marker))
+  expect breaks(rule, "ann", leader, db => put_mark(edit db, "ann", :correct, "ann"))
+  expect breaks(rule, "lea", leader, db => put_mark(edit db, "ann", :not_yet, "cy"))
+
+  // Whoever owned the comment could read it.
+  expect breaks(rule, "lea", leader, db => {
+    mark = rows.Mark { ..mark_for("ann", :not_yet, "lea"), comment: Private("cy", "") }
+    db.solutions.put(("stairs", "ann", 1), Solution { ..solution_by("ann"), mark })
+  })
 }
 
 test "a marked solution never changes" {
-  expect not is_allowed("lea", leader, db => put_mark(edit db, "cy", :not_yet))
-  expect not is_allowed("cy", db => db.solutions.put(("stairs", "cy", 1), solution_by("cy", "1")))
+  rule = "a marked solution never changes"
+  expect breaks(rule, "lea", leader, db => put_mark(edit db, "cy", :not_yet))
+  expect breaks(rule, "cy", db => db.solutions.put(("stairs", "cy", 1), solution_by("cy", "1")))
 }
 
 test "only a correct mark makes a solver" {
+  rule = "only a correct mark makes a solver"
   verdict = each(rows.Verdict.correct, rows.Verdict.not_yet)
   is_saved = is_allowed("lea", leader, db => {
     put_mark(edit db, "ann", verdict)
@@ -136,8 +164,8 @@ test "only a correct mark makes a solver" {
   })
 
   expect is_saved == (verdict is :correct)
-  expect not is_allowed("ann", db => db.solvers.put(("stairs", "ann"), 1))
-  expect not is_allowed("lea", leader, db => db.solvers.remove(("stairs", "cy")))
+  expect breaks(rule, "ann", db => db.solvers.put(("stairs", "ann"), 1))
+  expect breaks(rule, "lea", leader, db => db.solvers.remove(("stairs", "cy")))
 }
 
 test "a correct mark makes a solver" {
@@ -146,37 +174,38 @@ test "a correct mark makes a solver" {
 }
 
 test "only solvers write hints" {
+  rule = "only solvers write hints"
   expect is_allowed("cy", db => db.hints.put("new", hint_by("cy")))
   expect is_allowed("lea", leader, db => db.hints.put("new", hint_by("lea")))
-  expect not is_allowed("ann", db => db.hints.put("new", hint_by("ann")))
-  expect not is_allowed("cy", db => db.hints.put("new", hint_by("ann")))
-  expect not is_allowed("cy", db => db.hints.put("new", Hint {
-    ..hint_by("cy"),
-    puzzle_id: "beads",
-  }))
+  expect breaks(rule, "ann", db => db.hints.put("new", hint_by("ann")))
+  expect breaks(rule, "cy", db => db.hints.put("new", hint_by("ann")))
+  expect breaks(rule, "cy", db => db.hints.put("new", Hint { ..hint_by("cy"), puzzle_id: "beads" }))
 }
 
 test "a newer hint has a greater id" {
+  rule = "a newer hint has a greater id"
   expect is_allowed("cy", db => db.hints.put("e", hint_by("cy")))
-  expect not is_allowed("cy", db => db.hints.put(each("0", "cc"), hint_by("cy")))
+  expect breaks(rule, "cy", db => db.hints.put(each("0", "cc"), hint_by("cy")))
 }
 
 test "a hint stays its author's" {
+  rule = "a hint stays its author's"
   withdrawn = Hint { ..hint_by("cy"), is_withdrawn: true }
   expect is_allowed("cy", db => db.hints.put("c", hint_by("cy", "Start smaller.")))
   expect is_allowed("lea", leader, db => db.hints.put("c", withdrawn))
-  expect not is_allowed("ann", db => db.hints.put("c", withdrawn))
-  expect not is_allowed("lea", leader, db => db.hints.put("c", hint_by("cy", "Start smaller.")))
-  expect not is_allowed("lea", leader, db => db.hints.put("c", Hint {
+  expect breaks(rule, "ann", db => db.hints.put("c", withdrawn))
+  expect breaks(rule, "lea", leader, db => db.hints.put("c", hint_by("cy", "Start smaller.")))
+  expect breaks(rule, "lea", leader, db => db.hints.put("c", Hint {
     ..hint_by("cy"),
     author_id: "lea",
   }))
 
-  expect not is_allowed("cy", db => db.hints.remove("c"))
+  expect breaks(rule, "cy", db => db.hints.remove("c"))
 }
 
 test "a hint in use keeps its words" {
-  expect not is_allowed("cy", db => db.hints.put(each("a", "b", "d"), hint_by("cy", "It's 89.")))
+  rule = "a hint in use keeps its words"
+  expect breaks(rule, "cy", db => db.hints.put(each("a", "b", "d"), hint_by("cy", "It's 89.")))
 }
 
 fn with_c_withdrawn() -> State {
@@ -192,15 +221,17 @@ test "a withdrawn hint never changes" {
 }
 
 test "only solvers judge, each for themselves" {
+  rule = "only solvers judge, each for themselves"
   expect is_allowed("lea", leader, db => db.judgments.put(("stairs", "lea", "a", "b"), a_over_b))
-  expect not is_allowed("ann", db => db.judgments.put(("stairs", "ann", "a", "b"), a_over_b))
-  expect not is_allowed("cy", db => db.judgments.put(("stairs", "lea", "a", "b"), a_over_b))
-  expect not is_allowed("lea", leader, db => db.judgments.remove(("stairs", "cy", "a", "b")))
+  expect breaks(rule, "ann", db => db.judgments.put(("stairs", "ann", "a", "b"), a_over_b))
+  expect breaks(rule, "cy", db => db.judgments.put(("stairs", "lea", "a", "b"), a_over_b))
+  expect breaks(rule, "lea", leader, db => db.judgments.remove(("stairs", "cy", "a", "b")))
 }
 
 test "a judge has one say on each pair" {
+  rule = "a judge has one say on each pair"
   key = each(("stairs", "lea", "b", "a"), ("stairs", "lea", "a", "c"), ("beads", "lea", "a", "b"))
-  expect not is_allowed("lea", leader, db => db.judgments.put(key, a_over_b))
+  expect breaks(rule, "lea", leader, db => db.judgments.put(key, a_over_b))
 }
 
 test "a withdrawn hint isn't judged" {
@@ -234,18 +265,20 @@ test "hints are opened one at a time, even of different puzzles" {
 }
 
 test "you open only your gentlest unopened hint" {
+  rule = "you open only your gentlest unopened hint"
   (first, second) = (Opening { turn: 1 }, Opening { turn: 2 })
   expect is_allowed("ann", db => db.openings.put(("b", "ann"), first))
-  expect not is_allowed("ann", db => db.openings.put((each("a", "c", "d"), "ann"), first))
-  expect not is_allowed("bo", db => db.openings.put(("b", "ann"), first))
-  expect not is_allowed("ann", db => {
+  expect breaks(rule, "ann", db => db.openings.put((each("a", "c", "d"), "ann"), first))
+  expect breaks(rule, "bo", db => db.openings.put(("b", "ann"), first))
+  expect breaks(rule, "ann", db => {
     db.openings.put(("b", "ann"), first)
     db.openings.put(("a", "ann"), second)
   })
 }
 
 test "an opened hint stays opened" {
-  expect not is_allowed(each("bo", "cy"), each(0, leader), db => db.openings.remove(("d", "bo")))
+  rule = "an opened hint stays opened"
+  expect breaks(rule, each("bo", "cy"), each(0, leader), db => db.openings.remove(("d", "bo")))
 }
 
 fn put_message(edit db: State, hint_id: Str, asker_id: Str, sender_id: Str) {
@@ -254,15 +287,14 @@ fn put_message(edit db: State, hint_id: Str, asker_id: Str, sender_id: Str) {
 }
 
 test "only an opener and the author talk" {
+  rule = "only an opener and the author talk"
   speaker = each("bo", "cy", "ann", "lea")
   role = if speaker == "lea" { leader } else { 0 }
   expect is_allowed(speaker, role, db => put_message(edit db, "d", "bo", speaker))
     == (speaker is "bo" | "cy")
-  expect not is_allowed(speaker, role, db => db.threads.put(("d", "di"), Thread {
-    author_id: "cy",
-  }))
+  expect breaks(rule, speaker, role, db => db.threads.put(("d", "di"), Thread { author_id: "cy" }))
 
-  expect not is_allowed(speaker, role, db => put_message(edit db, "a", "bo", speaker))
-  expect not is_allowed(speaker, role, db => db.messages.remove(("d", "bo", 1)))
-  expect not is_allowed("bo", db => put_message(edit db, "d", "bo", "cy"))
+  expect breaks(rule, speaker, role, db => put_message(edit db, "a", "bo", speaker))
+  expect breaks(rule, speaker, role, db => db.messages.remove(("d", "bo", 1)))
+  expect breaks(rule, "bo", db => put_message(edit db, "d", "bo", "cy"))
 }

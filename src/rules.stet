@@ -25,6 +25,16 @@ pub fn Change.used_puzzles_are_kept(self) -> Bool {
   })
 }
 
+pub fn Change.numbers_are_new(self) -> Bool {
+  (last_before, last_after) = (@before.last_puzzle_number, @after.last_puzzle_number)
+  last_before <= last_after
+    and @after.puzzles.all_new_values(
+      @before.puzzles,
+      puzzle => puzzle.number,
+      number => last_before < number <= last_after,
+    )
+}
+
 // ## Solutions
 
 pub fn Change.solutions_are_own(self) -> Bool {
@@ -96,7 +106,9 @@ pub fn Change.hints_are_by_solvers(self) -> Bool {
   @after.hints.all_new_values(
     @before.hints,
     hint => (hint.puzzle_id, hint.author_id),
-    ((puzzle_id, author_id)) => author_id == @user_id and @is_by_solver(puzzle_id),
+    ((puzzle_id, author_id)) => {
+      author_id == @user_id and @before.puzzles.has(puzzle_id) and @is_by_solver(puzzle_id)
+    },
   )
 }
 
@@ -201,6 +213,16 @@ pub fn Change.talk_is_between_the_two(self) -> Bool {
       (hint_id, asker_id, _) = key
       earlier is none and later?.sender_id == @user_id and @may_speak((hint_id, asker_id))
     })
+}
+
+// Whoever a thread names as the author finds it in their list of conversations.
+pub fn Change.threads_name_the_author(self) -> Bool {
+  @after.threads.all_changes(@before.threads, (key, earlier, later) => {
+    (hint_id, _) = key
+    thread = later else return false
+    thread.author_id == earlier?.author_id
+      or thread.author_id == @before.hints.get(hint_id)?.author_id
+  })
 }
 
 fn Change.may_speak(self, key: ThreadKey) -> Bool {

@@ -154,13 +154,17 @@ pub State is saved_state.Stored {
 
     change = rules.Change { before, after, user_id: tx.user_id, role: tx.role }
 
-    tx.guard_rule("only a leader sets someone else's name", change.names_are_own())
+    naming = tx.keeps_rule("only a leader sets someone else's name", change.names_are_own())
+    proved require naming
 
     posting = tx.keeps_rule("only a leader changes puzzles", change.puzzles_are_by_leaders())
     proved require posting
 
     deleting = tx.keeps_rule("a puzzle in use isn't deleted", change.used_puzzles_are_kept())
     proved require deleting
+
+    numbering = tx.keeps_rule("a puzzle's number is never used again", change.numbers_are_new())
+    proved require numbering
 
     own_work = tx.keeps_rule("only you write your solution", change.solutions_are_own())
     proved require own_work
@@ -217,6 +221,9 @@ pub State is saved_state.Stored {
 
     asking = tx.keeps_rule("only an opener and the author talk", change.talk_is_between_the_two())
     proved require asking
+
+    listing = tx.keeps_rule("a thread names its hint's author", change.threads_name_the_author())
+    proved require listing
   }
 
   // These are true of all the rows. So they're also tested at a start, if another build may have

@@ -5,9 +5,9 @@ import server/private_rows { Private }
 const leader = Role.leader.rank()
 const a_over_b = Judgment { gave_more: "a", gave_less: "b" }
 
-fn sample_puzzle() -> Puzzle {
+fn sample_puzzle(number: Int) -> Puzzle {
   Puzzle {
-    number: 1,
+    number,
     title: "Stairs",
     statement: "How many ways?",
     heat: :mild,
@@ -41,8 +41,8 @@ fn hint_by(author_id: Str, text: Str = "Start small.") -> Hint {
 // four hints and found that "a" gives away more than "b". Bo and Di have opened "d", and Bo has
 // asked about it.
 fn sample_state() -> State {
-  var sample = State {}
-  for id in ["stairs", "beads"] { sample.puzzles.insert(id, sample_puzzle()) }
+  var sample = State { last_puzzle_number: 2 }
+  for i, id in ["stairs", "beads"] { sample.puzzles.insert(id, sample_puzzle(i + 1)) }
   sample.solutions.insert(("stairs", "ann", 1), solution_by("ann"))
   put_mark(edit sample, "cy", :correct)
   sample.solvers.insert(("stairs", "cy"), 1)
@@ -79,10 +79,15 @@ test "only a leader sets someone else's name" {
   expect is_allowed("lea", leader, db => db.names.put("ann", "Ann"))
 }
 
+fn post(edit db: State, number: Int, last_number: Int) {
+  db.puzzles.put("more", sample_puzzle(number))
+  db.last_puzzle_number = last_number
+}
+
 test "only a leader changes puzzles" {
   rule = "only a leader changes puzzles"
-  expect is_allowed("lea", leader, db => db.puzzles.put("more", sample_puzzle()))
-  expect breaks(rule, "ann", db => db.puzzles.put("more", sample_puzzle()))
+  expect is_allowed("lea", leader, db => post(edit db, 3, 3))
+  expect breaks(rule, "ann", db => post(edit db, 3, 3))
   expect breaks(rule, "ann", db => db.puzzles.remove(each("stairs", "beads")))
   expect is_allowed("lea", leader, db => db.puzzles.remove("beads"))
 }
@@ -99,6 +104,17 @@ test "a puzzle in use isn't deleted" {
   }
 
   expect broken_rule(sample, "lea", leader, db => db.puzzles.remove("beads")) == rule
+}
+
+test "a puzzle's number is never used again" {
+  rule = "a puzzle's number is never used again"
+  (number, last_number) = each((2, 2), (2, 3), (3, 2))
+  expect breaks(rule, "lea", leader, db => post(edit db, number, last_number))
+  expect breaks(rule, "lea", leader, db => db.puzzles.put("beads", sample_puzzle(1)))
+  expect breaks(rule, "lea", leader, db => {
+    db.puzzles.remove("beads")
+    db.last_puzzle_number = 1
+  })
 }
 
 test "only you write your solution" {
@@ -180,6 +196,9 @@ test "only solvers write hints" {
   expect breaks(rule, "ann", db => db.hints.put("new", hint_by("ann")))
   expect breaks(rule, "cy", db => db.hints.put("new", hint_by("ann")))
   expect breaks(rule, "cy", db => db.hints.put("new", Hint { ..hint_by("cy"), puzzle_id: "beads" }))
+
+  stray = Hint { ..hint_by("lea"), puzzle_id: "gone" }
+  expect breaks(rule, "lea", leader, db => db.hints.put("new", stray))
 }
 
 test "a newer hint has a greater id" {
@@ -297,4 +316,12 @@ test "only an opener and the author talk" {
   expect breaks(rule, speaker, role, db => put_message(edit db, "a", "bo", speaker))
   expect breaks(rule, speaker, role, db => db.messages.remove(("d", "bo", 1)))
   expect breaks(rule, "bo", db => put_message(edit db, "d", "bo", "cy"))
+}
+
+test "a thread names its hint's author" {
+  rule = "a thread names its hint's author"
+  asker = each("bo", "di")
+  expect is_allowed(asker, db => db.threads.put(("d", asker), Thread { author_id: "cy" }))
+  expect breaks(rule, asker, db => db.threads.put(("d", asker), Thread { author_id: "lea" }))
+  expect breaks(rule, "bo", db => db.threads.remove(("d", "bo")))
 }

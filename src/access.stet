@@ -22,13 +22,21 @@ pub fn answer_key(_leader: Staff, saved: Puzzle) -> AnswerKey {
 
 // ## Solutions
 
-pub fn check_still_solving(db: State, user: User, puzzle_id: Str) {
+pub spec fn is_stuck(db: State, tx: Tx, puzzle_id: Str) -> Bool {
+  db.puzzles.has(puzzle_id)
+    and tx.role < roles.Role.leader.rank()
+    and not db.solvers.has((puzzle_id, tx.user_id))
+}
+
+pub fn check_still_solving(db: State, tx: Tx, puzzle_id: Str) {
+  claim succeeds == is_stuck(db, tx, puzzle_id)
+
   _ = puzzle(db, puzzle_id)
-  if roles.is_leader(user.role) {
+  if roles.is_leader(tx.role) {
     fail calls.forbidden("Leaders count as having solved every puzzle.")
   }
 
-  if db.solvers.has((puzzle_id, user.id)) {
+  if db.solvers.has((puzzle_id, tx.user_id)) {
     fail calls.invalid("You've already solved this puzzle.")
   }
 }

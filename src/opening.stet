@@ -5,6 +5,7 @@ import ./access
 import ./account
 import ./ladder
 import ./rows { Opening }
+import ./saved_ladder { can_open, is_gentlest_unopened, opened_count }
 import ./state { State }
 
 pub data OpenedHint {
@@ -57,20 +58,35 @@ fn opened_hint(db: State, user: User, id: Str) -> OpenedHint {
 
 // A hint can't be unread. So the page says how many it's showing, and a press on a screen that's
 // behind opens nothing.
-export mutation open_next(
-  user: User,
-  edit db: State,
-  edit tx: Tx,
-  puzzle_id: Text,
-  shown_count: Int,
-) {
-  access.check_still_solving(db, user, puzzle_id)
-  opened_count = db.opened_ids(puzzle_id, tx.user_id).size
-  if shown_count != opened_count {
+export mutation open_next(edit db: State, edit tx: Tx, puzzle_id: Text, shown_count: Int) {
+  // A valid press succeeds, opens the gentlest unopened hint, and changes nothing else.
+  spec member_id = (old tx).user_id
+  claim succeeds
+    == (access.is_stuck(old db, old tx, puzzle_id)
+      and shown_count == opened_count(old db, puzzle_id, member_id)
+      and any id: Text { can_open(old db, puzzle_id, member_id, id) })
+
+  claim if succeeds {
+    any id: Text {
+      is_gentlest_unopened(old db, puzzle_id, member_id, id)
+        and db.openings.row((id, member_id))?.turn == shown_count + 1
+        and db.openings.differs_only_at((old db).openings, (id, member_id))
+    }
+  }
+
+  claim identical(db, State { ..old db, openings: db.openings })
+
+  // So the same press is refused if it comes again, from this screen or another.
+  claim if succeeds { opened_count(db, puzzle_id, member_id) == shown_count + 1 }
+
+  access.check_still_solving(db, tx, puzzle_id)
+  if shown_count != db.opened_ids(puzzle_id, tx.user_id).size {
     fail calls.invalid("You've just opened a hint on another screen. Read that one first.")
   }
 
   next = db.next_hint(puzzle_id, tx.user_id)
     else fail calls.invalid("There are no more hints to open for now.")
-  db.openings.insert((next.id, tx.user_id), Opening { turn: opened_count + 1 })
+  spec opened_id = next.id
+  db.openings.insert((next.id, tx.user_id), Opening { turn: shown_count + 1 })
+  proof saved_ladder.opening_counts_once(old db, db, puzzle_id, tx.user_id, opened_id)
 }

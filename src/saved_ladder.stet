@@ -31,3 +31,41 @@ pub spec fn is_gentlest_unopened(db: State, puzzle_id: Str, member_id: Str, hint
     }
   }
 }
+
+// The ids of a puzzle's hints, with the oldest first.
+pub spec fn ids_of(db: State, puzzle_id: Str) -> [Text] {
+  claim every id: Text { result.has(id) == (db.hints.row(id)?.puzzle_id == puzzle_id) }
+  claim result.strictly_sorted((a, b) => a < b)
+
+  db.hints.entries().filter(((_, hint)) => hint.puzzle_id == puzzle_id).map(((id, _)) => id)
+}
+
+// How many of a puzzle's hints a member has opened, including any that have been withdrawn since.
+pub spec fn opened_count(db: State, puzzle_id: Str, member_id: Str) -> Int {
+  ids_of(db, puzzle_id).count(id => db.openings.has((id, member_id)))
+}
+
+pub proof fn opening_counts_once(
+  before: State,
+  after: State,
+  puzzle_id: Str,
+  member_id: Str,
+  hint_id: Str,
+) {
+  require can_open(before, puzzle_id, member_id, hint_id) and identical(after.hints, before.hints)
+  require after.openings.has((hint_id, member_id))
+  require after.openings.differs_only_at(before.openings, (hint_id, member_id))
+
+  claim opened_count(after, puzzle_id, member_id) == opened_count(before, puzzle_id, member_id) + 1
+
+  ids = ids_of(before, puzzle_id)
+  prove identical(ids_of(after, puzzle_id), ids)
+  if ids.find(hint_id) is some(at) {
+    count_differs_at(
+      ids,
+      at,
+      id => after.openings.has((id, member_id)),
+      id => before.openings.has((id, member_id)),
+    )
+  }
+}

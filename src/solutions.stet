@@ -35,7 +35,7 @@ fn shown_mark(db: State, user: User, mark: Mark) -> ShownMark {
 }
 
 export mutation send(user: User, edit db: State, edit tx: Tx, puzzle_id: Text, work: Work) {
-  access.check_still_solving(db, user, puzzle_id)
+  access.check_still_solving(db, tx, puzzle_id)
   if db.has_waiting(puzzle_id, user.id) {
     fail calls.invalid("Your last solution is still waiting to be marked. You can revise that one.")
   }

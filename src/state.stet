@@ -94,9 +94,12 @@ pub fn State.rung(self, hint_id: Str) -> Rung {
 
 // The ids of a puzzle's hints, even those that have been withdrawn.
 pub fn State.hint_ids(self, puzzle_id: Str) -> List<Text> {
-  claim every id: Text { result.has(id) == (@hints.row(id)?.puzzle_id == puzzle_id) }
+  claim identical(result, saved_ladder.ids_of(self, puzzle_id))
 
-  @hints.all_with_key(it => it.puzzle, puzzle_id).keys()
+  ids = @hints.all_with_key(it => it.puzzle, puzzle_id).keys()
+  prove ids.strictly_sorted((a, b) => a < b)
+  proof same_members_sorted(ids, saved_ladder.ids_of(self, puzzle_id), (a, b) => a < b)
+  ids
 }
 
 // The hints of a puzzle that a member has opened, in that order. Some may have been withdrawn.
@@ -104,6 +107,8 @@ pub fn State.opened_ids(self, puzzle_id: Str, member_id: Str) -> List<Text> {
   claim every id: Text {
     result.has(id) == (@hints.row(id)?.puzzle_id == puzzle_id and @openings.has((id, member_id)))
   }
+
+  claim result.size == saved_ladder.opened_count(self, puzzle_id, member_id)
 
   opened = @hint_ids(puzzle_id).filter(id => @openings.has((id, member_id)))
   opened.sorted_by(id => @openings.get((id, member_id))?.turn else never)

@@ -8,6 +8,11 @@ import ./roles
 import ./rows { AnswerKey, Hint, HintText, MessageText, Puzzle, Solution, Thread }
 import ./state { State }
 
+// Only proofs can call this, so it's no way to look inside what's private.
+pub spec fn holds<T: Copy + Owned + Equal>(saved: Private<T>?, value: T) -> Bool {
+  saved is some(private) and private == Private(private.owner, value)
+}
+
 // ## Puzzles
 
 // Every member may see every puzzle.
@@ -70,7 +75,14 @@ pub fn has_solved(db: State, user: User, puzzle_id: Str) -> Bool {
   roles.is_leader(user.role) or db.solvers.has((puzzle_id, user.id))
 }
 
+pub spec fn is_solver(db: State, tx: Tx, puzzle_id: Str) -> Bool {
+  db.puzzles.has(puzzle_id)
+    and (tx.role >= roles.Role.leader.rank() or db.solvers.has((puzzle_id, tx.user_id)))
+}
+
 pub fn check_solver(db: State, tx: Tx, puzzle_id: Str) {
+  claim succeeds == is_solver(db, tx, puzzle_id)
+
   _ = puzzle(db, puzzle_id)
   if not (roles.is_leader(tx.role) or db.solvers.has((puzzle_id, tx.user_id))) {
     fail calls.forbidden("You can write and compare hints once you've solved the puzzle.")
@@ -89,6 +101,7 @@ pub fn hint_text(db: State, user: User, id: Str) -> HintText {
         or db.solvers.has((asked.puzzle_id, user.id))
         or db.openings.has((id, user.id))
         or asked.author_id == user.id))
+  claim if succeeds { holds(db.hints.row(id)?.text, result) }
 
   saved = hint(db, id)
   has_seen = db.openings.has((id, user.id)) or saved.author_id == user.id
@@ -141,6 +154,7 @@ pub fn thread(db: State, user_id: Str, key: ThreadKey) -> Thread {
 pub fn message_text(db: State, user: User, key: MessageKey) -> MessageText {
   claim succeeds
     == (db.messages.has(key) and (user.id == key.1 or db.hints.row(key.0)?.author_id == user.id))
+  claim if succeeds { holds(db.messages.row(key)?.text, result) }
 
   (hint_id, asker_id, _) = key
   if user.id != asker_id and db.hints.get(hint_id)?.author_id != user.id { fail no_conversation() }

@@ -5,6 +5,7 @@ import ./access
 import ./hints { Quote }
 import ./keys
 import ./rows { Judgment }
+import ./saved_ladder { is_on_ladder }
 import ./state { State }
 
 // What a solver said about two hints, by their ids.
@@ -25,12 +26,33 @@ export mutation judge(
   gave_more: Seen<Quote>,
   gave_less: Seen<Quote>,
 ) {
+  spec more = gave_more.value
+  spec less = gave_less.value
+  claim if (user.id, user.role) == ((old tx).user_id, (old tx).role) {
+    succeeds
+      == (access.is_solver(old db, old tx, puzzle_id)
+        and more.id != less.id
+        and is_current(old db, puzzle_id, more)
+        and is_current(old db, puzzle_id, less))
+  }
+
+  // It's saved the way round that it was said, in place of only this judge's say on this pair.
+  claim if succeeds {
+    key = (puzzle_id, (old tx).user_id, min(more.id, less.id), max(more.id, less.id))
+    db.judgments.row(key) == Judgment { gave_more: more.id, gave_less: less.id }
+      and db.judgments.differs_only_at((old db).judgments, key)
+  }
+
   access.check_solver(db, tx, puzzle_id)
   judgment = Judgment { gave_more: gave_more.value.id, gave_less: gave_less.value.id }
   if judgment.gave_more == judgment.gave_less { fail calls.invalid("Choose two different hints.") }
   check_comparable(db, user, puzzle_id, gave_more)
   check_comparable(db, user, puzzle_id, gave_less)
   db.judgments.put(keys.judgment_key(puzzle_id, tx.user_id, judgment), judgment)
+}
+
+spec fn is_current(db: State, puzzle_id: Str, quote: Quote) -> Bool {
+  is_on_ladder(db, puzzle_id, quote.id) and access.holds(db.hints.row(quote.id)?.text, quote.text)
 }
 
 fn check_comparable(db: State, user: User, puzzle_id: Str, seen: Seen<Quote>) {

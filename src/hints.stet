@@ -83,6 +83,11 @@ pub fn quote(db: State, user: User, id: Str) -> Quote {
 
 // Returns the new hint's id.
 export mutation write(edit db: State, edit tx: Tx, puzzle_id: Text, text: HintText) -> Text {
+  claim succeeds == access.is_solver(old db, old tx, puzzle_id)
+  claim if succeeds {
+    is_on_ladder(db, puzzle_id, result) and access.holds(db.hints.row(result)?.text, old text)
+  }
+
   access.check_solver(db, tx, puzzle_id)
   id = id_after(db.hint_ids(puzzle_id), tx.new_id())
   db.hints.insert(id, Hint { puzzle_id, author_id: tx.user_id, text: Private(tx.user_id, text) })
@@ -118,6 +123,9 @@ export mutation reword(
 
 // Takes a hint off the ladder. It isn't deleted, since those who have opened it keep it.
 export mutation withdraw(user: User, edit db: State, edit tx: Tx, seen: Seen<Quote>) {
+  claim if succeeds { db.hints.row(seen.value.id)?.is_withdrawn == true }
+  claim identical(db, State { ..old db, hints: db.hints })
+
   id = seen.value.id
   var hint = access.hint(db, id)
   if not access.may_withdraw(tx.user_id, tx.role, hint) {

@@ -5,6 +5,7 @@ import server/private_rows { Private }
 import ./access
 import ./account
 import ./keys { SolutionKey }
+import ./roles
 import ./rows { Comment, Mark, Solution, Verdict, Work }
 import ./solutions { ShownSolution }
 import ./state { State }
@@ -88,6 +89,23 @@ export mutation mark(
   verdict: Verdict,
   comment: Comment,
 ) {
+  // The verdict goes on the solution that the leader read, in the words that they read.
+  spec read_key = (seen.value.puzzle_id, seen.value.member_id, seen.value.attempt)
+  claim if leader.role >= roles.Role.leader.rank() {
+    succeeds
+      == (read_key.1 != (old tx).user_id
+        and (old db).solutions.row(read_key) is some(sent)
+        and sent.mark is none
+        and access.holds(sent.work, seen.value.work))
+  }
+
+  claim if succeeds {
+    db.solutions.row(read_key)?.mark is some(given)
+      and given.verdict == verdict
+      and given.comment == Private(read_key.1, old comment)
+      and db.solutions.differs_only_at((old db).solutions, read_key)
+  }
+
   Reading { puzzle_id, member_id, attempt, .. } = seen.value
   key = (puzzle_id, member_id, attempt)
   var saved = access.solution_to_mark(db, leader, tx, key)

@@ -4,13 +4,13 @@ import server/backend { Tx, User }
 import ./access
 import ./account
 import ./ladder
-import ./rows { Opening }
+import ./rows { HintText, Opening }
 import ./saved_ladder { can_open, is_gentlest_unopened, opened_count }
 import ./state { State }
 
 pub data OpenedHint {
   key id: Text,
-  text: Text,
+  text: HintText,
   author: Text,
   is_withdrawn: Bool,
   asker_id: Text?,  // none for a hint of their own, which they can't ask about
@@ -27,6 +27,19 @@ pub data Climb {
 }
 
 export query climb(user: User, db: State, puzzle_id: Text) -> Climb {
+  // A member is shown just the hints that they've opened, in their saved words, whatever has
+  // happened to the ladder since.
+  claim succeeds and every id: Text {
+    result.opened.any(hint => hint.id == id)
+      == (db.hints.row(id)?.puzzle_id == puzzle_id and db.openings.has((id, user.id)))
+  }
+
+  claim succeeds
+    and every hint in result.opened { access.holds(db.hints.row(hint.id)?.text, hint.text) }
+
+  // This is the count that the page sends with a press.
+  claim succeeds and result.opened.size == opened_count(db, puzzle_id, user.id)
+
   opened_ids = db.opened_ids(puzzle_id, user.id)
   next = db.next_hint(puzzle_id, user.id)
   Climb {

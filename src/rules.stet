@@ -1,6 +1,6 @@
 // What each rule in `State.rules` and `State.invariants` means. Each looks only at the rows that a
 // change has touched.
-import ./keys { ThreadKey }
+import ./keys { SolutionKey, ThreadKey }
 import ./roles
 import ./rows { Judgment, Solution }
 import ./saved_ladder { is_gentlest_unopened }
@@ -54,11 +54,21 @@ pub fn Change.senders_are_stuck(self) -> Bool {
 // When a solution begins to wait, every other that its sender has sent for that puzzle is marked.
 pub fn one_waits(before: State, after: State) -> Bool {
   after.solutions.all_changes(before.solutions, (key, earlier, later) => {
-    if is_waiting(earlier) or not is_waiting(later) { return true }
-    (puzzle_id, member_id, _) = key
-    attempts = after.solutions.all().under((puzzle_id, member_id)).to_list()
-    attempts.all(((other_key, other)) => other_key == key or other.mark is not none)
+    is_waiting(earlier) or not is_waiting(later) or others_are_marked(after, key)
   })
+}
+
+fn others_are_marked(db: State, key: SolutionKey) -> Bool {
+  claim result == every attempt: Int {
+    attempt == key.2 or not is_waiting(db.solutions.row((key.0, key.1, attempt)))
+  }
+
+  attempts = db.solutions.all().under((key.0, key.1)).to_list()
+  prove every (other_key, other) in attempts {
+    db.solutions.row((key.0, key.1, other_key.2)) == other
+  }
+
+  attempts.all(((other_key, other)) => other_key == key or other.mark is not none)
 }
 
 fn is_waiting(solution: Solution?) -> Bool { solution is some(sent) and sent.mark is none }

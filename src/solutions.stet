@@ -34,15 +34,31 @@ fn shown_mark(db: State, user: User, mark: Mark) -> ShownMark {
   }
 }
 
-export mutation send(user: User, edit db: State, edit tx: Tx, puzzle_id: Text, work: Work) {
+export mutation send(edit db: State, edit tx: Tx, puzzle_id: Text, work: Work) {
+  spec member_id = (old tx).user_id
+  spec are_all_marked = every attempt: Int {
+    if (old db).solutions.row((puzzle_id, member_id, attempt)) is some(sent) {
+      sent.mark is not none
+    }
+  }
+
+  claim succeeds == (access.is_stuck(old db, old tx, puzzle_id) and are_all_marked)
+  claim if succeeds {
+    key = (puzzle_id, member_id, (old db).solutions.count_under((puzzle_id, member_id)) + 1)
+    db.solutions.row(key) is some(sent)
+      and sent.work == Private(member_id, old work)
+      and sent.mark is none
+      and db.solutions.differs_only_at((old db).solutions, key)
+  }
+
   access.check_still_solving(db, tx, puzzle_id)
-  if db.has_waiting(puzzle_id, user.id) {
+  if db.has_waiting(puzzle_id, tx.user_id) {
     fail calls.invalid("Your last solution is still waiting to be marked. You can revise that one.")
   }
 
-  attempt = db.attempt_count(puzzle_id, user.id) + 1
-  solution = Solution { work: Private(user.id, work), sent_at: tx.now }
-  db.solutions.insert((puzzle_id, user.id, attempt), solution)
+  attempt = db.attempt_count(puzzle_id, tx.user_id) + 1
+  solution = Solution { work: Private(tx.user_id, work), sent_at: tx.now }
+  db.solutions.insert((puzzle_id, tx.user_id, attempt), solution)
 }
 
 export mutation revise(

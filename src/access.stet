@@ -16,8 +16,10 @@ pub spec fn holds<T: Copy + Owned + Equal>(saved: Private<T>?, value: T) -> Bool
 // ## Puzzles
 
 // Every member may see every puzzle.
-pub fn puzzle(db: State, id: Str) -> Puzzle {
-  db.puzzles.get(id) else fail calls.not_found("There's no such puzzle. It may have been deleted.")
+pub fn puzzle(db: State, id: Str) -> Puzzle { db.puzzles.get(id) else fail no_puzzle() }
+
+pub fn no_puzzle() -> calls.CallError {
+  calls.not_found("There's no such puzzle. It may have been deleted.")
 }
 
 // Only the server can make a Staff, and it does that only for a leader.

@@ -1,10 +1,11 @@
 // Solvers write hints, and see them all as a ladder.
-import calls { Edit, Seen }
+import calls { CallError, Edit, Seen }
 import server/backend { Tx, User }
 import server/private_rows { Private }
 import ./access
 import ./account
 import ./ladder { Rung }
+import ./roles { Role }
 import ./rows { Hint, HintText }
 import ./saved_ladder { is_on_ladder, tally }
 import ./state { State }
@@ -25,6 +26,17 @@ pub data ShownHint {
 
 // The gentlest comes first. This is none for a member who hasn't solved the puzzle.
 export query all(user: User, db: State, puzzle_id: Text) -> List<ShownHint>? {
+  spec has_solved = user.role >= Role.leader.rank() or db.solvers.has((puzzle_id, user.id))
+  claim succeeds == db.puzzles.has(puzzle_id)
+  claim if fails failure {
+    failure is CallError(refusal) and identical(refusal, access.no_puzzle())
+  }
+
+  claim if succeeds { (result is not none) == has_solved }
+  claim if succeeds and result is some(listed) {
+    every hint in listed { agrees_with_rows(db, user, hint) }
+  }
+
   // Each hint on the ladder is listed once, in its place and with its own figures.
   claim if succeeds and result is some(listed) {
     every id: Text {
@@ -50,6 +62,7 @@ export query all(user: User, db: State, puzzle_id: Text) -> List<ShownHint>? {
   var hints = List<ShownHint>()
   for i, rung in rungs {
     invariant hints.size == i and every k in 0..i { shows(hints[k], rungs[k], k + 1) }
+    invariant every hint in hints { agrees_with_rows(db, user, hint) }
 
     hints.push(shown(db, user, rung, i + 1))
   }
@@ -61,6 +74,16 @@ export query all(user: User, db: State, puzzle_id: Text) -> List<ShownHint>? {
 spec fn shows(hint: ShownHint, rung: Rung, place: Int) -> Bool {
   (hint.quote.id, hint.place, hint.gave_more) == (rung.id, place, rung.gave_more)
     and hint.comparisons == rung.gave_more + rung.gave_less
+}
+
+pub spec fn agrees_with_rows(db: State, user: User, hint: ShownHint) -> Bool {
+  saved = db.hints.row(hint.quote.id) else return false
+  is_author = saved.author_id == user.id
+  access.holds(saved.text, hint.quote.text)
+    and hint.author == (db.names.row(saved.author_id) else "")
+    and hint.openings == db.openings.count_in(:under(hint.quote.id))
+    and hint.may_reword == (is_author and hint.comparisons == 0 and hint.openings == 0)
+    and hint.may_withdraw == (is_author or user.role >= Role.leader.rank())
 }
 
 fn shown(db: State, user: User, rung: Rung, place: Int) -> ShownHint {

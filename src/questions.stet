@@ -59,7 +59,10 @@ pub data Summary {
 
 // The conversation with the latest message comes first.
 export query list(user: User, db: State) -> List<Summary> {
-  var summaries = access.threads(db, user).map(((key, thread)) => summary(db, user, key, thread))
+  var summaries = access.threads(db, user).map(((key, thread)) => {
+    summary(db, user, key, thread) catch _ { panic("a thread is listed for those who may read it") }
+  })
+
   summaries.sort_with((a, b) => a.last_at > b.last_at)
   summaries
 }

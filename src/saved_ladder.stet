@@ -69,3 +69,7 @@ pub proof fn opening_counts_once(
     )
   }
 }
+
+pub spec fn rungs_of(db: State, puzzle_id: Str) -> [Rung] {
+  ids_of(db, puzzle_id).filter(id => is_on_ladder(db, puzzle_id, id)).map(id => tally(db, id))
+}

@@ -78,8 +78,9 @@ pub fn State.rungs(self, puzzle_id: Str) -> List<Rung> {
     every j in i + 1..result.size { result[i].id != result[j].id }
   }
 
-  hints = @hints.all_with_key(it => it.puzzle, puzzle_id).to_list()
-  hints.filter(((_, hint)) => not hint.is_withdrawn).map(((id, _)) => @rung(id))
+  claim identical(result, saved_ladder.rungs_of(self, puzzle_id))
+
+  @hint_ids(puzzle_id).filter(id => @hints.get(id)?.is_withdrawn == false).map(id => @rung(id))
 }
 
 pub fn State.rung(self, hint_id: Str) -> Rung {
@@ -110,8 +111,16 @@ pub fn State.opened_ids(self, puzzle_id: Str, member_id: Str) -> List<Text> {
 
   claim result.size == saved_ladder.opened_count(self, puzzle_id, member_id)
 
-  opened = @hint_ids(puzzle_id).filter(id => @openings.has((id, member_id)))
-  opened.sorted_by(id => @openings.get((id, member_id))?.turn else never)
+  opened_among(@hint_ids(puzzle_id), @openings, member_id)
+}
+
+fn opened_among(
+  ids: [Text],
+  openings: store.Table<(Text, Text), Opening>,
+  member_id: Str,
+) -> List<Text> {
+  opened = ids.filter(id => openings.has((id, member_id)))
+  opened.sorted_by(id => openings.get((id, member_id))?.turn else never)
 }
 
 pub fn State.next_hint(self, puzzle_id: Str, member_id: Str) -> Rung? {

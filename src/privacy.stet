@@ -1,0 +1,246 @@
+// Proves that no query's reply depends on the words of a hint that its caller may not read. Each
+// function here makes a call, rewords such a hint, makes the call again and compares the two,
+// refusals included. Nothing calls them, and main.stet only imports them so that they're proved.
+//
+// Add a function for each new query that a member can call.
+import calls { CallError }
+import error
+import server/backend { User }
+import server/private_rows { Private }
+import ./account
+import ./comparing
+import ./hints
+import ./ladder { belongs_before }
+import ./opening
+import ./puzzles { Show }
+import ./questions
+import ./roles { Role }
+import ./rows { Hint, HintText }
+import ./saved_ladder { ids_of, is_on_ladder, rungs_of, tally }
+import ./solutions
+import ./state { State }
+
+pub data Rewording { hint_id: Text, words: HintText }
+
+// This doesn't call access.stet, or a mistake there would change the rule along with the code.
+fn may_read(db: State, user: User, id: Str, hint: Hint) -> Bool {
+  user.role >= Role.leader.rank()
+    or db.solvers.has((hint.puzzle_id, user.id))
+    or db.openings.has((id, user.id))
+    or hint.author_id == user.id
+}
+
+// Gives the hint other words, unless the user may read it.
+fn reworded(db: State, user: User, rewording: Rewording) -> State {
+  claim look_alike(db, result, user)
+
+  var other = copy db
+  var hint = db.hints.get(rewording.hint_id) else return other
+  if may_read(db, user, rewording.hint_id, hint) { return other }
+  hint.text = Private(hint.text.owner, rewording.words)
+  other.hints.put(rewording.hint_id, hint)
+  other
+}
+
+// They differ only in the words of hints that the user may not read.
+spec fn look_alike(db: State, other: State, user: User) -> Bool {
+  identical(other, State { ..db, hints: other.hints }) and every id: Text {
+    match (db.hints.row(id), other.hints.row(id)) {
+      (some(hint), some(twin)) => identical(twin, Hint { ..hint, text: twin.text })
+        and (identical(twin, hint) or not may_read(db, user, id, hint))
+      (none, none) => true
+      else => false
+    }
+  }
+}
+
+// A proof doesn't know by itself that an index finds the same rows once one of them has changed.
+proof fn same_ladder(db: State, other: State, user: User, puzzle_id: Str) {
+  require look_alike(db, other, user)
+
+  claim identical(ids_of(db, puzzle_id), ids_of(other, puzzle_id))
+  claim identical(rungs_of(db, puzzle_id), rungs_of(other, puzzle_id))
+
+  ids = ids_of(db, puzzle_id)
+  same_members_sorted(ids, ids_of(other, puzzle_id), (a, b) => a < b)
+  filter_same(ids, id => is_on_ladder(db, puzzle_id, id), id => is_on_ladder(other, puzzle_id, id))
+  map_same(
+    ids.filter(id => is_on_ladder(db, puzzle_id, id)),
+    id => tally(db, id),
+    id => tally(other, id),
+  )
+}
+
+type Outcome<T> = replied(T) | refused(CallError) | failed(error.Error)
+
+fn outcome<T>(call: fn() -> T fails CallError | error.Error) -> Outcome<T> {
+  reply = call() catch failure {
+    return match failure {
+      CallError(refusal) => :refused(refusal)
+      error.Error(cause) => :failed(cause)
+    }
+  }
+
+  :replied(reply)
+}
+
+// ## Queries
+
+pub fn climb_keeps_secret(
+  db: State,
+  user: User,
+  rewording: Rewording,
+  puzzle_id: Text,
+) -> ProofOnly<Bool> fails nothing {
+  claim result
+
+  other = reworded(db, user, rewording)
+  proof same_ladder(db, other, user, puzzle_id)
+  before = outcome(() => opening.climb(user, db, puzzle_id))
+  after = outcome(() => opening.climb(user, other, puzzle_id))
+  proof_only(identical(before, after))
+}
+
+pub fn ladder_keeps_secret(
+  db: State,
+  user: User,
+  rewording: Rewording,
+  puzzle_id: Text,
+) -> ProofOnly<Bool> fails nothing {
+  claim result
+
+  other = reworded(db, user, rewording)
+  before = outcome(() => hints.all(user, db, puzzle_id))
+  after = outcome(() => hints.all(user, other, puzzle_id))
+  if (before, after) is (:replied(some(a)), :replied(some(b))) {
+    // Both lists have the same hints, and there's only one way to order them.
+    spec a_ids = a.map(it => it.quote.id)
+    spec b_ids = b.map(it => it.quote.id)
+    prove every id: Text { identical(tally(db, id), tally(other, id)) }
+    prove every id: Text { a_ids.has(id) == is_on_ladder(db, puzzle_id, id) }
+    prove every id: Text { b_ids.has(id) == is_on_ladder(other, puzzle_id, id) }
+    proof same_members_sorted(a_ids, b_ids, (x, y) => belongs_before(tally(db, x), tally(db, y)))
+    prove a.size == b.size and every i in 0..a.size { a[i].quote.id == b[i].quote.id }
+    prove every hint in a { is_on_ladder(db, puzzle_id, hint.quote.id) }
+    prove every i in 0..a.size {
+      identical(db.hints.row(a[i].quote.id), other.hints.row(b[i].quote.id))
+    }
+
+    prove every i in 0..a.size { identical(a[i], b[i]) }
+  }
+
+  proof_only(identical(before, after))
+}
+
+pub fn puzzle_keeps_secret(
+  db: State,
+  user: User,
+  rewording: Rewording,
+  puzzle_id: Text,
+) -> ProofOnly<Bool> fails nothing {
+  claim result
+
+  other = reworded(db, user, rewording)
+  proof same_ladder(db, other, user, puzzle_id)
+  before = outcome(() => puzzles.one(user, db, puzzle_id))
+  after = outcome(() => puzzles.one(user, other, puzzle_id))
+  proof_only(identical(before, after))
+}
+
+pub fn puzzle_list_keeps_secret(
+  db: State,
+  user: User,
+  rewording: Rewording,
+  search: Text,
+  show: Show,
+  page: Int,
+) -> ProofOnly<Bool> fails nothing {
+  claim result
+
+  other = reworded(db, user, rewording)
+  prove every id: Text { identical(rungs_of(db, id), rungs_of(other, id)) } by {
+    same_ladder(db, other, user, id)
+  }
+
+  before = outcome(() => puzzles.list(user, db, search, show, page))
+  after = outcome(() => puzzles.list(user, other, search, show, page))
+  if (before, after) is (:replied(a), :replied(b)) {
+    prove a.puzzles.size == b.puzzles.size
+    prove every i in 0..a.puzzles.size { identical(a.puzzles[i], b.puzzles[i]) }
+  }
+
+  proof_only(identical(before, after))
+}
+
+pub fn conversation_keeps_secret(
+  db: State,
+  user: User,
+  rewording: Rewording,
+  hint_id: Text,
+  asker_id: Text,
+) -> ProofOnly<Bool> fails nothing {
+  claim result
+
+  other = reworded(db, user, rewording)
+  before = outcome(() => questions.one(user, db, hint_id, asker_id))
+  after = outcome(() => questions.one(user, other, hint_id, asker_id))
+  proof_only(identical(before, after))
+}
+
+pub fn inbox_keeps_secret(db: State, user: User, rewording: Rewording) -> ProofOnly<Bool>
+    fails nothing {
+  claim result
+
+  other = reworded(db, user, rewording)
+  before = outcome(() => questions.list(user, db))
+  after = outcome(() => questions.list(user, other))
+  proof_only(identical(before, after))
+}
+
+pub fn unread_count_keeps_secret(db: State, user: User, rewording: Rewording) -> ProofOnly<Bool>
+    fails nothing {
+  claim result
+
+  other = reworded(db, user, rewording)
+  before = outcome(() => questions.unread_count(user, db))
+  after = outcome(() => questions.unread_count(user, other))
+  proof_only(identical(before, after))
+}
+
+pub fn solutions_keep_secret(
+  db: State,
+  user: User,
+  rewording: Rewording,
+  puzzle_id: Text,
+) -> ProofOnly<Bool> fails nothing {
+  claim result
+
+  other = reworded(db, user, rewording)
+  before = outcome(() => solutions.mine(user, db, puzzle_id))
+  after = outcome(() => solutions.mine(user, other, puzzle_id))
+  proof_only(identical(before, after))
+}
+
+pub fn choices_keep_secret(
+  db: State,
+  user: User,
+  rewording: Rewording,
+  puzzle_id: Text,
+) -> ProofOnly<Bool> fails nothing {
+  claim result
+
+  other = reworded(db, user, rewording)
+  before = outcome(() => comparing.mine(user, db, puzzle_id))
+  after = outcome(() => comparing.mine(user, other, puzzle_id))
+  proof_only(identical(before, after))
+}
+
+pub fn account_keeps_secret(db: State, user: User, rewording: Rewording) -> ProofOnly<Bool>
+    fails nothing {
+  claim result
+
+  other = reworded(db, user, rewording)
+  before = outcome(() => account.me(user, db))
+  after = outcome(() => account.me(user, other))
+  proof_only(identical(before, after))
+}

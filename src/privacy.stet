@@ -1,15 +1,15 @@
-// Proves that no query's reply depends on the words of a hint that its caller may not read. Each
+// Proves that no reply depends on the words of a hint that its caller may not read. Each
 // function here makes a call, rewords such a hint, makes the call again and compares the two,
 // refusals included. Nothing calls them, and main.stet only imports them so that they're proved.
 //
-// Add a function for each new query that a member can call.
-import calls { CallError }
+// Add a function for each new query that a member can call, and each new mutation that reads hints.
+import calls { CallError, Edit, Seen }
 import error
-import server/backend { User }
+import server/backend { Tx, User }
 import server/private_rows { Private }
 import ./account
 import ./comparing
-import ./hints
+import ./hints { Quote }
 import ./ladder { belongs_before }
 import ./opening
 import ./puzzles { Show }
@@ -243,4 +243,90 @@ pub fn account_keeps_secret(db: State, user: User, rewording: Rewording) -> Proo
   before = outcome(() => account.me(user, db))
   after = outcome(() => account.me(user, other))
   proof_only(identical(before, after))
+}
+
+// ## Mutations
+// These are the ones that read a hint's words or choose among hints. Each gives the same reply
+// either way, and leaves nothing else different for a query to show.
+
+fn is_by(user: User, tx: Tx) -> Bool { (user.id, user.role) == (tx.user_id, tx.role) }
+
+pub fn press_keeps_secret(
+  edit db: State,
+  user: User,
+  edit tx: Tx,
+  rewording: Rewording,
+  puzzle_id: Text,
+  shown_count: Int,
+) -> ProofOnly<Bool> fails nothing {
+  claim result
+
+  if not is_by(user, tx) { return proof_only(true) }
+  var other = reworded(db, user, rewording)
+  proof same_ladder(db, other, user, puzzle_id)
+  before = outcome(() => opening.open_next(edit db, edit tx, puzzle_id, shown_count))
+
+  // allow(lost-edit): this run is only there to be compared.
+  after = outcome(() => opening.open_next(edit other, edit tx, puzzle_id, shown_count))
+  proof_only(
+    identical(before, after)
+      and (db.openings.has((rewording.hint_id, user.id)) or look_alike(db, other, user))
+  )
+}
+
+pub fn rewording_keeps_secret(
+  edit db: State,
+  user: User,
+  edit tx: Tx,
+  rewording: Rewording,
+  id: Text,
+  change: Edit<HintText>,
+) -> ProofOnly<Bool> fails nothing {
+  claim result
+
+  if not is_by(user, tx) { return proof_only(true) }
+  var other = reworded(db, user, rewording)
+  before = outcome(() => hints.reword(user, edit db, edit tx, id, change))
+
+  // allow(lost-edit): this run is only there to be compared.
+  after = outcome(() => hints.reword(user, edit other, edit tx, id, change))
+  proof_only(identical(before, after) and look_alike(db, other, user))
+}
+
+pub fn withdrawal_keeps_secret(
+  edit db: State,
+  user: User,
+  edit tx: Tx,
+  rewording: Rewording,
+  seen: Seen<Quote>,
+) -> ProofOnly<Bool> fails nothing {
+  claim result
+
+  if not is_by(user, tx) { return proof_only(true) }
+  var other = reworded(db, user, rewording)
+  before = outcome(() => hints.withdraw(user, edit db, edit tx, seen))
+
+  // allow(lost-edit): this run is only there to be compared.
+  after = outcome(() => hints.withdraw(user, edit other, edit tx, seen))
+  proof_only(identical(before, after) and look_alike(db, other, user))
+}
+
+pub fn judging_keeps_secret(
+  edit db: State,
+  user: User,
+  edit tx: Tx,
+  rewording: Rewording,
+  puzzle_id: Text,
+  gave_more: Seen<Quote>,
+  gave_less: Seen<Quote>,
+) -> ProofOnly<Bool> fails nothing {
+  claim result
+
+  if not is_by(user, tx) { return proof_only(true) }
+  var other = reworded(db, user, rewording)
+  before = outcome(() => comparing.judge(user, edit db, edit tx, puzzle_id, gave_more, gave_less))
+
+  // allow(lost-edit): this run is only there to be compared.
+  after = outcome(() => comparing.judge(user, edit other, edit tx, puzzle_id, gave_more, gave_less))
+  proof_only(identical(before, after) and look_alike(db, other, user))
 }

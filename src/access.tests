@@ -4,9 +4,9 @@ import server/scenarios { TestClient, anonymous }
 import server/two_worlds
 import ./account { joined, signed_in }
 import ./comparing { Choice, Circle, judged }
-import ./hints { written }
+import ./hints { Quote, written }
 import ./main { play }
-import ./marking { mark_newest }
+import ./marking { mark_newest, read_newest }
 import ./opening { open_one }
 import ./people { invited }
 import ./posting { Wording, posted }
@@ -75,6 +75,89 @@ test "no other member can tell that Ann has sent a solution, even one who has so
     for outsider in [bo, cy] { search(outsider, "55") }
     hand_in(bo, circle.puzzle_id)
     open_one(bo, circle.puzzle_id)
+  })
+}
+
+test "no other member learns anything of the comment on a mark" with scenarios {
+  set_time_limit(5m)
+  two_worlds.run(play, worlds => {
+    circle = Circle()
+    (leader, ann, bo, cy) = (circle.leader, joined("ann"), joined("bo"), circle.solver("cy"))
+    hand_in(ann, circle.puzzle_id)
+    reading = read_newest(leader)
+    _ = worlds.secretly_either(
+      owner: ann,
+      outsiders: [bo, cy],
+      () => leader.post_call(Server.marking.mark(reading, :correct, "Neat rabbits.")),
+      () => leader.post_call(Server.marking.mark(reading, :correct, "")),
+    )
+
+    for outsider in [bo, cy] { search(outsider, "rabbits") }
+    hand_in(bo, circle.puzzle_id)
+    open_one(bo, circle.puzzle_id)
+  })
+}
+
+test "no other member can tell that Ann has been told \"Not yet\"" with scenarios {
+  set_time_limit(5m)
+  two_worlds.run(play, worlds => {
+    circle = Circle()
+    (leader, ann, bo, cy) = (circle.leader, joined("ann"), joined("bo"), circle.solver("cy"))
+    hand_in(ann, circle.puzzle_id)
+    marking = Server.marking.mark(read_newest(leader), :not_yet, "Count the rabbits.")
+    _ = worlds.secretly(owner: ann, outsiders: [bo, cy], () => leader.post_call(marking))
+    for outsider in [bo, cy] { search(outsider, "rabbits") }
+    hand_in(bo, circle.puzzle_id)
+    open_one(bo, circle.puzzle_id)
+  })
+}
+
+// A solver is told how many have opened a hint, so somebody opens it in both worlds.
+test "not even its author can tell which member has opened a hint" with scenarios {
+  set_time_limit(5m)
+  two_worlds.run(play, worlds => {
+    Pupils { ann, bo, puzzle_id, hint, .. } = Pupils()
+    ((cy, cy_id), (di, di_id)) = (invited("cy"), invited("di"))
+    press = Server.opening.open_next(puzzle_id, 0)
+    _ = worlds.secretly_either(
+      owner: cy,
+      outsiders: [ann, bo],
+      () => cy.post_call(press),
+      () => di.post_call(press),
+    )
+
+    // These take the hint and its opener together, so they wouldn't be hit on by chance.
+    for outsider in [copy ann, copy bo] {
+      for id in [cy_id, di_id] {
+        _ = outsider.post_call(Server.questions.one(hint.id, id))
+        _ = outsider.post_call(Server.questions.send(hint.id, id, "Was it you?"))
+        _ = outsider.post_call(Server.questions.mark_read(hint.id, id, 1))
+      }
+    }
+  })
+}
+
+test "a leader who is a member again learns nothing of another's hint" with scenarios {
+  set_time_limit(5m)
+  two_worlds.run(play, worlds => {
+    (Circle { leader, puzzle_id, a, b, .. }, (lea, lea_id)) = (Circle(), invited("lea", :leader))
+    own = written(lea, puzzle_id, "D")
+    judged(lea, puzzle_id, own, a)
+    leader.send(Server.people.set_role(lea_id, :member))
+    _ = worlds.secretly_either(
+      owner: leader,
+      outsiders: [lea],
+      () => leader.post_call(Server.hints.reword(b.id, Edit.of("B", "It's 89."))),
+      () => leader.post_call(Server.hints.reword(b.id, Edit.of("B", "Think of rabbits."))),
+    )
+
+    // A right guess at the words has to be refused just as a wrong one is.
+    guess = Quote { id: b.id, text: "It's 89." }
+    _ = lea.post_call(Server.hints.withdraw(Seen.of(guess)))
+    _ = lea.post_call(Server.hints.reword(b.id, Edit.of(guess.text, "Z")))
+    _ = lea.post_call(Server.comparing.judge(puzzle_id, Seen.of(guess), Seen.of(own)))
+    search(lea, "rabbits")
+    open_one(lea, puzzle_id)
   })
 }
 

@@ -10,7 +10,7 @@ import ./solutions { hand_in, work }
 with scenarios
 
 // Reads the solution that was sent last.
-fn read_newest(leader: TestClient) -> Seen<Reading> {
+pub fn read_newest(leader: TestClient) -> Seen<Reading> {
   waiting = leader.send(Server.marking.queue()).waiting
   Entry { puzzle_id, member_id, attempt, .. } = waiting[waiting.size - 1]
   script = leader.send(Server.marking.script(puzzle_id, member_id))

@@ -1,0 +1,199 @@
+// These take the same steps on the real server and on the plain version in model.tests, and
+// compare what's refused and what each person then sees.
+import calls { Edit, Seen }
+import server/scenarios { Reply, TestClient, move_clock, power_loss, start }
+import ./account { joined, signed_in }
+import ./comparing { Choice }
+import ./hints { Quote, written }
+import ./main { play }
+import ./marking { Reading }
+import ./model { Model, Person, Step }
+import ./opening
+import ./posting { posted }
+import ./puzzles
+import ./questions
+import ./rows { HintText, Standing }
+import ./solutions { work }
+
+with scenarios
+
+// `clients` and `ids` are by person, and `hint_ids` by slot.
+data Twins {
+  clients: List<TestClient>,
+  ids: List<Text>,
+  puzzle_id: Text,
+  hint_ids: List<Text> = [],
+  model: Model = Model {},
+}
+
+// Ann has solved the puzzle, and there are three hints that nobody has compared. Bo has opened the
+// first, and his solution is waiting. Cy has done nothing yet.
+fn Twins.new() -> Twins {
+  clients = Person.all.map(who => if who is :lea { signed_in("admin") } else { joined(who.name) })
+  ids = clients.map(client => client.send(Server.account.me()).id)
+  _ = written(clients[0], posted(clients[0], "Beads"), "This is another puzzle's.")
+  var twins = Twins { clients, ids, puzzle_id: posted(clients[0]) }
+  history: [Step] = [
+    :send(:ann), :mark(:ann, :correct), :write(:ann), :write(:lea), :write(:ann), :press(:bo),
+    :send(:bo),
+  ]
+
+  for step in history { twins.take_step(step, copy twins.model) }
+  twins
+}
+
+fn Twins.take_step(edit self, step: Step, seen: Model) { @check(step, seen, @send(step, seen)) }
+
+// Sends the call that the page would, if it showed `seen`.
+fn Twins.send(self, step: Step, seen: Model) -> Reply {
+  id = @puzzle_id
+  match step {
+    :send(who) => @client(who).post_call(Server.solutions.send(id, work("89")))
+    :revise(who) => {
+      Reading { attempt, work: was, .. } = @reading(who, seen)
+      @client(who)
+        .post_call(Server.solutions.revise(id, attempt, Edit.of(was, work("{was.answer}?"))))
+    }
+    :mark(who, verdict) =>
+      @client(:lea).post_call(Server.marking.mark(Seen.of(@reading(who, seen)), verdict, ""))
+    :write(who) => @client(who).post_call(Server.hints.write(id, HintText("By {who.name}")))
+    :reword(who, slot) => {
+      Quote { id: hint_id, text } = @quote(slot, seen)
+      @client(who).post_call(Server.hints.reword(hint_id, Edit.of(text, HintText("{text}!"))))
+    }
+    :withdraw(who, slot) =>
+      @client(who).post_call(Server.hints.withdraw(Seen.of(@quote(slot, seen))))
+    :judge(who, more, less) => @client(who).post_call(
+      Server.comparing.judge(id, Seen.of(@quote(more, seen)), Seen.of(@quote(less, seen)))
+    )
+    :take_back(who, a, b) => {
+      choice = Choice { gave_more: @quote(a, seen).id, gave_less: @quote(b, seen).id }
+      @client(who).post_call(Server.comparing.take_back(id, choice))
+    }
+    :press(who) => @client(who).post_call(Server.opening.open_next(id, seen.opened_by(who).size))
+    :say(speaker, slot, asker) => @client(speaker)
+      .post_call(Server.questions.send(@quote(slot, seen).id, @ids[Int(asker)], "Hello"))
+  }
+}
+
+fn Twins.client(self, who: Person) -> read TestClient { @clients[Int(who)] }
+
+fn Twins.quote(self, slot: Int, seen: Model) -> Quote {
+  hint = seen.hints.get(slot) else return Quote { id: "missing", text: "Missing" }
+  Quote { id: @hint_ids[slot], text: HintText(hint.text) }
+}
+
+fn Twins.reading(self, who: Person, seen: Model) -> Reading {
+  attempts = seen.attempts_by(who)
+  Reading {
+    puzzle_id: @puzzle_id,
+    member_id: @ids[Int(who)],
+    attempt: attempts.size,
+    work: work(attempts.last()?.answer else "None"),
+  }
+}
+
+// A step that only `State.rules` stopped would get a 500, and so fail this too.
+fn Twins.check(edit self, step: Step, seen: Model, reply: Reply) {
+  is_allowed = @model.apply(step, seen)
+  expect reply.status() / 100 == if is_allowed { 2 } else { 4 }
+  if is_allowed and step is :write(_) { @hint_ids.push(reply.text_at("")) }
+}
+
+// ## What each person sees
+
+fn Twins.check_screens(self) {
+  for who in Person.all {
+    @check_ladder(who)
+    @check_climb(who)
+    @check_solutions(who)
+    @check_conversations(who)
+  }
+}
+
+fn Twins.check_ladder(self, who: Person) {
+  listed = @client(who).send(Server.hints.all(@puzzle_id))
+  expect (listed is not none) == @model.has_solved(who)
+  ladder = listed else return
+  expect ladder.map(it => it.quote) == @model.ladder().map(slot => @quote(slot, @model))
+  expect ladder.map(it => (it.gave_more, it.comparisons, it.openings)) == @model.ladder().map(
+    slot => (
+      @model.gave_more(slot),
+      @model.comparisons(slot),
+      Int(@model.openings.count(it => it.slot == slot)),
+    )
+  )
+}
+
+fn Twins.check_climb(self, who: Person) {
+  climb = @client(who).send(Server.opening.climb(@puzzle_id))
+  (opened, next) = (@model.opened_by(who), @model.next_for(who))
+  expect climb.opened.map(it => Quote { id: it.id, text: it.text })
+    == opened.map(slot => @quote(slot, @model))
+  expect climb.opened.map(it => it.is_withdrawn)
+    == opened.map(slot => @model.hints[slot].is_withdrawn)
+  expect climb.steps.map(it => (it is :opened, it is :next))
+    == @model.ladder().map(slot => (opened.has(slot), next == slot))
+  expect climb.is_next_uncompared == (next is some(slot) and @model.comparisons(slot) == 0)
+}
+
+fn Twins.check_solutions(self, who: Person) {
+  attempts = @model.attempts_by(who)
+  mine = @client(who).send(Server.solutions.mine(@puzzle_id))
+  expect mine.map(it => (Text(it.work.answer), it.mark?.verdict))
+    == attempts.map(it => (it.answer, it.verdict))
+
+  puzzle = @client(who).send(Server.puzzles.one(@puzzle_id))
+  solvers = @model.attempts.filter(it => it.verdict == :correct).map(it => Text(it.sender.name))
+  expect puzzle.solvers.sorted() == solvers.sorted() and puzzle.hint_count == @model.ladder().size
+  expect puzzle.standing == match attempts.last().map(it => it.verdict) {
+    none => Standing.untried
+    some(none) => Standing.waiting
+    some(some(:not_yet)) => Standing.not_yet
+    some(some(:correct)) => Standing.solved
+  }
+}
+
+fn Twins.check_conversations(self, who: Person) {
+  theirs = @model.messages.filter(it => who == it.asker or who == @model.hints[it.slot].author)
+  var count = 0
+  for listed in @client(who).send(Server.questions.list()) {
+    said = theirs.filter(
+      it => @hint_ids[it.slot] == listed.hint_id and @ids[Int(it.asker)] == listed.asker_id
+    )
+    shown = @client(who).send(Server.questions.one(listed.hint_id, listed.asker_id)).messages
+    expect shown.map(it => it.is_mine) == said.map(it => it.speaker == who)
+    count += shown.size
+  }
+
+  expect count == theirs.size
+}
+
+// ## One step after another
+
+// A `stale` step is taken from the same screen as the step before it.
+type Event = fresh(Step) | stale(Step) | power_cut(is_clock_set_back: Bool)
+type Events = List<Event> where it.size <= 60
+
+test "the server agrees with the plain version" (events: Events) {
+  set_time_limit(2m)
+  play(() => {
+    var twins = Twins(), seen = copy twins.model
+    for event in events {
+      match event {
+        :fresh(step) => {
+          seen = copy twins.model
+          twins.take_step(step, seen)
+        }
+        :stale(step) => twins.take_step(step, seen)
+        :power_cut(is_clock_set_back) => {
+          power_loss()
+          if is_clock_set_back { move_clock(-1h) }
+          start([])
+        }
+      }
+    }
+
+    twins.check_screens()
+  })
+}

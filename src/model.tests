@@ -1,0 +1,144 @@
+// A slow, plain version of one puzzle's circle, written from SPEC.md and NOTES.md. It calls none of
+// the server's code. circle.tests holds the server to it.
+import ./rows { Verdict }
+
+// Lea is the leader.
+pub type Person = lea | ann | bo | cy
+
+// A hint, counted from the oldest. There are few, so that steps often name the same one.
+pub type Slot = Int where 0 <= it <= 3
+
+// A step that's about a solution means that member's latest.
+pub type Step =
+  | send(Person)
+  | revise(Person)
+  | mark(Person, Verdict)
+  | write(Person)
+  | reword(Person, Slot)
+  | withdraw(Person, Slot)
+  | judge(Person, gave_more: Slot, gave_less: Slot)
+  | take_back(Person, Slot, Slot)
+  | press(Person)
+  | say(speaker: Person, Slot, asker: Person)
+
+pub data Attempt { sender: Person, answer: Text, verdict: Verdict? = none }
+pub data Hint { author: Person, text: Text, is_withdrawn: Bool = false }
+pub data Say { judge: Person, gave_more: Int, gave_less: Int }
+pub data Opening { member: Person, slot: Int }
+pub data Message { speaker: Person, slot: Int, asker: Person }
+
+// Each list has the oldest first.
+pub data Model {
+  attempts: List<Attempt> = [],
+  hints: List<Hint> = [],
+  says: List<Say> = [],
+  openings: List<Opening> = [],
+  messages: List<Message> = [],
+}
+
+pub fn Model.attempts_by(self, who: Person) -> List<Attempt> {
+  @attempts.filter(it => it.sender == who)
+}
+
+pub fn Model.has_solved(self, who: Person) -> Bool {
+  who is :lea or @attempts_by(who).any(it => it.verdict == :correct)
+}
+
+pub fn Model.opened_by(self, who: Person) -> List<Int> {
+  @openings.filter(it => it.member == who).map(it => it.slot)
+}
+
+pub fn Model.gave_more(self, slot: Int) -> Int { @says.count(it => it.gave_more == slot) }
+
+pub fn Model.comparisons(self, slot: Int) -> Int {
+  @says.count(it => it.gave_more == slot or it.gave_less == slot)
+}
+
+// The sort is stable, so a tie goes to the older. Equal fractions round to the same float.
+pub fn Model.ladder(self) -> List<Int> {
+  var slots = List.filled_by(@hints.size, i => i).filter(i => not @hints[i].is_withdrawn)
+  slots.sort_with((a, b) => @share(a) < @share(b))
+  slots
+}
+
+fn Model.share(self, slot: Int) -> F64 {
+  if @comparisons(slot) == 0 { 2.0 } else { F64(@gave_more(slot)) / F64(@comparisons(slot)) }
+}
+
+pub fn Model.next_for(self, who: Person) -> Int? {
+  @ladder().filter(slot => not @opened_by(who).has(slot)).first().map(slot => slot)
+}
+
+// Takes a step from a screen that shows `seen`, which may be out of date. Returns false if it's
+// refused.
+pub fn Model.apply(edit self, step: Step, seen: Model) -> Bool {
+  match step {
+    :send(who) => {
+      if @has_solved(who) or @attempts_by(who).any(it => it.verdict is none) { return false }
+      @attempts.push(Attempt { sender: who, answer: "89" })
+    }
+    :revise(who) => {
+      at = @still_waiting(who, seen) else return false
+      @attempts[at].answer.add("?")
+    }
+    :mark(who, verdict) => {
+      at = @still_waiting(who, seen) else return false
+      @attempts[at].verdict = verdict
+    }
+    :write(who) => {
+      if not @has_solved(who) { return false }
+      @hints.push(Hint { author: who, text: "By {who.name}" })
+    }
+    :reword(who, slot) => {
+      if not @is_comparable(slot, seen) or @hints[slot].author != who { return false }
+      if @comparisons(slot) > 0 or @openings.any(it => it.slot == slot) { return false }
+      @hints[slot].text.add("!")
+    }
+    :withdraw(who, slot) => {
+      if not @reads_as(slot, seen) or not (who is :lea or @hints[slot].author == who) { return false }
+      @hints[slot].is_withdrawn = true
+    }
+    :judge(who, gave_more, gave_less) => {
+      if not @has_solved(who) or gave_more == gave_less { return false }
+      if not (@is_comparable(gave_more, seen) and @is_comparable(gave_less, seen)) { return false }
+      @forget(who, gave_more, gave_less)
+      @says.push(Say { judge: who, gave_more, gave_less })
+    }
+    :take_back(who, a, b) => {
+      if not @has_solved(who) { return false }
+      if max(a, b) < seen.hints.size { @forget(who, a, b) }
+    }
+    :press(who) => {
+      if @has_solved(who) or @opened_by(who) != seen.opened_by(who) { return false }
+      slot = @next_for(who) else return false
+      @openings.push(Opening { member: who, slot })
+    }
+    :say(speaker, slot, asker) => {
+      if slot >= seen.hints.size or not @opened_by(asker).has(slot) { return false }
+      has_asked = @messages.any(it => it.slot == slot and it.asker == asker)
+      if speaker != asker and not (speaker == @hints[slot].author and has_asked) { return false }
+      @messages.push(Message { speaker, slot, asker })
+    }
+  }
+
+  true
+}
+
+// Finds the member's latest solution on the screen, if it's still unmarked and in the same words.
+fn Model.still_waiting(self, who: Person, seen: Model) -> Int? {
+  at = try seen.attempts.find_last_where(it => it.sender == who)
+  if @attempts[at].verdict is none and @attempts[at].answer == seen.attempts[at].answer { at } else { none }
+}
+
+fn Model.reads_as(self, slot: Int, seen: Model) -> Bool {
+  slot < seen.hints.size and @hints[slot].text == seen.hints[slot].text
+}
+
+fn Model.is_comparable(self, slot: Int, seen: Model) -> Bool {
+  @reads_as(slot, seen) and not @hints[slot].is_withdrawn
+}
+
+fn Model.forget(edit self, who: Person, a: Int, b: Int) {
+  @says.retain(it => it != Say { judge: who, gave_more: a, gave_less: b })
+  @says.retain(it => it != Say { judge: who, gave_more: b, gave_less: a })
+}

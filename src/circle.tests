@@ -1,7 +1,8 @@
 // These take the same steps on the real server and on the plain version in model.tests, and
 // compare what's refused and what each person then sees.
 import calls { Edit, Seen }
-import server/scenarios { Reply, TestClient, move_clock, power_loss, start }
+import tasks
+import server/scenarios { Reply, TestClient, move_clock, power_loss, set_disk_fault, start, wait }
 import ./account { joined, signed_in }
 import ./comparing { Choice }
 import ./hints { Quote, written }
@@ -12,7 +13,7 @@ import ./opening
 import ./posting { posted }
 import ./puzzles
 import ./questions
-import ./rows { HintText, Standing }
+import ./rows { HintText, Standing, Verdict }
 import ./solutions { work }
 
 with scenarios
@@ -196,4 +197,75 @@ test "the server agrees with the plain version" (events: Events) {
 
     twins.check_screens()
   })
+}
+
+// ## Steps at the same time
+// A simulation only has time for a dozen orders of a whole server's tasks. But changes take effect
+// one at a time, so what matters most is which comes first, and these tests try every choice.
+
+// The steps are all taken from the same screens, and arrive in this order. The disk is slow, so the
+// last arrives before the first has been saved.
+fn check_race(steps: [Step]) {
+  play(() => {
+    var twins = Twins()
+    seen = copy twins.model
+    set_disk_fault(:slow(200ms))
+    replies = tasks.map_index(steps.size, i => {
+      wait(10ms * i)
+      twins.send(steps[i], seen)
+    })
+
+    set_disk_fault(:ok)
+    for i, step in steps { twins.check(step, seen, replies[i]) }
+    twins.check_screens()
+  })
+}
+
+// Any of these would be accepted by itself.
+const rivals: List<Step> = [
+  :send(:cy),
+  :revise(:bo),
+  :mark(:bo, :correct),
+  :mark(:bo, :not_yet),
+  :write(:ann),
+  :reword(:lea, 1),
+  :withdraw(:lea, 1),
+  :judge(:ann, 1, 2),
+  :judge(:ann, 2, 1),
+  :take_back(:ann, 1, 2),
+  :press(:bo),
+  :say(:bo, 0, :bo),
+]
+
+test "any two steps at once, or the same one twice, act as one and then the other" {
+  set_time_limit(5m)
+  check_race([rivals[each(0..rivals.size)], rivals[each(0..rivals.size)]])
+}
+
+fn in_any_order(take steps: List<Step>) -> List<Step> {
+  List.filled_by(steps.size, _ => steps.remove(each(0..steps.size)))
+}
+
+test "presses, a judgment and a withdrawal act one at a time, in every order" {
+  set_time_limit(2m)
+  check_race(in_any_order([:press(:bo), :press(:bo), :judge(:ann, 1, 2), :withdraw(:ann, 2)]))
+}
+
+test "judgments of one pair act one at a time, in every order" {
+  set_time_limit(2m)
+  check_race(in_any_order([
+    :judge(:ann, 1, 2), :judge(:ann, 2, 1), :judge(:lea, 1, 2), :take_back(:ann, 2, 1),
+  ]))
+}
+
+test "messages that cross keep the order they arrive in, whichever that is" {
+  set_time_limit(2m)
+  (question, answer) = (Step.say(:bo, 0, :bo), Step.say(:ann, 0, :bo))
+  check_race(in_any_order([question, question, answer, answer]))
+}
+
+test "a mark, a revision, a new solution and a press act one at a time, in every order" {
+  set_time_limit(2m)
+  verdict = each(Verdict.correct, Verdict.not_yet)
+  check_race(in_any_order([:mark(:bo, verdict), :revise(:bo), :send(:bo), :press(:bo)]))
 }

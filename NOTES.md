@@ -16,7 +16,8 @@ There are none.
 - Only a leader posts, edits or deletes a puzzle. A puzzle that has a solution or a hint is never deleted.
 - Nobody sends or changes a solution in your name.
 - Only a leader marks a solution, and never their own. A marked solution and its mark never change.
-- You've solved a puzzle only once a leader has marked your solution correct, and then it stays solved.
+- You have at most one solution waiting for each puzzle.
+- You've solved a puzzle as soon as a leader has marked your solution correct, and not before. It then stays solved, and you send no more solutions and open no more hints for it.
 
 ### Hints and the ladder
 - Only someone who has solved a puzzle writes or compares its hints, and only in their own name.
@@ -24,6 +25,7 @@ There are none.
 - Hints are ordered by the share of their comparisons in which they gave away more, the smallest first. Hints that nobody has compared come last. In a tie, the older comes first.
 - The button opens the gentlest hint that you haven't opened, and only that one.
 - Only its author rewords a hint, and only while nobody has opened or compared it.
+- Withdrawing a hint is final.
 - A hint that you've opened stays yours, in the same words, however the ladder changes and even if it's withdrawn.
 - You can only ask about a hint that you've opened, and only its author can answer.
 
@@ -43,15 +45,15 @@ There are none.
 - If a hint is wrong, its author or a leader can withdraw it. The comparisons that it was in still count for the other hint.
 
 ### The rest
-- You have one solution waiting at a time for each puzzle, and can revise it until it's marked. After "Not yet" you can send another, as often as you like.
+- You can revise a solution until it's marked. After "Not yet" you can send another, as often as you like.
 - A mark is refused if the solution was revised while the leader was reading it, and a judgment is refused if a hint was reworded or withdrawn meanwhile.
 - Editing a puzzle leaves its marks and hints as they are. A deleted puzzle's number isn't used again.
-- You can still open hints while your solution is waiting, but not once it's marked correct.
+- You can still open hints while your solution is waiting.
 - A stuck member sees where their opened hints now stand on the ladder, and is warned if the next hint hasn't been compared.
 - A press opens nothing if you've opened a hint on another screen that this one isn't showing yet.
 - Leaders see how many hints each member has opened. Solvers see how many members have opened each hint, and aren't told who.
 - The screen for comparing shows no authors or shares. A skipped pair counts for neither hint, and comes back on your next visit. You can take a judgment back.
-- Withdrawing a hint is final. Whoever opened it is told that it was withdrawn, and can still ask about it.
+- Whoever opened a withdrawn hint is told that it was withdrawn, and can still ask about it.
 - The asker speaks first in a conversation, and messages can't be edited or deleted. A message to someone whose account is disabled is refused, but their hints and judgments stay.
 - News of a mark or a message shows in the app. No mail is sent about either.
 - As in TeX, a backslash takes the next character with it, so the dollar sign in `\\$` does open or close a formula.

@@ -8,7 +8,7 @@ Open http://127.0.0.1:8081, sign in with those, and post a puzzle. That needs No
 
 Anyone can join with a code that's mailed to them, which `stet run` prints. To go by invitation only, change share/joining.stet. Leaders invite and disable members. Admins are leaders who also give roles, and can demote or disable each other.
 
-[NOTES.md](NOTES.md) has the rules, and what the owner has decided. In src/, start with rows.stet for the data, rules.stet for how it may change, access.stet for who may see it and ladder.stet for the order. The screens are in site/src/.
+[NOTES.md](NOTES.md) has the rules, and what the owner has decided. In src/, start with rows.stet for the data, rules.stet for how it may change, access.stet for who may see it, and ladder.stet and saved_ladder.stet for the order. The screens are in site/src/.
 
 ## Formulas
 A formula goes between dollar signs, or between double ones for a line of its own. That works in puzzles, answer keys, solutions, comments, hints and messages, but not in titles. `\$` is a plain dollar sign, and so is one that's never closed. Write prices with `\$`, since whatever lies between two bare dollar signs is a formula.
@@ -36,13 +36,28 @@ If a formula has anything else, all of it is shown exactly as typed, with its do
 - a character that would be misread: `~`, the star in `A^*`, or `!=` after a space
 
 ## What's proved, and what's tested
-`stet prove --thorough` proves these, taking Stet's store and sign-in on trust.
-- **The order.** Given each hint's counts, the ladder goes by share, with uncompared hints last and ties to the smaller id. Counting the judgments, and that an older hint has a smaller id, are only tested.
-- **Opening.** No mutation opens a hint for someone else, a withdrawn one, or one that has a gentler unopened hint before it. None takes an opened hint away or changes its words. That a press does open one, and only once, is only tested.
-- **Who changes what.** Only leaders change puzzles or mark solutions, and nobody marks their own. Only you write your solution, a mark is final, and only a correct mark makes a solver. Only solvers and leaders write or judge hints, with one say each on a pair. Only a hint's opener and its author write in their conversation.
-- **Who reads what.** Hints, solutions, messages and answer keys are stored so that just four functions in access.stet can read them. A hint's words go only to a solver, a leader, its author or someone who opened it. A message goes only to the asker or the author, and a solution only to its sender or a leader. The answer key's function needs a leader, by its type. That queries pass these the real caller, and leak nothing some other way, is tested by playing scenes with and without each secret.
+### Proved
+`stet prove --thorough` proves these of the server. The proofs take Stet's store and sign-in on trust, and say nothing of a call that panics.
+- **The order.** A solver is sent each hint on the ladder once, with its counts from the saved judgments. They go by share, with uncompared hints last and ties to the smaller id. A new hint gets a greater id than the puzzle's others, whatever the clock says, so a tie goes to the older.
+- **A press.** It succeeds just when the member is still stuck, their screen has the right count of opened hints, and a hint is left. It then opens the gentlest that they haven't opened and changes nothing else, and the same press is refused from then on. They're sent just the hints that they've opened, in their saved words. The order of those, the picture of the ladder and the warning about an uncompared hint are only tested.
+- **Opening, by any mutation.** None opens two hints, a withdrawn one, one that has a gentler unopened hint before it, or one for someone else, a solver or a leader. None takes an opened hint away or changes its words.
+- **Solutions.** Only you write yours, and solvers and leaders send no new ones. You have at most one waiting for each puzzle. Only leaders mark, and nobody marks their own. A mark is final. A correct one always makes a solver, and nothing else does.
+- **Who changes the rest.** Only leaders change puzzles or other people's names. A puzzle in use isn't deleted, and its number is never used again. Only solvers and leaders write or judge hints, with one say each on a pair. Only its author rewords a hint, and only while it's unopened and uncompared. A withdrawn hint never changes again, and isn't judged. Only a hint's opener and its author write in their conversation.
+- **Valid requests work.** A solution, a mark, a hint or a judgment that the rules allow is accepted, and saved as it was sent. A mark or a judgment is refused if the words have changed since they were read. That the other mutations accept what they should is only tested.
+- **Unopened hints stay secret.** If a member may not read a hint, its words make no difference to the reply or the refusal that they get from any query that's open to members, or from a press, a rewording, a withdrawal or a judgment. src/privacy.stet lists those calls, so it doesn't cover one that's added until that's listed too. The other mutations are only tested for this, and nothing checks how long a reply takes.
+- **Who reads the rest.** Hints, solutions, messages and answer keys are stored so that just four functions in access.stet can read them. Those give a hint only to a solver, a leader, its author or someone who opened it, a message only to the asker or the author, and a solution or its comment only to its sender or a leader. The answer key's function needs a leader, by its type. For all but hints, it's only tested that queries pass them the real caller and leak nothing some other way.
 
-`stet test --thorough --scripts` tests the rest: the screens and their figures, stale screens, people acting at once, lost replies and crashes. Formulas are tested on generated texts whose meaning is known. Nothing about the page is proved. Whoever runs the server can read its files, private messages included.
+### Checked at run time
+The rules about saved data, in src/state.stet, are also checked on every change, and none is skipped. Their proofs cover this build's changes, and not rows that another build saved. Of such rows, a start checks only that one solution waits at a time, and that a correct mark has made a solver.
+
+### Only tested
+`stet test --thorough --scripts` runs these.
+- **Secrets.** Scenes are played with and without each secret, and outsiders have to be sent the same. That covers email addresses, answer keys, solutions, a "Not yet", a mark's comment, unopened hints, who opened a hint, and questions. Another test checks that visitors see nothing of the circle, and that members can't use what's for leaders.
+- **A plain version.** Generated steps, with stale screens and power cuts, have to give the same refusals, ladders, hints, solutions and conversations as src/model.tests. It has one puzzle, one leader and three members.
+- **People acting at once.** Every ordered pair of twelve steps, and every order of a few sets of four, is sent to a server that's still saving the first, and has to match the plain version. Three simulations also shuffle the server's own tasks, but only in about a dozen orders each.
+- **The page.** Its screens and their figures, and lost replies and crashes. Formulas are tested on generated texts whose meaning is known. Nothing about the page is proved.
+
+Whoever runs the server can read its files, private messages included.
 
 ## Parts of the page
 The page uses Stet's look, data table, pagination, tabs, menus, dialogs, toasts, avatars, icons and relative times. The ladder is a plain list and not a data table, since its order is the point and mustn't be sorted away. The People screen keeps the starter's list. Stet has no part for formulas here, so site/src/formula.stet reads a small subset of TeX.

@@ -26,6 +26,7 @@ pub data ShownHint {
 
 // The gentlest comes first. This is none for a member who hasn't solved the puzzle.
 export query all(user: User, db: State, puzzle_id: Text) -> List<ShownHint>? {
+  // These leave the reply no freedom, which privacy.stet relies on.
   spec has_solved = user.role >= Role.leader.rank() or db.solvers.has((puzzle_id, user.id))
   claim succeeds == db.puzzles.has(puzzle_id)
   claim if fails failure {
@@ -76,7 +77,7 @@ spec fn shows(hint: ShownHint, rung: Rung, place: Int) -> Bool {
     and hint.comparisons == rung.gave_more + rung.gave_less
 }
 
-pub spec fn agrees_with_rows(db: State, user: User, hint: ShownHint) -> Bool {
+spec fn agrees_with_rows(db: State, user: User, hint: ShownHint) -> Bool {
   saved = db.hints.row(hint.quote.id) else return false
   is_author = saved.author_id == user.id
   access.holds(saved.text, hint.quote.text)

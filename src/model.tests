@@ -95,7 +95,10 @@ pub fn Model.apply(edit self, step: Step, seen: Model) -> Bool {
       @hints[slot].text.add("!")
     }
     :withdraw(who, slot) => {
-      if not @reads_as(slot, seen) or not (who is :lea or @hints[slot].author == who) { return false }
+      if not @reads_as(slot, seen) or not (who is :lea or @hints[slot].author == who) {
+        return false
+      }
+
       @hints[slot].is_withdrawn = true
     }
     :judge(who, gave_more, gave_less) => {
@@ -127,7 +130,11 @@ pub fn Model.apply(edit self, step: Step, seen: Model) -> Bool {
 // Finds the member's latest solution on the screen, if it's still unmarked and in the same words.
 fn Model.still_waiting(self, who: Person, seen: Model) -> Int? {
   at = try seen.attempts.find_last_where(it => it.sender == who)
-  if @attempts[at].verdict is none and @attempts[at].answer == seen.attempts[at].answer { at } else { none }
+  if @attempts[at].verdict is none and @attempts[at].answer == seen.attempts[at].answer {
+    at
+  } else {
+    none
+  }
 }
 
 fn Model.reads_as(self, slot: Int, seen: Model) -> Bool {

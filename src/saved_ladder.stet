@@ -45,6 +45,7 @@ pub spec fn opened_count(db: State, puzzle_id: Str, member_id: Str) -> Int {
   ids_of(db, puzzle_id).count(id => db.openings.has((id, member_id)))
 }
 
+// Opening a hint adds one to the member's count for its puzzle.
 pub proof fn opening_counts_once(
   before: State,
   after: State,
@@ -70,6 +71,7 @@ pub proof fn opening_counts_once(
   }
 }
 
+// The hints that are on a puzzle's ladder, with the oldest first.
 pub spec fn rungs_of(db: State, puzzle_id: Str) -> [Rung] {
   ids_of(db, puzzle_id).filter(id => is_on_ladder(db, puzzle_id, id)).map(id => tally(db, id))
 }

@@ -64,7 +64,7 @@ pub fn State.standing(self, puzzle_id: Str, member_id: Str) -> Standing {
   }
 }
 
-// The hints that are on a puzzle's ladder, in no particular order.
+// The hints that are on a puzzle's ladder, with the oldest first.
 pub fn State.rungs(self, puzzle_id: Str) -> List<Rung> {
   claim every rung in result {
     is_on_ladder(self, puzzle_id, rung.id) and rung == tally(self, rung.id)
@@ -114,6 +114,7 @@ pub fn State.opened_ids(self, puzzle_id: Str, member_id: Str) -> List<Text> {
   opened_among(@hint_ids(puzzle_id), @openings, member_id)
 }
 
+// This isn't given the State, so privacy.stet's proofs can see that it doesn't read the hints.
 fn opened_among(
   ids: [Text],
   openings: store.Table<(Text, Text), Opening>,

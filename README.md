@@ -52,7 +52,7 @@ The rules about saved data, in src/state.stet, are also checked on every change,
 
 ### Only tested
 `stet test --thorough --scripts` runs these.
-- **Secrets.** Scenes are played with and without each secret, and outsiders have to be sent the same. That covers email addresses, answer keys, solutions, a "Not yet", a mark's comment, unopened hints, who opened a hint, and questions. Another test checks that visitors see nothing of the circle, and that members can't use what's for leaders.
+- **Secrets.** Scenes are played with and without each secret, and outsiders have to be sent the same. That covers email addresses, answer keys, solutions, a "Not yet", a mark's comment, unopened hints, who opened a hint, and questions. Some of these scenes find no arguments for a call, such as the one that resets a password, and the run lists those. Another test checks that visitors see nothing of the circle, and that members can't use what's for leaders.
 - **A plain version.** Generated steps, with stale screens and power cuts, have to give the same refusals, ladders, hints, solutions and conversations as src/model.tests. It has one puzzle, one leader and three members.
 - **People acting at once.** Every ordered pair of twelve steps, and every order of a few sets of four, is sent to a server that's still saving the first, and has to match the plain version. Three simulations also shuffle the server's own tasks, but only in about a dozen orders each.
 - **The page.** Its screens and their figures, and lost replies and crashes. Formulas are tested on generated texts whose meaning is known. Nothing about the page is proved.

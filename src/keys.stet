@@ -1,6 +1,6 @@
 // The keys and indexes by which the saved rows are found.
 import server/store
-import ./rows { Hint, Judgment, Solution, Thread }
+import ./rows { Hint, Judgment, Message, Solution, Thread }
 
 // A puzzle, a member and an attempt. A member's attempts at a puzzle are numbered from 1.
 pub type SolutionKey = (Text, Text, Int)
@@ -57,4 +57,10 @@ pub ThreadIndexes is store.Indexes<ThreadKey, Thread> {
     @participant.add(key.1)
     @participant.add(thread.author_id)
   }
+}
+
+pub data MessageIndexes { sender: store.Index<Text> }
+
+pub MessageIndexes is store.Indexes<MessageKey, Message> {
+  fn add_keys(edit self, _key: MessageKey, message: Message) { @sender.add(message.sender_id) }
 }

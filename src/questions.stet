@@ -89,11 +89,11 @@ fn partner_id(user_id: Str, key: ThreadKey, thread: Thread) -> Text {
   if user_id == key.1 { thread.author_id } else { key.1 }
 }
 
+// Every screen shows this count, and a conversation has no limit. So this reads no message.
 fn unread(db: State, user_id: Str, key: ThreadKey, thread: Thread) -> Int {
   last_read = if user_id == key.1 { thread.asker_has_read } else { thread.author_has_read }
-  db.messages.all().under(key).to_list().count(((message_key, message)) => {
-    message_key.2 > last_read and message.sender_id != user_id
-  })
+  from_partner = db.messages.all_with_key(it => it.sender, partner_id(user_id, key, thread))
+  from_partner.under(key).after((key.0, key.1, last_read)).count()
 }
 
 export mutation send(

@@ -4,7 +4,7 @@ import server/members
 import server/saved_state
 import server/store
 import ./keys {
-  HintIndexes, JudgmentIndexes, JudgmentKey, MessageKey, SolutionIndexes, SolutionKey,
+  HintIndexes, JudgmentIndexes, JudgmentKey, MessageIndexes, MessageKey, SolutionIndexes, SolutionKey,
   ThreadIndexes, ThreadKey,
 }
 import ./ladder { Rung }
@@ -35,7 +35,7 @@ pub type State {
   pub openings: store.Table<(Text, Text), Opening> = store.Table(),  // by hint and member
 
   pub threads: store.Table<ThreadKey, Thread, store.InMemory, ThreadIndexes> = store.Table(),
-  pub messages: store.Table<MessageKey, Message> = store.Table(),
+  pub messages: store.Table<MessageKey, Message, store.InMemory, MessageIndexes> = store.Table(),
 }
 
 pub State is store.Tables

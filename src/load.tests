@@ -103,3 +103,17 @@ test "messages are counted as unread without adding to the cost of any other scr
     expect cost_of_screens(db, user) <= 2 * cost_of_screens(circle(), user)
   }
 }
+
+test "a long search isn't gone through again for each puzzle" {
+  var db = circle()
+  search = each("ő", "Ő", "x").repeat(100_000)
+  among_one = cost_of_search(db, search)
+  for number in 2..=50 { db.puzzles.insert("{number}", puzzle(number)) }
+  expect cost_of_search(db, search) <= among_one + cost_of_search(db, "ő")
+}
+
+fn cost_of_search(db: State, search: Text) -> Int {
+  sim.bytes_allocated(() => {
+    _ = puzzles.list(fake_user("bo"), db, search, :everything, 1)
+  })
+}

@@ -34,10 +34,11 @@ const page_size = 24
 
 export query list(user: User, db: State, search: Text, show: Show, page: Int) -> Listing {
   all = db.puzzles.all().reversed().to_list()
+  sought = text_search.fold(search)  // just once, since a caller chooses how long it is
   matching = all.filter(((id, puzzle)) => {
     (show is :everything or (show is :solved) == db.solvers.has((id, user.id)))
-      and (text_search.contains(puzzle.title, search)
-        or text_search.contains(puzzle.statement, search))
+      and (text_search.fold(puzzle.title).contains(sought)
+        or text_search.fold(puzzle.statement).contains(sought))
   })
 
   last_page = max(1, matching.size.ceil_div(page_size))

@@ -127,3 +127,18 @@ test "a hint's formulas read as typed on every screen, if they can't be typeset"
     expect bos.texts(css(".statement .prose")) == [hint]
   })
 }
+
+test "a half-written hint is still there after a look at one's own solution" with test_tabs {
+  play(() => {
+    (leader, ann) = (signed_in("admin"), joined("ann"))
+    id = posted(leader)
+    solve(ann, leader, id)
+    tab = ann.open_tab("/puzzles/{id}")
+    tab.type("What would have nudged you along?", "Look at the")
+    tab.click("Your work")
+    expect tab.is_visible("Split by the last step.") and not tab.is_visible("Add hint")
+    tab.click("Hint ladder")
+    expect tab.value("What would have nudged you along?") == "Look at the"
+    expect tab.is_visible("Add hint") and not tab.is_visible("Split by the last step.")
+  })
+}

@@ -1,0 +1,58 @@
+// Whatever someone has written and not yet saved has to outlast a look at something else.
+import test_tabs { BrowserTab, css }
+import server/scenarios
+import ./hints { written }
+import ./main { play }
+import ./people { invited }
+import ./questions { Pupils }
+import ./solutions { hand_in }
+
+with scenarios
+
+// Every field that takes more than a line. `opener` is the button that shows it, if one has to.
+table Field  | label: Str                          | opener: Str {
+  statement  | "Puzzle"                            | ""
+  answer_key | "Answer key, for leaders only"      | ""
+  solution   | "How you counted"                   | ""
+  revision   | "How you counted"                   | "Revise"
+  comment    | "Comment (optional)"                | ""
+  hint       | "What would have nudged you along?" | ""
+  rewording  | "New wording"                       | "Reword hint 2"
+  question   | "Your question"                     | ""
+}
+
+// Lea was made a leader while her solution was waiting, so her screen has all three tabs.
+fn screen_with(field: Field) -> BrowserTab {
+  (Pupils { leader, bo, bo_id, puzzle_id, hint, .. }, (lea, lea_id)) = (Pupils(), invited("lea"))
+  hand_in(lea, puzzle_id)
+  leader.send(Server.people.set_role(lea_id, :leader))
+  _ = written(lea, puzzle_id, "Draw it.")
+  tab = match field {
+    :statement => lea.open_tab("/new-puzzle")
+    :answer_key => lea.open_tab("/puzzles/{puzzle_id}/edit")
+    :solution => bo.open_tab("/puzzles/{puzzle_id}")
+    :revision | :hint | :rewording => lea.open_tab("/puzzles/{puzzle_id}")
+    :comment => leader.open_tab("/marking/{puzzle_id}/{lea_id}")
+    :question => bo.open_tab("/questions/{hint.id}/{bo_id}")
+  }
+
+  if field is :revision { tab.click("Your work") }
+  if field.opener != "" { tab.click(field.opener) }
+  tab
+}
+
+const unsaved = "Half a thought"
+
+test "typing stays in its field through a look at every tab of its screen" with test_tabs {
+  set_time_limit(2m)
+  field = Field.all[each(0..Field.all.size)]
+  play(() => {
+    tab = screen_with(field)
+    tab.type(field.label, unsaved)
+    for label in tab.texts(css("[aria-selected=false]")) + tab.texts(css("[aria-selected=true]")) {
+      tab.click(label)
+    }
+
+    expect tab.value(field.label) == unsaved
+  })
+}

@@ -4,8 +4,8 @@ import server/members
 import server/saved_state
 import server/store
 import ./keys {
-  HintIndexes, JudgmentIndexes, JudgmentKey, MessageIndexes, MessageKey, SolutionIndexes, SolutionKey,
-  ThreadIndexes, ThreadKey,
+  HintIndexes, JudgmentIndexes, JudgmentKey, MessageIndexes, MessageKey, SolutionIndexes,
+  SolutionKey, ThreadIndexes, ThreadKey,
 }
 import ./ladder { Rung }
 import ./roles { Role }

@@ -57,16 +57,14 @@ view PuzzleScreen(id: Text) at "/puzzles/{id}" in CircleLayout {
       view label(item) { "{item.label}" }
     </tabs.Tabs>
     <tabs.Panel id="parts">
-      match @part {
-        :ladder => <LadderPanel puzzle_id={id} ladder={ladder} choices={@choices}/>
-        :members => <ProgressPanel puzzle_id={id}/>
-        :own_work => <OwnWork
-          puzzle={@puzzle}
-          attempts={@attempts}
-          climb={@climb}
-          is_solved={true}
-        />
-      }
+      // These two have forms, so they stay drawn, or a change of tab would lose what's typed.
+      <div hidden={@part != :ladder}>
+        <LadderPanel puzzle_id={id} ladder={ladder} choices={@choices}/>
+      </div>
+      <div hidden={@part != :own_work}>
+        <OwnWork puzzle={@puzzle} attempts={@attempts} climb={@climb} is_solved={true}/>
+      </div>
+      if @part == :members { <ProgressPanel puzzle_id={id}/> }
     </tabs.Panel>
   } else {
     <OwnWork puzzle={@puzzle} attempts={@attempts} climb={@climb}/>

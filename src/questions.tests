@@ -210,3 +210,15 @@ test "no word is lost or run into another, in a message or its line in the list"
     expect tab.texts(css(".inbox ul p")) == ["Stairs: {shown}"]
   })
 }
+
+test "a first question that's half written is still there after a look at the puzzles"
+    with test_tabs {
+  play(() => {
+    Pupils { bo, bo_id, hint, .. } = Pupils()
+    tab = bo.open_tab("/questions/{hint.id}/{bo_id}")
+    tab.type("Your question", "How sm")
+    tab.click("Puzzles")
+    tab.back()
+    expect tab.value("Your question") == "How sm"
+  })
+}

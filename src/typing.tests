@@ -56,3 +56,23 @@ test "typing stays in its field through a look at every tab of its screen" with 
     expect tab.value(field.label) == unsaved
   })
 }
+
+// The page quotes what it can't put back, as when the field's button hasn't been pressed again.
+test "typing is put back or quoted after a reload, or any other section and Back" with test_tabs {
+  set_time_limit(5m)
+  field = Field.all[each(0..Field.all.size)]
+  play(() => {
+    tab = screen_with(field)
+    tab.resize(each(1280, 390), 800)
+    tab.type(field.label, unsaved)
+    link = each(0..=tab.count(css("nav a")))
+    if link == 0 {
+      tab.reload()
+    } else {
+      tab.click(css("nav a:nth-child({link})"))
+      tab.back()
+    }
+
+    expect tab.screen().contains(unsaved)
+  })
+}

@@ -63,7 +63,8 @@ form > footer { margin-top: 0; padding-top: 0; border-top: 0 }
 .sign-in-again::backdrop { background: var(--background) }
 fieldset[name=code] { display: contents }
 
-/* A list beside the item that's open. A phone shows one or the other. */
+/* A list beside the item that's open. A phone shows one or the other. An item counts as open while
+   its link back is drawn. The address changes sooner, and a field that's hidden then loses its text. */
 .inbox { display: grid; grid-template-columns: 19rem minmax(0, 1fr); gap: 2rem; align-items: start }
 .inbox ul { display: grid; gap: 0.25rem; padding: 0; list-style: none }
 .inbox ul:empty, .inbox .back { display: none }
@@ -88,6 +89,6 @@ fieldset[name=code] { display: contents }
 
 @media (width < 50rem) {
   .inbox { grid-template-columns: minmax(0, 1fr) }
-  .inbox.is-open > :first-child, .inbox:not(.is-open) > article { display: none }
+  .inbox:has(.back) > :first-child, .inbox:not(:has(.back)) > article { display: none }
   .inbox .back { display: inline-flex }
 }

@@ -211,6 +211,22 @@ test "no word is lost or run into another, in a message or its line in the list"
   })
 }
 
+test "a phone shows the list of conversations, or else the one that's open" with test_tabs {
+  play(() => {
+    pupils = Pupils()
+    pupils.say(pupils.bo, "How small?")
+    tab = pupils.ann.open_tab("/questions")
+    tab.resize(390, 800)
+    expect not tab.is_visible("Choose a conversation to read it.")
+    tab.click("bo, Stairs, unread")
+    expect tab.is_visible("Send") and not tab.is_visible("bo, Stairs")
+    tab.click("All conversations")
+    expect tab.is_visible("bo, Stairs") and not tab.is_visible("Send")
+    tab.resize(1280, 800)
+    expect tab.is_visible("Choose a conversation to read it.")
+  })
+}
+
 test "a first question that's half written is still there after a look at the puzzles"
     with test_tabs {
   play(() => {

@@ -16,7 +16,7 @@ view MarkingLayout(children: view()) in CircleLayout {
 
   <title>"Marking"</title>
   <h1>"Marking"</h1>
-  <div class="inbox" class.is-open={router.segments().size > 1}>
+  <div class="inbox">
     <div class="stack">
       <h2>"Waiting"</h2>
       if @queue.waiting.is_empty() { <p class="muted">"Everything has been marked."</p> }

@@ -10,19 +10,16 @@ import ./prose { Prose, ProseField, ProseLine }
 
 view QuestionsLayout(children: view()) in CircleLayout {
   live summaries = await Server.questions.list()
-  live is_open = router.segments().size > 1
 
   <title>"Questions"</title>
   <h1>"Questions"</h1>
-  if @summaries.is_empty() and not @is_open {
-    <p class="empty">
-      "When you ask about a hint that you've opened, or someone asks about one of yours, it shows up here."
-    </p>
-    return
-  }
-  <div class="inbox" class.is-open={@is_open}>
+  <div class="inbox">
     <div>
-      if @summaries.is_empty() { <p class="muted">"This will be your first conversation."</p> }
+      if @summaries.is_empty() {
+        <p class="empty">
+          "When you ask about a hint that you've opened, or someone asks about one of yours, it shows up here."
+        </p>
+      }
       <ul aria-label="Conversations">
         for summary in @summaries key (summary.hint_id, summary.asker_id) {
           <SummaryRow summary={summary}/>
@@ -50,7 +47,9 @@ view SummaryRow(summary: Summary) {
 }
 
 view NothingOpen() at "/questions" in QuestionsLayout {
-  <p class="empty">"Choose a conversation to read it."</p>
+  live summaries = await Server.questions.list()
+
+  if not @summaries.is_empty() { <p class="empty">"Choose a conversation to read it."</p> }
 }
 
 view ConversationScreen(

@@ -164,6 +164,20 @@ test "a solver swaps a judgment, and then takes it back" with test_tabs {
   })
 }
 
+test "a judgment can be taken back after one of its hints is withdrawn" with test_tabs {
+  play(() => {
+    Circle { leader, puzzle_id, b, c, .. } = Circle()
+    judged(leader, puzzle_id, b, c)
+    leader.send(Server.hints.withdraw(Seen.of(b)))
+    expect ladder_texts(leader, puzzle_id) == ["C", "A"]
+    tab = leader.open_tab("/puzzles/{puzzle_id}/compare")
+    expect tab.is_visible("Take back") and not tab.is_visible("Swap")
+    expect tab.texts(css(".choices .prose")) == ["C"] and tab.is_visible("A withdrawn hint")
+    tab.click("Take back")
+    expect ladder_texts(leader, puzzle_id) == ["A", "C"]
+  })
+}
+
 test "the pair on the screen stays while others judge, until a hint of it is withdrawn"
     with test_tabs {
   play(() => {

@@ -178,6 +178,28 @@ test "a judgment can be taken back after one of its hints is withdrawn" with tes
   })
 }
 
+test "whatever has been withdrawn, a judge can find and take back every say that still counts"
+    with test_tabs {
+  play(() => {
+    circle = Circle()
+    Circle { leader, puzzle_id, a, b, c } = circle
+    for (more, less) in [(a, b), (b, c), (c, a)] { judged(leader, puzzle_id, more, less) }
+    for hint in [a, b, c] {
+      if each(false, true) { leader.send(Server.hints.withdraw(Seen.of(hint))) }
+    }
+
+    tab = leader.open_tab("/puzzles/{puzzle_id}")
+    if circle.tallies().is_empty() { return }
+    tab.click(css(".invitation a"))
+    while circle.tallies().any(((_, comparisons)) => comparisons > 0) {
+      tab.click(css(".choices li:first-child button", text: "Take back"))
+      wait(1s)
+    }
+
+    expect not tab.is_visible("Your judgments")
+  })
+}
+
 test "the pair on the screen stays while others judge, until a hint of it is withdrawn"
     with test_tabs {
   play(() => {

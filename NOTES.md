@@ -52,7 +52,7 @@ There are none.
 - A stuck member sees where their opened hints now stand on the ladder, and is warned if the next hint hasn't been compared.
 - A press opens nothing if you've opened a hint on another screen that this one isn't showing yet.
 - Leaders see how many hints each member has opened. Solvers see how many members have opened each hint, and aren't told who.
-- The screen for comparing shows no authors or shares. A skipped pair counts for neither hint, and comes back on your next visit. You can take a judgment back.
+- The screen for comparing shows no authors or shares. A skipped pair counts for neither hint, and comes back on your next visit. You can take a judgment back, even once one of its hints has been withdrawn.
 - Whoever opened a withdrawn hint is told that it was withdrawn, and can still ask about it.
 - The asker speaks first in a conversation, and messages can't be edited or deleted. A message to someone whose account is disabled is refused, but their hints and judgments stay.
 - News of a mark or a message shows in the app. No mail is sent about either.

@@ -25,10 +25,10 @@ view CompareScreen(id: Text) at "/puzzles/{id}/compare" in CircleLayout {
   match @ladder {
     none => <p class="empty">"You can compare hints once you've solved the puzzle."</p>
     some([] | [_]) => <p class="empty">"It takes two hints to make a pair."</p>
-    some(ladder) => {
-      <Judging puzzle_id={id} ladder={ladder} choices={@choices}/>
-      <PastChoices puzzle_id={id} ladder={ladder} choices={@choices}/>
-    }
+    some(ladder) => <Judging puzzle_id={id} ladder={ladder} choices={@choices}/>
+  }
+  if @ladder is some(ladder) {
+    <PastChoices puzzle_id={id} ladder={ladder} choices={pairs.still_counting(ladder, @choices)}/>
   }
 }
 
@@ -114,13 +114,15 @@ view PastChoices(puzzle_id: Text, ladder: List<ShownHint>, choices: List<Choice>
     <h2>"Your judgments"</h2>
     <ul class="choices" tabindex="-1">
       for choice in choices key Pair(choice.gave_more, choice.gave_less) {
-        more = find_quote(ladder, choice.gave_more) else continue
-        less = find_quote(ladder, choice.gave_less) else continue
+        more = find_quote(ladder, choice.gave_more)
+        less = find_quote(ladder, choice.gave_less)
         <li>
-          <div><small class="muted">"Gives away more"</small> <Prose text={more.text}/></div>
-          <div><small class="muted">"Gentler"</small> <Prose text={less.text}/></div>
+          <JudgedHint label="Gives away more" quote={more}/>
+          <JudgedHint label="Gentler" quote={less}/>
           <div class="row">
-            <button class="small" on.click={await swap(puzzle_id, more, less)}>"Swap"</button>
+            if (more, less) is (some(higher), some(lower)) {
+              <button class="small" on.click={await swap(puzzle_id, higher, lower)}>"Swap"</button>
+            }
             <button
               class="small ghost"
               on.click={await Server.comparing.take_back(puzzle_id, choice)}
@@ -132,6 +134,16 @@ view PastChoices(puzzle_id: Text, ladder: List<ShownHint>, choices: List<Choice>
       }
     </ul>
   </section>
+}
+
+view JudgedHint(label: Str, quote: Quote?) {
+  <div>
+    <small class="muted">{label}</small>
+    match quote {
+      some(hint) => <Prose text={hint.text}/>
+      none => <p class="muted">"A withdrawn hint"</p>
+    }
+  </div>
 }
 
 fn swap(puzzle_id: Text, more: Quote, less: Quote) {

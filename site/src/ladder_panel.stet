@@ -22,7 +22,7 @@ pub view LadderPanel(puzzle_id: Text, ladder: List<ShownHint>, choices: List<Cho
       </ol>
     </section>
     <section class="stack">
-      if ladder.size >= 2 {
+      if ladder.size >= 2 or not pairs.still_counting(ladder, choices).is_empty() {
         <CompareInvitation puzzle_id={puzzle_id} pairs_left={pairs.unjudged(ladder, choices).size}/>
       }
       <NewHint puzzle_id={puzzle_id}/>

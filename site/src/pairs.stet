@@ -25,6 +25,12 @@ pub fn unjudged(ladder: [ShownHint], choices: [Choice]) -> List<Pair> {
   pairs
 }
 
+// A judgment counts for as long as either of its hints is on the ladder.
+pub fn still_counting(ladder: [ShownHint], choices: [Choice]) -> List<Choice> {
+  ids = Set.of(ladder.map(hint => hint.quote.id))
+  choices.filter(choice => ids.has(choice.gave_more) or ids.has(choice.gave_less))
+}
+
 // Gives the left hint and the right one. Neither side always has the older or the gentler, so a
 // habit of pressing one side doesn't favor those.
 pub fn Pair.sides(self) -> (Text, Text) {

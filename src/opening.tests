@@ -78,6 +78,26 @@ test "an opened hint outlasts its withdrawal, a restart and solving the puzzle" 
   })
 }
 
+test "an uncompared hint isn't opened until its warning has been shown" with test_tabs {
+  play(() => {
+    Circle { leader, puzzle_id, a, b, c } = Circle()
+    judged(leader, puzzle_id, c, b)
+    ann = joined("ann")
+    tab = ann.open_tab("/puzzles/{puzzle_id}")
+    tab.set_network(:offline)
+    for hint in [b, c] { leader.send(Server.hints.withdraw(Seen.of(hint))) }
+    expect not tab.has_text(css(".opener"), "may give away a lot")
+    tab.click("Open the gentlest hint")
+    tab.set_network(:ok)
+    wait(20s)
+    expect opened_texts(ann, puzzle_id).is_empty()
+
+    expect tab.has_text(css(".opener"), "may give away a lot")
+    tab.click("Open the gentlest hint")
+    expect opened_texts(ann, puzzle_id) == [a.text]
+  })
+}
+
 test "a double click opens one hint, whatever the network does" with test_tabs {
   play(() => {
     (puzzle_id, ann) = (Circle().puzzle_id, joined("ann"))

@@ -135,7 +135,7 @@ fn Twins.check_climb(self, who: Person) {
     == opened.map(slot => @model.hints[slot].is_withdrawn)
   expect climb.steps.map(it => (it is :opened, it is :next))
     == @model.ladder().map(slot => (opened.has(slot), next == slot))
-  expect climb.is_next_uncompared == (next is some(slot) and @model.comparisons(slot) == 0)
+  expect climb.is_next_uncompared == @model.warns(who)
 }
 
 fn Twins.check_solutions(self, who: Person) {
@@ -195,6 +195,25 @@ test "the server agrees with the plain version" (events: Events) {
       }
     }
 
+    twins.check_screens()
+  })
+}
+
+// Bo's screen shows that his next hint has been compared, and then the ladder changes behind it.
+test "a press from a screen that's behind agrees with it too, whatever has changed" {
+  set_time_limit(2m)
+  changes: List<Step> = [
+    :write(:ann), :withdraw(:lea, 1), :judge(:lea, 2, 0), :take_back(:ann, 0, 1), :press(:bo),
+  ]
+  play(() => {
+    var twins = Twins()
+    twins.take_step(:judge(:ann, 0, 1), copy twins.model)
+    seen = copy twins.model
+    for step in changes {
+      if each(false, true) { twins.take_step(step, copy twins.model) }
+    }
+
+    twins.take_step(:press(:bo), seen)
     twins.check_screens()
   })
 }

@@ -69,6 +69,10 @@ pub fn Model.next_for(self, who: Person) -> Int? {
   @ladder().filter(slot => not @opened_by(who).has(slot)).first().map(slot => slot)
 }
 
+pub fn Model.warns(self, who: Person) -> Bool {
+  @next_for(who) is some(slot) and @comparisons(slot) == 0
+}
+
 // Takes a step from a screen that shows `seen`, which may be out of date. Returns false if it's
 // refused.
 pub fn Model.apply(edit self, step: Step, seen: Model) -> Bool {
@@ -114,6 +118,7 @@ pub fn Model.apply(edit self, step: Step, seen: Model) -> Bool {
     :press(who) => {
       if @has_solved(who) or @opened_by(who) != seen.opened_by(who) { return false }
       slot = @next_for(who) else return false
+      if @warns(who) and not seen.warns(who) { return false }
       @openings.push(Opening { member: who, slot })
     }
     :say(speaker, slot, asker) => {

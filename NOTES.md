@@ -50,7 +50,7 @@ There are none.
 - Editing a puzzle leaves its marks and hints as they are. A deleted puzzle's number isn't used again.
 - You can still open hints while your solution is waiting.
 - A stuck member sees where their opened hints now stand on the ladder, and is warned if the next hint hasn't been compared.
-- A press opens nothing if you've opened a hint on another screen that this one isn't showing yet.
+- A press opens nothing if you've opened a hint on another screen that this one isn't showing yet, or if the next hint is uncompared and this screen hasn't warned of that yet.
 - Leaders see how many hints each member has opened. Solvers see how many members have opened each hint, and aren't told who.
 - The screen for comparing shows no authors or shares. A skipped pair counts for neither hint, and comes back on your next visit. You can take a judgment back, even once one of its hints has been withdrawn.
 - Whoever opened a withdrawn hint is told that it was withdrawn, and can still ask about it.

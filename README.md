@@ -39,7 +39,7 @@ If a formula has anything else, all of it is shown exactly as typed, with its do
 ### Proved
 `stet prove --thorough` proves these of the server. The proofs take Stet's store and sign-in on trust, and say nothing of a call that panics.
 - **The order.** A solver is sent each hint on the ladder once, with its counts from the saved judgments. They go by share, with uncompared hints last and ties to the smaller id. A new hint gets a greater id than the puzzle's others, whatever the clock says, so a tie goes to the older.
-- **A press.** It succeeds just when the member is still stuck, their screen has the right count of opened hints, and a hint is left. It then opens the gentlest that they haven't opened and changes nothing else, and the same press is refused from then on. They're sent just the hints that they've opened, in their saved words. The order of those, the picture of the ladder and the warning about an uncompared hint are only tested.
+- **A press.** It succeeds just when the member is still stuck, their screen has the right count of opened hints, and a hint is left, unless that hint is uncompared and their screen says that it gave no warning. It then opens the gentlest that they haven't opened and changes nothing else, and the same press is refused from then on. They're sent just the hints that they've opened, in their saved words, and whether the next is uncompared. The order of those and the picture of the ladder are only tested.
 - **Opening, by any mutation.** None opens two hints, a withdrawn one, one that has a gentler unopened hint before it, or one for someone else, a solver or a leader. None takes an opened hint away or changes its words.
 - **Solutions.** Only you write yours, and solvers and leaders send no new ones. You have at most one waiting for each puzzle. Only leaders mark, and nobody marks their own. A mark is final. A correct one always makes a solver, and nothing else does.
 - **Who changes the rest.** Only leaders change puzzles or other people's names. A puzzle in use isn't deleted, and its number is never used again. Only solvers and leaders write or judge hints, with one say each on a pair. Only its author rewords a hint, and only while it's unopened and uncompared. A withdrawn hint never changes again, and isn't judged. Only a hint's opener and its author write in their conversation.

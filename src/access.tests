@@ -118,7 +118,7 @@ test "not even its author can tell which member has opened a hint" with scenario
   two_worlds.run(play, worlds => {
     Pupils { ann, bo, puzzle_id, hint, .. } = Pupils()
     ((cy, cy_id), (di, di_id)) = (invited("cy"), invited("di"))
-    press = Server.opening.open_next(puzzle_id, 0)
+    press = Server.opening.open_next(puzzle_id, 0, true)
     _ = worlds.secretly_either(
       owner: cy,
       outsiders: [ann, bo],

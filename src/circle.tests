@@ -71,7 +71,8 @@ fn Twins.send(self, step: Step, seen: Model) -> Reply {
       choice = Choice { gave_more: @quote(a, seen).id, gave_less: @quote(b, seen).id }
       @client(who).post_call(Server.comparing.take_back(id, choice))
     }
-    :press(who) => @client(who).post_call(Server.opening.open_next(id, seen.opened_by(who).size))
+    :press(who) => @client(who)
+      .post_call(Server.opening.open_next(id, seen.opened_by(who).size, seen.warns(who)))
     :say(speaker, slot, asker) => @client(speaker)
       .post_call(Server.questions.send(@quote(slot, seen).id, @ids[Int(asker)], "Hello"))
   }

@@ -5,7 +5,7 @@ import ./access
 import ./account
 import ./ladder
 import ./rows { HintText, Opening }
-import ./saved_ladder { can_open, is_gentlest_unopened, opened_count }
+import ./saved_ladder { can_open, is_compared, is_gentlest_unopened, opened_count }
 import ./state { State }
 
 pub data OpenedHint {
@@ -37,8 +37,13 @@ export query climb(user: User, db: State, puzzle_id: Text) -> Climb {
   claim succeeds
     and every hint in result.opened { access.holds(db.hints.row(hint.id)?.text, hint.text) }
 
-  // This is the count that the page sends with a press.
+  // The page sends this count with a press, and whether it gave the warning.
   claim succeeds and result.opened.size == opened_count(db, puzzle_id, user.id)
+  claim succeeds and every id: Text {
+    if is_gentlest_unopened(db, puzzle_id, user.id, id) {
+      result.is_next_uncompared == not is_compared(db, id)
+    }
+  }
 
   opened_ids = db.opened_ids(puzzle_id, user.id)
   next = db.next_hint(puzzle_id, user.id)
@@ -69,15 +74,40 @@ fn opened_hint(db: State, user: User, id: Str) -> OpenedHint {
   }
 }
 
-// A hint can't be unread. So the page says how many it's showing, and a press on a screen that's
-// behind opens nothing.
-export mutation open_next(edit db: State, edit tx: Tx, puzzle_id: Text, shown_count: Int) {
+// A hint can't be unread. So the page says how many it's showing, and whether it warned that the
+// next is uncompared. A press on a screen that's behind in either way opens nothing.
+export mutation open_next(
+  edit db: State,
+  edit tx: Tx,
+  puzzle_id: Text,
+  shown_count: Int,
+  was_warned: Bool,
+) {
   // A valid press succeeds, opens the gentlest unopened hint, and changes nothing else.
   spec member_id = (old tx).user_id
   claim succeeds
     == (access.is_stuck(old db, old tx, puzzle_id)
       and shown_count == opened_count(old db, puzzle_id, member_id)
-      and any id: Text { can_open(old db, puzzle_id, member_id, id) })
+      and any id: Text {
+        is_gentlest_unopened(old db, puzzle_id, member_id, id)
+          and (was_warned or is_compared(old db, id))
+      })
+
+  // With the warning shown, any hint that's left is enough.
+  claim if was_warned and access.is_stuck(old db, old tx, puzzle_id) {
+    succeeds
+      == (shown_count == opened_count(old db, puzzle_id, member_id)
+        and any id: Text { can_open(old db, puzzle_id, member_id, id) })
+  }
+
+  // Nobody is handed a possible spoiler without a warning.
+  claim if succeeds and not was_warned {
+    every id: Text {
+      if db.openings.has((id, member_id)) and not (old db).openings.has((id, member_id)) {
+        is_compared(old db, id)
+      }
+    }
+  }
 
   claim if succeeds {
     any id: Text {
@@ -99,6 +129,12 @@ export mutation open_next(edit db: State, edit tx: Tx, puzzle_id: Text, shown_co
 
   next = db.next_hint(puzzle_id, tx.user_id)
     else fail calls.invalid("There are no more hints to open for now.")
+  if next.comparisons() == 0 and not was_warned {
+    fail calls.invalid(
+      "The ladder has just changed, and nobody has compared the next hint. Press again if you still want it."
+    )
+  }
+
   spec opened_id = next.id
   db.openings.insert((next.id, tx.user_id), Opening { turn: shown_count + 1 })
   proof saved_ladder.opening_counts_once(old db, db, puzzle_id, tx.user_id, opened_id)

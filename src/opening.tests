@@ -16,7 +16,7 @@ pub fn opened_texts(member: TestClient, puzzle_id: Str) -> List<Text> {
 }
 
 pub fn open_one(member: TestClient, puzzle_id: Str) {
-  member.send(Server.opening.open_next(puzzle_id, opened_texts(member, puzzle_id).size))
+  member.send(Server.opening.open_next(puzzle_id, opened_texts(member, puzzle_id).size, true))
 }
 
 fn steps_on(tab: BrowserTab) -> List<Text> {
@@ -113,7 +113,7 @@ test "pressing on several screens at once opens one hint" {
   play(() => {
     (puzzle_id, ann) = (Circle().puzzle_id, joined("ann"))
     simulate(only: [], () => {
-      replies = tasks.map_index(3, _ => ann.post_call(Server.opening.open_next(puzzle_id, 0)))
+      replies = tasks.map_index(3, _ => ann.post_call(Server.opening.open_next(puzzle_id, 0, true)))
       expect replies.count(reply => reply.contains("on another screen")) == 2
       expect opened_texts(ann, puzzle_id) == ["A"]
     })
@@ -124,8 +124,8 @@ test "a press opens one hint, even if the server crashes or its disk fails" {
   play(() => {
     (puzzle_id, ann) = (Circle().puzzle_id, joined("ann"))
     same_call = ann.with_header("idempotency-key", "first-press")
-    _ = simulate(() => same_call.post_call(Server.opening.open_next(puzzle_id, 0)))
-    same_call.send(Server.opening.open_next(puzzle_id, 0))
+    _ = simulate(() => same_call.post_call(Server.opening.open_next(puzzle_id, 0, true)))
+    same_call.send(Server.opening.open_next(puzzle_id, 0, true))
     expect opened_texts(ann, puzzle_id) == ["A"]
   })
 }

@@ -258,16 +258,18 @@ pub fn press_keeps_secret(
   rewording: Rewording,
   puzzle_id: Text,
   shown_count: Int,
+  was_warned: Bool,
 ) -> ProofOnly<Bool> fails nothing {
   claim result
 
   if not is_by(user, tx) { return proof_only(true) }
   var other = reworded(db, user, rewording)
   proof same_ladder(db, other, user, puzzle_id)
-  before = outcome(() => opening.open_next(edit db, edit tx, puzzle_id, shown_count))
+  prove identical(db.next_hint(puzzle_id, user.id), other.next_hint(puzzle_id, user.id))
+  before = outcome(() => opening.open_next(edit db, edit tx, puzzle_id, shown_count, was_warned))
 
   // allow(lost-edit): this run is only there to be compared.
-  after = outcome(() => opening.open_next(edit other, edit tx, puzzle_id, shown_count))
+  after = outcome(() => opening.open_next(edit other, edit tx, puzzle_id, shown_count, was_warned))
   proof_only(
     identical(before, after)
       and (db.openings.has((rewording.hint_id, user.id)) or look_alike(db, other, user))

@@ -20,6 +20,10 @@ pub spec fn tally(db: State, hint_id: Str) -> Rung {
   }
 }
 
+pub spec fn is_compared(db: State, hint_id: Str) -> Bool {
+  tally(db, hint_id).gave_more + tally(db, hint_id).gave_less > 0
+}
+
 pub spec fn can_open(db: State, puzzle_id: Str, member_id: Str, hint_id: Str) -> Bool {
   is_on_ladder(db, puzzle_id, hint_id) and not db.openings.has((hint_id, member_id))
 }

@@ -51,7 +51,7 @@ def check():
     wording = {"title": "Stairs", "statement": "How many ways?", "heat": "mild", "answer_key": "89"}
     puzzle_id = leader.call("posting/post", typed=wording)
     hint_id = leader.call("hints/write", puzzle_id=puzzle_id, text="Start small.")
-    bo.call("opening/open_next", puzzle_id=puzzle_id, shown_count=0)
+    bo.call("opening/open_next", puzzle_id=puzzle_id, shown_count=0, was_warned=True)
 
     def flood(_):
         sender = Client(bo.cookies)

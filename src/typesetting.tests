@@ -27,3 +27,60 @@ test "a binomial's exponent is at its top, and doesn't read as a factor" with te
     expect middle(exponent) <= middle(top)
   })
 }
+
+// ## Any part inside any other
+
+// A way to put a part together with another letter.
+table Setting | before: Str  | after: Str {
+  rooted      | `\sqrt{`     | "+?}"
+  over        | `\frac{`     | "}\{?}"
+  under       | `\frac{?}{`  | "}"
+  chosen_from | `\binom{`    | "}\{?}"
+  chosen      | `\binom{?}{` | "}"
+  exponent    | "?^\{"       | "}"
+  subscript   | "?_\{"       | "}"
+  powered     | "\{"         | "}^?"
+  indexed     | "\{"         | "}_?"
+}
+
+fn Setting.around(self, part: Str, letter: Str) -> Text {
+  (@before + part + @after).replace("?", letter)
+}
+
+// A letter's box is a little taller than its line, so boxes may overlap by this many pixels.
+const slack = 1.5
+
+type Settings = List<Setting> where it.size <= 2
+
+// The part is made of x's, and the setting that's tested adds a y.
+test "each part of a formula is drawn where its meaning puts it" (inner: Settings) with test_tabs {
+  set_time_limit(5m)
+  var part = "x"
+  for setting in inner { part = setting.around(part, "x") }
+  play(() => {
+    tab = editor()
+    for setting in Setting.all {
+      tab.type("Puzzle", "${setting.around(part, "y")}$")
+      if tab.count(css(".as-typed")) == 0 { check_drawn(tab, setting) }
+    }
+  })
+}
+
+fn check_drawn(tab: BrowserTab, setting: Setting) {
+  xs = tab.bounding_boxes(css(".formula i", text: "x"))
+  y = tab.bounding_box(css(".formula i", text: "y"))
+  top = xs.map(x => x.y).min() else panic("every part has an x")
+  bottom = xs.map(x => x.y + x.height).max() else panic("every part has an x")
+  match setting {
+    :rooted => {
+      bars = tab.bounding_boxes(css(".radicand")).map(box => box.y)
+      expect top >= bars[0] and bars[1..].all(bar => bar >= bars[0] + 2.0)
+    }
+    :over | :chosen_from => expect bottom <= y.y + slack
+    :under | :chosen => expect top >= y.y + y.height - slack
+    :exponent => expect (top + bottom) / 2.0 < middle(y) - slack
+    :subscript => expect (top + bottom) / 2.0 > middle(y) + slack
+    :powered => expect xs.all(x => middle(y) <= middle(x) + slack)
+    :indexed => expect xs.all(x => middle(y) >= middle(x) - slack)
+  }
+}

@@ -50,18 +50,18 @@ fn Setting.around(self, part: Str, letter: Str) -> Text {
 // A letter's box is a little taller than its line, so boxes may overlap by this many pixels.
 const slack = 1.5
 
-type Settings = List<Setting> where it.size <= 2
-
-// The part is made of x's, and the setting that's tested adds a y.
-test "each part of a formula is drawn where its meaning puts it" (inner: Settings) with test_tabs {
-  set_time_limit(5m)
-  var part = "x"
-  for setting in inner { part = setting.around(part, "x") }
+// The part is x in up to two settings, and the setting that's tested adds a y.
+test "each part of a formula is drawn where its meaning puts it" with test_tabs {
+  set_time_limit(15m)
+  simple = [Text("x")] + Setting.all.map(setting => setting.around("x", "x"))
+  core = simple[each(0..simple.size)]
   play(() => {
     tab = editor()
-    for setting in Setting.all {
-      tab.type("Puzzle", "${setting.around(part, "y")}$")
-      if tab.count(css(".as-typed")) == 0 { check_drawn(tab, setting) }
+    for part in [copy core] + Setting.all.map(setting => setting.around(core, "x")) {
+      for setting in Setting.all {
+        tab.type("Puzzle", "${setting.around(part, "y")}$")
+        if tab.count(css(".as-typed")) == 0 { check_drawn(tab, setting) }
+      }
     }
   })
 }
@@ -80,7 +80,7 @@ fn check_drawn(tab: BrowserTab, setting: Setting) {
     :under | :chosen => expect top >= y.y + y.height - slack
     :exponent => expect (top + bottom) / 2.0 < middle(y) - slack
     :subscript => expect (top + bottom) / 2.0 > middle(y) + slack
-    :powered => expect xs.all(x => middle(y) <= middle(x) + slack)
-    :indexed => expect xs.all(x => middle(y) >= middle(x) - slack)
+    :powered => expect y.y <= top + slack
+    :indexed => expect y.y + y.height >= bottom - slack
   }
 }

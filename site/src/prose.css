@@ -12,8 +12,21 @@
 .displayed { display: block; margin-block: 0.5em; text-align: center }
 .operator { margin-inline: 0.22em }
 .operator.sign, :is(sub, sup, .scripts) .operator { margin-inline: 0.03em }
-sub, sup { font-size: 0.72em; line-height: 0 }
-.radicand { border-top: 1px solid }
+
+/* Each part has a box that holds all of it, so no bar or neighbor is drawn through another. */
+sub, sup { position: static; display: inline-block; font-size: 0.72em; line-height: 1.1 }
+sup { vertical-align: 0.55em }
+sub { vertical-align: -0.35em }
+
+.cornered { position: relative; display: inline-flex }
+.cornered > :first-child { line-height: 1.2 }
+.corners { display: flex; flex-direction: column; text-align: start }
+.corners > sub { margin-top: auto }
+
+.root { position: relative; display: inline-block; margin-top: 2px; padding-left: 0.6em; line-height: 1.2 }
+.root > svg { position: absolute; top: 0; left: 0; width: 0.6em; height: 100%; overflow: visible }
+.root path { fill: none; stroke: currentColor; vector-effect: non-scaling-stroke }
+.radicand { display: block; padding-inline: 0.1em; border-top: 1px solid }
 
 .scripts, .fraction, .binomial {
   position: relative;

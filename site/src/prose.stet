@@ -76,8 +76,20 @@ fn follows_term(nodes: [Node], at: Int) -> Bool {
   at > 0 and nodes[at - 1] is not :operator(_) and nodes[at - 1] != :symbol("(")
 }
 
+fn is_tall(node: Node) -> Bool { node is :fraction(_, _) | :binomial(_, _) | :root(_) }
+
+fn is_scripts(node: Node) -> Bool { node is :scripts(_, _) }
+
 view Nodes(nodes: [Node]) {
   for i, node in nodes key i {
+    // A tall node draws its own scripts, so that they can go at its corners.
+    if is_tall(node) and nodes.get(i + 1) is some(:scripts(_, _)) {
+      <Cornered base={nodes[i..=i]} rest={nodes[i + 1..]}/>
+      continue
+    }
+    if is_scripts(node) and nodes[..i].last_where(it => not is_scripts(it)) is some(base) {
+      if is_tall(base) { continue }
+    }
     match node {
       :letter(letter) => <i>{letter}</i>
       :symbol(symbol) => "{symbol}"
@@ -89,9 +101,35 @@ view Nodes(nodes: [Node]) {
       :scripts(below, above) => <Stack class="scripts" top={above} said="down to" bottom={below}/>
       :fraction(top, bottom) => <Stack class="fraction" top={top} said="over" bottom={bottom}/>
       :binomial(top, bottom) => <Stack class="binomial" top={top} said="choose" bottom={bottom}/>
-      :root(inside) => <span>"√" <span class="radicand"><Nodes nodes={inside}/></span></span>
+      :root(inside) => <Root inside={inside}/>
     }
   }
+}
+
+// Draws `base` with the scripts that `rest` begins with.
+view Cornered(base: [Node], rest: [Node]) {
+  <span class="cornered">
+    <span><Nodes nodes={base}/></span>
+    for i, node in rest[..rest.find_where(it => not is_scripts(it)) else rest.size] key i {
+      :scripts(below, above) = node else panic("these are all scripts")
+      <span class="corners">
+        if not above.is_empty() { <sup><Nodes nodes={above}/></sup> }
+        if not (above.is_empty() or below.is_empty()) { <span class="sr-only">" down to "</span> }
+        if not below.is_empty() { <sub><Nodes nodes={below}/></sub> }
+      </span>
+    }
+  </span>
+}
+
+// The sign is a drawing, since a character wouldn't stretch to the height of what's under the bar.
+view Root(inside: [Node]) {
+  <span class="root">
+    <svg viewBox="0 0 10 10" preserveAspectRatio="none" aria-hidden="true">
+      <path d="M0 6.5l2.5-1 3 4L10 0"/>
+    </svg>
+    <span class="sr-only">"√"</span>
+    <span class="radicand"><Nodes nodes={inside}/></span>
+  </span>
 }
 
 // A screen reader says `said` between the two parts.

@@ -38,3 +38,8 @@ test "very deep nesting is refused, and doesn't exhaust the stack" {
 }
 
 expect digits_in(parse(`\sqrt{`.repeat(6) + "7" + "}".repeat(6))) == 1
+
+test "a formula that would say something else is refused" {
+  misread = each("|*|*|", `\{0, 1, *\}`, "2^-(n+1)", `2^-\pi`, "x$ is the count of ")
+  expect parse(misread) fails CannotTypeset {}
+}

@@ -205,3 +205,55 @@ test "formulas are found just where they were put, and all else reads as it shou
   expect shown == parts.map(part => Text(part.shown)).join("") + shown_ending
   expect typeset == parts.flat_map(part => part.typeset)
 }
+
+// ## Characters whose meaning depends on their neighbors
+
+// Whether each piece of a formula can be a term's beginning, and whether it can be its end.
+table Neighbor | typed: Str    | begins: Bool | ends: Bool {
+  nothing      | ""            | false        | false
+  letter       | "n"           | true         | true
+  digit        | "2"           | true         | true
+  greek        | `\pi`         | true         | true
+  dots         | `\dots`       | true         | true
+  fraction     | `\frac{1}{2}` | true         | true
+  group        | `{n+1}`       | true         | true
+  bracketed    | "(n+1)"       | true         | true
+  size         | "|A|"         | true         | true
+  factorial    | "n!"          | true         | true
+  power        | `n^{2}`       | true         | true
+  opening      | "("           | true         | false
+  set_opening  | `\{`          | true         | false
+  floor        | `\lfloor`     | true         | false
+  closing      | ")"           | false        | true
+  set_closing  | `\}`          | false        | true
+  bar          | "|"           | false        | false
+  comma        | ","           | false        | false
+  colon        | ":"           | false        | false
+  slash        | "/"           | false        | false
+  equals       | "="           | false        | false
+  relation     | `\le`         | false        | false
+  thin_space   | `\,`          | false        | false
+  star         | "*"           | false        | false
+}
+
+fn is_typeset(source: Str) -> Bool { reading("$${source}$$").0 == "□" }
+
+test "a star is typeset just when it's between two terms" {
+  for before in Neighbor.all {
+    for after in Neighbor.all {
+      typed = "{before.typed} * {after.typed}"
+      expect (typed, is_typeset(typed)) == (typed, before.ends and after.begins)
+    }
+  }
+}
+
+test "a minus sign is never raised without the term that it begins" {
+  gap = each("", " ")
+  for after in Neighbor.all.filter(it => it.begins) {
+    expect not is_typeset("2^-{gap}{after.typed}")
+  }
+}
+
+test "a bare dollar sign is never typeset" {
+  for before in Neighbor.all { expect not is_typeset("n {before.typed} $ n") }
+}

@@ -33,7 +33,7 @@ If a formula has anything else, all of it is shown exactly as typed, with its do
 - any other command, such as `\choose`, `\overline`, `\!` or `\\`, or another form of one above, such as `\sqrt[3]{27}` or `\left.`
 - an unmatched brace, a missing argument, an empty formula, or very deep nesting, such as seven fractions inside each other
 - an argument that needs braces, as in `2^(n+1)`, `2^-1` or `\sqrt16`, or two scripts that would read as one, as in `{2^2}^3`
-- a character that would be misread: `~`, the star in `A^*`, or `!=` after a space
+- a character that would be misread: `~`, a star that isn't between two terms, as in `A^*` or `|*|*|`, a bare `$` between double ones, or `!=` after a space
 
 ## What's proved, and what's tested
 ### Proved

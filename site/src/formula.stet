@@ -16,7 +16,9 @@ pub type CannotTypeset {}
 const deepest = 12
 
 const opening_brackets: List<Text> = ["(", "[", "\{", "⌊", "⌈"]
-const delimiters: List<Text> = opening_brackets + [")", "]", "}", "⌋", "⌉", "|", "/"]
+const closing_brackets: List<Text> = [")", "]", "}", "⌋", "⌉"]
+const delimiters: List<Text> = opening_brackets + closing_brackets + ["|", "/"]
+const separators: List<Text> = [", ", ",", ";", ":", "/"]
 
 pub fn parse(source: Str) -> List<Node> {
   var reader = Reader { chars: source.chars.list() }, nodes = reader.sequence(0)
@@ -54,13 +56,44 @@ fn Reader.skip_spaces(edit self) { _ = @read_while(char => char.is_space()) }
 
 // Reads up to a closing brace or the end.
 fn Reader.sequence(edit self, depth: Int) -> List<Node> {
-  var nodes = List<Node>()
+  var nodes = List<Node>(), stars = List<Int>()
   loop {
     @skip_spaces()
-    if @peek() is none | some('}') { return nodes }
+    if @peek() is none | some('}') { break }
+    if @skip('*') {
+      stars.push(nodes.size)
+      nodes.push(:operator("·"))
+      continue
+    }
+
     more = @item(depth)
     if scripts_collide(nodes.last(), more.first()) { fail CannotTypeset {} }
     nodes += more
+  }
+
+  if not stars.all(at => is_between_terms(nodes, at)) { fail CannotTypeset {} }
+  nodes
+}
+
+// A bar may open or close a term, so this looks past it: |A|*|B| is a product, and |*|*| isn't.
+fn is_between_terms(nodes: [Node], at: Int) -> Bool {
+  before = nodes[..at].last_where(node => node is not :symbol("|" | " ")) else return false
+  after = nodes[at + 1..].first_where(node => node is not :symbol("|" | " ")) else return false
+  ends_term(before) and begins_term(after)
+}
+
+fn ends_term(node: Node) -> Bool {
+  match node {
+    :symbol(text) => not (opening_brackets.has(text) or separators.has(text))
+    else => node is not :operator(_)
+  }
+}
+
+fn begins_term(node: Node) -> Bool {
+  match node {
+    :symbol(text) => not (closing_brackets.has(text) or separators.has(text))
+    :operator(sign) => sign is "−" | "±"
+    else => node is not :scripts(_, _)
   }
 }
 
@@ -94,28 +127,25 @@ fn Reader.item(edit self, depth: Int) -> List<Node> {
   }
 }
 
-// A tilde is TeX's space, "n != 6" has no factorial, and a star only multiplies between two terms.
+// A tilde is TeX's space, "n != 6" has no factorial, and a bare dollar sign was meant as a fence.
+// A star that `sequence` hasn't taken is an argument, as in A^*, and so is no product.
 fn Reader.is_at_misleading_character(self) -> Bool {
-  before = @chars[..@at]
   match @chars[@at..] {
-    ['~', ..] => true
-    ['!', '=', ..] => before.last() == ' '
-    ['*', ..] => {
-      previous = before.last_where(char => not char.is_space())
-      following = @chars[@at + 1..].first_where(char => not char.is_space())
-      previous is none | some('^' | '_' | '{' | '*') or following is none | some('}' | ')')
-    }
+    ['~' | '$' | '*', ..] => true
+    ['!', '=', ..] => @chars[..@at].last() == ' '
     else => false
   }
 }
 
-// Whether an argument without braces has ended too soon, as in \sqrt16, 2^1.5 or 2^-n.
+// Whether an argument without braces has ended too soon, as in \sqrt16 or 2^1.5.
 fn Reader.is_inside_number(self) -> Bool {
-  match @chars[@at - 1..] {
-    ['0'..='9', '0'..='9', ..] | ['0'..='9', '.', '0'..='9', ..] => true
-    ['-', '0'..='9' | 'a'..='z' | 'A'..='Z', ..] => true
-    else => false
-  }
+  @chars[@at - 1..] is ['0'..='9', '0'..='9', ..] | ['0'..='9', '.', '0'..='9', ..]
+}
+
+// Whether what's next could be the rest of a term, as the n is in 2^-n.
+fn Reader.is_before_term(self) -> Bool {
+  following = @chars[@at..].first_where(char => not char.is_space()) else return false
+  following is not '}' | ')' | ']' | ',' | '+' | '-' | '=' | '<' | '>' | '_' | '^'
 }
 
 // Reads what a command or a script applies to. Without braces that's just one item, so a bracket
@@ -126,6 +156,7 @@ fn Reader.argument(edit self, depth: Int) -> List<Node> {
   match @item(depth) {
     [:scripts(_, _)] => fail CannotTypeset {}
     [:symbol(text)] if opening_brackets.has(text) => fail CannotTypeset {}
+    [:operator("−")] if @is_before_term() => fail CannotTypeset {}
     nodes => nodes
   }
 }
@@ -199,7 +230,6 @@ table character(char: Char) -> Node {
   'a'..='z' or 'A'..='Z'   => :letter("{char}")
   '+' or '=' or '<' or '>' => :operator("{char}")
   '-'                      => :operator("−")
-  '*'                      => :operator("·")
   ','                      => :symbol(", ")
   else                     => :symbol("{char}")
 }

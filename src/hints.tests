@@ -1,5 +1,5 @@
 import test_tabs { css }
-import server/scenarios { TestClient, kill, move_clock, power_loss, start }
+import server/scenarios { TestClient, kill, move_clock, power_loss, start, wait }
 import ./account { joined, signed_in }
 import ./main { play }
 import ./marking { mark_newest, solve }
@@ -106,6 +106,16 @@ test "a leader who is made a member again loses the ladder, and their hint stays
     expect lea.send(Server.hints.all(id)) is none
     expect written(lea, id, "More.") fails e and e.kind is :forbidden
     expect ladder_texts(admin, id) == ["Start small."]
+  })
+}
+
+test "a member who is made a leader as they watch is shown the ladder" with test_tabs {
+  play(() => {
+    (admin, (lea, lea_id)) = (signed_in("admin"), invited("lea"))
+    tab = lea.open_tab("/puzzles/{posted(admin)}")
+    admin.send(Server.people.set_role(lea_id, :leader))
+    wait(20s)
+    expect tab.texts(css("[aria-selected=true]")) == ["Hint ladder"] and tab.is_visible("Add hint")
   })
 }
 

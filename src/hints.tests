@@ -119,6 +119,26 @@ test "a member who is made a leader as they watch is shown the ladder" with test
   })
 }
 
+test "one tab is selected whenever there are any, however a member's role changes" with test_tabs {
+  play(() => {
+    (admin, (lea, lea_id)) = (signed_in("admin"), invited("lea"))
+    id = posted(admin)
+    if each(false, true) { hand_in(lea, id) }
+    if each(false, true) and admin.send(Server.marking.waiting_count()) > 0 {
+      mark_newest(admin, :correct)
+    }
+
+    tab = lea.open_tab("/puzzles/{id}")
+    for role in [Role.leader, Role.member, Role.leader] {
+      admin.send(Server.people.set_role(lea_id, role))
+      wait(20s)
+      tabs = tab.texts(css("[role=tab]"))
+      expect tab.count(css("[aria-selected=true]")) == min(tabs.size, 1)
+      if tabs.last() is some(last) { tab.click(last) }
+    }
+  })
+}
+
 test "a hint's formulas read as typed on every screen, if they can't be typeset" with test_tabs {
   play(() => {
     (leader, bo) = (signed_in("admin"), joined("bo"))

@@ -36,7 +36,10 @@ view PuzzleScreen(id: Text) at "/puzzles/{id}" in CircleLayout {
   })
 
   // Someone whose solution is marked correct as they watch stays with it, to read the comment.
-  var part = if @ladder is none { Part.own_work } else { Part.ladder }
+  var chosen = if @ladder is none { Part.own_work } else { Part.ladder }
+
+  // A change of role can take the chosen tab away.
+  live part = if @parts.has(@chosen) { @chosen } else { Part.ladder }
 
   <title>{@puzzle.title}</title>
   <header>
@@ -52,7 +55,7 @@ view PuzzleScreen(id: Text) at "/puzzles/{id}" in CircleLayout {
       aria-label="Parts"
       items={@parts}
       selected={@part}
-      on.select={@part = value}
+      on.select={@chosen = value}
     >
       view label(item) { "{item.label}" }
     </tabs.Tabs>

@@ -43,6 +43,8 @@ export mutation judge(
       and db.judgments.differs_only_at((old db).judgments, key)
   }
 
+  claim identical(db, State { ..old db, judgments: db.judgments })
+
   access.check_solver(db, tx, puzzle_id)
   judgment = Judgment { gave_more: gave_more.value.id, gave_less: gave_less.value.id }
   if judgment.gave_more == judgment.gave_less { fail calls.invalid("Choose two different hints.") }
@@ -69,6 +71,16 @@ fn check_comparable(db: State, user: User, puzzle_id: Str, seen: Seen<Quote>) {
 }
 
 export mutation take_back(edit db: State, edit tx: Tx, puzzle_id: Text, choice: Choice) {
+  // Just this judge's say on this pair goes, even if a hint of it has been withdrawn.
+  claim succeeds == access.is_solver(old db, old tx, puzzle_id)
+  claim if succeeds {
+    (a, b) = (choice.gave_more, choice.gave_less)
+    key = (puzzle_id, (old tx).user_id, min(a, b), max(a, b))
+    not db.judgments.has(key) and db.judgments.differs_only_at((old db).judgments, key)
+  }
+
+  claim identical(db, State { ..old db, judgments: db.judgments })
+
   access.check_solver(db, tx, puzzle_id)
   judgment = Judgment { gave_more: choice.gave_more, gave_less: choice.gave_less }
   db.judgments.remove(keys.judgment_key(puzzle_id, tx.user_id, judgment))

@@ -112,6 +112,15 @@ export mutation write(edit db: State, edit tx: Tx, puzzle_id: Text, text: HintTe
     is_on_ladder(db, puzzle_id, result) and access.holds(db.hints.row(result)?.text, old text)
   }
 
+  // It's the writer's, and it takes no other hint's place.
+  claim if succeeds {
+    db.hints.row(result)?.author_id == (old tx).user_id
+      and not (old db).hints.has(result)
+      and db.hints.differs_only_at((old db).hints, result)
+  }
+
+  claim identical(db, State { ..old db, hints: db.hints })
+
   access.check_solver(db, tx, puzzle_id)
   id = id_after(db.hint_ids(puzzle_id), tx.new_id())
   db.hints.insert(id, Hint { puzzle_id, author_id: tx.user_id, text: Private(tx.user_id, text) })
@@ -148,6 +157,7 @@ export mutation reword(
 // Takes a hint off the ladder. It isn't deleted, since those who have opened it keep it.
 export mutation withdraw(user: User, edit db: State, edit tx: Tx, seen: Seen<Quote>) {
   claim if succeeds { db.hints.row(seen.value.id)?.is_withdrawn == true }
+  claim if succeeds { db.hints.differs_only_at((old db).hints, seen.value.id) }
   claim identical(db, State { ..old db, hints: db.hints })
 
   id = seen.value.id

@@ -55,7 +55,9 @@ view Opener(puzzle_id: Text, climb: Climb) {
     } else {
       <button
         class="primary"
-        on.click={await Server.opening.open_next(puzzle_id, climb.opened.size, climb.is_next_uncompared)}
+        on.click={
+          await Server.opening.open_next(puzzle_id, climb.opened.size, climb.is_next_uncompared)
+        }
       >
         <Icon name={icons.feather}/>
         if climb.opened.is_empty() {

@@ -1,7 +1,10 @@
 # Notes
 
 ## Open questions
-There are none.
+Each line says what the app does for now, and what it could do instead.
+- **Should a solver's judgments of their own withdrawn hints count?** They do, as you decided for any withdrawn hint. So one solver can write decoys, judge each as giving away more than their own hint, and withdraw them. In a trial, 19 decoys made "It's 89." the gentlest hint against three other judges, and left nothing on the ladder but its count. The alternative is to drop such judgments when the hint is withdrawn.
+- **Should there be a limit on messages or hints?** There's none. Anyone who joins can send about 800 MB of messages a day, which stay in memory and can't be deleted, until the server refuses all new writing. A conversation is loaded whole, so one with some 19,000 of the longest messages no longer opens. A solver can add any number of hints, which a leader withdraws one by one. The alternative is a daily limit for each member, and a way for leaders to clear a disabled member's writing.
+- **May two members have the same name?** They may, and members see only names. So a stranger who joins as "Admin" or as a classmate looks just like them in a private conversation. The alternative is to refuse a name that's taken, or to show who is a leader.
 
 ## Rules that always hold
 ### Who sees what
@@ -54,6 +57,7 @@ There are none.
 - Leaders see how many hints each member has opened. Solvers see how many members have opened each hint, and aren't told who.
 - The screen for comparing shows no authors or shares. A skipped pair counts for neither hint, and comes back on your next visit. You can take a judgment back, even once one of its hints has been withdrawn.
 - Whoever opened a withdrawn hint is told that it was withdrawn, and can still ask about it.
+- A hint's author is told to answer gently until the asker has had a solution marked correct, even if the asker has become a leader.
 - The asker speaks first in a conversation, and messages can't be edited or deleted. A message to someone whose account is disabled is refused, but their hints and judgments stay.
 - News of a mark or a message shows in the app. No mail is sent about either.
 - As in TeX, a backslash takes the next character with it, so the dollar sign in `\\$` does open or close a formula.

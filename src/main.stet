@@ -18,8 +18,9 @@ import ./privacy  // so that its claims are proved
 import ./routes
 import ./state { database }
 
-// Only these functions can look inside what's private, and each has a claim about whom it does that
-// for. This doesn't cover a copy of what they return.
+// Only these functions can look inside what's private. The first needs a leader, and the others
+// have claims about whom they read for. This doesn't cover a copy of what they return, or a guess
+// that's tested with `==`.
 claim never uses private_rows.read_as except [
   access.answer_key,
   access.solution_part,

@@ -3,7 +3,7 @@
 ## Open questions
 Each line says what the app does for now, and what it could do instead.
 - **Should a solver's judgments of their own withdrawn hints count?** They do, as you decided for any withdrawn hint. So one solver can write decoys, judge each as giving away more than their own hint, and withdraw them. In a trial, 19 decoys made "It's 89." the gentlest hint against three other judges, and left nothing on the ladder but its count. The alternative is to drop such judgments when the hint is withdrawn.
-- **Should there be a limit on messages or hints?** There's none. Anyone who joins can send about 800 MB of messages a day, which stay in memory and can't be deleted, until the server refuses all new writing. A conversation is loaded whole, so one with some 19,000 of the longest messages no longer opens. A solver can add any number of hints, which a leader withdraws one by one. The alternative is a daily limit for each member, and a way for leaders to clear a disabled member's writing.
+- **Should there be a limit on messages or hints?** There's none. In a trial, one member sent 77 MB of messages in two seconds. They stay in memory and can't be deleted, so anyone who joins can fill the server until it refuses all new writing. A conversation is loaded whole, so one with some 19,000 of the longest messages no longer opens. A solver can add any number of hints, which a leader withdraws one by one. The alternative is a daily limit for each member, and a way for leaders to clear a disabled member's writing.
 - **May two members have the same name?** They may, and members see only names. So a stranger who joins as "Admin" or as a classmate looks just like them in a private conversation. The alternative is to refuse a name that's taken, or to show who is a leader.
 
 ## Rules that always hold

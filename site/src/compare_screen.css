@@ -10,13 +10,14 @@ progress { width: 8rem }
 
 .choices li {
   display: grid;
-  grid-template-columns: minmax(0, 1fr) minmax(0, 1fr) auto;
+  grid-template-columns: minmax(0, 1fr) minmax(0, 1fr) 11rem;
   gap: 0.5rem 1.5rem;
   padding-block: 0.75rem;
   border-top: 1px solid var(--border);
 }
 
 .choices li:first-child { border-top: 0 }
+.choices .row { justify-content: end }
 
 @media (width < 40rem) {
   .duel, .choices li { grid-template-columns: minmax(0, 1fr); gap: 0.5rem }

@@ -2,9 +2,7 @@
 
 ## Open questions
 Each line says what the app does for now, and what it could do instead.
-- **Should a solver's judgments of their own withdrawn hints count?** They do, as you decided for any withdrawn hint. So one solver can write decoys, judge each as giving away more than their own hint, and withdraw them. In a trial, 19 decoys made "It's 89." the gentlest hint against three other judges, and left nothing on the ladder but its count. The alternative is to drop such judgments when the hint is withdrawn.
-- **Should there be a limit on messages or hints?** There's none. In a trial, one member sent 77 MB of messages in two seconds. They stay in memory and can't be deleted, so anyone who joins can fill the server until it refuses all new writing. A conversation is loaded whole, so one with some 19,000 of the longest messages no longer opens. A solver can add any number of hints, which a leader withdraws one by one. The alternative is a daily limit for each member, and a way for leaders to clear a disabled member's writing.
-- **May two members have the same name?** They may, and members see only names. So a stranger who joins as "Admin" or as a classmate looks just like them in a private conversation. The alternative is to refuse a name that's taken, or to show who is a leader.
+- **Should one person's several accounts share the limits?** They don't, since the app can't tell that two email addresses are one person's. So someone with many addresses can send 200 messages a day from each, until a leader disables them. The alternative is to go by invitation only, which share/joining.stet allows.
 
 ## Rules that always hold
 ### Who sees what
@@ -29,8 +27,17 @@ Each line says what the app does for now, and what it could do instead.
 - The button opens the gentlest hint that you haven't opened, and only that one.
 - Only its author rewords a hint, and only while nobody has opened or compared it.
 - Withdrawing a hint is final.
+- When a hint is withdrawn, its author's own judgments of it go, as if they'd been taken back, and no others do. So a withdrawn hint that only its author judged leaves no trace in any other hint's counts.
 - A hint that you've opened stays yours, in the same words, however the ladder changes and even if it's withdrawn.
 - You can only ask about a hint that you've opened, and only its author can answer.
+
+### Limits
+- Nobody gets past a limit on messages or hints, not even a leader, and nobody who is within the limits is refused because of them. README.md gives them.
+- A refused message or hint saves nothing and doesn't count. Its writer is told which limit they met, and keeps what they typed.
+- Saved data that's already over a limit still opens, and no message or hint is ever deleted.
+
+### Names
+- Whoever is now a leader or an admin is marked "Leader", and nobody else is, whatever name they type. The mark is at the head of a conversation, in the list of conversations, and beside a hint's author, on the ladder and on an opened hint.
 
 ### Formulas
 - A formula is either typeset with the meaning that its writer gave it, or shown exactly as typed. README.md lists what's typeset.
@@ -45,7 +52,8 @@ Each line says what the app does for now, and what it could do instead.
 - A hint with one comparison ranks beside one with twenty, by its share alone. So one judgment can put a new hint first. Solvers are offered the least compared hints first, to settle that quickly.
 - Anyone who confirms an email address can join the circle, and leaders can disable them.
 - The screens are in English. Members write in any language.
-- If a hint is wrong, its author or a leader can withdraw it. The comparisons that it was in still count for the other hint.
+- If a hint is wrong, its author or a leader can withdraw it. Everyone's judgments of it but its author's still count for the other hint, and the question that confirms a withdrawal says so. A hint that was withdrawn before that rule keeps its author's judgments too.
+- Two people may share a name, since classmates do.
 
 ### The rest
 - You can revise a solution until it's marked. After "Not yet" you can send another, as often as you like.
@@ -59,6 +67,8 @@ Each line says what the app does for now, and what it could do instead.
 - Whoever opened a withdrawn hint is told that it was withdrawn, and can still ask about it.
 - A hint's author is told to answer gently until the asker has had a solution marked correct, even if the asker has become a leader.
 - The asker speaks first in a conversation, and messages can't be edited or deleted. A message to someone whose account is disabled is refused, but their hints and judgments stay.
+- If the server's clock has been set back, a message that's dated less than 24 hours ahead counts toward its sender's 200. One that's dated further ahead doesn't yet, so a clock that was far too fast silences nobody.
+- A leader whose account is disabled is still marked "Leader", until they're made a member.
 - News of a mark or a message shows in the app. No mail is sent about either.
 - As in TeX, a backslash takes the next character with it, so the dollar sign in `\\$` does open or close a formula.
 - A formula that's shown as typed keeps the backslash of any `\$` in it, and stays in its line even between double dollar signs.

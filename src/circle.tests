@@ -8,7 +8,7 @@ import ./comparing { Choice }
 import ./hints { Quote, written }
 import ./main { play }
 import ./marking { Reading }
-import ./model { Model, Person, Step }
+import ./model { Model, Person, Slot, Step }
 import ./opening
 import ./posting { posted }
 import ./puzzles
@@ -116,6 +116,11 @@ fn Twins.check_screens(self) {
 fn Twins.check_ladder(self, who: Person) {
   listed = @client(who).send(Server.hints.all(@puzzle_id))
   expect (listed is not none) == @model.has_solved(who)
+  choices = @client(who).send(Server.comparing.mine(@puzzle_id))
+  says = @model.says.filter(it => it.judge == who)
+  expect choices.map(it => (it.gave_more, it.gave_less)).sorted()
+    == says.map(it => (@hint_ids[it.gave_more], @hint_ids[it.gave_less])).sorted()
+
   ladder = listed else return
   expect ladder.map(it => it.quote) == @model.ladder().map(slot => @quote(slot, @model))
   expect ladder.map(it => (it.gave_more, it.comparisons, it.openings)) == @model.ladder().map(
@@ -215,6 +220,22 @@ test "a press from a screen that's behind agrees with it too, whatever has chang
     }
 
     twins.take_step(:press(:bo), seen)
+    twins.check_screens()
+  })
+}
+
+// Ann wrote hints 0 and 2, and Lea wrote hint 1.
+test "a withdrawal agrees with it too, whoever wrote, judged and withdraws the hint" {
+  set_time_limit(2m)
+  play(() => {
+    var twins = Twins()
+    for judge in [Person.ann, Person.lea] {
+      for (more, less) in [(0, 1), (1, 2), (2, 0)] {
+        twins.take_step(:judge(judge, Slot(more), Slot(less)), copy twins.model)
+      }
+    }
+
+    twins.take_step(:withdraw(each(Person.ann, Person.lea), each(0, 1, 2)), copy twins.model)
     twins.check_screens()
   })
 }

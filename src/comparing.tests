@@ -6,6 +6,8 @@ import ./account { joined, signed_in }
 import ./hints { ladder_texts, written }
 import ./main { play }
 import ./marking { solve }
+import ./opening { open_one, opened_texts }
+import ./people { invited }
 import ./posting { posted }
 
 with scenarios
@@ -112,12 +114,113 @@ test "a judgment only ever counts for the words that were judged" {
   })
 }
 
-test "a withdrawn hint's comparisons still count for the other hint" {
+test "other people's judgments of a withdrawn hint still count for the other hint" {
   play(() => {
-    Circle { leader, puzzle_id, a, c, .. } = Circle()
-    judged(leader, puzzle_id, a, c)
+    circle = Circle()
+    Circle { leader, puzzle_id, a, c, .. } = circle
+    judged(circle.solver("ann"), puzzle_id, a, c)
     leader.send(Server.hints.withdraw(Seen.of(a)))
     expect ladder_texts(leader, puzzle_id) == ["C", "B"]
+  })
+}
+
+// ## Decoys
+
+fn shares(solver: TestClient, puzzle_id: Str) -> List<Text> {
+  ladder = solver.send(Server.hints.all(puzzle_id)) else panic("they haven't solved it")
+  ladder.map(hint => "{hint.quote.text} {hint.gave_more}/{hint.comparisons}")
+}
+
+// A puzzle with no hints, which Ann, Bo and Cy have solved.
+data Solvers {
+  leader: TestClient,
+  puzzle_id: Text,
+  ann: TestClient,
+  bo: TestClient,
+  cy: TestClient,
+}
+
+fn Solvers.new() -> Solvers {
+  (leader, ann, bo, cy) = (signed_in("admin"), joined("ann"), joined("bo"), joined("cy"))
+  puzzle_id = posted(leader)
+  for member in [copy ann, copy bo, copy cy] { solve(member, leader, puzzle_id) }
+  Solvers { leader, puzzle_id, ann, bo, cy }
+}
+
+// Bo puts his spoiler first, against two other judges. Returns it, and then his two decoys.
+fn Solvers.plant_decoys(self) -> (Quote, Quote, Quote) {
+  Solvers { puzzle_id, ann, bo, cy, .. } = self
+  (a, s) = (written(ann, puzzle_id, "A"), written(bo, puzzle_id, "S"))
+  judged(ann, puzzle_id, s, a)
+  judged(cy, puzzle_id, s, a)
+  judged(bo, puzzle_id, a, s)
+  (d1, d2) = (written(bo, puzzle_id, "D1"), written(bo, puzzle_id, "D2"))
+  for decoy in [copy d1, copy d2] {
+    judged(bo, puzzle_id, decoy, s)
+    judged(bo, puzzle_id, a, decoy)
+  }
+
+  expect shares(ann, puzzle_id) == ["S 2/5", "D1 1/2", "D2 1/2", "A 3/5"]
+  (s, d1, d2)
+}
+
+test "decoys stop counting when their author or a leader withdraws them" with test_tabs {
+  play(() => {
+    solvers = Solvers()
+    (Solvers { leader, puzzle_id, ann, bo, .. }, (_, _, d2)) = (solvers, solvers.plant_decoys())
+    tab = bo.open_tab("/puzzles/{puzzle_id}")
+    tab.click("Withdraw hint 2")
+    expect tab.has_text(css("dialog"), "Its author's own judgments of it stop counting")
+    tab.click("Withdraw")
+    leader.send(Server.hints.withdraw(Seen.of(d2)))
+    expect shares(ann, puzzle_id) == ["A 1/3", "S 2/3"]
+
+    di = joined("di")
+    open_one(di, puzzle_id)
+    expect opened_texts(di, puzzle_id) == ["A"]
+    tab.visit("/puzzles/{puzzle_id}/compare")
+    expect tab.count(css(".choices li")) == 1 and tab.texts(css(".choices .prose")) == ["A", "S"]
+  })
+}
+
+test "another solver's judgment of a decoy counts until they take it back" {
+  play(() => {
+    solvers = Solvers()
+    (Solvers { leader, puzzle_id, bo, cy, .. }, (s, d1, d2)) = (solvers, solvers.plant_decoys())
+    judged(cy, puzzle_id, d1, s)
+    bo.send(Server.hints.withdraw(Seen.of(d1)))
+    leader.send(Server.hints.withdraw(Seen.of(d2)))
+    expect shares(cy, puzzle_id) == ["A 1/3", "S 2/4"]
+    cy.send(Server.comparing.take_back(puzzle_id, Choice { gave_more: d1.id, gave_less: s.id }))
+    expect shares(cy, puzzle_id) == ["A 1/3", "S 2/3"]
+  })
+}
+
+test "a withdrawal can leave a hint uncompared, and whoever opened it keeps its words"
+    with test_tabs {
+  play(() => {
+    (Solvers { puzzle_id, ann, bo, .. }, di) = (Solvers(), joined("di"))
+    (a, b) = (written(ann, puzzle_id, "A"), written(bo, puzzle_id, "B"))
+    judged(bo, puzzle_id, b, a)
+    open_one(di, puzzle_id)
+    bo.send(Server.hints.withdraw(Seen.of(b)))
+    expect ann.open_tab("/puzzles/{puzzle_id}").texts(css(".share")) == ["Not compared yet"]
+    eds = joined("ed").open_tab("/puzzles/{puzzle_id}")
+    expect eds.has_text(css(".opener"), "may give away a lot")
+    expect opened_texts(di, puzzle_id) == ["A"]
+    expect ann.send(Server.hints.reword(a.id, Edit.of("A", "Z"))) fails e
+      and e.message.contains("can't be reworded")
+  })
+}
+
+test "an author's judgments go with their hint even if they no longer count as a solver" {
+  play(() => {
+    (Circle { leader, puzzle_id, a, .. }, (lea, lea_id)) = (Circle(), invited("lea", :leader))
+    decoy = written(lea, puzzle_id, "D")
+    judged(lea, puzzle_id, decoy, a)
+    leader.send(Server.people.set_role(lea_id, :member))
+    each(lea, leader).send(Server.hints.withdraw(Seen.of(decoy)))
+    expect shares(leader, puzzle_id) == ["A 0/0", "B 0/0", "C 0/0"]
   })
 }
 
@@ -166,11 +269,12 @@ test "a solver swaps a judgment, and then takes it back" with test_tabs {
 
 test "a judgment can be taken back after one of its hints is withdrawn" with test_tabs {
   play(() => {
-    Circle { leader, puzzle_id, b, c, .. } = Circle()
-    judged(leader, puzzle_id, b, c)
+    circle = Circle()
+    (Circle { leader, puzzle_id, b, c, .. }, ann) = (circle, circle.solver("ann"))
+    judged(ann, puzzle_id, b, c)
     leader.send(Server.hints.withdraw(Seen.of(b)))
     expect ladder_texts(leader, puzzle_id) == ["C", "A"]
-    tab = leader.open_tab("/puzzles/{puzzle_id}/compare")
+    tab = ann.open_tab("/puzzles/{puzzle_id}/compare")
     expect tab.is_visible("Take back") and not tab.is_visible("Swap")
     expect tab.texts(css(".choices .prose")) == ["C"] and tab.is_visible("A withdrawn hint")
     tab.click("Take back")
@@ -182,13 +286,13 @@ test "whatever has been withdrawn, a judge can find and take back every say that
     with test_tabs {
   play(() => {
     circle = Circle()
-    Circle { leader, puzzle_id, a, b, c } = circle
-    for (more, less) in [(a, b), (b, c), (c, a)] { judged(leader, puzzle_id, more, less) }
+    (Circle { leader, puzzle_id, a, b, c }, ann) = (circle, circle.solver("ann"))
+    for (more, less) in [(a, b), (b, c), (c, a)] { judged(ann, puzzle_id, more, less) }
     for hint in [a, b, c] {
       if each(false, true) { leader.send(Server.hints.withdraw(Seen.of(hint))) }
     }
 
-    tab = leader.open_tab("/puzzles/{puzzle_id}")
+    tab = ann.open_tab("/puzzles/{puzzle_id}")
     if circle.tallies().is_empty() { return }
     tab.click(css(".invitation a"))
     while circle.tallies().any(((_, comparisons)) => comparisons > 0) {

@@ -154,11 +154,12 @@ export mutation reword(
   text
 }
 
-// Takes a hint off the ladder. It isn't deleted, since those who have opened it keep it.
+// Takes a hint off the ladder. It isn't deleted, since those who have opened it keep it. Its
+// author's judgments of it go, or a solver could move another hint with decoys.
 export mutation withdraw(user: User, edit db: State, edit tx: Tx, seen: Seen<Quote>) {
   claim if succeeds { db.hints.row(seen.value.id)?.is_withdrawn == true }
   claim if succeeds { db.hints.differs_only_at((old db).hints, seen.value.id) }
-  claim identical(db, State { ..old db, hints: db.hints })
+  claim identical(db, State { ..old db, hints: db.hints, judgments: db.judgments })
 
   id = seen.value.id
   var hint = access.hint(db, id)
@@ -167,6 +168,8 @@ export mutation withdraw(user: User, edit db: State, edit tx: Tx, seen: Seen<Quo
   }
 
   seen.check_unchanged(quote(db, user, id))
+  if hint.is_withdrawn { return }
+  for key in db.own_judgments(id, hint.author_id) { db.judgments.remove(key) }
   hint.is_withdrawn = true
   db.hints.put(id, hint)
 }

@@ -104,6 +104,7 @@ pub fn Model.apply(edit self, step: Step, seen: Model) -> Bool {
       }
 
       @hints[slot].is_withdrawn = true
+      for other in 0..@hints.size { @forget(copy @hints[slot].author, slot, other) }
     }
     :judge(who, gave_more, gave_less) => {
       if not @has_solved(who) or gave_more == gave_less { return false }

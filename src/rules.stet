@@ -154,11 +154,28 @@ pub fn Change.withdrawals_are_final(self) -> Bool {
 
 // ## Judgments
 
-pub fn Change.judgments_are_by_solvers(self) -> Bool {
-  @after.judgments.all_changes(@before.judgments, (key, _, _) => {
-    (puzzle_id, judge_id, _, _) = key
-    judge_id == @user_id and @is_by_solver(puzzle_id)
+pub fn Change.decoys_leave_no_trace(self) -> Bool {
+  @after.hints.all_changes(@before.hints, (id, _, later) => {
+    hint = later else return true
+    not hint.is_withdrawn or @after.own_judgments(id, hint.author_id).is_empty()
   })
+}
+
+// A judgment also goes when its judge's own hint in it is withdrawn, whoever does that.
+pub fn Change.judgments_are_by_solvers(self) -> Bool {
+  @after.judgments.all_changes(@before.judgments, (key, earlier, later) => {
+    (puzzle_id, judge_id, _, _) = key
+    if judge_id == @user_id and @is_by_solver(puzzle_id) { return true }
+    (some(was), none) = (earlier, later) else return false
+    @withdraws(was.gave_more, judge_id) or @withdraws(was.gave_less, judge_id)
+  })
+}
+
+fn Change.withdraws(self, hint_id: Str, author_id: Str) -> Bool {
+  was = @before.hints.get(hint_id) else return false
+  was.author_id == author_id
+    and not was.is_withdrawn
+    and @after.hints.get(hint_id)?.is_withdrawn == true
 }
 
 // A judgment is about the two hints in its key, which are that puzzle's and are in order.

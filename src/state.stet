@@ -93,6 +93,13 @@ pub fn State.rung(self, hint_id: Str) -> Rung {
   }
 }
 
+// The keys of one judge's judgments of the pairs that a hint is in.
+pub fn State.own_judgments(self, hint_id: Str, judge_id: Str) -> List<JudgmentKey> {
+  gave_more = @judgments.all_with_key(it => it.gave_more, hint_id).keys()
+  gave_less = @judgments.all_with_key(it => it.gave_less, hint_id).keys()
+  (gave_more + gave_less).filter(key => key.1 == judge_id)
+}
+
 // The ids of a puzzle's hints, even those that have been withdrawn.
 pub fn State.hint_ids(self, puzzle_id: Str) -> List<Text> {
   claim identical(result, saved_ladder.ids_of(self, puzzle_id))
@@ -210,6 +217,9 @@ pub State is saved_state.Stored {
 
     withdrawing = tx.keeps_rule("a withdrawn hint never changes", change.withdrawals_are_final())
     proved require withdrawing
+
+    decoys = tx.keeps_rule("a withdrawal drops its author's says", change.decoys_leave_no_trace())
+    proved require decoys
 
     judging =
       tx.keeps_rule("only solvers judge, each for themselves", change.judgments_are_by_solvers())

@@ -247,6 +247,35 @@ test "only solvers judge, each for themselves" {
   expect breaks(rule, "lea", leader, db => db.judgments.remove(("stairs", "cy", "a", "b")))
 }
 
+fn withdraw(edit db: State, hint_id: Str) {
+  db.hints.put(hint_id, Hint { ..hint_by("cy"), is_withdrawn: true })
+}
+
+test "a withdrawal drops its author's says" {
+  (hint_id, (user_id, role)) = (each("a", "b"), each(("cy", 0), ("lea", leader)))
+  expect breaks(
+    "a withdrawal drops its author's says",
+    user_id,
+    role,
+    db => withdraw(edit db, hint_id),
+  )
+  expect is_allowed(user_id, role, db => {
+    withdraw(edit db, hint_id)
+    db.judgments.remove(("stairs", "cy", "a", "b"))
+  })
+}
+
+test "a withdrawal drops nobody else's say, nor its author's on another pair" {
+  var sample = sample_state()
+  sample.judgments.insert(("stairs", "di", "a", "c"), Judgment { gave_more: "a", gave_less: "c" })
+  broken = broken_rule(sample, "lea", leader, db => {
+    withdraw(edit db, "c")
+    db.judgments.remove(each(("stairs", "di", "a", "c"), ("stairs", "cy", "a", "b")))
+  })
+
+  expect broken == "only solvers judge, each for themselves"
+}
+
 test "a judge has one say on each pair" {
   rule = "a judge has one say on each pair"
   key = each(("stairs", "lea", "b", "a"), ("stairs", "lea", "a", "c"), ("beads", "lea", "a", "b"))

@@ -37,7 +37,7 @@ view RungRow(hint: ShownHint) {
   fn withdraw() {
     is_sure = await dialog.confirm(
       "Withdraw this hint?",
-      detail: "It leaves the ladder for good, but whoever has opened it keeps it.",
+      detail: "It leaves the ladder for good, but whoever has opened it keeps it. Its author's own judgments of it stop counting, and everyone else's still count.",
       accept: "Withdraw",
       is_destructive: true,
     )

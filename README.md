@@ -10,6 +10,10 @@ Anyone can join with a code that's mailed to them, which `stet run` prints. To g
 
 [NOTES.md](NOTES.md) has the rules, and what the owner has decided. In src/, start with rows.stet for the data, rules.stet for how it may change, access.stet for who may see it, and ladder.stet and saved_ladder.stet for the order. The screens are in site/src/.
 
+## Limits
+These hold for everyone, leaders too, and are set in share/limits.stet.
+- A person writes at most 20 hints for one puzzle, counting withdrawn ones. Rewording isn't writing another.
+
 ## Formulas
 A formula goes between dollar signs, or between double ones for a line of its own. That works in puzzles, answer keys, solutions, comments, hints and messages, but not in titles. `\$` is a plain dollar sign, and so is one that's never closed. Write prices with `\$`, since whatever lies between two bare dollar signs is a formula.
 

@@ -245,10 +245,11 @@ test "a withdrawal agrees with it too, whoever wrote, judged and withdraws the h
 // one at a time, so what matters most is which comes first, and these tests try every choice.
 
 // The steps are all taken from the same screens, and arrive in this order. The disk is slow, so the
-// last arrives before the first has been saved.
-fn check_race(steps: [Step]) {
+// last arrives before the first has been saved. Those in `earlier` are taken first, one by one.
+fn check_race(steps: [Step], earlier: [Step] = []) {
   play(() => {
     var twins = Twins()
+    for step in earlier { twins.take_step(step, copy twins.model) }
     seen = copy twins.model
     set_disk_fault(:slow(200ms))
     replies = tasks.map_index(steps.size, i => {
@@ -309,4 +310,11 @@ test "a mark, a revision, a new solution and a press act one at a time, in every
   set_time_limit(2m)
   verdict = each(Verdict.correct, Verdict.not_yet)
   check_race(in_any_order([:mark(:bo, verdict), :revise(:bo), :send(:bo), :press(:bo)]))
+}
+
+// Ann has two hints already.
+test "hints that are written at once stop at the limit, in every order" {
+  set_time_limit(2m)
+  steps = in_any_order([:write(:ann), :write(:ann), :withdraw(:ann, 0), :write(:lea)])
+  check_race(steps, earlier: List.filled(17, Step.write(:ann)))
 }

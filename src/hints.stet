@@ -2,6 +2,7 @@
 import calls { CallError, Edit, Seen }
 import server/backend { Tx, User }
 import server/private_rows { Private }
+import ../share/limits { most_hints }
 import ./access
 import ./account
 import ./ladder { Rung }
@@ -107,14 +108,19 @@ pub fn quote(db: State, user: User, id: Str) -> Quote {
 
 // Returns the new hint's id.
 export mutation write(edit db: State, edit tx: Tx, puzzle_id: Text, text: HintText) -> Text {
-  claim succeeds == access.is_solver(old db, old tx, puzzle_id)
+  spec writer_id = (old tx).user_id
+  spec earlier = (old db).hints.contents()
+    .filter((_, it) => { it.puzzle_id == puzzle_id and it.author_id == writer_id })
+
+  claim succeeds == (access.is_solver(old db, old tx, puzzle_id) and earlier.size() < 20)
+  claim if fails { identical(db, old db) }
   claim if succeeds {
     is_on_ladder(db, puzzle_id, result) and access.holds(db.hints.row(result)?.text, old text)
   }
 
   // It's the writer's, and it takes no other hint's place.
   claim if succeeds {
-    db.hints.row(result)?.author_id == (old tx).user_id
+    db.hints.row(result)?.author_id == writer_id
       and not (old db).hints.has(result)
       and db.hints.differs_only_at((old db).hints, result)
   }
@@ -122,6 +128,12 @@ export mutation write(edit db: State, edit tx: Tx, puzzle_id: Text, text: HintTe
   claim identical(db, State { ..old db, hints: db.hints })
 
   access.check_solver(db, tx, puzzle_id)
+  if db.written_count(puzzle_id, tx.user_id) >= most_hints {
+    fail calls.invalid(
+      "You can write at most {most_hints} hints for one puzzle, counting withdrawn ones."
+    )
+  }
+
   id = id_after(db.hint_ids(puzzle_id), tx.new_id())
   db.hints.insert(id, Hint { puzzle_id, author_id: tx.user_id, text: Private(tx.user_id, text) })
   id

@@ -75,6 +75,33 @@ test "only its author rewords a hint, and only they or a leader withdraw it" {
   })
 }
 
+test "someone who has written 20 hints for a puzzle is refused more, and nothing else"
+    with test_tabs {
+  play(() => {
+    (leader, ann, bo) = (signed_in("admin"), joined("ann"), joined("bo"))
+    (id, other_id) = (posted(leader), posted(leader, "Beads"))
+    solve(ann, leader, id)
+    for puzzle_id in [id, other_id] { solve(bo, leader, puzzle_id) }
+    writer = each(bo, leader)
+    hints = List.filled_by(20, i => written(writer, id, "Hint {i}"))
+    for hint in hints[..5] { writer.send(Server.hints.withdraw(Seen.of(hint))) }
+    kill()
+    start([])
+
+    tab = writer.open_tab("/puzzles/{id}")
+    tab.type("What would have nudged you along?", "One more")
+    tab.click("Add hint")
+    expect tab.has_text(css("main"), "at most 20 hints for one puzzle, counting withdrawn ones")
+    expect tab.value("What would have nudged you along?") == "One more"
+
+    _ = writer.send(Server.hints.reword(hints[5].id, Edit.of("Hint 5", "Reworded")))
+    _ = written(writer, other_id, "Turn it.")
+    _ = written(ann, id, "Ann's")
+    ladder = ladder_texts(ann, id)
+    expect (ladder.size, ladder[0], ladder[15]) == (16, "Reworded", "Ann's")
+  })
+}
+
 test id_after {
   [], "5"         => "5"
   ["3", "4"], "5" => "5"

@@ -16,10 +16,13 @@ pub SolutionIndexes is store.Indexes<SolutionKey, Solution> {
   }
 }
 
-pub data HintIndexes { puzzle: store.Index<Text> }
+pub data HintIndexes { puzzle: store.Index<Text>, puzzle_and_author: store.Index<(Text, Text)> }
 
 pub HintIndexes is store.Indexes<Text, Hint> {
-  fn add_keys(edit self, _id: Text, hint: Hint) { @puzzle.add(hint.puzzle_id) }
+  fn add_keys(edit self, _id: Text, hint: Hint) {
+    @puzzle.add(hint.puzzle_id)
+    @puzzle_and_author.add((hint.puzzle_id, hint.author_id))
+  }
 }
 
 // A puzzle, a judge, the older hint and the newer one.

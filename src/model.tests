@@ -90,7 +90,7 @@ pub fn Model.apply(edit self, step: Step, seen: Model) -> Bool {
       @attempts[at].verdict = verdict
     }
     :write(who) => {
-      if not @has_solved(who) { return false }
+      if not @has_solved(who) or @hints.count(it => it.author == who) >= 20 { return false }
       @hints.push(Hint { author: who, text: "By {who.name}" })
     }
     :reword(who, slot) => {

@@ -1,5 +1,6 @@
 // What each rule in `State.rules` and `State.invariants` means. Each looks only at the rows that a
 // change has touched.
+import ../share/limits
 import ./keys { SolutionKey, ThreadKey }
 import ./roles
 import ./rows { Judgment, Solution }
@@ -119,6 +120,15 @@ pub fn Change.hints_are_by_solvers(self) -> Bool {
     ((puzzle_id, author_id)) => {
       author_id == @user_id and @before.puzzles.has(puzzle_id) and @is_by_solver(puzzle_id)
     },
+  )
+}
+
+// Only a new hint is tested, so someone who was already over the limit can still reword or withdraw.
+pub fn Change.hints_are_within_limit(self) -> Bool {
+  @after.hints.all_new_values(
+    @before.hints,
+    hint => (hint.puzzle_id, hint.author_id),
+    ((puzzle_id, author_id)) => @after.written_count(puzzle_id, author_id) <= limits.most_hints,
   )
 }
 

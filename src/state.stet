@@ -110,6 +110,11 @@ pub fn State.hint_ids(self, puzzle_id: Str) -> List<Text> {
   ids
 }
 
+// How many hints someone has written for a puzzle, even those that have been withdrawn.
+pub fn State.written_count(self, puzzle_id: Str, author_id: Str) -> Int {
+  @hints.count_by(it => it.puzzle_and_author, (puzzle_id, author_id))
+}
+
 // The hints of a puzzle that a member has opened, in that order. Some may have been withdrawn.
 pub fn State.opened_ids(self, puzzle_id: Str, member_id: Str) -> List<Text> {
   claim every id: Text {
@@ -205,6 +210,9 @@ pub State is saved_state.Stored {
 
     writing = tx.keeps_rule("only solvers write hints", change.hints_are_by_solvers())
     proved require writing
+
+    hint_limit = tx.keeps_rule("nobody writes too many hints", change.hints_are_within_limit())
+    proved require hint_limit
 
     ages = tx.keeps_rule("a newer hint has a greater id", change.new_hints_sort_last())
     proved require ages

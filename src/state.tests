@@ -201,6 +201,20 @@ test "only solvers write hints" {
   expect breaks(rule, "lea", leader, db => db.hints.put("new", stray))
 }
 
+// Cy has four hints already.
+test "nobody writes too many hints, but whoever is over the limit keeps theirs" {
+  var sample = sample_state()
+  count = each(19, 20, 25)
+  for i in 4..count {
+    sample.hints.insert("e{i}", Hint { ..hint_by("cy"), is_withdrawn: true })
+  }
+
+  broken = broken_rule(sample, "cy", each(0, leader), db => db.hints.put("f", hint_by("cy")))
+  expect broken == if count < 20 { none } else { some(Text("nobody writes too many hints")) }
+  expect broken_rule(sample, "cy", db => db.hints.put("c", hint_by("cy", "Smaller."))) is none
+  expect broken_rule(sample, "cy", db => withdraw(edit db, "c")) is none
+}
+
 test "a newer hint has a greater id" {
   rule = "a newer hint has a greater id"
   expect is_allowed("cy", db => db.hints.put("e", hint_by("cy")))

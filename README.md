@@ -12,7 +12,11 @@ Anyone can join with a code that's mailed to them, which `stet run` prints. To g
 
 ## Limits
 These hold for everyone, leaders too, and are set in share/limits.stet.
+- A person sends at most 200 messages in any 24 hours, over all their conversations. A message that's exactly 24 hours old no longer counts.
+- A conversation holds at most 1,000 messages, from both sides together. A full one can still be read, and says that it's full.
 - A person writes at most 20 hints for one puzzle, counting withdrawn ones. Rewording isn't writing another.
+
+What was saved before these limits is all kept.
 
 ## Formulas
 A formula goes between dollar signs, or between double ones for a line of its own. That works in puzzles, answer keys, solutions, comments, hints and messages, but not in titles. `\$` is a plain dollar sign, and so is one that's never closed. Write prices with `\$`, since whatever lies between two bare dollar signs is a formula.

@@ -2,3 +2,9 @@
 
 // For one puzzle, counting those that have been withdrawn.
 pub const most_hints = 20
+
+// In any 24 hours, over all of a person's conversations.
+pub const most_daily_messages = 200
+
+// From both sides together.
+pub const longest_conversation = 1_000

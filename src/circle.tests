@@ -45,6 +45,14 @@ fn Twins.new() -> Twins {
 
 fn Twins.take_step(edit self, step: Step, seen: Model) { @check(step, seen, @send(step, seen)) }
 
+// Cuts the power, and starts again with the clock moved on by `hours`.
+fn Twins.restart(edit self, hours: Int) {
+  power_loss()
+  move_clock(1h * hours)
+  @model.hour += hours
+  start([])
+}
+
 // Sends the call that the page would, if it showed `seen`.
 fn Twins.send(self, step: Step, seen: Model) -> Reply {
   id = @puzzle_id
@@ -193,11 +201,7 @@ test "the server agrees with the plain version" (events: Events) {
           twins.take_step(step, seen)
         }
         :stale(step) => twins.take_step(step, seen)
-        :power_cut(is_clock_set_back) => {
-          power_loss()
-          if is_clock_set_back { move_clock(-1h) }
-          start([])
-        }
+        :power_cut(is_clock_set_back) => twins.restart(if is_clock_set_back { -1 } else { 0 })
       }
     }
 
@@ -236,6 +240,34 @@ test "a withdrawal agrees with it too, whoever wrote, judged and withdraws the h
     }
 
     twins.take_step(:withdraw(each(Person.ann, Person.lea), each(0, 1, 2)), copy twins.model)
+    twins.check_screens()
+  })
+}
+
+// Bo talks to Ann about hint 0, and to Lea about hint 1.
+type Talk = to_ann | to_lea | from_ann | hours_pass(Hours)
+type Hours = Int where -2 <= it <= 25
+type Talks = List<Talk> where it.size <= 8
+
+test "the daily limit agrees with it too, as the clock moves and the power is cut" (talks: Talks) {
+  set_time_limit(5m)
+  play(() => {
+    var twins = Twins()
+    twins.take_step(:press(:bo), copy twins.model)
+    for talk in talks {
+      step = match talk {
+        :to_ann => Step.say(:bo, 0, :bo)
+        :to_lea => Step.say(:bo, 1, :bo)
+        :from_ann => Step.say(:ann, 0, :bo)
+        :hours_pass(hours) => {
+          twins.restart(hours)
+          continue
+        }
+      }
+
+      for _ in 0..110 { twins.take_step(step, copy twins.model) }
+    }
+
     twins.check_screens()
   })
 }
@@ -317,4 +349,11 @@ test "hints that are written at once stop at the limit, in every order" {
   set_time_limit(2m)
   steps = in_any_order([:write(:ann), :write(:ann), :withdraw(:ann, 0), :write(:lea)])
   check_race(steps, earlier: List.filled(17, Step.write(:ann)))
+}
+
+test "messages that are sent at once stop at the daily limit, in every order" {
+  set_time_limit(2m)
+  (to_ann, to_lea) = (Step.say(:bo, 0, :bo), Step.say(:bo, 1, :bo))
+  earlier = [Step.press(:bo)] + List.filled(199, to_ann)
+  check_race(in_any_order([to_ann, to_lea, :say(:ann, 0, :bo)]), earlier: earlier)
 }

@@ -62,8 +62,11 @@ pub ThreadIndexes is store.Indexes<ThreadKey, Thread> {
   }
 }
 
-pub data MessageIndexes { sender: store.Index<Text> }
+pub data MessageIndexes { sender: store.Index<Text>, sender_and_time: store.Index<(Text, Moment)> }
 
 pub MessageIndexes is store.Indexes<MessageKey, Message> {
-  fn add_keys(edit self, _key: MessageKey, message: Message) { @sender.add(message.sender_id) }
+  fn add_keys(edit self, _key: MessageKey, message: Message) {
+    @sender.add(message.sender_id)
+    @sender_and_time.add((message.sender_id, message.sent_at))
+  }
 }

@@ -117,3 +117,10 @@ fn cost_of_search(db: State, search: Text) -> Int {
     _ = puzzles.list(fake_user("bo"), db, search, :everything, 1)
   })
 }
+
+test "a conversation that was over the limit before there was one still opens" {
+  var db = circle()
+  for _ in 1..1_200 { say(edit db, "bo", :bo) }
+  talk = questions.one(fake_user("ann"), db, "a", "bo")
+  expect talk.messages.size == 1_200 and talk.is_full
+}

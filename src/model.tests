@@ -25,7 +25,7 @@ pub data Attempt { sender: Person, answer: Text, verdict: Verdict? = none }
 pub data Hint { author: Person, text: Text, is_withdrawn: Bool = false }
 pub data Say { judge: Person, gave_more: Int, gave_less: Int }
 pub data Opening { member: Person, slot: Int }
-pub data Message { speaker: Person, slot: Int, asker: Person }
+pub data Message { speaker: Person, slot: Int, asker: Person, hour: Int }
 
 // Each list has the oldest first.
 pub data Model {
@@ -34,6 +34,7 @@ pub data Model {
   says: List<Say> = [],
   openings: List<Opening> = [],
   messages: List<Message> = [],
+  hour: Int = 0,  // by the server's clock
 }
 
 pub fn Model.attempts_by(self, who: Person) -> List<Attempt> {
@@ -124,9 +125,11 @@ pub fn Model.apply(edit self, step: Step, seen: Model) -> Bool {
     }
     :say(speaker, slot, asker) => {
       if slot >= seen.hints.size or not @opened_by(asker).has(slot) { return false }
-      has_asked = @messages.any(it => it.slot == slot and it.asker == asker)
-      if speaker != asker and not (speaker == @hints[slot].author and has_asked) { return false }
-      @messages.push(Message { speaker, slot, asker })
+      length = @messages.count(it => it.slot == slot and it.asker == asker)
+      if speaker != asker and not (speaker == @hints[slot].author and length > 0) { return false }
+      today = @messages.count(it => it.speaker == speaker and (@hour - it.hour).abs() < 24)
+      if length >= 1_000 or today >= 200 { return false }
+      @messages.push(Message { speaker, slot, asker, hour: @hour })
     }
   }
 

@@ -2,6 +2,7 @@
 import calls
 import server/backend { Tx, User }
 import server/private_rows { Private }
+import ../share/limits { longest_conversation, most_daily_messages }
 import ./access
 import ./account
 import ./keys { ThreadKey }
@@ -20,6 +21,7 @@ pub data Conversation {
   is_asker: Bool,
   has_asker_solved: Bool,
   messages: List<ShownMessage>,
+  is_full: Bool,
   unread: Int,
 }
 
@@ -43,6 +45,7 @@ export query one(user: User, db: State, hint_id: Text, asker_id: Text) -> Conver
       is_mine: message.sender_id == user.id,
       sent_at: message.sent_at,
     }),
+    is_full: is_full(db, key),
     unread: unread(db, user.id, key, thread),
   }
 }
@@ -89,7 +92,7 @@ fn partner_id(user_id: Str, key: ThreadKey, thread: Thread) -> Text {
   if user_id == key.1 { thread.author_id } else { key.1 }
 }
 
-// Every screen shows this count, and a conversation has no limit. So this reads no message.
+// Every screen shows this count, and a conversation may be long. So this reads no message.
 fn unread(db: State, user_id: Str, key: ThreadKey, thread: Thread) -> Int {
   last_read = if user_id == key.1 { thread.asker_has_read } else { thread.author_has_read }
   from_partner = db.messages.all_with_key(it => it.sender, partner_id(user_id, key, thread))
@@ -112,9 +115,29 @@ export mutation send(
     )
   }
 
+  check_limits(db, tx.user_id, key, tx.now)
   message = Message { sender_id: tx.user_id, text: Private(asker_id, text), sent_at: tx.now }
   db.messages.insert((hint_id, asker_id, db.messages.count_under(key) + 1), message)
   db.threads.put(key, thread)
+}
+
+fn is_full(db: State, key: ThreadKey) -> Bool {
+  db.messages.count_under(key) >= longest_conversation
+}
+
+// A full conversation is named first, since waiting won't help with that.
+fn check_limits(db: State, sender_id: Str, key: ThreadKey, now: Moment) {
+  if is_full(db, key) {
+    fail calls.invalid(
+      "This wasn't sent, since a conversation holds at most {longest_conversation.with_commas()} messages."
+    )
+  }
+
+  if db.daily_count(sender_id, now) >= most_daily_messages {
+    fail calls.invalid(
+      "You can send at most {most_daily_messages} messages in any 24 hours. Try again later."
+    )
+  }
 }
 
 // `count` is how many messages the page has shown, so one that's still on its way stays unread.

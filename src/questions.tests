@@ -1,7 +1,7 @@
 import calls { Seen }
 import tasks
 import test_tabs { css }
-import server/scenarios { TestClient, becomes_true, wait }
+import server/scenarios { TestClient, becomes_true, kill, move_clock, start, wait }
 import ./account { signed_in }
 import ./hints { Quote, written }
 import ./main { play }
@@ -112,6 +112,72 @@ test "messages that cross are all kept" {
       texts = pupils.conversation(pupils.bo).messages.map(it => it.text)
       expect texts.sorted() == ["0", "1", "2", "3", "4"]
     })
+  })
+}
+
+// ## Limits
+
+const daily_refusal = "at most 200 messages in any 24 hours"
+
+test "someone who has sent 200 messages waits 24 hours, and nobody else does" with test_tabs {
+  set_time_limit(2m)
+  play(() => {
+    (pupils, (cy, cy_id)) = (Pupils(), invited("cy"))
+    Pupils { leader, ann, bo, bo_id, puzzle_id, hint, .. } = pupils
+    other_hint = written(leader, puzzle_id, "Draw it.")
+    for member in [copy bo, copy cy] { open_one(member, puzzle_id) }
+    to_leader = Server.questions.send(other_hint.id, bo_id, "Draw what?")
+    for _ in 0..150 { pupils.say(bo, "How small?") }
+    for _ in 0..50 { bo.send(to_leader) }
+    for pause in [0s, 24h - 1m] {
+      expect bo.send(to_leader) fails e and e.message.contains(daily_refusal)
+      kill()
+      move_clock(pause)
+      start([])
+      expect pupils.say(bo, "Hello?") fails e and e.message.contains(daily_refusal)
+    }
+
+    tab = bo.open_tab("/questions/{hint.id}/{bo_id}")
+    tab.type("Your message", "One stair?")
+    tab.click("Send")
+    expect tab.has_text(css("form"), daily_refusal) and tab.value("Your message") == "One stair?"
+    pupils.say(ann, "Two stairs.")
+    cy.send(Server.questions.send(hint.id, cy_id, "Why?"))
+
+    wait(1m)
+    tab.click("Send")
+    expect tab.value("Your message") == "" and pupils.conversation(ann).messages.size == 152
+  })
+}
+
+test "of two messages at once, one fills the conversation, which can still be read" with test_tabs {
+  set_time_limit(5m)
+  play(() => {
+    pupils = Pupils()
+    Pupils { ann, bo, bo_id, puzzle_id, hint, .. } = pupils
+    for i in 0..999 {
+      if i % 300 == 299 { move_clock(24h) }
+      pupils.say(if i % 2 == 0 { bo } else { ann }, "{i}")
+    }
+
+    tab = bo.open_tab("/questions/{hint.id}/{bo_id}")
+    tab.type("Your message", "Half a thought")
+    expect not tab.has_text(css("form"), "is full") and tab.is_enabled("Send")
+    (both, last_word) = ([copy ann, copy bo], Server.questions.send(hint.id, bo_id, "Bye."))
+    replies = tasks.map_index(2, i => both[i].post_call(last_word))
+    expect replies.count(reply => reply.status() == 200) == 1
+    expect replies.count(reply => reply.contains("holds at most 1,000 messages")) == 1
+
+    wait(20s)
+    for screen in [copy tab, ann.open_tab("/questions/{hint.id}/{bo_id}")] {
+      expect screen.count(css(".messages li")) == 1_000 and screen.is_disabled("Send")
+      expect screen.has_text(css(".alert"), "This conversation is full.")
+    }
+
+    expect tab.value("Your message") == "Half a thought"
+    other_hint = written(ann, puzzle_id, "Draw it.")
+    open_one(bo, puzzle_id)
+    bo.send(Server.questions.send(other_hint.id, bo_id, "Draw what?"))
   })
 }
 

@@ -252,6 +252,16 @@ pub fn Change.talk_is_between_the_two(self) -> Bool {
     })
 }
 
+// Only a new message is tested, so a conversation that was already too long can still be read.
+pub fn Change.messages_are_within_limits(self, now: Moment) -> Bool {
+  @after.messages.all_changes(@before.messages, (key, _, later) => {
+    message = later else return true
+    message.sent_at == now
+      and @after.daily_count(message.sender_id, now) <= limits.most_daily_messages
+      and @after.messages.count_under((key.0, key.1)) <= limits.longest_conversation
+  })
+}
+
 // Whoever a thread names as the author finds it in their list of conversations.
 pub fn Change.threads_name_the_author(self) -> Bool {
   @after.threads.all_changes(@before.threads, (key, earlier, later) => {

@@ -146,6 +146,13 @@ pub fn State.next_hint(self, puzzle_id: Str, member_id: Str) -> Rung? {
   ladder.gentlest_unopened(@rungs(puzzle_id), @opened_ids(puzzle_id, member_id))
 }
 
+// How many messages someone has sent less than 24 hours from `now`. There are only later ones if
+// the clock has been set back, and those from a clock that was far too fast don't silence them.
+pub fn State.daily_count(self, sender_id: Str, now: Moment) -> Int {
+  sent = @messages.all_by(it => it.sender_and_time)
+  sent.after((sender_id, now - 24h)).before((sender_id, now + 24h)).count()
+}
+
 pub const database = saved_state.Database<State>.new()
 
 // Users sign in with an email address that they've shown is theirs. Their session is in a cookie.
@@ -254,6 +261,10 @@ pub State is saved_state.Stored {
 
     asking = tx.keeps_rule("only an opener and the author talk", change.talk_is_between_the_two())
     proved require asking
+
+    flooding =
+      tx.keeps_rule("nobody sends too many messages", change.messages_are_within_limits(tx.now))
+    proved require flooding
 
     listing = tx.keeps_rule("a thread names its hint's author", change.threads_name_the_author())
     proved require listing

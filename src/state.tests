@@ -343,8 +343,8 @@ test "an opened hint stays opened" {
   expect breaks(rule, each("bo", "cy"), each(0, leader), db => db.openings.remove(("d", "bo")))
 }
 
-fn put_message(edit db: State, hint_id: Str, asker_id: Str, sender_id: Str) {
-  message = Message { sender_id, text: Private(asker_id, "Hello"), sent_at: Moment.epoch() }
+fn put_message(edit db: State, hint_id: Str, asker_id: Str, sender_id: Str, age: Duration = 0s) {
+  message = Message { sender_id, text: Private(asker_id, "Hello"), sent_at: Moment.epoch() - age }
   db.messages.put((hint_id, asker_id, db.messages.count_under((hint_id, asker_id)) + 1), message)
 }
 
@@ -359,6 +359,33 @@ test "only an opener and the author talk" {
   expect breaks(rule, speaker, role, db => put_message(edit db, "a", "bo", speaker))
   expect breaks(rule, speaker, role, db => db.messages.remove(("d", "bo", 1)))
   expect breaks(rule, "bo", db => put_message(edit db, "d", "bo", "cy"))
+}
+
+const flooding = "nobody sends too many messages"
+
+test "nobody sends over 200 messages in 24 hours, to the millisecond, or backdates one" {
+  var sample = sample_state()
+  (age, still_counts) =
+    each((0s, true), (24h - 1ms, true), (24h, false), (1ms - 24h, true), (-24h, false))
+  for _ in 0..199 { put_message(edit sample, "d", "di", "cy", age) }
+  expect broken_rule(sample, "cy", db => put_message(edit db, "d", "bo", "cy")) is none
+
+  put_message(edit sample, "d", "di", "cy", age)
+  broken = broken_rule(sample, "cy", each(0, leader), db => put_message(edit db, "d", "bo", "cy"))
+  expect broken == if still_counts { some(Text(flooding)) } else { none }
+  expect broken_rule(sample, "bo", db => put_message(edit db, "d", "bo", "bo")) is none
+  expect breaks(flooding, "bo", db => put_message(edit db, "d", "bo", "bo", 24h))
+}
+
+test "no conversation grows past 1,000 messages, but a longer one can be marked as read" {
+  var sample = sample_state()
+  length = each(999, 1_000, 1_200)
+  for _ in 1..length { put_message(edit sample, "d", "bo", "cy", 48h) }
+  broken = broken_rule(sample, "bo", db => put_message(edit db, "d", "bo", "bo"))
+  expect broken == if length < 1_000 { none } else { some(Text(flooding)) }
+
+  thread = Thread { author_id: "cy", asker_has_read: length }
+  expect broken_rule(sample, "bo", db => db.threads.put(("d", "bo"), thread)) is none
 }
 
 test "a thread names its hint's author" {

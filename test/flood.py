@@ -1,6 +1,7 @@
 #!/usr/bin/env python3
-# A member sends a hint's author more text than one request may hold in memory. The author's screens
-# have to keep working. Only the built server has that limit, so a scene can't show this.
+# Members flood a hint's author from many connections at once, and each is stopped at their limit.
+# Together they still send more text than one request may hold in memory, and the author's screens
+# have to keep working. Only the built server limits memory, so a scene can't show this.
 import http.client
 import json
 import os
@@ -8,9 +9,10 @@ import re
 import subprocess
 import time
 from concurrent.futures import ThreadPoolExecutor
+from contextlib import contextmanager
 
 PASSWORD = "a-long-password"
-SENDERS, MESSAGES_EACH = 32, 300
+MEMBERS, CONNECTIONS = 48, 20
 LONGEST_MESSAGE = "😀" * 2_000
 
 
@@ -19,65 +21,94 @@ class Client:
         self.cookies = list(cookies)
         self.connection = http.client.HTTPConnection("127.0.0.1", int(os.environ["PORT"]), timeout=60)
 
-    def call(self, export, **arguments):
+    def post(self, export, **arguments):
         headers = {"content-type": "application/json", "cookie": "; ".join(self.cookies)}
         body = json.dumps(arguments, ensure_ascii=False).encode()
         self.connection.request("POST", f"/_calls/{export}", body, headers)
         reply = self.connection.getresponse()
-        text = reply.read()
-        assert reply.status == 200, (export, reply.status, text)
         self.cookies += [cookie.split(";")[0] for cookie in reply.headers.get_all("set-cookie", [])]
+        return reply.status, reply.read()
+
+    def call(self, export, **arguments):
+        status, text = self.post(export, **arguments)
+        assert status == 200, (export, status, text)
         return json.loads(text)
 
 
-def from_log(pattern):
+def from_log(pattern, since=0):
     for _ in range(600):
         with open("log") as log:
+            log.seek(since)
             if found := re.search(pattern, log.read()):
                 return found[1]
         time.sleep(0.05)
     raise AssertionError(f"the server never printed {pattern}")
 
 
-def check():
-    from_log(r"ready (\d+)")
-    leader, bo = Client(), Client()
-    leader.call("account/sign_in", email="admin@example.com", password=PASSWORD)
-    details = {"name": "Bo", "email": "bo@example.com", "password": PASSWORD}
-    bo.call("account/join", **details, code=None)
-    bo.call("account/join", **details, code=from_log(r"mail: +(\w{4}-\w{4}-\w{4})"))
-    bo_id = bo.call("account/me")["id"]
+def joined(name):
+    member = Client()
+    details = {"name": name, "email": f"{name}@example.com", "password": PASSWORD}
+    since = os.path.getsize("log")
+    member.call("account/join", **details, code=None)
+    member.call("account/join", **details, code=from_log(r"mail: +(\w{4}-\w{4}-\w{4})", since))
+    return member
 
+
+@contextmanager
+def server():
+    settings = {
+        "ADMIN_EMAIL": "admin@example.com",
+        "ADMIN_PASSWORD": PASSWORD,
+        "DATA": "data",
+        "SMTP": "log",
+        "STET_MEMORY": "200M",  # A small server, so that a small flood will do.
+    }
+    with open("log", "w") as log:
+        process = subprocess.Popen([os.environ["PROGRAM"]], env={**os.environ, **settings}, stdout=log, stderr=log)
+        try:
+            from_log(r"ready (\d+)")
+            yield
+        finally:
+            process.kill()
+            process.wait()
+
+
+# Sends a call `tries` times, over several connections at once, and returns how many were accepted.
+def flood(client, tries, refusal, export, **arguments):
+    def send_some(_):
+        sender = Client(client.cookies)
+        return [sender.post(export, **arguments) for _ in range(tries // CONNECTIONS)]
+
+    with ThreadPoolExecutor(CONNECTIONS) as pool:
+        replies = [reply for some in pool.map(send_some, range(CONNECTIONS)) for reply in some]
+    refused = [(status, text) for status, text in replies if status != 200]
+    assert all(status == 400 and refusal in text.decode() for status, text in refused), refused
+    return len(replies) - len(refused)
+
+
+def flood_messages(member, hint_id, tries):
+    asker_id = Client(member.cookies).call("account/me")["id"]
+    message = {"hint_id": hint_id, "asker_id": asker_id, "text": LONGEST_MESSAGE}
+    return flood(member, tries, "at most 200 messages", "questions/send", **message)
+
+
+with server():
+    leader = Client()
+    leader.call("account/sign_in", email="admin@example.com", password=PASSWORD)
     wording = {"title": "Stairs", "statement": "How many ways?", "heat": "mild", "answer_key": "89"}
     puzzle_id = leader.call("posting/post", typed=wording)
     hint_id = leader.call("hints/write", puzzle_id=puzzle_id, text="Start small.")
-    bo.call("opening/open_next", puzzle_id=puzzle_id, shown_count=0, was_warned=True)
+    assert flood(leader, 100, "at most 20 hints", "hints/write", puzzle_id=puzzle_id, text="More.") == 19
 
-    def flood(_):
-        sender = Client(bo.cookies)
-        for _ in range(MESSAGES_EACH):
-            sender.call("questions/send", hint_id=hint_id, asker_id=bo_id, text=LONGEST_MESSAGE)
-
-    with ThreadPoolExecutor(SENDERS) as pool:
-        list(pool.map(flood, range(SENDERS)))
+    for number in range(MEMBERS):
+        member = joined(f"member{number}")
+        member.call("opening/open_next", puzzle_id=puzzle_id, shown_count=0, was_warned=True)
+        assert flood_messages(member, hint_id, 300) == 200
 
     # Every screen awaits the first of these, even the one where a leader disables a member.
     leader = Client(leader.cookies)
-    assert leader.call("questions/unread_count") == SENDERS * MESSAGES_EACH
-    assert [row["unread"] for row in leader.call("questions/list")] == [SENDERS * MESSAGES_EACH]
+    assert leader.call("questions/unread_count") == MEMBERS * 200
+    assert [row["unread"] for row in leader.call("questions/list")] == [200] * MEMBERS
 
-
-settings = {
-    "ADMIN_EMAIL": "admin@example.com",
-    "ADMIN_PASSWORD": PASSWORD,
-    "DATA": "data",
-    "SMTP": "log",
-    "STET_MEMORY": "200M",  # A small server, so that a small flood will do.
-}
-with open("log", "w") as log:
-    server = subprocess.Popen([os.environ["PROGRAM"]], env={**os.environ, **settings}, stdout=log, stderr=log)
-    try:
-        check()
-    finally:
-        server.kill()
-        server.wait()
+with server():
+    assert flood_messages(member, hint_id, 20) == 0

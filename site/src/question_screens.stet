@@ -3,6 +3,7 @@ import editing { Draft }
 import icons { Icon }
 import router
 import widgets/relative_time { RelativeTime }
+import ../../share/limits { longest_conversation }
 import ../../src/questions { Conversation, ShownMessage, Summary }
 import ../../src/rows { MessageText }
 import ./layout { CircleLayout, Count }
@@ -109,7 +110,12 @@ view Composer(talk: Conversation) {
       form.reset()
     }
   >
-    if not talk.is_asker and not talk.has_asker_solved {
+    // The field stays, with whatever was being written as the conversation filled up.
+    if talk.is_full {
+      <p class="alert warning" role="status">
+        "This conversation is full. It has reached the limit of {longest_conversation.with_commas()} messages."
+      </p>
+    } else if not talk.is_asker and not talk.has_asker_solved {
       <p class="alert">"{talk.partner} hasn't solved this yet, so answer gently."</p>
     }
     <ProseField
@@ -118,6 +124,6 @@ view Composer(talk: Conversation) {
       value={edit @draft}
       required
     />
-    <footer><button class="primary"><Icon name={icons.send}/>"Send"</button></footer>
+    <footer><button class="primary" disabled={talk.is_full}><Icon name={icons.send}/>"Send"</button></footer>
   </form>
 }

@@ -68,6 +68,7 @@ Each line says what the app does for now, and what it could do instead.
 - A hint's author is told to answer gently until the asker has had a solution marked correct, even if the asker has become a leader.
 - The asker speaks first in a conversation, and messages can't be edited or deleted. A message to someone whose account is disabled is refused, but their hints and judgments stay.
 - If the server's clock has been set back, a message that's dated less than 24 hours ahead counts toward its sender's 200. One that's dated further ahead doesn't yet, so a clock that was far too fast silences nobody.
+- Where a leader has the mark, a screen reader says "Member" before anyone else's name, so that no name can sound like the mark.
 - A leader whose account is disabled is still marked "Leader", until they're made a member.
 - News of a mark or a message shows in the app. No mail is sent about either.
 - As in TeX, a backslash takes the next character with it, so the dollar sign in `\\$` does open or close a formula.

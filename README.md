@@ -8,6 +8,8 @@ Open http://127.0.0.1:8081, sign in with those, and post a puzzle. That needs No
 
 Anyone can join with a code that's mailed to them, which `stet run` prints. To go by invitation only, change share/joining.stet. Leaders invite and disable members. Admins are leaders who also give roles, and can demote or disable each other.
 
+A name doesn't prove who someone is, since anyone can take any name, even "Admin" or a classmate's. Go by the "Leader" badge, which comes before the name of whoever is now a leader or an admin, in conversations and on hints.
+
 [NOTES.md](NOTES.md) has the rules, and what the owner has decided. In src/, start with rows.stet for the data, rules.stet for how it may change, access.stet for who may see it, and ladder.stet and saved_ladder.stet for the order. The screens are in site/src/.
 
 ## Limits

@@ -6,6 +6,7 @@
 import calls { CallError, Edit, Seen }
 import error
 import server/backend { Tx, User }
+import server/members { Members }
 import server/private_rows { Private }
 import ./account
 import ./comparing
@@ -88,6 +89,7 @@ fn outcome<T>(call: fn() -> T fails CallError | error.Error) -> Outcome<T> {
 
 pub fn climb_keeps_secret(
   db: State,
+  accounts: Members,
   user: User,
   rewording: Rewording,
   puzzle_id: Text,
@@ -96,13 +98,14 @@ pub fn climb_keeps_secret(
 
   other = reworded(db, user, rewording)
   proof same_ladder(db, other, user, puzzle_id)
-  before = outcome(() => opening.climb(user, db, puzzle_id))
-  after = outcome(() => opening.climb(user, other, puzzle_id))
+  before = outcome(() => opening.climb_for(user, db, accounts, puzzle_id))
+  after = outcome(() => opening.climb_for(user, other, accounts, puzzle_id))
   proof_only(identical(before, after))
 }
 
 pub fn ladder_keeps_secret(
   db: State,
+  accounts: Members,
   user: User,
   rewording: Rewording,
   puzzle_id: Text,
@@ -110,8 +113,8 @@ pub fn ladder_keeps_secret(
   claim result
 
   other = reworded(db, user, rewording)
-  before = outcome(() => hints.all(user, db, puzzle_id))
-  after = outcome(() => hints.all(user, other, puzzle_id))
+  before = outcome(() => hints.ladder_for(user, db, accounts, puzzle_id))
+  after = outcome(() => hints.ladder_for(user, other, accounts, puzzle_id))
   if (before, after) is (:replied(some(a)), :replied(some(b))) {
     // Both lists have the same hints, and there's only one way to order them.
     spec a_ids = a.map(it => it.quote.id)
@@ -174,6 +177,7 @@ pub fn puzzle_list_keeps_secret(
 
 pub fn conversation_keeps_secret(
   db: State,
+  accounts: Members,
   user: User,
   rewording: Rewording,
   hint_id: Text,
@@ -182,18 +186,18 @@ pub fn conversation_keeps_secret(
   claim result
 
   other = reworded(db, user, rewording)
-  before = outcome(() => questions.one(user, db, hint_id, asker_id))
-  after = outcome(() => questions.one(user, other, hint_id, asker_id))
+  before = outcome(() => questions.conversation_for(user, db, accounts, hint_id, asker_id))
+  after = outcome(() => questions.conversation_for(user, other, accounts, hint_id, asker_id))
   proof_only(identical(before, after))
 }
 
-pub fn inbox_keeps_secret(db: State, user: User, rewording: Rewording) -> ProofOnly<Bool>
+pub fn inbox_keeps_secret(db: State, accounts: Members, user: User, rewording: Rewording) -> ProofOnly<Bool>
     fails nothing {
   claim result
 
   other = reworded(db, user, rewording)
-  before = outcome(() => questions.list(user, db))
-  after = outcome(() => questions.list(user, other))
+  before = outcome(() => questions.inbox_for(user, db, accounts))
+  after = outcome(() => questions.inbox_for(user, other, accounts))
   proof_only(identical(before, after))
 }
 

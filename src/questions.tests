@@ -195,7 +195,7 @@ test "a stuck member asks about a hint, and its author is told and answers" with
 
     wait(45s)
     expect anns.texts(css("nav .count")) == ["1"] and bos.count(css("nav .count")) == 0
-    anns.click("bo, Stairs, unread")
+    anns.click("Member bo, Stairs, unread")
     expect anns.is_visible("Start small.") and anns.has_text(css(".alert"), "answer gently")
     expect becomes_true(5s, () => anns.count(css(".count")) == 0)
     anns.type("Your message", "Two stairs.")
@@ -284,10 +284,10 @@ test "a phone shows the list of conversations, or else the one that's open" with
     tab = pupils.ann.open_tab("/questions")
     tab.resize(390, 800)
     expect not tab.is_visible("Choose a conversation to read it.")
-    tab.click("bo, Stairs, unread")
-    expect tab.is_visible("Send") and not tab.is_visible("bo, Stairs")
+    tab.click("Member bo, Stairs, unread")
+    expect tab.is_visible("Send") and not tab.is_visible("Member bo, Stairs")
     tab.click("All conversations")
-    expect tab.is_visible("bo, Stairs") and not tab.is_visible("Send")
+    expect tab.is_visible("Member bo, Stairs") and not tab.is_visible("Send")
     tab.resize(1280, 800)
     expect tab.is_visible("Choose a conversation to read it.")
   })

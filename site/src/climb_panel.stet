@@ -2,6 +2,7 @@
 import icons { Icon }
 import ../../src/opening { Climb, OpenedHint, Step }
 import ./prose { Prose }
+import ./role_mark { RoleMark }
 
 pub view ClimbPanel(puzzle_id: Text, climb: Climb, may_open: Bool) {
   <section class="stack" aria-label="Your hints">
@@ -24,7 +25,7 @@ view OpenedCard(hint: OpenedHint, turn: Int) {
   <li class="card stack">
     <p class="facts">
       <b>"Hint {turn}"</b>
-      <span>"by {hint.author}"</span>
+      <span>"by " <RoleMark is_leader={hint.is_by_leader}/> {hint.author}</span>
       if hint.is_withdrawn { <span class="badge warning end">"Withdrawn since"</span> }
     </p>
     <Prose text={hint.text}/>

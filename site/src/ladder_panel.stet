@@ -9,6 +9,7 @@ import ../../src/hints { Quote, ShownHint }
 import ../../src/rows { HintText }
 import ./pairs
 import ./prose { Prose, ProseField }
+import ./role_mark { RoleMark }
 
 pub view LadderPanel(puzzle_id: Text, ladder: List<ShownHint>, choices: List<Choice>) {
   <div class="solver-columns">
@@ -52,7 +53,7 @@ view RungRow(hint: ShownHint) {
       } else {
         <Prose text={hint.quote.text}/>
         <div class="facts">
-          <span class="author">{hint.author}</span>
+          <span><RoleMark is_leader={hint.is_by_leader}/> <span class="author">{hint.author}</span></span>
           <Share hint={hint}/>
           if hint.openings > 0 { <span class="openings">"Opened by {hint.openings}"</span> }
           <span class="row end">

@@ -5,6 +5,7 @@ fn hint(id: Str, comparisons: Int) -> ShownHint {
     quote: Quote { id, text: "A hint" },
     place: 1,
     author: "",
+    is_by_leader: false,
     gave_more: 0,
     comparisons,
     openings: 0,

@@ -8,6 +8,7 @@ import ../../src/questions { Conversation, ShownMessage, Summary }
 import ../../src/rows { MessageText }
 import ./layout { CircleLayout, Count }
 import ./prose { Prose, ProseField, ProseLine }
+import ./role_mark { RoleMark, role_word }
 
 view QuestionsLayout(children: view()) in CircleLayout {
   live summaries = await Server.questions.list()
@@ -33,14 +34,15 @@ view QuestionsLayout(children: view()) in CircleLayout {
 
 view SummaryRow(summary: Summary) {
   live is_open = router.segments() == ["questions", summary.hint_id, summary.asker_id]
+  live partner = "{role_word(summary.is_partner_leader)} {summary.partner}"
 
   <li>
     <a
       href="/questions/{summary.hint_id}/{summary.asker_id}"
-      aria-label="{summary.partner}, {summary.title}{if summary.unread > 0 { ", unread" } else { "" }}"
+      aria-label="{@partner}, {summary.title}{if summary.unread > 0 { ", unread" } else { "" }}"
       aria-current={if @is_open { "page" }}
     >
-      <span><b>{summary.partner}</b> <Count of={summary.unread}/></span>
+      <span><RoleMark is_leader={summary.is_partner_leader}/> <b>{summary.partner}</b> <Count of={summary.unread}/></span>
       <small><RelativeTime at={summary.last_at} is_past={true}/></small>
       <p>"{summary.title}: " <ProseLine text={summary.last_message}/></p>
     </a>
@@ -69,7 +71,7 @@ view ConversationScreen(
 
   <a class="back" href="/questions"><Icon name={icons.arrow_left}/>"All conversations"</a>
   <hgroup>
-    <h2>"{@talk.partner}, about " <a href="/puzzles/{@talk.puzzle_id}">{@talk.title}</a></h2>
+    <h2><RoleMark is_leader={@talk.is_partner_leader}/> "{@talk.partner}, about " <a href="/puzzles/{@talk.puzzle_id}">{@talk.title}</a></h2>
     <p class="facts">
       <span><Icon name={icons.lock}/>" Only you and {@talk.partner} can read this."</span>
     </p>

@@ -6,10 +6,11 @@ import server/private_rows { Private }
 import ../share/limits { most_hints }
 import ./access
 import ./account
+import ./keys { JudgmentKey, Judgments, is_about }
 import ./ladder { Rung }
 import ./roles { Role }
 import ./rows { Hint, HintText }
-import ./saved_ladder { is_on_ladder, tally }
+import ./saved_ladder { is_compared, is_on_ladder, tally }
 import ./state { database, State }
 
 // The words that a solver had in front of them when they decided something about a hint.
@@ -116,10 +117,8 @@ pub fn quote(db: State, user: User, id: Str) -> Quote {
 // Returns the new hint's id.
 export mutation write(edit db: State, edit tx: Tx, puzzle_id: Text, text: HintText) -> Text {
   spec writer_id = (old tx).user_id
-  spec earlier = (old db).hints.contents()
-    .filter((_, it) => { it.puzzle_id == puzzle_id and it.author_id == writer_id })
-
-  claim succeeds == (access.is_solver(old db, old tx, puzzle_id) and earlier.size() < 20)
+  spec earlier = saved_ladder.written_by(old db, puzzle_id, writer_id)
+  claim succeeds == (access.is_solver(old db, old tx, puzzle_id) and earlier < 20)
   claim if fails { identical(db, old db) }
   claim if succeeds {
     is_on_ladder(db, puzzle_id, result) and access.holds(db.hints.row(result)?.text, old text)
@@ -180,6 +179,23 @@ export mutation withdraw(user: User, edit db: State, edit tx: Tx, seen: Seen<Quo
   claim if succeeds { db.hints.differs_only_at((old db).hints, seen.value.id) }
   claim identical(db, State { ..old db, hints: db.hints, judgments: db.judgments })
 
+  // Just its author's judgments of it go, and withdrawing it again changes none.
+  spec hint_id = seen.value.id
+  spec was = (old db).hints.row(hint_id)
+  spec is_withdrawing = succeeds and was?.is_withdrawn == false
+  claim every key: JudgmentKey {
+    earlier = (old db).judgments.row(key)
+    goes = is_withdrawing and key.1 == was?.author_id and is_about(earlier, hint_id)
+    identical(db.judgments.row(key), if goes { none } else { earlier })
+  }
+
+  // So if nobody else judged it, it adds to no other hint's counts.
+  spec only_author_judged = every key: JudgmentKey {
+    if is_about((old db).judgments.row(key), hint_id) { key.1 == was?.author_id }
+  }
+
+  claim if is_withdrawing and only_author_judged { not is_compared(db, hint_id) }
+
   id = seen.value.id
   var hint = access.hint(db, id)
   if not access.may_withdraw(tx.user_id, tx.role, hint) {
@@ -188,7 +204,28 @@ export mutation withdraw(user: User, edit db: State, edit tx: Tx, seen: Seen<Quo
 
   seen.check_unchanged(quote(db, user, id))
   if hint.is_withdrawn { return }
-  for key in db.own_judgments(id, hint.author_id) { db.judgments.remove(key) }
+  drop_judgments(edit db.judgments, id, hint.author_id)
   hint.is_withdrawn = true
   db.hints.put(id, hint)
+}
+
+// This isn't given the State, so privacy.stet's proof can see that it doesn't read the hints.
+fn drop_judgments(edit judgments: Judgments, hint_id: Str, judge_id: Str) {
+  claim every key: JudgmentKey {
+    earlier = (old judgments).row(key)
+    goes = key.1 == judge_id and is_about(earlier, hint_id)
+    identical(judgments.row(key), if goes { none } else { earlier })
+  }
+
+  dropped = keys.judgments_of(judgments, hint_id, judge_id)
+  for done, key in dropped {
+    invariant every other: JudgmentKey {
+      identical(
+        judgments.row(other),
+        if dropped[..done].has(other) { none } else { (old judgments).row(other) },
+      )
+    }
+
+    judgments.remove(key)
+  }
 }

@@ -47,6 +47,23 @@ pub JudgmentIndexes is store.Indexes<JudgmentKey, Judgment> {
   }
 }
 
+pub type Judgments = store.Table<JudgmentKey, Judgment, store.InMemory, JudgmentIndexes>
+
+// The keys of one judge's judgments of the pairs that a hint is in.
+pub fn judgments_of(judgments: Judgments, hint_id: Str, judge_id: Str) -> List<JudgmentKey> {
+  claim every key: JudgmentKey {
+    result.has(key) == (key.1 == judge_id and is_about(judgments.row(key), hint_id))
+  }
+
+  gave_more = judgments.all_with_key(it => it.gave_more, hint_id).keys()
+  gave_less = judgments.all_with_key(it => it.gave_less, hint_id).keys()
+  (gave_more + gave_less).filter(key => key.1 == judge_id)
+}
+
+pub spec fn is_about(judgment: Judgment?, hint_id: Str) -> Bool {
+  judgment?.gave_more == hint_id or judgment?.gave_less == hint_id
+}
+
 // A hint, and the member who is asking about it.
 pub type ThreadKey = (Text, Text)
 

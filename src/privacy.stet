@@ -8,6 +8,7 @@ import error
 import server/backend { Tx, User }
 import server/members { Members }
 import server/private_rows { Private }
+import ./access
 import ./account
 import ./comparing
 import ./hints { Quote }
@@ -72,6 +73,12 @@ proof fn same_ladder(db: State, other: State, user: User, puzzle_id: Str) {
   )
 }
 
+proof fn holds_one_text(saved: Private<HintText>?, a: HintText, b: HintText) {
+  require access.holds(saved, a) and access.holds(saved, b)
+
+  claim identical(a, b)
+}
+
 type Outcome<T> = replied(T) | refused(CallError) | failed(error.Error)
 
 fn outcome<T>(call: fn() -> T fails CallError | error.Error) -> Outcome<T> {
@@ -127,6 +134,10 @@ pub fn ladder_keeps_secret(
     prove every hint in a { is_on_ladder(db, puzzle_id, hint.quote.id) }
     prove every i in 0..a.size {
       identical(db.hints.row(a[i].quote.id), other.hints.row(b[i].quote.id))
+    }
+
+    prove every i in 0..a.size { identical(a[i].quote.text, b[i].quote.text) } by {
+      holds_one_text(db.hints.row(a[i].quote.id)?.text, a[i].quote.text, b[i].quote.text)
     }
 
     prove every i in 0..a.size { identical(a[i], b[i]) }
@@ -191,8 +202,12 @@ pub fn conversation_keeps_secret(
   proof_only(identical(before, after))
 }
 
-pub fn inbox_keeps_secret(db: State, accounts: Members, user: User, rewording: Rewording) -> ProofOnly<Bool>
-    fails nothing {
+pub fn inbox_keeps_secret(
+  db: State,
+  accounts: Members,
+  user: User,
+  rewording: Rewording,
+) -> ProofOnly<Bool> fails nothing {
   claim result
 
   other = reworded(db, user, rewording)

@@ -129,6 +129,13 @@ export mutation send(
   asker_id: Text,
   text: MessageText,
 ) {
+  // Someone who may speak is refused just if their partner has left or they've met a limit.
+  spec length = (old db).messages.count_in(:under((hint_id, asker_id)))
+  spec today = (old db).daily_count((old tx).user_id, (old tx).now)
+  claim succeeds
+    == (may_write(old db, old tx, (hint_id, asker_id)) and length < 1_000 and today < 200)
+  claim if fails { identical(db, old db) }
+
   key = (hint_id, asker_id)
   thread = access.thread(db, tx.user_id, key)
   recipient_id = partner_id(tx.user_id, key, thread)
@@ -142,6 +149,19 @@ export mutation send(
   message = Message { sender_id: tx.user_id, text: Private(asker_id, text), sent_at: tx.now }
   db.messages.insert((hint_id, asker_id, db.messages.count_under(key) + 1), message)
   db.threads.put(key, thread)
+}
+
+spec fn may_write(db: State, tx: Tx, key: ThreadKey) -> Bool {
+  author_id = db.hints.row(key.0)?.author_id else return false
+  is_asker = tx.user_id == key.1
+  recipient_id = if is_asker { db.threads.row(key)?.author_id else author_id } else { key.1 }
+  db.openings.has(key)
+    and (if is_asker {
+      tx.user_id != author_id
+    } else {
+      tx.user_id == author_id and db.threads.has(key)
+    })
+    and tx.members.get(recipient_id)?.disabled == false
 }
 
 fn is_full(db: State, key: ThreadKey) -> Bool {

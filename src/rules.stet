@@ -123,7 +123,8 @@ pub fn Change.hints_are_by_solvers(self) -> Bool {
   )
 }
 
-// Only a new hint is tested, so someone who was already over the limit can still reword or withdraw.
+// Only a new hint is tested, so someone who was already over the limit can still reword or
+// withdraw.
 pub fn Change.hints_are_within_limit(self) -> Bool {
   @after.hints.all_new_values(
     @before.hints,
@@ -167,7 +168,7 @@ pub fn Change.withdrawals_are_final(self) -> Bool {
 pub fn Change.decoys_leave_no_trace(self) -> Bool {
   @after.hints.all_changes(@before.hints, (id, _, later) => {
     hint = later else return true
-    not hint.is_withdrawn or @after.own_judgments(id, hint.author_id).is_empty()
+    not hint.is_withdrawn or keys.judgments_of(@after.judgments, id, hint.author_id).is_empty()
   })
 }
 
@@ -252,14 +253,16 @@ pub fn Change.talk_is_between_the_two(self) -> Bool {
     })
 }
 
-// Only a new message is tested, so a conversation that was already too long can still be read.
+// Messages are added one at a time, and each needs room. Only a new one is tested, so a
+// conversation that was already too long can still be read.
 pub fn Change.messages_are_within_limits(self, now: Moment) -> Bool {
-  @after.messages.all_changes(@before.messages, (key, _, later) => {
-    message = later else return true
-    message.sent_at == now
-      and @after.daily_count(message.sender_id, now) <= limits.most_daily_messages
-      and @after.messages.count_under((key.0, key.1)) <= limits.longest_conversation
-  })
+  @after.messages.size() <= @before.messages.size() + 1
+    and @after.messages.all_changes(@before.messages, (key, _, later) => {
+      message = later else return true
+      message.sent_at == now
+        and @before.daily_count(message.sender_id, now) < limits.most_daily_messages
+        and @before.messages.count_under((key.0, key.1)) < limits.longest_conversation
+    })
 }
 
 // Whoever a thread names as the author finds it in their list of conversations.

@@ -44,6 +44,13 @@ pub spec fn ids_of(db: State, puzzle_id: Str) -> [Text] {
   db.hints.entries().filter(((_, hint)) => hint.puzzle_id == puzzle_id).map(((id, _)) => id)
 }
 
+// How many of a puzzle's hints someone wrote, including any that have been withdrawn since.
+pub spec fn written_by(db: State, puzzle_id: Str, author_id: Str) -> Int {
+  db.hints.contents()
+    .filter((_, it) => it.puzzle_id == puzzle_id and it.author_id == author_id)
+    .size()
+}
+
 // How many of a puzzle's hints a member has opened, including any that have been withdrawn since.
 pub spec fn opened_count(db: State, puzzle_id: Str, member_id: Str) -> Int {
   ids_of(db, puzzle_id).count(id => db.openings.has((id, member_id)))

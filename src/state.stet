@@ -93,13 +93,6 @@ pub fn State.rung(self, hint_id: Str) -> Rung {
   }
 }
 
-// The keys of one judge's judgments of the pairs that a hint is in.
-pub fn State.own_judgments(self, hint_id: Str, judge_id: Str) -> List<JudgmentKey> {
-  gave_more = @judgments.all_with_key(it => it.gave_more, hint_id).keys()
-  gave_less = @judgments.all_with_key(it => it.gave_less, hint_id).keys()
-  (gave_more + gave_less).filter(key => key.1 == judge_id)
-}
-
 // The ids of a puzzle's hints, even those that have been withdrawn.
 pub fn State.hint_ids(self, puzzle_id: Str) -> List<Text> {
   claim identical(result, saved_ladder.ids_of(self, puzzle_id))
@@ -112,6 +105,8 @@ pub fn State.hint_ids(self, puzzle_id: Str) -> List<Text> {
 
 // How many hints someone has written for a puzzle, even those that have been withdrawn.
 pub fn State.written_count(self, puzzle_id: Str, author_id: Str) -> Int {
+  claim result == min(saved_ladder.written_by(self, puzzle_id, author_id), 1 << 50)
+
   @hints.count_by(it => it.puzzle_and_author, (puzzle_id, author_id))
 }
 

@@ -361,6 +361,22 @@ test "only an opener and the author talk" {
   expect breaks(rule, "bo", db => put_message(edit db, "d", "bo", "cy"))
 }
 
+// A message was sent whole days from now, give or take a millisecond.
+type Offset = Int where -1 <= it <= 1
+data Sent { is_by_cy: Bool, is_to_bo: Bool, days: Offset, ms: Offset }
+
+// The claims rest on this count, and a proof doesn't know how many rows are in a range of an index.
+test "a day's messages are one sender's, in any conversation and any order" (history: List<Sent>) {
+  var db = State {}
+  for Sent { is_by_cy, is_to_bo, days, ms } in history {
+    sender_id = if is_by_cy { "cy" } else { "cyd" }
+    put_message(edit db, "d", if is_to_bo { "bo" } else { "di" }, sender_id, 24h * days + 1ms * ms)
+  }
+
+  expect db.daily_count("cy", Moment.epoch())
+    == history.count(it => it.is_by_cy and (it.days == 0 or it.ms == -it.days))
+}
+
 const flooding = "nobody sends too many messages"
 
 test "nobody sends over 200 messages in 24 hours, to the millisecond, or backdates one" {
@@ -375,6 +391,9 @@ test "nobody sends over 200 messages in 24 hours, to the millisecond, or backdat
   expect broken == if still_counts { some(Text(flooding)) } else { none }
   expect broken_rule(sample, "bo", db => put_message(edit db, "d", "bo", "bo")) is none
   expect breaks(flooding, "bo", db => put_message(edit db, "d", "bo", "bo", 24h))
+  expect breaks(flooding, "bo", db => {
+    for _ in 0..2 { put_message(edit db, "d", "bo", "bo") }
+  })
 }
 
 test "no conversation grows past 1,000 messages, but a longer one can be marked as read" {

@@ -53,7 +53,9 @@ view RungRow(hint: ShownHint) {
       } else {
         <Prose text={hint.quote.text}/>
         <div class="facts">
-          <span><RoleMark is_leader={hint.is_by_leader}/> <span class="author">{hint.author}</span></span>
+          <span>
+            <RoleMark is_leader={hint.is_by_leader}/> <span class="author">{hint.author}</span>
+          </span>
           <Share hint={hint}/>
           if hint.openings > 0 { <span class="openings">"Opened by {hint.openings}"</span> }
           <span class="row end">

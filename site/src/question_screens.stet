@@ -42,7 +42,11 @@ view SummaryRow(summary: Summary) {
       aria-label="{@partner}, {summary.title}{if summary.unread > 0 { ", unread" } else { "" }}"
       aria-current={if @is_open { "page" }}
     >
-      <span><RoleMark is_leader={summary.is_partner_leader}/> <b>{summary.partner}</b> <Count of={summary.unread}/></span>
+      <span>
+        <RoleMark is_leader={summary.is_partner_leader}/> <b>{summary.partner}</b> <Count
+          of={summary.unread}
+        />
+      </span>
       <small><RelativeTime at={summary.last_at} is_past={true}/></small>
       <p>"{summary.title}: " <ProseLine text={summary.last_message}/></p>
     </a>
@@ -71,7 +75,11 @@ view ConversationScreen(
 
   <a class="back" href="/questions"><Icon name={icons.arrow_left}/>"All conversations"</a>
   <hgroup>
-    <h2><RoleMark is_leader={@talk.is_partner_leader}/> "{@talk.partner}, about " <a href="/puzzles/{@talk.puzzle_id}">{@talk.title}</a></h2>
+    <h2>
+      <RoleMark is_leader={@talk.is_partner_leader}/>
+      "{@talk.partner}, about "
+      <a href="/puzzles/{@talk.puzzle_id}">{@talk.title}</a>
+    </h2>
     <p class="facts">
       <span><Icon name={icons.lock}/>" Only you and {@talk.partner} can read this."</span>
     </p>
@@ -126,6 +134,8 @@ view Composer(talk: Conversation) {
       value={edit @draft}
       required
     />
-    <footer><button class="primary" disabled={talk.is_full}><Icon name={icons.send}/>"Send"</button></footer>
+    <footer>
+      <button class="primary" disabled={talk.is_full}><Icon name={icons.send}/>"Send"</button>
+    </footer>
   </form>
 }

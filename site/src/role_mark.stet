@@ -2,7 +2,8 @@
 import icons { Icon }
 
 // This goes before a name, where nothing that's typed can be. A screen reader has no badge to go
-// by, so it's told a member's role too, and a name such as "Leader Ann" can't take the mark's place.
+// by, so it's told a member's role too, and a name such as "Leader Ann" can't take the mark's
+// place.
 pub view RoleMark(is_leader: Bool) {
   if is_leader {
     <span class="leader-mark"><Icon name={icons.shield_check}/>{role_word(true)}</span>
@@ -12,4 +13,6 @@ pub view RoleMark(is_leader: Bool) {
   }
 }
 
-pub fn role_word(is_leader: Bool) -> Str { if is_leader { "Leader" } else { "Member" } }
+pub fn role_word(is_leader: Bool) -> Str {
+  if is_leader { "Leader" } else { "Member" }
+}

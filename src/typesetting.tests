@@ -28,6 +28,34 @@ test "a binomial's exponent is at its top, and doesn't read as a factor" with te
   })
 }
 
+// Gives the width of each formula, in the preview.
+fn widths(tab: BrowserTab, formulas: [Text]) -> List<F64> {
+  tab.type("Puzzle", formulas.map(formula => "${formula}$").join("\n"))
+  boxes = tab.bounding_boxes(css(".formula"))
+  expect boxes.size == formulas.size
+  boxes.map(box => box.width)
+}
+
+// A sixth of the preview's font size, in pixels.
+const thin_space = 2.8
+
+// How many thin spaces wider two formulas are when they're joined than when they're apart.
+fn spaces_between(tab: BrowserTab, left: Str, right: Str) -> F64 {
+  [a, b, joined] = widths(tab, [left, right, "{left} {right}"]) else never
+  ((joined - a - b) / thin_space).round()
+}
+
+test "a named function is set apart from a letter, but not from its bracket or script"
+    with test_tabs {
+  play(() => {
+    tab = editor()
+    expect spaces_between(tab, `\max`, "a") == 1.0
+    expect spaces_between(tab, "n", `\log n`) == 1.0 and spaces_between(tab, `n\log`, "n") == 1.0
+    expect spaces_between(tab, `\log_2`, "n") == 1.0 and spaces_between(tab, `\log`, "_2") == 0.0
+    expect spaces_between(tab, `\gcd`, "(a,b)") == 0.0
+  })
+}
+
 // ## Any part inside any other
 
 // A way to put a part together with another letter.

@@ -20,6 +20,10 @@ expect parse(`1\,000`) == ["1", " ", "0", "0", "0"].map(it => Node.symbol(it))
 expect parse(`\sqrt{n}`) == [:root(n)]
 expect parse(`50\%`) == [:symbol("5"), :symbol("0"), :symbol("%")]
 
+test "<= and >= are each one sign" {
+  expect parse("a<=b") == parse(`a\le b`) and parse("a>=b") == parse(`a\ge b`)
+}
+
 test "a formula with a slip in it is refused" {
   slip = each(`\binmo n`, "n}2", `\frac{n`, `\frac{n}`, `\text{n`, "2^", "2^^n", "n\\")
   expect parse(slip) fails CannotTypeset {}

@@ -112,3 +112,60 @@ fn check_drawn(tab: BrowserTab, setting: Setting) {
     :indexed => expect y.y + y.height >= bottom - slack
   }
 }
+
+// ## A name beside anything else
+
+// Whether a thin space belongs between each of these and a function's name after it, or before it.
+table Neighbor | typed: Str    | is_spaced_from_next: Bool | is_spaced_from_last: Bool {
+  letter       | "n"           | true                      | true
+  digit        | "2"           | true                      | true
+  greek        | `\pi`         | true                      | true
+  accented     | "ő"           | true                      | true
+  function     | `\min`        | true                      | true
+  word         | `\text{if}`   | true                      | true
+  power        | "n^2"         | true                      | true
+  bracketed    | "(n)"         | false                     | false
+  set          | `\{n\}`       | false                     | false
+  size         | "|n|"         | false                     | false
+  listed       | "n,"          | false                     | true
+  sum          | "n+"          | false                     | true
+  spaced       | `\,n\,`       | false                     | false
+  spaced_word  | `\text{ if }` | false                     | false
+}
+
+test "a function's name is a thin space from just the letters and digits beside it" with test_tabs {
+  set_time_limit(5m)
+  name = each(`\gcd`, `\log`, `\min`, `\max`)
+  play(() => {
+    tab = editor()
+    for scripts in ["", "_2", "^2", "_k^2"] {
+      function = "{name}{scripts}"
+      if scripts != "" { expect spaces_between(tab, name, scripts) == 0.0 }
+      for it in Neighbor.all {
+        spaces = (spaces_between(tab, it.typed, function), spaces_between(tab, function, it.typed))
+        expect (function, it, spaces)
+          == (function, it, (F64(Int(it.is_spaced_from_next)), F64(Int(it.is_spaced_from_last))))
+      }
+    }
+  })
+}
+
+test "no name runs into a letter, in any part of a formula" with test_tabs {
+  set_time_limit(5m)
+  play(() => {
+    tab = editor()
+    for (spaced, run_together, gaps) in [
+      (`a\log b`, `a\text{log}b`, 2.0),
+      (`a\bmod b`, `a\text{mod}b`, 2.0),
+      (`(\mod b)`, `(\text{mod}b)`, 1.0),
+    ] {
+      for setting in Setting.all {
+        formulas = [spaced, run_together].map(part => setting.around(part, "y"))
+        [wide, narrow] = widths(tab, formulas) else never
+
+        // A script's spaces are smaller, like its letters.
+        expect wide - narrow >= gaps * thin_space * 0.6
+      }
+    }
+  })
+}

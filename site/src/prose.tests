@@ -257,3 +257,18 @@ test "a minus sign is never raised without the term that it begins" {
 test "a bare dollar sign is never typeset" {
   for before in Neighbor.all { expect not is_typeset("n {before.typed} $ n") }
 }
+
+test "<= and >= are typeset just as \\le and \\ge are, whatever is beside them" {
+  (sign, command) = each(("<=", `\le `), (">=", `\ge `))
+  for before in Neighbor.all.filter(it => it is not :equals) {
+    for after in Neighbor.all.filter(it => it is not :equals) {
+      (typed, meant) = (before.typed + sign + after.typed, before.typed + command + after.typed)
+      expect reading("$${typed}$$").1 == reading("$${meant}$$").1
+    }
+  }
+}
+
+test "<= and >= don't become one sign where they're part of something else" {
+  typed = each("p<=>q", "p<==q", "p<==>q", "n>>=1", "n<<=1", "a>==b", "<a,b>=0", "H=<g>=G")
+  expect not is_typeset(typed) and is_typeset("0<a, b>=0")
+}

@@ -72,5 +72,6 @@ Each line says what the app does for now, and what it could do instead.
 - A leader whose account is disabled is still marked "Leader", until they're made a member.
 - News of a mark or a message shows in the app. No mail is sent about either.
 - As in TeX, a backslash takes the next character with it, so the dollar sign in `\\$` does open or close a formula.
+- A named function has a thin space between it and a neighboring letter or digit, and none before its own bracket or script. "mod" keeps its spaces even in a script.
 - A formula that's shown as typed keeps the backslash of any `\$` in it, and stays in its line even between double dollar signs.
 - The list of conversations gives a message one line, so a line break there reads as a space, even in a formula that's shown as typed.

@@ -27,7 +27,7 @@ These are typeset:
 
 | What | How it's typed |
 |-|-|
-| Plain characters | Letters, digits and signs. `*` between two terms is a dot, and `3{,}5` has no space after its comma |
+| Plain characters | Letters, digits and signs. `*` between two terms is a dot, `<=` and `>=` are ≤ and ≥, and `3{,}5` has no space after its comma |
 | Groups and scripts | `{…}`, `^` and `_`. `2^10` raises the whole number, and `2^2^n` is a tower |
 | Fractions, binomials and square roots | `\frac` `\dfrac` `\tfrac` `\binom` `\dbinom` `\tbinom` `\sqrt` |
 | Operations | `\cdot` `\times` `\pm` `\mod` `\bmod` `\sum` `\prod` `\gcd` `\log` `\min` `\max` |
@@ -43,7 +43,7 @@ If a formula has anything else, all of it is shown exactly as typed, with its do
 - any other command, such as `\choose`, `\overline`, `\!` or `\\`, or another form of one above, such as `\sqrt[3]{27}` or `\left.`
 - an unmatched brace, a missing argument, an empty formula, or very deep nesting, such as seven fractions inside each other
 - an argument that needs braces, as in `2^(n+1)`, `2^-1` or `\sqrt16`, or two scripts that would read as one, as in `{2^2}^3`
-- a character that would be misread: `~`, a star that isn't between two terms, as in `A^*` or `|*|*|`, a bare `$` between double ones, or `!=` after a space
+- a character that would be misread: `~`, a star that isn't between two terms, as in `A^*` or `|*|*|`, a bare `$` between double ones, `!=` after a space, or a `<=` or `>=` that's part of something else, as in `p<=>q` or `<a,b>=0`
 
 ## What's proved, and what's tested
 ### Proved

@@ -30,7 +30,8 @@ test "a binomial's exponent is at its top, and doesn't read as a factor" with te
 
 // Gives the width of each formula, in the preview.
 fn widths(tab: BrowserTab, formulas: [Text]) -> List<F64> {
-  tab.type("Puzzle", formulas.map(formula => "${formula}$").join("\n"))
+  tab.type("Puzzle", "")
+  tab.paste("Puzzle", formulas.map(formula => "${formula}$").join("\n"))  // Typing is far slower.
   boxes = tab.bounding_boxes(css(".formula"))
   expect boxes.size == formulas.size
   boxes.map(box => box.width)
@@ -39,20 +40,19 @@ fn widths(tab: BrowserTab, formulas: [Text]) -> List<F64> {
 // A sixth of the preview's font size, in pixels.
 const thin_space = 2.8
 
-// How many thin spaces wider two formulas are when they're joined than when they're apart.
-fn spaces_between(tab: BrowserTab, left: Str, right: Str) -> F64 {
-  [a, b, joined] = widths(tab, [left, right, "{left} {right}"]) else never
-  ((joined - a - b) / thin_space).round()
+// How many thin spaces wider each pair of formulas is when they're joined than when they're apart.
+fn spaces_between(tab: BrowserTab, pairs: [(Text, Text)]) -> List<F64> {
+  formulas = pairs.flat_map(((left, right)) => [left, right, "{left} {right}"])
+  widths(tab, formulas).chunks(3).map(it => ((it[2] - it[0] - it[1]) / thin_space).round())
 }
 
 test "a named function is set apart from a letter, but not from its bracket or script"
     with test_tabs {
   play(() => {
     tab = editor()
-    expect spaces_between(tab, `\max`, "a") == 1.0
-    expect spaces_between(tab, "n", `\log n`) == 1.0 and spaces_between(tab, `n\log`, "n") == 1.0
-    expect spaces_between(tab, `\log_2`, "n") == 1.0 and spaces_between(tab, `\log`, "_2") == 0.0
-    expect spaces_between(tab, `\gcd`, "(a,b)") == 0.0
+    spaced: [(Text, Text)] = [(`\max`, "a"), ("n", `\log n`), (`n\log`, "n"), (`\log_2`, "n")]
+    expect spaces_between(tab, spaced) == [1.0, 1.0, 1.0, 1.0]
+    expect spaces_between(tab, [(`\log`, "_2"), (`\gcd`, "(a,b)")]) == [0.0, 0.0]
   })
 }
 
@@ -140,12 +140,11 @@ test "a function's name is a thin space from just the letters and digits beside 
     tab = editor()
     for scripts in ["", "_2", "^2", "_k^2"] {
       function = "{name}{scripts}"
-      if scripts != "" { expect spaces_between(tab, name, scripts) == 0.0 }
-      for it in Neighbor.all {
-        spaces = (spaces_between(tab, it.typed, function), spaces_between(tab, function, it.typed))
-        expect (function, it, spaces)
-          == (function, it, (F64(Int(it.is_spaced_from_next)), F64(Int(it.is_spaced_from_last))))
-      }
+      if scripts != "" { expect spaces_between(tab, [(name, scripts)]) == [0.0] }
+      expect spaces_between(tab, Neighbor.all.map(it => (Text(it.typed), function)))
+        == Neighbor.all.map(it => F64(Int(it.is_spaced_from_next)))
+      expect spaces_between(tab, Neighbor.all.map(it => (function, Text(it.typed))))
+        == Neighbor.all.map(it => F64(Int(it.is_spaced_from_last)))
     }
   })
 }
@@ -159,13 +158,11 @@ test "no name runs into a letter, in any part of a formula" with test_tabs {
       (`a\bmod b`, `a\text{mod}b`, 2.0),
       (`(\mod b)`, `(\text{mod}b)`, 1.0),
     ] {
-      for setting in Setting.all {
-        formulas = [spaced, run_together].map(part => setting.around(part, "y"))
-        [wide, narrow] = widths(tab, formulas) else never
+      wide = widths(tab, Setting.all.map(setting => setting.around(spaced, "y")))
+      narrow = widths(tab, Setting.all.map(setting => setting.around(run_together, "y")))
 
-        // A script's spaces are smaller, like its letters.
-        expect wide - narrow >= gaps * thin_space * 0.6
-      }
+      // A script's spaces are smaller, like its letters.
+      for i, width in wide { expect width - narrow[i] >= gaps * thin_space * 0.6 }
     }
   })
 }

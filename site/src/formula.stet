@@ -5,6 +5,7 @@ pub type Node =
   | letter(Text)
   | symbol(Text)
   | operator(Text)
+  | function(Text)
   | scripts(below: List<Node>, above: List<Node>)
   | fraction(top: List<Node>, bottom: List<Node>)
   | binomial(top: List<Node>, bottom: List<Node>)
@@ -66,13 +67,36 @@ fn Reader.sequence(edit self, depth: Int) -> List<Node> {
       continue
     }
 
-    more = @item(depth)
+    more = if @comparison(nodes) is some(sign) { [sign] } else { @item(depth) }
     if scripts_collide(nodes.last(), more.first()) { fail CannotTypeset {} }
     nodes += more
   }
 
   if not stars.all(at => is_between_terms(nodes, at)) { fail CannotTypeset {} }
   nodes
+}
+
+// Reads <= or >= as one sign. That would change what p<=>q or <a,b>=0 says, so those are refused.
+fn Reader.comparison(edit self, earlier: [Node]) -> Node? {
+  sign = match @chars[@at..] {
+    ['<', '=', ..] => "≤"
+    ['>', '=', ..] => "≥"
+    else => return none
+  }
+
+  neighbors = [@chars.get(@at - 1), @chars.get(@at + 2)]
+  if neighbors.any(char => char is some('<' | '=' | '>')) { fail CannotTypeset {} }
+  if sign == "≥" and has_angle_bracket(earlier) { fail CannotTypeset {} }
+  @at += 2
+  :operator(sign)
+}
+
+fn has_angle_bracket(nodes: [Node]) -> Bool {
+  for i, node in nodes {
+    if node is :operator("<") and not (i > 0 and ends_term(nodes[i - 1])) { return true }
+  }
+
+  false
 }
 
 // A bar may open or close a term, so this looks past it: |A|*|B| is a product, and |*|*| isn't.
@@ -263,8 +287,8 @@ table named(name: Str) -> Node? {
   "rfloor"          => :symbol("⌋")
   "lceil"           => :symbol("⌈")
   "rceil"           => :symbol("⌉")
-  "gcd" or "log"    => :symbol(name)
-  "min" or "max"    => :symbol(name)
+  "gcd" or "log"    => :function(name)
+  "min" or "max"    => :function(name)
   "alpha"           => :letter("α")
   "beta"            => :letter("β")
   "lambda"          => :letter("λ")

@@ -31,7 +31,8 @@ test "a formula with a slip in it is refused" {
 
 pub fn digits_in(nodes: [Node]) -> Int {
   nodes.sum(node => match node {
-    :letter(text) | :symbol(text) | :operator(text) => Int(text.bytes.count(byte => byte == '7'))
+    :letter(text) | :symbol(text) | :operator(text) | :function(text) =>
+      Int(text.bytes.count(byte => byte == '7'))
     :scripts(a, b) | :fraction(a, b) | :binomial(a, b) => digits_in(a) + digits_in(b)
     :root(inside) => digits_in(inside)
   })

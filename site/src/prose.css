@@ -12,6 +12,9 @@
 .displayed { display: block; margin-block: 0.5em; text-align: center }
 .operator { margin-inline: 0.22em }
 .operator.sign, :is(sub, sup, .scripts) .operator { margin-inline: 0.03em }
+.operator.word { margin-inline: 0.22em }
+.operator.word.sign { margin-inline-start: 0.03em }
+.thin-space { margin-inline-start: 0.167em }
 
 /* Each part has a box that holds all of it, so no bar or neighbor is drawn through another. */
 sub, sup { position: static; display: inline-block; font-size: 0.72em; line-height: 1.1 }

@@ -1,5 +1,6 @@
 // Draws what members write, with formulas between dollar signs, and gives them a field to write it
 // in.
+import unicode
 import ./formula { Node }
 
 type Piece = words(Text) | inline(List<Node>) | displayed(List<Node>) | as_typed(Text)
@@ -80,20 +81,48 @@ fn is_tall(node: Node) -> Bool { node is :fraction(_, _) | :binomial(_, _) | :ro
 
 fn is_scripts(node: Node) -> Bool { node is :scripts(_, _) }
 
+// A function's name, with its scripts, is set apart from a letter or a digit on either side.
+fn has_space_before(nodes: [Node], at: Int) -> Bool {
+  previous = nodes[..at].last() else return false
+  if nodes[at] is :function(_) {
+    return is_scripts(previous) or is_letter_or_digit(characters(previous).last())
+  }
+
+  base_before(nodes, at) is some(:function(_)) and is_letter_or_digit(characters(nodes[at]).first())
+}
+
+// What a script at `at` would belong to.
+fn base_before(nodes: [Node], at: Int) -> read Node? {
+  nodes[..at].last_where(node => not is_scripts(node))
+}
+
+// An operator has spaces of its own, so it counts as having none.
+fn characters(node: Node) -> List<Char> {
+  if node is :letter(text) | :symbol(text) | :function(text) { text.chars.list() } else { [] }
+}
+
+fn is_letter_or_digit(char: Char?) -> Bool {
+  char is some(it) and (it.is_digit() or unicode.is_letter(it))
+}
+
 view Nodes(nodes: [Node]) {
   for i, node in nodes key i {
+    if has_space_before(nodes, i) { <span class="thin-space"></span> }
+
     // A tall node draws its own scripts, so that they can go at its corners.
     if is_tall(node) and nodes.get(i + 1) is some(:scripts(_, _)) {
       <Cornered base={nodes[i..=i]} rest={nodes[i + 1..]}/>
       continue
     }
-    if is_scripts(node) and nodes[..i].last_where(it => not is_scripts(it)) is some(base) {
-      if is_tall(base) { continue }
-    }
+    if is_scripts(node) and base_before(nodes, i) is some(base) and is_tall(base) { continue }
     match node {
       :letter(letter) => <i>{letter}</i>
-      :symbol(symbol) => "{symbol}"
-      :operator(sign) => <span class="operator" class.sign={not follows_term(nodes, i)}>
+      :symbol(text) | :function(text) => "{text}"
+      :operator(sign) => <span
+        class="operator"
+        class.word={sign == "mod"}
+        class.sign={not follows_term(nodes, i)}
+      >
         {sign}
       </span>
       :scripts([], above) => <sup><Nodes nodes={above}/></sup>

@@ -6,7 +6,7 @@ import ./main { play }
 
 with scenarios
 
-fn editor() -> BrowserTab { signed_in("admin").open_tab("/new-puzzle") }
+pub fn editor() -> BrowserTab { signed_in("admin").open_tab("/new-puzzle") }
 
 fn middle(box: BoundingBox) -> F64 { box.y + box.height / 2.0 }
 
@@ -28,10 +28,13 @@ test "a binomial's exponent is at its top, and doesn't read as a factor" with te
   })
 }
 
-// Gives the width of each formula, in the preview.
-fn widths(tab: BrowserTab, formulas: [Text]) -> List<F64> {
+pub fn preview(tab: BrowserTab, formulas: [Text]) {
   tab.type("Puzzle", "")
   tab.paste("Puzzle", formulas.map(formula => "${formula}$").join("\n"))  // Typing is far slower.
+}
+
+fn widths(tab: BrowserTab, formulas: [Text]) -> List<F64> {
+  preview(tab, formulas)
   boxes = tab.bounding_boxes(css(".formula"))
   expect boxes.size == formulas.size
   boxes.map(box => box.width)

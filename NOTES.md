@@ -41,6 +41,7 @@ Each line says what the app does for now, and what it could do instead.
 
 ### Formulas
 - A formula is either typeset with the meaning that its writer gave it, or shown exactly as typed. README.md lists what's typeset.
+- Two formulas that are drawn with different meanings are never read out alike, and the words that tell them apart never show on the screen.
 - No word outside a formula is lost or run together with another.
 - `\$` is a plain dollar sign, in words or in a formula. It never opens or closes one.
 

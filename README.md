@@ -44,6 +44,9 @@ If a formula has anything else, all of it is shown exactly as typed, with its do
 - an unmatched brace, a missing argument, an empty formula, or very deep nesting, such as seven fractions inside each other
 - an argument that needs braces, as in `2^(n+1)`, `2^-1` or `\sqrt16`, or two scripts that would read as one, as in `{2^2}^3`
 - a character that would be misread: `~`, a star that isn't between two terms, as in `A^*` or `|*|*|`, a bare `$` between double ones, `!=` after a space, or a `<=` or `>=` that's part of something else, as in `p<=>q` or `<a,b>=0`
+- a `\text` that has the words "end text", which is how a screen reader is told that it has ended
+
+A screen reader is told where each exponent, subscript, root, fraction, binomial and `\text` begins and ends, in words that aren't drawn. `2^{n+1}` is "2 start exponent n+1 end exponent", and `\frac{a+b}{c}` is "start fraction a+b over c end fraction". The scripts of `\sum` and `\prod` are their upper and lower limits, and letters are read one by one. Signs and brackets are left as characters, so set the reader to speak all punctuation.
 
 ## What's proved, and what's tested
 ### Proved

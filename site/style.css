@@ -84,7 +84,7 @@ fieldset[name=code] { display: contents }
 .inbox ul a:hover { background: var(--paper) }
 .inbox ul a[aria-current] { border-color: var(--primary); background: var(--paper) }
 .inbox ul :is(p, small) { color: var(--muted-foreground) }
-.inbox ul p { grid-column: 1 / -1; overflow: hidden; text-overflow: ellipsis; white-space: nowrap }
+.inbox ul p { position: relative; grid-column: 1 / -1; overflow: hidden; text-overflow: ellipsis; white-space: nowrap }
 .back { display: inline-flex; align-items: center; gap: 0.3rem; text-decoration: none }
 
 @media (width < 50rem) {

@@ -99,7 +99,7 @@ test "a leader deletes a puzzle, unless someone has worked on it meanwhile" with
 test "a formula that can't be typeset reads as typed, beside one that can" with test_tabs {
   play(() => {
     tab = signed_in("admin").open_tab("/new-puzzle")
-    shown = `Show that ${n+1 \choose k}$ is at most 2n+1.`
+    shown = `Show that ${n+1 \choose k}$ is at most 2 start exponent n+1 end exponent .`
     tab.type("Title", "Bounds")
     tab.type("Puzzle", `Show that ${n+1 \choose k}$ is at most $2^{n+1}$.`)
     expect tab.texts(css(".prose")) == [shown]

@@ -2,6 +2,8 @@
 import test_tabs { BrowserTab, css }
 import server/scenarios
 import ./main { play }
+import ./questions { Pupils }
+import ./rows { MessageText }
 import ./typesetting { editor, preview }
 
 with scenarios
@@ -125,4 +127,18 @@ test "each part is named where it begins and ends, however it's nested" (setting
   }
 
   play(() => { expect heard(editor(), [typed]) == [said] })
+}
+
+test "the words take no room, even past the end of a message's line in the list" with test_tabs {
+  play(() => {
+    pupils = Pupils()
+    pupils.say(pupils.bo, MessageText(`$\sqrt{ab}^2 + \frac{1}{2^n}$ `.repeat(30)))
+    tab = pupils.ann.open_tab("/questions")
+    tab.resize(390, 800)
+    expect tab.texts(css(".inbox ul p"))[0]
+      .starts_with("Stairs: start square root a b end square root")
+    expect tab.bounding_boxes(css(".inbox ul p .sr-only"))
+      .all(box => max(box.width, box.height) <= 1.0)
+    expect not tab.overflows_horizontally(css("html"))
+  })
 }

@@ -6,6 +6,7 @@ pub type Node =
   | symbol(Text)
   | operator(Text)
   | function(Text)
+  | text(Text)
   | scripts(below: List<Node>, above: List<Node>)
   | fraction(top: List<Node>, bottom: List<Node>)
   | binomial(top: List<Node>, bottom: List<Node>)
@@ -101,21 +102,23 @@ fn has_angle_bracket(nodes: [Node]) -> Bool {
 
 // A bar may open or close a term, so this looks past it: |A|*|B| is a product, and |*|*| isn't.
 fn is_between_terms(nodes: [Node], at: Int) -> Bool {
-  before = nodes[..at].last_where(node => node is not :symbol("|" | " ")) else return false
-  after = nodes[at + 1..].first_where(node => node is not :symbol("|" | " ")) else return false
+  before = nodes[..at].last_where(node => node is not :symbol("|" | " ") | :text("|" | " "))
+    else return false
+  after = nodes[at + 1..].first_where(node => node is not :symbol("|" | " ") | :text("|" | " "))
+    else return false
   ends_term(before) and begins_term(after)
 }
 
 fn ends_term(node: Node) -> Bool {
   match node {
-    :symbol(text) => not (opening_brackets.has(text) or separators.has(text))
+    :symbol(text) | :text(text) => not (opening_brackets.has(text) or separators.has(text))
     else => node is not :operator(_)
   }
 }
 
 fn begins_term(node: Node) -> Bool {
   match node {
-    :symbol(text) => not (closing_brackets.has(text) or separators.has(text))
+    :symbol(text) | :text(text) => not (closing_brackets.has(text) or separators.has(text))
     :operator(sign) => sign is "−" | "±"
     else => node is not :scripts(_, _)
   }
@@ -179,7 +182,7 @@ fn Reader.argument(edit self, depth: Int) -> List<Node> {
   if @peek() == '{' { return @item(depth) }
   match @item(depth) {
     [:scripts(_, _)] => fail CannotTypeset {}
-    [:symbol(text)] if opening_brackets.has(text) => fail CannotTypeset {}
+    [:symbol(text) | :text(text)] if opening_brackets.has(text) => fail CannotTypeset {}
     [:operator("−")] if @is_before_term() => fail CannotTypeset {}
     nodes => nodes
   }
@@ -217,7 +220,7 @@ fn Reader.command(edit self, depth: Int) -> Node {
     "frac" | "dfrac" | "tfrac" => :fraction(@argument(depth), @argument(depth))
     "sqrt" => :root(@argument(depth))
     "left" | "right" => @delimiter(depth)
-    "text" if @skip('{') => :symbol(@words())
+    "text" if @skip('{') => :text(@words())
     else => named(name) else fail CannotTypeset {}
   }
 }
@@ -236,12 +239,22 @@ fn Reader.words(edit self) -> Text {
   var words = ""
   loop {
     match @next() {
-      '}' => return words
+      '}' => break
       '{' | '$' | '~' => fail CannotTypeset {}
       '\\' => words.add(escaped(@next()))
       char => words.push_char(char)
     }
   }
+
+  if says_end_text(words) { fail CannotTypeset {} }
+  words
+}
+
+// That's how a screen reader is told where a \text ends, so what followed would sound like formula.
+fn says_end_text(words: Str) -> Bool {
+  letters =
+    words.lower_ascii().chars.list().map(char => if char is 'a'..='z' { "{char}" } else { " " })
+  " {letters.join("").words().list().join(" ")} ".contains(" end text ")
 }
 
 fn escaped(char: Char) -> Text {

@@ -11,7 +11,7 @@ expect parse("2^10n") == two + [Node.scripts([], [:symbol("10")])] + n
 expect parse("2^2^n") == two + [Node.scripts([], two + [Node.scripts([], n)])]
 expect parse(`2^{22}^n`) == two + [Node.scripts([], two + two + [Node.scripts([], n)])]
 expect parse(`\{n\}`) == [:symbol("\{"), :letter("n"), :symbol("}")]
-expect parse(`\text{ if so}`) == [:symbol(" if so")]
+expect parse(`\text{ if so}`) == [:text(" if so")]
 
 expect parse(`\{1, 2, \ldots, n\}`)
   == ["\{", "1", ", ", "2", ", ", "…", ", "].map(it => Node.symbol(it)) + n + [Node.symbol("}")]
@@ -31,7 +31,7 @@ test "a formula with a slip in it is refused" {
 
 pub fn digits_in(nodes: [Node]) -> Int {
   nodes.sum(node => match node {
-    :letter(text) | :symbol(text) | :operator(text) | :function(text) =>
+    :letter(text) | :symbol(text) | :operator(text) | :function(text) | :text(text) =>
       Int(text.bytes.count(byte => byte == '7'))
     :scripts(a, b) | :fraction(a, b) | :binomial(a, b) => digits_in(a) + digits_in(b)
     :root(inside) => digits_in(inside)

@@ -1,4 +1,5 @@
 .prose {
+  position: relative;
   min-width: 0;
   font-family: var(--font-book);
   font-size: 1.13em;
@@ -8,7 +9,7 @@
 }
 
 .formula, .as-typed { white-space: pre-wrap }
-.as-typed.one-line { white-space: pre }
+.as-typed.one-line, .sr-only { white-space: pre }
 .displayed { display: block; margin-block: 0.5em; text-align: center }
 .operator { margin-inline: 0.22em }
 .operator.sign, :is(sub, sup, .scripts) .operator { margin-inline: 0.03em }

@@ -98,7 +98,11 @@ fn base_before(nodes: [Node], at: Int) -> read Node? {
 
 // An operator has spaces of its own, so it counts as having none.
 fn characters(node: Node) -> List<Char> {
-  if node is :letter(text) | :symbol(text) | :function(text) { text.chars.list() } else { [] }
+  if node is :letter(text) | :symbol(text) | :function(text) | :text(text) {
+    text.chars.list()
+  } else {
+    []
+  }
 }
 
 fn is_letter_or_digit(char: Char?) -> Bool {
@@ -116,22 +120,70 @@ view Nodes(nodes: [Node]) {
     }
     if is_scripts(node) and base_before(nodes, i) is some(base) and is_tall(base) { continue }
     match node {
-      :letter(letter) => <i>{letter}</i>
-      :symbol(text) | :function(text) => "{text}"
-      :operator(sign) => <span
-        class="operator"
-        class.word={sign == "mod"}
-        class.sign={not follows_term(nodes, i)}
-      >
-        {sign}
-      </span>
-      :scripts([], above) => <sup><Nodes nodes={above}/></sup>
-      :scripts(below, []) => <sub><Nodes nodes={below}/></sub>
-      :scripts(below, above) => <Stack class="scripts" top={above} said="down to" bottom={below}/>
-      :fraction(top, bottom) => <Stack class="fraction" top={top} said="over" bottom={bottom}/>
-      :binomial(top, bottom) => <Stack class="binomial" top={top} said="choose" bottom={bottom}/>
-      :root(inside) => <Root inside={inside}/>
+      :letter(letter) => {
+        // Letters are read one by one, so they can't spell a function or the name of a part.
+        if nodes[..i].last() is some(:letter(_)) { <Said words=""/> }
+        <i>{letter}</i>
+      }
+      :symbol(symbol) => "{symbol}"
+      :function(name) => <Word>{name}</Word>
+      :text(words) => <Named name="text">{words}</Named>
+      :operator(sign) => <Operator sign={sign} is_prefix={not follows_term(nodes, i)}/>
+      :scripts(below, above) => <Scripts
+        below={below}
+        above={above}
+        are_limits={base_before(nodes, i) is some(:symbol("∑" | "∏"))}
+      />
+      :fraction(top, bottom) => <Named name="fraction">
+        <Stack class="fraction" top={top} said="over" bottom={bottom}/>
+      </Named>
+      :binomial(top, bottom) => <Named name="binomial">
+        <Stack class="binomial" top={top} said="choose" bottom={bottom}/>
+      </Named>
+      :root(inside) => <Named name="square root"><Root inside={inside}/></Named>
     }
+  }
+}
+
+// Words for a screen reader, which aren't drawn. With none, it just parts what's on either side.
+view Said(words: Str) { <span class="sr-only">" {words} "</span> }
+
+// Says where a part begins and ends, which the eye can tell from its place and size.
+view Named(name: Str, children: view()) {
+  <Said words="start {name}"/> children() <Said words="end {name}"/>
+}
+
+view Word(children: view()) { <Said words=""/> children() <Said words=""/> }
+
+view Operator(sign: Str, is_prefix: Bool) {
+  // Only its spaces tell the bar of "divides" or "such that" from that of a size.
+  if sign == "|" { <Said words="mid"/> }
+  <span class="operator" class.word={sign == "mod"} class.sign={is_prefix}>
+    if sign == "mod" { <Word>{sign}</Word> } else { "{sign}" }
+  </span>
+}
+
+view Scripts(below: [Node], above: [Node], are_limits: Bool = false, is_cornered: Bool = false) {
+  (upper, lower) = if are_limits {
+    ("upper limit", "lower limit")
+  } else {
+    ("exponent", "subscript")
+  }
+
+  has_both = not (above.is_empty() or below.is_empty())
+
+  if has_both and not is_cornered {
+    <Said words="start {upper}"/>
+    <Stack class="scripts" top={above} said="end {upper} and start {lower}" bottom={below}/>
+    <Said words="end {lower}"/>
+    return
+  }
+  if not above.is_empty() {
+    <Named name={upper}><sup><Nodes nodes={above}/></sup></Named>
+  }
+  if has_both { <Said words="and"/> }
+  if not below.is_empty() {
+    <Named name={lower}><sub><Nodes nodes={below}/></sub></Named>
   }
 }
 
@@ -141,11 +193,7 @@ view Cornered(base: [Node], rest: [Node]) {
     <span><Nodes nodes={base}/></span>
     for i, node in rest[..rest.find_where(it => not is_scripts(it)) else rest.size] key i {
       :scripts(below, above) = node else panic("these are all scripts")
-      <span class="corners">
-        if not above.is_empty() { <sup><Nodes nodes={above}/></sup> }
-        if not (above.is_empty() or below.is_empty()) { <span class="sr-only">" down to "</span> }
-        if not below.is_empty() { <sub><Nodes nodes={below}/></sub> }
-      </span>
+      <span class="corners"><Scripts below={below} above={above} is_cornered={true}/></span>
     }
   </span>
 }
@@ -156,7 +204,6 @@ view Root(inside: [Node]) {
     <svg viewBox="0 0 10 10" preserveAspectRatio="none" aria-hidden="true">
       <path d="M0 6.5l2.5-1 3 4L10 0"/>
     </svg>
-    <span class="sr-only">"√"</span>
     <span class="radicand"><Nodes nodes={inside}/></span>
   </span>
 }
@@ -165,7 +212,7 @@ view Root(inside: [Node]) {
 view Stack(top: [Node], said: Str, bottom: [Node], ...span) {
   <span ...>
     <span><Nodes nodes={top}/></span>
-    <span class="sr-only">" {said} "</span>
+    <Said words={said}/>
     <span><Nodes nodes={bottom}/></span>
   </span>
 }

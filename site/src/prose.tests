@@ -41,8 +41,9 @@ const drawable: List<Written> = [
   means(`\pi\ldots`, [:letter("π"), :symbol("…")]),
   means(`1\,0\;0\ 0`, ["1", " ", "0", " ", "0", " ", "0"].map(text => Node.symbol(text))),
   means(`\{\%\&\#\_\}`, ["\{", "%", "&", "#", "_", "}"].map(text => Node.symbol(text))),
-  means(`\text{ if so}`, [:symbol(" if so")]),
-  means(`\text{50\%}`, [:symbol("50%")]),
+  means(`\text{ if so}`, [:text(" if so")]),
+  means(`\text{50\%}`, [:text("50%")]),
+  means(`\text{legend text}`, [:text("legend text")]),
   means(`\left( n \right\}`, [:symbol("("), :letter("n"), :symbol("}")]),
   means(`\frac nn`, [:fraction(n, n)]),
   means(`\frac12`, [:fraction([:symbol("1")], [:symbol("2")])]),
@@ -99,6 +100,9 @@ const undrawable: List<Text> = [
   `n != 6`,
   `n~n`,
   `\text{so~on}`,
+
+  // A screen reader would seem to leave the words too soon.
+  `\text{so End,\ text}`,
 ]
 
 // A backslash makes a command of any character. Just these stand for themselves or for a space.
@@ -191,7 +195,7 @@ table Part      | typed: Str     | shown: Str    | typeset: List<List<Node>> {
   stray_command | `\ő`           | `\ő`          | []
   inline        | "$n$"          | "□"           | [n]
   priced        | `$\$n\$$`      | "□"           | [[:symbol("$"), :letter("n"), :symbol("$")]]
-  priced_text   | `$\text{\$5}$` | "□"           | [[:symbol("$5")]]
+  priced_text   | `$\text{\$5}$` | "□"           | [[:text("$5")]]
   displayed     | `($$n\$$$)`    | "(□)"         | [[:letter("n"), :symbol("$")]]
   unknown       | `$\foo  \$5$`  | `$\foo  \$5$` | []
   broken_line   | `$n \\$`       | `$n \\$`      | []

@@ -3,6 +3,7 @@
 ## Open questions
 Each line says what the app does for now, and what it could do instead.
 - **Should one person's several accounts share the limits?** They don't, since the app can't tell that two email addresses are one person's. So someone with many addresses can send 200 messages a day from each, until a leader disables them. The alternative is to go by invitation only, which share/joining.stet allows.
+- **Should a conversation be loaded a page at a time?** It's loaded whole, which suits 1,000 messages. One that was flooded before the limits opens as it did then, which on a small server is not at all: in a trial, some 19,000 of the longest messages were too many. It's kept, and the other screens work.
 
 ## Rules that always hold
 ### Who sees what

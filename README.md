@@ -50,13 +50,15 @@ A screen reader is told where each exponent, subscript, root, fraction, binomial
 
 ## What's proved, and what's tested
 ### Proved
-`stet prove --thorough` proves these of the server. The proofs take Stet's store and sign-in on trust, and say nothing of a call that panics.
-- **The order.** A solver is sent each hint on the ladder once, with its counts from the saved judgments. They go by share, with uncompared hints last and ties to the smaller id. A new hint gets a greater id than the puzzle's others, whatever the clock says, so a tie goes to the older.
+`stet prove --thorough` proves these of the server. The proofs take Stet's store and sign-in on trust, and say nothing of a call that panics. The four queries that show the leader's mark each hand the caller, the data and the accounts to a proved function, and those two lines are only tested.
+- **The order.** A solver is sent each hint on the ladder once, with its counts from the saved judgments. They go by share, with uncompared hints last and ties to the smaller id. A new hint gets a greater id than the puzzle's others, whatever the clock says, so a tie goes to the older. Each hint there is flagged as a leader's just when its author's account is a leader's or an admin's. The mark's other three places are only tested.
 - **A press.** It succeeds just when the member is still stuck, their screen has the right count of opened hints, and a hint is left, unless that hint is uncompared and their screen says that it gave no warning. It then opens the gentlest that they haven't opened and changes nothing else, and the same press is refused from then on. They're sent just the hints that they've opened, in their saved words, and whether the next is uncompared. The order of those and the picture of the ladder are only tested.
 - **Opening, by any mutation.** None opens two hints, a withdrawn one, one that has a gentler unopened hint before it, or one for someone else, a solver or a leader. None takes an opened hint away or changes its words.
 - **Solutions.** Only you write yours, and solvers and leaders send no new ones. You have at most one waiting for each puzzle. Only leaders mark, and nobody marks their own. A mark is final. A correct one always makes a solver, and nothing else does.
 - **Who changes the rest.** Only leaders change puzzles or other people's names. A puzzle in use isn't deleted, and a new one gets a greater number than any that was given before. Only solvers and leaders write or judge hints, with one say each on a pair. Only its author rewords a hint, and only while it's unopened and uncompared. A withdrawn hint never changes again, and isn't judged. Only a hint's opener and its author write in their conversation.
-- **Valid requests work.** A solution, a mark, a hint or a judgment that the rules allow is accepted, and saved as it was sent. So is taking a judgment back. Writing, withdrawing, judging and taking back change only the one hint or say. A mark or a judgment is refused if the words have changed since they were read. That the other mutations accept what they should is only tested.
+- **Decoys.** A withdrawal removes its author's judgments of that hint, and no others. So if nobody else judged it, no saved judgment names it any more. That's the only way that anyone but its judge changes a judgment.
+- **Limits.** No mutation adds someone's 21st hint for a puzzle, a conversation's 1,001st message, or a message from someone whose count for the day has reached 200. A hint or a message that's otherwise allowed is refused just in those cases, and then changes nothing. Counting the day's messages is only tested.
+- **Valid requests work.** A solution, a mark, a hint or a judgment that the rules allow is accepted, and saved as it was sent. So is taking a judgment back. Writing, judging and taking back change only the one hint or say, and withdrawing changes only the hint and its author's judgments of it. A mark or a judgment is refused if the words have changed since they were read. That the other mutations accept what they should is only tested.
 - **Unopened hints stay secret.** If a member may not read a hint, its words make no difference to the reply or the refusal that they get from any query that's open to members, or from a press, a rewording, a withdrawal or a judgment. src/privacy.stet lists those calls, so it doesn't cover one that's added until that's listed too. The other mutations are only tested for this, and nothing checks how long a reply takes.
 - **Who reads the rest.** Hints, solutions, messages and answer keys are stored so that just four functions in access.stet can read them, though any code can test whether one equals a guess. Those give a hint only to a solver, a leader, its author or someone who opened it, a message only to the asker or the author, and a solution or its comment only to its sender or a leader. The answer key's function needs a leader, by its type. For all but hints, it's only tested that queries pass them the real caller and leak nothing some other way.
 
@@ -66,10 +68,10 @@ The rules about saved data, in src/state.stet, are also checked on every change,
 ### Only tested
 `stet test --thorough --scripts` runs these.
 - **Secrets.** Scenes are played with and without each secret, and outsiders have to be sent the same. That covers email addresses, answer keys, solutions, a "Not yet", a mark's comment, unopened hints, who opened a hint, and questions. Some of these scenes find no arguments for a call, such as the one that resets a password, and the run lists those. Another test checks that visitors see nothing of the circle, and that members can't use what's for leaders.
-- **A plain version.** Generated steps, with stale screens and power cuts, have to give the same refusals, ladders, hints, solutions and conversations as src/model.tests. It has one puzzle, one leader and three members.
+- **A plain version.** Generated steps, with stale screens and power cuts, have to give the same refusals, ladders, hints, solutions and conversations as src/model.tests. It has one puzzle, one leader and three members. Other steps take them past the daily limit as the clock moves.
 - **People acting at once.** Every ordered pair of twelve steps, and every order of a few sets of four, is sent to a server that's still saving the first, and has to match the plain version. Three simulations also shuffle the server's own tasks, but only in about a dozen orders each.
-- **Load.** Long conversations add nothing to the cost of a member's other screens, and a long search isn't gone through again for each puzzle. test/flood.py, which needs Python, floods the built server with messages.
-- **The page.** Its screens and their figures, lost replies and crashes, and that typing outlasts a look at another tab or section. Formulas are tested on generated texts whose meaning is known, and where their parts are drawn is measured in Chromium, which those tests need. Nothing about the page is proved.
+- **Load.** Long conversations add nothing to the cost of a member's other screens, and a long search isn't gone through again for each puzzle. test/flood.py, which needs Python, floods the built server with hints and messages, which have to stop exactly at their limits.
+- **The page.** Its screens and their figures, lost replies and crashes, and that typing outlasts a look at another tab or section. Formulas are tested on generated texts whose meaning is known, and their spacing and where their parts are drawn are measured in Chromium, which those tests need. No two formulas of up to five letters, digits, scripts, roots, fractions and binomials are read out alike, and deeper nests are sampled. That goes by the page's text, and hasn't been tried with a real screen reader. Nothing about the page is proved.
 
 Whoever runs the server can read its files, private messages included.
 

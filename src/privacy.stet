@@ -2,6 +2,9 @@
 // function here makes a call, rewords such a hint, makes the call again and compares the two,
 // refusals included. Nothing calls them, and main.stet only imports them so that they're proved.
 //
+// A query that also reads the accounts only passes them on, so its proof calls the function behind
+// it.
+//
 // Add a function for each new query that a member can call, and each new mutation that reads hints.
 import calls { CallError, Edit, Seen }
 import error

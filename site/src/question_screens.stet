@@ -43,9 +43,9 @@ view SummaryRow(summary: Summary) {
       aria-current={if @is_open { "page" }}
     >
       <span>
-        <RoleMark is_leader={summary.is_partner_leader}/> <b>{summary.partner}</b> <Count
-          of={summary.unread}
-        />
+        <RoleMark is_leader={summary.is_partner_leader}/>
+        <b>{summary.partner}</b>
+        <Count of={summary.unread}/>
       </span>
       <small><RelativeTime at={summary.last_at} is_past={true}/></small>
       <p>"{summary.title}: " <ProseLine text={summary.last_message}/></p>

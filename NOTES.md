@@ -2,8 +2,7 @@
 
 ## Open questions
 Each line says what the app does for now, and what it could do instead.
-- **Should one person's several accounts share the limits?** They don't, since the app can't tell that two email addresses are one person's. So someone with many addresses can send 200 messages a day from each, until a leader disables them. The alternative is to go by invitation only, which share/joining.stet allows.
-- **Should a conversation be loaded a page at a time?** It's loaded whole, which suits 1,000 messages. One that was flooded before the limits opens as it did then, which on a small server is not at all: in a trial, some 19,000 of the longest messages were too many. It's kept, and the other screens work.
+- **Should solvers be kept from guessing whose a hand is?** They're never told, but in a small circle they may work it out: a hand goes just as a name joins "Solved by", or a hint's author is asked about it by the one member who has opened it. The form warns of that. Showing hands late, or without their count of opened hints, would make it harder.
 
 ## Rules that always hold
 ### Who sees what
@@ -13,6 +12,7 @@ Each line says what the app does for now, and what it could do instead.
 - Only you and the leaders see your solutions, and the comments on them.
 - Until you've solved a puzzle, the only hints of it that you can read are those that you've opened, or wrote yourself while you were a leader.
 - Only you and a hint's author can read what you say to each other about it. Leaders can't.
+- Only you, the puzzle's solvers and the leaders can tell that a hand of yours is up, or read its note. Solvers who aren't leaders are never told whose it is.
 
 ### Puzzles and solutions
 - Only a leader posts, edits or deletes a puzzle. A puzzle that has a solution or a hint is never deleted.
@@ -31,6 +31,18 @@ Each line says what the app does for now, and what it could do instead.
 - When a hint is withdrawn, its author's own judgments of it go, as if they'd been taken back, and no others do. So a withdrawn hint that only its author judged leaves no trace in any other hint's counts.
 - A hint that you've opened stays yours, in the same words, however the ladder changes and even if it's withdrawn.
 - You can only ask about a hint that you've opened, and only its author can answer.
+
+### Raised hands
+- Only a stuck member raises a hand, only their own, and only when they have no hint left to open or their next is uncompared.
+- A member has at most one hand up on a puzzle, and three in all, Ready ones included. A refusal says why, and keeps the typing.
+- Only its member rewords a hand's note, and the hand keeps its time.
+- A hand's state follows the ladder as it is now. It's "Ready" just when its member's button would open a compared hint, "Needs comparing" if the next is uncompared, and "Needs a hint" if none is left. In the last two it's waiting.
+- A hand goes down for good, with its note, when its member or a leader lowers it, when its member opens one of that puzzle's hints, solves it, becomes a leader or is disabled, and when the puzzle is deleted. It doesn't stop a deletion.
+- Raising, rewording or lowering a hand changes no ladder, and opens or reveals no hint.
+
+### Help out
+- It lists only puzzles that you've solved, each at most once. First come those with a waiting hand, by their oldest waiting hand, with a tie to the lower number. Then come the others that have a needy pair for you, newest first.
+- A needy pair is two hints on the ladder that you haven't judged together, where at least one has fewer than five comparisons.
 
 ### Limits
 - Nobody gets past a limit on messages or hints, not even a leader, and nobody who is within the limits is refused because of them. README.md gives them.
@@ -56,6 +68,10 @@ Each line says what the app does for now, and what it could do instead.
 - The screens are in English. Members write in any language.
 - If a hint is wrong, its author or a leader can withdraw it. Everyone's judgments of it but its author's still count for the other hint, and the question that confirms a withdrawal says so. A hint that was withdrawn before that rule keeps its author's judgments too.
 - Two people may share a name, since classmates do.
+- Limits are per account, so someone with many email addresses has them on each.
+- A conversation is loaded whole. So one that was flooded before the limits may be too long to open on a small server.
+- Beside the ladder, solvers see the puzzle's hands, oldest first, each with its note, state, time and how many hints its member has opened. If the uncompared hint is the ladder's only one, they're told that it needs a second. They answer only by writing and comparing hints.
+- The list of puzzles begins with your own hands, and the navigation counts your Ready ones.
 
 ### The rest
 - You can revise a solution until it's marked. After "Not yet" you can send another, as often as you like.
@@ -72,7 +88,12 @@ Each line says what the app does for now, and what it could do instead.
 - If the server's clock has been set back, a message that's dated less than 24 hours ahead counts toward its sender's 200. One that's dated further ahead doesn't yet, so a clock that was far too fast silences nobody.
 - Where a leader has the mark, a screen reader says "Member" before anyone else's name, so that no name can sound like the mark.
 - A leader whose account is disabled is still marked "Leader", until they're made a member.
-- News of a mark or a message shows in the app. No mail is sent about either.
+- The count beside Help out is of the waiting hands on puzzles that you've solved, so it leaves out your own.
+- An entry in Help out offers writing if a waiting hand needs a hint or a second one, and comparing if it has a needy pair.
+- A hand's count of opened hints includes any that have since been withdrawn.
+- A hand's age goes by the server's clock. Two that are raised on one puzzle at the same instant stay in the order that they arrived.
+- Lowering a hand has to be confirmed, and is refused if the hand was reworded or raised anew meanwhile. Its member isn't told that a leader lowered it.
+- News of a mark, a message or a hand shows in the app. No mail is sent about any of them.
 - As in TeX, a backslash takes the next character with it, so the dollar sign in `\\$` does open or close a formula.
 - A named function has a thin space between it and a neighboring letter or digit, and none before its own bracket or script. "mod" keeps its spaces even in a script.
 - A formula that's shown as typed keeps the backslash of any `\$` in it, and stays in its line even between double dollar signs.

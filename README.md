@@ -50,8 +50,9 @@ A screen reader is told where each exponent, subscript, root, fraction, binomial
 
 ## What's proved, and what's tested
 ### Proved
-`stet prove --thorough` proves these of the server. The proofs take Stet's store and sign-in on trust, and say nothing of a call that panics. The four queries that show the leader's mark each hand the caller, the data and the accounts to a proved function, and those two lines are only tested.
-- **The order.** A solver is sent each hint on the ladder once, with its counts from the saved judgments. They go by share, with uncompared hints last and ties to the smaller id. A new hint gets a greater id than the puzzle's others, whatever the clock says, so a tie goes to the older. Each hint there is flagged as a leader's just when its author's account is a leader's or an admin's. The mark's other three places are only tested.
+`stet prove --thorough` proves these of the server. The proofs take Stet's store and sign-in on trust, and say nothing of a call that panics.
+- **The order.** A solver is sent each hint on the ladder once, with its counts from the saved judgments. They go by share, with uncompared hints last and ties to the smaller id. A new hint gets a greater id than the puzzle's others, whatever the clock says, so a tie goes to the older.
+- **The leader's mark.** On the ladder and on an opened hint, an author is flagged just when they're in the saved list of leaders. Nobody joins that list without a leader's or an admin's role, or leaves it with one. That each change of role reaches the list is checked on every change, and a start adds the leaders that an earlier build made. The mark in conversations is only tested.
 - **A press.** It succeeds just when the member is still stuck, their screen has the right count of opened hints, and a hint is left, unless that hint is uncompared and their screen says that it gave no warning. It then opens the gentlest that they haven't opened and changes nothing else, and the same press is refused from then on. They're sent just the hints that they've opened, in their saved words, and whether the next is uncompared. The order of those and the picture of the ladder are only tested.
 - **Opening, by any mutation.** None opens two hints, a withdrawn one, one that has a gentler unopened hint before it, or one for someone else, a solver or a leader. None takes an opened hint away or changes its words.
 - **Solutions.** Only you write yours, and solvers and leaders send no new ones. You have at most one waiting for each puzzle. Only leaders mark, and nobody marks their own. A mark is final. A correct one always makes a solver, and nothing else does.

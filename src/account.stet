@@ -1,7 +1,6 @@
 // Joining, signing in, and a user's own account.
 import calls { Edit }
 import server/backend { Password, Session, User }
-import server/members { Members }
 import ../share/joining { anyone_may_join }
 import ./account_mail
 import ./roles { Role }
@@ -11,12 +10,6 @@ import ./state { database, State }
 pub type UserName = rows.UserName
 
 pub fn name_of(db: State, user_id: Str) -> Text { db.names.get(user_id) else "" }
-
-// Anyone can type any name, so this is what tells a leader from a member. Roles are saved with the
-// accounts and not in the State, so a query that shows one takes the request in place of `db`.
-pub fn is_leader(accounts: Members, user_id: Str) -> Bool {
-  accounts.get(user_id) is some(member) and roles.is_leader(member.role)
-}
 
 pub data Me { id: Text, name: UserName, is_leader: Bool, is_admin: Bool }
 

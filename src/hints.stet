@@ -1,7 +1,6 @@
 // Solvers write hints, and see them all as a ladder.
-import calls { Edit, Seen }
-import server/backend { Request, Tx, User }
-import server/members { Members }
+import calls { CallError, Edit, Seen }
+import server/backend { Tx, User }
 import server/private_rows { Private }
 import ../share/limits { most_hints }
 import ./access
@@ -11,7 +10,7 @@ import ./ladder { Rung }
 import ./roles { Role }
 import ./rows { Hint, HintText }
 import ./saved_ladder { is_compared, is_on_ladder, tally }
-import ./state { database, State }
+import ./state { State }
 
 // The words that a solver had in front of them when they decided something about a hint.
 pub data Quote { id: Text, text: HintText }
@@ -29,19 +28,17 @@ pub data ShownHint {
 }
 
 // The gentlest comes first. This is none for a member who hasn't solved the puzzle.
-export query all(user: User, request: Request, puzzle_id: Text) -> List<ShownHint>? {
-  accounts = database.members()
-  database.read(request, db => ladder_for(user, db, accounts, puzzle_id))
-}
-
-pub fn ladder_for(user: User, db: State, accounts: Members, puzzle_id: Str) -> List<ShownHint>? {
+export query all(user: User, db: State, puzzle_id: Text) -> List<ShownHint>? {
   // These leave the reply no freedom, which privacy.stet relies on.
   spec has_solved = user.role >= Role.leader.rank() or db.solvers.has((puzzle_id, user.id))
   claim succeeds == db.puzzles.has(puzzle_id)
-  claim if fails refusal { identical(refusal, access.no_puzzle()) }
+  claim if fails failure {
+    failure is CallError(refusal) and identical(refusal, access.no_puzzle())
+  }
+
   claim if succeeds { (result is not none) == has_solved }
   claim if succeeds and result is some(listed) {
-    every hint in listed { agrees_with_rows(db, accounts, user, hint) }
+    every hint in listed { agrees_with_rows(db, user, hint) }
   }
 
   // Each hint on the ladder is listed once, in its place and with its own figures.
@@ -69,9 +66,9 @@ pub fn ladder_for(user: User, db: State, accounts: Members, puzzle_id: Str) -> L
   var hints = List<ShownHint>()
   for i, rung in rungs {
     invariant hints.size == i and every k in 0..i { shows(hints[k], rungs[k], k + 1) }
-    invariant every hint in hints { agrees_with_rows(db, accounts, user, hint) }
+    invariant every hint in hints { agrees_with_rows(db, user, hint) }
 
-    hints.push(shown(db, accounts, user, rung, i + 1))
+    hints.push(shown(db, user, rung, i + 1))
   }
 
   prove every i, rung in rungs { hints[i].quote.id == rung.id }
@@ -83,25 +80,24 @@ spec fn shows(hint: ShownHint, rung: Rung, place: Int) -> Bool {
     and hint.comparisons == rung.gave_more + rung.gave_less
 }
 
-spec fn agrees_with_rows(db: State, accounts: Members, user: User, hint: ShownHint) -> Bool {
+spec fn agrees_with_rows(db: State, user: User, hint: ShownHint) -> Bool {
   saved = db.hints.row(hint.quote.id) else return false
   is_author = saved.author_id == user.id
   access.holds(saved.text, hint.quote.text)
     and hint.author == (db.names.row(saved.author_id) else "")
-    and hint.is_by_leader
-      == (accounts.get(saved.author_id) is some(author) and author.role >= Role.leader.rank())
+    and hint.is_by_leader == db.leaders.has(saved.author_id)
     and hint.openings == db.openings.count_in(:under(hint.quote.id))
     and hint.may_reword == (is_author and hint.comparisons == 0 and hint.openings == 0)
     and hint.may_withdraw == (is_author or user.role >= Role.leader.rank())
 }
 
-fn shown(db: State, accounts: Members, user: User, rung: Rung, place: Int) -> ShownHint {
+fn shown(db: State, user: User, rung: Rung, place: Int) -> ShownHint {
   hint = access.hint(db, rung.id)
   ShownHint {
     quote: quote(db, user, rung.id),
     place,
     author: account.name_of(db, hint.author_id),
-    is_by_leader: account.is_leader(accounts, hint.author_id),
+    is_by_leader: db.leaders.has(hint.author_id),
     gave_more: rung.gave_more,
     comparisons: rung.comparisons(),
     openings: db.openings.count_under(rung.id),

@@ -1,14 +1,21 @@
 // Anyone can type any name, so only the mark says who is a leader.
 import calls { Edit }
 import test_tabs { BrowserTab, css }
+import server/members
+import server/rules
+import server/saved_state
 import server/scenarios { TestClient, wait }
-import ./account { UserName }
+import server/store
+import ./account { UserName, signed_in }
 import ./hints { written }
-import ./main { play }
+import ./main { play, play_after }
+import ./marking { solve }
 import ./opening { open_one }
 import ./people { invited }
+import ./posting { posted }
 import ./questions { Pupils }
 import ./roles { Role }
+import ./state
 
 with scenarios
 
@@ -69,5 +76,50 @@ test "a hint's mark follows its author's role, and isn't shown while comparing" 
     leas.click("Compare hints")
     expect leas.count(css(".duel .prose")) == 2
     expect ["Admin", "Leader", "Member"].all(word => not leas.has_text(css("main"), word))
+  })
+}
+
+// What a build saved before the leaders were listed.
+type Earlier { names: store.Table<Text, UserName> = store.Table() }
+
+Earlier is store.Tables
+
+Earlier is saved_state.Stored {
+  keeps_members = true
+  keeps_jobs = true
+
+  fn rules(_before: Earlier, _after: Earlier, edit _tx: saved_state.Tx) {}
+}
+
+// Lea is a leader, and Ann is a member.
+fn earlier_main() {
+  database = saved_state.Database<Earlier>.new()
+  with saved_state.Store = database.open(state.store_options) {
+    for (name, role) in [("lea", Role.leader), ("ann", Role.member)] {
+      password = members.hash_password("a-password", database)
+      database.change(rules.no_caller(), (db, tx) => {
+        id = members.add_account(edit tx, "{name}@example.com", password, database).id
+        members.confirm_address(
+          edit tx,
+          id,
+          "{name}@example.com",
+          members.allowed_by_app(),
+          database,
+        )
+        members.set_role(edit tx, id, role.rank(), members.allowed_by_app(), database)
+        db.names.insert(id, UserName(name))
+      })
+    }
+  }
+}
+
+test "whoever was a leader under an earlier build has the mark, and nobody else" {
+  play_after(earlier_main, () => {
+    (lea, ann) = (signed_in("lea"), signed_in("ann"))
+    puzzle_id = posted(lea)
+    solve(ann, lea, puzzle_id)
+    for solver in [copy lea, copy ann] { _ = written(solver, puzzle_id, "Draw it.") }
+    ladder = lea.send(Server.hints.all(puzzle_id)) else never
+    expect ladder.map(it => (it.author, it.is_by_leader)) == [("lea", true), ("ann", false)]
   })
 }

@@ -2,7 +2,6 @@
 // Allocated bytes stand for that cost, since they're the same on every run.
 import sim
 import server/backend { User, fake_user }
-import server/members { Members }
 import server/private_rows { Private }
 import server/saved_state
 import ./account
@@ -57,19 +56,16 @@ fn say(edit db: State, speaker_id: Str, asker: Asker) {
   db.threads.put(key, db.threads.get(key) else rows.Thread { author_id: "ann" })
 }
 
-fn no_accounts() -> Members { saved_state.fake_tx("", Moment.epoch()).members }
-
 // Makes every query that a member can, apart from the one for a whole conversation.
 fn cost_of_screens(db: State, user: User) -> Int {
-  accounts = no_accounts()
   sim.bytes_allocated(() => {
     _ = account.me(user, db)
     _ = comparing.mine(user, db, "stairs")
-    _ = hints.ladder_for(user, db, accounts, "stairs")
-    _ = opening.climb_for(user, db, accounts, "stairs")
+    _ = hints.all(user, db, "stairs")
+    _ = opening.climb(user, db, "stairs")
     _ = puzzles.list(user, db, "", :everything, 1)
     _ = puzzles.one(user, db, "stairs")
-    _ = questions.inbox_for(user, db, accounts)
+    _ = questions.list(user, db)
     _ = questions.unread_count(user, db)
     _ = solutions.mine(user, db, "stairs")
   })
@@ -125,6 +121,6 @@ fn cost_of_search(db: State, search: Text) -> Int {
 test "a conversation that was over the limit before there was one still opens" {
   var db = circle()
   for _ in 1..1_200 { say(edit db, "bo", :bo) }
-  talk = questions.conversation_for(fake_user("ann"), db, no_accounts(), "a", "bo")
+  talk = questions.one(fake_user("ann"), db, "a", "bo")
   expect talk.messages.size == 1_200 and talk.is_full
 }

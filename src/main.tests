@@ -1,4 +1,5 @@
 // Scenes run the real main on a simulated network, disk and clock.
+import error
 import server/scenarios
 import ./account { joined }  // so that stet eval has it
 
@@ -13,4 +14,16 @@ pub fn play(scene: fn()) {
   ]
 
   scenarios.run(main, settings: settings, scene)
+}
+
+// Runs a scene on the data that another build has saved.
+pub fn play_after(earlier_main: concurrent fn() fails error.Error | settings.Invalid, scene: fn()) {
+  scenarios.run(main, autostart: false, other_programs: _ => {
+    earlier_main() catch _ { return 1 }
+    0
+  }, () => {
+    expect scenarios.run_command("", program: "earlier").exit_code == 0
+    scenarios.start([])
+    scene()
+  })
 }

@@ -1,13 +1,12 @@
 // A stuck member opens hints one at a time, and keeps them.
 import calls
-import server/backend { Request, Tx, User }
-import server/members { Members }
+import server/backend { Tx, User }
 import ./access
 import ./account
 import ./ladder
 import ./rows { HintText, Opening }
 import ./saved_ladder { can_open, is_compared, is_gentlest_unopened, opened_count }
-import ./state { database, State }
+import ./state { State }
 
 pub data OpenedHint {
   key id: Text,
@@ -28,12 +27,7 @@ pub data Climb {
   is_next_uncompared: Bool,
 }
 
-export query climb(user: User, request: Request, puzzle_id: Text) -> Climb {
-  accounts = database.members()
-  database.read(request, db => climb_for(user, db, accounts, puzzle_id))
-}
-
-pub fn climb_for(user: User, db: State, accounts: Members, puzzle_id: Str) -> Climb {
+export query climb(user: User, db: State, puzzle_id: Text) -> Climb {
   // A member is shown just the hints that they've opened, in their saved words, whatever has
   // happened to the ladder since.
   claim succeeds and every id: Text {
@@ -43,6 +37,10 @@ pub fn climb_for(user: User, db: State, accounts: Members, puzzle_id: Str) -> Cl
 
   claim succeeds
     and every hint in result.opened { access.holds(db.hints.row(hint.id)?.text, hint.text) }
+
+  claim succeeds and every hint in result.opened {
+    db.hints.row(hint.id) is some(saved) and hint.is_by_leader == db.leaders.has(saved.author_id)
+  }
 
   // The page sends this count with a press, and whether it gave the warning.
   claim succeeds and result.opened.size == opened_count(db, puzzle_id, user.id)
@@ -55,7 +53,7 @@ pub fn climb_for(user: User, db: State, accounts: Members, puzzle_id: Str) -> Cl
   opened_ids = db.opened_ids(puzzle_id, user.id)
   next = db.next_hint(puzzle_id, user.id)
   Climb {
-    opened: opened_ids.map(id => opened_hint(db, accounts, user, id)),
+    opened: opened_ids.map(id => opened_hint(db, user, id)),
     steps: ladder.in_order(db.rungs(puzzle_id)).map(rung => {
       if opened_ids.has(rung.id) {
         Step.opened
@@ -69,13 +67,13 @@ pub fn climb_for(user: User, db: State, accounts: Members, puzzle_id: Str) -> Cl
   }
 }
 
-fn opened_hint(db: State, accounts: Members, user: User, id: Str) -> OpenedHint {
+fn opened_hint(db: State, user: User, id: Str) -> OpenedHint {
   hint = access.hint(db, id)
   OpenedHint {
     id,
     text: access.hint_text(db, user, id),
     author: account.name_of(db, hint.author_id),
-    is_by_leader: account.is_leader(accounts, hint.author_id),
+    is_by_leader: db.leaders.has(hint.author_id),
     is_withdrawn: hint.is_withdrawn,
     asker_id: if hint.author_id == user.id { none } else { user.id },
     has_asked: db.threads.has((id, user.id)),

@@ -5,8 +5,9 @@
 // Nothing here sets a password or an address, since whoever can do that can sign in as anyone, and
 // read what's private to them. People choose their own passwords, by a link that's mailed to them.
 import server/backend { After, Staff, Tx }
-import server/members
+import server/members { Members }
 import server/password_reset
+import server/rules
 import ./account
 import ./account { UserName }
 import ./account_mail
@@ -22,8 +23,28 @@ pub fn add_first_admin() {
     "ADMIN_PASSWORD",
     database,
     Role.admin.rank(),
-    (draft, admin) => { draft.state.names.insert(admin.id, "Admin") },
+    (draft, admin) => {
+      draft.state.names.insert(admin.id, "Admin")
+      follow_role(edit draft.state, draft.tx.members, admin.id)
+    },
   )
+}
+
+// Brings `State.leaders` up to date with the roles that a build without that list has given.
+pub fn list_leaders() {
+  (db, accounts) = (database.state(), database.members())
+  ids = accounts.list().items.map(member => member.id)
+  for id in ids.filter(id => db.leaders.has(id) != roles.is_leaders_account(accounts, id)) {
+    database.change(rules.no_caller(), (state, tx) => follow_role(edit state, tx.members, id))
+  }
+}
+
+fn follow_role(edit db: State, accounts: Members, id: Str) {
+  if roles.is_leaders_account(accounts, id) {
+    db.leaders.put(id, ())
+  } else {
+    db.leaders.remove(id)
+  }
 }
 
 pub data Person {
@@ -65,6 +86,7 @@ Invitation is backend.Change {
     member = password_reset.invite(edit tx, @email, members.as_staff(staff), database)
     members.set_role(edit tx, member.id, @role.rank(), members.as_staff(staff), database)
     db.names.put(member.id, @name)
+    follow_role(edit db, tx.members, member.id)
   }
 }
 
@@ -72,11 +94,13 @@ Invitation is backend.Change {
 export mutation withdraw(staff: Staff, edit db: State, edit tx: Tx, id: Text) {
   members.withdraw_invitation(edit tx, id, members.as_staff(staff), database)
   db.names.remove(id)
+  follow_role(edit db, tx.members, id)
 }
 
-export mutation set_role(staff: Staff, edit _db: State, edit tx: Tx, id: Text, role: Role) {
+export mutation set_role(staff: Staff, edit db: State, edit tx: Tx, id: Text, role: Role) {
   roles.check_at_least(staff.role, :admin)
   members.set_role(edit tx, id, role.rank(), members.as_staff(staff), database)
+  follow_role(edit db, tx.members, id)
 }
 
 // For someone who has left. They're signed out and can't sign in, and their rows stay.

@@ -2,14 +2,10 @@
 // function here makes a call, rewords such a hint, makes the call again and compares the two,
 // refusals included. Nothing calls them, and main.stet only imports them so that they're proved.
 //
-// A query that also reads the accounts only passes them on, so its proof calls the function behind
-// it.
-//
 // Add a function for each new query that a member can call, and each new mutation that reads hints.
 import calls { CallError, Edit, Seen }
 import error
 import server/backend { Tx, User }
-import server/members { Members }
 import server/private_rows { Private }
 import ./access
 import ./account
@@ -99,7 +95,6 @@ fn outcome<T>(call: fn() -> T fails CallError | error.Error) -> Outcome<T> {
 
 pub fn climb_keeps_secret(
   db: State,
-  accounts: Members,
   user: User,
   rewording: Rewording,
   puzzle_id: Text,
@@ -108,14 +103,13 @@ pub fn climb_keeps_secret(
 
   other = reworded(db, user, rewording)
   proof same_ladder(db, other, user, puzzle_id)
-  before = outcome(() => opening.climb_for(user, db, accounts, puzzle_id))
-  after = outcome(() => opening.climb_for(user, other, accounts, puzzle_id))
+  before = outcome(() => opening.climb(user, db, puzzle_id))
+  after = outcome(() => opening.climb(user, other, puzzle_id))
   proof_only(identical(before, after))
 }
 
 pub fn ladder_keeps_secret(
   db: State,
-  accounts: Members,
   user: User,
   rewording: Rewording,
   puzzle_id: Text,
@@ -123,8 +117,8 @@ pub fn ladder_keeps_secret(
   claim result
 
   other = reworded(db, user, rewording)
-  before = outcome(() => hints.ladder_for(user, db, accounts, puzzle_id))
-  after = outcome(() => hints.ladder_for(user, other, accounts, puzzle_id))
+  before = outcome(() => hints.all(user, db, puzzle_id))
+  after = outcome(() => hints.all(user, other, puzzle_id))
   if (before, after) is (:replied(some(a)), :replied(some(b))) {
     // Both lists have the same hints, and there's only one way to order them.
     spec a_ids = a.map(it => it.quote.id)
@@ -191,7 +185,6 @@ pub fn puzzle_list_keeps_secret(
 
 pub fn conversation_keeps_secret(
   db: State,
-  accounts: Members,
   user: User,
   rewording: Rewording,
   hint_id: Text,
@@ -200,22 +193,18 @@ pub fn conversation_keeps_secret(
   claim result
 
   other = reworded(db, user, rewording)
-  before = outcome(() => questions.conversation_for(user, db, accounts, hint_id, asker_id))
-  after = outcome(() => questions.conversation_for(user, other, accounts, hint_id, asker_id))
+  before = outcome(() => questions.one(user, db, hint_id, asker_id))
+  after = outcome(() => questions.one(user, other, hint_id, asker_id))
   proof_only(identical(before, after))
 }
 
-pub fn inbox_keeps_secret(
-  db: State,
-  accounts: Members,
-  user: User,
-  rewording: Rewording,
-) -> ProofOnly<Bool> fails nothing {
+pub fn inbox_keeps_secret(db: State, user: User, rewording: Rewording) -> ProofOnly<Bool>
+    fails nothing {
   claim result
 
   other = reworded(db, user, rewording)
-  before = outcome(() => questions.inbox_for(user, db, accounts))
-  after = outcome(() => questions.inbox_for(user, other, accounts))
+  before = outcome(() => questions.list(user, db))
+  after = outcome(() => questions.list(user, other))
   proof_only(identical(before, after))
 }
 

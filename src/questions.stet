@@ -1,14 +1,13 @@
 // A member who has opened a hint talks to its author about it, in private.
 import calls
-import server/backend { Request, Tx, User }
-import server/members { Members }
+import server/backend { Tx, User }
 import server/private_rows { Private }
 import ../share/limits { longest_conversation, most_daily_messages }
 import ./access
 import ./account
 import ./keys { ThreadKey }
 import ./rows { Message, MessageText, Thread }
-import ./state { database, State }
+import ./state { State }
 
 pub data ShownMessage { key number: Int, text: Text, is_mine: Bool, sent_at: Moment }
 
@@ -28,18 +27,7 @@ pub data Conversation {
 }
 
 // An asker gets this with no messages before they've asked anything.
-export query one(user: User, request: Request, hint_id: Text, asker_id: Text) -> Conversation {
-  accounts = database.members()
-  database.read(request, db => conversation_for(user, db, accounts, hint_id, asker_id))
-}
-
-pub fn conversation_for(
-  user: User,
-  db: State,
-  accounts: Members,
-  hint_id: Text,
-  asker_id: Text,
-) -> Conversation {
+export query one(user: User, db: State, hint_id: Text, asker_id: Text) -> Conversation {
   key = (hint_id, asker_id)
   thread = access.thread(db, user.id, key)
   puzzle_id = access.hint(db, hint_id).puzzle_id
@@ -50,7 +38,7 @@ pub fn conversation_for(
     title: access.puzzle(db, puzzle_id).title,
     hint: access.hint_text(db, user, hint_id),
     partner: account.name_of(db, partner_id(user.id, key, thread)),
-    is_partner_leader: account.is_leader(accounts, partner_id(user.id, key, thread)),
+    is_partner_leader: db.leaders.has(partner_id(user.id, key, thread)),
     is_asker: user.id == asker_id,
     has_asker_solved: db.solvers.has((puzzle_id, asker_id)),
     messages: db.messages.all().under(key).to_list().map(((message_key, message)) => ShownMessage {
@@ -76,23 +64,16 @@ pub data Summary {
 }
 
 // The conversation with the latest message comes first.
-export query list(user: User, request: Request) -> List<Summary> {
-  accounts = database.members()
-  database.read(request, db => inbox_for(user, db, accounts))
-}
-
-pub fn inbox_for(user: User, db: State, accounts: Members) -> List<Summary> {
+export query list(user: User, db: State) -> List<Summary> {
   var summaries = access.threads(db, user).map(((key, thread)) => {
-    summary(db, accounts, user, key, thread) catch _ {
-      panic("a thread is listed for those who may read it")
-    }
+    summary(db, user, key, thread) catch _ { panic("a thread is listed for those who may read it") }
   })
 
   summaries.sort_with((a, b) => a.last_at > b.last_at)
   summaries
 }
 
-fn summary(db: State, accounts: Members, user: User, key: ThreadKey, thread: Thread) -> Summary {
+fn summary(db: State, user: User, key: ThreadKey, thread: Thread) -> Summary {
   (hint_id, asker_id) = key
   last_key = (hint_id, asker_id, db.messages.count_under(key))
   Summary {
@@ -100,7 +81,7 @@ fn summary(db: State, accounts: Members, user: User, key: ThreadKey, thread: Thr
     asker_id,
     title: access.puzzle(db, access.hint(db, hint_id).puzzle_id).title,
     partner: account.name_of(db, partner_id(user.id, key, thread)),
-    is_partner_leader: account.is_leader(accounts, partner_id(user.id, key, thread)),
+    is_partner_leader: db.leaders.has(partner_id(user.id, key, thread)),
     last_message: access.message_text(db, user, last_key),
     last_at: db.messages.get(last_key)?.sent_at else panic("a thread is saved with a message"),
     unread: unread(db, user.id, key, thread),

@@ -1,6 +1,7 @@
 // Each account has one role, which is saved as its rank (`user.role`). An admin is a leader who can
 // also give roles. An export that takes `Staff` in place of `User` refuses anyone below a leader.
 import calls
+import server/members { Members }
 
 pub type Role = member | leader | admin
 
@@ -22,6 +23,12 @@ pub fn is_leader(rank: Int) -> Bool {
   }
 
   rank >= Role.leader.rank()
+}
+
+pub fn is_leaders_account(accounts: Members, user_id: Str) -> Bool {
+  claim result == (accounts.get(user_id) is some(member) and member.role >= Role.leader.rank())
+
+  accounts.get(user_id) is some(member) and is_leader(member.role)
 }
 
 pub fn check_at_least(rank: Int, least: Role) {

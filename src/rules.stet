@@ -1,5 +1,6 @@
 // What each rule in `State.rules` and `State.invariants` means. Each looks only at the rows that a
 // change has touched.
+import server/members { Members }
 import ../share/limits
 import ./keys { SolutionKey, ThreadKey }
 import ./roles
@@ -13,6 +14,18 @@ fn Change.is_by_leader(self) -> Bool { roles.is_leader(@role) }
 
 pub fn Change.names_are_own(self) -> Bool {
   @is_by_leader() or @after.names.all_changes(@before.names, (id, _, _) => id == @user_id)
+}
+
+pub fn Change.new_roles_are_listed(self, accounts: Members) -> Bool {
+  accounts.new_roles().all(it => @is_listed_by_role(accounts, it.id))
+}
+
+pub fn Change.leaders_match(self, accounts: Members) -> Bool {
+  @after.leaders.all_changes(@before.leaders, (id, _, _) => @is_listed_by_role(accounts, id))
+}
+
+fn Change.is_listed_by_role(self, accounts: Members, id: Str) -> Bool {
+  @after.leaders.has(id) == roles.is_leaders_account(accounts, id)
 }
 
 pub fn Change.puzzles_are_by_leaders(self) -> Bool {

@@ -17,6 +17,10 @@ pub type State {
   // By user id. Others are shown these, and not email addresses.
   pub names: store.Table<Text, UserName> = store.Table(),
 
+  // The ids of leaders and admins, for their mark. This repeats what the accounts say, since no
+  // proof covers the reply of a query that reads those.
+  pub leaders: store.Table<Text, ()> = store.Table(),
+
   pub puzzles: store.Table<Text, Puzzle> = store.Table(),  // by id
   pub last_puzzle_number: Int = 0,
 
@@ -170,6 +174,7 @@ pub State is saved_state.Stored {
     // A new table won't compile until it's listed here, as a reminder to give it a rule.
     State {
       names: _,
+      leaders: _,
       puzzles: _,
       last_puzzle_number: _,
       solutions: _,
@@ -185,6 +190,12 @@ pub State is saved_state.Stored {
 
     naming = tx.keeps_rule("only a leader sets someone else's name", change.names_are_own())
     proved require naming
+
+    leading = tx.keeps_rule("the leaders are listed by role", change.leaders_match(tx.members))
+    proved require leading
+
+    // A proof doesn't know which roles a change has set, so this one is only guarded.
+    tx.guard_rule("a new role is listed", change.new_roles_are_listed(tx.members))
 
     posting = tx.keeps_rule("only a leader changes puzzles", change.puzzles_are_by_leaders())
     proved require posting

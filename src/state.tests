@@ -79,6 +79,22 @@ test "only a leader sets someone else's name" {
   expect is_allowed("lea", leader, db => db.names.put("ann", "Ann"))
 }
 
+// This change's accounts are empty, so nobody has a leader's role.
+test "the leaders are listed by role" {
+  expect breaks("the leaders are listed by role", "lea", leader, db => db.leaders.put("ann", ()))
+}
+
+test "a new role is listed" {
+  var sample = sample_state(), tx = saved_state.fake_tx("lea", Moment.epoch(), leader)
+  id = members.add_account(edit tx, "ann@example.com", members.no_password(), database).id
+  members.set_role(edit tx, id, leader, members.allowed_by_app(), database)
+  is_listed = each(true, false)
+  if is_listed { sample.leaders.put(id, ()) }
+  saved_state.run_rules(sample_state(), sample, edit tx)
+  expect tx.broken_rule.map(error => "{error.text()}")
+    == if is_listed { none } else { some(Text("a new role is listed")) }
+}
+
 fn post(edit db: State, number: Int, last_number: Int) {
   db.puzzles.put("more", sample_puzzle(number))
   db.last_puzzle_number = last_number

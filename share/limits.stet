@@ -8,3 +8,6 @@ pub const most_daily_messages = 200
 
 // From both sides together.
 pub const longest_conversation = 1_000
+
+// Up at once, over all puzzles.
+pub const most_hands = 3

@@ -3,9 +3,9 @@
 import calls
 import server/backend { Staff, Tx, User }
 import server/private_rows { Private }
-import ./keys { MessageKey, SolutionKey, ThreadKey }
+import ./keys { HandKey, MessageKey, SolutionKey, ThreadKey }
 import ./roles
-import ./rows { AnswerKey, Hint, HintText, MessageText, Puzzle, Solution, Thread }
+import ./rows { AnswerKey, Hand, Hint, HintText, MessageText, Note, Puzzle, Solution, Thread }
 import ./state { State }
 
 // Only proofs can call this, so it's no way to look inside what's private.
@@ -39,13 +39,14 @@ pub fn check_still_solving(db: State, tx: Tx, puzzle_id: Str) {
   claim succeeds == is_stuck(db, tx, puzzle_id)
 
   _ = puzzle(db, puzzle_id)
-  if roles.is_leader(tx.role) {
-    fail calls.forbidden("Leaders count as having solved every puzzle.")
-  }
-
+  if roles.is_leader(tx.role) { fail leaders_have_solved() }
   if db.solvers.has((puzzle_id, tx.user_id)) {
     fail calls.invalid("You've already solved this puzzle.")
   }
+}
+
+fn leaders_have_solved() -> calls.CallError {
+  calls.forbidden("Leaders count as having solved every puzzle.")
 }
 
 pub fn own_solution(db: State, user: User, puzzle_id: Str, attempt: Int) -> Solution {
@@ -128,6 +129,47 @@ pub fn reword_refusal(db: State, user_id: Str, id: Str, saved: Hint) -> Str? {
 pub fn may_withdraw(user_id: Str, role: Int, saved: Hint) -> Bool {
   saved.author_id == user_id or roles.is_leader(role)
 }
+
+// ## Raised hands
+
+// A call that was already under way when its member was made a leader still has their old role.
+pub fn check_may_raise(db: State, tx: Tx, puzzle_id: Str) {
+  check_still_solving(db, tx, puzzle_id)
+  if db.leaders.has(tx.user_id) { fail leaders_have_solved() }
+}
+
+pub fn own_hands(db: State, user: User) -> List<(HandKey, Hand)> {
+  db.hands.all_with_key(it => it.member, user.id).to_list()
+}
+
+pub fn own_hand(db: State, tx: Tx, puzzle_id: Str) -> Hand {
+  db.hands.get((puzzle_id, tx.user_id)) else fail no_hand()
+}
+
+// Anyone else is refused before the hand is looked for, so they can't tell whether it's up.
+pub fn hand_to_lower(db: State, tx: Tx, key: HandKey) -> Hand {
+  if key.1 != tx.user_id and not roles.is_leader(tx.role) {
+    fail calls.forbidden("Only its member or a leader can lower a hand.")
+  }
+
+  db.hands.get(key) else fail no_hand()
+}
+
+pub fn hand_note(db: State, user: User, key: HandKey) -> Note {
+  claim succeeds
+    == (db.hands.has(key)
+      and (user.id == key.1
+        or user.role >= roles.Role.leader.rank()
+        or db.solvers.has((key.0, user.id))))
+  claim if succeeds { holds(db.hands.row(key)?.note, result) }
+
+  (puzzle_id, member_id) = key
+  if member_id != user.id and not has_solved(db, user, puzzle_id) { fail no_hand() }
+  hand = db.hands.get(key) else fail no_hand()
+  hand.note.read(private_rows.read_as(hand.note.owner)) else never
+}
+
+fn no_hand() -> calls.CallError { calls.not_found("That hand isn't up any more.") }
 
 // ## Questions
 

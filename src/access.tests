@@ -4,6 +4,7 @@ import server/scenarios { TestClient, anonymous }
 import server/two_worlds
 import ./account { joined, signed_in }
 import ./comparing { Choice, Circle, judged }
+import ./hands { lower_hand, raise_hand }
 import ./hints { Quote, written }
 import ./main { play }
 import ./marking { mark_newest, read_newest }
@@ -23,7 +24,7 @@ test "each route keeps users apart" with scenarios {
     :shared("/_calls/reset/*"),
     :shared("/_calls/puzzles/list"),
     :shared("/_calls/puzzles/one"),
-    :shared_input("/_calls/opening/* /_calls/solutions/*", "puzzle_id"),
+    :shared_input("/_calls/hands/* /_calls/opening/* /_calls/solutions/*", "puzzle_id"),
   ])
 }
 
@@ -223,6 +224,11 @@ fn take_part(member: TestClient, leader: TestClient, name: Str) {
   member.send(Server.questions.send(a.id, member_id, "A question from {name}"))
   member.send(Server.questions.mark_read(a.id, member_id, 1))
   leader.send(Server.questions.send(a.id, member_id, "An answer for {name}"))
+  raise_hand(member, puzzle_id)
+  lower_hand(member, puzzle_id)
+  unsolved_id = posted(leader)
+  raise_hand(member, unsolved_id)
+  _ = member.send(Server.hands.reword(unsolved_id, Edit.of("", "A note by {name}")))
   hand_in(member, puzzle_id, name)
   _ = member.send(Server.solutions.revise(puzzle_id, 1, Edit.of(work(name), work("{name}?"))))
   mark_newest(leader, :correct, "Well done, {name}")

@@ -1,6 +1,6 @@
 // The keys and indexes by which the saved rows are found.
 import server/store
-import ./rows { Hint, Judgment, Message, Solution, Thread }
+import ./rows { Hand, Hint, Judgment, Message, Solution, Thread }
 
 // A puzzle, a member and an attempt. A member's attempts at a puzzle are numbered from 1.
 pub type SolutionKey = (Text, Text, Int)
@@ -63,6 +63,17 @@ pub fn judgments_of(judgments: Judgments, hint_id: Str, judge_id: Str) -> List<J
 pub spec fn is_about(judgment: Judgment?, hint_id: Str) -> Bool {
   judgment?.gave_more == hint_id or judgment?.gave_less == hint_id
 }
+
+// A puzzle, and the member whose hand is up. So nobody has two on one puzzle.
+pub type HandKey = (Text, Text)
+
+pub data HandIndexes { member: store.Index<Text> }
+
+pub HandIndexes is store.Indexes<HandKey, Hand> {
+  fn add_keys(edit self, key: HandKey, _hand: Hand) { @member.add(key.1) }
+}
+
+pub type Hands = store.Table<HandKey, Hand, store.InMemory, HandIndexes>
 
 // A hint, and the member who is asking about it.
 pub type ThreadKey = (Text, Text)

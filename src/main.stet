@@ -25,6 +25,7 @@ claim never uses private_rows.read_as except [
   access.answer_key,
   access.solution_part,
   access.hint_text,
+  access.hand_note,
   access.message_text,
 ]
 

@@ -4,6 +4,7 @@ import server/http
 import ./account
 import ./account_mail
 import ./comparing
+import ./hands
 import ./hints
 import ./marking
 import ./opening
@@ -27,6 +28,7 @@ pub fn config() -> http.Config {
 pub fn add(edit router: backend.Router) {
   account.add_routes(edit router)
   comparing.add_routes(edit router)
+  hands.add_routes(edit router)
   hints.add_routes(edit router)
   marking.add_routes(edit router)
   opening.add_routes(edit router)

@@ -68,6 +68,17 @@ pub data Judgment { gave_more: Text, gave_less: Text }
 // A member has opened a hint. `turn` is 1 for the first that they opened of that puzzle.
 pub data Opening { turn: Int }
 
+// ## Raised hands
+
+pub type Note = Text where it.char_count() <= 500, "Keep the note to 500 characters."
+
+// `turn` orders the hands that were raised on one puzzle at the same instant. Going by their keys
+// would say something of whose they are.
+pub data Hand { note: Private<Note>, raised_at: Moment, turn: Int }
+
+// This isn't saved, since it follows the ladder. A hand is waiting unless it's ready.
+pub type HandState = needs_hint | needs_comparing | ready
+
 // ## Questions
 
 pub type MessageText = Text

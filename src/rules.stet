@@ -255,6 +255,35 @@ pub fn Change.openings_are_kept(self) -> Bool {
   @after.openings.all_old_rows(@before.openings, _ => false)
 }
 
+// ## Raised hands
+
+pub fn Change.hands_are_needed(self, now: Moment) -> Bool {
+  @after.hands.all_changes(@before.hands, (key, earlier, later) => {
+    (none, some(hand)) = (earlier, later) else return true
+    (puzzle_id, member_id) = key
+    member_id == @user_id
+      and hand.raised_at == now
+      and not @is_by_solver(puzzle_id)
+      and not (@before.next_hint(puzzle_id, member_id) is some(next) and next.comparisons() > 0)
+  })
+}
+
+pub fn Change.hands_are_within_limit(self) -> Bool {
+  @after.hands.all_changes(@before.hands, (key, earlier, _) => {
+    earlier is not none or @after.hand_count(key.1) <= limits.most_hands
+  })
+}
+
+// Its member may reword a hand or lower it, and a leader may lower it. Its age never changes.
+pub fn Change.hands_stay_their_members(self) -> Bool {
+  @after.hands.all_changes(@before.hands, (key, earlier, later) => {
+    is_own = key.1 == @user_id
+    was = earlier else return true
+    now = later else return is_own or @is_by_leader()
+    is_own and (now.raised_at, now.turn) == (was.raised_at, was.turn)
+  })
+}
+
 // ## Questions
 
 // The author can only speak in a thread that the asker has started. No message is ever changed.

@@ -4,12 +4,14 @@ import server/members
 import server/saved_state
 import server/store
 import ./keys {
-  HintIndexes, JudgmentIndexes, JudgmentKey, MessageIndexes, MessageKey, SolutionIndexes,
-  SolutionKey, ThreadIndexes, ThreadKey,
+  HandIndexes, HandKey, HintIndexes, JudgmentIndexes, JudgmentKey, MessageIndexes, MessageKey,
+  SolutionIndexes, SolutionKey, ThreadIndexes, ThreadKey,
 }
 import ./ladder { Rung }
 import ./roles { Role }
-import ./rows { Hint, Judgment, Message, Opening, Puzzle, Solution, Standing, Thread, UserName }
+import ./rows {
+  Hand, HandState, Hint, Judgment, Message, Opening, Puzzle, Solution, Standing, Thread, UserName,
+}
 import ./rules
 import ./saved_ladder { can_open, is_gentlest_unopened, is_on_ladder, tally }
 
@@ -37,6 +39,8 @@ pub type State {
     store.Table(),
 
   pub openings: store.Table<(Text, Text), Opening> = store.Table(),  // by hint and member
+
+  pub hands: store.Table<HandKey, Hand, store.InMemory, HandIndexes> = store.Table(),
 
   pub threads: store.Table<ThreadKey, Thread, store.InMemory, ThreadIndexes> = store.Table(),
   pub messages: store.Table<MessageKey, Message, store.InMemory, MessageIndexes> = store.Table(),
@@ -145,6 +149,20 @@ pub fn State.next_hint(self, puzzle_id: Str, member_id: Str) -> Rung? {
   ladder.gentlest_unopened(@rungs(puzzle_id), @opened_ids(puzzle_id, member_id))
 }
 
+// `rungs` are those of the hand's puzzle, so that all of its hands can share them. Uncompared hints
+// come last, so the next has been compared if any that's left has.
+pub fn State.hand_state(self, rungs: [Rung], member_id: Str) -> HandState {
+  if rungs.any(rung => rung.comparisons() > 0 and not @openings.has((rung.id, member_id))) {
+    :ready
+  } else if rungs.any(rung => not @openings.has((rung.id, member_id))) {
+    :needs_comparing
+  } else {
+    :needs_hint
+  }
+}
+
+pub fn State.hand_count(self, member_id: Str) -> Int { @hands.count_by(it => it.member, member_id) }
+
 // How many messages someone has sent less than 24 hours from `now`. There are only later ones if
 // the clock has been set back, and those from a clock that was far too fast don't silence them.
 pub fn State.daily_count(self, sender_id: Str, now: Moment) -> Int {
@@ -182,6 +200,7 @@ pub State is saved_state.Stored {
       hints: _,
       judgments: _,
       openings: _,
+      hands: _,
       threads: _,
       messages: _,
     } = after
@@ -264,6 +283,15 @@ pub State is saved_state.Stored {
 
     turns = tx.keeps_rule("hints are opened one at a time", change.openings_are_single())
     proved require turns
+
+    raising = tx.keeps_rule("you raise your hand at a dead end", change.hands_are_needed(tx.now))
+    proved require raising
+
+    hand_limit = tx.keeps_rule("nobody has too many hands up", change.hands_are_within_limit())
+    proved require hand_limit
+
+    hand_edits = tx.keeps_rule("a hand stays its member's", change.hands_stay_their_members())
+    proved require hand_edits
 
     asking = tx.keeps_rule("only an opener and the author talk", change.talk_is_between_the_two())
     proved require asking

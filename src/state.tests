@@ -359,6 +359,57 @@ test "an opened hint stays opened" {
   expect breaks(rule, each("bo", "cy"), each(0, leader), db => db.openings.remove(("d", "bo")))
 }
 
+fn hand_of(member_id: Str, note: Str = "Stuck") -> Hand {
+  Hand { note: Private(member_id, rows.Note(note)), raised_at: Moment.epoch(), turn: 1 }
+}
+
+fn with_hand_up() -> State {
+  var sample = sample_state()
+  sample.hands.insert(("beads", "ann"), hand_of("ann"))
+  sample
+}
+
+// "beads" has no hints, and the next of "stairs" has been compared.
+test "you raise your hand at a dead end" {
+  rule = "you raise your hand at a dead end"
+  key = ("beads", "ann")
+  expect is_allowed("ann", db => db.hands.put(key, hand_of("ann")))
+  expect breaks(rule, "bo", each(0, leader), db => db.hands.put(key, hand_of("ann")))
+  expect breaks(rule, "ann", leader, db => db.hands.put(key, hand_of("ann")))
+  expect breaks(rule, "ann", db => db.hands.put(("stairs", "ann"), hand_of("ann")))
+
+  backdated = Hand { ..hand_of("ann"), raised_at: Moment.epoch() - 1h }
+  expect breaks(rule, "ann", db => db.hands.put(key, backdated))
+}
+
+test "nobody has too many hands up" {
+  var sample = sample_state()
+  count = each(2, 3)
+  for i in 0..count {
+    sample.puzzles.insert("{i}", sample_puzzle(i))
+    sample.hands.insert(("{i}", "ann"), hand_of("ann"))
+  }
+
+  broken = broken_rule(sample, "ann", db => db.hands.put(("beads", "ann"), hand_of("ann")))
+  expect broken == if count < 3 { none } else { some(Text("nobody has too many hands up")) }
+}
+
+test "a hand stays its member's" {
+  rule = "a hand stays its member's"
+  key = ("beads", "ann")
+  (id, role) = each(("ann", 0), ("bo", 0), ("lea", leader))
+  expect broken_rule(with_hand_up(), id, role, db => db.hands.put(key, hand_of("ann", "Lost")))
+    == if id == "ann" { none } else { some(Text(rule)) }
+  expect broken_rule(with_hand_up(), id, role, db => db.hands.remove(key))
+    == if id != "bo" { none } else { some(Text(rule)) }
+
+  older = each(
+    Hand { ..hand_of("ann"), raised_at: Moment.epoch() - 1h },
+    Hand { ..hand_of("ann"), turn: 0 },
+  )
+  expect broken_rule(with_hand_up(), id, role, db => db.hands.put(key, older)) == rule
+}
+
 fn put_message(edit db: State, hint_id: Str, asker_id: Str, sender_id: Str, age: Duration = 0s) {
   message = Message { sender_id, text: Private(asker_id, "Hello"), sent_at: Moment.epoch() - age }
   db.messages.put((hint_id, asker_id, db.messages.count_under((hint_id, asker_id)) + 1), message)

@@ -225,10 +225,8 @@ fn take_part(member: TestClient, leader: TestClient, name: Str) {
   member.send(Server.questions.mark_read(a.id, member_id, 1))
   leader.send(Server.questions.send(a.id, member_id, "An answer for {name}"))
   raise_hand(member, puzzle_id)
+  _ = member.send(Server.hands.reword(puzzle_id, Edit.of("", "A note by {name}")))
   lower_hand(member, puzzle_id)
-  unsolved_id = posted(leader)
-  raise_hand(member, unsolved_id)
-  _ = member.send(Server.hands.reword(unsolved_id, Edit.of("", "A note by {name}")))
   hand_in(member, puzzle_id, name)
   _ = member.send(Server.solutions.revise(puzzle_id, 1, Edit.of(work(name), work("{name}?"))))
   mark_newest(leader, :correct, "Well done, {name}")

@@ -1,11 +1,14 @@
 import tasks
-import server/scenarios { TestClient, kill, start, wait }
+import server/scenarios { TestClient, kill, set_disk_fault, start, wait }
 import ./account { joined, signed_in }
 import ./comparing { Circle, judged }
 import ./hints { written }
 import ./main { play }
+import ./marking { mark_newest }
 import ./opening { open_one }
+import ./people { invited }
 import ./posting { posted }
+import ./solutions { hand_in }
 
 with scenarios
 
@@ -117,5 +120,80 @@ test "only its member rewords a hand, and only they or a leader lowers it" {
     expect sighting(di, id) == dis
     leader.send(Server.hands.lower(Seen.of(dis)))
     expect states(di) == []
+  })
+}
+
+// ## How a hand goes down
+
+fn raised_on(member: TestClient) -> List<Text> {
+  member.send(Server.hands.mine()).map(it => it.sighting.puzzle_id)
+}
+
+test "opening a hint or solving the puzzle lowers just that member's hand on that puzzle" {
+  play(() => {
+    (Circle { leader, puzzle_id, .. }, di, ed) = (Circle(), joined("di"), joined("ed"))
+    other_id = posted(leader, "Beads")
+    hand_in(di, puzzle_id)
+    for id in [puzzle_id, other_id] { raise_hand(di, id) }
+    raise_hand(ed, puzzle_id)
+    mark_newest(leader, :not_yet)
+    expect di.send(Server.opening.open_next(puzzle_id, 0, false)) fails _
+    hand_in(di, puzzle_id)
+    expect raised_on(di) == [puzzle_id, other_id]
+
+    if each(true, false) { open_one(di, puzzle_id) } else { mark_newest(leader, :correct) }
+    expect raised_on(di) == [other_id] and raised_on(ed) == [puzzle_id]
+  })
+}
+
+test "a member's hands don't come back after they've been a leader, or disabled" {
+  play(() => {
+    (leader, di, (ed, ed_id)) = (signed_in("admin"), joined("di"), invited("ed"))
+    ids = List.filled_by(2, _ => posted(leader))
+    raise_hand(di, ids[0])
+    for id in ids { raise_hand(ed, id) }
+    leader.send(Server.people.set_role(ed_id, :member))
+    leader.send(Server.people.set_disabled(ed_id, false))
+    expect raised_on(ed) == ids
+
+    leader.send(Server.people.set_role(ed_id, each(:leader, :admin)))
+    leader.send(Server.people.set_role(ed_id, :member))
+    expect raised_on(ed) == []
+
+    for id in ids { raise_hand(ed, id) }
+    for is_disabled in [true, false] { leader.send(Server.people.set_disabled(ed_id, is_disabled)) }
+    expect raised_on(signed_in("ed")) == [] and raised_on(di) == ids[..1]
+  })
+}
+
+test "a hand that's raised while its member is being promoted or disabled is refused" {
+  play(() => {
+    (leader, (ed, ed_id)) = (signed_in("admin"), invited("ed"))
+    id = posted(leader)
+    change = if each(true, false) {
+      leader.new_call(Server.people.set_role(ed_id, :leader))
+    } else {
+      leader.new_call(Server.people.set_disabled(ed_id, true))
+    }
+
+    set_disk_fault(:slow(200ms))
+    statuses = tasks.map_index(2, i => {
+      wait(10ms * i)
+      (if i == 0 { change.send() } else { ed.post_call(Server.hands.raise(id, "")) }).status()
+    })
+
+    set_disk_fault(:ok)
+    expect statuses.map(status => status / 100) == [2, 4]
+  })
+}
+
+test "a hand goes with its puzzle, and leaves room for another" {
+  play(() => {
+    (leader, ed) = (signed_in("admin"), joined("ed"))
+    ids = List.filled_by(4, _ => posted(leader))
+    for id in ids[..3] { raise_hand(ed, id) }
+    leader.send(Server.posting.delete(ids[0], Seen.of(leader.send(Server.posting.wording(ids[0])))))
+    raise_hand(ed, ids[3])
+    expect raised_on(ed) == ids[1..]
   })
 }

@@ -127,5 +127,8 @@ export mutation mark(
   }
 
   db.solutions.put(key, saved)
-  if verdict is :correct { db.solvers.insert((puzzle_id, member_id), attempt) }
+  if verdict is :correct {
+    db.solvers.insert((puzzle_id, member_id), attempt)
+    db.hands.remove((puzzle_id, member_id))
+  }
 }

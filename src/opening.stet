@@ -89,7 +89,8 @@ export mutation open_next(
   shown_count: Int,
   was_warned: Bool,
 ) {
-  // A valid press succeeds, opens the gentlest unopened hint, and changes nothing else.
+  // A valid press succeeds, opens the gentlest unopened hint, and lowers their hand on this puzzle.
+  // It changes nothing else.
   spec member_id = (old tx).user_id
   claim succeeds
     == (access.is_stuck(old db, old tx, puzzle_id)
@@ -123,7 +124,9 @@ export mutation open_next(
     }
   }
 
-  claim identical(db, State { ..old db, openings: db.openings })
+  claim if succeeds { not db.hands.has((puzzle_id, member_id)) }
+  claim db.hands.differs_only_at((old db).hands, (puzzle_id, member_id))
+  claim identical(db, State { ..old db, openings: db.openings, hands: db.hands })
 
   // So the same press is refused if it comes again, from this screen or another.
   claim if succeeds { opened_count(db, puzzle_id, member_id) == shown_count + 1 }
@@ -143,5 +146,6 @@ export mutation open_next(
 
   spec opened_id = next.id
   db.openings.insert((next.id, tx.user_id), Opening { turn: shown_count + 1 })
+  db.hands.remove((puzzle_id, tx.user_id))
   proof saved_ladder.opening_counts_once(old db, db, puzzle_id, tx.user_id, opened_id)
 }

@@ -11,6 +11,7 @@ import server/rules
 import ./account
 import ./account { UserName }
 import ./account_mail
+import ./keys
 import ./roles
 import ./roles { Role }
 import ./state { database, State }
@@ -42,6 +43,7 @@ pub fn list_leaders() {
 fn follow_role(edit db: State, accounts: Members, id: Str) {
   if roles.is_leaders_account(accounts, id) {
     db.leaders.put(id, ())
+    keys.lower_all_of(edit db.hands, id)
   } else {
     db.leaders.remove(id)
   }
@@ -103,16 +105,20 @@ export mutation set_role(staff: Staff, edit db: State, edit tx: Tx, id: Text, ro
   follow_role(edit db, tx.members, id)
 }
 
-// For someone who has left. They're signed out and can't sign in, and their rows stay.
+// For someone who has left. They're signed out and can't sign in, and their rows stay,
+// apart from their raised hands.
 export mutation set_disabled(
   staff: Staff,
-  edit _db: State,
+  edit db: State,
   edit tx: Tx,
   id: Text,
   is_disabled: Bool,
 ) {
+  claim if succeeds and is_disabled { every puzzle_id: Text { not db.hands.has((puzzle_id, id)) } }
+
   if is_disabled {
     members.disable(edit tx, id, members.as_staff(staff), database)
+    keys.lower_all_of(edit db.hands, id)
   } else {
     members.enable(edit tx, id, members.as_staff(staff), database)
   }

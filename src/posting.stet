@@ -54,12 +54,13 @@ export mutation update(leader: Staff, edit db: State, id: Text, change: Edit<Wor
   typed
 }
 
-// Deleting a puzzle must never take anyone's work with it.
+// Deleting a puzzle must never take anyone's work with it. Raised hands do go.
 export mutation delete(leader: Staff, edit db: State, id: Text, seen: Seen<Wording>) {
   seen.check_unchanged(Wording(leader, access.puzzle(db, id)))
   if db.solutions.count_under(id) > 0 or db.hints.count_by(it => it.puzzle, id) > 0 {
     fail calls.invalid("This puzzle already has solutions or hints, so it can't be deleted.")
   }
 
+  for key in db.hands.all().under(id).keys() { db.hands.remove(key) }
   db.puzzles.remove(id)
 }

@@ -284,6 +284,28 @@ pub fn Change.hands_stay_their_members(self) -> Bool {
   })
 }
 
+pub fn Change.openings_lower_hands(self) -> Bool {
+  @after.openings.all_changes(@before.openings, (key, _, _) => {
+    (hint_id, member_id) = key
+    @before.hints.get(hint_id) is some(hint) and not @after.hands.has((hint.puzzle_id, member_id))
+  })
+}
+
+// A hand is raised by someone who is stuck, and goes when they stop being so, or with its puzzle.
+pub fn hands_are_stuck(before: State, after: State) -> Bool {
+  after.hands.all_changes(before.hands, (key, earlier, _) => {
+    earlier is not none
+      or (after.puzzles.has(key.0) and not after.solvers.has(key) and not after.leaders.has(key.1))
+  })
+    and after.solvers.all_changes(before.solvers, (key, _, _) => not after.hands.has(key))
+    and after.leaders.all_changes(before.leaders, (id, _, later) => {
+      later is none or after.hand_count(id) == 0
+    })
+    and after.puzzles.all_changes(before.puzzles, (id, _, later) => {
+      later is not none or after.hands.count_under(id) == 0
+    })
+}
+
 // ## Questions
 
 // The author can only speak in a thread that the asker has started. No message is ever changed.

@@ -293,6 +293,9 @@ pub State is saved_state.Stored {
     hand_edits = tx.keeps_rule("a hand stays its member's", change.hands_stay_their_members())
     proved require hand_edits
 
+    helping = tx.keeps_rule("opening a hint lowers a hand", change.openings_lower_hands())
+    proved require helping
+
     asking = tx.keeps_rule("only an opener and the author talk", change.talk_is_between_the_two())
     proved require asking
 
@@ -313,5 +316,8 @@ pub State is saved_state.Stored {
     solved =
       checks.keeps_rule("a correct mark makes a solver", rules.correct_marks_solve(before, after))
     proved require solved
+
+    hands = checks.keeps_rule("only the stuck have a hand up", rules.hands_are_stuck(before, after))
+    proved require hands
   }
 }

@@ -410,6 +410,37 @@ test "a hand stays its member's" {
   expect broken_rule(with_hand_up(), id, role, db => db.hands.put(key, older)) == rule
 }
 
+test "opening a hint lowers a hand" {
+  var sample = sample_state()
+  sample.hands.insert(("stairs", "ann"), hand_of("ann"))
+  is_lowered = each(true, false)
+  broken = broken_rule(sample, "ann", db => {
+    db.openings.put(("b", "ann"), Opening { turn: 1 })
+    if is_lowered { db.hands.remove(("stairs", "ann")) }
+  })
+
+  expect broken == if is_lowered { none } else { some(Text("opening a hint lowers a hand")) }
+}
+
+test "only the stuck have a hand up" {
+  rule = "only the stuck have a hand up"
+  expect breaks(rule, "ann", db => db.hands.put(("gone", "ann"), hand_of("ann")))
+  expect broken_rule(with_hand_up(), "lea", leader, db => db.puzzles.remove("beads")) == rule
+
+  var sample = sample_state()
+  sample.hands.insert(("stairs", "ann"), hand_of("ann"))
+  sample.leaders.insert("bo", ())
+  expect broken_rule(sample, "bo", db => db.hands.put(("beads", "bo"), hand_of("bo"))) == rule
+  expect broken_rule(sample, "lea", leader, db => {
+    put_mark(edit db, "ann", :correct)
+    db.solvers.put(("stairs", "ann"), 1)
+  }) == rule
+
+  var promoted = copy sample
+  promoted.leaders.put("ann", ())
+  expect not rules.hands_are_stuck(sample, promoted)
+}
+
 fn put_message(edit db: State, hint_id: Str, asker_id: Str, sender_id: Str, age: Duration = 0s) {
   message = Message { sender_id, text: Private(asker_id, "Hello"), sent_at: Moment.epoch() - age }
   db.messages.put((hint_id, asker_id, db.messages.count_under((hint_id, asker_id)) + 1), message)

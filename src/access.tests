@@ -236,4 +236,5 @@ fn take_part(member: TestClient, leader: TestClient, name: Str) {
   judged(member, puzzle_id, b, a)
   judged(member, puzzle_id, c, a)
   member.send(Server.comparing.take_back(puzzle_id, Choice { gave_more: c.id, gave_less: a.id }))
+  raise_hand(member, posted(leader), "Another note by {name}")
 }

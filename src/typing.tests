@@ -1,6 +1,7 @@
 // Whatever someone has written and not yet saved has to outlast a look at something else.
 import test_tabs { BrowserTab, css }
 import server/scenarios
+import ./hands { raise_hand }
 import ./hints { written }
 import ./main { play }
 import ./people { invited }
@@ -18,6 +19,8 @@ table Field  | label: Str                          | opener: Str {
   comment    | "Comment (optional)"                | ""
   hint       | "What would have nudged you along?" | ""
   rewording  | "New wording"                       | "Reword hint 2"
+  note       | "Where are you stuck? (optional)"   | ""
+  new_note   | "Your note"                         | "Reword your note"
   question   | "Your question"                     | ""
 }
 
@@ -27,10 +30,11 @@ fn screen_with(field: Field) -> BrowserTab {
   hand_in(lea, puzzle_id)
   leader.send(Server.people.set_role(lea_id, :leader))
   _ = written(lea, puzzle_id, "Draw it.")
+  if field is :new_note { raise_hand(bo, puzzle_id) }
   tab = match field {
     :statement => lea.open_tab("/new-puzzle")
     :answer_key => lea.open_tab("/puzzles/{puzzle_id}/edit")
-    :solution => bo.open_tab("/puzzles/{puzzle_id}")
+    :solution | :note | :new_note => bo.open_tab("/puzzles/{puzzle_id}")
     :revision | :hint | :rewording => lea.open_tab("/puzzles/{puzzle_id}")
     :comment => leader.open_tab("/marking/{puzzle_id}/{lea_id}")
     :question => bo.open_tab("/questions/{hint.id}/{bo_id}")

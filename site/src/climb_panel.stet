@@ -1,10 +1,14 @@
 // The hints that a member has opened, and the button that opens one more.
 import icons { Icon }
+import ../../src/hands { OwnHand }
 import ../../src/opening { Climb, OpenedHint, Step }
+import ./own_hand { OwnHandPanel }
 import ./prose { Prose }
 import ./role_mark { RoleMark }
 
-pub view ClimbPanel(puzzle_id: Text, climb: Climb, may_open: Bool) {
+pub view ClimbPanel(puzzle_id: Text, climb: Climb, hand: OwnHand?, may_open: Bool) {
+  live is_dead_end = climb.is_next_uncompared or not climb.steps.has(:next)
+
   <section class="stack" aria-label="Your hints">
     <hgroup>
       <h2>"Your hints"</h2>
@@ -15,6 +19,7 @@ pub view ClimbPanel(puzzle_id: Text, climb: Climb, may_open: Bool) {
     </ol>
     if may_open {
       <Opener puzzle_id={puzzle_id} climb={climb}/>
+      <OwnHandPanel puzzle_id={puzzle_id} hand={hand} is_dead_end={@is_dead_end}/>
     } else if climb.opened.is_empty() {
       <p class="empty">"You didn't open any hints."</p>
     }

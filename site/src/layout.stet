@@ -6,6 +6,7 @@ import widgets/dialog
 import widgets/menus
 import widgets/toasts
 import ../../src/account
+import ../../src/hands
 import ../../src/marking
 import ../../src/questions
 import ./sign_in { SignInAgain }
@@ -31,6 +32,7 @@ pub view FormLayout(children: view()) in Layout { <main class="flow narrow">chil
 pub view CircleLayout(children: view()) in Layout {
   live me = await Server.account.me()
   live unread = await Server.questions.unread_count()
+  live own_hands = await Server.hands.mine()
   live section = router.segments().first() else "puzzles"
 
   // Shows what the rest of the circle has done meanwhile.
@@ -42,7 +44,7 @@ pub view CircleLayout(children: view()) in Layout {
       <nav>
         <a href="/" aria-current={if @section == "puzzles" { "page" }}>
           <Icon name={icons.puzzle}/>
-          "Puzzles"
+          <span>"Puzzles" <Count of={@own_hands.count(hand => hand.state is :ready)}/></span>
         </a>
         <a href="/questions" aria-current={if @section == "questions" { "page" }}>
           <Icon name={icons.messages_square}/>

@@ -4,6 +4,7 @@ import locale
 import widgets/tabs
 import ../../src/account
 import ../../src/comparing
+import ../../src/hands { OwnHand }
 import ../../src/hints
 import ../../src/opening { Climb }
 import ../../src/puzzles { ShownPuzzle }
@@ -29,6 +30,8 @@ view PuzzleScreen(id: Text) at "/puzzles/{id}" in CircleLayout {
   live ladder = await Server.hints.all(id)
   live choices = await Server.comparing.mine(id)
   live climb = await Server.opening.climb(id)
+  live own_hands = await Server.hands.mine()
+  live own_hand = @own_hands.first_where(hand => hand.sighting.puzzle_id == id)
   live parts = Part.all.filter(it => match it {
     :ladder => true
     :own_work => not @attempts.is_empty() or not @climb.opened.is_empty()
@@ -70,7 +73,7 @@ view PuzzleScreen(id: Text) at "/puzzles/{id}" in CircleLayout {
       if @part == :members { <ProgressPanel puzzle_id={id}/> }
     </tabs.Panel>
   } else {
-    <OwnWork puzzle={@puzzle} attempts={@attempts} climb={@climb}/>
+    <OwnWork puzzle={@puzzle} attempts={@attempts} climb={@climb} hand={@own_hand}/>
   }
 }
 
@@ -78,12 +81,13 @@ view OwnWork(
   puzzle: ShownPuzzle,
   attempts: List<ShownSolution>,
   climb: Climb,
+  hand: OwnHand? = none,
   is_solved: Bool = false,
 ) {
   live may_send = not is_solved and puzzle.standing != :waiting
 
   <div class="columns">
-    <ClimbPanel puzzle_id={puzzle.id} climb={climb} may_open={not is_solved}/>
+    <ClimbPanel puzzle_id={puzzle.id} climb={climb} hand={hand} may_open={not is_solved}/>
     <SolutionPanel puzzle_id={puzzle.id} attempts={attempts} may_send={@may_send}/>
   </div>
 }

@@ -21,3 +21,5 @@ h2 a::after { content: ""; position: absolute; inset: 0 }
 
 input[type=search] { flex: 1 1 8rem; max-width: 20rem }
 .facts { min-height: 1.5rem; margin-top: auto }
+
+.own-hands { --gap: 0.25rem; padding: 1rem 1.25rem 0.5rem; border-radius: var(--radius); background: var(--paper) }

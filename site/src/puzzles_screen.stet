@@ -2,7 +2,9 @@
 import icons { Icon }
 import extra/data_table/pagination { Pagination }
 import ../../src/account
+import ../../src/hands { OwnHand }
 import ../../src/puzzles { Show, ShownPuzzle }
+import ./hand_parts { HandBadge }
 import ./heat { Paprikas }
 import ./layout { CircleLayout }
 import ./prose { Prose }
@@ -21,6 +23,7 @@ view PuzzlesScreen(
 ) at "/" in CircleLayout {
   live me = await Server.account.me()
   live listing = await Server.puzzles.list(@search, @show, @page)
+  live own_hands = await Server.hands.mine()
 
   <title>"Puzzles"</title>
   <header>
@@ -38,6 +41,7 @@ view PuzzlesScreen(
     <p class="empty">"No puzzles have been posted yet."</p>
     return
   }
+  if not @own_hands.is_empty() { <OwnHands own={@own_hands}/> }
   <div class="row">
     <input
       type="search"
@@ -63,6 +67,23 @@ view PuzzlesScreen(
   if @listing.last_page > 1 {
     <Pagination page={@listing.page} page_count={@listing.last_page} on.change={@page = value}/>
   }
+}
+
+view OwnHands(own: List<OwnHand>) {
+  <div class="own-hands stack">
+    <h2><Icon name={icons.hand}/>" Your raised hands"</h2>
+    <ul class="list">
+      for hand in own key hand.sighting.puzzle_id {
+        <li>
+          <div>
+            <span class="numeral">"{hand.number}. "</span>
+            <a href="/puzzles/{hand.sighting.puzzle_id}">{hand.title}</a>
+          </div>
+          <HandBadge state={hand.state}/>
+        </li>
+      }
+    </ul>
+  </div>
 }
 
 view PuzzleCard(puzzle: ShownPuzzle) {

@@ -142,6 +142,15 @@ pub fn own_hands(db: State, user: User) -> List<(HandKey, Hand)> {
   db.hands.all_with_key(it => it.member, user.id).to_list()
 }
 
+// The oldest comes first. Anyone who hasn't solved the puzzle gets none, not even their own.
+pub fn hands_on(db: State, user: User, puzzle_id: Str) -> List<(HandKey, Hand)> {
+  if not has_solved(db, user, puzzle_id) { return [] }
+  raised = db.hands.all().under(puzzle_id).to_list()
+  raised.sorted_by(((_, hand)) => (hand.raised_at, hand.turn))
+}
+
+pub fn may_see_whose(user: User) -> Bool { roles.is_leader(user.role) }
+
 pub fn own_hand(db: State, tx: Tx, puzzle_id: Str) -> Hand {
   db.hands.get((puzzle_id, tx.user_id)) else fail no_hand()
 }

@@ -4,7 +4,9 @@ import server/backend { Tx, User }
 import server/private_rows { Private }
 import ../share/limits { most_hands }
 import ./access
+import ./account
 import ./keys { HandKey }
+import ./ladder { Rung }
 import ./rows { Hand, HandState, Note }
 import ./state { State }
 
@@ -36,6 +38,39 @@ fn own_hand(db: State, user: User, key: HandKey, hand: Hand) -> OwnHand {
     number: puzzle.number,
     title: puzzle.title,
     state: db.hand_state(db.rungs(key.0), user.id),
+  }
+}
+
+// Only a leader is sent this.
+pub data Raiser { name: Text, sighting: Sighting }
+
+pub data ShownHand {
+  note: Note,
+  state: HandState,
+  raised_at: Moment,
+  hints_opened: Int,
+  raiser: Raiser?,
+}
+
+// The oldest comes first. This is empty for a member who hasn't solved the puzzle.
+export query on_puzzle(user: User, db: State, puzzle_id: Text) -> List<ShownHand> {
+  rungs = db.rungs(puzzle_id)
+  access.hands_on(db, user, puzzle_id).map(((key, hand)) => shown(db, user, rungs, key, hand))
+}
+
+fn shown(db: State, user: User, rungs: [Rung], key: HandKey, hand: Hand) -> ShownHand {
+  (puzzle_id, member_id) = key
+  sighting = Sighting(db, user, key, hand)
+  ShownHand {
+    note: sighting.note,
+    state: db.hand_state(rungs, member_id),
+    raised_at: hand.raised_at,
+    hints_opened: db.opened_ids(puzzle_id, member_id).size,
+    raiser: if access.may_see_whose(user) {
+      Raiser { name: account.name_of(db, member_id), sighting }
+    } else {
+      none
+    },
   }
 }
 

@@ -1,4 +1,6 @@
 import tasks
+import server/backend { fake_user }
+import server/saved_state
 import server/scenarios { TestClient, kill, set_disk_fault, start, wait }
 import ./account { joined, signed_in }
 import ./comparing { Circle, judged }
@@ -9,6 +11,7 @@ import ./opening { open_one }
 import ./people { invited }
 import ./posting { posted }
 import ./solutions { hand_in }
+import ./state { sample_puzzle }
 
 with scenarios
 
@@ -121,6 +124,19 @@ test "only its member rewords a hand, and only they or a leader lowers it" {
     leader.send(Server.hands.lower(Seen.of(dis)))
     expect states(di) == []
   })
+}
+
+test "hands that are raised at one instant are shown in that order, whoever's they are" {
+  var db = State {}
+  db.puzzles.insert("stairs", sample_puzzle(1))
+  ids = each(["di", "ed"], ["ed", "di"])
+  for i, id in ids {
+    var tx = saved_state.fake_tx(id, Moment.epoch())
+    raise(edit db, edit tx, "stairs", Note("{i}"))
+  }
+
+  db.solvers.insert(("stairs", "ann"), 1)
+  expect on_puzzle(fake_user("ann"), db, "stairs").map(it => Text(it.note)) == ["0", "1"]
 }
 
 // ## How a hand goes down

@@ -5,7 +5,7 @@ import server/private_rows { Private }
 const leader = Role.leader.rank()
 const a_over_b = Judgment { gave_more: "a", gave_less: "b" }
 
-fn sample_puzzle(number: Int) -> Puzzle {
+pub fn sample_puzzle(number: Int) -> Puzzle {
   Puzzle {
     number,
     title: "Stairs",

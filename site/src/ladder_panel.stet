@@ -5,13 +5,15 @@ import icons { Icon }
 import widgets/dialog
 import widgets/toasts
 import ../../src/comparing { Choice }
+import ../../src/hands { ShownHand }
 import ../../src/hints { Quote, ShownHint }
 import ../../src/rows { HintText }
+import ./hands_panel { HandsPanel }
 import ./pairs
 import ./prose { Prose, ProseField }
 import ./role_mark { RoleMark }
 
-pub view LadderPanel(puzzle_id: Text, ladder: List<ShownHint>, choices: List<Choice>) {
+pub view LadderPanel(puzzle_id: Text, ladder: List<ShownHint>, choices: List<Choice>, raised: List<ShownHand>) {
   <div class="solver-columns">
     <section class="stack">
       <h2>"From gentlest to strongest"</h2>
@@ -23,6 +25,7 @@ pub view LadderPanel(puzzle_id: Text, ladder: List<ShownHint>, choices: List<Cho
       </ol>
     </section>
     <section class="stack">
+      <HandsPanel raised={raised} hint_count={ladder.size}/>
       if ladder.size >= 2 or not pairs.still_counting(ladder, choices).is_empty() {
         <CompareInvitation puzzle_id={puzzle_id} pairs_left={pairs.unjudged(ladder, choices).size}/>
       }

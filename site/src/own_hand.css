@@ -1,2 +1,1 @@
 .own-hand { --gap: 0.5rem }
-.facts button { font-size: inherit }

@@ -30,6 +30,7 @@ view PuzzleScreen(id: Text) at "/puzzles/{id}" in CircleLayout {
   live ladder = await Server.hints.all(id)
   live choices = await Server.comparing.mine(id)
   live climb = await Server.opening.climb(id)
+  live raised = await Server.hands.on_puzzle(id)
   live own_hands = await Server.hands.mine()
   live own_hand = @own_hands.first_where(hand => hand.sighting.puzzle_id == id)
   live parts = Part.all.filter(it => match it {
@@ -65,7 +66,7 @@ view PuzzleScreen(id: Text) at "/puzzles/{id}" in CircleLayout {
     <tabs.Panel id="parts">
       // These two have forms, so they stay drawn, or a change of tab would lose what's typed.
       <div hidden={@part != :ladder}>
-        <LadderPanel puzzle_id={id} ladder={ladder} choices={@choices}/>
+        <LadderPanel puzzle_id={id} ladder={ladder} choices={@choices} raised={@raised}/>
       </div>
       <div hidden={@part != :own_work}>
         <OwnWork puzzle={@puzzle} attempts={@attempts} climb={@climb} is_solved={true}/>

@@ -1,0 +1,1 @@
+button { font-size: inherit }

@@ -5,6 +5,7 @@ import ./account
 import ./account_mail
 import ./comparing
 import ./hands
+import ./helping
 import ./hints
 import ./marking
 import ./opening
@@ -29,6 +30,7 @@ pub fn add(edit router: backend.Router) {
   account.add_routes(edit router)
   comparing.add_routes(edit router)
   hands.add_routes(edit router)
+  helping.add_routes(edit router)
   hints.add_routes(edit router)
   marking.add_routes(edit router)
   opening.add_routes(edit router)

@@ -20,6 +20,16 @@ form > footer { margin-top: 0; padding-top: 0; border-top: 0 }
 .numeral { color: var(--primary-text) }
 .sheet { max-width: 46rem }
 
+/* On a tablet, a leader's five links only fit in the top bar without the names beside them. */
+@media (44rem <= width < 66rem) {
+  .shell > header:has(nav a:nth-child(5)) :is(.brand > span, .wide-only) {
+    position: absolute;
+    clip-path: inset(50%);
+    width: 1px;
+    overflow: hidden;
+  }
+}
+
 .count {
   display: inline-block;
   min-width: 1.5em;

@@ -137,7 +137,7 @@ test "solvers see the hands oldest first, and only leaders see whose they are" w
       expect tab.texts(css(".hands .state")) == ["Needs a hint", "Needs comparing"]
       expect tab.texts(css(".hands time")) == ["2 hours ago", "5 minutes ago"]
       expect tab.texts(css(".opened-count")) == ["3 hints opened", "No hints opened"]
-      expect tab.count(css(".hands .alert")) == 0
+      expect tab.count(css(".needs-second")) == 0
     }
 
     expect leaders.texts(css(".raiser")) == ["ed", "di"]

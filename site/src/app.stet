@@ -4,6 +4,7 @@ import calls { CallError }
 import site
 import ./account_screen
 import ./compare_screen
+import ./help_screen
 import ./layout { Layout }
 import ./marking_screens
 import ./people_screen

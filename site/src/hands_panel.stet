@@ -13,12 +13,15 @@ pub view HandsPanel(raised: List<ShownHand>, hint_count: Int) {
   <ol class="hands" tabindex="-1">
     // Only a leader's rows have a button, and only theirs say whose they are.
     for i, hand in raised key hand.raiser?.sighting.member_id else "{i}" {
-      <HandRow hand={hand} hint_count={hint_count}/>
+      <HandRow hand={hand}/>
     }
   </ol>
+  if hint_count == 1 and raised.any(hand => hand.state is :needs_comparing) {
+    <p class="needs-second alert">"The ladder's only hint needs a second to be compared with."</p>
+  }
 }
 
-view HandRow(hand: ShownHand, hint_count: Int) {
+view HandRow(hand: ShownHand) {
   <li class="card stack">
     <HandNote note={hand.note}/>
     <p class="facts">
@@ -32,9 +35,6 @@ view HandRow(hand: ShownHand, hint_count: Int) {
         }
       </span>
     </p>
-    if hand.state is :needs_comparing and hint_count == 1 {
-      <p class="alert">"The ladder's only hint needs a second to be compared with."</p>
-    }
     if hand.raiser is some(raiser) {
       <p class="facts">
         <b class="raiser">{raiser.name}</b>

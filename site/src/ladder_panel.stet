@@ -2,6 +2,7 @@
 import calls
 import editing { Draft }
 import icons { Icon }
+import router
 import widgets/dialog
 import widgets/toasts
 import ../../src/comparing { Choice }
@@ -136,7 +137,7 @@ view CompareInvitation(puzzle_id: Text, pairs_left: Int) {
 view NewHint(puzzle_id: Text) {
   var draft = Draft<HintText>.blank()
 
-  <h2>"Write a hint"</h2>
+  <h2 id="write">"Write a hint"</h2>
   <form
     edits={edit @draft}
     key={puzzle_id}
@@ -151,6 +152,7 @@ view NewHint(puzzle_id: Text) {
       typed={@draft.text()}
       value={edit @draft}
       required
+      autofocus={router.fragment() == "write"}
     />
     <footer><button>"Add hint"</button></footer>
   </form>

@@ -7,6 +7,7 @@ import widgets/menus
 import widgets/toasts
 import ../../src/account
 import ../../src/hands
+import ../../src/helping
 import ../../src/marking
 import ../../src/questions
 import ./sign_in { SignInAgain }
@@ -33,6 +34,7 @@ pub view CircleLayout(children: view()) in Layout {
   live me = await Server.account.me()
   live unread = await Server.questions.unread_count()
   live own_hands = await Server.hands.mine()
+  live waiting_hands = await Server.helping.waiting_count()
   live section = router.segments().first() else "puzzles"
 
   // Shows what the rest of the circle has done meanwhile.
@@ -40,11 +42,15 @@ pub view CircleLayout(children: view()) in Layout {
 
   <div class="shell">
     <header>
-      <a class="brand" href="/"><Icon name={icons.feather}/>"Gentlest Hint First"</a>
+      <a class="brand" href="/"><Icon name={icons.feather}/><span>"Gentlest Hint First"</span></a>
       <nav>
         <a href="/" aria-current={if @section == "puzzles" { "page" }}>
           <Icon name={icons.puzzle}/>
           <span>"Puzzles" <Count of={@own_hands.count(hand => hand.state is :ready)}/></span>
+        </a>
+        <a href="/help-out" aria-current={if @section == "help-out" { "page" }}>
+          <Icon name={icons.hand_helping}/>
+          <span>"Help out" <Count of={@waiting_hands}/></span>
         </a>
         <a href="/questions" aria-current={if @section == "questions" { "page" }}>
           <Icon name={icons.messages_square}/>

@@ -89,6 +89,6 @@ view NewHand(puzzle_id: Text, may_raise: Bool) {
 
 view Readers() {
   <small class="muted">
-    "This puzzle's solvers and the leaders will read it. Only leaders see your name, though a solver might guess. Others who are stuck see nothing."
+    "This puzzle's solvers and the leaders will read it, and see how many of its hints you've opened. Only leaders see your name, though a solver might guess. Others who are stuck see nothing."
   </small>
 }

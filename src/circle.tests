@@ -5,6 +5,8 @@ import tasks
 import server/scenarios { Reply, TestClient, move_clock, power_loss, set_disk_fault, start, wait }
 import ./account { joined, signed_in }
 import ./comparing { Choice }
+import ./hands { Sighting }
+import ./helping
 import ./hints { Quote, written }
 import ./main { play }
 import ./marking { Reading }
@@ -13,17 +15,18 @@ import ./opening
 import ./posting { posted }
 import ./puzzles
 import ./questions
-import ./rows { HintText, Standing, Verdict }
+import ./rows { HintText, Note, Standing, Verdict }
 import ./solutions { work }
 
 with scenarios
 
-// `clients` and `ids` are by person, and `hint_ids` by slot.
+// `clients` and `ids` are by person, `hint_ids` by slot, and `raised_at` by a hand's number.
 data Twins {
   clients: List<TestClient>,
   ids: List<Text>,
   puzzle_id: Text,
   hint_ids: List<Text> = [],
+  raised_at: List<Moment> = [],
   model: Model = Model {},
 }
 
@@ -81,6 +84,12 @@ fn Twins.send(self, step: Step, seen: Model) -> Reply {
     }
     :press(who) => @client(who)
       .post_call(Server.opening.open_next(id, seen.opened_by(who).size, seen.warns(who)))
+    :raise(who) => @client(who).post_call(Server.hands.raise(id, "Stuck"))
+    :reword_note(who) => {
+      was = @sighting(who, seen).note
+      @client(who).post_call(Server.hands.reword(id, Edit.of(was, Note("{was}?"))))
+    }
+    :lower(by, whose) => @client(by).post_call(Server.hands.lower(Seen.of(@sighting(whose, seen))))
     :say(speaker, slot, asker) => @client(speaker)
       .post_call(Server.questions.send(@quote(slot, seen).id, @ids[Int(asker)], "Hello"))
   }
@@ -91,6 +100,16 @@ fn Twins.client(self, who: Person) -> read TestClient { @clients[Int(who)] }
 fn Twins.quote(self, slot: Int, seen: Model) -> Quote {
   hint = seen.hints.get(slot) else return Quote { id: "missing", text: "Missing" }
   Quote { id: @hint_ids[slot], text: HintText(hint.text) }
+}
+
+fn Twins.sighting(self, who: Person, seen: Model) -> Sighting {
+  hand = seen.hand_of(who)
+  Sighting {
+    puzzle_id: @puzzle_id,
+    member_id: @ids[Int(who)],
+    raised_at: hand.map(it => @raised_at[it.number]) else Moment.epoch(),
+    note: Note(hand?.note else "None"),
+  }
 }
 
 fn Twins.reading(self, who: Person, seen: Model) -> Reading {
@@ -108,6 +127,12 @@ fn Twins.check(edit self, step: Step, seen: Model, reply: Reply) {
   is_allowed = @model.apply(step, seen)
   expect reply.status() / 100 == if is_allowed { 2 } else { 4 }
   if is_allowed and step is :write(_) { @hint_ids.push(reply.text_at("")) }
+
+  // In a race, the hand may be down again by now.
+  if is_allowed and step is :raise(who) {
+    own = @client(who).send(Server.hands.mine())
+    @raised_at.push(own.first()?.sighting.raised_at else Moment.epoch())
+  }
 }
 
 // ## What each person sees
@@ -116,6 +141,7 @@ fn Twins.check_screens(self) {
   for who in Person.all {
     @check_ladder(who)
     @check_climb(who)
+    @check_hands(who)
     @check_solutions(who)
     @check_conversations(who)
   }
@@ -150,6 +176,33 @@ fn Twins.check_climb(self, who: Person) {
   expect climb.steps.map(it => (it is :opened, it is :next))
     == @model.ladder().map(slot => (opened.has(slot), next == slot))
   expect climb.is_next_uncompared == @model.warns(who)
+}
+
+fn Twins.check_hands(self, who: Person) {
+  client = @client(who)
+  expect client.send(Server.hands.mine()).map(it => (it.sighting, it.state))
+    == @model.hands
+      .filter(it => it.member == who)
+      .map(_ => (@sighting(who, @model), @model.hand_state(who)))
+
+  visible = @model.hands.filter(_ => @model.has_solved(who)).sorted_by(it => it.hour)
+  shown = client.send(Server.hands.on_puzzle(@puzzle_id))
+  expect shown.map(it => (Text(it.note), it.raised_at, it.state, it.hints_opened)) == visible.map(
+    it => (
+      it.note,
+      @raised_at[it.number],
+      @model.hand_state(it.member),
+      Int(@model.opened_by(it.member).size),
+    )
+  )
+  expect shown.filter_map(it => it.raiser?.name)
+    == visible.filter(_ => who is :lea).map(it => Text(it.member.name))
+
+  waiting: Int = visible.count(it => @model.hand_state(it.member) is not :ready)
+  pairs = if @model.has_solved(who) { @model.needy_pairs(who) } else { 0 }
+  listed = client.send(Server.helping.list()).map(it => (it.waiting_hands, it.needy_pairs))
+  expect listed == if waiting + pairs > 0 { [(waiting, pairs)] } else { [] }
+  expect client.send(Server.helping.waiting_count()) == waiting
 }
 
 fn Twins.check_solutions(self, who: Person) {
@@ -316,6 +369,24 @@ test "any two steps at once, or the same one twice, act as one and then the othe
   check_race([rivals[each(0..rivals.size)], rivals[each(0..rivals.size)]])
 }
 
+// Bo's hand is up, and Cy's isn't. Any of these would be accepted by itself.
+const hand_rivals: List<Step> = [
+  :raise(:cy),
+  :reword_note(:bo),
+  :lower(:bo, :bo),
+  :lower(:lea, :bo),
+  :press(:bo),
+  :press(:cy),
+  :mark(:bo, :correct),
+  :judge(:ann, 1, 2),
+]
+
+test "any two steps at once that bear on a hand act as one and then the other" {
+  set_time_limit(5m)
+  steps = List.filled_by(2, _ => hand_rivals[each(0..hand_rivals.size)])
+  check_race(steps, earlier: [:raise(:bo)])
+}
+
 fn in_any_order(take steps: List<Step>) -> List<Step> {
   List.filled_by(steps.size, _ => steps.remove(each(0..steps.size)))
 }
@@ -323,6 +394,11 @@ fn in_any_order(take steps: List<Step>) -> List<Step> {
 test "presses, a judgment and a withdrawal act one at a time, in every order" {
   set_time_limit(2m)
   check_race(in_any_order([:press(:bo), :press(:bo), :judge(:ann, 1, 2), :withdraw(:ann, 2)]))
+}
+
+test "a hand that's raised twice, a press and a mark act one at a time, in every order" {
+  set_time_limit(2m)
+  check_race(in_any_order([:raise(:bo), :raise(:bo), :press(:bo), :mark(:bo, :correct)]))
 }
 
 test "judgments of one pair act one at a time, in every order" {

@@ -1,6 +1,6 @@
 // A slow, plain version of one puzzle's circle, written from SPEC.md and NOTES.md. It calls none of
 // the server's code. circle.tests holds the server to it.
-import ./rows { Verdict }
+import ./rows { HandState, Verdict }
 
 // Lea is the leader.
 pub type Person = lea | ann | bo | cy
@@ -19,12 +19,16 @@ pub type Step =
   | judge(Person, gave_more: Slot, gave_less: Slot)
   | take_back(Person, Slot, Slot)
   | press(Person)
+  | raise(Person)
+  | reword_note(Person)
+  | lower(by: Person, whose: Person)
   | say(speaker: Person, Slot, asker: Person)
 
 pub data Attempt { sender: Person, answer: Text, verdict: Verdict? = none }
 pub data Hint { author: Person, text: Text, is_withdrawn: Bool = false }
 pub data Say { judge: Person, gave_more: Int, gave_less: Int }
 pub data Opening { member: Person, slot: Int }
+pub data Hand { member: Person, note: Text, number: Int, hour: Int }
 pub data Message { speaker: Person, slot: Int, asker: Person, hour: Int }
 
 // Each list has the oldest first.
@@ -33,6 +37,8 @@ pub data Model {
   hints: List<Hint> = [],
   says: List<Say> = [],
   openings: List<Opening> = [],
+  hands: List<Hand> = [],
+  hands_raised: Int = 0,
   messages: List<Message> = [],
   hour: Int = 0,  // by the server's clock
 }
@@ -74,6 +80,21 @@ pub fn Model.warns(self, who: Person) -> Bool {
   @next_for(who) is some(slot) and @comparisons(slot) == 0
 }
 
+pub fn Model.hand_of(self, who: Person) -> Hand? { @hands.first_where(it => it.member == who) }
+
+pub fn Model.hand_state(self, who: Person) -> HandState {
+  if @next_for(who) is none { :needs_hint } else if @warns(who) { :needs_comparing } else { :ready }
+}
+
+pub fn Model.needy_pairs(self, who: Person) -> Int {
+  @ladder().sum(a => @ladder().count(b => {
+    a < b
+      and min(@comparisons(a), @comparisons(b)) < 5
+      and not @says.has(Say { judge: who, gave_more: a, gave_less: b })
+      and not @says.has(Say { judge: who, gave_more: b, gave_less: a })
+  }))
+}
+
 // Takes a step from a screen that shows `seen`, which may be out of date. Returns false if it's
 // refused.
 pub fn Model.apply(edit self, step: Step, seen: Model) -> Bool {
@@ -89,6 +110,7 @@ pub fn Model.apply(edit self, step: Step, seen: Model) -> Bool {
     :mark(who, verdict) => {
       at = @still_waiting(who, seen) else return false
       @attempts[at].verdict = verdict
+      if verdict is :correct { @hands.retain(it => it.member != who) }
     }
     :write(who) => {
       if not @has_solved(who) or @hints.count(it => it.author == who) >= 20 { return false }
@@ -122,6 +144,22 @@ pub fn Model.apply(edit self, step: Step, seen: Model) -> Bool {
       slot = @next_for(who) else return false
       if @warns(who) and not seen.warns(who) { return false }
       @openings.push(Opening { member: who, slot })
+      @hands.retain(it => it.member != who)
+    }
+    :raise(who) => {
+      if @has_solved(who) or @hand_of(who) is not none or @hand_state(who) is :ready { return false }
+      @hands.push(Hand { member: who, note: "Stuck", number: @hands_raised, hour: @hour })
+      @hands_raised += 1
+    }
+    :reword_note(who) => {
+      at = @hands.find_where(it => it.member == who) else return false
+      if @hands[at].note != seen.hand_of(who)?.note { return false }
+      @hands[at].note.add("?")
+    }
+    :lower(by, whose) => {
+      if by != whose and by is not :lea { return false }
+      if @hand_of(whose) is none or @hand_of(whose) != seen.hand_of(whose) { return false }
+      @hands.retain(it => it.member != whose)
     }
     :say(speaker, slot, asker) => {
       if slot >= seen.hints.size or not @opened_by(asker).has(slot) { return false }

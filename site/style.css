@@ -21,7 +21,7 @@ form > footer { margin-top: 0; padding-top: 0; border-top: 0 }
 .sheet { max-width: 46rem }
 
 /* On a tablet, a leader's five links only fit in the top bar without the names beside them. */
-@media (44rem <= width < 66rem) {
+@media (48rem <= width < 66rem) {
   .shell > header:has(nav a:nth-child(5)) :is(.brand > span, .wide-only) {
     position: absolute;
     clip-path: inset(50%);

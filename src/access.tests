@@ -4,10 +4,10 @@ import server/scenarios { TestClient, anonymous }
 import server/two_worlds
 import ./account { joined, signed_in }
 import ./comparing { Choice, Circle, judged }
-import ./hands { lower_hand, raise_hand }
+import ./hands { ShownHand, Sighting, lower_hand, raise_hand }
 import ./hints { Quote, written }
 import ./main { play }
-import ./marking { mark_newest, read_newest }
+import ./marking { mark_newest, read_newest, solve }
 import ./opening { open_one }
 import ./people { invited }
 import ./posting { Wording, posted }
@@ -185,6 +185,66 @@ test "not even a solver learns anything of the answer key" with scenarios {
   })
 }
 
+// Bo has solved another puzzle, and Ed has a hand of his own up on this one.
+test "nobody who is stuck on a puzzle can tell that Di has a hand up on it" with scenarios {
+  set_time_limit(5m)
+  two_worlds.run(play, worlds => {
+    (Circle { leader, puzzle_id, .. }, bo, ed) = (Circle(), joined("bo"), joined("ed"))
+    (di, di_id) = invited("di")
+    solve(bo, leader, posted(leader, "Beads"))
+    raising = Server.hands.raise(puzzle_id, "Is it rabbits?")
+    _ = worlds.secretly(owner: di, outsiders: [bo, ed, anonymous()], () => di.post_call(raising))
+    raise_hand(ed, puzzle_id)
+    for outsider in [copy bo, copy ed] {
+      guess_hand(outsider, puzzle_id, di_id)
+      search(outsider, "rabbits")
+    }
+
+    // A new id mustn't count the hands before it.
+    _ = written(leader, puzzle_id, "D")
+    hand_in(bo, puzzle_id)
+    open_one(bo, puzzle_id)
+  })
+}
+
+test "a solver can't tell whose a hand is, even among others" with scenarios {
+  set_time_limit(5m)
+  two_worlds.run(play, worlds => {
+    circle = Circle()
+    (id, ann, bo) = (circle.puzzle_id, circle.solver("ann"), joined("bo"))
+    [(di, di_id), (cy, _), (ed, ed_id)] = ["di", "cy", "ed"].map(name => invited(name)) else never
+    raise_hand(cy, id)
+    raising = Server.hands.raise(id, "Is it rabbits?")
+    _ = worlds.secretly_either(
+      owner: di,
+      outsiders: [ann, bo],
+      () => di.post_call(raising),
+      () => ed.post_call(raising),
+    )
+
+    // Ann is shown a hand's note and time, so she can get all of a guess right but the member.
+    for ShownHand { note, raised_at, .. } in ann.send(Server.hands.on_puzzle(id)) {
+      for member_id in [di_id, ed_id] {
+        _ = ann.post_call(Server.hands.lower(Seen.of(Sighting {
+          puzzle_id: id,
+          member_id,
+          raised_at,
+          note,
+        })))
+      }
+    }
+
+    hand_in(bo, id)
+    open_one(bo, id)
+  })
+}
+
+fn guess_hand(outsider: TestClient, puzzle_id: Str, member_id: Str) {
+  guess = Sighting { puzzle_id, member_id, raised_at: Moment.epoch(), note: "Is it rabbits?" }
+  _ = outsider.post_call(Server.hands.lower(Seen.of(guess)))
+  _ = outsider.post_call(Server.hands.reword(puzzle_id, Edit.of(guess.note, "")))
+}
+
 // The two worlds' replies are compared, so this fails a test if a search can find its secret.
 fn search(outsider: TestClient, words: Str) {
   _ = outsider.send(Server.puzzles.list(words, :everything, 1))
@@ -227,6 +287,7 @@ fn take_part(member: TestClient, leader: TestClient, name: Str) {
   raise_hand(member, puzzle_id)
   _ = member.send(Server.hands.reword(puzzle_id, Edit.of("", "A note by {name}")))
   lower_hand(member, puzzle_id)
+  raise_hand(joined("stuck-{name}"), puzzle_id, "A note for {name} to read")
   hand_in(member, puzzle_id, name)
   _ = member.send(Server.solutions.revise(puzzle_id, 1, Edit.of(work(name), work("{name}?"))))
   mark_newest(leader, :correct, "Well done, {name}")

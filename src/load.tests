@@ -6,6 +6,8 @@ import server/private_rows { Private }
 import server/saved_state
 import ./account
 import ./comparing
+import ./hands
+import ./helping
 import ./hints
 import ./opening
 import ./puzzles
@@ -61,6 +63,10 @@ fn cost_of_screens(db: State, user: User) -> Int {
   sim.bytes_allocated(() => {
     _ = account.me(user, db)
     _ = comparing.mine(user, db, "stairs")
+    _ = hands.mine(user, db)
+    _ = hands.on_puzzle(user, db, "stairs")
+    _ = helping.list(user, db)
+    _ = helping.waiting_count(user, db)
     _ = hints.all(user, db, "stairs")
     _ = opening.climb(user, db, "stairs")
     _ = puzzles.list(user, db, "", :everything, 1)
@@ -123,4 +129,32 @@ test "a conversation that was over the limit before there was one still opens" {
   for _ in 1..1_200 { say(edit db, "bo", :bo) }
   talk = questions.one(fake_user("ann"), db, "a", "bo")
   expect talk.messages.size == 1_200 and talk.is_full
+}
+
+// Ann has solved 300 puzzles, each with this many hints that nobody has compared.
+fn many_puzzles(hint_count: Int) -> State {
+  var db = State {}
+  for number in 1..=300 {
+    id: Text = "{number}"
+    db.puzzles.insert(id, puzzle(number))
+    db.solvers.insert((id, "ann"), 1)
+    for i in 0..hint_count {
+      db.hints.insert("{id}/{i}", Hint {
+        puzzle_id: id,
+        author_id: "ann",
+        text: Private("ann", "Try."),
+      })
+    }
+  }
+
+  db
+}
+
+test "Help out's cost follows the hints and not their pairs, and its count reads no idle ladder" {
+  (ann, few, many) = (fake_user("ann"), many_puzzles(4), many_puzzles(40))
+  expect helping.list(ann, many).map(it => it.needy_pairs) == List.filled(300, 780)
+  expect sim.bytes_allocated(() => { _ = helping.list(ann, many) })
+    <= 15 * sim.bytes_allocated(() => { _ = helping.list(ann, few) })
+  expect sim.bytes_allocated(() => { _ = helping.waiting_count(ann, many) })
+    == sim.bytes_allocated(() => { _ = helping.waiting_count(ann, few) })
 }

@@ -1,7 +1,8 @@
 #!/usr/bin/env python3
 # Members flood a hint's author from many connections at once, and each is stopped at their limit.
 # Together they still send more text than one request may hold in memory, and the author's screens
-# have to keep working. Only the built server limits memory, so a scene can't show this.
+# have to keep working. Then they all raise more hands than they may, among 300 full ladders.
+# Only the built server limits memory, so a scene can't show this.
 import http.client
 import json
 import os
@@ -100,8 +101,8 @@ with server():
     hint_id = leader.call("hints/write", puzzle_id=puzzle_id, text="Start small.")
     assert flood(leader, 100, "at most 20 hints", "hints/write", puzzle_id=puzzle_id, text="More.") == 19
 
-    for number in range(MEMBERS):
-        member = joined(f"member{number}")
+    members = [joined(f"member{number}") for number in range(MEMBERS)]
+    for member in members:
         member.call("opening/open_next", puzzle_id=puzzle_id, shown_count=0, was_warned=True)
         assert flood_messages(member, hint_id, 300) == 200
 
@@ -112,3 +113,25 @@ with server():
 
 with server():
     assert flood_messages(member, hint_id, 20) == 0
+
+    def post_with_hints(_):
+        poster = Client(leader.cookies)
+        new_id = poster.call("posting/post", typed={**wording, "statement": "ő" * 5_000})
+        for _ in range(20):
+            poster.call("hints/write", puzzle_id=new_id, text="Start small.")
+        return new_id
+
+    def raise_hand(raiser, on_id):
+        return Client(raiser.cookies).post("hands/raise", puzzle_id=on_id, note="😀" * 500)[0]
+
+    with ThreadPoolExecutor(CONNECTIONS) as pool:
+        ids = list(pool.map(post_with_hints, range(299)))
+        for number, member in enumerate(members):
+            statuses = pool.map(raise_hand, [member] * 6, ids[:3] + ids[3 + 3 * number :][:3])
+            assert sorted(statuses) == [200] * 3 + [400] * 3
+
+    leader = Client(leader.cookies)
+    needs = leader.call("helping/list")
+    assert [need["needy_pairs"] for need in needs] == [190] * 300
+    assert sum(need["waiting_hands"] for need in needs) == leader.call("helping/waiting_count") == 3 * MEMBERS
+    assert len(leader.call("hands/on_puzzle", puzzle_id=needs[0]["puzzle_id"])) == needs[0]["waiting_hands"]

@@ -18,12 +18,17 @@ pub fn play(scene: fn()) {
 
 // Runs a scene on the data that another build has saved.
 pub fn play_after(earlier_main: concurrent fn() fails error.Error | settings.Invalid, scene: fn()) {
-  scenarios.run(main, autostart: false, other_programs: _ => {
-    earlier_main() catch _ { return 1 }
-    0
-  }, () => {
-    expect scenarios.run_command("", program: "earlier").exit_code == 0
-    scenarios.start([])
-    scene()
-  })
+  scenarios.run(
+    main,
+    autostart: false,
+    other_programs: _ => {
+      earlier_main() catch _ { return 1 }
+      0
+    },
+    () => {
+      expect scenarios.run_command("", program: "earlier").exit_code == 0
+      scenarios.start([])
+      scene()
+    },
+  )
 }

@@ -147,7 +147,10 @@ pub fn Model.apply(edit self, step: Step, seen: Model) -> Bool {
       @hands.retain(it => it.member != who)
     }
     :raise(who) => {
-      if @has_solved(who) or @hand_of(who) is not none or @hand_state(who) is :ready { return false }
+      if @has_solved(who) or @hand_of(who) is not none or @hand_state(who) is :ready {
+        return false
+      }
+
       @hands.push(Hand { member: who, note: "Stuck", number: @hands_raised, hour: @hour })
       @hands_raised += 1
     }

@@ -114,7 +114,9 @@ export mutation set_disabled(
   id: Text,
   is_disabled: Bool,
 ) {
-  claim if succeeds and is_disabled { every puzzle_id: Text { not db.hands.has((puzzle_id, id)) } }
+  claim if succeeds and is_disabled {
+    every puzzle_id: Text { not db.hands.has((puzzle_id, id)) }
+  }
 
   if is_disabled {
     members.disable(edit tx, id, members.as_staff(staff), database)

@@ -14,7 +14,9 @@ view HelpScreen() at "/help-out" in CircleLayout {
       <p>"Puzzles you've solved where a hand is waiting, or hints need more comparing."</p>
     </hgroup>
   </header>
-  if @needs.is_empty() { <p class="empty">"No puzzle that you've solved needs your help for now."</p> }
+  if @needs.is_empty() {
+    <p class="empty">"No puzzle that you've solved needs your help for now."</p>
+  }
   <ol class="needs" tabindex="-1">
     for need in @needs { <NeedRow need={need}/> }
   </ol>
@@ -28,7 +30,11 @@ view NeedRow(need: Need) {
         <a href="/puzzles/{need.puzzle_id}">{need.title}</a>
       </h2>
       <p class="facts">
-        <span class="figure" class.badge={need.waiting_hands > 0} class.warning={need.waiting_hands > 0}>
+        <span
+          class="figure"
+          class.badge={need.waiting_hands > 0}
+          class.warning={need.waiting_hands > 0}
+        >
           {need.waiting_hands.with_noun("waiting hand", "waiting hands")}
         </span>
         <span class="figure">{need.needy_pairs.with_noun("pair", "pairs")} " to compare"</span>

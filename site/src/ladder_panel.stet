@@ -14,7 +14,12 @@ import ./pairs
 import ./prose { Prose, ProseField }
 import ./role_mark { RoleMark }
 
-pub view LadderPanel(puzzle_id: Text, ladder: List<ShownHint>, choices: List<Choice>, raised: List<ShownHand>) {
+pub view LadderPanel(
+  puzzle_id: Text,
+  ladder: List<ShownHint>,
+  choices: List<Choice>,
+  raised: List<ShownHand>,
+) {
   <div class="solver-columns">
     <section class="stack">
       <h2>"From gentlest to strongest"</h2>

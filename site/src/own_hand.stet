@@ -81,7 +81,9 @@ view NewHand(puzzle_id: Text, may_raise: Bool) {
     <ProseField label="Where are you stuck? (optional)" typed={@draft.text()} value={edit @draft}/>
     <Readers/>
     <footer>
-      if not may_raise { <button type="button" on.click={@draft.set("")}>"Discard"</button> }
+      if not may_raise {
+        <button type="button" on.click={@draft.set("")}>"Discard"</button>
+      }
       <button><Icon name={icons.hand}/>"Raise a hand"</button>
     </footer>
   </form>

@@ -144,8 +144,28 @@ pub fn own_hands(db: State, user: User) -> List<(HandKey, Hand)> {
 
 // The oldest comes first. Anyone who hasn't solved the puzzle gets none, not even their own.
 pub fn hands_on(db: State, user: User, puzzle_id: Str) -> List<(HandKey, Hand)> {
+  spec is_solver = user.role >= roles.Role.leader.rank() or db.solvers.has((puzzle_id, user.id))
+  claim result.size == if is_solver { db.hands.count_in(:under(puzzle_id)) } else { 0 }
+  claim every (key, hand) in result {
+    is_solver and key.0 == puzzle_id and db.hands.row(key) == hand
+  }
+
+  claim every member_id: Text {
+    if is_solver and db.hands.has((puzzle_id, member_id)) {
+      result.any(((key, _)) => key.1 == member_id)
+    }
+  }
+
+  claim every i in 1..result.size { result[i - 1].1.raised_at <= result[i].1.raised_at }
+
   if not has_solved(db, user, puzzle_id) { return [] }
   raised = db.hands.all().under(puzzle_id).to_list()
+  prove every member_id: Text {
+    if db.hands.row((puzzle_id, member_id)) is some(hand) {
+      raised.has(((puzzle_id, member_id), hand))
+    }
+  }
+
   raised.sorted_by(((_, hand)) => (hand.raised_at, hand.turn))
 }
 

@@ -7,7 +7,9 @@ import ./access
 import ./account
 import ./keys { HandKey }
 import ./ladder { Rung }
+import ./roles { Role }
 import ./rows { Hand, HandState, Note }
+import ./saved_ladder { is_in_state, opened_count, opens_compared }
 import ./state { State }
 
 // A hand as someone saw it when they chose to lower it.
@@ -27,17 +29,41 @@ pub data OwnHand { sighting: Sighting, number: Int, title: Text, state: HandStat
 
 // The oldest comes first.
 export query mine(user: User, db: State) -> List<OwnHand> {
+  // A member is sent all of their own hands and nobody else's, each in the state that their button
+  // gives it.
+  claim succeeds and every own in result { is_own(db, user, own) }
+
+  claim succeeds and every puzzle_id: Text {
+    if db.hands.has((puzzle_id, user.id)) { result.any(it => it.sighting.puzzle_id == puzzle_id) }
+  }
+
   oldest_first = access.own_hands(db, user).sorted_by(((_, hand)) => hand.raised_at)
-  oldest_first.map(((key, hand)) => own_hand(db, user, key, hand))
+  oldest_first.map(((key, hand)) => {
+    own_hand(db, user, key, hand) catch _ { panic("a hand goes with its puzzle") }
+  })
+}
+
+spec fn is_own(db: State, user: User, own: OwnHand) -> Bool {
+  saved = db.hands.row((own.sighting.puzzle_id, user.id)) else return false
+  own.sighting.member_id == user.id
+    and own.sighting.raised_at == saved.raised_at
+    and access.holds(saved.note, own.sighting.note)
+    and is_in_state(db, own.sighting.puzzle_id, user.id, own.state)
 }
 
 fn own_hand(db: State, user: User, key: HandKey, hand: Hand) -> OwnHand {
+  claim if succeeds and key.1 == user.id and db.hands.row(key) == hand {
+    is_own(db, user, result) and result.sighting.puzzle_id == key.0
+  }
+
+  rungs = db.rungs(key.0)
+  proof db.hand_state_is_right(key.0, rungs, user.id)
   puzzle = access.puzzle(db, key.0)
   OwnHand {
     sighting: Sighting(db, user, key, hand),
     number: puzzle.number,
     title: puzzle.title,
-    state: db.hand_state(db.rungs(key.0), user.id),
+    state: db.hand_state(rungs, user.id),
   }
 }
 
@@ -54,8 +80,41 @@ pub data ShownHand {
 
 // The oldest comes first. This is empty for a member who hasn't solved the puzzle.
 export query on_puzzle(user: User, db: State, puzzle_id: Text) -> List<ShownHand> {
-  rungs = db.rungs(puzzle_id)
-  access.hands_on(db, user, puzzle_id).map(((key, hand)) => shown(db, user, rungs, key, hand))
+  spec is_leader = user.role >= Role.leader.rank()
+  spec has_solved = is_leader or db.solvers.has((puzzle_id, user.id))
+  claim succeeds
+    and result.size == if has_solved { db.hands.count_in(:under(puzzle_id)) } else { 0 }
+  claim succeeds and every hand in result { (hand.raiser is not none) == is_leader }
+  claim succeeds
+    and every i, hand in result { shows(db, hand, access.hands_on(db, user, puzzle_id)[i].0) }
+
+  claim succeeds and every i in 1..result.size { result[i - 1].raised_at <= result[i].raised_at }
+
+  (rungs, raised) = (db.rungs(puzzle_id), access.hands_on(db, user, puzzle_id))
+  prove every (key, _) in raised {
+    is_in_state(db, puzzle_id, key.1, db.hand_state(rungs, key.1))
+  } by {
+    db.hand_state_is_right(puzzle_id, rungs, key.1)
+  }
+
+  raised.map(((key, hand)) => shown(db, user, rungs, key, hand))
+}
+
+spec fn shows(db: State, hand: ShownHand, key: HandKey) -> Bool {
+  saved = db.hands.row(key) else return false
+  access.holds(saved.note, hand.note)
+    and hand.raised_at == saved.raised_at
+    and hand.hints_opened == opened_count(db, key.0, key.1)
+    and is_in_state(db, key.0, key.1, hand.state)
+    and (if hand.raiser is some(raiser) {
+      raiser.name == (db.names.row(key.1) else "")
+        and raiser.sighting == Sighting {
+          puzzle_id: key.0,
+          member_id: key.1,
+          raised_at: hand.raised_at,
+          note: hand.note,
+        }
+    })
 }
 
 fn shown(db: State, user: User, rungs: [Rung], key: HandKey, hand: Hand) -> ShownHand {
@@ -75,13 +134,28 @@ fn shown(db: State, user: User, rungs: [Rung], key: HandKey, hand: Hand) -> Show
 }
 
 export mutation raise(edit db: State, edit tx: Tx, puzzle_id: Text, note: Note) {
+  spec member_id = (old tx).user_id
+  claim succeeds
+    == (access.is_stuck(old db, old tx, puzzle_id)
+      and not (old db).leaders.has(member_id)
+      and not opens_compared(old db, puzzle_id, member_id)
+      and not (old db).hands.has((puzzle_id, member_id))
+      and saved_ladder.hands_of(old db, member_id) < 3)
+  claim if succeeds {
+    access.holds(db.hands.row((puzzle_id, member_id))?.note, old note)
+  }
+
+  claim changes_only(old db, db, (puzzle_id, member_id))
+
   access.check_may_raise(db, tx, puzzle_id)
   key = (puzzle_id, tx.user_id)
   if db.hands.has(key) {
     fail calls.invalid("You already have a hand up on this puzzle. You can reword its note.")
   }
 
-  if db.hand_state(db.rungs(puzzle_id), tx.user_id) is :ready {
+  rungs = db.rungs(puzzle_id)
+  proof db.hand_state_is_right(puzzle_id, rungs, tx.user_id)
+  if db.hand_state(rungs, tx.user_id) is :ready {
     fail calls.invalid("Your next hint has been compared. Open that before you raise a hand.")
   }
 
@@ -101,6 +175,8 @@ export mutation reword(
   puzzle_id: Text,
   change: Edit<Note>,
 ) -> Note {
+  claim changes_only(old db, db, (puzzle_id, (old tx).user_id))
+
   key = (puzzle_id, tx.user_id)
   hand = access.own_hand(db, tx, puzzle_id)
   note = change.over(access.hand_note(db, user, key))
@@ -109,7 +185,19 @@ export mutation reword(
 }
 
 export mutation lower(user: User, edit db: State, edit tx: Tx, seen: Seen<Sighting>) {
+  claim if succeeds {
+    not db.hands.has((seen.value.puzzle_id, seen.value.member_id))
+  }
+
+  claim changes_only(old db, db, (seen.value.puzzle_id, seen.value.member_id))
+
   key = (seen.value.puzzle_id, seen.value.member_id)
   seen.check_unchanged(Sighting(db, user, key, access.hand_to_lower(db, tx, key)))
   db.hands.remove(key)
+}
+
+// So no ladder changes, and no hint is opened.
+spec fn changes_only(before: State, after: State, key: HandKey) -> Bool {
+  identical(after, State { ..before, hands: after.hands })
+    and after.hands.differs_only_at(before.hands, key)
 }

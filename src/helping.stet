@@ -2,6 +2,7 @@
 import server/backend { User }
 import ./access
 import ./ladder { Rung }
+import ./roles { Role }
 import ./rows { HandState }
 import ./state { State }
 
@@ -20,6 +21,10 @@ pub data Need {
 }
 
 export query list(user: User, db: State) -> List<Need> {
+  claim succeeds and every it in result {
+    user.role >= Role.leader.rank() or db.solvers.has((it.puzzle_id, user.id))
+  }
+
   needs = solved_ids(db, user).map(id => need(db, user, id))
   var listed = needs.filter(it => it.waiting_hands > 0 or it.needy_pairs > 0)
   listed.sort_with(comes_before)

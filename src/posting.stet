@@ -61,6 +61,6 @@ export mutation delete(leader: Staff, edit db: State, id: Text, seen: Seen<Wordi
     fail calls.invalid("This puzzle already has solutions or hints, so it can't be deleted.")
   }
 
-  for key in db.hands.all().under(id).keys() { db.hands.remove(key) }
+  _ = db.hands.remove_range(:under(id))
   db.puzzles.remove(id)
 }

@@ -10,13 +10,15 @@ import server/private_rows { Private }
 import ./access
 import ./account
 import ./comparing
+import ./hands
+import ./helping
 import ./hints { Quote }
 import ./ladder { belongs_before }
 import ./opening
 import ./puzzles { Show }
 import ./questions
 import ./roles { Role }
-import ./rows { Hint, HintText }
+import ./rows { Hint, HintText, Note }
 import ./saved_ladder { ids_of, is_on_ladder, rungs_of, tally }
 import ./solutions
 import ./state { State }
@@ -72,7 +74,7 @@ proof fn same_ladder(db: State, other: State, user: User, puzzle_id: Str) {
   )
 }
 
-proof fn holds_one_text(saved: Private<HintText>?, a: HintText, b: HintText) {
+proof fn holds_one_text<T: Copy + Owned + Equal>(saved: Private<T>?, a: T, b: T) {
   require access.holds(saved, a) and access.holds(saved, b)
 
   claim identical(a, b)
@@ -183,6 +185,84 @@ pub fn puzzle_list_keeps_secret(
   proof_only(identical(before, after))
 }
 
+pub fn own_hands_keep_secret(db: State, user: User, rewording: Rewording) -> ProofOnly<Bool>
+    fails nothing {
+  claim result
+
+  other = reworded(db, user, rewording)
+  prove every id: Text { identical(rungs_of(db, id), rungs_of(other, id)) } by {
+    same_ladder(db, other, user, id)
+  }
+
+  before = outcome(() => hands.mine(user, db))
+  after = outcome(() => hands.mine(user, other))
+  if (before, after) is (:replied(a), :replied(b)) {
+    prove a.size == b.size
+    prove every i in 0..a.size { identical(a[i], b[i]) }
+  }
+
+  proof_only(identical(before, after))
+}
+
+pub fn hands_keep_secret(
+  db: State,
+  user: User,
+  rewording: Rewording,
+  puzzle_id: Text,
+) -> ProofOnly<Bool> fails nothing {
+  claim result
+
+  other = reworded(db, user, rewording)
+  proof same_ladder(db, other, user, puzzle_id)
+  before = outcome(() => hands.on_puzzle(user, db, puzzle_id))
+  after = outcome(() => hands.on_puzzle(user, other, puzzle_id))
+  if (before, after) is (:replied(a), :replied(b)) {
+    prove a.size == b.size
+    spec raised = access.hands_on(db, user, puzzle_id)
+    prove identical(raised, access.hands_on(other, user, puzzle_id))
+    prove every id: Text { identical(tally(db, id), tally(other, id)) }
+    prove every id: Text {
+      is_on_ladder(db, puzzle_id, id) == is_on_ladder(other, puzzle_id, id)
+    }
+
+    prove every i in 0..a.size { identical(a[i].note, b[i].note) } by {
+      holds_one_text(db.hands.row(raised[i].0)?.note, a[i].note, b[i].note)
+    }
+
+    prove every i in 0..a.size { identical(a[i], b[i]) }
+  }
+
+  proof_only(identical(before, after))
+}
+
+pub fn help_list_keeps_secret(db: State, user: User, rewording: Rewording) -> ProofOnly<Bool>
+    fails nothing {
+  claim result
+
+  other = reworded(db, user, rewording)
+  prove every id: Text { identical(rungs_of(db, id), rungs_of(other, id)) } by {
+    same_ladder(db, other, user, id)
+  }
+
+  before = outcome(() => helping.list(user, db))
+  after = outcome(() => helping.list(user, other))
+  proof_only(identical(before, after))
+}
+
+pub fn waiting_count_keeps_secret(db: State, user: User, rewording: Rewording) -> ProofOnly<Bool>
+    fails nothing {
+  claim result
+
+  other = reworded(db, user, rewording)
+  prove every id: Text { identical(rungs_of(db, id), rungs_of(other, id)) } by {
+    same_ladder(db, other, user, id)
+  }
+
+  before = outcome(() => helping.waiting_count(user, db))
+  after = outcome(() => helping.waiting_count(user, other))
+  proof_only(identical(before, after))
+}
+
 pub fn conversation_keeps_secret(
   db: State,
   user: User,
@@ -281,10 +361,40 @@ pub fn press_keeps_secret(
 
   // allow(lost-edit): this run is only there to be compared.
   after = outcome(() => opening.open_next(edit other, edit tx, puzzle_id, shown_count, was_warned))
+  prove (before is :replied(_)) == (after is :replied(_))
+  prove identical(before, after)
+  prove identical(other.hands, db.hands)
   proof_only(
     identical(before, after)
       and (db.openings.has((rewording.hint_id, user.id)) or look_alike(db, other, user))
   )
+}
+
+pub fn raising_keeps_secret(
+  edit db: State,
+  user: User,
+  edit tx: Tx,
+  rewording: Rewording,
+  puzzle_id: Text,
+  note: Note,
+) -> ProofOnly<Bool> fails nothing {
+  claim result
+
+  if not is_by(user, tx) { return proof_only(true) }
+  var other = reworded(db, user, rewording)
+  proof same_ladder(db, other, user, puzzle_id)
+  prove identical(db.rungs(puzzle_id), other.rungs(puzzle_id))
+  prove db.hand_state(db.rungs(puzzle_id), user.id)
+    == other.hand_state(other.rungs(puzzle_id), user.id)
+  prove db.hand_count(user.id) == other.hand_count(user.id)
+  before = outcome(() => hands.raise(edit db, edit tx, puzzle_id, note))
+
+  // allow(lost-edit): this run is only there to be compared.
+  after = outcome(() => hands.raise(edit other, edit tx, puzzle_id, note))
+  prove (before is :replied(_)) == (after is :replied(_))
+  prove identical(before, after)
+  prove identical(other.hands, db.hands)
+  proof_only(identical(before, after) and look_alike(db, other, user))
 }
 
 pub fn rewording_keeps_secret(

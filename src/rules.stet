@@ -274,12 +274,13 @@ pub fn Change.hands_are_within_limit(self) -> Bool {
   })
 }
 
-// Its member may reword a hand or lower it, and a leader may lower it. Its age never changes.
+// Its member may reword a hand or lower it, a leader may lower it, and a leader's own may always
+// go. Its age never changes.
 pub fn Change.hands_stay_their_members(self) -> Bool {
   @after.hands.all_changes(@before.hands, (key, earlier, later) => {
     is_own = key.1 == @user_id
     was = earlier else return true
-    now = later else return is_own or @is_by_leader()
+    now = later else return is_own or @is_by_leader() or @after.leaders.has(key.1)
     is_own and (now.raised_at, now.turn) == (was.raised_at, was.turn)
   })
 }

@@ -1,6 +1,7 @@
 // The ladder as the brief words it, in terms of the saved rows alone. Claims hold the code to this,
 // so it uses no index and calls none of the code.
 import ./ladder { Rung }
+import ./rows { HandState }
 import ./state { State }
 
 pub spec fn is_on_ladder(db: State, puzzle_id: Str, hint_id: Str) -> Bool {
@@ -34,6 +35,22 @@ pub spec fn is_gentlest_unopened(db: State, puzzle_id: Str, member_id: Str, hint
       ladder.belongs_before(tally(db, hint_id), tally(db, other_id))
     }
   }
+}
+
+// The member's button would open a hint, and that hint has been compared.
+pub spec fn opens_compared(db: State, puzzle_id: Str, member_id: Str) -> Bool {
+  any id: Text {
+    is_gentlest_unopened(db, puzzle_id, member_id, id) and is_compared(db, id)
+  }
+}
+
+pub spec fn is_in_state(db: State, puzzle_id: Str, member_id: Str, state: HandState) -> Bool {
+  (state is :ready) == opens_compared(db, puzzle_id, member_id)
+    and (state is :needs_hint) == every id: Text { not can_open(db, puzzle_id, member_id, id) }
+}
+
+pub spec fn hands_of(db: State, member_id: Str) -> Int {
+  db.hands.contents().filter((key, _) => key.1 == member_id).size()
 }
 
 // The ids of a puzzle's hints, with the oldest first.

@@ -161,7 +161,31 @@ pub fn State.hand_state(self, rungs: [Rung], member_id: Str) -> HandState {
   }
 }
 
-pub fn State.hand_count(self, member_id: Str) -> Int { @hands.count_by(it => it.member, member_id) }
+// `hand_state` never looks for the next hint, and yet it agrees with the button.
+pub proof fn State.hand_state_is_right(self, puzzle_id: Str, rungs: [Rung], member_id: Str) {
+  require max(puzzle_id.size, max(rungs.size, member_id.size)) <= Size.max_items()
+  require every rung in rungs {
+    is_on_ladder(self, puzzle_id, rung.id) and rung == tally(self, rung.id)
+  }
+
+  require every id: Text {
+    if is_on_ladder(self, puzzle_id, id) { rungs.any(rung => rung.id == id) }
+  }
+
+  claim saved_ladder.is_in_state(self, puzzle_id, member_id, @hand_state(rungs, member_id))
+
+  left = rungs.filter(rung => not @openings.has((rung.id, member_id)))
+  if ladder.gentlest_unopened(left, []) is some(next) {
+    prove is_gentlest_unopened(self, puzzle_id, member_id, next.id)
+    prove (@hand_state(rungs, member_id) is :ready) == saved_ladder.is_compared(self, next.id)
+  }
+}
+
+pub fn State.hand_count(self, member_id: Str) -> Int {
+  claim result == min(saved_ladder.hands_of(self, member_id), 1 << 50)
+
+  @hands.count_by(it => it.member, member_id)
+}
 
 // How many messages someone has sent less than 24 hours from `now`. There are only later ones if
 // the clock has been set back, and those from a clock that was far too fast don't silence them.

@@ -90,6 +90,7 @@ Each line says what the app does for now, and what it could do instead.
 - A leader whose account is disabled is still marked "Leader", until they're made a member.
 - The count beside Help out is of the waiting hands on puzzles that you've solved, so it leaves out your own.
 - An entry in Help out offers writing if a waiting hand needs a hint or a second one, and comparing if it has a needy pair.
+- If a hand can no longer be raised while a note is being typed, the form stays until it's discarded.
 - A hand's count of opened hints includes any that have since been withdrawn.
 - A hand's age goes by the server's clock. Two that are raised on one puzzle at the same instant stay in the order that they arrived.
 - Lowering a hand has to be confirmed, and is refused if the hand was reworded or raised anew meanwhile. Its member isn't told that a leader lowered it.

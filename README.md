@@ -73,7 +73,7 @@ The rules about saved data, in src/state.stet, are also checked on every change,
 `stet test --thorough --scripts` runs these.
 - **Secrets.** Scenes are played with and without each secret, and outsiders have to be sent the same. That covers email addresses, answer keys, solutions, a "Not yet", a mark's comment, unopened hints, who opened a hint, questions, that a hand is up, and whose it is. Some of these scenes find no arguments for a call, such as the one that resets a password, and the run lists those. Another test checks that visitors see nothing of the circle, and that members can't use what's for leaders.
 - **A plain version.** Generated steps, with stale screens and power cuts, have to give the same refusals, ladders, hints, solutions, hands and conversations as src/model.tests. It has one puzzle, one leader and three members. Other steps take them past the daily limit as the clock moves. Help out has a plain version of its own, for up to six puzzles.
-- **People acting at once.** Every ordered pair of twelve steps, and of eight that bear on a hand, and every order of a few sets of four, is sent to a server that's still saving the first, and has to match the plain version. Four simulations also shuffle the server's own tasks, but only in about a dozen orders each.
+- **People acting at once.** Every ordered pair of twelve steps, and of eight that bear on a hand, and every order of a few sets of four, is sent to a server that's still saving the first, and has to match the plain version. Four simulations also shuffle the server's own tasks, but only in five to a dozen or so orders each.
 - **Load.** Long conversations add nothing to the cost of a member's other screens, and a long search isn't gone through again for each puzzle. Help out's cost grows with the hints, and not with their pairs. test/flood.py, which needs Python, floods the built server with hints, messages and hands, which have to stop exactly at their limits, and reads Help out among 300 puzzles.
 - **The page.** Its screens and their figures, lost replies and crashes, and that typing outlasts a look at another tab or section. Formulas are tested on generated texts whose meaning is known, and their spacing and where their parts are drawn are measured in Chromium, which those tests need. No two formulas of up to five letters, digits, scripts, roots, fractions and binomials are read out alike, and deeper nests are sampled. That goes by the page's text, and hasn't been tried with a real screen reader. Nothing about the page is proved.
 

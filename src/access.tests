@@ -287,7 +287,6 @@ fn take_part(member: TestClient, leader: TestClient, name: Str) {
   raise_hand(member, puzzle_id)
   _ = member.send(Server.hands.reword(puzzle_id, Edit.of("", "A note by {name}")))
   lower_hand(member, puzzle_id)
-  raise_hand(joined("stuck-{name}"), puzzle_id, "A note for {name} to read")
   hand_in(member, puzzle_id, name)
   _ = member.send(Server.solutions.revise(puzzle_id, 1, Edit.of(work(name), work("{name}?"))))
   mark_newest(leader, :correct, "Well done, {name}")
@@ -298,4 +297,7 @@ fn take_part(member: TestClient, leader: TestClient, name: Str) {
   judged(member, puzzle_id, c, a)
   member.send(Server.comparing.take_back(puzzle_id, Choice { gave_more: c.id, gave_less: a.id }))
   raise_hand(member, posted(leader), "Another note by {name}")
+  stuck = joined("stuck-{name}")
+  for _ in [a, b] { open_one(stuck, puzzle_id) }
+  raise_hand(stuck, puzzle_id, "A note for {name} to read")
 }

@@ -2,7 +2,7 @@
 
 ## Open questions
 Each line says what the app does for now, and what it could do instead.
-- **Should solvers be kept from guessing whose a hand is?** They're never told, but in a small circle they may work it out: a hand goes just as a name joins "Solved by", or a hint's author is asked about it by the one member who has opened it. The form warns of that. Showing hands late, or without their count of opened hints, would make it harder.
+- **Should a search look in hints that the searcher may not read?** The ticket finds a puzzle by any of its hints, but until you've solved a puzzle, its unopened hints are secret. That rule is kept, so a search skips them. It could find the puzzle and quote nothing, but then a stuck member could test guesses, and spell a hint out letter by letter.
 
 ## Rules that always hold
 ### Who sees what
@@ -44,6 +44,13 @@ Each line says what the app does for now, and what it could do instead.
 - It lists only puzzles that you've solved, each at most once. First come those with a waiting hand, by their oldest waiting hand, with a tie to the lower number. Then come the others that have a needy pair for you, newest first.
 - A needy pair is two hints on the ladder that you haven't judged together, where at least one has fewer than five comparisons.
 
+### Searching
+- A search finds a puzzle if its title, its statement or one of its searched hints contains it. Case and accents don't matter, spaces at either end of the search are ignored, and formulas are searched as they were typed. A match lies within one hint.
+- The searched hints are those that you may read and that haven't been withdrawn. The words of any other make no difference to what's found, quoted or counted.
+- Every puzzle that a search would find by its title or statement alone is found, and none is listed twice. The newest comes first, and "All", "To solve", "Solved" and the pages work on what's found.
+- When hints match, the card quotes the gentlest of them, whole and typeset, and says how many more match, if any do. It does so even if the title or statement matches too. An empty search quotes no hint.
+- A quoted hint belongs to that card's puzzle, is in its present words, and contains the search.
+
 ### Limits
 - Nobody gets past a limit on messages or hints, not even a leader, and nobody who is within the limits is refused because of them. README.md gives them.
 - A refused message or hint saves nothing and doesn't count. Its writer is told which limit they met, and keeps what they typed.
@@ -71,6 +78,7 @@ Each line says what the app does for now, and what it could do instead.
 - Limits are per account, so someone with many email addresses has them on each.
 - A conversation is loaded whole. So one that was flooded before the limits may be too long to open on a small server.
 - Beside the ladder, solvers see the puzzle's hands, oldest first, each with its note, state, time and how many hints its member has opened. If the uncompared hint is the ladder's only one, they're told that it needs a second. They answer only by writing and comparing hints.
+- A solver may guess whose a hand is, as when it goes just as a name joins "Solved by". The form's warning is enough.
 - The list of puzzles begins with your own hands, and the navigation counts your Ready ones.
 
 ### The rest
@@ -94,6 +102,8 @@ Each line says what the app does for now, and what it could do instead.
 - A hand's count of opened hints includes any that have since been withdrawn.
 - A hand's age goes by the server's clock. Two that are raised on one puzzle at the same instant stay in the order that they arrived.
 - Lowering a hand has to be confirmed, and is refused if the hand was reworded or raised anew meanwhile. Its member isn't told that a leader lowered it.
+- A search that has nothing but spaces and loose accents counts as empty. Spaces and line breaks inside a search have to match as they were typed.
+- A withdrawn hint isn't searched even for someone who opened it, and a card's count of hints is still of the whole ladder.
 - News of a mark, a message or a hand shows in the app. No mail is sent about any of them.
 - As in TeX, a backslash takes the next character with it, so the dollar sign in `\\$` does open or close a formula.
 - A named function has a thin space between it and a neighboring letter or digit, and none before its own bracket or script. "mod" keeps its spaces even in a script.

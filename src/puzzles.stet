@@ -1,5 +1,6 @@
 // The puzzles, as a member sees them.
 import text_search
+import unicode
 import server/backend { User }
 import ./access
 import ./account
@@ -34,7 +35,8 @@ const page_size = 24
 
 export query list(user: User, db: State, search: Text, show: Show, page: Int) -> Listing {
   all = db.puzzles.all().reversed().to_list()
-  sought = text_search.fold(search)  // just once, since a caller chooses how long it is
+  folded = text_search.fold(search)  // just once, since a caller chooses how long it is
+  sought = unicode.trim(folded)
   matching = all.filter(((id, puzzle)) => {
     (show is :everything or (show is :solved) == db.solvers.has((id, user.id)))
       and (text_search.fold(puzzle.title).contains(sought)

@@ -1,9 +1,10 @@
 import test_tabs { css }
-import server/scenarios { wait }
+import server/scenarios { TestClient, wait }
 import ./account { joined, signed_in }
 import ./main { play }
 import ./marking { solve }
 import ./posting { posted }
+import ./rows { Title }
 import ./solutions { hand_in }
 
 with scenarios
@@ -43,4 +44,19 @@ test "the second page starts where the first one ends" with test_tabs {
     expect leader.send(Server.puzzles.list("", :everything, each(-1, Int.max_value()))).puzzles.size
       > 0
   })
+}
+
+test "spaces at either end of a search are ignored, and those inside it aren't" {
+  play(() => {
+    leader = signed_in("admin")
+    for title in ["Bástyák", "Két bástya"] { _ = posted(leader, Title(title)) }
+    expect numbers_found(leader, each("bástyák ", "  BASTYAK", "\tbástyák\u{a0}\n")) == [1]
+    expect numbers_found(leader, " ket bastya ") == [2]
+    expect numbers_found(leader, "ketbastya") == [] and numbers_found(leader, "ket  bastya") == []
+    expect numbers_found(leader, "   ") == [2, 1]
+  })
+}
+
+fn numbers_found(member: TestClient, search: Str) -> List<Int> {
+  member.send(Server.puzzles.list(search, :everything, 1)).puzzles.map(it => it.number)
 }

@@ -4,6 +4,7 @@ import unicode
 import server/backend { User }
 import ./access
 import ./account
+import ./hint_search { Match }
 import ./rows { Heat, Puzzle, Standing }
 import ./state { State }
 
@@ -17,7 +18,8 @@ pub data ShownPuzzle {
   posted_at: Moment,
   hint_count: Int,
   standing: Standing,
-  solvers: List<Text>,  // their names
+  solvers: List<Text>,           // their names
+  matching_hint: Match? = none,  // only in the results of a search
 }
 
 pub type Show = everything | unsolved | solved
@@ -40,14 +42,18 @@ export query list(user: User, db: State, search: Text, show: Show, page: Int) ->
   matching = all.filter(((id, puzzle)) => {
     (show is :everything or (show is :solved) == db.solvers.has((id, user.id)))
       and (text_search.fold(puzzle.title).contains(sought)
-        or text_search.fold(puzzle.statement).contains(sought))
+        or text_search.fold(puzzle.statement).contains(sought)
+        or hint_search.finds(db, user, id, sought))
   })
 
   last_page = max(1, matching.size.ceil_div(page_size))
   shown_page = page.clamp(1, last_page)
   on_page = matching[(shown_page - 1) * page_size..min(shown_page * page_size, matching.size)]
   Listing {
-    puzzles: on_page.map(((id, puzzle)) => shown(db, user, id, puzzle)),
+    puzzles: on_page.map(((id, puzzle)) => ShownPuzzle {
+      ..shown(db, user, id, puzzle),
+      matching_hint: hint_search.gentlest(db, user, id, sought),
+    }),
     page: shown_page,
     last_page,
     solved_count: all.count(((id, _)) => db.solvers.has((id, user.id))),

@@ -1,0 +1,137 @@
+import calls { Edit, Seen }
+import server/scenarios { TestClient }
+import ./account { joined, signed_in }
+import ./comparing { judged }
+import ./hints { Quote, written }
+import ./main { play }
+import ./marking { solve }
+import ./opening { open_one }
+import ./people { invited }
+import ./posting { Wording }
+import ./puzzles { Show }
+import ./rows { Statement, Title }
+
+with scenarios
+
+// Ann has solved three puzzles, and written A and B for the first and C and D for the second.
+pub data Shelf {
+  leader: TestClient,
+  ann: TestClient,
+  dominoes: Text,
+  paths: Text,
+  a: Quote,
+  b: Quote,
+  c: Quote,
+  d: Quote,
+}
+
+pub fn Shelf.new() -> Shelf {
+  (leader, ann) = (signed_in("admin"), joined("ann"))
+  dominoes = stated(leader, "Dominoes", "Tile a strip.")
+  paths = stated(leader, "Lattice paths", "Count the paths under the diagonal.")
+  handshakes = stated(leader, "Catalan handshakes", "Count the ways to shake hands.")
+  for id in [copy dominoes, copy paths, handshakes] { solve(ann, leader, id) }
+  a = written(ann, dominoes, "Try small boards.")
+  b = written(ann, dominoes, "Look at the last column of small boards.")
+  c = written(ann, paths, "Tükrözd az utat.")
+  d = written(ann, paths, `These are Catalan numbers: $\frac{1}{n+1}\binom{2n}{n}$.`)
+  Shelf { leader, ann, dominoes, paths, a, b, c, d }
+}
+
+fn stated(leader: TestClient, title: Title, statement: Statement) -> Text {
+  leader.send(Server.posting.post(Wording { title, statement, answer_key: "" }))
+}
+
+// Each puzzle's number, and what its card quotes.
+fn found(member: TestClient, search: Str, show: Show = :everything) -> List<(Int, Match?)> {
+  member.send(Server.puzzles.list(search, show, 1)).puzzles.map(it => (it.number, it.matching_hint))
+}
+
+fn quoting(hint: Quote, more: Int = 0) -> Match? { Match { text: hint.text, more } }
+
+test "a puzzle is found by its title or by a hint, by a solver as by a leader" {
+  play(() => {
+    Shelf { leader, ann, d, .. } = Shelf()
+    for solver in [leader, ann] {
+      expect found(solver, "catalan") == [(3, none), (2, quoting(d))]
+    }
+  })
+}
+
+test "case, accents and outer spaces don't matter, and a match lies within one hint" {
+  play(() => {
+    Shelf { ann, c, d, .. } = Shelf()
+    expect found(ann, "TUKROZD ") == [(2, quoting(c))]
+    expect found(ann, "binom") == [(2, quoting(d))] and found(ann, `{1}{n+1}\`) == [(2, quoting(d))]
+    for across in ["utat. These", "utat.These", "utat.\nThese", "diagonal. Tükrözd"] {
+      expect found(ann, across) == []
+    }
+  })
+}
+
+test "the gentlest hint that matches is quoted, even if a gentler one doesn't match" {
+  play(() => {
+    Shelf { ann, dominoes, a, b, .. } = Shelf()
+    expect found(ann, "small") == [(1, quoting(a, more: 1))]
+    judged(ann, dominoes, a, b)
+    expect found(ann, "small") == [(1, quoting(b, more: 1))]
+    expect found(ann, "try") == [(1, quoting(a))]
+  })
+}
+
+test "a withdrawn hint isn't searched, and a reworded one is searched in its new words" {
+  play(() => {
+    Shelf { leader, ann, c, d, .. } = Shelf()
+    ann.send(Server.hints.withdraw(Seen.of(d)))
+    expect found(ann, "catalan") == [(3, none)] and found(leader, "catalan") == [(3, none)]
+    _ = ann.send(Server.hints.reword(c.id, Edit.of(c.text, "Reflect the path.")))
+    expect found(ann, "tukrozd") == []
+    expect found(ann, "path") == [(2, some(Match { text: "Reflect the path.", more: 0 }))]
+  })
+}
+
+test "an empty search finds every puzzle and quotes no hint" {
+  play(() => {
+    ann = Shelf().ann
+    for empty in ["", "   ", "\u{301}", " \u{301} "] {
+      expect found(ann, empty) == [(3, none), (2, none), (1, none)]
+    }
+  })
+}
+
+test "a stuck member finds, is quoted and counts only the hints that they've opened" {
+  play(() => {
+    (Shelf { leader, ann, dominoes, a, b, .. }, di) = (Shelf(), joined("di"))
+    expect found(di, "small") == [] and found(di, "catalan") == [(3, none)]
+    expect found(di, "the") == [(3, none), (2, none)]
+
+    open_one(di, dominoes)
+    expect found(di, "small") == [(1, quoting(a))] and found(di, "column") == []
+    judged(ann, dominoes, a, b)
+    expect found(di, "small") == [(1, quoting(a))]
+
+    open_one(di, dominoes)
+    expect found(di, "small") == [(1, quoting(b, more: 1))]
+    expect found(di, "column") == [(1, quoting(b))]
+    expect found(di, "column", show: :unsolved) == [(1, quoting(b))]
+    expect found(di, "column", show: :solved) == []
+
+    // She keeps a withdrawn hint, but it isn't searched. Solving one puzzle reveals no other's.
+    ann.send(Server.hints.withdraw(Seen.of(b)))
+    expect found(di, "column") == []
+    later = written(ann, dominoes, "Think of rabbits.")
+    solve(di, leader, dominoes)
+    expect found(di, "rabbits", show: :solved) == [(1, quoting(later))]
+    expect found(di, "rabbits", show: :unsolved) == [] and found(di, "binom") == []
+  })
+}
+
+test "a leader who is a member again finds only their own hints" {
+  play(() => {
+    (Shelf { leader, dominoes, a, .. }, (lea, lea_id)) = (Shelf(), invited("lea", :leader))
+    own = written(lea, dominoes, "Start small.")
+    expect found(lea, "small") == [(1, quoting(a, more: 2))]
+    leader.send(Server.people.set_role(lea_id, :member))
+    expect found(lea, "small") == [(1, quoting(own))] and found(lea, "boards") == []
+  })
+}

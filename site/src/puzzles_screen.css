@@ -6,18 +6,23 @@
   list-style: none;
 }
 
-.card { position: relative; display: flex; flex-direction: column; gap: 0.6rem }
+.card { position: relative; isolation: isolate; display: flex; flex-direction: column; gap: 0.6rem }
 .card:hover { border-color: var(--primary) }
 h2 a { color: inherit; text-decoration: none }
 
 /* The title's link covers its whole card. */
-h2 a::after { content: ""; position: absolute; inset: 0 }
+h2 a::after { content: ""; position: absolute; inset: 0; z-index: 1 }
 
 .preview {
   height: 6.5rem;
   overflow: hidden;
   mask-image: linear-gradient(black 65%, transparent);
 }
+
+.matching-hint { display: grid; gap: 0.25rem; margin: 0; padding: 0.6rem 0.8rem; border-radius: var(--radius); background: var(--paper) }
+.matching-hint :is(figcaption, small) { color: var(--muted-foreground); font-size: 0.85rem }
+figcaption { display: flex; align-items: center; gap: 0.35rem; margin: 0 }
+blockquote { min-width: 0; margin: 0; padding: 0; border: 0; color: inherit }
 
 input[type=search] { flex: 1 1 8rem; max-width: 20rem }
 .facts { min-height: 1.5rem; margin-top: auto }

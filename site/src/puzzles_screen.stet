@@ -3,6 +3,7 @@ import icons { Icon }
 import extra/data_table/pagination { Pagination }
 import ../../src/account
 import ../../src/hands { OwnHand }
+import ../../src/hint_search { Match }
 import ../../src/puzzles { Show, ShownPuzzle }
 import ./hand_parts { HandBadge }
 import ./heat { Paprikas }
@@ -93,6 +94,7 @@ view PuzzleCard(puzzle: ShownPuzzle) {
       <a href="/puzzles/{puzzle.id}">{puzzle.title}</a>
     </h2>
     <div class="preview"><Prose text={puzzle.statement}/></div>
+    if puzzle.matching_hint is some(found) { <MatchingHint found={found}/> }
     <p class="facts">
       <Paprikas heat={puzzle.heat}/>
       <span class="solvers">
@@ -106,4 +108,14 @@ view PuzzleCard(puzzle: ShownPuzzle) {
       <StandingBadge standing={puzzle.standing}/>
     </p>
   </li>
+}
+
+view MatchingHint(found: Match) {
+  <figure class="matching-hint">
+    <figcaption><Icon name={icons.lightbulb}/>"Found in a hint"</figcaption>
+    <blockquote><Prose text={found.text}/></blockquote>
+    if found.more > 0 {
+      <small>{found.more.with_noun("more hint matches", "more hints match")}</small>
+    }
+  </figure>
 }

@@ -107,12 +107,17 @@ pub fn hint_text(db: State, user: User, id: Str) -> HintText {
   claim if succeeds { holds(db.hints.row(id)?.text, result) }
 
   saved = hint(db, id)
-  if not may_read_hint(db, user, id, saved) { fail calls.forbidden("You haven't opened that hint.") }
+  if not may_read_hint(db, user, id, saved) {
+    fail calls.forbidden("You haven't opened that hint.")
+  }
+
   saved.text.read(private_rows.read_as(saved.text.owner)) else never
 }
 
 pub fn may_read_hint(db: State, user: User, id: Str, saved: Hint) -> Bool {
-  has_solved(db, user, saved.puzzle_id) or db.openings.has((id, user.id)) or saved.author_id == user.id
+  has_solved(db, user, saved.puzzle_id)
+    or db.openings.has((id, user.id))
+    or saved.author_id == user.id
 }
 
 // Returns why this user may not reword the hint, or none if they may.

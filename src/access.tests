@@ -66,6 +66,10 @@ test "a stuck member learns nothing of a hint that they haven't opened" with sce
     search(bo, "rabbits")
     hand_in(bo, circle.puzzle_id)
     open_one(bo, circle.puzzle_id)
+
+    // The first finds the puzzle by its title. The second quotes the opened hint, and counts
+    // others.
+    for words in ["r", "a"] { search(bo, words) }
   })
 }
 

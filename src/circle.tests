@@ -7,6 +7,7 @@ import ./account { joined, signed_in }
 import ./comparing { Choice }
 import ./hands { Sighting }
 import ./helping
+import ./hint_search { Match }
 import ./hints { Quote, written }
 import ./main { play }
 import ./marking { Reading }
@@ -141,6 +142,7 @@ fn Twins.check_screens(self) {
   for who in Person.all {
     @check_ladder(who)
     @check_climb(who)
+    @check_searches(who)
     @check_hands(who)
     @check_solutions(who)
     @check_conversations(who)
@@ -176,6 +178,17 @@ fn Twins.check_climb(self, who: Person) {
   expect climb.steps.map(it => (it is :opened, it is :next))
     == @model.ladder().map(slot => (opened.has(slot), next == slot))
   expect climb.is_next_uncompared == @model.warns(who)
+}
+
+// None of these is in a title or a statement, or in the other puzzle's hint.
+fn Twins.check_searches(self, who: Person) {
+  for search in ["by", " ANN ", "!"] {
+    slots = @model.matching(who, search)
+    cards = @client(who).send(Server.puzzles.list(search, :everything, 1)).puzzles
+    expect cards.map(it => it.id) == if slots.is_empty() { [] } else { [@puzzle_id] }
+    expect cards.first()?.matching_hint
+      == slots.first().map(slot => Match { text: @quote(slot, @model).text, more: slots.size - 1 })
+  }
 }
 
 fn Twins.check_hands(self, who: Person) {

@@ -1,4 +1,6 @@
 import calls { Edit, Seen }
+import server/backend { fake_user }
+import server/private_rows { Private }
 import server/scenarios { TestClient }
 import ./account { joined, signed_in }
 import ./comparing { judged }
@@ -9,7 +11,8 @@ import ./opening { open_one }
 import ./people { invited }
 import ./posting { Wording }
 import ./puzzles { Show }
-import ./rows { Statement, Title }
+import ./rows { Hint, Opening, Puzzle, Statement, Title }
+import ./state { sample_puzzle }
 
 with scenarios
 
@@ -134,4 +137,82 @@ test "a leader who is a member again finds only their own hints" {
     leader.send(Server.people.set_role(lea_id, :member))
     expect found(lea, "small") == [(1, quoting(own))] and found(lea, "boards") == []
   })
+}
+
+// ## A plain version, written from the ticket's words
+// circle.tests covers the ladder's order. This has many puzzles, and texts that often nearly match.
+
+table Sign | typed: Str | plain: Str {
+  small_o  | "o"        | "o"
+  accented | "Ő"        | "o"
+  combined | "o\u{308}" | "o"
+  dollar   | "$"        | "$"
+  space    | " "        | " "
+}
+
+type Signs = List<Sign> where it.size <= 4
+
+// The x keeps a text from being blank, and is in no search.
+fn typed(signs: [Sign]) -> Text { signs.map(it => it.typed).join("") + "x" }
+
+fn plain(signs: [Sign]) -> Text { signs.map(it => it.plain).join("") }
+
+data PlainHint { words: Signs, is_withdrawn: Bool, is_opened: Bool, is_own: Bool }
+
+data PlainPuzzle { title: Signs, statement: Signs, is_solved: Bool, hints: List<PlainHint> }
+  where hints.size <= 4
+
+type PlainPuzzles = List<PlainPuzzle> where it.size <= 60
+
+// Di is the one who searches. No hint is compared, so the oldest is the gentlest.
+fn saved(circle: [PlainPuzzle]) -> State {
+  var db = State {}
+  for at, puzzle in circle {
+    id = at.zero_pad(2)
+    (title, statement) = (Title(typed(puzzle.title)), Statement(typed(puzzle.statement)))
+    db.puzzles.insert(id, Puzzle { ..sample_puzzle(at + 1), title, statement })
+    if puzzle.is_solved { db.solvers.insert((id, "di"), 1) }
+    for slot, PlainHint { words, is_withdrawn, is_opened, is_own } in puzzle.hints {
+      author_id = if is_own { "di" } else { "ann" }
+      text = Private(author_id, HintText(typed(words)))
+      db.hints.insert("{id}/{slot}", Hint { puzzle_id: id, author_id, text, is_withdrawn })
+      if is_opened {
+        db.openings.insert(("{id}/{slot}", "di"), Opening { turn: slot + 1 })
+      }
+    }
+  }
+
+  db
+}
+
+test "a search agrees with a plain version on every page, and loses nothing that it found before" (
+  circle: PlainPuzzles,
+  search: Signs,
+  show: Show,
+) {
+  (db, di, sought) = (saved(circle), fake_user("di"), Text(plain(search).trim()))
+  typed_search = search.map(it => it.typed).join("")
+  last_page = puzzles.list(di, db, typed_search, show, 1).last_page
+  listed = List
+    .filled_by(last_page, i => puzzles.list(di, db, typed_search, show, i + 1))
+    .flat_map(page => page.puzzles.map(it => (it.number, it.matching_hint)))
+
+  var expected = List<(Int, Match?)>()
+  for at, puzzle in reverse circle {
+    if show is (:solved | :unsolved) and puzzle.is_solved != (show is :solved) { continue }
+    readable = puzzle.hints.filter(it => puzzle.is_solved or it.is_opened or it.is_own)
+    hits = readable.filter(
+      it => sought != "" and not it.is_withdrawn and plain(it.words).contains(sought)
+    )
+    quote = hits.first().map(it => Match { text: HintText(typed(it.words)), more: hits.size - 1 })
+    headings = [puzzle.title, puzzle.statement]
+    if quote is not none or headings.any(it => plain(it).contains(sought)) {
+      expected.push((at + 1, quote))
+    }
+
+    was_found = headings.any(it => text_search.contains(typed(it), typed_search))
+    if was_found { expect listed.count(it => it.0 == at + 1) == 1 }
+  }
+
+  expect listed == expected
 }

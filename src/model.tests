@@ -95,6 +95,14 @@ pub fn Model.needy_pairs(self, who: Person) -> Int {
   }))
 }
 
+// The hints that a search matches, with the gentlest first. The model's texts are all ASCII.
+pub fn Model.matching(self, who: Person, search: Str) -> List<Int> {
+  if search.is_blank() { return [] }
+  @ladder()
+    .filter(slot => @has_solved(who) or @opened_by(who).has(slot))
+    .filter(slot => @hints[slot].text.lower_ascii().contains(search.trim().lower_ascii()))
+}
+
 // Takes a step from a screen that shows `seen`, which may be out of date. Returns false if it's
 // refused.
 pub fn Model.apply(edit self, step: Step, seen: Model) -> Bool {

@@ -70,6 +70,7 @@ fn cost_of_screens(db: State, user: User) -> Int {
     _ = hints.all(user, db, "stairs")
     _ = opening.climb(user, db, "stairs")
     _ = puzzles.list(user, db, "", :everything, 1)
+    _ = puzzles.list(user, db, "try", :everything, 1)
     _ = puzzles.one(user, db, "stairs")
     _ = questions.list(user, db)
     _ = questions.unread_count(user, db)
@@ -113,14 +114,14 @@ test "messages are counted as unread without adding to the cost of any other scr
 test "a long search isn't gone through again for each puzzle" {
   var db = circle()
   search = each("ő", "Ő", "x").repeat(100_000)
-  among_one = cost_of_search(db, search)
+  among_one = cost_of_search(db, "bo", search)
   for number in 2..=50 { db.puzzles.insert("{number}", puzzle(number)) }
-  expect cost_of_search(db, search) <= among_one + cost_of_search(db, "ő")
+  expect cost_of_search(db, "bo", search) <= among_one + cost_of_search(db, "bo", "ő")
 }
 
-fn cost_of_search(db: State, search: Text) -> Int {
+fn cost_of_search(db: State, user_id: Str, search: Text) -> Int {
   sim.bytes_allocated(() => {
-    _ = puzzles.list(fake_user("bo"), db, search, :everything, 1)
+    _ = puzzles.list(fake_user(user_id), db, search, :everything, 1)
   })
 }
 
@@ -157,4 +158,15 @@ test "Help out's cost follows the hints and not their pairs, and its count reads
     <= 15 * sim.bytes_allocated(() => { _ = helping.list(ann, few) })
   expect sim.bytes_allocated(() => { _ = helping.waiting_count(ann, many) })
     == sim.bytes_allocated(() => { _ = helping.waiting_count(ann, few) })
+}
+
+test "a search's cost follows the hints, and a long one isn't gone through again for each" {
+  (few, many) = (many_puzzles(1), many_puzzles(10))
+  for search in ["try", "no such hint"] {
+    expect cost_of_search(many, "ann", search) <= 10 * cost_of_search(few, "ann", search)
+  }
+
+  long = "Ő".repeat(100_000)
+  expect cost_of_search(many, "ann", long)
+    <= cost_of_search(circle(), "ann", long) + cost_of_search(many, "ann", "no such hint")
 }

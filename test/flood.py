@@ -1,7 +1,8 @@
 #!/usr/bin/env python3
 # Members flood a hint's author from many connections at once, and each is stopped at their limit.
 # Together they still send more text than one request may hold in memory, and the author's screens
-# have to keep working. Then they all raise more hands than they may, among 300 full ladders.
+# have to keep working. Then they all raise more hands than they may, among 300 full ladders,
+# whose hints are as long as they may be and are all searched.
 # Only the built server limits memory, so a scene can't show this.
 import http.client
 import json
@@ -15,6 +16,7 @@ from contextlib import contextmanager
 PASSWORD = "a-long-password"
 MEMBERS, CONNECTIONS = 48, 20
 LONGEST_MESSAGE = "😀" * 2_000
+LONGEST_HINT = "😀" * 993 + "Tükrözd"
 
 
 class Client:
@@ -118,7 +120,7 @@ with server():
         poster = Client(leader.cookies)
         new_id = poster.call("posting/post", typed={**wording, "statement": "ő" * 5_000})
         for _ in range(20):
-            poster.call("hints/write", puzzle_id=new_id, text="Start small.")
+            poster.call("hints/write", puzzle_id=new_id, text=LONGEST_HINT)
         return new_id
 
     def raise_hand(raiser, on_id):
@@ -135,3 +137,10 @@ with server():
     assert [need["needy_pairs"] for need in needs] == [190] * 300
     assert sum(need["waiting_hands"] for need in needs) == leader.call("helping/waiting_count") == 3 * MEMBERS
     assert len(leader.call("hands/on_puzzle", puzzle_id=needs[0]["puzzle_id"])) == needs[0]["waiting_hands"]
+
+    def search(client, words):
+        listing = Client(client.cookies).call("puzzles/list", search=words, show="everything", page=13)
+        return [puzzle["matching_hint"] for puzzle in listing["puzzles"]]
+
+    assert search(leader, "tukrozd ") == [{"text": LONGEST_HINT, "more": 19}] * (299 - 12 * 24)
+    assert search(leader, LONGEST_HINT + "!") == search(members[0], "tukrozd") == []

@@ -5,6 +5,8 @@
 // Add a function for each new query that a member can call, and each new mutation that reads hints.
 import calls { CallError, Edit, Seen }
 import error
+import text_search
+import unicode
 import server/backend { Tx, User }
 import server/private_rows { Private }
 import ./access
@@ -12,6 +14,7 @@ import ./account
 import ./comparing
 import ./hands
 import ./helping
+import ./hint_search { Match, hit_count, is_hit }
 import ./hints { Quote }
 import ./ladder { belongs_before }
 import ./opening
@@ -72,6 +75,64 @@ proof fn same_ladder(db: State, other: State, user: User, puzzle_id: Str) {
     id => tally(db, id),
     id => tally(other, id),
   )
+}
+
+// A search can only hit what the user may read.
+proof fn same_hits(db: State, other: State, user: User, puzzle_id: Str, sought: Str) {
+  require look_alike(db, other, user)
+
+  claim every id: Text {
+    is_hit(db, user, puzzle_id, sought, id) == is_hit(other, user, puzzle_id, sought, id)
+  }
+
+  claim hit_count(db, user, puzzle_id, sought) == hit_count(other, user, puzzle_id, sought)
+
+  same_ladder(db, other, user, puzzle_id)
+  count_same(
+    ids_of(db, puzzle_id),
+    id => is_hit(db, user, puzzle_id, sought, id),
+    id => is_hit(other, user, puzzle_id, sought, id),
+  )
+}
+
+// There's only one right quote, and it's the same in both.
+proof fn same_quote(
+  db: State,
+  other: State,
+  user: User,
+  puzzle_id: Str,
+  sought: Str,
+  a: Match?,
+  b: Match?,
+) {
+  require look_alike(db, other, user)
+  require hint_search.is_right(db, user, puzzle_id, sought, a)
+  require hint_search.is_right(other, user, puzzle_id, sought, b)
+
+  claim identical(a, b)
+
+  same_hits(db, other, user, puzzle_id, sought)
+  prove every id: Text { identical(tally(db, id), tally(other, id)) }
+  prove every id: Text {
+    if is_hit(db, user, puzzle_id, sought, id) { identical(db.hints.row(id), other.hints.row(id)) }
+  }
+
+  if (a, b) is (some(first), some(second)) {
+    prove any id: Text {
+      is_hit(db, user, puzzle_id, sought, id)
+        and access.holds(db.hints.row(id)?.text, first.text)
+        and access.holds(db.hints.row(id)?.text, second.text)
+    }
+
+    prove every id: Text {
+      if access.holds(db.hints.row(id)?.text, first.text)
+          and access.holds(db.hints.row(id)?.text, second.text) {
+        identical(first.text, second.text)
+      }
+    }
+
+    prove identical(first.text, second.text)
+  }
 }
 
 proof fn holds_one_text<T: Copy + Owned + Equal>(saved: Private<T>?, a: T, b: T) {
@@ -175,10 +236,41 @@ pub fn puzzle_list_keeps_secret(
     same_ladder(db, other, user, id)
   }
 
+  spec sought = unicode.trim(text_search.fold(search))
+  prove every id: Text {
+    hit_count(db, user, id, sought) == hit_count(other, user, id, sought)
+  } by {
+    same_hits(db, other, user, id, sought)
+  }
+
+  proof filter_same(
+    db.puzzles.entries().reversed(),
+    ((id, puzzle)) => puzzles.is_found(db, user, sought, show, id, puzzle),
+    ((id, puzzle)) => puzzles.is_found(other, user, sought, show, id, puzzle),
+  )
+  prove identical(
+    puzzles.all_found(db, user, sought, show),
+    puzzles.all_found(other, user, sought, show),
+  )
   before = outcome(() => puzzles.list(user, db, search, show, page))
   after = outcome(() => puzzles.list(user, other, search, show, page))
   if (before, after) is (:replied(a), :replied(b)) {
     prove a.puzzles.size == b.puzzles.size
+    prove every i in 0..a.puzzles.size { a.puzzles[i].id == b.puzzles[i].id }
+    prove every i in 0..a.puzzles.size {
+      identical(a.puzzles[i].matching_hint, b.puzzles[i].matching_hint)
+    } by {
+      same_quote(
+        db,
+        other,
+        user,
+        a.puzzles[i].id,
+        sought,
+        a.puzzles[i].matching_hint,
+        b.puzzles[i].matching_hint,
+      )
+    }
+
     prove every i in 0..a.puzzles.size { identical(a.puzzles[i], b.puzzles[i]) }
   }
 

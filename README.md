@@ -1,6 +1,6 @@
 # The Gentlest Hint First
 
-A forum for a combinatorics circle. The leader posts counting puzzles and marks members' private solutions. Solvers write hints and judge pairs of them by which gives away more, and the app turns that into a ladder. A stuck member opens the gentlest hint that they haven't seen, and can ask its author about it in private. At a dead end they can raise a hand, and Help out shows solvers where they're needed. Formulas between dollar signs, such as `$\binom{2n}{n}$`, are typeset.
+A forum for a combinatorics circle. The leader posts counting puzzles and marks members' private solutions. Solvers write hints and judge pairs of them by which gives away more, and the app turns that into a ladder. A stuck member opens the gentlest hint that they haven't seen, and can ask its author about it in private. At a dead end they can raise a hand, and Help out shows solvers where they're needed. The search on the list of puzzles looks in titles, statements and the hints that you may read. Formulas between dollar signs, such as `$\binom{2n}{n}$`, are typeset.
 
     ADMIN_EMAIL=you@example.com ADMIN_PASSWORD=a-long-password stet run --watch
 
@@ -61,9 +61,10 @@ A screen reader is told where each exponent, subscript, root, fraction, binomial
 - **Decoys.** A withdrawal removes its author's judgments of that hint, and no others. So if nobody else judged it, no saved judgment names it any more. That's the only way that anyone but its judge changes a judgment.
 - **Raising a hand.** It succeeds just when the member is stuck, their button wouldn't open a compared hint, and they have no hand up on that puzzle and fewer than three in all. Raising, rewording or lowering changes only that one hand. No mutation raises or rewords someone else's or changes a hand's time, and only a leader lowers another member's. A hand is down once its member opens one of the puzzle's hints, solves it, is listed as a leader or is disabled, or the puzzle is deleted. That it otherwise stays up through a leader's changes is only tested.
 - **Seeing hands.** A member is sent all of their own hands. A puzzle's hands go only to its solvers and the leaders, oldest first, with their saved notes and counts of opened hints, and only leaders are sent a name or an id. In both lists, a hand is Ready just when its member's button would open a compared hint, and needs a hint just when none is left. Help out lists no puzzle that you haven't solved. Which of the rest it lists, its order and its figures are only tested, and so is that nothing else gives a hand away.
+- **Searching.** The pages list just the puzzles that fit "All", "To solve" or "Solved" and have the search in their title, their statement, or a hint on their ladder that the searcher may read. None is listed twice, and ignoring spaces at a search's ends loses no puzzle. A card quotes a hint just when the search isn't empty and such a hint matches. It's that puzzle's gentlest match, in its saved words, and the count is of the other matches. The puzzles go by their ids, and it's only tested that those put the newest first. Which letters count as the same is left to Stet's library, and only tested.
 - **Limits.** No mutation adds someone's 21st hint for a puzzle, a conversation's 1,001st message, or a message from someone whose count for the day has reached 200. A hint or a message that's otherwise allowed is refused just in those cases, and then changes nothing. Counting the day's messages is only tested.
 - **Valid requests work.** A solution, a mark, a hint or a judgment that the rules allow is accepted, and saved as it was sent. So is taking a judgment back. Writing, judging and taking back change only the one hint or say, and withdrawing changes only the hint and its author's judgments of it. A mark or a judgment is refused if the words have changed since they were read. That the other mutations accept what they should is only tested.
-- **Unopened hints stay secret.** If a member may not read a hint, its words make no difference to the reply or the refusal that they get from any query that's open to members, or from a press, a raised hand, or a hint's rewording, withdrawal or judgment. src/privacy.stet lists those calls, so it doesn't cover one that's added until that's listed too. The other mutations are only tested for this, and nothing checks how long a reply takes.
+- **Unopened hints stay secret.** If a member may not read a hint, its words make no difference to the reply or the refusal that they get from any query that's open to members, a search included, or from a press, a raised hand, or a hint's rewording, withdrawal or judgment. src/privacy.stet lists those calls, so it doesn't cover one that's added until that's listed too. The other mutations are only tested for this, and nothing checks how long a reply takes.
 - **Who reads the rest.** Hints, solutions, messages, hands' notes and answer keys are stored so that just five functions in access.stet can read them, though any code can test whether one equals a guess. Those give a hint only to a solver, a leader, its author or someone who opened it, a message only to the asker or the author, a note only to its member, a solver or a leader, and a solution or its comment only to its sender or a leader. The answer key's function needs a leader, by its type. For all but hints, it's only tested that queries pass them the real caller and leak nothing some other way.
 
 ### Checked at run time
@@ -72,9 +73,9 @@ The rules about saved data, in src/state.stet, are also checked on every change,
 ### Only tested
 `stet test --thorough --scripts` runs these.
 - **Secrets.** Scenes are played with and without each secret, and outsiders have to be sent the same. That covers email addresses, answer keys, solutions, a "Not yet", a mark's comment, unopened hints, who opened a hint, questions, that a hand is up, and whose it is. Some of these scenes find no arguments for a call, such as the one that resets a password, and the run lists those. Another test checks that visitors see nothing of the circle, and that members can't use what's for leaders.
-- **A plain version.** Generated steps, with stale screens and power cuts, have to give the same refusals, ladders, hints, solutions, hands and conversations as src/model.tests. It has one puzzle, one leader and three members. Other steps take them past the daily limit as the clock moves. Help out has a plain version of its own, for up to six puzzles.
+- **A plain version.** Generated steps, with stale screens and power cuts, have to give the same refusals, ladders, hints, searches, solutions, hands and conversations as src/model.tests. It has one puzzle, one leader and three members. Other steps take them past the daily limit as the clock moves. Help out has a plain version of its own, for up to six puzzles, and so has the search, for up to 60.
 - **People acting at once.** Every ordered pair of twelve steps, and of eight that bear on a hand, and every order of a few sets of four, is sent to a server that's still saving the first, and has to match the plain version. Four simulations also shuffle the server's own tasks, but only in five to a dozen or so orders each.
-- **Load.** Long conversations add nothing to the cost of a member's other screens, and a long search isn't gone through again for each puzzle. Help out's cost grows with the hints, and not with their pairs. test/flood.py, which needs Python, floods the built server with hints, messages and hands, which have to stop exactly at their limits, and reads Help out among 300 puzzles.
+- **Load.** Long conversations add nothing to the cost of a member's other screens, and a long search isn't gone through again for each puzzle or hint. The cost of a search or of Help out grows with the hints, and not with their pairs. test/flood.py, which needs Python, floods the built server with hints, messages and hands, which have to stop exactly at their limits, and then reads Help out and searches among 300 puzzles, with 20 of the longest hints each.
 - **The page.** Its screens and their figures, lost replies and crashes, and that typing outlasts a look at another tab or section. Formulas are tested on generated texts whose meaning is known, and their spacing and where their parts are drawn are measured in Chromium, which those tests need. No two formulas of up to five letters, digits, scripts, roots, fractions and binomials are read out alike, and deeper nests are sampled. That goes by the page's text, and hasn't been tried with a real screen reader. Nothing about the page is proved.
 
 Whoever runs the server can read its files, private messages included.

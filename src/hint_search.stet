@@ -64,6 +64,7 @@ pub fn gentlest(db: State, user: User, puzzle_id: Str, sought: Str) -> Match? {
   prove every id in hits { is_hit(db, user, puzzle_id, sought, id) }
   prove identical(hits, ids_of(db, puzzle_id).filter(id => is_hit(db, user, puzzle_id, sought, id)))
   prove every id: Text { hits.has(id) == is_hit(db, user, puzzle_id, sought, id) }
+  prove hits.size == hit_count(db, user, puzzle_id, sought)
   rungs = hits.map(id => db.rung(id))
   prove every id in hits { rungs.has(tally(db, id)) }
   first = try ladder.in_order(rungs).first()
@@ -77,6 +78,7 @@ pub fn gentlest(db: State, user: User, puzzle_id: Str, sought: Str) -> Match? {
     if access.holds(db.hints.row(first.id)?.text, words) { identical(words, text) }
   }
 
+  prove text_search.fold(text).contains(sought)
   Match { text, more: hits.size - 1 }
 }
 

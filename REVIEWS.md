@@ -36,6 +36,13 @@ NOTES.md already names the first four. I tried each, and each could hurt someone
 - **`2^10` raising the whole number** also turns TeX's `\log_28` into a logarithm to base 28, and `2^23^4` into a tower. `\phi` and `\varphi` are drawn alike.
 - **A very long word in a title or a name widens a phone's page.** A member who is named with 100 W's makes the leader's Marking screen four screens wide.
 
+### What the proofs would let through
+In a scratch copy I made these four changes together, and `stet prove --thorough` still passed. The program itself does none of them. README.md now says that each is only tested.
+- A query sends a leader every private message, by passing each to `access.solution_part`.
+- Sending a solution lowers your raised hand.
+- `people.set_role` doesn't ask for an admin.
+- A long message is saved as "x".
+
 ### What I tried
 All of it was on the built server, over HTTP and in Chromium.
 - **Strangers and roles:** a visitor's and a member's calls to what isn't theirs, a leader giving roles, invitations of people who have joined or been invited, and saves that were under way as their sender was demoted or disabled. Each was refused.

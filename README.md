@@ -51,21 +51,46 @@ A screen reader is told where each exponent, subscript, root, fraction, binomial
 
 ## What's proved, and what's tested
 ### Proved
-`stet prove --thorough` proves these of the server. The proofs take Stet's store and sign-in on trust, and say nothing of a call that panics.
-- **The order.** A solver is sent each hint on the ladder once, with its counts from the saved judgments. They go by share, with uncompared hints last and ties to the smaller id. A new hint gets a greater id than the puzzle's others, whatever the clock says, so a tie goes to the older.
-- **The leader's mark.** On the ladder and on an opened hint, an author is flagged just when they're in the saved list of leaders. Nobody joins that list without a leader's or an admin's role, or leaves it with one. That each change of role reaches the list is checked on every change, and a start adds the leaders that an earlier build made. The mark in conversations is only tested.
-- **A press.** It succeeds just when the member is still stuck, their screen has the right count of opened hints, and a hint is left, unless that hint is uncompared and their screen says that it gave no warning. It then opens the gentlest that they haven't opened and lowers their hand on that puzzle. Nothing else changes, and the same press is refused from then on. They're sent just the hints that they've opened, in their saved words, and whether the next is uncompared. The order of those and the picture of the ladder are only tested.
-- **Opening, by any mutation.** None opens two hints, a withdrawn one, one that has a gentler unopened hint before it, or one for someone else, a solver or a leader. None takes an opened hint away or changes its words.
-- **Solutions.** Only you write yours, and solvers and leaders send no new ones. You have at most one waiting for each puzzle. Only leaders mark, and nobody marks their own. A mark is final. A correct one always makes a solver, and nothing else does.
-- **Who changes the rest.** Only leaders change puzzles or other people's names. A puzzle in use isn't deleted, and a new one gets a greater number than any that was given before. Only solvers and leaders write or judge hints, with one say each on a pair. Only its author rewords a hint, and only while it's unopened and uncompared. A withdrawn hint never changes again, and isn't judged. Only a hint's opener and its author write in their conversation.
-- **Decoys.** A withdrawal removes its author's judgments of that hint, and no others. So if nobody else judged it, no saved judgment names it any more. That's the only way that anyone but its judge changes a judgment.
-- **Raising a hand.** It succeeds just when the member is stuck, their button wouldn't open a compared hint, and they have no hand up on that puzzle and fewer than three in all. Raising, rewording or lowering changes only that one hand. No mutation raises or rewords someone else's or changes a hand's time, and only a leader lowers another member's. A hand is down once its member opens one of the puzzle's hints, solves it, is listed as a leader or is disabled, or the puzzle is deleted. That it otherwise stays up through a leader's changes is only tested.
-- **Seeing hands.** A member is sent all of their own hands. A puzzle's hands go only to its solvers and the leaders, oldest first, with their saved notes and counts of opened hints, and only leaders are sent a name or an id. In both lists, a hand is Ready just when its member's button would open a compared hint, and needs a hint just when none is left. Help out lists no puzzle that you haven't solved. Which of the rest it lists, its order and its figures are only tested, and so is that nothing else gives a hand away.
-- **Searching.** The pages list just the puzzles that fit "All", "To solve" or "Solved" and have the search in their title, their statement, or a hint on their ladder that the searcher may read. None is listed twice, and ignoring spaces at a search's ends loses no puzzle. A card quotes a hint just when the search isn't empty and such a hint matches. It's that puzzle's gentlest match, in its saved words, and the count is of the other matches. The puzzles go by their ids, and it's only tested that those put the newest first. Which letters count as the same is left to Stet's library, and only tested.
-- **Limits.** No mutation adds someone's 21st hint for a puzzle, a conversation's 1,001st message, or a message from someone whose count for the day has reached 200. A hint or a message that's otherwise allowed is refused just in those cases, and then changes nothing. Counting the day's messages is only tested.
-- **Valid requests work.** A solution, a mark, a hint or a judgment that the rules allow is accepted, and saved as it was sent. So is taking a judgment back. Writing, judging and taking back change only the one hint or say, and withdrawing changes only the hint and its author's judgments of it. A mark or a judgment is refused if the words have changed since they were read. That the other mutations accept what they should is only tested.
-- **Unopened hints stay secret.** If a member may not read a hint, its words make no difference to the reply or the refusal that they get from any query that's open to members, a search included, or from a press, a raised hand, or a hint's rewording, withdrawal or judgment. src/privacy.stet lists those calls, so it doesn't cover one that's added until that's listed too. The other mutations are only tested for this, and nothing checks how long a reply takes.
-- **Who reads the rest.** Hints, solutions, messages, hands' notes and answer keys are stored so that just five functions in access.stet can read them, though any code can test whether one equals a guess. Those give a hint only to a solver, a leader, its author or someone who opened it, a message only to the asker or the author, a note only to its member, a solver or a leader, and a solution or its comment only to its sender or a leader. The answer key's function needs a leader, by its type. For all but hints, it's only tested that queries pass them the real caller and leak nothing some other way.
+`stet prove --thorough` proves the rules below, of the server alone. They share these gaps:
+- Nothing about the page is proved. It's only tested that it shows what it's sent, and that it tells the server truly what you saw, such as a warning or the words that you judged.
+- The proofs go by each person's role. Who may give roles, invite people and disable them is only tested.
+- They take Stet's store and sign-in on trust, and say nothing of a call that panics or of how long a reply takes.
+
+**Hints and the ladder**
+- **The order.** A solver is sent each hint on the ladder once, with the right counts. The hints go by their share of comparisons in which they gave away more, with uncompared ones last. A tie goes to the older, whatever the clock says.
+- **The button.** A press opens the gentlest hint that you haven't opened, lowers your hand on that puzzle, and changes nothing else. It's refused just when you aren't stuck on the puzzle, no hint is left, your screen has the wrong count of opened hints, or the hint is uncompared and your screen gave no warning. So the same press never works twice.
+- **No other way in.** Nothing opens two hints at once, a withdrawn one, or one that has a gentler unopened hint before it. Nothing opens one for someone else, or for a solver or a leader.
+- **Opened hints stay yours.** Nothing takes one away or changes its words. You're sent just those that you've opened, and whether the next is uncompared. Their order and the picture of the ladder are only tested.
+- **Writing and judging.** Only solvers and leaders write or judge hints, and each has one say on a pair. Only its author rewords a hint, and only until it's opened or compared. Writing a hint, judging a pair or taking a judgment back changes nothing else.
+- **Withdrawing.** A withdrawn hint never changes again, and can't be judged. Its author's judgments of it go, and nothing else changes. So if nobody else judged it, it adds to no other hint's counts. That's the only way that anyone but its judge changes a judgment.
+
+**Puzzles and solutions**
+- **Puzzles.** Only leaders change them. One that has a solution or a hint isn't deleted, and a number is never used again.
+- **Solutions.** Only you write yours, and you have at most one waiting for each puzzle. Solvers and leaders send no new ones.
+- **Marks.** Only leaders mark, and nobody marks their own. A mark is final. A correct one always makes a solver, and nothing else does.
+- **Searching.** The pages list, once each, just the puzzles that fit "All", "To solve" or "Solved" and have the search in their title, their statement, or a hint that you may read and that isn't withdrawn. Ignoring spaces at a search's ends loses no puzzle. If such hints match and the search isn't empty, the card quotes the gentlest and counts the rest, and otherwise it quotes none. That the newest puzzle comes first, and which letters count as the same, are only tested.
+
+**Raised hands**
+- **Raising.** You can raise a hand just when you're stuck, your button wouldn't open a compared hint, and you have no hand up on that puzzle and fewer than three in all. Nobody raises or rewords someone else's, and its time never changes. Raising, rewording or lowering changes only that hand.
+- **Lowering.** Only you or a leader can lower yours. It goes down when you open one of the puzzle's hints, solve it, become a leader or are disabled, or the puzzle is deleted. That it otherwise stays up is only tested.
+- **Seeing them.** You're sent all of your own. A puzzle's hands go only to its solvers and the leaders, oldest first, with the right notes and counts of opened hints, and only leaders are told whose they are. A hand is "Ready" just when its member's button would open a compared hint, and "Needs a hint" just when none is left. That nothing else gives a hand away is only tested.
+- **Help out** lists no puzzle that you haven't solved. Which of the rest it lists, its order and its figures are only tested.
+
+**Secrets**
+- **Unopened hints.** If you may not read a hint, its words make no difference to anything that a member can look up, a search included. Nor do they to the answer when you press the button, raise a hand, or reword, withdraw or judge a hint. Other actions are only tested for this. src/privacy.stet lists the calls that are covered, and a new one has to be added there.
+- **Reading private text.** Only five functions in src/access.stet can read it, though any code can test whether it equals a guess. Each is made for one kind of text, and gives:
+  - a hint only to a solver, a leader, its author or someone who opened it
+  - a message only to the asker or the hint's author
+  - a hand's note only to its member, a solver or a leader
+  - a solution or its comment only to its sender or a leader
+  - an answer key only to a leader
+- **Where that stops.** The function for solutions would open any of these for a leader, or for whoever it's saved under. So it's only tested that leaders can't read other people's messages. For everything but hints, it's also only tested that the right function is called, for the person who is really asking, and that nothing leaks some other way.
+
+**The rest**
+- **Names and the "Leader" badge.** Only a leader changes someone else's name. A hint's author has the badge just when they're in a saved list of leaders, which nobody joins without a leader's or an admin's role, or leaves with one. That the list follows each new role is checked on every change, and not proved. The badge in conversations is only tested, and so is filling the list from an earlier build's data.
+- **Conversations.** Only the member who opened a hint and its author write in their conversation about it.
+- **Limits.** Nobody adds their 21st hint for a puzzle, a conversation's 1,001st message, or a message once their count for the day is 200. A hint or a message that's otherwise allowed is refused only then, and a refused one changes nothing. Counting the day's messages is only tested.
+- **Valid requests work.** A new solution, a mark, a new hint or a judgment that the rules allow is accepted, and saved as it was sent. Taking a judgment back works too. A mark or a judgment is refused if it's of words that have since changed. That anything else is saved as it was sent, such as a message or a revised solution, is only tested, and so is that the other requests accept what they should.
 
 ### Checked at run time
 The rules about saved data, in src/state.stet, are also checked on every change, and none is skipped. Their proofs cover this build's changes, and not rows that another build saved. Of such rows, a start checks only that one solution waits at a time, that a correct mark has made a solver, and that only the stuck have a hand up.
@@ -76,7 +101,7 @@ The rules about saved data, in src/state.stet, are also checked on every change,
 - **A plain version.** Generated steps, with stale screens and power cuts, have to give the same refusals, ladders, hints, searches, solutions, hands and conversations as src/model.tests. It has one puzzle, one leader and three members. Other steps take them past the daily limit as the clock moves. Help out has a plain version of its own, for up to six puzzles, and so has the search, for up to 60.
 - **People acting at once.** Every ordered pair of twelve steps, and of eight that bear on a hand, and every order of a few sets of four, is sent to a server that's still saving the first, and has to match the plain version. Four simulations also shuffle the server's own tasks, but only in five to a dozen or so orders each.
 - **Load.** Long conversations add nothing to the cost of a member's other screens, and a long search isn't gone through again for each puzzle or hint. The cost of a search or of Help out grows with the hints, and not with their pairs. test/flood.py, which needs Python, floods the built server with hints, messages and hands, which have to stop exactly at their limits, and then reads Help out and searches among 300 puzzles, with 20 of the longest hints each.
-- **The page.** Its screens and their figures, lost replies and crashes, and that typing outlasts a look at another tab or section. Formulas are tested on generated texts whose meaning is known, and their spacing and where their parts are drawn are measured in Chromium, which those tests need. No two formulas of up to five letters, digits, scripts, roots, fractions and binomials are read out alike, and deeper nests are sampled. That goes by the page's text, and hasn't been tried with a real screen reader. Nothing about the page is proved.
+- **The page.** Its screens and their figures, lost replies and crashes, and that typing outlasts a look at another tab or section. Formulas are tested on generated texts whose meaning is known, and their spacing and where their parts are drawn are measured in Chromium, which those tests need. No two formulas of up to five letters, digits, scripts, roots, fractions and binomials are read out alike, and deeper nests are sampled. That goes by the page's text, and hasn't been tried with a real screen reader. REVIEWS.md lists formulas that are known to be drawn wrongly.
 
 Whoever runs the server can read its files, private messages included.
 

@@ -26,6 +26,7 @@ Each line says what the app does for now, and what it could do instead.
 - You have one say on each pair of hints. Judging a pair again replaces what you said.
 - Hints are ordered by the share of their comparisons in which they gave away more, the smallest first. Hints that nobody has compared come last. In a tie, the older comes first.
 - The button opens the gentlest hint that you haven't opened, and only that one.
+- A stuck member can always reach the button, and read its warning whole. However many hints there are, those and the picture of the ladder stay inside their box, in any window from 360 pixels wide, and the picture shows where the opened hints and the next one stand.
 - Only its author rewords a hint, and only while nobody has opened or compared it.
 - Withdrawing a hint is final.
 - When a hint is withdrawn, its author's own judgments of it go, as if they'd been taken back, and no others do. So a withdrawn hint that only its author judged leaves no trace in any other hint's counts.

@@ -88,7 +88,7 @@ view Steps(steps: [Step]) {
 
   <div class="steps" role="img" aria-label="You've opened {@opened} of the ladder's {steps.size}">
     <small>"gentlest"</small>
-    <div>
+    <div style.--count={steps.size} style.--opened={@opened}>
       for i, step in steps key i {
         <span class="step-{step.name}" style.height="{30 + 70 * (i + 1) / steps.size}%"></span>
       }

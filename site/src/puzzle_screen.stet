@@ -87,7 +87,7 @@ view OwnWork(
 ) {
   live may_send = not is_solved and puzzle.standing != :waiting
 
-  <div class="columns">
+  <div class="columns" style.--column-width="19rem">
     <ClimbPanel puzzle_id={puzzle.id} climb={climb} hand={hand} may_open={not is_solved}/>
     <SolutionPanel puzzle_id={puzzle.id} attempts={attempts} may_send={@may_send}/>
   </div>

@@ -1,8 +1,7 @@
 # Notes
 
 ## Open questions
-Each line says what the app does for now, and what it could do instead.
-- **Should a search look in hints that the searcher may not read?** The ticket finds a puzzle by any of its hints, but until you've solved a puzzle, its unopened hints are secret. That rule is kept, so a search skips them. It could find the puzzle and quote nothing, but then a stuck member could test guesses, and spell a hint out letter by letter.
+There are none.
 
 ## Rules that always hold
 ### Who sees what
@@ -71,6 +70,7 @@ Each line says what the app does for now, and what it could do instead.
 - Leaders count as having solved every puzzle, since they set and mark them. So they see every hint, and may write and compare hints, which gives a new puzzle a ladder before anyone has solved it. They send no solutions and open no hints.
 - A correct mark can't be taken back, since the member can read the whole ladder from that moment. The leader is asked to confirm it.
 - Solvers may judge their own hints. Otherwise a puzzle with two solvers might never get a ladder.
+- A search skips the hints that the searcher may not read, since otherwise a stuck member could test guesses, and spell a hint out letter by letter.
 - A hint with one comparison ranks beside one with twenty, by its share alone. So one judgment can put a new hint first. Solvers are offered the least compared hints first, to settle that quickly.
 - Anyone who confirms an email address can join the circle, and leaders can disable them.
 - The screens are in English. Members write in any language.

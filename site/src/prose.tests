@@ -35,6 +35,8 @@ data Written { typed: Text, meaning: List<Node>? = none }
 
 fn means(typed: Str, meaning: List<Node>) -> Written { Written { typed, meaning } }
 
+fn symbols(text: Str) -> List<Node> { text.chars.list().map(char => Node.symbol("{char}")) }
+
 const drawable: List<Written> = [
   means("n", n),
   means(`n \le n`, n + [Node.operator("≤")] + n),
@@ -52,6 +54,21 @@ const drawable: List<Written> = [
   means("n!=n", n + [Node.symbol("!"), Node.operator("=")] + n),
   means("n^-", n + [Node.scripts([], [:operator("−")])]),
   means(`{n_n}^n`, n + [Node.scripts(n, []), Node.scripts([], n)]),
+  means(`\frac12 n`, [Node.fraction(symbols("1"), symbols("2"))] + n),
+  means(`\binom n2`, [:binomial(n, symbols("2"))]),
+  means(`\binom 5 2`, [:binomial(symbols("5"), symbols("2"))]),
+  means("2^10", [:symbol("2"), :scripts([], [:symbol("10")])]),
+  means("2^n-1", [:symbol("2"), :scripts([], n), :operator("−"), :symbol("1")]),
+  means(`\log_2 8`, [:function("log"), :scripts(symbols("2"), []), :symbol("8")]),
+  means("Z^+", [:letter("Z"), :scripts([], [:operator("+")])]),
+  means(`2^{|A|}`, [:symbol("2"), :scripts([], [:symbol("|"), :letter("A"), :symbol("|")])]),
+  means(`1\,000`, symbols("1 000")),
+  means(`\sum_{k=0}^\infty x^k`, [
+    :symbol("∑"),
+    :scripts([:letter("k"), :operator("="), :symbol("0")], symbols("∞")),
+    :letter("x"),
+    :scripts([], [:letter("k")]),
+  ]),
 ]
 
 const undrawable: List<Text> = [
@@ -91,6 +108,24 @@ const undrawable: List<Text> = [
   `2^1.5`,
   `2^-1`,
   `2^-n`,
+  `2^−1`,
+  `2^.5`,
+  `\binom 10 3`,
+  `\binom10 3`,
+  `\binom 10 k`,
+  `\frac 10 2`,
+
+  // Two numbers would be run together.
+  `3 1/2`,
+  `(1 10)(2 3)`,
+
+  // An argument would be just the sign that begins it, or that follows a missing one.
+  `2^|A|`,
+  `\sqrt|x|`,
+  `2^\log n`,
+  `\binom{n,k}=10`,
+  `\frac{1/2}+x`,
+  `\binom n+k k`,
 
   // A character would be drawn as something else.
   `\{0,1\}^*`,

@@ -311,3 +311,122 @@ test "<= and >= don't become one sign where they're part of something else" {
   typed = each("p<=>q", "p<==q", "p<==>q", "n>>=1", "n<<=1", "a>==b", "<a,b>=0", "H=<g>=G")
   expect not is_typeset(typed) and is_typeset("0<a, b>=0")
 }
+
+// ## Arguments without braces
+
+// Every place that takes an argument, at the question mark.
+const slots: List<Text> = [
+  "n^?",
+  "n_?",
+  "n_k^?",
+  "n^k_?",
+  "2^2^?",
+  `\sqrt ?`,
+  `\frac ? k`,
+  `\frac{k}?`,
+  `\dbinom ? k`,
+  `\binom k ?`,
+]
+
+// Each of these is one character or command, and spaces part them.
+table Lone    | is_whole: Bool | typed: Str {
+  letter      | true           | `n ő α ש ℕ \pi`
+  digit       | true           | "7 ٧ ½"
+  constant    | true           | `\infty ∞ \emptyset ∅ \dots \cdots \% \$ \# ′ † ° ♠`
+  built       | true           | `\frac{1}{2} \sqrt{2} \text{max}`
+  operation   | false          | `+ - * / \cdot \times \pm \bmod \cup \setminus \sum \prod`
+  pasted_sign | false          | "− – × ÷ · ⋅ ± ∪ ∑ √ ¬ ＋ ➖ ✖"
+  relation    | false          | `= < > \le \ne \in \to \equiv ≤ ≠ ∈ → ⇐ ≡`
+  bar         | false          | `| \mid \left| ‖ ∣ ｜ ¦ │`
+  bracket     | false          | `( ) [ ] \{ \} \lfloor \rceil \left( \right) ⌊ ⟨ ⟩ （`
+  punctuation | false          | `. , ; : ! ? ' " ’ “ « ، ¿ ，`
+  function    | false          | `\log \gcd \min \max`
+  space       | false          | `\, \;`
+}
+
+test "an argument without braces means what it would with them, or else is shown as typed" {
+  for kind in Lone.all {
+    for lone in kind.typed.words() {
+      for slot in slots {
+        (bare, braced) = (slot.replace("?", lone), slot.replace("?", "\{{lone}}"))
+        meant: List<List<Node>> = if kind.is_whole { [formula.parse("{braced} x")] } else { [] }
+        expect (bare, reading("$${bare} x$$").1) == (bare, meant)
+      }
+    }
+  }
+}
+
+test "a script of just a plus or a minus is typeset just when no term follows it" {
+  (script, sign, gap) = (each("^", "_"), each("+", "-", "−"), each("", " ", `\,`))
+  terms = Neighbor.all.filter(it => it.begins).map(it => Text(it.typed))
+    + [".5", `\log n`, `\sum k`, "√2", "|-1|", "||A|-1|", "|A||", `\left(n\right)`, `\text{rank}`]
+  others: List<Text> = [
+    "", ".", ", n", ")", `\}`, `\right)`, "|", "| n", "|-|Z|", "/2", ": n", "= n", "- n", "→ n",
+    `\to n`, `\cup n`, `\mid n`, `\text{ and } n`,
+  ]
+
+  for after in terms + others {
+    typed = "Z{script}{sign}{gap}{after}"
+    expect (typed, is_typeset(typed)) == (typed, others.has(after))
+  }
+}
+
+// ## Numbers
+
+// How many digits each number has, in the order that they're drawn.
+fn drawn_numbers(nodes: [Node]) -> List<Int> {
+  var sizes = List<Int>(), size = 0
+  for node in nodes {
+    if node is :symbol(digits) and digits.starts_with("7") {
+      size += digits.size
+      continue
+    }
+
+    sizes.push(replace(edit size, 0))
+    if node is :scripts(a, b) | :fraction(a, b) { sizes += drawn_numbers(a) + drawn_numbers(b) }
+    if node is :root(inside) { sizes += drawn_numbers(inside) }
+  }
+
+  (sizes + [size]).filter(it => it > 0)
+}
+
+// The same, as they're typed. \frac77 has two numbers, unless another comes next.
+fn typed_numbers(source: Str) -> List<Int> {
+  var sizes = List<Int>(), before = ""
+  for i, part in source.split_text(`\frac`) {
+    next = part.strip_prefix("77")?.replace(" ", "").replace("\{", "").replace(`\,`, "")
+    is_short_form = i > 0 and next is some(rest) and not rest.starts_with("7")
+    before.add(if is_short_form { " 7 {part[1..]}" } else { " {part}" })
+  }
+
+  for word in before.chars.list()
+      .map(char => if char == '7' { "7" } else { " " })
+      .join("")
+      .words() {
+    sizes.push(word.size)
+  }
+
+  sizes
+}
+
+fn check_numbers(source: Str, tokens_left: Int) {
+  for nodes in reading("${source}$").1 {
+    expect (source, drawn_numbers(nodes)) == (source, typed_numbers(source))
+  }
+
+  if tokens_left == 0 { return }
+  tokens: List<Text> = ["7", " ", `\,`, "+", "^", `\frac`, `\sqrt`, "\{ 7 }"]
+  for token in tokens { check_numbers(source + token, tokens_left - 1) }
+}
+
+test "no number is cut in two or run into another, in any short formula" {
+  set_time_limit(2m)
+  check_numbers("", 6)
+}
+
+test "numbers stay whole and apart in any script's digits, and around a decimal point" {
+  typed =
+    each("٣ ١/٢", `\binom ١٠ ٣`, `\sqrt١٦`, "3\n1", "2 .5", "2 . 5", `\binom10 .5`, `1 \text{2}`)
+  expect not is_typeset(typed) and is_typeset("n = 2.5 .")
+  expect formula.parse("2^١٠") == [:symbol("2"), :scripts([], [:symbol("١٠")])]
+}

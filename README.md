@@ -43,9 +43,14 @@ These are typeset:
 If a formula has anything else, all of it is shown exactly as typed, with its dollar signs, braces and spaces. The text's other formulas are still typeset. That happens for:
 - any other command, such as `\choose`, `\overline`, `\!` or `\\`, or another form of one above, such as `\sqrt[3]{27}` or `\left.`
 - an unmatched brace, a missing argument, an empty formula, or very deep nesting, such as seven fractions inside each other
-- an argument that needs braces, as in `2^(n+1)`, `2^-1` or `\sqrt16`, or two scripts that would read as one, as in `{2^2}^3`
+- an argument without braces that's an operation's or a relation's sign, a bar, a bracket, a punctuation mark, a space or a named function, whether typed or pasted, as in `2^-1`, `2^|A|`, `2^(n+1)`, `2^.5`, `2^\log n` or `\binom{n,k}=10`. A script of just a plus or a minus that no term follows, as in `Z^+`, is still typeset
+- two digits that touch and would become two arguments, as in `\binom 10 3` or `\binom10 3`. The exception is when they also touch their command and no number comes next, as in `\frac12`
+- an argument that would end inside a number, as in `\sqrt16` or `2^1.5`, or two scripts that would read as one, as in `{2^2}^3`
+- digits with only spaces between them, which would be drawn as one number, as in `3 1/2` or `(1 10)`. So would `2 .5`. Write `3\,1` for a space that's drawn
 - a character that would be misread: `~`, a star that isn't between two terms, as in `A^*` or `|*|*|`, a bare `$` between double ones, `!=` after a space, or a `<=` or `>=` that's part of something else, as in `p<=>q` or `<a,b>=0`
 - a `\text` that has the words "end text", which is how a screen reader is told that it has ended
+
+Otherwise an argument without braces is one character or command, apart from a script's whole number. So `2^ab` raises just the a, and `2^10` raises the 10.
 
 A screen reader is told where each exponent, subscript, root, fraction, binomial and `\text` begins and ends, in words that aren't drawn. `2^{n+1}` is "2 start exponent n+1 end exponent", and `\frac{a+b}{c}` is "start fraction a+b over c end fraction". The scripts of `\sum` and `\prod` are their upper and lower limits, and letters are read one by one. Signs and brackets are left as characters, so set the reader to speak all punctuation.
 

@@ -1,5 +1,7 @@
 // Reads the small part of TeX that counting puzzles need. It refuses any other formula as a whole,
 // since one that's only partly understood can say something else.
+import unicode
+import ./signs { Kind, kind_of }
 
 pub type Node =
   | letter(Text)
@@ -11,6 +13,29 @@ pub type Node =
   | fraction(top: List<Node>, bottom: List<Node>)
   | binomial(top: List<Node>, bottom: List<Node>)
   | root(List<Node>)
+
+// The characters that a node adds to its line. An operator has spaces of its own, so it counts as
+// having none.
+pub fn Node.characters(self) -> List<Char> {
+  if self is :letter(text) | :symbol(text) | :function(text) | :text(text) {
+    text.chars.list()
+  } else {
+    []
+  }
+}
+
+// A script is no term by itself, and has no kind.
+pub fn Node.kind(self) -> Kind? {
+  match self {
+    :symbol(_) => @characters().first().map(char => kind_of(char))
+    :operator(_) => :sign
+    :function(_) => :prefix
+    :scripts(_, _) => none
+    else => :term
+  }
+}
+
+pub fn is_digit(char: Char?) -> Bool { char is some(it) and unicode.is_digit(it) }
 
 pub type CannotTypeset {}
 
@@ -58,7 +83,7 @@ fn Reader.skip_spaces(edit self) { _ = @read_while(char => char.is_space()) }
 
 // Reads up to a closing brace or the end.
 fn Reader.sequence(edit self, depth: Int) -> List<Node> {
-  var nodes = List<Node>(), stars = List<Int>()
+  var nodes = List<Node>(), stars = List<Int>(), raised_signs = List<Int>()
   loop {
     @skip_spaces()
     if @peek() is none | some('}') { break }
@@ -68,13 +93,55 @@ fn Reader.sequence(edit self, depth: Int) -> List<Node> {
       continue
     }
 
+    start = @at
     more = if @comparison(nodes) is some(sign) { [sign] } else { @item(depth) }
     if scripts_collide(nodes.last(), more.first()) { fail CannotTypeset {} }
+    if continues_number(nodes, more) and @has_space_around(start) { fail CannotTypeset {} }
+    if more is [:scripts(_, _)] and is_plus_or_minus(@chars[@at - 1]) {
+      raised_signs.push(nodes.size)
+    }
+
     nodes += more
   }
 
   if not stars.all(at => is_between_terms(nodes, at)) { fail CannotTypeset {} }
+  if raised_signs.any(at => has_term_first(nodes[at + 1..])) { fail CannotTypeset {} }
   nodes
+}
+
+// Whether a digit would be drawn right after another, or after a digit and a decimal point.
+fn continues_number(earlier: [Node], more: [Node]) -> Bool {
+  before_point = if earlier is [.., :symbol(".")] { earlier[..earlier.size - 1] } else { earlier }
+  is_digit(before_point.last()?.characters().last())
+    and is_digit(more.first()?.characters().first())
+}
+
+// Whether the writer left a space among the braces and points at `at`, as in 3 1/2 or {3 }1.
+fn Reader.has_space_around(self, at: Int) -> Bool {
+  before = @chars[..at].last_where(char => char is not '{' | '}' | '.')
+  after = @chars[at..].first_where(char => char is not '{' | '}')
+  before?.is_space() == true or after?.is_space() == true
+}
+
+fn is_plus_or_minus(char: Char) -> Bool { char is '+' | '-' | '−' }
+
+// Whether these begin with what could be the rest of a term, as the n is in 2^-n.
+fn has_term_first(nodes: [Node]) -> Bool {
+  at = nodes.find_where(node => node.kind() != :space) else return false
+  match nodes[at..] {
+    [:symbol("."), next, ..] => is_digit(next.characters().first())
+    [:text(words), ..] => not words.starts_with(" ")
+    [first, ..] if first.kind() == :bar => opens_size(nodes[at..])
+    else => nodes[at].kind() is some(:term | :prefix | :opening)
+  }
+}
+
+// The bar that these begin with needs a partner to open a size. It has none in |Z^+| or in a set's
+// "such that", and in |Z^+|-|Z| the others pair up without it.
+fn opens_size(nodes: [Node]) -> Bool {
+  bars = nodes.count(node => node.kind() == :bar)
+  inside = nodes.first_where(node => node.kind() is not some(:bar | :space))
+  bars % 2 == 0 or (bars > 1 and inside?.kind() is some(:term | :prefix | :opening))
 }
 
 // Reads <= or >= as one sign. That would change what p<=>q or <a,b>=0 says, so those are refused.
@@ -166,26 +233,46 @@ fn Reader.is_at_misleading_character(self) -> Bool {
 
 // Whether an argument without braces has ended too soon, as in \sqrt16 or 2^1.5.
 fn Reader.is_inside_number(self) -> Bool {
-  @chars[@at - 1..] is ['0'..='9', '0'..='9', ..] | ['0'..='9', '.', '0'..='9', ..]
+  is_digit(@chars[@at - 1]) and starts_number(@chars[@at..])
 }
 
-// Whether what's next could be the rest of a term, as the n is in 2^-n.
-fn Reader.is_before_term(self) -> Bool {
-  following = @chars[@at..].first_where(char => not char.is_space()) else return false
-  following is not '}' | ')' | ']' | ',' | '+' | '-' | '=' | '<' | '>' | '_' | '^'
+fn starts_number(chars: [Char]) -> Bool {
+  is_digit(if chars.first() == '.' { chars.get(1) } else { chars.first() })
 }
 
-// Reads what a command or a script applies to. Without braces that's just one item, so a bracket
-// would be parted from what it encloses, as in \sqrt[3]{27} or 2^(n+1).
+// Looks past spaces of any kind, and into a group.
+fn Reader.is_before_number(self) -> Bool {
+  var rest = @chars[@at..]
+  loop {
+    match rest {
+      ['\\', ',' | ';' | ' ', ..] => rest = rest[2..]
+      [char, ..] if char == '{' or kind_of(char) is :space => rest = rest[1..]
+      else => return starts_number(rest)
+    }
+  }
+}
+
+// Reads what a command or a script applies to. Without braces that's just one item, which has to
+// be a term. Anything else begins a longer argument, as in 2^|A|, or follows a missing one.
 fn Reader.argument(edit self, depth: Int) -> List<Node> {
   @skip_spaces()
   if @peek() == '{' { return @item(depth) }
   match @item(depth) {
-    [:scripts(_, _)] => fail CannotTypeset {}
-    [:symbol(text) | :text(text)] if opening_brackets.has(text) => fail CannotTypeset {}
-    [:operator("−")] if @is_before_term() => fail CannotTypeset {}
-    nodes => nodes
+    [:text(text)] if opening_brackets.has(text) => fail CannotTypeset {}
+    [node] if node.kind() == :term => [node]
+    else => fail CannotTypeset {}
   }
+}
+
+// Two digits that touch are one number, as in \binom 10 3, apart from TeX's short form \frac12.
+fn Reader.two_arguments(edit self, depth: Int) -> (List<Node>, List<Node>) {
+  command_end = @at
+  top = @argument(depth)
+  is_number_cut = @is_inside_number()
+  is_short_form = @at == command_end + 1
+  bottom = @argument(depth)
+  if is_number_cut and (not is_short_form or @is_before_number()) { fail CannotTypeset {} }
+  (top, bottom)
 }
 
 fn Reader.scripts(edit self, depth: Int) -> Node {
@@ -202,13 +289,16 @@ fn Reader.scripts(edit self, depth: Int) -> Node {
 
 fn is_letter_or_number(nodes: [Node]) -> Bool {
   nodes is [:letter(_)]
-    or nodes.all(node => node is :symbol(text) and text.bytes.all(byte => byte.is_digit()))
+    or nodes.all(node => node is :symbol(_) and node.characters().all(char => is_digit(char)))
 }
 
-// TeX would read 2^10 as 2 to the first and then a 0, which nobody means.
+// TeX would read 2^10 as 2 to the first and then a 0, which nobody means. A plus or a minus
+// may be a whole script, as in Z^+, and `sequence` checks that no term follows it.
 fn Reader.script(edit self, depth: Int) -> List<Node> {
-  digits = @read_while(char => char.is_digit())
-  if digits.is_empty() { @argument(depth) } else { [:symbol(digits)] }
+  digits = @read_while(char => is_digit(char))
+  if not digits.is_empty() { return [:symbol(digits)] }
+  @skip_spaces()
+  if @peek() is some(char) and is_plus_or_minus(char) { @item(depth) } else { @argument(depth) }
 }
 
 // Reads what follows a backslash.
@@ -216,8 +306,14 @@ fn Reader.command(edit self, depth: Int) -> Node {
   name = @read_while(char => char is 'a'..='z' | 'A'..='Z')
   match name {
     "" => :symbol(escaped(@next()))
-    "binom" | "dbinom" | "tbinom" => :binomial(@argument(depth), @argument(depth))
-    "frac" | "dfrac" | "tfrac" => :fraction(@argument(depth), @argument(depth))
+    "binom" | "dbinom" | "tbinom" => {
+      (top, bottom) = @two_arguments(depth)
+      :binomial(top, bottom)
+    }
+    "frac" | "dfrac" | "tfrac" => {
+      (top, bottom) = @two_arguments(depth)
+      :fraction(top, bottom)
+    }
     "sqrt" => :root(@argument(depth))
     "left" | "right" => @delimiter(depth)
     "text" if @skip('{') => :text(@words())

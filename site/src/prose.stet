@@ -85,24 +85,16 @@ fn is_scripts(node: Node) -> Bool { node is :scripts(_, _) }
 fn has_space_before(nodes: [Node], at: Int) -> Bool {
   previous = nodes[..at].last() else return false
   if nodes[at] is :function(_) {
-    return is_scripts(previous) or is_letter_or_digit(characters(previous).last())
+    return is_scripts(previous) or is_letter_or_digit(previous.characters().last())
   }
 
-  base_before(nodes, at) is some(:function(_)) and is_letter_or_digit(characters(nodes[at]).first())
+  base_before(nodes, at) is some(:function(_))
+    and is_letter_or_digit(nodes[at].characters().first())
 }
 
 // What a script at `at` would belong to.
 fn base_before(nodes: [Node], at: Int) -> read Node? {
   nodes[..at].last_where(node => not is_scripts(node))
-}
-
-// An operator has spaces of its own, so it counts as having none.
-fn characters(node: Node) -> List<Char> {
-  if node is :letter(text) | :symbol(text) | :function(text) | :text(text) {
-    text.chars.list()
-  } else {
-    []
-  }
 }
 
 fn is_letter_or_digit(char: Char?) -> Bool {

@@ -1,6 +1,7 @@
 #!/usr/bin/env python3
 # A typeset formula wraps at its signs, and never inside a number or between a base and its script.
 # A scene's tab only measures whole elements, so this measures each character of the built page.
+import random
 import re
 
 from support.browser import open_tab
@@ -67,9 +68,53 @@ def a_base_keeps_its_script():
             check_whole(formula, "2n−1")
 
 
+# Each is typed and then drawn. None may be broken, and none is as wide as a line.
+TERMS = [
+    ("7", "7"), ("3628800", "3628800"), ("479001600479001600", "479001600479001600"), ("3.14159", "3.14159"),
+    ("3{,}14159", "3,14159"), ("3,14159", "3,14159"), ("3,628,800", "3,628,800"), (r"3\,628\,800", "3628800"),
+    (r"3\ 628\;800", "3628800"), (r"\text{3 628 800}", "3628800"), ("٣٦٢٨٨٠٠", "٣٦٢٨٨٠٠"), ("(-120)", "(−120)"),
+    ("a_{12}", "a12"), ("2^{n-1}", "2n−1"), ("x_i^{10}", "x10i"), ("2^2^n", "22n"), ("(ab)^{n+1}", "(ab)n+1"),
+    (r"\sum_{k=0}^n", "∑nk=0"), (r"\log_2", "log2"), (r"\sqrt{120}^3", "1203"), (r"\text{ways}_k", "waysk"),
+    (r"a\,^2", "a2"), ("a+^2b", "a+2b"),
+]
+JOINTS = [("+", "+"), ("-", "−"), ("=", "="), (r"\cdot ", "·"), (r"\le ", "≤"), ("−", "−"), ("×", "×"), (";", ";")]
+
+
+def any_long_formula_wraps_between_its_terms():
+    pick = random.Random(1)
+    for fence in ["$", "$$"] * 3:
+        formulas = []
+        for joint in JOINTS * 2:
+            formulas.append([part for term in pick.choices(TERMS, k=12) for part in [joint, term]][1:])
+        lines = ["i " * pick.randrange(30) + fence + "".join(typed for typed, _ in parts) + fence for parts in formulas]
+        tab.visit("/puzzles/" + post("\n".join(lines)))
+        for width in [*range(360, 420, 7), 700]:
+            tab.resize(width)
+            check_page_fits()
+            for parts, formula in zip(formulas, drawn(tab, ".statement .prose")[0].formulas, strict=True):
+                assert all(it.right < width for it in formula), text_of(formula)
+                for _, shown in parts:
+                    term, formula = formula[: len(shown)], formula[len(shown) :]
+                    assert text_of(term) == shown, f"{shown} is drawn as {text_of(term)}"
+                    assert is_on_one_line(term), f"a line breaks in {shown} at {width}"
+
+
+def lists_and_words_wrap_too():
+    numbers = [str(number) for number in range(1, 60)]
+    formulas = [",".join(numbers), ", ".join(numbers), "(10,20)" * 20, r"n\;" * 60, r"\text{%s}" % ("120 ways " * 20)]
+    tab.visit("/puzzles/" + post("\n".join(f"${formula}$" for formula in formulas)))
+    for width in PHONES:
+        tab.resize(width)
+        for formula in drawn(tab, ".statement .prose")[0].formulas:
+            assert all(it.right < width for it in formula), text_of(formula)
+            check_whole(formula, r"\d+|n")
+
+
 with server(), open_tab() as tab:
     leader = signed_in_leader()
     tab.sign_in(leader)
     long_sums_wrap_between_their_numbers()
     a_huge_number_is_scrolled_in_its_place()
     a_base_keeps_its_script()
+    any_long_formula_wraps_between_its_terms()
+    lists_and_words_wrap_too()

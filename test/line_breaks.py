@@ -39,18 +39,19 @@ def long_sums_wrap_between_their_numbers():
 
 
 def a_huge_number_is_scrolled_in_its_place():
-    tab.visit("/puzzles/" + post(f"Shuffles: $52!={HUGE}$"))
+    address = "/puzzles/" + post(f"Shuffles: $52!={HUGE}$")
     for width in PHONES:
         tab.resize(width)
+        tab.visit(address)
         check_page_fits()
-        for turn, end in [(-5_000, -len(HUGE)), (5_000, -1)]:
-            [before] = drawn(tab, ".statement .prose")
-            check_whole(before.formulas[0], HUGE)
-            tab.send("Input.dispatchMouseEvent", type="mouseWheel", x=width / 2, y=before.formulas[0][-1].middle, deltaX=turn, deltaY=0)
-            tab.evaluate("new Promise(done => setTimeout(done, 500))")
-            [after] = drawn(tab, ".statement .prose")
-            assert 0 < after.formulas[0][end].left < after.formulas[0][end].right < width
-            assert after.words == before.words
+        [before] = drawn(tab, ".statement .prose")
+        check_whole(before.formulas[0], HUGE)
+        first = before.formulas[0][-len(HUGE)]
+        tab.send("Input.synthesizeScrollGesture", x=first.right, y=first.middle, xDistance=-1_000, speed=5_000)
+        tab.wait_for_frame()
+        [after] = drawn(tab, ".statement .prose")
+        assert 0 < first.left < width and 0 < after.formulas[0][-1].right < width
+        assert after.words == before.words
 
 
 def a_base_keeps_its_script():
@@ -75,7 +76,7 @@ TERMS = [
     (r"3\ 628\;800", "3628800"), (r"\text{3 628 800}", "3628800"), ("٣٦٢٨٨٠٠", "٣٦٢٨٨٠٠"), ("(-120)", "(−120)"),
     ("a_{12}", "a12"), ("2^{n-1}", "2n−1"), ("x_i^{10}", "x10i"), ("2^2^n", "22n"), ("(ab)^{n+1}", "(ab)n+1"),
     (r"\sum_{k=0}^n", "∑nk=0"), (r"\log_2", "log2"), (r"\sqrt{120}^3", "1203"), (r"\text{ways}_k", "waysk"),
-    (r"a\,^2", "a2"), ("a+^2b", "a+2b"),
+    (r"a\,^2", "a2"), ("+^2b", "+2b"),
 ]
 JOINTS = [("+", "+"), ("-", "−"), ("=", "="), (r"\cdot ", "·"), (r"\le ", "≤"), ("−", "−"), ("×", "×"), (";", ";")]
 
@@ -99,6 +100,15 @@ def any_long_formula_wraps_between_its_terms():
                     assert is_on_one_line(term), f"a line breaks in {shown} at {width}"
 
 
+def punctuation_stays_with_its_formula():
+    lines = ["i " * count + "($1+479001600479001600$), or ($2+n$)," for count in range(50)]
+    tab.visit("/puzzles/" + post("\n".join(lines)))
+    tab.resize(360)
+    [statement] = drawn(tab, ".statement .prose")
+    closing = [it for it in statement.words if it.text == ")"]
+    assert all(is_on_one_line([formula[-1], mark]) for formula, mark in zip(statement.formulas, closing, strict=True))
+
+
 def lists_and_words_wrap_too():
     numbers = [str(number) for number in range(1, 60)]
     formulas = [",".join(numbers), ", ".join(numbers), "(10,20)" * 20, r"n\;" * 60, r"\text{%s}" % ("120 ways " * 20)]
@@ -117,4 +127,5 @@ with server(), open_tab() as tab:
     a_huge_number_is_scrolled_in_its_place()
     a_base_keeps_its_script()
     any_long_formula_wraps_between_its_terms()
+    punctuation_stays_with_its_formula()
     lists_and_words_wrap_too()

@@ -35,6 +35,16 @@ pub fn Node.kind(self) -> Kind? {
   }
 }
 
+// About how much there is to draw: a unit for each byte, and one for each part that holds others.
+pub fn bulk(nodes: [Node]) -> Int {
+  nodes.sum(node => match node {
+    :letter(text) | :symbol(text) | :operator(text) | :function(text) => Int(text.size)
+    :text(words) => 1 + words.size
+    :scripts(a, b) | :fraction(a, b) | :binomial(a, b) => 1 + bulk(a) + bulk(b)
+    :root(inside) => 1 + bulk(inside)
+  })
+}
+
 pub fn is_digit(char: Char?) -> Bool { char is some(it) and unicode.is_digit(it) }
 
 pub type CannotTypeset {}
@@ -140,8 +150,8 @@ fn has_term_first(nodes: [Node]) -> Bool {
 // "such that", and in |Z^+|-|Z| the others pair up without it.
 fn opens_size(nodes: [Node]) -> Bool {
   bars = nodes.count(node => node.kind() == :bar)
-  inside = nodes.first_where(node => node.kind() is not some(:bar | :space))
-  bars % 2 == 0 or (bars > 1 and inside?.kind() is some(:term | :prefix | :opening))
+  inside = nodes.first_where(node => node.kind() is not some(:bar | :space)) else return false
+  bars % 2 == 0 or (bars > 1 and inside.kind() is some(:term | :prefix | :opening))
 }
 
 // Reads <= or >= as one sign. That would change what p<=>q or <a,b>=0 says, so those are refused.

@@ -11,6 +11,19 @@
 .formula, .as-typed { white-space: pre-wrap }
 .as-typed.one-line, .sr-only { white-space: pre }
 .displayed { display: block; margin-block: 0.5em; text-align: center }
+
+.run { white-space: pre }
+
+/* As a grid, this keeps its baseline while it scrolls, and asks no width of what's around it. The
+   padding holds what leans out of an italic letter. */
+.long-run { display: inline-grid; grid-template-columns: minmax(0, max-content); max-width: 100%; margin-inline: -0.15em }
+.long-run > span { position: relative; padding-inline: 0.15em; overflow: auto hidden; pointer-events: auto }
+
+/* A bar that's always drawn shows that there's more, where a phone's own would be hidden. */
+.long-run > span { scrollbar-color: auto; scrollbar-width: auto }
+.long-run > span::-webkit-scrollbar { height: 5px }
+.long-run > span::-webkit-scrollbar-thumb { border-radius: 3px; background: var(--muted-foreground) }
+
 .operator { margin-inline: 0.22em }
 .operator.sign, :is(sub, sup, .scripts) .operator { margin-inline: 0.03em }
 .operator.word { margin-inline: 0.22em }

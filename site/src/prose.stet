@@ -2,6 +2,7 @@
 // in.
 import unicode
 import ./formula { Node }
+import ./line_breaks { runs_of }
 
 type Piece = words(Text) | inline(List<Node>) | displayed(List<Node>) | as_typed(Text)
 
@@ -52,8 +53,8 @@ pub view Prose(text: Str) {
     for i, piece in pieces(text.trim()) key i {
       match piece {
         :words(words) => "{words}"
-        :inline(nodes) => <span class="formula"><Nodes nodes={nodes}/></span>
-        :displayed(nodes) => <div class="formula displayed"><Nodes nodes={nodes}/></div>
+        :inline(nodes) => <span class="formula"><Runs nodes={nodes}/></span>
+        :displayed(nodes) => <div class="formula displayed"><Runs nodes={nodes}/></div>
         :as_typed(typed) => <span class="as-typed">{typed}</span>
       }
     }
@@ -68,6 +69,24 @@ pub view ProseLine(text: Str) {
       :inline(nodes) => <span><Nodes nodes={nodes}/></span>
       :displayed(nodes) => <span>" " <Nodes nodes={nodes}/> " "</span>
       :as_typed(typed) => <span class="as-typed one-line">{typed.replace("\n", " ")}</span>
+    }
+  }
+}
+
+// Only a run that may be wider than its line gets a box to scroll in, since those are slow to draw.
+view Runs(nodes: [Node]) {
+  for run in runs_of(nodes) key run.start {
+    (part, is_after_term) = (nodes[run.start..run.end], follows_term(nodes, run.start))
+    if run.start > 0 { <wbr/> }
+    if has_space_before(nodes, run.start) { <span class="thin-space"></span> }
+    match run.fit {
+      :words => <Nodes nodes={part}/>
+      :short => <span class="run"><Nodes nodes={part} is_after_term={is_after_term}/></span>
+      :scrolls => <span class="run">
+        <span class="long-run">
+          <span><Nodes nodes={part} is_after_term={is_after_term}/></span>
+        </span>
+      </span>
     }
   }
 }
@@ -101,7 +120,7 @@ fn is_letter_or_digit(char: Char?) -> Bool {
   char is some(it) and (it.is_digit() or unicode.is_letter(it))
 }
 
-view Nodes(nodes: [Node]) {
+view Nodes(nodes: [Node], is_after_term: Bool = false) {
   for i, node in nodes key i {
     if has_space_before(nodes, i) { <span class="thin-space"></span> }
 
@@ -120,7 +139,10 @@ view Nodes(nodes: [Node]) {
       :symbol(symbol) => "{symbol}"
       :function(name) => <Word>{name}</Word>
       :text(words) => <Named name="text">{words}</Named>
-      :operator(sign) => <Operator sign={sign} is_prefix={not follows_term(nodes, i)}/>
+      :operator(sign) => <Operator
+        sign={sign}
+        is_prefix={if i == 0 { not is_after_term } else { not follows_term(nodes, i) }}
+      />
       :scripts(below, above) => <Scripts
         below={below}
         above={above}

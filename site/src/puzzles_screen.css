@@ -13,6 +13,9 @@ h2 a { color: inherit; text-decoration: none }
 /* The title's link covers its whole card. */
 h2 a::after { content: ""; position: absolute; inset: 0; z-index: 1 }
 
+/* A long formula lies over that link, so that it can be scrolled. Words let a click through. */
+.preview, .card-prose { position: relative; z-index: 2; pointer-events: none; cursor: pointer }
+
 .preview {
   height: 6.5rem;
   overflow: hidden;

@@ -1,5 +1,6 @@
 // The first screen, which lists the circle's puzzles.
 import icons { Icon }
+import router
 import extra/data_table/pagination { Pagination }
 import ../../src/account
 import ../../src/hands { OwnHand }
@@ -93,8 +94,8 @@ view PuzzleCard(puzzle: ShownPuzzle) {
       <span class="numeral">"{puzzle.number}. "</span>
       <a href="/puzzles/{puzzle.id}">{puzzle.title}</a>
     </h2>
-    <div class="preview"><Prose text={puzzle.statement}/></div>
-    if puzzle.matching_hint is some(found) { <MatchingHint found={found}/> }
+    <div class="preview"><CardProse text={puzzle.statement} puzzle_id={puzzle.id}/></div>
+    if puzzle.matching_hint is some(found) { <MatchingHint found={found} puzzle_id={puzzle.id}/> }
     <p class="facts">
       <Paprikas heat={puzzle.heat}/>
       <span class="solvers">
@@ -110,10 +111,17 @@ view PuzzleCard(puzzle: ShownPuzzle) {
   </li>
 }
 
-view MatchingHint(found: Match) {
+// A click on a long formula doesn't reach the link that covers the rest of its card.
+view CardProse(text: Str, puzzle_id: Text) {
+  <div class="card-prose" role="presentation" on.click={router.push("/puzzles/{puzzle_id}")}>
+    <Prose text={text}/>
+  </div>
+}
+
+view MatchingHint(found: Match, puzzle_id: Text) {
   <figure class="matching-hint">
     <figcaption><Icon name={icons.lightbulb}/>"Found in a hint"</figcaption>
-    <blockquote><Prose text={found.text}/></blockquote>
+    <blockquote><CardProse text={found.text} puzzle_id={puzzle_id}/></blockquote>
     if found.more > 0 {
       <small>{found.more.with_noun("more hint matches", "more hints match")}</small>
     }

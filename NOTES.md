@@ -63,6 +63,7 @@ There are none.
 - A formula is either typeset with the meaning that its writer gave it, or shown exactly as typed. README.md lists what's typeset.
 - Two formulas that are drawn with different meanings are never read out alike, and the words that tell them apart never show on the screen.
 - A typeset formula never breaks inside a number, or between a base and its script. A long sum wraps at its signs. A piece that's wider than a whole line is scrolled sideways in its place, and doesn't widen the page.
+- A formula reads from left to right, with no outside word within it, whatever language surrounds it. So does one that's shown as typed.
 - No word outside a formula is lost or run together with another.
 - `\$` is a plain dollar sign, in words or in a formula. It never opens or closes one.
 
@@ -110,5 +111,6 @@ There are none.
 - As in TeX, a backslash takes the next character with it, so the dollar sign in `\\$` does open or close a formula.
 - A named function has a thin space between it and a neighboring letter or digit, and none before its own bracket or script. "mod" keeps its spaces even in a script.
 - A formula's line breaks before a sign, and not after it. It may also break after a list's comma, at a drawn space, between two brackets, and between the words of a `\text`, but never inside a script, a fraction, a binomial or a root. A comma that may be a number's, as in `3,14` or `1,000,000`, isn't a list's.
+- Inside a formula, a Hebrew or Arabic word or a `\text` of such words still reads from the right, in its own place. An unseen mark that sets a direction counts as a space there.
 - A formula that's shown as typed keeps the backslash of any `\$` in it, and stays in its line even between double dollar signs.
 - The list of conversations gives a message one line, so a line break there reads as a space, even in a formula that's shown as typed.

@@ -1,6 +1,7 @@
 // Reads the small part of TeX that counting puzzles need. It refuses any other formula as a whole,
 // since one that's only partly understood can say something else.
 import unicode
+import ./directions
 import ./signs { Kind, kind_of }
 
 pub type Node =
@@ -89,7 +90,10 @@ fn Reader.read_while(edit self, fits: fn(Char) -> Bool) -> Text {
   text
 }
 
-fn Reader.skip_spaces(edit self) { _ = @read_while(char => char.is_space()) }
+// A formula has just one direction, so a mark that would set another is ignored like a space.
+fn is_ignored(char: Char) -> Bool { char.is_space() or directions.is_control(char) }
+
+fn Reader.skip_spaces(edit self) { _ = @read_while(char => is_ignored(char)) }
 
 // Reads up to a closing brace or the end.
 fn Reader.sequence(edit self, depth: Int) -> List<Node> {
@@ -130,7 +134,7 @@ fn continues_number(earlier: [Node], more: [Node]) -> Bool {
 fn Reader.has_space_around(self, at: Int) -> Bool {
   before = @chars[..at].last_where(char => char is not '{' | '}' | '.')
   after = @chars[at..].first_where(char => char is not '{' | '}')
-  before?.is_space() == true or after?.is_space() == true
+  [before, after].any(char => char is some(it) and is_ignored(it))
 }
 
 fn is_plus_or_minus(char: Char) -> Bool { char is '+' | '-' | '−' }
@@ -347,6 +351,7 @@ fn Reader.words(edit self) -> Text {
     match @next() {
       '}' => break
       '{' | '$' | '~' => fail CannotTypeset {}
+      char if directions.escapes_isolation(char) => fail CannotTypeset {}
       '\\' => words.add(escaped(@next()))
       char => words.push_char(char)
     }

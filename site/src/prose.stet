@@ -1,6 +1,7 @@
 // Draws what members write, with formulas between dollar signs, and gives them a field to write it
 // in.
 import unicode
+import ./directions { LeftToRight }
 import ./formula { Node }
 import ./line_breaks { runs_of }
 
@@ -48,14 +49,15 @@ fn formula_piece(source: Str, fence: Str) -> Piece {
   if fence == "$$" { :displayed(nodes) } else { :inline(nodes) }
 }
 
+// A formula's dir="ltr" sets it apart from the words around it, which may run the other way.
 pub view Prose(text: Str) {
   <div class="prose">
     for i, piece in pieces(text.trim()) key i {
       match piece {
         :words(words) => "{words}"
-        :inline(nodes) => <span class="formula"><Runs nodes={nodes}/></span>
+        :inline(nodes) => <span class="formula" dir="ltr"><Runs nodes={nodes}/></span>
         :displayed(nodes) => <div class="formula displayed"><Runs nodes={nodes}/></div>
-        :as_typed(typed) => <span class="as-typed">{typed}</span>
+        :as_typed(typed) => <span class="as-typed" dir="ltr"><LeftToRight text={typed}/></span>
       }
     }
   </div>
@@ -66,9 +68,11 @@ pub view ProseLine(text: Str) {
   for i, piece in pieces(text) key i {
     match piece {
       :words(words) => "{words}"
-      :inline(nodes) => <span><Nodes nodes={nodes}/></span>
-      :displayed(nodes) => <span>" " <Nodes nodes={nodes}/> " "</span>
-      :as_typed(typed) => <span class="as-typed one-line">{typed.replace("\n", " ")}</span>
+      :inline(nodes) => <span dir="ltr"><Nodes nodes={nodes}/></span>
+      :displayed(nodes) => <span dir="ltr">" " <Nodes nodes={nodes}/> " "</span>
+      :as_typed(typed) => <span class="as-typed one-line" dir="ltr">
+        <LeftToRight text={typed.replace("\n", " ")}/>
+      </span>
     }
   }
 }
@@ -116,6 +120,17 @@ fn base_before(nodes: [Node], at: Int) -> read Node? {
   nodes[..at].last_where(node => not is_scripts(node))
 }
 
+// The text of the symbols that these begin with.
+fn first_symbols(nodes: [Node]) -> Text {
+  var text = ""
+  for node in nodes {
+    :symbol(symbol) = node else break
+    text.add(symbol)
+  }
+
+  text
+}
+
 fn is_letter_or_digit(char: Char?) -> Bool {
   char is some(it) and (it.is_digit() or unicode.is_letter(it))
 }
@@ -136,9 +151,14 @@ view Nodes(nodes: [Node], is_after_term: Bool = false) {
         if nodes[..i].last() is some(:letter(_)) { <Said words=""/> }
         <i>{letter}</i>
       }
-      :symbol(symbol) => "{symbol}"
+      :symbol(_) => {
+        // Symbols in a row are drawn together, since they may be the letters of a Hebrew word.
+        if nodes[..i].last() is not some(:symbol(_)) {
+          <LeftToRight text={first_symbols(nodes[i..])}/>
+        }
+      }
       :function(name) => <Word>{name}</Word>
-      :text(words) => <Named name="text">{words}</Named>
+      :text(words) => <Named name="text"><span dir="ltr">{words}</span></Named>
       :operator(sign) => <Operator
         sign={sign}
         is_prefix={if i == 0 { not is_after_term } else { not follows_term(nodes, i) }}

@@ -1,0 +1,120 @@
+// A conversation draws a bounded amount at a time, and every message of it can be reached.
+// The page's elements stand for the time that it takes, since they're the same on every run.
+import test_tabs { BrowserTab, css }
+import server/scenarios { becomes_true, move_clock, wait }
+import ./hints { written }
+import ./main { play }
+import ./opening { open_one }
+import ./posting { posted }
+import ./questions { Pupils }
+import ./rows { MessageText }
+
+with scenarios
+
+// In Chromium, the first of these takes under a second to appear, and with the second on the
+// screen a key takes about 60 ms.
+const most_at_first = 12_000
+const most_ever = 45_000
+
+const earlier = "Show earlier messages"
+const later = "Show later messages"
+
+// Ann and Bo take turns, and each message begins with its number.
+fn talk(pupils: Pupils, texts: [Text]) -> BrowserTab {
+  for i, text in texts {
+    if i % 300 == 299 { move_clock(24h) }
+    pupils.say(if i % 2 == 0 { pupils.bo } else { pupils.ann }, MessageText("{i + 1}: {text}"))
+  }
+
+  pupils.ann.open_tab("/questions/{pupils.hint.id}/{pupils.bo_id}")
+}
+
+// The numbers of the first and last messages shown, once it's checked that all between are.
+fn shown_range(tab: BrowserTab) -> (Int, Int) {
+  expect tab.count(css("*")) <= most_ever
+  numbers = tab.texts(css(".messages .prose")).map(text => text.cut(':').0.to_int() else 0)
+  expect numbers == List.filled_by(numbers.size, i => numbers[0] + i)
+  (numbers[0], numbers[numbers.size - 1])
+}
+
+// Goes back to the first message and on to the last, and no press may skip one.
+fn check_all_reached(tab: BrowserTab, count: Int) {
+  expect tab.count(css("*")) <= most_at_first
+  var range = shown_range(tab)
+  expect range.1 == count
+  while range.0 > 1 {
+    tab.click(earlier)
+    next = shown_range(tab)
+    expect next.0 < range.0 <= next.1
+    range = next
+  }
+
+  expect not tab.is_visible(earlier)
+  while range.1 < count {
+    tab.click(later)
+    next = shown_range(tab)
+    expect next.0 <= range.1 < next.1
+    range = next
+  }
+
+  expect not tab.is_visible(later)
+}
+
+// Each of these draws many elements for its length, and is repeated to fill a message.
+table Filler | before: Str | unit: Str  | after: Str {
+  scripts    | "$"         | "a^b"      | "$"
+  letters    | "$"         | "a"        | "$"
+  sums       | "$"         | "1+"       | "1$"
+  fractions  | "$"         | `\frac12`  | "$"
+  roots      | "$"         | `\sqrt2^2` | "$"
+  formulas   | ""          | "$a$ "     | ""
+  mistyped   | ""          | "$^$ "     | ""
+  arabic     | `$\foo `    | "٣"        | "$"
+  hebrew     | "$"         | "א1"       | "$"
+}
+
+fn Filler.filling(self, length: Int) -> Text {
+  "{@before}{@unit.repeat((length - 6) / @unit.char_count())}{@after}"
+}
+
+test "whatever fills its messages, a conversation draws a bounded amount, and all are reached"
+    with test_tabs {
+  set_time_limit(10m)
+  filler = Filler.all[each(0..Filler.all.size)]
+  play(() => {
+    lengths = [1_000, 1_990, 300, 1_000, 1_000]
+    tab = talk(Pupils(), List.filled_by(45, i => filler.filling(lengths[i % lengths.size])))
+    check_all_reached(tab, 45)
+  })
+}
+
+test "nor does the list beside it draw more, whatever ends its other conversations" with test_tabs {
+  set_time_limit(10m)
+  filler = each(Filler.scripts, Filler.formulas, Filler.arabic)
+  play(() => {
+    pupils = Pupils()
+    for number in 0..60 {
+      puzzle_id = posted(pupils.leader)
+      hint = written(pupils.leader, puzzle_id, "Draw it.")
+      open_one(pupils.bo, puzzle_id)
+      text = filler.filling(if number % 2 == 0 { 1_000 } else { 1_990 })
+      pupils.bo.send(Server.questions.send(hint.id, pupils.bo_id, MessageText(text)))
+    }
+
+    tab = pupils.leader.open_tab("/questions")
+    expect tab.count(css(".inbox li")) == 60 and tab.count(css("*")) <= most_at_first
+  })
+}
+
+test "999 ordinary messages are all reached and typeset, and the next shows by itself"
+    with test_tabs {
+  set_time_limit(10m)
+  play(() => {
+    pupils = Pupils()
+    tab = talk(pupils, List.filled(999, Text(`is it $\binom{n}{2}$ or $2^{n-1}$?`)))
+    check_all_reached(tab, 999)
+    expect tab.count(css(".messages .binomial")) == 999 and tab.count(css(".messages sup")) == 999
+    pupils.say(pupils.bo, "1000: Bye.")
+    expect becomes_true(15s, () => shown_range(tab) == (1, 1_000))
+  })
+}

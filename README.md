@@ -52,6 +52,8 @@ If a formula has anything else, all of it is shown exactly as typed, with its do
 
 Otherwise an argument without braces is one character or command, apart from a script's whole number. So `2^ab` raises just the a, and `2^10` raises the 10.
 
+A message whose formulas have more than 1,000 characters in all, counting their dollar signs, is shown whole as typed, and so is its preview. The list of conversations typesets up to 3,000 characters of formula, from the top. A line that doesn't fit in those shows its first 80 characters as typed.
+
 A screen reader is told where each exponent, subscript, root, fraction, binomial and `\text` begins and ends, in words that aren't drawn. `2^{n+1}` is "2 start exponent n+1 end exponent", and `\frac{a+b}{c}` is "start fraction a+b over c end fraction". The scripts of `\sum` and `\prod` are their upper and lower limits, and letters are read one by one. Signs and brackets are left as characters, so set the reader to speak all punctuation.
 
 ## What's proved, and what's tested

@@ -118,3 +118,18 @@ test "999 ordinary messages are all reached and typeset, and the next shows by i
     expect becomes_true(15s, () => shown_range(tab) == (1, 1_000))
   })
 }
+
+test "a message is typeset up to 1,000 characters of formula, and past that is whole as typed"
+    with test_tabs {
+  (extra, typeset) = each(("", 250), ("$1$", 0))
+  play(() => {
+    text: Text = "{"$2ő$, ".repeat(250)}{extra} \\$5"
+    tab = talk(Pupils(), [text])
+    tab.paste("Your message", text)
+    for place in [".messages", ".preview"] { expect tab.count(css("{place} .formula")) == typeset }
+    if typeset == 0 {
+      expect tab.texts(css(".messages .prose")) == ["1: {text}"]
+      expect tab.texts(css(".inbox ul p")) == ["Stairs: 1: {text.first_chars(77)}…"]
+    }
+  })
+}

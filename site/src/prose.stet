@@ -7,14 +7,34 @@ import ./line_breaks { runs_of }
 
 type Piece = words(Text) | inline(List<Node>) | displayed(List<Node>) | as_typed(Text)
 
+data Fenced { before: Str, fence: Str, source: Str, after: Str }
+
 // A dollar sign that's never closed is just a dollar sign.
-fn pieces(text: Str) -> List<Piece> {
+fn first_formula(text: Str) -> Fenced? {
+  (before, some(_)) = cut_at_fence(text, "$") else return none
+  fence = if text[before.size..].starts_with("$$") { "$$" } else { "$" }
+  (source, after) = cut_at_fence(text[before.size + fence.size..], fence)
+  Fenced { before, fence, source, after: try after }
+}
+
+// How many characters a text's formulas have, with their dollar signs.
+pub fn formula_length(text: Str) -> Int {
+  var length = 0, rest = text
+  while first_formula(rest) is some(Fenced { fence, source, after, .. }) {
+    length += source.char_count() + 2 * fence.size
+    rest = after
+  }
+
+  length
+}
+
+fn pieces(text: Str, is_as_typed: Bool = false) -> List<Piece> {
+  // One piece is the quickest to draw, but words that run from the right need their own.
+  if is_as_typed and directions.count_set_apart(text) == 0 { return [:as_typed(text)] }
+
   var found = List<Piece>(), rest = text
-  loop {
-    (before, some(_)) = cut_at_fence(rest, "$") else break
-    fence = if rest[before.size..].starts_with("$$") { "$$" } else { "$" }
-    (source, some(after)) = cut_at_fence(rest[before.size + fence.size..], fence) else break
-    piece = formula_piece(source, fence)
+  while first_formula(rest) is some(Fenced { before, fence, source, after }) {
+    piece = formula_piece(source, fence, is_as_typed)
     is_displayed = piece is :displayed(_)
     found.push(words_piece(if is_displayed { before.trim_end() } else { before }))
     found.push(piece)
@@ -44,15 +64,17 @@ fn words_piece(typed: Str) -> Piece {
   :words(typed.split_text(`\\`).map(part => part.replace(`\$`, "$")).join(`\\`))
 }
 
-fn formula_piece(source: Str, fence: Str) -> Piece {
-  nodes = formula.parse(source) catch _ { return :as_typed("{fence}{source}{fence}") }
+fn formula_piece(source: Str, fence: Str, is_as_typed: Bool) -> Piece {
+  typed = Piece.as_typed("{fence}{source}{fence}")
+  if is_as_typed { return typed }
+  nodes = formula.parse(source) catch _ { return typed }
   if fence == "$$" { :displayed(nodes) } else { :inline(nodes) }
 }
 
 // A formula's dir="ltr" sets it apart from the words around it, which may run the other way.
-pub view Prose(text: Str) {
+pub view Prose(text: Str, is_as_typed: Bool = false) {
   <div class="prose">
-    for i, piece in pieces(text.trim()) key i {
+    for i, piece in pieces(text.trim(), is_as_typed) key i {
       match piece {
         :words(words) => "{words}"
         :inline(nodes) => <span class="formula" dir="ltr"><Runs nodes={nodes}/></span>
@@ -64,8 +86,9 @@ pub view Prose(text: Str) {
 }
 
 // The same, on one line of a list, where spaces set a displayed formula apart.
-pub view ProseLine(text: Str) {
-  for i, piece in pieces(text) key i {
+pub view ProseLine(text: Str, is_as_typed: Bool) {
+  shown: List<Piece> = if is_as_typed { [:as_typed(line_start(text))] } else { pieces(text) }
+  for i, piece in shown key i {
     match piece {
       :words(words) => "{words}"
       :inline(nodes) => <span dir="ltr"><Nodes nodes={nodes}/></span>
@@ -75,6 +98,12 @@ pub view ProseLine(text: Str) {
       </span>
     }
   }
+}
+
+// About as much as a line of a list has room for.
+fn line_start(text: Str) -> Text {
+  start = text.first_chars(80)
+  if start.size < text.size { "{start}…" } else { text }
 }
 
 // Only a run that may be wider than its line gets a box to scroll in, since those are slow to draw.
@@ -252,11 +281,11 @@ view Stack(top: [Node], said: Str, bottom: [Node], ...span) {
 }
 
 // `typed` is what's in the field. It's previewed once it has a formula in it.
-pub view ProseField(label: Str, typed: Str, ...textarea) {
+pub view ProseField(label: Str, typed: Str, is_as_typed: Bool = false, ...textarea) {
   <div class="writing">
     <label>{label} <textarea .../></label>
     if typed.has('$') {
-      <div class="preview" role="group" aria-label="Preview"><Prose text={typed}/></div>
+      <div class="preview" role="group" aria-label="Preview"><Prose text={typed} is_as_typed={is_as_typed}/></div>
     } else {
       <small class="muted">
         "Formulas go between dollar signs: " <code>{`$\binom{n}{2}$`}</code>

@@ -7,11 +7,13 @@ import ../../share/limits { longest_conversation }
 import ../../src/questions { Conversation, ShownMessage, Summary }
 import ../../src/rows { MessageText }
 import ./layout { CircleLayout, Count }
+import ./message_load { has_too_much_formula, lines_as_typed }
 import ./prose { Prose, ProseField, ProseLine }
 import ./role_mark { RoleMark, role_word }
 
 view QuestionsLayout(children: view()) in CircleLayout {
   live summaries = await Server.questions.list()
+  live are_as_typed = lines_as_typed(@summaries.map(summary => summary.last_message))
 
   <title>"Questions"</title>
   <h1>"Questions"</h1>
@@ -23,8 +25,8 @@ view QuestionsLayout(children: view()) in CircleLayout {
         </p>
       }
       <ul aria-label="Conversations">
-        for summary in @summaries key (summary.hint_id, summary.asker_id) {
-          <SummaryRow summary={summary}/>
+        for i, summary in @summaries key (summary.hint_id, summary.asker_id) {
+          <SummaryRow summary={summary} is_as_typed={@are_as_typed[i]}/>
         }
       </ul>
     </div>
@@ -32,7 +34,7 @@ view QuestionsLayout(children: view()) in CircleLayout {
   </div>
 }
 
-view SummaryRow(summary: Summary) {
+view SummaryRow(summary: Summary, is_as_typed: Bool) {
   live is_open = router.segments() == ["questions", summary.hint_id, summary.asker_id]
   live partner = "{role_word(summary.is_partner_leader)} {summary.partner}"
 
@@ -48,7 +50,7 @@ view SummaryRow(summary: Summary) {
         <Count of={summary.unread}/>
       </span>
       <small><RelativeTime at={summary.last_at} is_past={true}/></small>
-      <p>"{summary.title}: " <ProseLine text={summary.last_message}/></p>
+      <p>"{summary.title}: " <ProseLine text={summary.last_message} is_as_typed={is_as_typed}/></p>
     </a>
   </li>
 }
@@ -98,7 +100,7 @@ view ConversationScreen(
 
 view Bubble(message: ShownMessage, partner: Text) {
   <li class.mine={message.is_mine}>
-    <Prose text={message.text}/>
+    <Prose text={message.text} is_as_typed={has_too_much_formula(message.text)}/>
     <small class="muted">
       <b>
         if message.is_mine { "You" } else { "{partner}" }
@@ -131,6 +133,7 @@ view Composer(talk: Conversation) {
     <ProseField
       label={if talk.messages.is_empty() { "Your question" } else { "Your message" }}
       typed={@draft.text()}
+      is_as_typed={has_too_much_formula(@draft.text())}
       value={edit @draft}
       required
     />

@@ -56,6 +56,10 @@ There are none.
 - A refused message or hint saves nothing and doesn't count. Its writer is told which limit they met, and keeps what they typed.
 - Saved data that's already over a limit still opens, and no message or hint is ever deleted.
 
+### Conversations
+- Both people in a conversation can read every message of it, whole and in the words that were sent.
+- Any conversation within the limits is ready to read and answer in a few seconds, and typing doesn't lag, however it's opened.
+
 ### Names
 - Whoever is now a leader or an admin is marked "Leader", and nobody else is, whatever name they type. The mark is at the head of a conversation, in the list of conversations, and beside a hint's author, on the ladder and on an opened hint.
 
@@ -96,6 +100,8 @@ There are none.
 - Whoever opened a withdrawn hint is told that it was withdrawn, and can still ask about it.
 - A hint's author is told to answer gently until the asker has had a solution marked correct, even if the asker has become a leader.
 - The asker speaks first in a conversation, and messages can't be edited or deleted. A message to someone whose account is disabled is refused, but their hints and judgments stay.
+- A long conversation opens with its latest messages, and "Show earlier messages" adds more. Opening it marks the earlier ones as read too.
+- If going back would draw too much at once, the latest messages make way, and "Show later messages" brings them back. One that arrives meanwhile stays unread, and sending one returns to the end.
 - If the server's clock has been set back, a message that's dated less than 24 hours ahead counts toward its sender's 200. One that's dated further ahead doesn't yet, so a clock that was far too fast silences nobody.
 - Where a leader has the mark, a screen reader says "Member" before anyone else's name, so that no name can sound like the mark.
 - A leader whose account is disabled is still marked "Leader", until they're made a member.

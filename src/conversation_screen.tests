@@ -133,3 +133,34 @@ test "a message is typeset up to 1,000 characters of formula, and past that is w
     }
   })
 }
+
+test "a reader who has gone far back keeps their place until they write, and misses nothing"
+    with test_tabs {
+  set_time_limit(5m)
+  play(() => {
+    pupils = Pupils()
+    tab = talk(pupils, List.filled(20, Filler.letters.filling(1_000)))
+    tab.type("Your message", "22: Please stop.")
+    while tab.is_visible(earlier) { tab.click(earlier) }
+    place = shown_range(tab)
+    pupils.say(pupils.bo, "21: Hello?")
+    wait(15s)
+    expect shown_range(tab) == place and tab.texts(css("nav .count")) == ["1"]
+
+    tab.click("Send")
+    expect becomes_true(15s, () => shown_range(tab).1 == 22 and tab.count(css("nav .count")) == 0)
+  })
+}
+
+test "messages that flood an open conversation push out the earliest" with test_tabs {
+  set_time_limit(5m)
+  play(() => {
+    pupils = Pupils()
+    tab = talk(pupils, ["How small?"])
+    for number in 2..=40 {
+      pupils.say(pupils.bo, MessageText("{number}: {Filler.letters.filling(1_000)}"))
+    }
+
+    expect becomes_true(30s, () => shown_range(tab).1 == 40) and tab.is_visible(earlier)
+  })
+}

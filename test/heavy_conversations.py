@@ -58,6 +58,19 @@ def check_every_way_in(address):
     check_ready("by its link", lambda: follow_link(address))
 
 
+# Returns how many messages were reached, each of which has to read the same as the newest.
+def go_back_to_the_start():
+    tab.evaluate("window.reached = new Set()")
+    while True:
+        texts = tab.evaluate("[...document.querySelectorAll('.messages .prose')].map(it => (reached.add(it), it.textContent))")
+        assert len(set(texts)) == 1
+        start = time.monotonic()
+        if not tab.evaluate("(button => (button?.click(), !!button))(document.querySelector('.thread > button:first-child'))"):
+            return tab.evaluate("reached.size")
+        tab.wait_until("!reached.has(document.querySelector('.messages .prose'))")
+        assert time.monotonic() - start < LONGEST_WAIT
+
+
 with server(), open_tab() as tab:
     ann = signed_in_leader()
     tab.sign_in(ann)
@@ -65,3 +78,10 @@ with server(), open_tab() as tab:
     for name, text in [("di", "$" + "a^b" * 666 + "$"), ("ed", "$a^2+b_n$ " * 190)]:
         check_every_way_in(flood(name, text))
         assert tab.evaluate("document.querySelector('.messages li:last-child .prose').innerText") == text.strip()
+        assert go_back_to_the_start() == 200
+        check_ready("at its start", lambda: None)
+
+    # These are as heavy as a message can be and still be typeset.
+    heaviest = "$" + "a^b" * 332 + "$"
+    check_every_way_in(flood("flo", heaviest))
+    check_every_way_in(flood("gil", heaviest, hint_count=200))

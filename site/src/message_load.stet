@@ -1,5 +1,6 @@
 // Formulas are slow to draw, and anyone can send many. This bounds how much of them a screen draws.
-import ./prose { formula_length }
+import ../../src/questions { ShownMessage }
+import ./prose { drawing_cost, formula_length }
 
 // These count the characters of formulas, with their dollar signs.
 const most_in_message = 1_000
@@ -19,4 +20,60 @@ pub fn lines_as_typed(texts: [Text]) -> List<Bool> {
   }
 
   are_as_typed
+}
+
+// ## The part of a conversation that's drawn
+
+// In the units of `drawing_cost`. Every element on the screen adds to the time that a key takes.
+const batch = 3_200
+const most_drawn = 15_000
+
+// The bubble around a message costs something too.
+fn cost(message: ShownMessage) -> Int {
+  2 + drawing_cost(message.text, has_too_much_formula(message.text))
+}
+
+// How many messages fit in `room`, of `count` that are taken in turn. The first always does.
+fn count_fitting(count: Int, room: Int, cost_of: fn(Int) -> Int) -> Int {
+  var total = 0
+  for i in 0..count {
+    total += cost_of(i)
+    if i > 0 and total > room { return i }
+  }
+
+  count
+}
+
+fn reach_back(messages: [ShownMessage], room: Int) -> Int {
+  messages.size - count_fitting(messages.size, room, i => cost(messages[messages.size - 1 - i]))
+}
+
+fn reach_forward(messages: [ShownMessage], start: Int, room: Int) -> Int {
+  start + count_fitting(messages.size - start, room, i => cost(messages[start + i]))
+}
+
+// What the reader has asked for, by position. With no `end`, it follows the newest message.
+pub data Reach { start: Int, end: Int? = none }
+
+pub fn Reach.newest(messages: [ShownMessage]) -> Reach { Reach { start: reach_back(messages, batch) } }
+
+// Where what's drawn starts and ends. If there's too much, its earliest messages are left out.
+pub fn Reach.drawn(self, messages: [ShownMessage]) -> (Int, Int) {
+  end = @end else messages.size
+  (@start + reach_back(messages[@start..end], most_drawn), end)
+}
+
+// Adds a batch at the start, and leaves out the latest messages if that's too much.
+pub fn Reach.earlier(self, messages: [ShownMessage]) -> Reach {
+  (drawn_start, drawn_end) = @drawn(messages)
+  start = reach_back(messages[..drawn_start], batch)
+  ending_at(messages, start, reach_forward(messages[..drawn_end], start, most_drawn))
+}
+
+pub fn Reach.later(self, messages: [ShownMessage]) -> Reach {
+  ending_at(messages, @start, reach_forward(messages, @end else messages.size, batch))
+}
+
+fn ending_at(messages: [ShownMessage], start: Int, end: Int) -> Reach {
+  Reach { start, end: if end < messages.size { end } else { none } }
 }

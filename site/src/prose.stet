@@ -71,6 +71,15 @@ fn formula_piece(source: Str, fence: Str, is_as_typed: Bool) -> Piece {
   if fence == "$$" { :displayed(nodes) } else { :inline(nodes) }
 }
 
+// How much work it is to draw a text. A unit is at most about three elements, or 50 bytes of words.
+pub fn drawing_cost(text: Str, is_as_typed: Bool) -> Int {
+  text.size / 50 + pieces(text, is_as_typed).sum(piece => match piece {
+    :words(_) => 0
+    :inline(nodes) | :displayed(nodes) => 1 + formula.bulk(nodes)
+    :as_typed(typed) => 1 + directions.count_set_apart(typed)
+  })
+}
+
 // A formula's dir="ltr" sets it apart from the words around it, which may run the other way.
 pub view Prose(text: Str, is_as_typed: Bool = false) {
   <div class="prose">

@@ -1,5 +1,7 @@
-.messages { display: grid; gap: 0.6rem; padding: 0; list-style: none }
-.messages:empty { display: none }
+.thread { display: grid; grid-template-columns: minmax(0, 1fr); gap: 0.6rem; outline: none }
+.thread:has(> .messages:empty) { display: none }
+.thread > button { justify-self: center }
+.messages { display: grid; gap: 0.6rem; margin: 0; padding: 0; list-style: none }
 
 .messages li {
   justify-self: start;

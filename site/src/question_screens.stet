@@ -7,7 +7,7 @@ import ../../share/limits { longest_conversation }
 import ../../src/questions { Conversation, ShownMessage, Summary }
 import ../../src/rows { MessageText }
 import ./layout { CircleLayout, Count }
-import ./message_load { has_too_much_formula, lines_as_typed }
+import ./message_load { Reach, has_too_much_formula, lines_as_typed }
 import ./prose { Prose, ProseField, ProseLine }
 import ./role_mark { RoleMark, role_word }
 
@@ -67,14 +67,6 @@ view ConversationScreen(
 ) at "/questions/{hint_id}/{asker_id}" in QuestionsLayout {
   live talk = await Server.questions.one(hint_id, asker_id)
 
-  task mark_read {
-    run while @talk.unread > 0
-    restart on @talk.messages.size
-
-    // If this fails, the messages just stay marked as unread.
-    await Server.questions.mark_read(hint_id, asker_id, @talk.messages.size) catch _ {}
-  }
-
   <a class="back" href="/questions"><Icon name={icons.arrow_left}/>"All conversations"</a>
   <hgroup>
     <h2>
@@ -92,14 +84,52 @@ view ConversationScreen(
     </small>
     <Prose text={@talk.hint}/>
   </div>
-  <ol class="messages" aria-live="polite">
-    for message in @talk.messages { <Bubble message={message} partner={@talk.partner}/> }
-  </ol>
+  <Messages talk={@talk}/>
   <Composer talk={@talk}/>
 }
 
-view Bubble(message: ShownMessage, partner: Text) {
-  <li class.mine={message.is_mine}>
+view Messages(talk: Conversation) {
+  var reach = Reach.newest(talk.messages)
+  var count_at_first = talk.messages.size
+  live drawn = @reach.drawn(talk.messages)
+
+  task mark_read {
+    run while talk.unread > 0
+    restart on @drawn.1
+
+    // If this fails, the messages just stay marked as unread.
+    await Server.questions.mark_read(talk.hint_id, talk.asker_id, @drawn.1) catch _ {}
+  }
+
+  // Whoever has just sent a message sees it, however far back they'd gone.
+  task show_own_message {
+    restart on talk.messages.count(message => message.is_mine)
+
+    if @reach.end is not none { @reach = Reach.newest(talk.messages) }
+  }
+
+  <div class="thread" tabindex="-1">
+    if @drawn.0 > 0 {
+      <button on.click={@reach = @reach.earlier(talk.messages)}>"Show earlier messages"</button>
+    }
+    <ol class="messages" aria-live="polite">
+      for message in talk.messages[@drawn.0..@drawn.1] {
+        // A screen reader announces what's new, and not a batch of what was already there.
+        <Bubble
+          message={message}
+          partner={talk.partner}
+          aria-live={if message.number <= @count_at_first { "off" }}
+        />
+      }
+    </ol>
+    if @drawn.1 < talk.messages.size {
+      <button on.click={@reach = @reach.later(talk.messages)}>"Show later messages"</button>
+    }
+  </div>
+}
+
+view Bubble(message: ShownMessage, partner: Text, ...li) {
+  <li class.mine={message.is_mine} ...>
     <Prose text={message.text} is_as_typed={has_too_much_formula(message.text)}/>
     <small class="muted">
       <b>

@@ -19,7 +19,7 @@ These hold for everyone, leaders too, and are set in share/limits.stet.
 - A person writes at most 20 hints for one puzzle, counting withdrawn ones. Rewording isn't writing another.
 - A member has at most three hands up, and one on a puzzle.
 
-What was saved before these limits is all kept.
+What was saved before these limits is all kept. A long conversation opens with its latest messages, and "Show earlier messages" goes back through the rest.
 
 ## Formulas
 A formula goes between dollar signs, or between double ones for a line of its own. That works in puzzles, answer keys, solutions, comments, hints, hands' notes and messages, but not in titles. `\$` is a plain dollar sign, and so is one that's never closed. Write prices with `\$`, since whatever lies between two bare dollar signs is a formula.
@@ -48,11 +48,13 @@ If a formula has anything else, all of it is shown exactly as typed, with its do
 - an argument that would end inside a number, as in `\sqrt16` or `2^1.5`, or two scripts that would read as one, as in `{2^2}^3`
 - digits with only spaces between them, which would be drawn as one number, as in `3 1/2` or `(1 10)`. So would `2 .5`. Write `3\,1` for a space that's drawn
 - a character that would be misread: `~`, a star that isn't between two terms, as in `A^*` or `|*|*|`, a bare `$` between double ones, `!=` after a space, or a `<=` or `>=` that's part of something else, as in `p<=>q` or `<a,b>=0`
-- a `\text` that has the words "end text", which is how a screen reader is told that it has ended
+- a `\text` that has the words "end text", which is how a screen reader is told that it has ended, or an unseen character that could turn round what's outside it
 
 Otherwise an argument without braces is one character or command, apart from a script's whole number. So `2^ab` raises just the a, and `2^10` raises the 10.
 
 A message whose formulas have more than 1,000 characters in all, counting their dollar signs, is shown whole as typed, and so is its preview. The list of conversations typesets up to 3,000 characters of formula, from the top. A line that doesn't fit in those shows its first 80 characters as typed.
+
+A long formula wraps at its signs, and a piece of it that's wider than the line is scrolled sideways. Every formula reads from left to right, even among Hebrew or Arabic words.
 
 A screen reader is told where each exponent, subscript, root, fraction, binomial and `\text` begins and ends, in words that aren't drawn. `2^{n+1}` is "2 start exponent n+1 end exponent", and `\frac{a+b}{c}` is "start fraction a+b over c end fraction". The scripts of `\sum` and `\prod` are their upper and lower limits, and letters are read one by one. Signs and brackets are left as characters, so set the reader to speak all punctuation.
 
@@ -108,12 +110,15 @@ The rules about saved data, in src/state.stet, are also checked on every change,
 - **A plain version.** Generated steps, with stale screens and power cuts, have to give the same refusals, ladders, hints, searches, solutions, hands and conversations as src/model.tests. It has one puzzle, one leader and three members. Other steps take them past the daily limit as the clock moves. Help out has a plain version of its own, for up to six puzzles, and so has the search, for up to 60.
 - **People acting at once.** Every ordered pair of twelve steps, and of eight that bear on a hand, and every order of a few sets of four, is sent to a server that's still saving the first, and has to match the plain version. Four simulations also shuffle the server's own tasks, but only in five to a dozen or so orders each.
 - **Load.** Long conversations add nothing to the cost of a member's other screens, and a long search isn't gone through again for each puzzle or hint. The cost of a search or of Help out grows with the hints, and not with their pairs. test/flood.py, which needs Python, floods the built server with hints, messages and hands, which have to stop exactly at their limits, and then reads Help out and searches among 300 puzzles, with 20 of the longest hints each.
-- **The page.** Its screens and their figures, lost replies and crashes, and that typing outlasts a look at another tab or section. Formulas are tested on generated texts whose meaning is known, and their spacing and where their parts are drawn are measured in Chromium, which those tests need. No two formulas of up to five letters, digits, scripts, roots, fractions and binomials are read out alike, and deeper nests are sampled. That goes by the page's text, and hasn't been tried with a real screen reader. REVIEWS.md lists formulas that are known to be drawn wrongly.
+- **The page.** Its screens and their figures, lost replies and crashes, and that typing outlasts a look at another tab or section. Formulas are tested on generated texts whose meaning is known, and their spacing and where their parts are drawn are measured in Chromium, which those tests need. No two formulas of up to five letters, digits, scripts, roots, fractions and binomials are read out alike, and deeper nests are sampled. That goes by the page's text, and hasn't been tried with a real screen reader. REVIEWS.md lists readings that may surprise a writer, such as `i!=j`, which the owner has left as they are.
+- **Formulas' arguments and numbers.** Each kind of sign is tried as an argument without braces, in ten places. In every formula of up to six digits, spaces, scripts, fractions and roots, the numbers that are drawn are those that were typed.
+- **Narrow windows and other directions.** The hint button, its warning and the picture are measured for ladders of 2 to 600 hints, from 360 to 2,560 pixels. test/line_breaks.py and test/directions.py measure where each character of generated formulas is drawn, on phones and among Hebrew and Arabic words. They need Python and Chromium, and no other browser has been tried.
+- **Heavy conversations.** For nine kinds of heavy message, the page's elements stay under a bound while every message is reached. test/heavy_conversations.py times a day's 200 in Chromium, by link, address and reload. Only the screen of conversations has such a bound, so hundreds of hints that are full of formulas still make a ladder slow.
 
 Whoever runs the server can read its files, private messages included.
 
 ## Parts of the page
-The page uses Stet's look, data table, pagination, tabs, menus, dialogs, toasts, avatars, icons and relative times. The ladder, the raised hands and Help out are plain lists and not data tables, since their order is the point and mustn't be sorted away. The People screen keeps the starter's list. Stet has no part for formulas here, so site/src/formula.stet reads a small subset of TeX.
+The page uses Stet's look, data table, pagination, tabs, menus, dialogs, toasts, avatars, icons and relative times. The ladder, the raised hands and Help out are plain lists and not data tables, since their order is the point and mustn't be sorted away. A long conversation has buttons and not a loop's `row_height`, since the browser's Find or a printout would then draw all of it, and a screen reader would announce each message as it scrolled in. The People screen keeps the starter's list. Stet has no part for formulas here, so site/src/formula.stet reads a small subset of TeX.
 
 ## Putting it online
 Stet's pages are experimental, and `stet doc KNOWN.pages` lists their known bugs.

@@ -1,4 +1,5 @@
 # Reviews
+The six bugs below have been fixed. So have a line that broke before an exponent, and spaces that were dropped between numbers. The owner has left the other things to decide as they are.
 
 ## 2027-01-09, of 687b50f
 Three bugs, all in how the page is drawn. I found no leak, lost data, panic or wrong order.

@@ -51,7 +51,9 @@ fn stretches(text: Str) -> List<Stretch> {
 }
 
 // At most this many elements are needed to keep the text in order.
-pub fn count_set_apart(text: Str) -> Int { text.chars.list().count(char => role_of(char) is not :plain) }
+pub fn count_set_apart(text: Str) -> Int {
+  text.chars.list().count(char => role_of(char) is not :plain)
+}
 
 // This goes inside an element that has dir="ltr".
 pub view LeftToRight(text: Str) {

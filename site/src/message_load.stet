@@ -9,7 +9,8 @@ const most_in_list = 3_000
 // Such a message is shown as typed.
 pub fn has_too_much_formula(text: Str) -> Bool { formula_length(text) > most_in_message }
 
-// Which lines of the list of conversations are shown as typed. The first have first call on the room.
+// Which lines of the list of conversations are shown as typed. The first have first call on the
+// room.
 pub fn lines_as_typed(texts: [Text]) -> List<Bool> {
   var room = most_in_list, are_as_typed = List<Bool>()
   for text in texts {
@@ -55,7 +56,9 @@ fn reach_forward(messages: [ShownMessage], start: Int, room: Int) -> Int {
 // What the reader has asked for, by position. With no `end`, it follows the newest message.
 pub data Reach { start: Int, end: Int? = none }
 
-pub fn Reach.newest(messages: [ShownMessage]) -> Reach { Reach { start: reach_back(messages, batch) } }
+pub fn Reach.newest(messages: [ShownMessage]) -> Reach {
+  Reach { start: reach_back(messages, batch) }
+}
 
 // Where what's drawn starts and ends. If there's too much, its earliest messages are left out.
 pub fn Reach.drawn(self, messages: [ShownMessage]) -> (Int, Int) {

@@ -97,6 +97,7 @@ pub view Prose(text: Str, is_as_typed: Bool = false) {
 // The same, on one line of a list, where spaces set a displayed formula apart.
 pub view ProseLine(text: Str, is_as_typed: Bool) {
   shown: List<Piece> = if is_as_typed { [:as_typed(line_start(text))] } else { pieces(text) }
+
   for i, piece in shown key i {
     match piece {
       :words(words) => "{words}"
@@ -294,7 +295,9 @@ pub view ProseField(label: Str, typed: Str, is_as_typed: Bool = false, ...textar
   <div class="writing">
     <label>{label} <textarea .../></label>
     if typed.has('$') {
-      <div class="preview" role="group" aria-label="Preview"><Prose text={typed} is_as_typed={is_as_typed}/></div>
+      <div class="preview" role="group" aria-label="Preview">
+        <Prose text={typed} is_as_typed={is_as_typed}/>
+      </div>
     } else {
       <small class="muted">
         "Formulas go between dollar signs: " <code>{`$\binom{n}{2}$`}</code>

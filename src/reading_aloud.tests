@@ -126,7 +126,10 @@ test "each part is named where it begins and ends, however it's nested" (setting
     said = setting.said.replace("?", said)
   }
 
-  play(() => { expect heard(editor(), [typed]) == [said] })
+  // Where a line may break, a box to scroll in can add a space before the sign.
+  play(() => {
+    expect heard(editor(), [typed]).map(words => words.replace(" +", "+")) == [said]
+  })
 }
 
 test "the words take no room, even past the end of a message's line in the list" with test_tabs {

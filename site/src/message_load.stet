@@ -9,8 +9,7 @@ const most_in_list = 3_000
 // Such a message is shown as typed.
 pub fn has_too_much_formula(text: Str) -> Bool { formula_length(text) > most_in_message }
 
-// Which lines of the list of conversations are shown as typed. The first have first call on the
-// room.
+// Which lines of the list of conversations are shown as typed. The room is shared out from the top.
 pub fn lines_as_typed(texts: [Text]) -> List<Bool> {
   var room = most_in_list, are_as_typed = List<Bool>()
   for text in texts {

@@ -17,7 +17,10 @@
 /* As a grid, this keeps its baseline while it scrolls, and asks no width of what's around it. The
    padding holds what leans out of an italic letter. */
 .long-run { display: inline-grid; grid-template-columns: minmax(0, max-content); max-width: 100%; margin-inline: -0.15em }
-.long-run > span { position: relative; padding-inline: 0.15em; overflow: auto hidden; pointer-events: auto }
+.long-run > span { position: relative; padding-inline: 0.15em; overflow: auto hidden }
+
+/* It takes the pointer even on a card, whose words let that through to a link. */
+.long-run > span { pointer-events: auto }
 
 /* A bar that's always drawn shows that there's more, where a phone's own would be hidden. */
 .long-run > span { scrollbar-color: auto; scrollbar-width: auto }

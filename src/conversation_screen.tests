@@ -106,6 +106,26 @@ test "nor does the list beside it draw more, whatever ends its other conversatio
   })
 }
 
+test "the list typesets 3,000 characters of formula from the top, and skips a line that won't fit"
+    with test_tabs {
+  play(() => {
+    Pupils { leader, bo, bo_id, .. } = Pupils()
+    for length in [1_000, 1_000, 900, 200, 100].reversed() {
+      puzzle_id = posted(leader)
+      hint = written(leader, puzzle_id, "Draw it.")
+      open_one(bo, puzzle_id)
+      wait(1m)
+      bo.send(Server.questions.send(hint.id, bo_id, MessageText("${"n".repeat(length - 2)}$")))
+    }
+
+    tab = leader.open_tab("/questions")
+    expect List.filled_by(5, i => tab.count(css(".inbox li:nth-child({i + 1}) p i")))
+      == [998, 998, 898, 0, 98]
+    expect tab.texts(css(".inbox .as-typed")) == ["${"n".repeat(79)}…"]
+    expect tab.texts(css(".inbox ul p"))[3] == "Stairs: ${"n".repeat(79)}…"
+  })
+}
+
 test "999 ordinary messages are all reached and typeset, and the next shows by itself"
     with test_tabs {
   set_time_limit(10m)

@@ -5,6 +5,7 @@ import ./account { joined, signed_in }
 import ./main { play }
 import ./people { invited }
 import ./posting { posted }
+import ./rows { Title }
 import ./solutions { hand_in, work }
 
 with scenarios
@@ -76,6 +77,22 @@ test "the queue has the longest wait first, and counts only what's unmarked" wit
     )
     tab.click("Puzzles")
     expect tab.is_visible("No solvers yet")
+  })
+}
+
+test "\"Lately marked\" has the last ten, with the latest first" with test_tabs {
+  play(() => {
+    (leader, ann) = (signed_in("admin"), joined("ann"))
+    for number in 1..=11 { hand_in(ann, posted(leader, Title("Puzzle {number}"))) }
+
+    // They're marked from the last that was sent, so that the order of sending is no help.
+    for _ in 1..=11 {
+      wait(1m)
+      mark_newest(leader, :not_yet)
+    }
+
+    expect leader.open_tab("/marking").texts(css(`[aria-label="Lately marked"] p`))
+      == List.filled_by(10, i => Text("Puzzle {i + 1}"))
   })
 }
 

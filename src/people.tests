@@ -1,6 +1,6 @@
 import test_tabs { open_tab }
 import server/scenarios { TestClient, anonymous, checkpoint }
-import ./account { mailed_code, signed_in }
+import ./account { joined, mailed_code, signed_in }
 import ./main { play }
 import ./people
 import ./reset
@@ -39,14 +39,38 @@ test "an admin invites someone as a leader, demotes them, and disables them"
   })
 }
 
-test "a leader can't give a role, or change their equals or an admin" with scenarios {
+test "a leader can't give a role, to a member or in an invitation" with scenarios {
+  play(() => {
+    ((lea, _), (_, di_id)) = (invited("lea", :leader), invited("di"))
+    for role in [Role.leader, Role.admin] {
+      expect lea.send(Server.people.set_role(di_id, role)) fails e and e.kind is :forbidden
+      expect lea.send(Server.people.invite("cy", "cy@example.com", role)) fails e
+        and e.kind is :forbidden
+    }
+
+    expect lea.send(Server.people.list()).first_where(it => it.id == di_id)?.role == :member
+  })
+}
+
+test "a leader can't disable their equals or an admin" with scenarios {
   play(() => {
     ((ann, _), _) = (invited("ann", :leader), invited("bo", :leader))
-    inviting = Server.people.invite("cy", "cy@example.com", :leader)
-    expect ann.send(inviting) fails e and e.kind is :forbidden
     for person in ann.send(Server.people.list()) {
       expect ann.send(Server.people.set_disabled(person.id, true)) fails e and e.kind is :forbidden
     }
+  })
+}
+
+test "an invitation that's withdrawn ends its link, and frees its address" with scenarios {
+  play(() => {
+    ((lea, _), since) = (invited("lea", :leader), checkpoint())
+    lea.send(Server.people.invite("Cy", "cy@example.com", :member))
+    code = mailed_code("cy", since)
+    lea.send(Server.people.withdraw(id_of(lea, "cy")))
+    expect lea.send(Server.people.list()).map(it => it.name).sorted() == ["Admin", "lea"]
+    expect anonymous().send(Server.reset.set_password(code, "a-password")) fails e
+      and e.message == "This link has been used or has expired."
+    expect joined("cy").send(Server.account.me()).name == "cy"
   })
 }
 

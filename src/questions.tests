@@ -117,6 +117,27 @@ test "messages that cross are all kept" {
 
 // ## Limits
 
+test "a message of 2,000 characters is kept whole through a restart, and a longer one is refused" {
+  // Each part has a number of its own, so none can stand in for another.
+  longest = List.filled_by(400, i => "{i.zero_pad(3)}ő😀").join("")
+  expect longest.char_count() == 2_000
+  play(() => {
+    pupils = Pupils()
+    Pupils { ann, bo, bo_id, hint, .. } = pupils
+    pupils.say(bo, MessageText(longest))
+    too_long = bo.post(
+      "/_calls/questions/send",
+      "\{\"hint_id\":\"{hint.id}\",\"asker_id\":\"{bo_id}\",\"text\":\"{longest}!\"}",
+    )
+    expect too_long.status() == 400 and too_long.contains("up to 2,000 characters")
+    kill()
+    start([])
+    for reader in [ann, bo] {
+      expect pupils.conversation(reader).messages.map(it => it.text) == [longest]
+    }
+  })
+}
+
 const daily_refusal = "at most 200 messages in any 24 hours"
 
 test "someone who has sent 200 messages waits 24 hours, and nobody else does" with test_tabs {

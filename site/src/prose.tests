@@ -286,6 +286,12 @@ test "a star is typeset just when it's between two terms" {
   }
 }
 
+test "a star and \\left take some signs and not others, and a sign in a \\text can count" {
+  expect is_typeset(each("2*-3", "n!*k!", `\left⌊n\right⌋`, "A* ∪ B"))
+  typed = each("$2*+3$", `$A* \cup B$`, `$\left⟨n\right⟩$`, `$2^\text{(}$`)
+  expect reading(typed) == (typed, [])
+}
+
 test "a minus sign is never raised without the term that it begins" {
   gap = each("", " ")
   for after in Neighbor.all.filter(it => it.begins) {

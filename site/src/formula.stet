@@ -7,6 +7,8 @@ import ./signs { Kind, kind_of }
 pub type Node =
   | letter(Text)
   | symbol(Text)
+  | comma  // A list's, with a space after it. The comma of 3{,}5 is a symbol.
+  | space  // One that's drawn, as by \,
   | operator(Text)
   | function(Text)
   | text(Text)
@@ -15,20 +17,24 @@ pub type Node =
   | binomial(top: List<Node>, bottom: List<Node>)
   | root(List<Node>)
 
-// The characters that a node adds to its line. An operator has spaces of its own, so it counts as
-// having none.
-pub fn Node.characters(self) -> List<Char> {
-  if self is :letter(text) | :symbol(text) | :function(text) | :text(text) {
-    text.chars.list()
-  } else {
-    []
+// What a node adds to its line. An operator has spaces of its own, so it counts as adding nothing.
+pub fn Node.written(self) -> Str {
+  match self {
+    :letter(text) | :symbol(text) | :function(text) | :text(text) => text
+    :comma => ", "
+    :space => " "
+    else => ""
   }
 }
+
+pub fn Node.characters(self) -> List<Char> { @written().chars.list() }
 
 // A script is no term by itself, and has no kind.
 pub fn Node.kind(self) -> Kind? {
   match self {
     :symbol(_) => @characters().first().map(char => kind_of(char))
+    :comma => :punctuation
+    :space => :space
     :operator(_) => :sign
     :function(_) => :prefix
     :scripts(_, _) => none
@@ -40,6 +46,7 @@ pub fn Node.kind(self) -> Kind? {
 pub fn bulk(nodes: [Node]) -> Int {
   nodes.sum(node => match node {
     :letter(text) | :symbol(text) | :operator(text) | :function(text) => Int(text.size)
+    :comma | :space => Int(node.written().size)
     :text(words) => 1 + words.size
     :scripts(a, b) | :fraction(a, b) | :binomial(a, b) => 1 + bulk(a) + bulk(b)
     :root(inside) => 1 + bulk(inside)
@@ -183,9 +190,9 @@ fn has_angle_bracket(nodes: [Node]) -> Bool {
 
 // A bar may open or close a term, so this looks past it: |A|*|B| is a product, and |*|*| isn't.
 fn is_between_terms(nodes: [Node], at: Int) -> Bool {
-  before = nodes[..at].last_where(node => node is not :symbol("|" | " ") | :text("|" | " "))
+  before = nodes[..at].last_where(node => node is not :symbol("|") | :space | :text("|" | " "))
     else return false
-  after = nodes[at + 1..].first_where(node => node is not :symbol("|" | " ") | :text("|" | " "))
+  after = nodes[at + 1..].first_where(node => node is not :symbol("|") | :space | :text("|" | " "))
     else return false
   ends_term(before) and begins_term(after)
 }
@@ -193,7 +200,7 @@ fn is_between_terms(nodes: [Node], at: Int) -> Bool {
 fn ends_term(node: Node) -> Bool {
   match node {
     :symbol(text) | :text(text) => not (opening_brackets.has(text) or separators.has(text))
-    else => node is not :operator(_)
+    else => node is not :operator(_) | :comma
   }
 }
 
@@ -201,7 +208,7 @@ fn begins_term(node: Node) -> Bool {
   match node {
     :symbol(text) | :text(text) => not (closing_brackets.has(text) or separators.has(text))
     :operator(sign) => sign is "−" | "±"
-    else => node is not :scripts(_, _)
+    else => node is not :scripts(_, _) | :comma
   }
 }
 
@@ -223,7 +230,7 @@ fn Reader.item(edit self, depth: Int) -> List<Node> {
     '{' => {
       group = @sequence(depth + 1)
       if not @skip('}') { fail CannotTypeset {} }
-      if group == [character(',')] { [:symbol(",")] } else { group }  // 3{,}5 is one number.
+      if group == [:comma] { [:symbol(",")] } else { group }  // 3{,}5 is one number.
     }
     '}' => fail CannotTypeset {}
     '\\' => {
@@ -319,7 +326,7 @@ fn Reader.script(edit self, depth: Int) -> List<Node> {
 fn Reader.command(edit self, depth: Int) -> Node {
   name = @read_while(char => char is 'a'..='z' | 'A'..='Z')
   match name {
-    "" => :symbol(escaped(@next()))
+    "" => escaped(@next())
     "binom" | "dbinom" | "tbinom" => {
       (top, bottom) = @two_arguments(depth)
       :binomial(top, bottom)
@@ -352,7 +359,7 @@ fn Reader.words(edit self) -> Text {
       '}' => break
       '{' | '$' | '~' => fail CannotTypeset {}
       char if directions.escapes_isolation(char) => fail CannotTypeset {}
-      '\\' => words.add(escaped(@next()))
+      '\\' => words.add(escaped(@next()).written())
       char => words.push_char(char)
     }
   }
@@ -368,17 +375,17 @@ fn says_end_text(words: Str) -> Bool {
   " {letters.join("").words().list().join(" ")} ".contains(" end text ")
 }
 
-fn escaped(char: Char) -> Text {
-  if char is ',' | ';' or char.is_space() { return " " }
+fn escaped(char: Char) -> Node {
+  if char is ',' | ';' or char.is_space() { return :space }
   if char is not '{' | '}' | '%' | '$' | '&' | '#' | '_' { fail CannotTypeset {} }
-  "{char}"
+  :symbol("{char}")
 }
 
 table character(char: Char) -> Node {
   'a'..='z' or 'A'..='Z'   => :letter("{char}")
   '+' or '=' or '<' or '>' => :operator("{char}")
   '-'                      => :operator("−")
-  ','                      => :symbol(", ")
+  ','                      => :comma
   else                     => :symbol("{char}")
 }
 

@@ -13,10 +13,19 @@ expect parse(`2^{22}^n`) == two + [Node.scripts([], two + two + [Node.scripts([]
 expect parse(`\{n\}`) == [:symbol("\{"), :letter("n"), :symbol("}")]
 expect parse(`\text{ if so}`) == [:text(" if so")]
 
-expect parse(`\{1, 2, \ldots, n\}`)
-  == ["\{", "1", ", ", "2", ", ", "…", ", "].map(it => Node.symbol(it)) + n + [Node.symbol("}")]
+expect parse(`\{1, 2, \ldots, n\}`) == [
+  :symbol("\{"),
+  :symbol("1"),
+  :comma,
+  :symbol("2"),
+  :comma,
+  :symbol("…"),
+  :comma,
+  :letter("n"),
+  :symbol("}"),
+]
 
-expect parse(`1\,000`) == ["1", " ", "0", "0", "0"].map(it => Node.symbol(it))
+expect parse(`1\,000`) == [:symbol("1"), :space, :symbol("0"), :symbol("0"), :symbol("0")]
 expect parse(`\sqrt{n}`) == [:root(n)]
 expect parse(`50\%`) == [:symbol("5"), :symbol("0"), :symbol("%")]
 
@@ -35,6 +44,7 @@ pub fn digits_in(nodes: [Node]) -> Int {
       Int(text.bytes.count(byte => byte == '7'))
     :scripts(a, b) | :fraction(a, b) | :binomial(a, b) => digits_in(a) + digits_in(b)
     :root(inside) => digits_in(inside)
+    :comma | :space => 0
   })
 }
 

@@ -32,8 +32,8 @@ fn may_break_before(nodes: [Node], at: Int) -> Bool {
   kind = nodes[at].kind() else return false
   match (nodes[at - 1], kind) {
     (_, :space) => false
-    (:symbol(" "), _) => not is_space_in_number(nodes, at)
-    (:symbol(", "), _) => not is_comma_in_number(nodes, at - 1)
+    (:space, _) => not is_space_in_number(nodes, at)
+    (:comma, _) => not is_comma_in_number(nodes, at - 1)
     (:symbol(";"), _) => true
     (previous, _) if is_phrase(previous) or is_phrase(nodes[at]) =>
       not (ends_in_digit(previous) and starts_with_digit(nodes[at]))
@@ -49,7 +49,7 @@ fn ends_in_digit(node: Node) -> Bool { is_digit(node.characters().last()) }
 
 // Whether the spaces that end at `end` are those of 1\,000 or 3\,\frac12.
 fn is_space_in_number(nodes: [Node], end: Int) -> Bool {
-  before = nodes[..end].last_where(node => node is not :symbol(" ")) else return false
+  before = nodes[..end].last_where(node => node is not :space) else return false
   ends_in_digit(before) and (starts_with_digit(nodes[end]) or nodes[end] is :fraction(_, _))
 }
 
@@ -59,7 +59,7 @@ fn is_comma_in_number(nodes: [Node], at: Int) -> Bool {
   after = nodes[at + 1..]
   digits_after = after.find_where(node => not starts_with_digit(node)) else after.size
   is_in_list =
-    nodes[..start].last() is some(:symbol(", ")) or after.get(digits_after) is some(:symbol(", "))
+    nodes[..start].last() is some(:comma) or after.get(digits_after) is some(:comma)
   start < at and (digits_after == 3 or (digits_after > 0 and not is_in_list))
 }
 

@@ -163,8 +163,8 @@ fn base_before(nodes: [Node], at: Int) -> read Node? {
 fn first_symbols(nodes: [Node]) -> Text {
   var text = ""
   for node in nodes {
-    :symbol(symbol) = node else break
-    text.add(symbol)
+    if node is not :symbol(_) | :comma | :space { break }
+    text.add(node.written())
   }
 
   text
@@ -190,9 +190,9 @@ view Nodes(nodes: [Node], is_after_term: Bool = false) {
         if nodes[..i].last() is some(:letter(_)) { <Said words=""/> }
         <i>{letter}</i>
       }
-      :symbol(_) => {
+      :symbol(_) | :comma | :space => {
         // Symbols in a row are drawn together, since they may be the letters of a Hebrew word.
-        if nodes[..i].last() is not some(:symbol(_)) {
+        if nodes[..i].last() is not some(:symbol(_) | :comma | :space) {
           <LeftToRight text={first_symbols(nodes[i..])}/>
         }
       }

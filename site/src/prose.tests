@@ -35,13 +35,15 @@ data Written { typed: Text, meaning: List<Node>? = none }
 
 fn means(typed: Str, meaning: List<Node>) -> Written { Written { typed, meaning } }
 
-fn symbols(text: Str) -> List<Node> { text.chars.list().map(char => Node.symbol("{char}")) }
+fn symbols(text: Str) -> List<Node> {
+  text.chars.list().map(char => if char == ' ' { Node.space } else { Node.symbol("{char}") })
+}
 
 const drawable: List<Written> = [
   means("n", n),
   means(`n \le n`, n + [Node.operator("≤")] + n),
   means(`\pi\ldots`, [:letter("π"), :symbol("…")]),
-  means(`1\,0\;0\ 0`, ["1", " ", "0", " ", "0", " ", "0"].map(text => Node.symbol(text))),
+  means(`1\,0\;0\ 0`, symbols("1 0 0 0")),
   means(`\{\%\&\#\_\}`, ["\{", "%", "&", "#", "_", "}"].map(text => Node.symbol(text))),
   means(`\text{ if so}`, [:text(" if so")]),
   means(`\text{50\%}`, [:text("50%")]),

@@ -1,69 +1,13 @@
 // Reads the small part of TeX that counting puzzles need. It refuses any other formula as a whole,
 // since one that's only partly understood can say something else.
-import unicode
 import ./directions
-import ./signs { Kind, kind_of }
-
-pub type Node =
-  | letter(Text)
-  | symbol(Text)
-  | comma  // A list's, with a space after it. The comma of 3{,}5 is a symbol.
-  | space  // One that's drawn, as by \,
-  | operator(Text)
-  | function(Text)
-  | text(Text)
-  | scripts(below: List<Node>, above: List<Node>)
-  | fraction(top: List<Node>, bottom: List<Node>)
-  | binomial(top: List<Node>, bottom: List<Node>)
-  | root(List<Node>)
-
-// What a node adds to its line. An operator has spaces of its own, so it counts as adding nothing.
-pub fn Node.written(self) -> Str {
-  match self {
-    :letter(text) | :symbol(text) | :function(text) | :text(text) => text
-    :comma => ", "
-    :space => " "
-    else => ""
-  }
-}
-
-pub fn Node.characters(self) -> List<Char> { @written().chars.list() }
-
-// A script is no term by itself, and has no kind.
-pub fn Node.kind(self) -> Kind? {
-  match self {
-    :symbol(_) => @characters().first().map(char => kind_of(char))
-    :comma => :punctuation
-    :space => :space
-    :operator(_) => :sign
-    :function(_) => :prefix
-    :scripts(_, _) => none
-    else => :term
-  }
-}
-
-// About how much there is to draw: a unit for each byte, and one for each part that holds others.
-pub fn bulk(nodes: [Node]) -> Int {
-  nodes.sum(node => match node {
-    :letter(text) | :symbol(text) | :operator(text) | :function(text) => Int(text.size)
-    :comma | :space => Int(node.written().size)
-    :text(words) => 1 + words.size
-    :scripts(a, b) | :fraction(a, b) | :binomial(a, b) => 1 + bulk(a) + bulk(b)
-    :root(inside) => 1 + bulk(inside)
-  })
-}
-
-pub fn is_digit(char: Char?) -> Bool { char is some(it) and unicode.is_digit(it) }
+import ./formula_nodes { Node, is_digit }
+import ./signs
 
 pub type CannotTypeset {}
 
 // No real formula is nested this deeply, and a page couldn't draw one that had no limit.
 const deepest = 12
-
-const opening_brackets: List<Text> = ["(", "[", "\{", "⌊", "⌈"]
-const closing_brackets: List<Text> = [")", "]", "}", "⌋", "⌉"]
-const delimiters: List<Text> = opening_brackets + closing_brackets + ["|", "/"]
-const separators: List<Text> = [", ", ",", ";", ":", "/"]
 
 pub fn parse(source: Str) -> List<Node> {
   var reader = Reader { chars: source.chars.list() }, nodes = reader.sequence(0)
@@ -125,16 +69,18 @@ fn Reader.sequence(edit self, depth: Int) -> List<Node> {
     nodes += more
   }
 
-  if not stars.all(at => is_between_terms(nodes, at)) { fail CannotTypeset {} }
-  if raised_signs.any(at => has_term_first(nodes[at + 1..])) { fail CannotTypeset {} }
+  if not stars.all(at => signs.is_between_terms(nodes[..at], nodes[at + 1..])) {
+    fail CannotTypeset {}
+  }
+
+  if raised_signs.any(at => signs.has_term_first(nodes[at + 1..])) { fail CannotTypeset {} }
   nodes
 }
 
 // Whether a digit would be drawn right after another, or after a digit and a decimal point.
 fn continues_number(earlier: [Node], more: [Node]) -> Bool {
   before_point = if earlier is [.., :symbol(".")] { earlier[..earlier.size - 1] } else { earlier }
-  is_digit(before_point.last()?.characters().last())
-    and is_digit(more.first()?.characters().first())
+  before_point.last()?.ends_in_digit() == true and more.first()?.starts_with_digit() == true
 }
 
 // Whether the writer left a space among the braces and points at `at`, as in 3 1/2 or {3 }1.
@@ -145,25 +91,6 @@ fn Reader.has_space_around(self, at: Int) -> Bool {
 }
 
 fn is_plus_or_minus(char: Char) -> Bool { char is '+' | '-' | '−' }
-
-// Whether these begin with what could be the rest of a term, as the n is in 2^-n.
-fn has_term_first(nodes: [Node]) -> Bool {
-  at = nodes.find_where(node => node.kind() != :space) else return false
-  match nodes[at..] {
-    [:symbol("."), next, ..] => is_digit(next.characters().first())
-    [:text(words), ..] => not words.starts_with(" ")
-    [first, ..] if first.kind() == :bar => opens_size(nodes[at..])
-    else => nodes[at].kind() is some(:term | :prefix | :opening)
-  }
-}
-
-// The bar that these begin with needs a partner to open a size. It has none in |Z^+| or in a set's
-// "such that", and in |Z^+|-|Z| the others pair up without it.
-fn opens_size(nodes: [Node]) -> Bool {
-  bars = nodes.count(node => node.kind() == :bar)
-  inside = nodes.first_where(node => node.kind() is not some(:bar | :space)) else return false
-  bars % 2 == 0 or (bars > 1 and inside.kind() is some(:term | :prefix | :opening))
-}
 
 // Reads <= or >= as one sign. That would change what p<=>q or <a,b>=0 says, so those are refused.
 fn Reader.comparison(edit self, earlier: [Node]) -> Node? {
@@ -182,34 +109,10 @@ fn Reader.comparison(edit self, earlier: [Node]) -> Node? {
 
 fn has_angle_bracket(nodes: [Node]) -> Bool {
   for i, node in nodes {
-    if node is :operator("<") and not (i > 0 and ends_term(nodes[i - 1])) { return true }
+    if node is :operator("<") and not (i > 0 and signs.ends_term(nodes[i - 1])) { return true }
   }
 
   false
-}
-
-// A bar may open or close a term, so this looks past it: |A|*|B| is a product, and |*|*| isn't.
-fn is_between_terms(nodes: [Node], at: Int) -> Bool {
-  before = nodes[..at].last_where(node => node is not :symbol("|") | :space | :text("|" | " "))
-    else return false
-  after = nodes[at + 1..].first_where(node => node is not :symbol("|") | :space | :text("|" | " "))
-    else return false
-  ends_term(before) and begins_term(after)
-}
-
-fn ends_term(node: Node) -> Bool {
-  match node {
-    :symbol(text) | :text(text) => not (opening_brackets.has(text) or separators.has(text))
-    else => node is not :operator(_) | :comma
-  }
-}
-
-fn begins_term(node: Node) -> Bool {
-  match node {
-    :symbol(text) | :text(text) => not (closing_brackets.has(text) or separators.has(text))
-    :operator(sign) => sign is "−" | "±"
-    else => node is not :scripts(_, _) | :comma
-  }
 }
 
 // Two scripts in a row at the same height would read as one, so that {2^2}^3 became 2^{23}.
@@ -267,7 +170,7 @@ fn Reader.is_before_number(self) -> Bool {
   loop {
     match rest {
       ['\\', ',' | ';' | ' ', ..] => rest = rest[2..]
-      [char, ..] if char == '{' or kind_of(char) is :space => rest = rest[1..]
+      [char, ..] if char == '{' or signs.kind_of_char(char) is :space => rest = rest[1..]
       else => return starts_number(rest)
     }
   }
@@ -279,8 +182,7 @@ fn Reader.argument(edit self, depth: Int) -> List<Node> {
   @skip_spaces()
   if @peek() == '{' { return @item(depth) }
   match @item(depth) {
-    [:text(text)] if opening_brackets.has(text) => fail CannotTypeset {}
-    [node] if node.kind() == :term => [node]
+    [node] if signs.is_whole_argument(node) => [node]
     else => fail CannotTypeset {}
   }
 }
@@ -342,11 +244,11 @@ fn Reader.command(edit self, depth: Int) -> Node {
   }
 }
 
-// After \left or \right, a dot would mean no bracket at all, and < an angle bracket.
+// Reads what follows \left or \right.
 fn Reader.delimiter(edit self, depth: Int) -> Node {
   @skip_spaces()
   match @item(depth) {
-    [:symbol(text) | :operator(text)] if delimiters.has(text) => :symbol(text)
+    [:symbol(text) | :operator(text)] if signs.is_delimiter(text) => :symbol(text)
     else => fail CannotTypeset {}
   }
 }

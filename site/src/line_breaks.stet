@@ -1,6 +1,7 @@
 // Where a typeset formula may go on to another line. That's never inside a number, or between a
 // base and its script.
-import ./formula { Node, is_digit }
+import ./formula_nodes { Node, bulk, is_digit }
+import ./signs { kind_of }
 
 // How a run of nodes keeps within its line. Words wrap at their own spaces, and nothing else wraps.
 pub type Fit = short | scrolls | words
@@ -24,40 +25,36 @@ pub fn runs_of(nodes: [Node]) -> List<Run> {
 
 fn fit_of(run: [Node]) -> Fit {
   if run is [only] and is_phrase(only) { return :words }
-  if formula.bulk(run) <= longest_short_run { :short } else { :scrolls }
+  if bulk(run) <= longest_short_run { :short } else { :scrolls }
 }
 
 // A line breaks before a sign and not after it, so a minus always stays with its number.
 fn may_break_before(nodes: [Node], at: Int) -> Bool {
-  kind = nodes[at].kind() else return false
+  kind = kind_of(nodes[at]) else return false
   match (nodes[at - 1], kind) {
     (_, :space) => false
     (:space, _) => not is_space_in_number(nodes, at)
     (:comma, _) => not is_comma_in_number(nodes, at - 1)
     (:symbol(";"), _) => true
     (previous, _) if is_phrase(previous) or is_phrase(nodes[at]) =>
-      not (ends_in_digit(previous) and starts_with_digit(nodes[at]))
-    (previous, :sign) => previous.kind() is not some(:sign | :opening | :prefix)
-    (previous, :opening) => previous.kind() == :closing
+      not (previous.ends_in_digit() and nodes[at].starts_with_digit())
+    (previous, :sign) => kind_of(previous) is not some(:sign | :opening | :prefix)
+    (previous, :opening) => kind_of(previous) == :closing
     else => false
   }
 }
 
-fn starts_with_digit(node: Node) -> Bool { is_digit(node.characters().first()) }
-
-fn ends_in_digit(node: Node) -> Bool { is_digit(node.characters().last()) }
-
 // Whether the spaces that end at `end` are those of 1\,000 or 3\,\frac12.
 fn is_space_in_number(nodes: [Node], end: Int) -> Bool {
   before = nodes[..end].last_where(node => node is not :space) else return false
-  ends_in_digit(before) and (starts_with_digit(nodes[end]) or nodes[end] is :fraction(_, _))
+  before.ends_in_digit() and (nodes[end].starts_with_digit() or nodes[end] is :fraction(_, _))
 }
 
 // Whether the comma at `at` may be that of 1,000,000 or 3,14, and not that of a list like 1,2,3.
 fn is_comma_in_number(nodes: [Node], at: Int) -> Bool {
-  start = nodes[..at].find_last_where(node => not ends_in_digit(node)).map(it => it + 1) else 0
+  start = nodes[..at].find_last_where(node => not node.ends_in_digit()).map(it => it + 1) else 0
   after = nodes[at + 1..]
-  digits_after = after.find_where(node => not starts_with_digit(node)) else after.size
+  digits_after = after.find_where(node => not node.starts_with_digit()) else after.size
   is_in_list =
     nodes[..start].last() is some(:comma) or after.get(digits_after) is some(:comma)
   start < at and (digits_after == 3 or (digits_after > 0 and not is_in_list))

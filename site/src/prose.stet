@@ -2,8 +2,10 @@
 // in.
 import unicode
 import ./directions { LeftToRight }
-import ./formula { Node }
+import ./formula
+import ./formula_nodes { Node, bulk }
 import ./line_breaks { runs_of }
+import ./signs { is_unary_at }
 
 type Piece = words(Text) | inline(List<Node>) | displayed(List<Node>) | as_typed(Text)
 
@@ -75,7 +77,7 @@ fn formula_piece(source: Str, fence: Str, is_as_typed: Bool) -> Piece {
 pub fn drawing_cost(text: Str, is_as_typed: Bool) -> Int {
   text.size / 50 + pieces(text, is_as_typed).sum(piece => match piece {
     :words(_) => 0
-    :inline(nodes) | :displayed(nodes) => 1 + formula.bulk(nodes)
+    :inline(nodes) | :displayed(nodes) => 1 + bulk(nodes)
     :as_typed(typed) => 1 + directions.count_set_apart(typed)
   })
 }
@@ -119,7 +121,7 @@ fn line_start(text: Str) -> Text {
 // Only a run that may be wider than its line gets a box to scroll in, since those are slow to draw.
 view Runs(nodes: [Node]) {
   for run in runs_of(nodes) key run.start {
-    (part, is_after_term) = (nodes[run.start..run.end], follows_term(nodes, run.start))
+    (part, is_after_term) = (nodes[run.start..run.end], not is_unary_at(nodes, run.start))
     if run.start > 0 { <wbr/> }
     if has_space_before(nodes, run.start) { <span class="thin-space"></span> }
     match run.fit {
@@ -132,11 +134,6 @@ view Runs(nodes: [Node]) {
       </span>
     }
   }
-}
-
-// An operator that follows no term is a sign, as in "= −1", and is set without spaces.
-fn follows_term(nodes: [Node], at: Int) -> Bool {
-  at > 0 and nodes[at - 1] is not :operator(_) and nodes[at - 1] != :symbol("(")
 }
 
 fn is_tall(node: Node) -> Bool { node is :fraction(_, _) | :binomial(_, _) | :root(_) }
@@ -200,7 +197,7 @@ view Nodes(nodes: [Node], is_after_term: Bool = false) {
       :text(words) => <Named name="text"><span dir="ltr">{words}</span></Named>
       :operator(sign) => <Operator
         sign={sign}
-        is_prefix={if i == 0 { not is_after_term } else { not follows_term(nodes, i) }}
+        is_prefix={if i == 0 { not is_after_term } else { is_unary_at(nodes, i) }}
       />
       :scripts(below, above) => <Scripts
         below={below}

@@ -10,8 +10,6 @@ expect pieces("$n$ or $$n") == [:words(""), :inline(n), :words(" or $$n")]
 expect pieces("So $$\\foo  n\n$$ it is")
   == [:words("So "), :as_typed("$$\\foo  n\n$$"), :words(" it is")]
 
-expect follows_term(formula.parse("n-1"), 1) and not follows_term(formula.parse("=-1"), 1)
-
 // ## Typeset with its meaning, or shown as typed
 
 // What a member reads, with a box for each formula that's typeset, and then those formulas.

@@ -46,35 +46,34 @@ fn is_ignored(char: Char) -> Bool { char.is_space() or directions.is_control(cha
 
 fn Reader.skip_spaces(edit self) { _ = @read_while(char => is_ignored(char)) }
 
+// Where an item of a sequence lies, in the source and among the nodes that were read.
+data Place { first_char: Int, end_char: Int, first_node: Int, end_node: Int }
+
 // Reads up to a closing brace or the end.
 fn Reader.sequence(edit self, depth: Int) -> List<Node> {
-  var nodes = List<Node>(), stars = List<Int>(), raised_signs = List<Int>()
+  var nodes = List<Node>(), places = List<Place>()
   loop {
     @skip_spaces()
     if @peek() is none | some('}') { break }
-    if @skip('*') {
-      stars.push(nodes.size)
-      nodes.push(:operator("·"))
-      continue
-    }
-
-    start = @at
-    more = if @comparison(nodes) is some(sign) { [sign] } else { @item(depth) }
-    if scripts_collide(nodes.last(), more.first()) { fail CannotTypeset {} }
-    if continues_number(nodes, more) and @has_space_around(start) { fail CannotTypeset {} }
-    if more is [:scripts(_, _)] and is_plus_or_minus(@chars[@at - 1]) {
-      raised_signs.push(nodes.size)
-    }
-
-    nodes += more
+    (first_char, first_node) = (@at, nodes.size)
+    nodes += if @typed_operator(nodes) is some(sign) { [sign] } else { @item(depth) }
+    places.push(Place { first_char, end_char: @at, first_node, end_node: nodes.size })
   }
 
-  if not stars.all(at => signs.is_between_terms(nodes[..at], nodes[at + 1..])) {
-    fail CannotTypeset {}
-  }
-
-  if raised_signs.any(at => signs.has_term_first(nodes[at + 1..])) { fail CannotTypeset {} }
+  if places.any(place => @misleads(nodes, place)) { fail CannotTypeset {} }
   nodes
+}
+
+// Whether an item would be drawn with another meaning, because of what's beside it.
+fn Reader.misleads(self, nodes: [Node], place: Place) -> Bool {
+  Place { first_char, end_char, first_node, end_node } = place
+  (before, item, after) = (nodes[..first_node], nodes[first_node..end_node], nodes[end_node..])
+  if @chars[first_char] == '*' { return not signs.is_between_terms(before, after) }
+
+  is_raised_sign = item is [:scripts(_, _)] and is_plus_or_minus(@chars[end_char - 1])
+  scripts_collide(before.last(), item.first())
+    or (continues_number(before, item) and @has_space_around(first_char))
+    or (is_raised_sign and signs.has_term_first(after))
 }
 
 // Whether a digit would be drawn right after another, or after a digit and a decimal point.
@@ -92,8 +91,10 @@ fn Reader.has_space_around(self, at: Int) -> Bool {
 
 fn is_plus_or_minus(char: Char) -> Bool { char is '+' | '-' | '−' }
 
-// Reads <= or >= as one sign. That would change what p<=>q or <a,b>=0 says, so those are refused.
-fn Reader.comparison(edit self, earlier: [Node]) -> Node? {
+// Reads a star as a dot, and <= or >= as one sign. That would change what p<=>q or <a,b>=0 says, so
+// those are refused.
+fn Reader.typed_operator(edit self, earlier: [Node]) -> Node? {
+  if @skip('*') { return :operator("·") }
   sign = match @chars[@at..] {
     ['<', '=', ..] => "≤"
     ['>', '=', ..] => "≥"
@@ -216,7 +217,7 @@ fn is_letter_or_number(nodes: [Node]) -> Bool {
 }
 
 // TeX would read 2^10 as 2 to the first and then a 0, which nobody means. A plus or a minus
-// may be a whole script, as in Z^+, and `sequence` checks that no term follows it.
+// may be a whole script, as in Z^+, and `misleads` checks that no term follows it.
 fn Reader.script(edit self, depth: Int) -> List<Node> {
   digits = @read_while(char => is_digit(char))
   if not digits.is_empty() { return [:symbol(digits)] }

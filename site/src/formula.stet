@@ -213,7 +213,7 @@ fn Reader.scripts(edit self, depth: Int) -> Node {
 
 fn is_letter_or_number(nodes: [Node]) -> Bool {
   nodes is [:letter(_)]
-    or nodes.all(node => node is :symbol(_) and node.characters().all(char => is_digit(char)))
+    or nodes.all(node => node is :symbol(_) and node.written().chars.all(char => is_digit(char)))
 }
 
 // TeX would read 2^10 as 2 to the first and then a 0, which nobody means. A plus or a minus

@@ -24,7 +24,15 @@ pub fn Node.written(self) -> Str {
   }
 }
 
-pub fn Node.characters(self) -> List<Char> { @written().chars.list() }
+pub fn Node.first_char(self) -> Char? {
+  var rest = @written()
+  rest.next_char()
+}
+
+pub fn Node.last_char(self) -> Char? {
+  var rest = @written()
+  rest.next_back()
+}
 
 // About how much there is to draw: a unit for each byte, and one for each part that holds others.
 pub fn bulk(nodes: [Node]) -> Int {
@@ -39,6 +47,6 @@ pub fn bulk(nodes: [Node]) -> Int {
 
 pub fn is_digit(char: Char?) -> Bool { char is some(it) and unicode.is_digit(it) }
 
-pub fn Node.starts_with_digit(self) -> Bool { is_digit(@characters().first()) }
+pub fn Node.starts_with_digit(self) -> Bool { is_digit(@first_char()) }
 
-pub fn Node.ends_in_digit(self) -> Bool { is_digit(@characters().last()) }
+pub fn Node.ends_in_digit(self) -> Bool { is_digit(@last_char()) }

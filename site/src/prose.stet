@@ -144,11 +144,10 @@ fn is_scripts(node: Node) -> Bool { node is :scripts(_, _) }
 fn has_space_before(nodes: [Node], at: Int) -> Bool {
   previous = nodes[..at].last() else return false
   if nodes[at] is :function(_) {
-    return is_scripts(previous) or is_letter_or_digit(previous.characters().last())
+    return is_scripts(previous) or is_letter_or_digit(previous.last_char())
   }
 
-  base_before(nodes, at) is some(:function(_))
-    and is_letter_or_digit(nodes[at].characters().first())
+  base_before(nodes, at) is some(:function(_)) and is_letter_or_digit(nodes[at].first_char())
 }
 
 // What a script at `at` would belong to.

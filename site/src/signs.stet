@@ -12,7 +12,7 @@ pub type Kind = term | prefix | opening | closing | bar | sign | punctuation | s
 // A script is no term by itself, and has no kind. A \text is a term, whatever is in it.
 pub fn kind_of(node: Node) -> Kind? {
   match node {
-    :symbol(_) => node.characters().first().map(char => kind_of_char(char))
+    :symbol(_) => node.first_char().map(char => kind_of_char(char))
     :comma => :punctuation
     :space => :space
     :operator(_) => :sign

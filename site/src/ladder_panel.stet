@@ -11,7 +11,8 @@ import ../../src/hints { Quote, ShownHint }
 import ../../src/rows { HintText }
 import ./hands_panel { HandsPanel }
 import ./pairs
-import ./prose { Prose, ProseField }
+import ./prose { Prose }
+import ./prose_field { ProseField }
 import ./role_mark { RoleMark }
 
 pub view LadderPanel(

@@ -8,7 +8,8 @@ import widgets/toasts
 import ../../src/marking { Entry, Reading }
 import ../../src/rows { Comment, Verdict }
 import ./layout { CircleLayout }
-import ./prose { Prose, ProseField }
+import ./prose { Prose }
+import ./prose_field { ProseField }
 import ./solution_card { SolutionCard }
 
 view MarkingLayout(children: view()) in CircleLayout {

@@ -1,6 +1,8 @@
 // Formulas are slow to draw, and anyone can send many. This bounds how much of them a screen draws.
 import ../../src/questions { ShownMessage }
-import ./prose { drawing_cost, formula_length }
+import ./directions
+import ./formula_nodes { bulk }
+import ./pieces { formula_length, pieces }
 
 // These count the characters of formulas, with their dollar signs.
 const most_in_message = 1_000
@@ -27,6 +29,15 @@ pub fn lines_as_typed(texts: [Text]) -> List<Bool> {
 // In the units of `drawing_cost`. Every element on the screen adds to the time that a key takes.
 const batch = 3_200
 const most_drawn = 15_000
+
+// How much work it is to draw a text. A unit is at most about three elements, or 50 bytes of words.
+fn drawing_cost(text: Str, is_as_typed: Bool) -> Int {
+  text.size / 50 + pieces(text, is_as_typed).sum(piece => match piece {
+    :words(_) => 0
+    :inline(nodes) | :displayed(nodes) => 1 + bulk(nodes)
+    :as_typed(typed) => 1 + directions.count_set_apart(typed)
+  })
+}
 
 // The bubble around a message costs something too.
 fn cost(message: ShownMessage) -> Int {

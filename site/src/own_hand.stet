@@ -5,7 +5,7 @@ import widgets/relative_time { RelativeTime }
 import ../../src/hands { OwnHand, Sighting }
 import ../../src/rows { HandState, Note }
 import ./hand_parts { HandBadge, HandNote, LowerButton }
-import ./prose { ProseField }
+import ./prose_field { ProseField }
 
 table what_next(state: HandState) -> Str {
   :needs_hint      => "Solvers can see that you need another hint."

@@ -8,7 +8,7 @@ import ../../src/posting { Wording }
 import ../../src/rows { Heat }
 import ./heat { heat_label }
 import ./layout { CircleLayout, Field }
-import ./prose { ProseField }
+import ./prose_field { ProseField }
 
 view NewPuzzle() at "/new-puzzle" in CircleLayout {
   live me = await Server.account.me()

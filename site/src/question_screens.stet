@@ -8,7 +8,8 @@ import ../../src/questions { Conversation, ShownMessage, Summary }
 import ../../src/rows { MessageText }
 import ./layout { CircleLayout, Count }
 import ./message_load { Reach, has_too_much_formula, lines_as_typed }
-import ./prose { Prose, ProseField, ProseLine }
+import ./prose { Prose, ProseLine }
+import ./prose_field { ProseField }
 import ./role_mark { RoleMark, role_word }
 
 view QuestionsLayout(children: view()) in CircleLayout {

@@ -4,7 +4,7 @@ import icons { Icon }
 import ../../src/rows { Work }
 import ../../src/solutions { ShownSolution }
 import ./layout { Field }
-import ./prose { ProseField }
+import ./prose_field { ProseField }
 import ./solution_card { SolutionCard }
 
 pub view SolutionPanel(puzzle_id: Text, attempts: List<ShownSolution>, may_send: Bool) {

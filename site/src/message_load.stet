@@ -2,46 +2,51 @@
 import ../../src/questions { ShownMessage }
 import ./directions
 import ./formula_nodes { bulk }
-import ./pieces { formula_length, pieces }
+import ./pieces { Piece, formula_length, pieces, pieces_as_typed }
 
 // These count the characters of formulas, with their dollar signs.
 const most_in_message = 1_000
 const most_in_list = 3_000
 
-// Such a message is shown as typed.
-pub fn has_too_much_formula(text: Str) -> Bool { formula_length(text) > most_in_message }
+// A message with too much formula is shown whole as typed.
+pub fn message_pieces(text: Str) -> List<Piece> {
+  trimmed = text.trim()
+  if formula_length(text) > most_in_message { pieces_as_typed(trimmed) } else { pieces(trimmed) }
+}
 
-// Which lines of the list of conversations are shown as typed. The room is shared out from the top.
-pub fn lines_as_typed(texts: [Text]) -> List<Bool> {
-  var room = most_in_list, are_as_typed = List<Bool>()
+// Which lines of the list of conversations are typeset. The room is shared out from the top.
+pub fn typeset_lines(texts: [Text]) -> List<Bool> {
+  var room = most_in_list, are_typeset = List<Bool>()
   for text in texts {
     length = formula_length(text)
     fits = length <= min(room, most_in_message)
     if fits { room -= length }
-    are_as_typed.push(not fits)
+    are_typeset.push(fits)
   }
 
-  are_as_typed
+  are_typeset
+}
+
+// What's shown of any other line, which is about as much as the list has room for.
+pub fn line_start(text: Str) -> Text {
+  start = text.first_chars(80)
+  if start.size < text.size { "{start}…" } else { text }
 }
 
 // ## The part of a conversation that's drawn
 
-// In the units of `drawing_cost`. Every element on the screen adds to the time that a key takes.
+// In the units of `cost`. Every element on the screen adds to the time that a key takes.
 const batch = 3_200
 const most_drawn = 15_000
 
-// How much work it is to draw a text. A unit is at most about three elements, or 50 bytes of words.
-fn drawing_cost(text: Str, is_as_typed: Bool) -> Int {
-  text.size / 50 + pieces(text, is_as_typed).sum(piece => match piece {
+// How much work it is to draw a message, of which 2 is for its bubble. A unit is at most about
+// three elements, or 50 bytes of words.
+fn cost(message: ShownMessage) -> Int {
+  2 + message.text.size / 50 + message_pieces(message.text).sum(piece => match piece {
     :words(_) => 0
     :inline(nodes) | :displayed(nodes) => 1 + bulk(nodes)
     :as_typed(typed) => 1 + directions.count_set_apart(typed)
   })
-}
-
-// The bubble around a message costs something too.
-fn cost(message: ShownMessage) -> Int {
-  2 + drawing_cost(message.text, has_too_much_formula(message.text))
 }
 
 // How many messages fit in `room`, of `count` that are taken in turn. The first always does.
@@ -70,17 +75,20 @@ pub fn Reach.newest(messages: [ShownMessage]) -> Reach {
   Reach { start: reach_back(messages, batch) }
 }
 
-// Where what's drawn starts and ends. If there's too much, its earliest messages are left out.
-pub fn Reach.drawn(self, messages: [ShownMessage]) -> (Int, Int) {
+// The positions of the messages that are on the screen, from `start` up to `end`.
+pub data Drawn { start: Int, end: Int }
+
+// If there's too much, the earliest messages are left out.
+pub fn Reach.drawn(self, messages: [ShownMessage]) -> Drawn {
   end = @end else messages.size
-  (@start + reach_back(messages[@start..end], most_drawn), end)
+  Drawn { start: @start + reach_back(messages[@start..end], most_drawn), end }
 }
 
 // Adds a batch at the start, and leaves out the latest messages if that's too much.
 pub fn Reach.earlier(self, messages: [ShownMessage]) -> Reach {
-  (drawn_start, drawn_end) = @drawn(messages)
-  start = reach_back(messages[..drawn_start], batch)
-  ending_at(messages, start, reach_forward(messages[..drawn_end], start, most_drawn))
+  drawn = @drawn(messages)
+  start = reach_back(messages[..drawn.start], batch)
+  ending_at(messages, start, reach_forward(messages[..drawn.end], start, most_drawn))
 }
 
 pub fn Reach.later(self, messages: [ShownMessage]) -> Reach {

@@ -26,13 +26,19 @@ pub fn formula_length(text: Str) -> Int {
   length
 }
 
-pub fn pieces(text: Str, is_as_typed: Bool = false) -> List<Piece> {
-  // One piece is the quickest to draw, but words that run from the right need their own.
-  if is_as_typed and directions.count_set_apart(text) == 0 { return [:as_typed(text)] }
+// Each formula is typeset if it can be.
+pub fn pieces(text: Str) -> List<Piece> { cut_up(text, typeset_piece) }
 
+// No formula is typeset.
+pub fn pieces_as_typed(text: Str) -> List<Piece> {
+  // One piece is the quickest to draw, but words that run from the right need their own.
+  if directions.count_set_apart(text) == 0 { [:as_typed(text)] } else { cut_up(text, typed_piece) }
+}
+
+fn cut_up(text: Str, piece_of: fn(Str, Str) -> Piece) -> List<Piece> {
   var found = List<Piece>(), rest = text
   while first_formula(rest) is some(Fenced { before, fence, source, after }) {
-    piece = formula_piece(source, fence, is_as_typed)
+    piece = piece_of(source, fence)
     is_displayed = piece is :displayed(_)
     found.push(words_piece(if is_displayed { before.trim_end() } else { before }))
     found.push(piece)
@@ -62,9 +68,9 @@ fn words_piece(typed: Str) -> Piece {
   :words(typed.split_text(`\\`).map(part => part.replace(`\$`, "$")).join(`\\`))
 }
 
-fn formula_piece(source: Str, fence: Str, is_as_typed: Bool) -> Piece {
-  typed = Piece.as_typed("{fence}{source}{fence}")
-  if is_as_typed { return typed }
-  nodes = formula.parse(source) catch _ { return typed }
+fn typed_piece(source: Str, fence: Str) -> Piece { :as_typed("{fence}{source}{fence}") }
+
+fn typeset_piece(source: Str, fence: Str) -> Piece {
+  nodes = formula.parse(source) catch _ { return typed_piece(source, fence) }
   if fence == "$$" { :displayed(nodes) } else { :inline(nodes) }
 }

@@ -2,12 +2,12 @@
 import ./prose { Prose }
 
 // `typed` is what's in the field. It's previewed once it has a formula in it.
-pub view ProseField(label: Str, typed: Str, is_as_typed: Bool = false, ...textarea) {
+pub view ProseField(label: Str, typed: Str, preview: view(Str) = Prose, ...textarea) {
   <div class="writing">
     <label>{label} <textarea .../></label>
     if typed.has('$') {
       <div class="preview" role="group" aria-label="Preview">
-        <Prose text={typed} is_as_typed={is_as_typed}/>
+        preview(typed)
       </div>
     } else {
       <small class="muted">

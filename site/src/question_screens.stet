@@ -7,14 +7,14 @@ import ../../share/limits { longest_conversation }
 import ../../src/questions { Conversation, ShownMessage, Summary }
 import ../../src/rows { MessageText }
 import ./layout { CircleLayout, Count }
-import ./message_load { Reach, has_too_much_formula, lines_as_typed }
-import ./prose { Prose, ProseLine }
+import ./message_load { Reach, line_start, message_pieces, typeset_lines }
+import ./prose { Passage, Prose, ProseLine, TypedLine }
 import ./prose_field { ProseField }
 import ./role_mark { RoleMark, role_word }
 
 view QuestionsLayout(children: view()) in CircleLayout {
   live summaries = await Server.questions.list()
-  live are_as_typed = lines_as_typed(@summaries.map(summary => summary.last_message))
+  live are_typeset = typeset_lines(@summaries.map(summary => summary.last_message))
 
   <title>"Questions"</title>
   <h1>"Questions"</h1>
@@ -27,7 +27,7 @@ view QuestionsLayout(children: view()) in CircleLayout {
       }
       <ul aria-label="Conversations">
         for i, summary in @summaries key (summary.hint_id, summary.asker_id) {
-          <SummaryRow summary={summary} is_as_typed={@are_as_typed[i]}/>
+          <SummaryRow summary={summary} is_typeset={@are_typeset[i]}/>
         }
       </ul>
     </div>
@@ -35,7 +35,7 @@ view QuestionsLayout(children: view()) in CircleLayout {
   </div>
 }
 
-view SummaryRow(summary: Summary, is_as_typed: Bool) {
+view SummaryRow(summary: Summary, is_typeset: Bool) {
   live is_open = router.segments() == ["questions", summary.hint_id, summary.asker_id]
   live partner = "{role_word(summary.is_partner_leader)} {summary.partner}"
 
@@ -51,7 +51,14 @@ view SummaryRow(summary: Summary, is_as_typed: Bool) {
         <Count of={summary.unread}/>
       </span>
       <small><RelativeTime at={summary.last_at} is_past={true}/></small>
-      <p>"{summary.title}: " <ProseLine text={summary.last_message} is_as_typed={is_as_typed}/></p>
+      <p>
+        "{summary.title}: "
+        if is_typeset {
+          <ProseLine text={summary.last_message}/>
+        } else {
+          <TypedLine text={line_start(summary.last_message)}/>
+        }
+      </p>
     </a>
   </li>
 }
@@ -96,10 +103,10 @@ view Messages(talk: Conversation) {
 
   task mark_read {
     run while talk.unread > 0
-    restart on @drawn.1
+    restart on @drawn.end
 
     // If this fails, the messages just stay marked as unread.
-    await Server.questions.mark_read(talk.hint_id, talk.asker_id, @drawn.1) catch _ {}
+    await Server.questions.mark_read(talk.hint_id, talk.asker_id, @drawn.end) catch _ {}
   }
 
   // Whoever has just sent a message sees it, however far back they'd gone.
@@ -110,11 +117,11 @@ view Messages(talk: Conversation) {
   }
 
   <div class="thread" tabindex="-1">
-    if @drawn.0 > 0 {
+    if @drawn.start > 0 {
       <button on.click={@reach = @reach.earlier(talk.messages)}>"Show earlier messages"</button>
     }
     <ol class="messages" aria-live="polite">
-      for message in talk.messages[@drawn.0..@drawn.1] {
+      for message in talk.messages[@drawn.start..@drawn.end] {
         // A screen reader announces what's new, and not a batch of what was already there.
         <Bubble
           message={message}
@@ -123,7 +130,7 @@ view Messages(talk: Conversation) {
         />
       }
     </ol>
-    if @drawn.1 < talk.messages.size {
+    if @drawn.end < talk.messages.size {
       <button on.click={@reach = @reach.later(talk.messages)}>"Show later messages"</button>
     }
   </div>
@@ -131,7 +138,7 @@ view Messages(talk: Conversation) {
 
 view Bubble(message: ShownMessage, partner: Text, ...li) {
   <li class.mine={message.is_mine} ...>
-    <Prose text={message.text} is_as_typed={has_too_much_formula(message.text)}/>
+    <MessageProse text={message.text}/>
     <small class="muted">
       <b>
         if message.is_mine { "You" } else { "{partner}" }
@@ -141,6 +148,8 @@ view Bubble(message: ShownMessage, partner: Text, ...li) {
     </small>
   </li>
 }
+
+view MessageProse(text: Str) { <Passage parts={message_pieces(text)}/> }
 
 view Composer(talk: Conversation) {
   var draft = Draft<MessageText>.blank()
@@ -164,7 +173,7 @@ view Composer(talk: Conversation) {
     <ProseField
       label={if talk.messages.is_empty() { "Your question" } else { "Your message" }}
       typed={@draft.text()}
-      is_as_typed={has_too_much_formula(@draft.text())}
+      preview={MessageProse}
       value={edit @draft}
       required
     />

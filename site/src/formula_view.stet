@@ -23,8 +23,6 @@ pub view Runs(nodes: [Node]) {
   }
 }
 
-fn is_tall(node: Node) -> Bool { node is :fraction(_, _) | :binomial(_, _) | :root(_) }
-
 fn is_scripts(node: Node) -> Bool { node is :scripts(_, _) }
 
 // A function's name, with its scripts, is set apart from a letter or a digit on either side.
@@ -42,53 +40,56 @@ fn base_before(nodes: [Node], at: Int) -> read Node? {
   nodes[..at].last_where(node => not is_scripts(node))
 }
 
-// The text of the symbols that these begin with.
-fn first_symbols(nodes: [Node]) -> Text {
-  var text = ""
-  for node in nodes {
-    if node is not :symbol(_) | :comma | :space { break }
-    text.add(node.written())
-  }
-
-  text
-}
-
 fn is_letter_or_digit(char: Char?) -> Bool {
   char is some(it) and (it.is_digit() or unicode.is_letter(it))
 }
 
-pub view Nodes(nodes: [Node], is_after_term: Bool = false) {
-  for i, node in nodes key i {
-    if has_space_before(nodes, i) { <span class="thin-space"></span> }
+// Whether `next` is drawn together with the group that `first` begins.
+table joins(first: Node, next: Node) -> Bool {
+  // Letters in a row are spelled out.
+  :letter(_) | :letter(_) => true
 
-    // A tall node draws its own scripts, so that they can go at its corners.
-    if is_tall(node) and nodes.get(i + 1) is some(:scripts(_, _)) {
-      <Cornered base={nodes[i..=i]} rest={nodes[i + 1..]}/>
-      continue
-    }
-    if is_scripts(node) and base_before(nodes, i) is some(base) and is_tall(base) { continue }
-    match node {
-      :letter(letter) => {
-        // Letters are read one by one, so they can't spell a function or the name of a part.
-        if nodes[..i].last() is some(:letter(_)) { <Said words=""/> }
-        <i>{letter}</i>
-      }
-      :symbol(_) | :comma | :space => {
-        // Symbols in a row are drawn together, since they may be the letters of a Hebrew word.
-        if nodes[..i].last() is not some(:symbol(_) | :comma | :space) {
-          <LeftToRight text={first_symbols(nodes[i..])}/>
-        }
-      }
+  // Symbols in a row may be the letters of a Hebrew word.
+  :symbol(_) or :comma or :space | :symbol(_) or :comma or :space => true
+
+  // A tall node has its scripts at its corners.
+  :fraction(_, _) or :binomial(_, _) or :root(_) | :scripts(_, _) => true
+  _ | _ => false
+}
+
+// Where each group starts and ends. Most have just one node.
+fn groups_of(nodes: [Node]) -> List<(Int, Int)> {
+  var groups = List<(Int, Int)>(), start = 0
+  for end in 1..=nodes.size {
+    if end < nodes.size and joins(nodes[start], nodes[end]) { continue }
+    groups.push((start, end))
+    start = end
+  }
+
+  groups
+}
+
+pub view Nodes(nodes: [Node], is_after_term: Bool = false) {
+  for (start, end) in groups_of(nodes) key start {
+    group = nodes[start..end]
+    if has_space_before(nodes, start) { <span class="thin-space"></span> }
+    match group[0] {
+      :letter(_) => <Letters letters={group}/>
+      :symbol(_) | :comma | :space => <LeftToRight text={group.map(it => it.written()).join("")}/>
+      :fraction(_, _) | :binomial(_, _) | :root(_) if group.size > 1 => <Cornered
+        base={group[..1]}
+        scripts={group[1..]}
+      />
       :function(name) => <Word>{name}</Word>
       :text(words) => <Named name="text"><span dir="ltr">{words}</span></Named>
       :operator(sign) => <Operator
         sign={sign}
-        is_prefix={if i == 0 { not is_after_term } else { is_unary_at(nodes, i) }}
+        is_prefix={if start == 0 { not is_after_term } else { is_unary_at(nodes, start) }}
       />
       :scripts(below, above) => <Scripts
         below={below}
         above={above}
-        are_limits={base_before(nodes, i) is some(:symbol("∑" | "∏"))}
+        are_limits={base_before(nodes, start) is some(:symbol("∑" | "∏"))}
       />
       :fraction(top, bottom) => <Named name="fraction">
         <Stack class="fraction" top={top} said="over" bottom={bottom}/>
@@ -98,6 +99,14 @@ pub view Nodes(nodes: [Node], is_after_term: Bool = false) {
       </Named>
       :root(inside) => <Named name="square root"><Root inside={inside}/></Named>
     }
+  }
+}
+
+// Letters are read one by one, so they can't spell a function or the name of a part.
+view Letters(letters: [Node]) {
+  for i, letter in letters key i {
+    if i > 0 { <Said words=""/> }
+    <i>{letter.written()}</i>
   }
 }
 
@@ -143,11 +152,10 @@ view Scripts(below: [Node], above: [Node], are_limits: Bool = false, is_cornered
   }
 }
 
-// Draws `base` with the scripts that `rest` begins with.
-view Cornered(base: [Node], rest: [Node]) {
+view Cornered(base: [Node], scripts: [Node]) {
   <span class="cornered">
     <span><Nodes nodes={base}/></span>
-    for i, node in rest[..rest.find_where(it => not is_scripts(it)) else rest.size] key i {
+    for i, node in scripts key i {
       :scripts(below, above) = node else panic("these are all scripts")
       <span class="corners"><Scripts below={below} above={above} is_cornered={true}/></span>
     }

@@ -5,7 +5,7 @@ import server/backend { Staff, Tx, User }
 import server/private_rows { Private }
 import ./keys { HandKey, MessageKey, SolutionKey, ThreadKey }
 import ./roles
-import ./rows { AnswerKey, Hand, Hint, HintText, MessageText, Note, Puzzle, Solution, Thread }
+import ./rows { AnswerKey, Comment, Hand, Hint, HintText, MessageText, Note, Puzzle, Solution, Thread, Work }
 import ./state { State }
 
 // Only proofs can call this, so it's no way to look inside what's private.
@@ -62,12 +62,26 @@ pub fn solution_to_mark(db: State, _leader: Staff, tx: Tx, key: SolutionKey) -> 
   db.solutions.get(key) else fail no_solution()
 }
 
-// Reads a solution's work, or the comment on it.
-pub fn solution_part<T: Copy + Owned>(user: User, part: Private<T>) -> T {
-  claim succeeds == (part.owner == user.id or user.role >= roles.Role.leader.rank())
+// What's private in a solution. The comment is empty until it's marked.
+pub data SolutionText { work: Work, comment: Comment }
 
-  reader_id = if roles.is_leader(user.role) { part.owner } else { user.id }
-  part.read(private_rows.read_as(reader_id)) else fail no_solution()
+pub fn solution_text(db: State, user: User, key: SolutionKey) -> SolutionText {
+  claim succeeds
+    == (db.solutions.has(key) and (user.id == key.1 or user.role >= roles.Role.leader.rank()))
+  claim if succeeds { holds(db.solutions.row(key)?.work, result.work) }
+  claim if succeeds and db.solutions.row(key)?.mark is some(given) {
+    holds(given.comment, result.comment)
+  }
+
+  (_, member_id, _) = key
+  if member_id != user.id and not roles.is_leader(user.role) { fail no_solution() }
+  db.solutions.read(key, saved => SolutionText {
+    work: saved.work.read(private_rows.read_as(saved.work.owner)) else never,
+    comment: match saved.mark {
+      some(given) => given.comment.read(private_rows.read_as(given.comment.owner)) else never
+      none => ""
+    },
+  }) else fail no_solution()
 }
 
 fn no_solution() -> calls.CallError { calls.not_found("There's no such solution.") }

@@ -23,7 +23,7 @@ import ./state { database }
 // that's tested with `==`.
 claim never uses private_rows.read_as except [
   access.answer_key,
-  access.solution_part,
+  access.solution_text,
   access.hint_text,
   access.hand_note,
   access.message_text,

@@ -113,7 +113,7 @@ export mutation mark(
     fail calls.invalid("{account.name_of(db, earlier.marked_by)} has already marked this solution.")
   }
 
-  work = access.solution_part(User.of_staff(leader), saved.work)
+  work = access.solution_text(db, User.of_staff(leader), key).work
   seen.check_unchanged(
     Reading { puzzle_id, member_id, attempt, work },
     message: "This solution was revised while you were reading it. Read it again before you mark it.",

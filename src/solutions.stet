@@ -2,9 +2,9 @@
 import calls { Edit }
 import server/backend { Tx, User }
 import server/private_rows { Private }
-import ./access
+import ./access { SolutionText }
 import ./account
-import ./rows { Mark, Solution, Verdict, Work }
+import ./rows { Solution, Verdict, Work }
 import ./state { State }
 
 pub data ShownMark { verdict: Verdict, comment: Text, marker: Text }
@@ -17,21 +17,18 @@ export query mine(user: User, db: State, puzzle_id: Text) -> List<ShownSolution>
 
 pub fn attempts(db: State, user: User, puzzle_id: Str, member_id: Str) -> List<ShownSolution> {
   db.solutions.all().under((puzzle_id, member_id)).to_list().map(((key, solution)) => {
+    SolutionText { work, comment } = access.solution_text(db, user, key)
     ShownSolution {
       attempt: key.2,
-      work: access.solution_part(user, solution.work),
+      work,
       sent_at: solution.sent_at,
-      mark: solution.mark.map(mark => shown_mark(db, user, mark)),
+      mark: solution.mark.map(mark => ShownMark {
+        verdict: mark.verdict,
+        comment,
+        marker: account.name_of(db, mark.marked_by),
+      }),
     }
   })
-}
-
-fn shown_mark(db: State, user: User, mark: Mark) -> ShownMark {
-  ShownMark {
-    verdict: mark.verdict,
-    comment: access.solution_part(user, mark.comment),
-    marker: account.name_of(db, mark.marked_by),
-  }
 }
 
 export mutation send(edit db: State, edit tx: Tx, puzzle_id: Text, work: Work) {
@@ -73,8 +70,9 @@ export mutation revise(
     fail calls.invalid("This solution has been marked, so it can't be changed any more.")
   }
 
-  work = change.over(access.solution_part(user, saved.work))
+  key = (puzzle_id, user.id, attempt)
+  work = change.over(access.solution_text(db, user, key).work)
   saved.work = Private(user.id, work)
-  db.solutions.put((puzzle_id, user.id, attempt), saved)
+  db.solutions.put(key, saved)
   work
 }

@@ -3,6 +3,7 @@
 import calls
 import server/backend { Staff, Tx, User }
 import server/private_rows { Private }
+import ./access_spec { is_leader_or_solver, is_solver, is_stuck, may_read }
 import ./keys { HandKey, MessageKey, SolutionKey, ThreadKey }
 import ./roles
 import ./rows { AnswerKey, Comment, Hand, Hint, HintText, MessageText, Note, Puzzle, Solution, Thread, Work }
@@ -28,12 +29,6 @@ pub fn answer_key(_leader: Staff, saved: Puzzle) -> AnswerKey {
 }
 
 // ## Solutions
-
-pub spec fn is_stuck(db: State, tx: Tx, puzzle_id: Str) -> Bool {
-  db.puzzles.has(puzzle_id)
-    and tx.role < roles.Role.leader.rank()
-    and not db.solvers.has((puzzle_id, tx.user_id))
-}
 
 pub fn check_still_solving(db: State, tx: Tx, puzzle_id: Str) {
   claim succeeds == is_stuck(db, tx, puzzle_id)
@@ -88,20 +83,15 @@ fn no_solution() -> calls.CallError { calls.not_found("There's no such solution.
 
 // ## Hints
 
-pub fn has_solved(db: State, user: User, puzzle_id: Str) -> Bool {
-  roles.is_leader(user.role) or db.solvers.has((puzzle_id, user.id))
-}
-
-pub spec fn is_solver(db: State, tx: Tx, puzzle_id: Str) -> Bool {
-  db.puzzles.has(puzzle_id)
-    and (tx.role >= roles.Role.leader.rank() or db.solvers.has((puzzle_id, tx.user_id)))
+pub fn has_solved(db: State, user_id: Str, role: Int, puzzle_id: Str) -> Bool {
+  roles.is_leader(role) or db.solvers.has((puzzle_id, user_id))
 }
 
 pub fn check_solver(db: State, tx: Tx, puzzle_id: Str) {
   claim succeeds == is_solver(db, tx, puzzle_id)
 
   _ = puzzle(db, puzzle_id)
-  if not (roles.is_leader(tx.role) or db.solvers.has((puzzle_id, tx.user_id))) {
+  if not has_solved(db, tx.user_id, tx.role, puzzle_id) {
     fail calls.forbidden("You can write and compare hints once you've solved the puzzle.")
   }
 }
@@ -112,12 +102,7 @@ pub fn hint(db: State, id: Str) -> Hint {
 }
 
 pub fn hint_text(db: State, user: User, id: Str) -> HintText {
-  claim succeeds
-    == (db.hints.row(id) is some(asked)
-      and (user.role >= roles.Role.leader.rank()
-        or db.solvers.has((asked.puzzle_id, user.id))
-        or db.openings.has((id, user.id))
-        or asked.author_id == user.id))
+  claim succeeds == (db.hints.row(id) is some(asked) and may_read(db, user, id, asked))
   claim if succeeds { holds(db.hints.row(id)?.text, result) }
 
   saved = hint(db, id)
@@ -129,7 +114,7 @@ pub fn hint_text(db: State, user: User, id: Str) -> HintText {
 }
 
 pub fn may_read_hint(db: State, user: User, id: Str, saved: Hint) -> Bool {
-  has_solved(db, user, saved.puzzle_id)
+  has_solved(db, user.id, user.role, saved.puzzle_id)
     or db.openings.has((id, user.id))
     or saved.author_id == user.id
 }
@@ -163,21 +148,21 @@ pub fn own_hands(db: State, user: User) -> List<(HandKey, Hand)> {
 
 // The oldest comes first. Anyone who hasn't solved the puzzle gets none, not even their own.
 pub fn hands_on(db: State, user: User, puzzle_id: Str) -> List<(HandKey, Hand)> {
-  spec is_solver = user.role >= roles.Role.leader.rank() or db.solvers.has((puzzle_id, user.id))
-  claim result.size == if is_solver { db.hands.count_in(:under(puzzle_id)) } else { 0 }
+  spec may_see = is_leader_or_solver(db, user.id, user.role, puzzle_id)
+  claim result.size == if may_see { db.hands.count_in(:under(puzzle_id)) } else { 0 }
   claim every (key, hand) in result {
-    is_solver and key.0 == puzzle_id and db.hands.row(key) == hand
+    may_see and key.0 == puzzle_id and db.hands.row(key) == hand
   }
 
   claim every member_id: Text {
-    if is_solver and db.hands.has((puzzle_id, member_id)) {
+    if may_see and db.hands.has((puzzle_id, member_id)) {
       result.any(((key, _)) => key.1 == member_id)
     }
   }
 
   claim every i in 1..result.size { result[i - 1].1.raised_at <= result[i].1.raised_at }
 
-  if not has_solved(db, user, puzzle_id) { return [] }
+  if not has_solved(db, user.id, user.role, puzzle_id) { return [] }
   raised = db.hands.all().under(puzzle_id).to_list()
   prove every member_id: Text {
     if db.hands.row((puzzle_id, member_id)) is some(hand) {
@@ -206,13 +191,11 @@ pub fn hand_to_lower(db: State, tx: Tx, key: HandKey) -> Hand {
 pub fn hand_note(db: State, user: User, key: HandKey) -> Note {
   claim succeeds
     == (db.hands.has(key)
-      and (user.id == key.1
-        or user.role >= roles.Role.leader.rank()
-        or db.solvers.has((key.0, user.id))))
+      and (user.id == key.1 or is_leader_or_solver(db, user.id, user.role, key.0)))
   claim if succeeds { holds(db.hands.row(key)?.note, result) }
 
   (puzzle_id, member_id) = key
-  if member_id != user.id and not has_solved(db, user, puzzle_id) { fail no_hand() }
+  if member_id != user.id and not has_solved(db, user.id, user.role, puzzle_id) { fail no_hand() }
   hand = db.hands.get(key) else fail no_hand()
   hand.note.read(private_rows.read_as(hand.note.owner)) else never
 }

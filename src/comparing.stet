@@ -2,6 +2,7 @@
 import calls { Seen }
 import server/backend { Tx, User }
 import ./access
+import ./access_spec { is_solver }
 import ./hints { Quote }
 import ./keys
 import ./rows { Judgment }
@@ -30,7 +31,7 @@ export mutation judge(
   spec less = gave_less.value
   claim if (user.id, user.role) == ((old tx).user_id, (old tx).role) {
     succeeds
-      == (access.is_solver(old db, old tx, puzzle_id)
+      == (is_solver(old db, old tx, puzzle_id)
         and more.id != less.id
         and is_current(old db, puzzle_id, more)
         and is_current(old db, puzzle_id, less))
@@ -72,7 +73,7 @@ fn check_comparable(db: State, user: User, puzzle_id: Str, seen: Seen<Quote>) {
 
 export mutation take_back(edit db: State, edit tx: Tx, puzzle_id: Text, choice: Choice) {
   // Just this judge's say on this pair goes, even if a hint of it has been withdrawn.
-  claim succeeds == access.is_solver(old db, old tx, puzzle_id)
+  claim succeeds == is_solver(old db, old tx, puzzle_id)
   claim if succeeds {
     (a, b) = (choice.gave_more, choice.gave_less)
     key = (puzzle_id, (old tx).user_id, min(a, b), max(a, b))

@@ -4,6 +4,7 @@ import server/backend { Tx, User }
 import server/private_rows { Private }
 import ../share/limits { most_hands }
 import ./access
+import ./access_spec { is_leader_or_solver, is_stuck }
 import ./account
 import ./keys { HandKey }
 import ./ladder { Rung }
@@ -81,7 +82,7 @@ pub data ShownHand {
 // The oldest comes first. This is empty for a member who hasn't solved the puzzle.
 export query on_puzzle(user: User, db: State, puzzle_id: Text) -> List<ShownHand> {
   spec is_leader = user.role >= Role.leader.rank()
-  spec has_solved = is_leader or db.solvers.has((puzzle_id, user.id))
+  spec has_solved = is_leader_or_solver(db, user.id, user.role, puzzle_id)
   claim succeeds
     and result.size == if has_solved { db.hands.count_in(:under(puzzle_id)) } else { 0 }
   claim succeeds and every hand in result { (hand.raiser is not none) == is_leader }
@@ -136,7 +137,7 @@ fn shown(db: State, user: User, rungs: [Rung], key: HandKey, hand: Hand) -> Show
 export mutation raise(edit db: State, edit tx: Tx, puzzle_id: Text, note: Note) {
   spec member_id = (old tx).user_id
   claim succeeds
-    == (access.is_stuck(old db, old tx, puzzle_id)
+    == (is_stuck(old db, old tx, puzzle_id)
       and not (old db).leaders.has(member_id)
       and not opens_compared(old db, puzzle_id, member_id)
       and not (old db).hands.has((puzzle_id, member_id))

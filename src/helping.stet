@@ -1,8 +1,8 @@
 // Shows a solver the puzzles where they're needed.
 import server/backend { User }
 import ./access
+import ./access_spec { is_leader_or_solver }
 import ./ladder { Rung }
-import ./roles { Role }
 import ./rows { HandState }
 import ./state { State }
 
@@ -21,9 +21,8 @@ pub data Need {
 }
 
 export query list(user: User, db: State) -> List<Need> {
-  claim succeeds and every it in result {
-    user.role >= Role.leader.rank() or db.solvers.has((it.puzzle_id, user.id))
-  }
+  claim succeeds
+    and every it in result { is_leader_or_solver(db, user.id, user.role, it.puzzle_id) }
 
   needs = solved_ids(db, user).map(id => need(db, user, id))
   var listed = needs.filter(it => it.waiting_hands > 0 or it.needy_pairs > 0)
@@ -48,7 +47,7 @@ export query waiting_count(user: User, db: State) -> Int {
 }
 
 fn solved_ids(db: State, user: User) -> List<Text> {
-  db.puzzles.all().keys().filter(id => access.has_solved(db, user, id))
+  db.puzzles.all().keys().filter(id => access.has_solved(db, user.id, user.role, id))
 }
 
 fn need(db: State, user: User, puzzle_id: Str) -> Need {

@@ -2,8 +2,8 @@
 import text_search
 import server/backend { User }
 import ./access
+import ./access_spec { may_read }
 import ./ladder
-import ./roles { Role }
 import ./rows { HintText }
 import ./saved_ladder { ids_of, is_on_ladder, tally }
 import ./state { State }
@@ -18,10 +18,7 @@ pub spec fn is_hit(db: State, user: User, puzzle_id: Str, sought: Str, id: Str) 
 
   hint = db.hints.row(id) else return false
   is_on_ladder(db, puzzle_id, id)
-    and (user.role >= Role.leader.rank()
-      or db.solvers.has((puzzle_id, user.id))
-      or db.openings.has((id, user.id))
-      or hint.author_id == user.id)
+    and may_read(db, user, id, hint)
     and any words: HintText {
       access.holds(hint.text, words) and text_search.fold(words).contains(sought)
     }

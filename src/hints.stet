@@ -4,6 +4,7 @@ import server/backend { Tx, User }
 import server/private_rows { Private }
 import ../share/limits { most_hints }
 import ./access
+import ./access_spec { is_leader_or_solver, is_solver }
 import ./account
 import ./keys { JudgmentKey, Judgments, is_about }
 import ./ladder { Rung }
@@ -30,7 +31,7 @@ pub data ShownHint {
 // The gentlest comes first. This is none for a member who hasn't solved the puzzle.
 export query all(user: User, db: State, puzzle_id: Text) -> List<ShownHint>? {
   // These leave the reply no freedom, which privacy.stet relies on.
-  spec has_solved = user.role >= Role.leader.rank() or db.solvers.has((puzzle_id, user.id))
+  spec has_solved = is_leader_or_solver(db, user.id, user.role, puzzle_id)
   claim succeeds == db.puzzles.has(puzzle_id)
   claim if fails failure {
     failure is CallError(refusal) and identical(refusal, access.no_puzzle())
@@ -61,7 +62,7 @@ export query all(user: User, db: State, puzzle_id: Text) -> List<ShownHint>? {
   }
 
   _ = access.puzzle(db, puzzle_id)
-  if not access.has_solved(db, user, puzzle_id) { return none }
+  if not access.has_solved(db, user.id, user.role, puzzle_id) { return none }
   rungs = ladder.in_order(db.rungs(puzzle_id))
   var hints = List<ShownHint>()
   for i, rung in rungs {
@@ -114,7 +115,7 @@ pub fn quote(db: State, user: User, id: Str) -> Quote {
 export mutation write(edit db: State, edit tx: Tx, puzzle_id: Text, text: HintText) -> Text {
   spec writer_id = (old tx).user_id
   spec earlier = saved_ladder.written_by(old db, puzzle_id, writer_id)
-  claim succeeds == (access.is_solver(old db, old tx, puzzle_id) and earlier < 20)
+  claim succeeds == (is_solver(old db, old tx, puzzle_id) and earlier < 20)
   claim if fails { identical(db, old db) }
   claim if succeeds {
     is_on_ladder(db, puzzle_id, result) and access.holds(db.hints.row(result)?.text, old text)

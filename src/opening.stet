@@ -2,6 +2,7 @@
 import calls
 import server/backend { Tx, User }
 import ./access
+import ./access_spec { is_stuck }
 import ./account
 import ./ladder
 import ./rows { HintText, Opening }
@@ -93,7 +94,7 @@ export mutation open_next(
   // It changes nothing else.
   spec member_id = (old tx).user_id
   claim succeeds
-    == (access.is_stuck(old db, old tx, puzzle_id)
+    == (is_stuck(old db, old tx, puzzle_id)
       and shown_count == opened_count(old db, puzzle_id, member_id)
       and any id: Text {
         is_gentlest_unopened(old db, puzzle_id, member_id, id)
@@ -101,7 +102,7 @@ export mutation open_next(
       })
 
   // With the warning shown, any hint that's left is enough.
-  claim if was_warned and access.is_stuck(old db, old tx, puzzle_id) {
+  claim if was_warned and is_stuck(old db, old tx, puzzle_id) {
     succeeds
       == (shown_count == opened_count(old db, puzzle_id, member_id)
         and any id: Text { can_open(old db, puzzle_id, member_id, id) })

@@ -10,6 +10,7 @@ import unicode
 import server/backend { Tx, User }
 import server/private_rows { Private }
 import ./access
+import ./access_spec { may_read }
 import ./account
 import ./comparing
 import ./hands
@@ -20,7 +21,6 @@ import ./ladder { belongs_before }
 import ./opening
 import ./puzzles { Show }
 import ./questions
-import ./roles { Role }
 import ./rows { Hint, HintText, Note }
 import ./saved_ladder { ids_of, is_on_ladder, rungs_of, tally }
 import ./solutions
@@ -28,21 +28,19 @@ import ./state { State }
 
 pub data Rewording { hint_id: Text, words: HintText }
 
-// This doesn't call access.stet, or a mistake there would change the rule along with the code.
-fn may_read(db: State, user: User, id: Str, hint: Hint) -> Bool {
-  user.role >= Role.leader.rank()
-    or db.solvers.has((hint.puzzle_id, user.id))
-    or db.openings.has((id, user.id))
-    or hint.author_id == user.id
-}
-
 // Gives the hint other words, unless the user may read it.
 fn reworded(db: State, user: User, rewording: Rewording) -> State {
   claim look_alike(db, result, user)
 
+  // Code can't call the spec. Without this, a slip in access.stet could leave nothing to compare.
+  spec id = rewording.hint_id
+  claim if db.hints.row(id) is some(saved) and not may_read(db, user, id, saved) {
+    access.holds(result.hints.row(id)?.text, rewording.words)
+  }
+
   var other = copy db
   var hint = db.hints.get(rewording.hint_id) else return other
-  if may_read(db, user, rewording.hint_id, hint) { return other }
+  if access.may_read_hint(db, user, rewording.hint_id, hint) { return other }
   hint.text = Private(hint.text.owner, rewording.words)
   other.hints.put(rewording.hint_id, hint)
   other

@@ -3,6 +3,7 @@ import calls { Edit }
 import server/backend { Tx, User }
 import server/private_rows { Private }
 import ./access { SolutionText }
+import ./access_spec { is_stuck }
 import ./account
 import ./rows { Solution, Verdict, Work }
 import ./state { State }
@@ -39,7 +40,7 @@ export mutation send(edit db: State, edit tx: Tx, puzzle_id: Text, work: Work) {
     }
   }
 
-  claim succeeds == (access.is_stuck(old db, old tx, puzzle_id) and are_all_marked)
+  claim succeeds == (is_stuck(old db, old tx, puzzle_id) and are_all_marked)
   claim if succeeds {
     key = (puzzle_id, member_id, (old db).solutions.count_under((puzzle_id, member_id)) + 1)
     db.solutions.row(key) is some(sent)

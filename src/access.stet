@@ -6,7 +6,9 @@ import server/private_rows { Private }
 import ./access_spec { is_leader_or_solver, is_solver, is_stuck, may_read }
 import ./keys { HandKey, MessageKey, SolutionKey, ThreadKey }
 import ./roles
-import ./rows { AnswerKey, Comment, Hand, Hint, HintText, MessageText, Note, Puzzle, Solution, Thread, Work }
+import ./rows {
+  AnswerKey, Comment, Hand, Hint, HintText, MessageText, Note, Puzzle, Solution, Thread, Work,
+}
 import ./state { State }
 
 // Only proofs can call this, so it's no way to look inside what's private.
@@ -150,9 +152,7 @@ pub fn own_hands(db: State, user: User) -> List<(HandKey, Hand)> {
 pub fn hands_on(db: State, user: User, puzzle_id: Str) -> List<(HandKey, Hand)> {
   spec may_see = is_leader_or_solver(db, user.id, user.role, puzzle_id)
   claim result.size == if may_see { db.hands.count_in(:under(puzzle_id)) } else { 0 }
-  claim every (key, hand) in result {
-    may_see and key.0 == puzzle_id and db.hands.row(key) == hand
-  }
+  claim every (key, hand) in result { may_see and key.0 == puzzle_id and db.hands.row(key) == hand }
 
   claim every member_id: Text {
     if may_see and db.hands.has((puzzle_id, member_id)) {

@@ -17,11 +17,9 @@ pub spec fn is_hit(db: State, user: User, puzzle_id: Str, sought: Str, id: Str) 
   opaque
 
   hint = db.hints.row(id) else return false
-  is_on_ladder(db, puzzle_id, id)
-    and may_read(db, user, id, hint)
-    and any words: HintText {
-      access.holds(hint.text, words) and text_search.fold(words).contains(sought)
-    }
+  is_on_ladder(db, puzzle_id, id) and may_read(db, user, id, hint) and any words: HintText {
+    access.holds(hint.text, words) and text_search.fold(words).contains(sought)
+  }
 }
 
 pub spec fn hit_count(db: State, user: User, puzzle_id: Str, sought: Str) -> Int {

@@ -101,22 +101,6 @@ export mutation open_next(
           and (was_warned or is_compared(old db, id))
       })
 
-  // With the warning shown, any hint that's left is enough.
-  claim if was_warned and is_stuck(old db, old tx, puzzle_id) {
-    succeeds
-      == (shown_count == opened_count(old db, puzzle_id, member_id)
-        and any id: Text { can_open(old db, puzzle_id, member_id, id) })
-  }
-
-  // Nobody is handed a possible spoiler without a warning.
-  claim if succeeds and not was_warned {
-    every id: Text {
-      if db.openings.has((id, member_id)) and not (old db).openings.has((id, member_id)) {
-        is_compared(old db, id)
-      }
-    }
-  }
-
   claim if succeeds {
     any id: Text {
       is_gentlest_unopened(old db, puzzle_id, member_id, id)
@@ -129,7 +113,26 @@ export mutation open_next(
   claim db.hands.differs_only_at((old db).hands, (puzzle_id, member_id))
   claim identical(db, State { ..old db, openings: db.openings, hands: db.hands })
 
-  // So the same press is refused if it comes again, from this screen or another.
+  // The claims above take saved_ladder.stet's words on trust. Each of these says something that
+  // they wouldn't if those were wrong, so it isn't a repeat.
+
+  // Some hint is always the gentlest, so with the warning shown, any that's left is enough.
+  claim if was_warned and is_stuck(old db, old tx, puzzle_id) {
+    succeeds
+      == (shown_count == opened_count(old db, puzzle_id, member_id)
+        and any id: Text { can_open(old db, puzzle_id, member_id, id) })
+  }
+
+  // Only one is the gentlest, so nobody is handed a possible spoiler without a warning.
+  claim if succeeds and not was_warned {
+    every id: Text {
+      if db.openings.has((id, member_id)) and not (old db).openings.has((id, member_id)) {
+        is_compared(old db, id)
+      }
+    }
+  }
+
+  // The count goes up, so the same press is refused if it comes again, from any screen.
   claim if succeeds { opened_count(db, puzzle_id, member_id) == shown_count + 1 }
 
   access.check_still_solving(db, tx, puzzle_id)

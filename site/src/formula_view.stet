@@ -47,14 +47,14 @@ fn is_letter_or_digit(char: Char?) -> Bool {
 // Whether `next` is drawn together with the group that `first` begins.
 table joins(first: Node, next: Node) -> Bool {
   // Letters in a row are spelled out.
-  :letter(_) | :letter(_) => true
+  :letter(_)                     | :letter(_)                     => true
 
   // Symbols in a row may be the letters of a Hebrew word.
   :symbol(_) or :comma or :space | :symbol(_) or :comma or :space => true
 
   // A tall node has its scripts at its corners.
   :fraction(_, _) or :binomial(_, _) or :root(_) | :scripts(_, _) => true
-  _ | _ => false
+  _                              | _                              => false
 }
 
 // Where each group starts and ends. Most have just one node.

@@ -55,8 +55,7 @@ fn is_comma_in_number(nodes: [Node], at: Int) -> Bool {
   start = nodes[..at].find_last_where(node => not node.ends_in_digit()).map(it => it + 1) else 0
   after = nodes[at + 1..]
   digits_after = after.find_where(node => not node.starts_with_digit()) else after.size
-  is_in_list =
-    nodes[..start].last() is some(:comma) or after.get(digits_after) is some(:comma)
+  is_in_list = nodes[..start].last() is some(:comma) or after.get(digits_after) is some(:comma)
   start < at and (digits_after == 3 or (digits_after > 0 and not is_in_list))
 }
 

@@ -6,9 +6,7 @@ pub view ProseField(label: Str, typed: Str, preview: view(Str) = Prose, ...texta
   <div class="writing">
     <label>{label} <textarea .../></label>
     if typed.has('$') {
-      <div class="preview" role="group" aria-label="Preview">
-        preview(typed)
-      </div>
+      <div class="preview" role="group" aria-label="Preview">preview(typed)</div>
     } else {
       <small class="muted">
         "Formulas go between dollar signs: " <code>{`$\binom{n}{2}$`}</code>

@@ -6,12 +6,13 @@ import ../share/limits { most_hands }
 import ./access
 import ./access_spec { is_leader_or_solver, is_stuck }
 import ./account
-import ./keys { HandKey }
+import ./keys { HandKey, Hands }
 import ./ladder { Rung }
 import ./roles { Role }
 import ./rows { Hand, HandState, Note }
 import ./saved_ladder { is_in_state, opened_count, opens_compared }
 import ./state { State }
+import ./tables
 
 // A hand as someone saw it when they chose to lower it.
 pub data Sighting { puzzle_id: Text, member_id: Text, raised_at: Moment, note: Note }
@@ -195,6 +196,18 @@ export mutation lower(user: User, edit db: State, edit tx: Tx, seen: Seen<Sighti
   key = (seen.value.puzzle_id, seen.value.member_id)
   seen.check_unchanged(Sighting(db, user, key, access.hand_to_lower(db, tx, key)))
   db.hands.remove(key)
+}
+
+// For a member who has become a leader, or been disabled.
+pub fn lower_all_of(edit hands: Hands, member_id: Str) {
+  claim every key: HandKey {
+    identical(hands.row(key), if key.1 == member_id { none } else { (old hands).row(key) })
+  }
+
+  claim hands.count_by(it => it.member, member_id) == 0
+
+  raised = hands.all_with_key(it => it.member, member_id).keys()
+  tables.remove_all(edit hands, raised)
 }
 
 // So no ladder changes, and no hint is opened.

@@ -12,6 +12,7 @@ import ./roles { Role }
 import ./rows { Hint, HintText }
 import ./saved_ladder { is_compared, is_on_ladder, tally }
 import ./state { State }
+import ./tables
 
 // The words that a solver had in front of them when they decided something about a hint.
 pub data Quote { id: Text, text: HintText }
@@ -215,14 +216,5 @@ fn drop_judgments(edit judgments: Judgments, hint_id: Str, judge_id: Str) {
   }
 
   dropped = keys.judgments_of(judgments, hint_id, judge_id)
-  for done, key in dropped {
-    invariant every other: JudgmentKey {
-      identical(
-        judgments.row(other),
-        if dropped[..done].has(other) { none } else { (old judgments).row(other) },
-      )
-    }
-
-    judgments.remove(key)
-  }
+  tables.remove_all(edit judgments, dropped)
 }

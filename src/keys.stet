@@ -75,26 +75,6 @@ pub HandIndexes is store.Indexes<HandKey, Hand> {
 
 pub type Hands = store.Table<HandKey, Hand, store.InMemory, HandIndexes>
 
-pub fn lower_all_of(edit hands: Hands, member_id: Str) {
-  claim every key: HandKey {
-    identical(hands.row(key), if key.1 == member_id { none } else { (old hands).row(key) })
-  }
-
-  claim hands.count_by(it => it.member, member_id) == 0
-
-  raised = hands.all_with_key(it => it.member, member_id).keys()
-  for done, key in raised {
-    invariant every other: HandKey {
-      identical(
-        hands.row(other),
-        if raised[..done].has(other) { none } else { (old hands).row(other) },
-      )
-    }
-
-    hands.remove(key)
-  }
-}
-
 // A hint, and the member who is asking about it.
 pub type ThreadKey = (Text, Text)
 

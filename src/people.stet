@@ -11,7 +11,7 @@ import server/rules
 import ./account
 import ./account { UserName }
 import ./account_mail
-import ./keys
+import ./hands
 import ./roles
 import ./roles { Role }
 import ./state { database, State }
@@ -43,7 +43,7 @@ pub fn list_leaders() {
 fn follow_role(edit db: State, accounts: Members, id: Str) {
   if roles.is_leaders_account(accounts, id) {
     db.leaders.put(id, ())
-    keys.lower_all_of(edit db.hands, id)
+    hands.lower_all_of(edit db.hands, id)
   } else {
     db.leaders.remove(id)
   }
@@ -120,7 +120,7 @@ export mutation set_disabled(
 
   if is_disabled {
     members.disable(edit tx, id, members.as_staff(staff), database)
-    keys.lower_all_of(edit db.hands, id)
+    hands.lower_all_of(edit db.hands, id)
   } else {
     members.enable(edit tx, id, members.as_staff(staff), database)
   }

@@ -75,6 +75,16 @@ proof fn same_ladder(db: State, other: State, user: User, puzzle_id: Str) {
   )
 }
 
+proof fn same_ladders(db: State, other: State, user: User) {
+  require look_alike(db, other, user)
+
+  claim every id: Text { identical(rungs_of(db, id), rungs_of(other, id)) }
+
+  prove every id: Text { identical(rungs_of(db, id), rungs_of(other, id)) } by {
+    same_ladder(db, other, user, id)
+  }
+}
+
 // A search can only hit what the user may read.
 proof fn same_hits(db: State, other: State, user: User, puzzle_id: Str, sought: Str) {
   require look_alike(db, other, user)
@@ -230,10 +240,7 @@ pub fn puzzle_list_keeps_secret(
   claim result
 
   other = reworded(db, user, rewording)
-  prove every id: Text { identical(rungs_of(db, id), rungs_of(other, id)) } by {
-    same_ladder(db, other, user, id)
-  }
-
+  proof same_ladders(db, other, user)
   spec sought = unicode.trim(text_search.fold(search))
   prove every id: Text {
     hit_count(db, user, id, sought) == hit_count(other, user, id, sought)
@@ -280,10 +287,7 @@ pub fn own_hands_keep_secret(db: State, user: User, rewording: Rewording) -> Pro
   claim result
 
   other = reworded(db, user, rewording)
-  prove every id: Text { identical(rungs_of(db, id), rungs_of(other, id)) } by {
-    same_ladder(db, other, user, id)
-  }
-
+  proof same_ladders(db, other, user)
   before = outcome(() => hands.mine(user, db))
   after = outcome(() => hands.mine(user, other))
   if (before, after) is (:replied(a), :replied(b)) {
@@ -330,10 +334,7 @@ pub fn help_list_keeps_secret(db: State, user: User, rewording: Rewording) -> Pr
   claim result
 
   other = reworded(db, user, rewording)
-  prove every id: Text { identical(rungs_of(db, id), rungs_of(other, id)) } by {
-    same_ladder(db, other, user, id)
-  }
-
+  proof same_ladders(db, other, user)
   before = outcome(() => helping.list(user, db))
   after = outcome(() => helping.list(user, other))
   proof_only(identical(before, after))
@@ -344,10 +345,7 @@ pub fn waiting_count_keeps_secret(db: State, user: User, rewording: Rewording) -
   claim result
 
   other = reworded(db, user, rewording)
-  prove every id: Text { identical(rungs_of(db, id), rungs_of(other, id)) } by {
-    same_ladder(db, other, user, id)
-  }
-
+  proof same_ladders(db, other, user)
   before = outcome(() => helping.waiting_count(user, db))
   after = outcome(() => helping.waiting_count(user, other))
   proof_only(identical(before, after))

@@ -11,10 +11,7 @@ pub fn remove_all<K: store.SavedKey, V: store.Row + Copy + Owned, By: store.Inde
 
   for done, key in keys {
     invariant every other: K {
-      identical(
-        rows.row(other),
-        if keys[..done].has(other) { none } else { (old rows).row(other) },
-      )
+      identical(rows.row(other), if keys[..done].has(other) { none } else { (old rows).row(other) })
     }
 
     rows.remove(key)

@@ -2,6 +2,7 @@
 import calls { Edit, Seen }
 import server/backend { Tx, User }
 import server/private_rows { Private }
+import ../share/hand_state { HandState }
 import ../share/limits { most_hands }
 import ./access
 import ./access_spec { is_leader_or_solver, is_stuck }
@@ -9,7 +10,7 @@ import ./account
 import ./keys { HandKey, Hands }
 import ./ladder { Rung }
 import ./roles { Role }
-import ./rows { Hand, HandState, Note }
+import ./rows { Hand, Note }
 import ./saved_ladder { is_in_state, opened_count, opens_compared }
 import ./state { State }
 import ./tables

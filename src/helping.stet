@@ -1,9 +1,9 @@
 // Shows a solver the puzzles where they're needed.
 import server/backend { User }
+import ../share/hand_state { HandState }
 import ./access
 import ./access_spec { is_leader_or_solver }
 import ./ladder { Rung }
-import ./rows { HandState }
 import ./state { State }
 
 // A pair is needy while one of its hints has fewer comparisons than this.
@@ -62,7 +62,7 @@ fn need(db: State, user: User, puzzle_id: Str) -> Need {
     waiting_since: waiting.first()?.since,
     needy_pairs: needy_pairs(db, user, puzzle_id, rungs),
     needs_hint: waiting.any(it => it.state is :needs_hint),
-    needs_second: rungs.size == 1 and waiting.any(it => it.state is :needs_comparing),
+    needs_second: waiting.any(it => it.state.needs_second(rungs.size)),
   }
 }
 

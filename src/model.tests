@@ -1,6 +1,7 @@
 // A slow, plain version of one puzzle's circle, written from SPEC.md and NOTES.md. It calls none of
 // the server's code. circle.tests holds the server to it.
-import ./rows { HandState, Verdict }
+import ../share/hand_state { HandState }
+import ./rows { Verdict }
 
 // Lea is the leader.
 pub type Person = lea | ann | bo | cy

@@ -76,9 +76,6 @@ pub type Note = Text where it.char_count() <= 500, "Keep the note to 500 charact
 // would say something of whose they are.
 pub data Hand { note: Private<Note>, raised_at: Moment, turn: Int }
 
-// This isn't saved, since it follows the ladder. A hand is waiting unless it's ready.
-pub type HandState = needs_hint | needs_comparing | ready
-
 // ## Questions
 
 pub type MessageText = Text

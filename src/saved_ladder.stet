@@ -1,7 +1,7 @@
 // The ladder as the brief words it, in terms of the saved rows alone. Claims hold the code to this,
 // so it uses no index and calls none of the code.
+import ../share/hand_state { HandState }
 import ./ladder { Rung }
-import ./rows { HandState }
 import ./state { State }
 
 pub spec fn is_on_ladder(db: State, puzzle_id: Str, hint_id: Str) -> Bool {

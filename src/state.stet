@@ -3,6 +3,7 @@
 import server/members
 import server/saved_state
 import server/store
+import ../share/hand_state { HandState }
 import ./keys {
   HandIndexes, HandKey, HintIndexes, JudgmentIndexes, JudgmentKey, MessageIndexes, MessageKey,
   SolutionIndexes, SolutionKey, ThreadIndexes, ThreadKey,
@@ -10,7 +11,7 @@ import ./keys {
 import ./ladder { Rung }
 import ./roles { Role }
 import ./rows {
-  Hand, HandState, Hint, Judgment, Message, Opening, Puzzle, Solution, Standing, Thread, UserName,
+  Hand, Hint, Judgment, Message, Opening, Puzzle, Solution, Standing, Thread, UserName,
 }
 import ./rules
 import ./saved_ladder { can_open, is_gentlest_unopened, is_on_ladder, tally }

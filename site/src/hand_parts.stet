@@ -1,8 +1,8 @@
 // What a raised hand has wherever it's shown.
 import calls
 import widgets/dialog
+import ../../share/hand_state { HandState }
 import ../../src/hands { Sighting }
-import ../../src/rows { HandState }
 import ./prose { Prose }
 
 pub view HandBadge(state: HandState) {

@@ -16,7 +16,7 @@ pub view HandsPanel(raised: List<ShownHand>, hint_count: Int) {
       <HandRow hand={hand}/>
     }
   </ol>
-  if hint_count == 1 and raised.any(hand => hand.state is :needs_comparing) {
+  if raised.any(hand => hand.state.needs_second(hint_count)) {
     <p class="needs-second alert">"The ladder's only hint needs a second to be compared with."</p>
   }
 }

@@ -2,8 +2,9 @@
 import editing { Draft }
 import icons { Icon }
 import widgets/relative_time { RelativeTime }
+import ../../share/hand_state { HandState }
 import ../../src/hands { OwnHand, Sighting }
-import ../../src/rows { HandState, Note }
+import ../../src/rows { Note }
 import ./hand_parts { HandBadge, HandNote, LowerButton }
 import ./prose_field { ProseField }
 

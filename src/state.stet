@@ -20,7 +20,7 @@ pub type State {
   // By user id. Others are shown these, and not email addresses.
   pub names: store.Table<Text, UserName> = store.Table(),
 
-  // The ids of leaders and admins, for their mark. This repeats what the accounts say, since no
+  // The ids of leaders and admins, for their badge. This repeats what the accounts say, since no
   // proof covers the reply of a query that reads those.
   pub leaders: store.Table<Text, ()> = store.Table(),
 

@@ -4,7 +4,7 @@ import ../../src/hands { OwnHand }
 import ../../src/opening { Climb, OpenedHint, Step }
 import ./own_hand { OwnHandPanel }
 import ./prose { Prose }
-import ./role_mark { RoleMark }
+import ./role_badge { RoleBadge }
 
 pub view ClimbPanel(puzzle_id: Text, climb: Climb, hand: OwnHand?, may_open: Bool) {
   live is_dead_end = climb.is_next_uncompared or not climb.steps.has(:next)
@@ -30,7 +30,7 @@ view OpenedCard(hint: OpenedHint, turn: Int) {
   <li class="card stack">
     <p class="facts">
       <b>"Hint {turn}"</b>
-      <span>"by " <RoleMark is_leader={hint.is_by_leader}/> {hint.author}</span>
+      <span>"by " <RoleBadge is_leader={hint.is_by_leader}/> {hint.author}</span>
       if hint.is_withdrawn { <span class="badge warning end">"Withdrawn since"</span> }
     </p>
     <Prose text={hint.text}/>

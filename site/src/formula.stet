@@ -41,7 +41,7 @@ fn Reader.read_while(edit self, fits: fn(Char) -> Bool) -> Text {
   text
 }
 
-// A formula has just one direction, so a mark that would set another is ignored like a space.
+// A formula has just one direction, so a character that sets another is ignored like a space.
 fn is_ignored(char: Char) -> Bool { char.is_space() or directions.is_control(char) }
 
 fn Reader.skip_spaces(edit self) { _ = @read_while(char => is_ignored(char)) }

@@ -13,7 +13,7 @@ import ./hands_panel { HandsPanel }
 import ./pairs
 import ./prose { Prose }
 import ./prose_field { ProseField }
-import ./role_mark { RoleMark }
+import ./role_badge { RoleBadge }
 
 pub view LadderPanel(
   puzzle_id: Text,
@@ -64,7 +64,7 @@ view RungRow(hint: ShownHint) {
         <Prose text={hint.quote.text}/>
         <div class="facts">
           <span>
-            <RoleMark is_leader={hint.is_by_leader}/> <span class="author">{hint.author}</span>
+            <RoleBadge is_leader={hint.is_by_leader}/> <span class="author">{hint.author}</span>
           </span>
           <Share hint={hint}/>
           if hint.openings > 0 { <span class="openings">"Opened by {hint.openings}"</span> }

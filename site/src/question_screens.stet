@@ -10,7 +10,7 @@ import ./layout { CircleLayout, Count }
 import ./message_load { Reach, line_start, message_pieces, typeset_lines }
 import ./prose { Passage, Prose, ProseLine, TypedLine }
 import ./prose_field { ProseField }
-import ./role_mark { RoleMark, role_word }
+import ./role_badge { RoleBadge, role_word }
 
 view QuestionsLayout(children: view()) in CircleLayout {
   live summaries = await Server.questions.list()
@@ -46,7 +46,7 @@ view SummaryRow(summary: Summary, is_typeset: Bool) {
       aria-current={if @is_open { "page" }}
     >
       <span>
-        <RoleMark is_leader={summary.is_partner_leader}/>
+        <RoleBadge is_leader={summary.is_partner_leader}/>
         <b>{summary.partner}</b>
         <Count of={summary.unread}/>
       </span>
@@ -78,7 +78,7 @@ view ConversationScreen(
   <a class="back" href="/questions"><Icon name={icons.arrow_left}/>"All conversations"</a>
   <hgroup>
     <h2>
-      <RoleMark is_leader={@talk.is_partner_leader}/>
+      <RoleBadge is_leader={@talk.is_partner_leader}/>
       "{@talk.partner}, about "
       <a href="/puzzles/{@talk.puzzle_id}">{@talk.title}</a>
     </h2>

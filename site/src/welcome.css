@@ -10,7 +10,7 @@
   padding: 2rem 1.25rem;
 }
 
-.mark { width: 3rem; height: 3rem; color: var(--primary-text) }
+.emblem { width: 3rem; height: 3rem; color: var(--primary-text) }
 h1 { font-size: clamp(2rem, 5vw, 3rem); line-height: 1.1 }
 .lead { font-size: 1.2rem; color: var(--muted-foreground) }
 ol { display: grid; gap: 0.5rem; padding-inline-start: 1.25rem }

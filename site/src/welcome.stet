@@ -5,7 +5,7 @@ import ./sign_in { SignInForm }
 pub view Welcome() {
   <main class="welcome">
     <div class="stack">
-      <Icon name={icons.feather} class="mark"/>
+      <Icon name={icons.feather} class="emblem"/>
       <h1>"The Gentlest Hint First"</h1>
       <p class="lead">"A combinatorics circle where being stuck doesn't spoil the puzzle."</p>
       <ol>

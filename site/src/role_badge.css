@@ -1,4 +1,4 @@
-.leader-mark {
+.leader-badge {
   display: inline-flex;
   align-items: center;
   gap: 0.25em;

@@ -1,4 +1,4 @@
-// Anyone can type any name, so only the mark says who is a leader.
+// Anyone can type any name, so only the badge says who is a leader.
 import calls { Edit }
 import test_tabs { BrowserTab, css }
 import server/members
@@ -23,9 +23,9 @@ fn rename(member: TestClient, name: UserName) {
   _ = member.send(Server.account.rename(Edit.of(member.send(Server.account.me()).name, name)))
 }
 
-fn marks(tab: BrowserTab, place: Str) -> List<Text> { tab.texts(css("{place} .leader-mark")) }
+fn badges(tab: BrowserTab, place: Str) -> List<Text> { tab.texts(css("{place} .leader-badge")) }
 
-test "a conversation's mark follows the asker's role, and not their name" with test_tabs {
+test "a conversation's badge follows the asker's role, and not their name" with test_tabs {
   play(() => {
     pupils = Pupils()
     Pupils { leader, ann, bo, bo_id, hint, .. } = pupils
@@ -34,29 +34,29 @@ test "a conversation's mark follows the asker's role, and not their name" with t
     for name in ["Admin", "Leader Admin", "Admin Leader"] {
       rename(bo, name)
       wait(20s)
-      expect marks(tab, "main") == [] and tab.texts(css("h2")) == ["Member {name}, about Stairs"]
+      expect badges(tab, "main") == [] and tab.texts(css("h2")) == ["Member {name}, about Stairs"]
       expect tab.name_of(css(".inbox ul a")) == "Member {name}, Stairs"
     }
 
     rename(bo, "Admin")
     leader.send(Server.people.set_role(bo_id, each(Role.leader, Role.admin)))
     wait(20s)
-    expect marks(tab, "h2") == ["Leader"] and marks(tab, ".inbox ul") == ["Leader"]
+    expect badges(tab, "h2") == ["Leader"] and badges(tab, ".inbox ul") == ["Leader"]
     expect tab.name_of(css(".inbox ul a")) == "Leader Admin, Stairs"
-    expect marks(bo.open_tab("/questions/{hint.id}/{bo_id}"), "main") == []
+    expect badges(bo.open_tab("/questions/{hint.id}/{bo_id}"), "main") == []
 
     leader.send(Server.people.set_role(bo_id, :member))
     wait(20s)
-    expect marks(tab, "main") == []
+    expect badges(tab, "main") == []
   })
 }
 
-// Which of the first two hints in a list have the mark.
-fn marked(tab: BrowserTab, list: Str) -> List<Bool> {
-  [1, 2].map(place => marks(tab, "{list} li:nth-child({place})") == ["Leader"])
+// Which of the first two hints in a list have the badge.
+fn with_badge(tab: BrowserTab, list: Str) -> List<Bool> {
+  [1, 2].map(place => badges(tab, "{list} li:nth-child({place})") == ["Leader"])
 }
 
-test "a hint's mark follows its author's role, and isn't shown while comparing" with test_tabs {
+test "a hint's badge follows its author's role, and isn't shown while comparing" with test_tabs {
   play(() => {
     (Pupils { leader, ann, ann_id, bo, puzzle_id, .. }, (lea, _)) =
       (Pupils(), invited("lea", :leader))
@@ -67,12 +67,12 @@ test "a hint's mark follows its author's role, and isn't shown while comparing" 
     for role in [Role.member, Role.leader, Role.member] {
       leader.send(Server.people.set_role(ann_id, role))
       wait(20s)
-      expect marked(bos, ".opened") == [role is :leader, true]
-      expect marked(leas, ".ladder") == [role is :leader, true]
+      expect with_badge(bos, ".opened") == [role is :leader, true]
+      expect with_badge(leas, ".ladder") == [role is :leader, true]
     }
 
     bos.click(css(".opened li:nth-child(2) a"))
-    expect marks(bos, "h2") == ["Leader"]
+    expect badges(bos, "h2") == ["Leader"]
     leas.click("Compare hints")
     expect leas.count(css(".duel .prose")) == 2
     expect ["Admin", "Leader", "Member"].all(word => not leas.has_text(css("main"), word))
@@ -113,7 +113,7 @@ fn earlier_main() {
   }
 }
 
-test "whoever was a leader under an earlier build has the mark, and nobody else" {
+test "whoever was a leader under an earlier build has the badge, and nobody else" {
   play_after(earlier_main, () => {
     (lea, ann) = (signed_in("lea"), signed_in("ann"))
     puzzle_id = posted(lea)

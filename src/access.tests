@@ -3,7 +3,7 @@ import server/access_test { Customer }
 import server/scenarios { TestClient, anonymous }
 import server/two_worlds
 import ./account { joined, signed_in }
-import ./comparing { Choice, Circle, judged }
+import ./comparing { Choice, judged }
 import ./hands { ShownHand, Sighting, lower_hand, raise_hand }
 import ./hints { Quote, written }
 import ./main { play }
@@ -11,7 +11,8 @@ import ./marking { mark_newest, read_newest, solve }
 import ./opening { open_one }
 import ./people { invited }
 import ./posting { Wording, posted }
-import ./questions { Pupils }
+import ./questions
+import ./setups { Circle, Pupils }
 import ./solutions { hand_in, work }
 import ./puzzles
 

@@ -2,13 +2,13 @@ import calls { Edit }
 import tasks
 import test_tabs { BrowserTab, css }
 import server/scenarios { TestClient, wait }
-import ./account { joined, signed_in }
+import ./account { joined }
 import ./hints { ladder_texts, written }
 import ./main { play }
-import ./marking { solve }
 import ./opening { open_one, opened_texts }
 import ./people { invited }
 import ./posting { posted }
+import ./setups { Circle, Solvers }
 
 with scenarios
 
@@ -16,24 +16,8 @@ pub fn judged(solver: TestClient, puzzle_id: Str, gave_more: Quote, gave_less: Q
   solver.send(Server.comparing.judge(puzzle_id, Seen.of(gave_more), Seen.of(gave_less)))
 }
 
-// The leader has posted a puzzle and written the hints "A", "B" and "C", in that order.
-pub data Circle { leader: TestClient, puzzle_id: Text, a: Quote, b: Quote, c: Quote }
-
-pub fn Circle.new() -> Circle {
-  leader = signed_in("admin")
-  puzzle_id = posted(leader)
-  [a, b, c] = ["A", "B", "C"].map(text => written(leader, puzzle_id, text)) else never
-  Circle { leader, puzzle_id, a, b, c }
-}
-
-pub fn Circle.solver(self, name: Str) -> TestClient {
-  member = joined(name)
-  solve(member, @leader, @puzzle_id)
-  member
-}
-
-fn Circle.tallies(self) -> List<(Int, Int)> {
-  ladder = @leader.send(Server.hints.all(@puzzle_id)) else never
+fn tallies(circle: Circle) -> List<(Int, Int)> {
+  ladder = circle.leader.send(Server.hints.all(circle.puzzle_id)) else never
   ladder.map(hint => (hint.gave_more, hint.comparisons))
 }
 
@@ -69,11 +53,11 @@ test "a solver has one say on a pair, which they can change or take back" {
     for _ in 0..2 { judged(leader, puzzle_id, b, a) }
     judged(leader, puzzle_id, a, b)
     expect ladder_texts(leader, puzzle_id) == ["B", "A", "C"]
-    expect circle.tallies() == [(0, 1), (1, 1), (0, 0)]
+    expect tallies(circle) == [(0, 1), (1, 1), (0, 0)]
 
     taking_back = Server.comparing.take_back(puzzle_id, Choice { gave_more: a.id, gave_less: b.id })
     circle.solver("ann").send(taking_back)
-    expect circle.tallies() == [(0, 1), (1, 1), (0, 0)]
+    expect tallies(circle) == [(0, 1), (1, 1), (0, 0)]
     leader.send(taking_back)
     expect ladder_texts(leader, puzzle_id) == ["A", "B", "C"]
   })
@@ -85,7 +69,7 @@ test "solvers who judge at the same time are each counted once" {
     solvers = ["ann", "bo", "cy"].map(name => circle.solver(name))
     simulate(only: [], () => {
       _ = tasks.map_index(6, i => judged(solvers[i % 3], circle.puzzle_id, circle.a, circle.b))
-      expect circle.tallies() == [(0, 3), (3, 3), (0, 0)]
+      expect tallies(circle) == [(0, 3), (3, 3), (0, 0)]
     })
   })
 }
@@ -131,25 +115,9 @@ fn shares(solver: TestClient, puzzle_id: Str) -> List<Text> {
   ladder.map(hint => "{hint.quote.text} {hint.gave_more}/{hint.comparisons}")
 }
 
-// A puzzle with no hints, which Ann, Bo and Cy have solved.
-data Solvers {
-  leader: TestClient,
-  puzzle_id: Text,
-  ann: TestClient,
-  bo: TestClient,
-  cy: TestClient,
-}
-
-fn Solvers.new() -> Solvers {
-  (leader, ann, bo, cy) = (signed_in("admin"), joined("ann"), joined("bo"), joined("cy"))
-  puzzle_id = posted(leader)
-  for member in [copy ann, copy bo, copy cy] { solve(member, leader, puzzle_id) }
-  Solvers { leader, puzzle_id, ann, bo, cy }
-}
-
 // Bo puts his spoiler first, against two other judges. Returns it, and then his two decoys.
-fn Solvers.plant_decoys(self) -> (Quote, Quote, Quote) {
-  Solvers { puzzle_id, ann, bo, cy, .. } = self
+fn plant_decoys(solvers: Solvers) -> (Quote, Quote, Quote) {
+  Solvers { puzzle_id, ann, bo, cy, .. } = solvers
   (a, s) = (written(ann, puzzle_id, "A"), written(bo, puzzle_id, "S"))
   judged(ann, puzzle_id, s, a)
   judged(cy, puzzle_id, s, a)
@@ -167,7 +135,7 @@ fn Solvers.plant_decoys(self) -> (Quote, Quote, Quote) {
 test "decoys stop counting when their author or a leader withdraws them" with test_tabs {
   play(() => {
     solvers = Solvers()
-    (Solvers { leader, puzzle_id, ann, bo, .. }, (_, _, d2)) = (solvers, solvers.plant_decoys())
+    (Solvers { leader, puzzle_id, ann, bo, .. }, (_, _, d2)) = (solvers, plant_decoys(solvers))
     tab = bo.open_tab("/puzzles/{puzzle_id}")
     tab.click("Withdraw hint 2")
     expect tab.has_text(css("dialog"), "Its author's own judgments of it stop counting")
@@ -186,7 +154,7 @@ test "decoys stop counting when their author or a leader withdraws them" with te
 test "another solver's judgment of a decoy counts until they take it back" {
   play(() => {
     solvers = Solvers()
-    (Solvers { leader, puzzle_id, bo, cy, .. }, (s, d1, d2)) = (solvers, solvers.plant_decoys())
+    (Solvers { leader, puzzle_id, bo, cy, .. }, (s, d1, d2)) = (solvers, plant_decoys(solvers))
     judged(cy, puzzle_id, d1, s)
     bo.send(Server.hints.withdraw(Seen.of(d1)))
     leader.send(Server.hints.withdraw(Seen.of(d2)))
@@ -293,9 +261,9 @@ test "whatever has been withdrawn, a judge can find and take back every say that
     }
 
     tab = ann.open_tab("/puzzles/{puzzle_id}")
-    if circle.tallies().is_empty() { return }
+    if tallies(circle).is_empty() { return }
     tab.click(css(".invitation a"))
-    while circle.tallies().any(((_, comparisons)) => comparisons > 0) {
+    while tallies(circle).any(((_, comparisons)) => comparisons > 0) {
       tab.click(css(".choices li:first-child button", text: "Take back"))
       wait(1s)
     }

@@ -6,8 +6,9 @@ import ./hints { written }
 import ./main { play }
 import ./opening { open_one }
 import ./posting { posted }
-import ./questions { Pupils }
+import ./questions
 import ./rows { MessageText }
+import ./setups { Pupils }
 
 with scenarios
 

@@ -3,13 +3,14 @@ import calls { Edit, Seen }
 import test_tabs { BrowserTab, css }
 import server/scenarios { wait }
 import ./account { joined, signed_in }
-import ./comparing { Choice, Circle, judged }
+import ./comparing { Choice, judged }
 import ./hands { raise_hand, sighting, states }
 import ./hints { written }
 import ./main { play }
 import ./marking { solve }
 import ./opening { open_one }
 import ./posting { posted }
+import ./setups { Circle }
 
 with scenarios
 

@@ -3,15 +3,15 @@ import server/backend { fake_user }
 import server/saved_state
 import server/scenarios { TestClient, kill, set_disk_fault, start, wait }
 import ./account { joined, signed_in }
-import ./comparing { Circle, judged }
+import ./comparing { judged }
 import ./hints { written }
 import ./main { play }
 import ./marking { mark_newest }
 import ./opening { open_one }
 import ./people { invited }
 import ./posting { posted }
+import ./setups { Circle, sample_puzzle }
 import ./solutions { hand_in }
-import ./state { sample_puzzle }
 
 with scenarios
 

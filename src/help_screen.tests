@@ -2,7 +2,7 @@
 import test_tabs { BrowserTab, css }
 import server/scenarios { wait }
 import ./account { joined, signed_in }
-import ./comparing { Circle, judged }
+import ./comparing { judged }
 import ./hand_screens { nav_count }
 import ./hands { raise_hand, states }
 import ./hints { written }
@@ -10,6 +10,7 @@ import ./main { play }
 import ./marking { solve }
 import ./posting { posted }
 import ./helping
+import ./setups { Circle }
 
 with scenarios
 

@@ -10,7 +10,7 @@ import ./main { play }
 import ./marking { solve }
 import ./posting { posted }
 import ./rows { Hand, Hint, Judgment, Opening }
-import ./state { sample_puzzle }
+import ./setups { sample_puzzle }
 
 fn numbers(solver: TestClient) -> List<Int> {
   solver.send(Server.helping.list()).map(it => it.number)
@@ -41,7 +41,7 @@ test "the longest wait comes first, and then the newest puzzle with a needy pair
   })
 }
 
-// ## A plain version, written from the ticket's words
+// ## A plain version, written from the rules in NOTES.md
 // There are few of each thing, so that there are many ties, and counts on both sides of five.
 
 type Few = Int where 0 <= it <= 3

@@ -2,48 +2,18 @@ import calls { Edit, Seen }
 import server/backend { fake_user }
 import server/private_rows { Private }
 import server/scenarios { TestClient }
-import ./account { joined, signed_in }
+import ./account { joined }
 import ./comparing { judged }
 import ./hints { Quote, written }
 import ./main { play }
 import ./marking { solve }
 import ./opening { open_one }
 import ./people { invited }
-import ./posting { Wording }
 import ./puzzles { Show }
 import ./rows { Hint, Opening, Puzzle, Statement, Title }
-import ./state { sample_puzzle }
+import ./setups { Shelf, sample_puzzle }
 
 with scenarios
-
-// Ann has solved three puzzles, and written A and B for the first and C and D for the second.
-pub data Shelf {
-  leader: TestClient,
-  ann: TestClient,
-  dominoes: Text,
-  paths: Text,
-  a: Quote,
-  b: Quote,
-  c: Quote,
-  d: Quote,
-}
-
-pub fn Shelf.new() -> Shelf {
-  (leader, ann) = (signed_in("admin"), joined("ann"))
-  dominoes = stated(leader, "Dominoes", "Tile a strip.")
-  paths = stated(leader, "Lattice paths", "Count the paths under the diagonal.")
-  handshakes = stated(leader, "Catalan handshakes", "Count the ways to shake hands.")
-  for id in [copy dominoes, copy paths, handshakes] { solve(ann, leader, id) }
-  a = written(ann, dominoes, "Try small boards.")
-  b = written(ann, dominoes, "Look at the last column of small boards.")
-  c = written(ann, paths, "Tükrözd az utat.")
-  d = written(ann, paths, `These are Catalan numbers: $\frac{1}{n+1}\binom{2n}{n}$.`)
-  Shelf { leader, ann, dominoes, paths, a, b, c, d }
-}
-
-fn stated(leader: TestClient, title: Title, statement: Statement) -> Text {
-  leader.send(Server.posting.post(Wording { title, statement, answer_key: "" }))
-}
 
 // Each puzzle's number, and what its card quotes.
 fn found(member: TestClient, search: Str, show: Show = :everything) -> List<(Int, Match?)> {
@@ -139,8 +109,8 @@ test "a leader who is a member again finds only their own hints" {
   })
 }
 
-// ## A plain version, written from the ticket's words
-// circle.tests covers the ladder's order. This has many puzzles, and texts that often nearly match.
+// ## A plain version, written from the rules in NOTES.md
+// twins.tests covers the ladder's order. This has many puzzles, and texts that often nearly match.
 
 table Sign | typed: Str | plain: Str {
   small_o  | "o"        | "o"

@@ -13,8 +13,8 @@ import ./marking { solve }
 import ./opening { open_one }
 import ./people { invited }
 import ./posting { posted }
-import ./questions { Pupils }
 import ./roles { Role }
+import ./setups { Pupils }
 import ./state
 
 with scenarios

@@ -12,21 +12,10 @@ import ./hints
 import ./opening
 import ./puzzles
 import ./questions
-import ./rows { Hint, Opening, Puzzle, Statement, UserName }
+import ./rows { Hint, Opening, UserName }
+import ./setups { sample_puzzle }
 import ./solutions
 import ./state { State }
-
-fn puzzle(number: Int) -> Puzzle {
-  Puzzle {
-    number,
-    title: "Lépcsők",
-    statement: "Hányféleképpen?",
-    heat: :mild,
-    answer_key: Private("lea", "89"),
-    posted_by: "lea",
-    posted_at: Moment.epoch(),
-  }
-}
 
 type Asker = bo | cy
 
@@ -34,7 +23,7 @@ type Asker = bo | cy
 fn circle() -> State {
   var db = State {}
   db.names.insert("ann", "Ann")
-  db.puzzles.insert("stairs", puzzle(1))
+  db.puzzles.insert("stairs", sample_puzzle(1))
   db.solvers.insert(("stairs", "ann"), 1)
   db.hints.insert("a", Hint { puzzle_id: "stairs", author_id: "ann", text: Private("ann", "Try.") })
   for asker in Asker.all {
@@ -115,7 +104,7 @@ test "a long search isn't gone through again for each puzzle" {
   var db = circle()
   search = each("ő", "Ő", "x").repeat(100_000)
   among_one = cost_of_search(db, "bo", search)
-  for number in 2..=50 { db.puzzles.insert("{number}", puzzle(number)) }
+  for number in 2..=50 { db.puzzles.insert("{number}", sample_puzzle(number)) }
   expect cost_of_search(db, "bo", search) <= among_one + cost_of_search(db, "bo", "ő")
 }
 
@@ -137,7 +126,7 @@ fn many_puzzles(hint_count: Int) -> State {
   var db = State {}
   for number in 1..=300 {
     id: Text = "{number}"
-    db.puzzles.insert(id, puzzle(number))
+    db.puzzles.insert(id, sample_puzzle(number))
     db.solvers.insert((id, "ann"), 1)
     for i in 0..hint_count {
       db.hints.insert("{id}/{i}", Hint {

@@ -1,5 +1,5 @@
 // A slow, plain version of one puzzle's circle, written from SPEC.md and NOTES.md. It calls none of
-// the server's code. circle.tests holds the server to it.
+// the server's code. twins.tests holds the server to it.
 import ../share/hand_state { HandState }
 import ./rows { Verdict }
 

@@ -3,11 +3,12 @@ import tasks
 import test_tabs { BrowserTab, css }
 import server/scenarios { TestClient, becomes_true, kill, start, wait }
 import ./account { joined }
-import ./comparing { Circle, judged }
+import ./comparing { judged }
 import ./hints { ladder_texts, written }
 import ./main { play }
 import ./marking { solve }
 import ./posting { posted }
+import ./setups { Circle }
 
 with scenarios
 

@@ -10,8 +10,12 @@ import ./solutions { hand_in }
 with scenarios
 
 // Returns the new puzzle's id.
-pub fn posted(leader: TestClient, title: Title = "Stairs") -> Text {
-  leader.send(Server.posting.post(Wording { title, statement: "How many ways?", answer_key: "89" }))
+pub fn posted(
+  leader: TestClient,
+  title: Title = "Stairs",
+  statement: Statement = "How many ways?",
+) -> Text {
+  leader.send(Server.posting.post(Wording { title, statement, answer_key: "89" }))
 }
 
 test "a leader posts a puzzle and corrects it, and members see the newest first" with test_tabs {

@@ -2,13 +2,14 @@ import calls { Seen }
 import test_tabs { css }
 import server/scenarios { becomes_true }
 import ./account { joined }
-import ./comparing { Circle, judged }
+import ./comparing { judged }
 import ./hints { written }
 import ./main { play }
 import ./marking { mark_newest, solve }
 import ./opening { open_one }
 import ./people { invited }
 import ./posting { posted }
+import ./setups { Circle }
 import ./solutions { hand_in }
 
 with scenarios

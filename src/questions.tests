@@ -2,43 +2,17 @@ import calls { Seen }
 import tasks
 import test_tabs { css }
 import server/scenarios { TestClient, becomes_true, kill, move_clock, start, wait }
-import ./account { signed_in }
-import ./hints { Quote, written }
+import ./hints { written }
 import ./main { play }
 import ./marking { solve }
 import ./opening { open_one }
 import ./people { invited }
-import ./posting { posted }
+import ./setups { Pupils }
 
 with scenarios
 
-// Ann has solved a puzzle and written its only hint, which Bo has opened.
-pub data Pupils {
-  leader: TestClient,
-  ann: TestClient,
-  ann_id: Text,
-  bo: TestClient,
-  bo_id: Text,
-  puzzle_id: Text,
-  hint: Quote,
-}
-
-pub fn Pupils.new() -> Pupils {
-  (leader, (ann, ann_id), (bo, bo_id)) = (signed_in("admin"), invited("ann"), invited("bo"))
-  puzzle_id = posted(leader)
-  solve(ann, leader, puzzle_id)
-  hint = written(ann, puzzle_id, "Start small.")
-  open_one(bo, puzzle_id)
-  Pupils { leader, ann, ann_id, bo, bo_id, puzzle_id, hint }
-}
-
-// Sends a message in Bo's conversation about the hint.
-pub fn Pupils.say(self, speaker: TestClient, text: MessageText) {
-  speaker.send(Server.questions.send(@hint.id, @bo_id, text))
-}
-
-fn Pupils.conversation(self, reader: TestClient) -> Conversation {
-  reader.send(Server.questions.one(@hint.id, @bo_id))
+fn conversation(pupils: Pupils, reader: TestClient) -> Conversation {
+  reader.send(Server.questions.one(pupils.hint.id, pupils.bo_id))
 }
 
 test "a conversation goes on after its hint is withdrawn and its puzzle is solved" {
@@ -50,8 +24,8 @@ test "a conversation goes on after its hint is withdrawn and its puzzle is solve
     pupils.say(ann, "Two stairs.")
     solve(bo, leader, puzzle_id)
     pupils.say(bo, "Thanks!")
-    expect pupils.conversation(ann).has_asker_solved
-    expect pupils.conversation(ann).messages.map(it => (it.text, it.is_mine))
+    expect conversation(pupils, ann).has_asker_solved
+    expect conversation(pupils, ann).messages.map(it => (it.text, it.is_mine))
       == [("How small?", false), ("Two stairs.", true), ("Thanks!", false)]
   })
 }
@@ -62,7 +36,7 @@ test "nobody else reads or joins a conversation, not even a leader or another as
     open_one(cy, pupils.puzzle_id)
     pupils.say(pupils.bo, "How small?")
     for outsider in [cy, copy pupils.leader] {
-      expect pupils.conversation(outsider) fails e and e.kind is :not_found
+      expect conversation(pupils, outsider) fails e and e.kind is :not_found
       expect pupils.say(outsider, "Psst.") fails e and e.kind is :not_found
       expect outsider.send(Server.questions.list()).is_empty()
     }
@@ -109,7 +83,7 @@ test "messages that cross are all kept" {
     pupils.say(pupils.bo, "0")
     simulate(only: [], () => {
       _ = tasks.map_index(4, i => pupils.say(if i < 2 { pupils.ann } else { pupils.bo }, "{i + 1}"))
-      texts = pupils.conversation(pupils.bo).messages.map(it => it.text)
+      texts = conversation(pupils, pupils.bo).messages.map(it => it.text)
       expect texts.sorted() == ["0", "1", "2", "3", "4"]
     })
   })
@@ -133,7 +107,7 @@ test "a message of 2,000 characters is kept whole through a restart, and a longe
     kill()
     start([])
     for reader in [ann, bo] {
-      expect pupils.conversation(reader).messages.map(it => it.text) == [longest]
+      expect conversation(pupils, reader).messages.map(it => it.text) == [longest]
     }
   })
 }
@@ -167,7 +141,7 @@ test "someone who has sent 200 messages waits 24 hours, and nobody else does" wi
 
     wait(1m)
     tab.click("Send")
-    expect tab.value("Your message") == "" and pupils.conversation(ann).messages.size == 152
+    expect tab.value("Your message") == "" and conversation(pupils, ann).messages.size == 152
   })
 }
 

@@ -2,8 +2,8 @@
 import test_tabs { BrowserTab, css }
 import server/scenarios
 import ./main { play }
-import ./questions { Pupils }
 import ./rows { MessageText }
+import ./setups { Pupils }
 import ./typesetting { editor, preview }
 
 with scenarios

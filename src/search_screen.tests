@@ -4,12 +4,12 @@ import test_tabs { BrowserTab, css }
 import server/scenarios { wait }
 import ./account { joined }
 import ./comparing { judged }
-import ./hint_search { Shelf }
 import ./hints { written }
 import ./main { play }
 import ./opening { open_one }
 import ./posting { posted }
 import ./rows { HintText }
+import ./setups { Shelf }
 
 with scenarios
 

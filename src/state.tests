@@ -1,21 +1,10 @@
 // These tests break each rule in `State.rules` on purpose. The mutations never do, so nothing else
 // would notice if a rule were weakened or removed.
 import server/private_rows { Private }
+import ./setups { sample_puzzle }
 
 const leader = Role.leader.rank()
 const a_over_b = Judgment { gave_more: "a", gave_less: "b" }
-
-pub fn sample_puzzle(number: Int) -> Puzzle {
-  Puzzle {
-    number,
-    title: "Stairs",
-    statement: "How many ways?",
-    heat: :mild,
-    answer_key: Private("lea", "89"),
-    posted_by: "lea",
-    posted_at: Moment.epoch(),
-  }
-}
 
 fn solution_by(member_id: Str, answer: Str = "89") -> Solution {
   Solution {

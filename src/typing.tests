@@ -5,7 +5,7 @@ import ./hands { raise_hand }
 import ./hints { written }
 import ./main { play }
 import ./people { invited }
-import ./questions { Pupils }
+import ./setups { Pupils }
 import ./solutions { hand_in }
 
 with scenarios

@@ -1,10 +1,5 @@
 // These hold each difference between the ways of telling a sign, so that none goes unnoticed.
-import ./formula { parse }
-
-fn is_typeset(source: Str) -> Bool {
-  _ = parse(source) catch _ { return false }
-  true
-}
+import ./formula { is_typeset, parse }
 
 test "a pasted sign is a sign as an argument or after a raised plus, but a term beside a star" {
   (pasted, command) = each(("∪", `\cup`), ("×", `\times`), ("≤", `\le`))

@@ -5,7 +5,7 @@ import random
 import unicodedata
 
 from support.browser import open_tab
-from support.circle import joined, server, signed_in_leader
+from support.circle import joined, posted, server, signed_in_leader
 from support.drawn import drawn, is_level, text_of
 
 
@@ -32,8 +32,7 @@ def visible(text):
 # Each line is the words before its formula, how that's typed and drawn, and the words after it.
 def check_everywhere(lines):
     text = "\n".join(before + typed + after for before, typed, _, after in lines)
-    wording = {"title": "מדרגות", "statement": text, "heat": "mild", "answer_key": ""}
-    puzzle_id = leader.call("posting/post", typed=wording)
+    puzzle_id = posted(leader, text, title="מדרגות")
     hint_id = leader.call("hints/write", puzzle_id=puzzle_id, text=text)
     di.call("opening/open_next", puzzle_id=puzzle_id, shown_count=0, was_warned=True)
     di.call("questions/send", hint_id=hint_id, asker_id=di_id, text=text)

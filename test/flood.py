@@ -6,7 +6,7 @@
 # Only the built server limits memory, so a scene can't show this.
 from concurrent.futures import ThreadPoolExecutor
 
-from support.circle import Client, joined, server, signed_in_leader
+from support.circle import Client, joined, posted, server, signed_in_leader
 
 MEMBERS, CONNECTIONS = 48, 20
 LONGEST_MESSAGE = "😀" * 2_000
@@ -34,8 +34,7 @@ def flood_messages(member, hint_id, tries):
 
 with server():
     leader = signed_in_leader()
-    wording = {"title": "Stairs", "statement": "How many ways?", "heat": "mild", "answer_key": "89"}
-    puzzle_id = leader.call("posting/post", typed=wording)
+    puzzle_id = posted(leader)
     hint_id = leader.call("hints/write", puzzle_id=puzzle_id, text="Start small.")
     assert flood(leader, 100, "at most 20 hints", "hints/write", puzzle_id=puzzle_id, text="More.") == 19
 
@@ -54,7 +53,7 @@ with server():
 
     def post_with_hints(_):
         poster = Client(leader.cookies)
-        new_id = poster.call("posting/post", typed={**wording, "statement": "ő" * 5_000})
+        new_id = posted(poster, "ő" * 5_000)
         for _ in range(20):
             poster.call("hints/write", puzzle_id=new_id, text=LONGEST_HINT)
         return new_id

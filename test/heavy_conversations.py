@@ -5,7 +5,7 @@ import statistics
 import time
 
 from support.browser import open_tab
-from support.circle import joined, server, signed_in_leader
+from support.circle import joined, posted, server, signed_in_leader
 
 LONGEST_WAIT, LONGEST_KEY = 8, 0.25  # seconds
 
@@ -43,8 +43,7 @@ def flood(name, text, hint_count=1):
     member_id = member.call("account/me")["id"]
     for number in range(hint_count):
         if number % 20 == 0:
-            wording = {"title": "Stairs", "statement": "How many ways?", "heat": "mild", "answer_key": ""}
-            puzzle_id = ann.call("posting/post", typed=wording)
+            puzzle_id = posted(ann)
         hint_id = ann.call("hints/write", puzzle_id=puzzle_id, text="Start small.")
         member.call("opening/open_next", puzzle_id=puzzle_id, shown_count=number % 20, was_warned=True)
         for _ in range(200 // hint_count):

@@ -5,16 +5,11 @@ import random
 import re
 
 from support.browser import open_tab
-from support.circle import server, signed_in_leader
+from support.circle import posted, server, signed_in_leader
 from support.drawn import drawn, is_on_one_line, text_of
 
 PHONES = [360, 375, 390]
 HUGE = "80658175170943878571660636856403766975289505440883277824000000000000"
-
-
-def post(statement):
-    wording = {"title": "Stairs", "statement": statement, "heat": "mild", "answer_key": ""}
-    return leader.call("posting/post", typed=wording)
 
 
 def check_whole(formula, pattern):
@@ -30,7 +25,7 @@ def check_page_fits():
 
 def long_sums_wrap_between_their_numbers():
     total, product = "1+10+45+120+210+252+210+120+45+10+1=1024", r"10!=10\cdot9\cdot8\cdot7\cdot6\cdot5\cdot4\cdot3\cdot2\cdot1=3628800"
-    tab.visit("/puzzles/" + post(f"${total}$\n${product}$"))
+    tab.visit("/puzzles/" + posted(leader, f"${total}$\n${product}$"))
     for width in PHONES:
         tab.resize(width)
         for formula in drawn(tab, ".statement .prose")[0].formulas:
@@ -39,7 +34,7 @@ def long_sums_wrap_between_their_numbers():
 
 
 def a_huge_number_is_scrolled_in_its_place():
-    address = "/puzzles/" + post(f"Shuffles: $52!={HUGE}$")
+    address = "/puzzles/" + posted(leader, f"Shuffles: $52!={HUGE}$")
     for width in PHONES:
         tab.resize(width)
         tab.visit(address)
@@ -56,13 +51,13 @@ def a_huge_number_is_scrolled_in_its_place():
 
 def a_base_keeps_its_script():
     terms = "+".join(f"a_{i}" if i < 10 else f"a_{{{i}}}" for i in range(1, 15))
-    leader.call("hints/write", puzzle_id=post("How many?"), text=rf"Not Catalan, but $${terms}=\binom{{2n}}{{n}}$$")
+    leader.call("hints/write", puzzle_id=posted(leader, "How many?"), text=rf"Not Catalan, but $${terms}=\binom{{2n}}{{n}}$$")
     tab.visit("/?search=catalan")
     for width in [390, 1_280]:
         tab.resize(width)
         check_whole(drawn(tab, "blockquote .prose")[0].formulas[0], r"a\d+")
 
-    tab.visit("/puzzles/" + post("\n".join("i " * count + "There are $2^{n-1}$ ways" for count in range(45))))
+    tab.visit("/puzzles/" + posted(leader, "\n".join("i " * count + "There are $2^{n-1}$ ways" for count in range(45))))
     for width in PHONES:
         tab.resize(width)
         for formula in drawn(tab, ".statement .prose")[0].formulas:
@@ -88,7 +83,7 @@ def any_long_formula_wraps_between_its_terms():
         for joint in JOINTS * 2:
             formulas.append([part for term in pick.choices(TERMS, k=12) for part in [joint, term]][1:])
         lines = ["i " * pick.randrange(30) + fence + "".join(typed for typed, _ in parts) + fence for parts in formulas]
-        tab.visit("/puzzles/" + post("\n".join(lines)))
+        tab.visit("/puzzles/" + posted(leader, "\n".join(lines)))
         for width in [*range(360, 420, 7), 700]:
             tab.resize(width)
             check_page_fits()
@@ -102,7 +97,7 @@ def any_long_formula_wraps_between_its_terms():
 
 def punctuation_stays_with_its_formula():
     lines = ["i " * count + "($1+479001600479001600$), or ($2+n$)," for count in range(50)]
-    tab.visit("/puzzles/" + post("\n".join(lines)))
+    tab.visit("/puzzles/" + posted(leader, "\n".join(lines)))
     tab.resize(360)
     [statement] = drawn(tab, ".statement .prose")
     closing = [it for it in statement.words if it.text == ")"]
@@ -112,7 +107,7 @@ def punctuation_stays_with_its_formula():
 def lists_and_words_wrap_too():
     numbers = [str(number) for number in range(1, 60)]
     formulas = [",".join(numbers), ", ".join(numbers), "(10,20)" * 20, r"n\;" * 60, r"\text{%s}" % ("120 ways " * 20)]
-    tab.visit("/puzzles/" + post("\n".join(f"${formula}$" for formula in formulas)))
+    tab.visit("/puzzles/" + posted(leader, "\n".join(f"${formula}$" for formula in formulas)))
     for width in PHONES:
         tab.resize(width)
         for formula in drawn(tab, ".statement .prose")[0].formulas:

@@ -54,6 +54,11 @@ def signed_in_leader():
     return leader
 
 
+# Returns the new puzzle's id.
+def posted(leader, statement="How many ways?", title="Stairs"):
+    return leader.call("posting/post", typed={"title": title, "statement": statement, "heat": "mild", "answer_key": "89"})
+
+
 @contextmanager
 def server():
     settings = {

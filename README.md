@@ -13,7 +13,7 @@ You need Stet, and Node 22.15 or later. Run this in the project's folder, and wa
 4. Press **Compare hints**, and then press **This gives away more** under the Fibonacci hint.
 5. Open the account menu at the top right, and choose **Sign out**.
 6. Press **Create an account**. Enter `di@example.com`, the name `Di` and the password `another-long-password`, and press **Join**.
-7. No mail is really sent here, so look in the terminal for a line with `mail:` and a code like `ABCD-EFGH-JKLM`. Enter it, and press **Join** again.
+7. No mail is really sent here, so look in the terminal for the code, which comes after "Your code to join" and looks like `abcd-efgh-jkmn`. Enter it, and press **Join** again.
 8. Open **Stairs**, and press **Open the gentlest hint**.
 
 You're now a stuck member who can read "Try three stairs first.", while the stronger hint stays closed. To solve the puzzle, send a solution, and have the leader mark it correct under **Marking**.
@@ -76,6 +76,8 @@ A few readings may surprise you.
 
 A message with more than 1,000 characters of formula, counting the dollar signs, is shown whole as typed, and so is its preview. The list of conversations typesets up to 3,000 such characters, from the top, and a line that doesn't fit shows its first 80 characters as typed.
 
+A long formula wraps at its signs, and a piece that's wider than the line is scrolled sideways. Every formula reads from left to right, even among Hebrew or Arabic words.
+
 A screen reader is told where each script, root, fraction, binomial and `\text` begins and ends, so `2^{n+1}` is "2 start exponent n+1 end exponent". The scripts of `\sum` and `\prod` are read as limits, and letters are read one by one. Signs and brackets are left as characters, so set the reader to speak all punctuation.
 
 ## What's proved
@@ -88,18 +90,19 @@ A screen reader is told where each script, root, fraction, binomial and `\text` 
 - **Hands.** You can raise one just when you're stuck, have no compared hint left to open, and are within the limits. It shows the right state. A puzzle's hands go only to its solvers and the leaders, and only leaders are told whose they are. Help out lists no puzzle that you haven't solved.
 - **Unopened hints.** The words of a hint that you may not read make no difference to the calls in src/privacy.stet. Those are the members' queries, the button, raising a hand, and rewording, withdrawing or judging a hint.
 - **Private text.** Only five functions in src/access.stet open it, though any code can test it against a guess. They give a hint only to a solver, a leader, its author or someone who opened it, and a message only to the asker or the hint's author. They give a hand's note only to its member, a solver or a leader, a solution or its comment only to its sender or a leader, and an answer key only to a leader.
+- **Names.** Only a leader changes someone else's name, and a hint's author has the badge just when they're in the saved list of leaders.
 - **Messages and limits.** Only someone who opened a hint and its author write in their conversation. Nobody gets past the four limits, given the day's count of messages.
 - **Valid requests.** A new solution, a mark, a new hint or a judgment that the rules allow is accepted, and saved as it was sent.
 
-The rules in src/state.stet are also checked on every change. That a new role gets the right badge is only checked that way. A start checks just three of those rules on rows that another build saved.
+The rules in src/state.stet are also checked on every change. That the list of leaders follows each new role is checked that way, and isn't proved. A start checks just three of those rules on rows that another build saved.
 
 ## What's only tested
 `stet test --thorough --scripts` tests the rest, and needs Python and Chromium.
 - **The page** has no proofs. Tests read its screens, check that it tells the server truly what you saw, and measure its formulas and the hint button. No other browser has been tried, and nor has a real screen reader.
 - **Accounts** are only tested, including who may give roles, invite people and disable them.
-- **Other secrets** are tested by playing a scene with and without each, and comparing what outsiders are sent. Apart from hints, only tests show that those five functions are called for the person who is really asking, and that nothing leaks another way.
-- **The server's other answers** are only tested. They include the order of the puzzles and of opened hints, which letters a search takes as the same, Help out's order and figures, the day's count of messages, that a hand stays up, and that a message or a revision is saved as it was sent.
-- **Races, crashes and load** are tested against a plain version in src/model.tests, and by flooding the built server.
+- **Other secrets** are tested by playing a scene with and without each, and comparing what outsiders are sent. The run lists any call that a scene couldn't try. Apart from hints, only tests show that those five functions are called for the person who is really asking, and that nothing leaks another way.
+- **The server's other answers** are only tested. They include the order of the puzzles and of opened hints, which letters a search takes as the same, Help out's order and figures, the day's count of messages, the badge in conversations, that a hand stays up, and that a message or a revision is saved as it was sent.
+- **Races, crashes and load** are tested against a plain version of one small circle in src/model.tests, and by flooding the built server.
 
 ## For programmers
 [NOTES.md](NOTES.md) has the rules, and [AGENTS.md](AGENTS.md) says how to work here. The server is in src/, and the screens are in site/src/.

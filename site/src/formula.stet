@@ -147,7 +147,7 @@ fn Reader.item(edit self, depth: Int) -> List<Node> {
 }
 
 // A tilde is TeX's space, "n != 6" has no factorial, and a bare dollar sign was meant as a fence.
-// A star that `sequence` hasn't taken is an argument, as in A^*, and so is no product.
+// A star that gets here is an argument, as in A^*, and so is no product.
 fn Reader.is_at_misleading_character(self) -> Bool {
   match @chars[@at..] {
     ['~' | '$' | '*', ..] => true

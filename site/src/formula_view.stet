@@ -44,17 +44,23 @@ fn is_letter_or_digit(char: Char?) -> Bool {
   char is some(it) and (it.is_digit() or unicode.is_letter(it))
 }
 
-// Whether `next` is drawn together with the group that `first` begins.
-table joins(first: Node, next: Node) -> Bool {
-  // Letters in a row are spelled out.
-  :letter(_)                     | :letter(_)                     => true
+// What parts a node from the one before it. A pause is only heard.
+type Gap = nothing | thin_space | pause
 
-  // Symbols in a row may be the letters of a Hebrew word.
-  :symbol(_) or :comma or :space | :symbol(_) or :comma or :space => true
+// Letters are read one by one, so they can't spell a function or the name of a part.
+fn gap_before(nodes: [Node], at: Int) -> Gap {
+  if at > 0 and nodes[at - 1] is :letter(_) and nodes[at] is :letter(_) { return :pause }
+  if has_space_before(nodes, at) { :thin_space } else { :nothing }
+}
 
-  // A tall node has its scripts at its corners.
-  :fraction(_, _) or :binomial(_, _) or :root(_) | :scripts(_, _) => true
-  _                              | _                              => false
+// Whether `next` is drawn together with the group that `first` begins. Symbols in a row may be the
+// letters of a Hebrew word, and a tall node has its scripts at its corners.
+fn joins(first: Node, next: Node) -> Bool {
+  match first {
+    :symbol(_) | :comma | :space => next is :symbol(_) | :comma | :space
+    :fraction(_, _) | :binomial(_, _) | :root(_) => is_scripts(next)
+    else => false
+  }
 }
 
 // Where each group starts and ends. Most have just one node.
@@ -69,16 +75,21 @@ fn groups_of(nodes: [Node]) -> List<(Int, Int)> {
   groups
 }
 
+fn text_of(symbols: [Node]) -> Text { symbols.map(it => it.written()).join("") }
+
 pub view Nodes(nodes: [Node], is_after_term: Bool = false) {
   for (start, end) in groups_of(nodes) key start {
-    group = nodes[start..end]
-    if has_space_before(nodes, start) { <span class="thin-space"></span> }
-    match group[0] {
-      :letter(_) => <Letters letters={group}/>
-      :symbol(_) | :comma | :space => <LeftToRight text={group.map(it => it.written()).join("")}/>
-      :fraction(_, _) | :binomial(_, _) | :root(_) if group.size > 1 => <Cornered
-        base={group[..1]}
-        scripts={group[1..]}
+    match gap_before(nodes, start) {
+      :nothing => {}
+      :thin_space => <span class="thin-space"></span>
+      :pause => <Said words=""/>
+    }
+    match nodes[start] {
+      :letter(letter) => <i>{letter}</i>
+      :symbol(_) | :comma | :space => <LeftToRight text={text_of(nodes[start..end])}/>
+      :fraction(_, _) | :binomial(_, _) | :root(_) if end > start + 1 => <Cornered
+        base={nodes[start..=start]}
+        scripts={nodes[start + 1..end]}
       />
       :function(name) => <Word>{name}</Word>
       :text(words) => <Named name="text"><span dir="ltr">{words}</span></Named>
@@ -99,14 +110,6 @@ pub view Nodes(nodes: [Node], is_after_term: Bool = false) {
       </Named>
       :root(inside) => <Named name="square root"><Root inside={inside}/></Named>
     }
-  }
-}
-
-// Letters are read one by one, so they can't spell a function or the name of a part.
-view Letters(letters: [Node]) {
-  for i, letter in letters key i {
-    if i > 0 { <Said words=""/> }
-    <i>{letter.written()}</i>
   }
 }
 
